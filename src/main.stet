@@ -1,0 +1,38 @@
+// preheat --listen HOST:PORT [--data DIR]
+//
+// Learns how each house warms and cools, and says when to start heating it. README.md has the
+// protocol.
+import cli
+import net
+import system
+import tasks
+import server/listener
+import server/saved_state
+import ./state { database }
+import ./talk
+
+data Options is cli.Cli {
+  listen: net.Address,  // where gateways connect
+  data: cli.File?,      // the folder that holds the readings and models (data by default)
+}
+
+fn serve(address: net.Address) {
+  has_listened = listener.serve(
+    address.host,
+    address.port,
+    talk.options,
+    port => Console.line("listening on {address.line_with_port(port)}"),
+    connection => talk.handle_connection(edit connection),
+    talk.send_goodbye,
+  )
+  if not has_listened { tasks.quit(1) }
+}
+
+fn main() {
+  system.private_file_modes()  // The readings show when people are at home.
+  options = cli.read<Options>("preheat")
+  folder: Path = options.data?.path() else "data"
+  with saved_state.Store = database.open_in(folder, saved_state.Options {}) {
+    database.upkeep().run(() => serve(options.listen))
+  }
+}

@@ -1,0 +1,47 @@
+// The saved data.
+import server/saved_state
+import server/store
+import ./refusal { Refusal }
+import ./units { minutes_per_day, Reading }
+
+// A house keeps this many of its newest days that have readings.
+pub const max_days = 60
+
+// One UTC day's readings, in order of time.
+data Day { readings: List<Reading> = [] }
+
+pub type State { days: store.Table<(Text, Int), Day> = store.Table() }
+pub State is store.Tables
+
+pub const database = saved_state.Database<State>.new()
+
+pub State is saved_state.Stored {
+  fn rules(_before: State, _after: State, edit _tx: saved_state.Tx) {}
+}
+
+// The readings may come in any order. One replaces an earlier one for the same minute, so it's safe
+// to send them twice.
+pub fn State.add_readings(edit self, name: Str, readings: [Reading], now: Moment) {
+  // Such a reading would pass for the newest until its date came, and push real days out.
+  latest_allowed = units.minute_of(now + 5m)
+  if readings.any(reading => reading.minute > latest_allowed) { fail Refusal.future_reading }
+
+  for number, added in readings.group_by(reading => reading.minute.floor_div(minutes_per_day)) {
+    known = @days.get((name, number)) else Day {}
+    by_minute = Map.of(known.readings + added, reading => (reading.minute, reading))
+    in_order = by_minute.values().sorted_by(reading => reading.minute)
+    @days.put((name, number), Day { readings: in_order })
+  }
+
+  excess = @days.count_under(name) - max_days
+  if excess > 0 { _ = @days.remove_range(:under(name), limit: excess) }
+}
+
+pub fn State.reading_count(self, name: Str) -> Int {
+  @days.all().under(name).map(row => row.value().readings.size).sum()
+}
+
+// Returns a house's readings in order of time, with at most one for each minute.
+pub fn State.readings(self, name: Str) -> List<Reading> {
+  @days.all().under(name).values().flat_map(day => day.readings)
+}
