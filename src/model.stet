@@ -1,0 +1,39 @@
+// How a house warms and cools:
+//
+//     indoor changes by  heat_loss * (outdoor - indoor) + heater_strength * heat  each hour
+//     heat changes by    (heater - heat) / lag_minutes                            each minute
+import ./units { Power }
+
+pub const min_heat_loss = 0.002
+pub const max_heat_loss = 2.0
+pub const min_lag = 1.0
+pub const max_lag = 480.0
+
+// The share of the difference from outdoors that's lost in an hour.
+pub type HeatLoss = F64 where min_heat_loss <= it <= max_heat_loss
+
+// The degrees that full power adds in an hour, before any loss.
+pub type HeaterStrength = F64 where 0.05 <= it <= 100.0
+
+// The minutes that the heat takes to get about two thirds of the way to a new setting.
+pub type Lag = F64 where min_lag <= it <= max_lag
+
+pub data Model { heat_loss: HeatLoss, heater_strength: HeaterStrength, lag_minutes: Lag }
+
+// A house partway through a prediction. Its temperature is kept as two parts, because the second
+// is proportional to the heater's strength, and that lets a fit solve for the strength directly.
+pub data Room {
+  unheated: F64,      // what the temperature would be with no heat
+  warmth: F64 = 0.0,  // what the heat has added to that
+  heat: F64,          // how much of full power is reaching the room
+}
+
+pub fn Room.indoor(self) -> F64 { @unheated + @warmth }
+
+// Moves the room on by a minute.
+pub fn Model.step(self, edit room: Room, outdoor: F64, heater: Power) {
+  loss = @heat_loss / 60.0
+  room.heat += (heater - room.heat) * (1.0 / @lag_minutes)
+  room.unheated += (outdoor - room.unheated) * loss
+  room.warmth += room.heat * (@heater_strength / 60.0) - room.warmth * loss
+}
