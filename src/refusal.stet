@@ -1,6 +1,8 @@
 // Why a call wasn't carried out. The client gets the case's name and its message.
 pub table Refusal | message: Str {
   future_reading  | "a reading is dated over five minutes ahead of the server's clock"
+  wake_passed     | "the wake time has passed"
+  wake_too_far    | "the wake time is over a week away"
   short_forecast  | "the forecast has to come within three hours of both now and the wake time"
   busy            | "the server has too much to do, so try again later"
   not_saved       | "the server couldn't save this, and nothing has changed"

@@ -15,5 +15,7 @@ const micros_per_minute = 60_000_000
 // Returns the minute that a moment is in.
 pub fn minute_of(moment: Moment) -> Minute { moment.micros().floor_div(micros_per_minute) }
 
+pub fn start_of(minute: Minute) -> Moment { Moment.from_seconds(minute * 60) }
+
 // `heater` is the average since the reading before this one.
 pub data Reading { minute: Minute, indoor: Celsius, outdoor: Celsius, heater: Power }

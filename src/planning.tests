@@ -1,0 +1,75 @@
+const house = Model { heat_loss: 0.1, heater_strength: 3.0, lag_minutes: 20.0 }
+const midnight = Moment.from_seconds(20_000 * 86_400)
+
+fn question(indoor: Celsius, target: Celsius, wake: Moment, outdoor: Celsius = 5.0) -> Question {
+  points = [midnight, wake].map(at => forecast.Point { at, outdoor })
+  Question { indoor, heater: 0.0, target, wake, forecast: points }
+}
+
+// Solves the model's equations on paper, for steady weather of 5 degrees.
+fn exact_indoor(indoor: F64, hours: F64, heated_hours: F64) -> F64 {
+  cooled = 5.0 + (indoor - 5.0) * (-0.1 * hours).exp()
+  lost_to_lag = ((-0.1 * heated_hours).exp() - (-3.0 * heated_hours).exp()) / (3.0 - 0.1)
+  cooled + 3.0 * ((1.0 - (-0.1 * heated_hours).exp()) / 0.1 - lost_to_lag)
+}
+
+test "the start agrees with the exact solution, to within two minutes" {
+  wake = midnight + 7h
+  :on_time(start, _) = plan(house, question(19.0, 21.0, wake), midnight) else panic("no start")
+  hours = (wake - start).float_seconds() / 3600.0
+  expect exact_indoor(19.0, 7.0, hours - 2.0 / 60.0) < 21.0
+  expect exact_indoor(19.0, 7.0, hours + 2.0 / 60.0) > 21.0
+}
+
+test "a house that can't be warm in time starts at once" {
+  answer = plan(house, question(12.0, 21.0, midnight + 61m), midnight + 10s)
+  expect answer is :too_late(start, expected)
+    and start == midnight + 1m
+    and (expected - exact_indoor(12.0, 1.0, 1.0)).abs() < 0.05
+}
+
+test "a house that stays warm by itself isn't heated" {
+  expect plan(house, question(22.0, 20.0, midnight + 7h, outdoor: 19.0), midnight)
+    is :warm_enough(_)
+}
+
+test "heat that's still in the radiators counts" {
+  cold = question(20.0, 20.0, midnight + 20m)
+  expect plan(house, cold, midnight) is :too_late(_, _)
+  expect plan(house, Question { ..cold, heater: 1.0 }, midnight) is :warm_enough(_)
+}
+
+test "a minute that's about to begin is skipped, even if people wake before the next" {
+  soon = question(12.0, 21.0, midnight + 1m)
+  expect plan(house, soon, midnight + 58s) == :too_late(midnight + 1m, 12.0)
+  expect plan(house, soon, midnight + 59.5s) == :too_late(midnight + 2m, 12.0)
+}
+
+test "the wake time has to be in the next week" {
+  expect plan(house, question(19.0, 21.0, midnight), midnight) fails :wake_passed
+  expect plan(house, question(19.0, 21.0, midnight + 168h), midnight) succeeds
+  expect plan(house, question(19.0, 21.0, midnight + 168h + 1s), midnight) fails :wake_too_far
+}
+
+test "the search finds the same start as trying every minute" (
+  model: Model,
+  indoor: Celsius,
+  heater: Power,
+  weather: List<Celsius>,
+  share: u8,
+) {
+  outdoor = weather.flat_map(degrees => List<F64>.filled(5, degrees))
+  night = Night { model, room: Room { unheated: indoor, heat: heater }, first: 100, outdoor }
+
+  // The targets run from below the unheated temperature to above the highest that can be reached.
+  (coldest, warmest) = (night.indoor_at_wake(night.wake()), night.indoor_at_wake(100))
+  target = Celsius.of(coldest + (warmest - coldest) * (F64(share) - 20.5) / 200.0) else return
+  starts = List.filled_by(outdoor.size + 1, offset => 100 + offset)
+  latest = starts.last_where(start => night.indoor_at_wake(start) >= target)
+
+  match night.latest_start(target) {
+    :warm_enough(_) => expect latest == night.wake()
+    :on_time(start, _) => expect latest == units.minute_of(start)
+    :too_late(_, _) => expect latest is none
+  }
+}
