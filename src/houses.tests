@@ -1,0 +1,53 @@
+// Simulated houses for the other tests. They share no code with the server's model, and take
+// smaller steps than it does.
+import math { tau }
+import random
+import ./model { Model }
+import ./units { Reading }
+
+pub const brick = Model { heat_loss: 0.05, heater_strength: 2.0, lag_minutes: 25.0 }
+pub const cabin = Model { heat_loss: 0.25, heater_strength: 8.0, lag_minutes: 6.0 }
+pub const underfloor = Model { heat_loss: 0.02, heater_strength: 0.9, lag_minutes: 150.0 }
+
+// A house whose thermostat asks for 20 degrees by day and 15 by night.
+pub data Simulation {
+  truth: Model = brick,
+  first_day: Int = 0,
+  days: Int = 6,
+  minutes_per_reading: Int = 10,
+  noise: F64 = 0.05,  // the standard deviation of the indoor sensor
+  seed: Int = 1,
+  has_heating: Bool = true,
+}
+
+pub fn Simulation.readings(self) -> List<Reading> {
+  var rng = random.new(@seed), readings = List<Reading>()
+  var indoor = 17.0, heat = 0.0, heated_minutes = 0
+  for minute in @first_day * 1440..(@first_day + @days) * 1440 {
+    day = F64(minute) / 1440.0
+    outdoor = 4.0 - 4.0 * (day * tau).cos() + 3.0 * day.sin()
+    if minute % @minutes_per_reading == 0 {
+      heater = F64(heated_minutes) / F64(@minutes_per_reading)
+      readings.push(Reading { minute, indoor: indoor + @noise * rng.normal(), outdoor, heater })
+      heated_minutes = 0
+    }
+
+    wanted = if 6 <= minute.floor_mod(1440) / 60 < 22 { 20.0 } else { 15.0 }
+    is_on = @has_heating and indoor < wanted
+    if is_on { heated_minutes += 1 }
+    for _ in 0..4 {
+      heat += ((if is_on { 1.0 } else { 0.0 }) - heat) / @truth.lag_minutes / 4.0
+      indoor += (@truth.heat_loss * (outdoor - indoor) + @truth.heater_strength * heat) / 240.0
+    }
+  }
+
+  readings
+}
+
+// Returns whether the loss and the strength are within 5% of the truth, and the lag is within 10%
+// and two minutes.
+pub fn is_close(found: Model, truth: Model) -> Bool {
+  (found.heat_loss / truth.heat_loss - 1.0).abs() < 0.05
+    and (found.heater_strength / truth.heater_strength - 1.0).abs() < 0.05
+    and (found.lag_minutes - truth.lag_minutes).abs() < 0.1 * truth.lag_minutes + 2.0
+}
