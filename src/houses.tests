@@ -18,6 +18,11 @@ pub data Simulation {
   noise: F64 = 0.05,  // the standard deviation of the indoor sensor
   seed: Int = 1,
   has_heating: Bool = true,
+  airing_minutes: Int = 0,  // how long a window is open from 9:00 each day
+}
+
+pub fn Simulation.is_window_open(self, minute: Int) -> Bool {
+  0 <= minute.floor_mod(1440) - 9 * 60 < @airing_minutes
 }
 
 pub fn Simulation.readings(self) -> List<Reading> {
@@ -35,9 +40,10 @@ pub fn Simulation.readings(self) -> List<Reading> {
     wanted = if 6 <= minute.floor_mod(1440) / 60 < 22 { 20.0 } else { 15.0 }
     is_on = @has_heating and indoor < wanted
     if is_on { heated_minutes += 1 }
+    heat_loss = @truth.heat_loss + (if @is_window_open(minute) { 0.6 } else { 0.0 })
     for _ in 0..4 {
       heat += ((if is_on { 1.0 } else { 0.0 }) - heat) / @truth.lag_minutes / 4.0
-      indoor += (@truth.heat_loss * (outdoor - indoor) + @truth.heater_strength * heat) / 240.0
+      indoor += (heat_loss * (outdoor - indoor) + @truth.heater_strength * heat) / 240.0
     }
   }
 

@@ -1,0 +1,71 @@
+// Finds the stretches of a history that look like open windows, where the house cools far faster
+// than its model can explain.
+import ./history { Sample }
+import ./model { Model }
+import ./units { Minute, Reading }
+
+// One reading's change is mostly noise, so they're judged over spans of at least this long.
+const span_minutes = 30
+
+// A room rebounds after a window is shut, because its walls are still warm.
+const recovery_minutes = 60
+
+// A smaller drop than this, in degrees, is never taken for a window.
+const min_drop = 0.3
+
+// An unexplained rise of more than this is a faulty sensor, and would spoil a fit just as much.
+const max_rise = 5.0
+
+// For normal noise, six times the median miss is four standard deviations.
+const min_multiple_of_usual_miss = 6.0
+
+// `drop` is how many more degrees the house lost than the model predicts, and `usual_loss` is how
+// many the model has it lose to the outdoors.
+data Span { from: Minute, to: Minute, drop: F64, usual_loss: F64 }
+
+// Returns the readings as samples, with those in or just after an open window set aside.
+pub fn set_aside(model: Model, readings: [Reading]) -> List<Sample> {
+  spans = spans_of(model, readings.map(reading => Sample { reading }))
+  misses = spans.map(span => span.drop.abs()).sorted_by(miss => miss)
+  usual_miss = if misses.is_empty() { 0.0 } else { misses[misses.size / 2] }
+  suspect = spans.filter(span => span.looks_like_window(usual_miss) or span.drop < -max_rise)
+
+  readings.map(reading => {
+    begun = suspect.partition_point(span => span.from <= reading.minute)
+    is_set_aside = begun > 0 and reading.minute <= suspect[begun - 1].to + recovery_minutes
+    Sample { reading, is_set_aside }
+  })
+}
+
+// The drop has to stand out from the noise, and to at least double the house's loss.
+fn Span.looks_like_window(self, usual_miss: F64) -> Bool {
+  @drop > min_drop and @drop > min_multiple_of_usual_miss * usual_miss and @drop > @usual_loss
+}
+
+// Returns a span for each sample that has a prediction, in order of both their starts and their
+// ends. One is shorter than `span_minutes` if a gap or the end of the history cuts it off.
+fn spans_of(model: Model, samples: [Sample]) -> List<Span> {
+  var steps = List<Span>()
+  history.replay(model, samples, 0, (at, room) => {
+    (from, to) = (samples[at - 1].reading, samples[at].reading)
+    hours = F64(to.minute - from.minute) / 60.0
+    steps.push(Span {
+      from: from.minute,
+      to: to.minute,
+      drop: room.indoor() - to.indoor,
+      usual_loss: model.heat_loss * (from.indoor - from.outdoor) * hours,
+    })
+  })
+
+  List.filled_by(steps.size, first => {
+    var span = steps[first]
+    for step in steps[first + 1..] {
+      if span.to - span.from >= span_minutes or step.from != span.to { break }
+      span.to = step.to
+      span.drop += step.drop
+      span.usual_loss += step.usual_loss
+    }
+
+    span
+  })
+}

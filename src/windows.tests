@@ -1,0 +1,37 @@
+import ./houses { brick, cabin, Simulation, underfloor }
+
+fn minutes_set_aside(model: Model, readings: [Reading]) -> List<Minute> {
+  set_aside(model, readings).filter(it => it.is_set_aside).map(it => it.reading.minute)
+}
+
+test "all of an open window is set aside, and nothing far from one" {
+  house = Simulation {
+    truth: each(brick, cabin, underfloor),
+    minutes_per_reading: each(1, 10, 30),
+    airing_minutes: each(20, 240),
+    days: 3,
+  }
+
+  for sample in set_aside(house.truth, house.readings()) {
+    since_opening = sample.reading.minute % 1440 - 9 * 60
+    if house.is_window_open(sample.reading.minute) { expect sample.is_set_aside }
+    if not (-30 <= since_opening <= house.airing_minutes + 100) { expect not sample.is_set_aside }
+  }
+}
+
+test "the cooling at night isn't a window, even with a poor sensor" {
+  house = Simulation { truth: each(brick, cabin, underfloor), noise: each(0.0, 0.05, 0.3) }
+  expect minutes_set_aside(house.truth, house.readings()) == []
+}
+
+test "a reading that jumps up or down by itself is set aside, even at an end of the history" {
+  var readings = Simulation { days: 1 }.readings()
+  (at, degrees) = each((70, 85.0), (70, 0.0), (0, 85.0), (143, 0.0), (0, 0.0), (143, 85.0))
+  readings[at].indoor = degrees
+  expect minutes_set_aside(brick, readings).has(readings[at].minute)
+}
+
+test "a history with nothing to predict has no windows" {
+  expect set_aside(brick, []) == []
+  expect minutes_set_aside(brick, Simulation { minutes_per_reading: 120 }.readings()) == []
+}
