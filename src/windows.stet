@@ -11,7 +11,10 @@ const span_minutes = 30
 const recovery_minutes = 60
 
 // A smaller drop than this, in degrees, is never taken for a window.
-const min_drop = 0.3
+const min_drop = 0.1
+
+// A drafty house can lose a little more than usual with its windows shut.
+const min_share_of_usual_loss = 0.25
 
 // An unexplained rise of more than this is a faulty sensor, and would spoil a fit just as much.
 const max_rise = 5.0
@@ -26,8 +29,7 @@ data Span { from: Minute, to: Minute, drop: F64, usual_loss: F64 }
 // Returns the readings as samples, with those in or just after an open window set aside.
 pub fn set_aside(model: Model, readings: [Reading]) -> List<Sample> {
   spans = spans_of(model, readings.map(reading => Sample { reading }))
-  misses = spans.map(span => span.drop.abs()).sorted_by(miss => miss)
-  usual_miss = if misses.is_empty() { 0.0 } else { misses[misses.size / 2] }
+  usual_miss = median_rise(spans)
   suspect = spans.filter(span => span.looks_like_window(usual_miss) or span.drop < -max_rise)
 
   readings.map(reading => {
@@ -37,9 +39,17 @@ pub fn set_aside(model: Model, readings: [Reading]) -> List<Sample> {
   })
 }
 
-// The drop has to stand out from the noise, and to at least double the house's loss.
+// Noise goes both ways and a window only one, so the rises measure the noise even if a window was
+// open most of the time.
+fn median_rise(spans: [Span]) -> F64 {
+  rises = spans.filter(span => span.drop < 0.0).map(span => -span.drop).sorted_by(rise => rise)
+  if rises.is_empty() { 0.0 } else { rises[rises.size / 2] }
+}
+
 fn Span.looks_like_window(self, usual_miss: F64) -> Bool {
-  @drop > min_drop and @drop > min_multiple_of_usual_miss * usual_miss and @drop > @usual_loss
+  @drop > min_drop
+    and @drop > min_multiple_of_usual_miss * usual_miss
+    and @drop > min_share_of_usual_loss * @usual_loss
 }
 
 // Returns a span for each sample that has a prediction, in order of both their starts and their

@@ -1,0 +1,76 @@
+// Fits a model to a house's history, holding the newest days back to judge it by.
+import ./history { Sample }
+import ./least_squares
+import ./model { Model }
+import ./refusal { Refusal }
+import ./units { minutes_per_day, Reading }
+import ./windows
+
+// These count only minutes that readings cover, so an outage doesn't leave a fit with nothing.
+const held_back_minutes = 2 * minutes_per_day
+const min_judged_minutes = minutes_per_day
+const min_training_minutes = 2 * minutes_per_day
+
+// With less than this at full power, the heater's strength would be a guess.
+const min_heating_minutes = 120.0
+
+// Open windows make the first round's house too drafty, which hides the milder ones. Each later
+// round sets aside what the one before couldn't explain.
+pub const rounds = 4
+
+pub data Split { training: List<Reading>, held_back: List<Reading> }
+
+// The readings have to be in order of time.
+pub fn split(readings: [Reading]) -> Split {
+  // Each reading is either trained on or held back, and the newest are the ones held back.
+  claim if succeeds { identical(result.training + result.held_back, readings) }
+
+  samples = readings.map(reading => Sample { reading })
+  var covered = 0
+  for at in reverse 0..samples.size {
+    if covered >= held_back_minutes {
+      return Split { training: readings[..at], held_back: readings[at..] }
+    }
+
+    covered += history.usable_minutes_before(samples, at)
+  }
+
+  fail Refusal.too_little_history
+}
+
+// The outcome of one round of fitting.
+pub data Round { model: Model, training_error: F64, minutes_set_aside: Int }
+
+// `previous` is the model from the round before, if there was one.
+pub fn run_round(training: [Reading], previous: Model?) -> Round {
+  var samples = training.map(reading => Sample { reading })
+  covered = history.usable_minutes(samples)
+  if previous is some(known) { samples = windows.set_aside(known, training) }
+
+  usable = history.usable_minutes(samples)
+  if usable < min_training_minutes { fail Refusal.too_little_history }
+  if heating_minutes(samples) < min_heating_minutes { fail Refusal.too_little_heating }
+
+  fitted = least_squares.best_model(samples) else fail Refusal.no_fit
+  Round {
+    model: fitted,
+    training_error: history.error(fitted, samples) else panic("there are usable minutes"),
+    minutes_set_aside: covered - usable,
+  }
+}
+
+fn heating_minutes(samples: [Sample]) -> F64 {
+  var total = 0.0
+  for at, sample in samples {
+    total += sample.reading.heater * F64(history.usable_minutes_before(samples, at))
+  }
+
+  total
+}
+
+// Returns the held-back samples that both the new model and the old one are judged on.
+pub fn judging_samples(candidate: Model, held_back: [Reading]) -> List<Sample> {
+  samples = windows.set_aside(candidate, held_back)
+  if history.usable_minutes(samples) < min_judged_minutes { fail Refusal.too_little_history }
+  samples
+}

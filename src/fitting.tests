@@ -1,0 +1,79 @@
+import random
+import ./houses { brick, cabin, is_close, Simulation, underfloor }
+
+fn last_round(readings: [Reading]) -> Round {
+  training = split(readings).training
+  var round = run_round(training, none)
+  for _ in 1..rounds { round = run_round(training, round.model) }
+  round
+}
+
+test "the newest two days are held back, and an outage doesn't count toward them" {
+  before_outage = Simulation { days: 4 }.readings()
+  after_outage = Simulation { first_day: 30, days: 1 }.readings()
+  expect split(before_outage).held_back == before_outage.last_items(2 * 144 + 1)
+  expect split(before_outage + after_outage).held_back
+    == before_outage.last_items(146) + after_outage
+}
+
+test "daily airing doesn't make a house look drafty" {
+  truth = each(brick, cabin, underfloor)
+  house = Simulation { truth, airing_minutes: each(20, 60, 180) }
+  readings = house.readings()
+  expect not is_close(run_round(split(readings).training, none).model, truth)
+
+  round = last_round(readings)
+  expect is_close(round.model, truth)
+  expect 4 * house.airing_minutes <= round.minutes_set_aside <= 4 * (house.airing_minutes + 130)
+
+  judged = judging_samples(round.model, split(readings).held_back)
+  expect judged.all(it => it.is_set_aside or not house.is_window_open(it.reading.minute))
+  true_error = history.error(truth, judged) else panic("there are no samples")
+  expect history.error(round.model, judged) is some(degrees) and degrees < 1.1 * true_error
+}
+
+fn is_recovered(seed: Int) -> Bool {
+  var rng = random.new(seed)
+  heat_loss = 0.02 + 0.2 * rng.float()
+  truth = Model {
+    heat_loss,
+    heater_strength: heat_loss * (25.0 + 25.0 * rng.float()),
+    lag_minutes: 5.0 + 85.0 * rng.float(),
+  }
+
+  readings = Simulation { truth, seed, airing_minutes: rng.below(90), noise: 0.02 }.readings()
+  is_close(last_round(readings).model, truth)
+}
+
+test "any ordinary house is recovered" (seed: u16) { expect is_recovered(seed) }
+
+test "a few minutes' airing is noticed" {
+  expect is_recovered(each(16, 22, 43, 663, 716, 846, 1086, 1612, 2390, 2435))
+}
+
+test "a sensor that reports half degrees, or a wild reading now and then, still gives the house" {
+  var readings = Simulation { days: 10 }.readings()
+  has_spikes = each(false, true)
+  for at, edit reading in readings {
+    reading.indoor = if has_spikes and at % 300 == 77 {
+      85.0
+    } else {
+      (reading.indoor * 2.0).round() / 2.0
+    }
+  }
+
+  expect is_close(last_round(readings).model, brick)
+}
+
+test "a history that's too short, too sparse or unheated is refused" {
+  expect last_round([]) fails :too_little_history
+  expect last_round(Simulation { days: 3 }.readings()) fails :too_little_history
+  expect last_round(Simulation { days: 5 }.readings()) succeeds
+  expect last_round(Simulation { minutes_per_reading: 120 }.readings()) fails :too_little_history
+  expect last_round(Simulation { has_heating: false }.readings()) fails :too_little_heating
+}
+
+test "a model isn't judged on the scraps that open windows leave" {
+  aired = Simulation { days: 2, airing_minutes: 800 }.readings()
+  expect judging_samples(brick, aired) fails :too_little_history
+}
