@@ -1,5 +1,5 @@
 import random
-import ./houses { brick, cabin, is_close, Simulation, underfloor }
+import ./simulation { brick, cabin, is_close, Simulation, underfloor }
 
 fn last_round(readings: [Reading]) -> Round {
   training = split(readings).training

@@ -1,4 +1,4 @@
-import ./houses { brick, cabin, Simulation }
+import ./simulation { brick, cabin, Simulation }
 
 // With the heater off and no difference from outdoors, any model predicts no change.
 fn still(minute: Int, degrees: units.Celsius, is_set_aside: Bool = false) -> Sample {

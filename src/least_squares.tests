@@ -1,4 +1,4 @@
-import ./houses { brick, cabin, is_close, Simulation, underfloor }
+import ./simulation { brick, cabin, is_close, Simulation, underfloor }
 import ./units { Reading }
 
 fn fit(readings: [Reading]) -> Model? { best_model(readings.map(reading => Sample { reading })) }

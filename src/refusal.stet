@@ -1,9 +1,13 @@
 // Why a call wasn't carried out. The client gets the case's name and its message.
 pub table Refusal    | message: Str {
+  unknown_house      | "no history has been sent for this house"
+  no_model           | "this house has no model yet, so ask for a fit"
   future_reading     | "a reading is dated over five minutes ahead of the server's clock"
+  too_many_houses    | "the server has no room for another house"
   too_little_history | "a fit needs four days of readings, apart from gaps and open windows"
   too_little_heating | "a fit needs two hours of heating before the held-back days"
   no_fit             | "no plausible house explains the readings"
+  superseded         | "a fit on newer readings finished first"
   wake_passed        | "the wake time has passed"
   wake_too_far       | "the wake time is over a week away"
   short_forecast     | "the forecast has to come within three hours of both now and the wake time"

@@ -1,8 +1,13 @@
 // The saved data.
 import server/saved_state
 import server/store
+import ./history { Sample }
+import ./house { House, Rated, Verdict }
+import ./model { Model }
 import ./refusal { Refusal }
 import ./units { minutes_per_day, Reading }
+
+const max_houses = 100_000
 
 // A house keeps this many of its newest days that have readings.
 pub const max_days = 60
@@ -10,7 +15,11 @@ pub const max_days = 60
 // One UTC day's readings, in order of time.
 data Day { readings: List<Reading> = [] }
 
-pub type State { days: store.Table<(Text, Int), Day> = store.Table() }
+pub type State {
+  houses: store.Table<Text, House> = store.Table(max_rows: max_houses),
+  days: store.Table<(Text, Int), Day> = store.Table(),
+}
+
 pub State is store.Tables
 
 pub const database = saved_state.Database<State>.new()
@@ -19,12 +28,19 @@ pub State is saved_state.Stored {
   fn rules(_before: State, _after: State, edit _tx: saved_state.Tx) {}
 }
 
+// ## Readings
+
 // The readings may come in any order. One replaces an earlier one for the same minute, so it's safe
 // to send them twice.
 pub fn State.add_readings(edit self, name: Str, readings: [Reading], now: Moment) {
   // Such a reading would pass for the newest until its date came, and push real days out.
   latest_allowed = units.minute_of(now + 5m)
   if readings.any(reading => reading.minute > latest_allowed) { fail Refusal.future_reading }
+
+  if not @houses.has(name) {
+    if @houses.size() >= max_houses { fail Refusal.too_many_houses }
+    @houses.insert(name, House())
+  }
 
   for number, added in readings.group_by(reading => reading.minute.floor_div(minutes_per_day)) {
     known = @days.get((name, number)) else Day {}
@@ -44,4 +60,17 @@ pub fn State.reading_count(self, name: Str) -> Int {
 // Returns a house's readings in order of time, with at most one for each minute.
 pub fn State.readings(self, name: Str) -> List<Reading> {
   @days.all().under(name).values().flat_map(day => day.readings)
+}
+
+// ## Models
+
+pub fn State.house(self, name: Str) -> House { @houses.get(name) else fail Refusal.unknown_house }
+
+pub fn State.current_model(self, name: Str) -> Rated {
+  @house(name).current else fail Refusal.no_model
+}
+
+pub fn State.consider(edit self, name: Str, candidate: Model, held_back: [Sample]) -> Verdict {
+  edit found = @houses.get_to_edit(name) else fail Refusal.unknown_house
+  found.consider(candidate, held_back)
 }

@@ -36,3 +36,17 @@ test "a clock may be five minutes fast, and no more" {
   expect state.add_readings("a", [reading_at(minute + 5)], now) succeeds
   expect state.add_readings("a", [reading_at(minute + 6)], now) fails :future_reading
 }
+
+test "a house is known once it has a history, and has no model until a fit" {
+  var state = State {}
+  expect state.current_model("a") fails :unknown_house
+  state.add_readings("a", [], now)
+  expect state.current_model("a") fails :no_model
+}
+
+test "a full server refuses a new house, but not an old one" {
+  var state = State {}
+  for number in 0..max_houses { state.add_readings("{number}", [], now) }
+  expect state.add_readings("new", [], now) fails :too_many_houses
+  expect state.add_readings("7", [reading_at(0)], now) succeeds
+}

@@ -1,4 +1,4 @@
-import ./houses { brick, cabin, Simulation, underfloor }
+import ./simulation { brick, cabin, Simulation, underfloor }
 
 fn minutes_set_aside(model: Model, readings: [Reading]) -> List<Minute> {
   set_aside(model, readings).filter(it => it.is_set_aside).map(it => it.reading.minute)

@@ -1,0 +1,70 @@
+// A house's last good model. Other modules can't write it, so `consider` is the only way to change
+// it.
+import server/store
+import ./history { Sample }
+import ./model { Model }
+import ./refusal { Refusal }
+import ./units { Minute }
+
+// `version` counts the models that the house has had. The other two fields come from the latest
+// fit, whether this model was new in it or was kept.
+pub data Rated { model: Model, version: Int, held_back_error: F64, judged_until: Minute }
+
+pub type House { pub readonly current: Rated? = none }
+pub House is store.Row
+
+pub fn House.new() -> House { House {} }
+
+// The errors of the candidate and of the model that it challenged, on the same samples.
+pub data Verdict { is_adopted: Bool, error: F64, previous_error: F64? }
+
+// The old model is scored here, and not when the fit began, since another fit may have replaced it
+// in the meantime. `held_back` has to have something to predict.
+pub fn House.consider(edit self, candidate: Model, held_back: [Sample]) -> Verdict {
+  // **Adoption.** A candidate is adopted exactly when there's no model yet, or it has less error.
+  claim if succeeds {
+    result.is_adopted
+      == (old @current is not some(rated) or beats(candidate, rated.model, held_back))
+  }
+
+  claim if succeeds and result.is_adopted {
+    @current is some(rated) and identical(rated.model, candidate)
+  }
+
+  // However the call ends, a house never loses its model, or gets one that isn't better.
+  claim if old @current is some(before) {
+    @current is some(after)
+      and (identical(after.model, before.model) or beats(after.model, before.model, held_back))
+  }
+
+  judged_until = held_back.last()?.reading.minute else panic("no samples were held back")
+  error = error_on(candidate, held_back)
+  challenger = Rated { model: candidate, version: 1, held_back_error: error, judged_until }
+  holder = @current else {
+    @current = challenger
+    return Verdict { is_adopted: true, error, previous_error: none }
+  }
+
+  // A slow fit mustn't undo a newer one by winning on days that are out of date.
+  if judged_until < holder.judged_until { fail Refusal.superseded }
+
+  previous_error = error_on(holder.model, held_back)
+  is_adopted = error < previous_error
+  @current = if is_adopted {
+    Rated { ..challenger, version: holder.version + 1 }
+  } else {
+    Rated { ..holder, held_back_error: previous_error, judged_until }
+  }
+
+  Verdict { is_adopted, error, previous_error }
+}
+
+fn error_on(model: Model, held_back: [Sample]) -> F64 {
+  history.error(model, held_back) else panic("the held-back samples have nothing to predict")
+}
+
+spec fn beats(challenger: Model, holder: Model, held_back: [Sample]) -> Bool {
+  history.error(challenger, held_back) is some(new_error)
+    and history.error(holder, held_back) is some(old_error)
+    and new_error < old_error
+}
