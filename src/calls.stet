@@ -1,7 +1,10 @@
 // Carries out each call, and returns its reply or fails with a Refusal.
+import cores
 import error
 import server/rules
-import ./protocol { HistoryCall, Reply, Saved }
+import ./fitting
+import ./model { Model }
+import ./protocol { Fitted, HistoryCall, Progress, Reply, rounded_error, Saved }
 import ./refusal { Refusal }
 import ./state { database, State }
 
@@ -13,6 +16,46 @@ pub fn save_history(call: HistoryCall) -> Reply {
   })
 
   :saved(Saved { readings_held })
+}
+
+pub fn show_model(house: Str) -> Reply {
+  :model(protocol.model_report(database.state().current_model(house)))
+}
+
+// Calls `report` after each round.
+pub fn fit<E>(house: Str, report: fn(Progress) fails E) -> Reply {
+  readings = database.state().readings(house)
+  days = compute(() => fitting.split(readings))
+
+  var latest: Model? = none
+  for number in 1..=fitting.rounds {
+    round = compute(() => fitting.run_round(days.training, latest))
+    latest = round.model
+    report(Progress {
+      round: number,
+      rounds: fitting.rounds,
+      training_error: rounded_error(round.training_error),
+      minutes_set_aside: round.minutes_set_aside,
+    })
+  }
+
+  candidate = latest else panic("there's at least one round")
+  judged = compute(() => fitting.judging_samples(candidate, days.held_back))
+  (verdict, current) = change((state, _) => {
+    (state.consider(house, candidate, judged), state.current_model(house))
+  })
+
+  :fitted(Fitted {
+    adopted: verdict.is_adopted,
+    held_back_error: rounded_error(verdict.error),
+    previous_held_back_error: verdict.previous_error.map(degrees => rounded_error(degrees)),
+    model: protocol.model_report(current),
+  })
+}
+
+// Runs `work` on a helper thread, so that this one can go on answering.
+fn compute<T: Copy + Owned>(work: pure fn() -> T fails Refusal) -> T {
+  cores.compute(() => work()) else fail Refusal.busy
 }
 
 // Runs `apply` on a draft of the State, and returns once its edits are on disk.

@@ -1,7 +1,10 @@
 // These tests run the real main on a simulated network, disk and clock.
 import json
+import tasks
 import server/scenarios { checkpoint, power_loss, send_sigterm, set_disk_fault, start, write_bytes }
+import ./model { Model }
 import ./protocol
+import ./simulation { brick, cabin, Simulation }
 import ./units { Reading }
 
 with scenarios
@@ -39,6 +42,37 @@ fn saved(id: Int, count: Int) -> Text {
 }
 
 fn field(reply: Str, name: Str) -> Text { json.parse(reply).at(name).text() }
+
+fn fit(id: Int, house: Str) -> Text { request(id, "fit", house).finish() }
+
+fn last_line(replies: Str) -> Text { replies.lines().last() else "" }
+
+// Sends a simulated house's readings and fits them. Returns the fit's last reply.
+fn learn(connection: Str, house: Str, simulated: Simulation) -> Text {
+  expect field(send(connection, history(1, house, simulated.readings())), "reply") == "saved"
+  last_line(send(connection, fit(2, house)))
+}
+
+fn was_adopted(fitted: Str) -> Bool { json.parse(fitted).at("adopted").bool() }
+
+fn current_model(connection: Str, house: Str) -> protocol.ModelReport {
+  json.decode<protocol.ModelReport>(send(connection, request(3, "model", house).finish()))
+}
+
+fn is_close(report: protocol.ModelReport, truth: Model) -> Bool {
+  found = Model {
+    heat_loss: report.heat_loss,
+    heater_strength: report.heater_strength,
+    lag_minutes: report.lag_minutes,
+  }
+
+  simulation.is_close(found, truth)
+}
+
+// Coarse readings keep the tests that run many times quick.
+const small_house = Simulation { days: 5, minutes_per_reading: 30 }
+
+// ## Histories and bad requests
 
 test "confirmed readings survive a power failure, and sending one twice is harmless" {
   with_server(() => {
@@ -101,5 +135,85 @@ test "a shutdown doesn't wait for an idle client" {
     send_sigterm()
     expect since.exit_codes() == [0]
     expect checkpoint().at - since.at < 1000
+  })
+}
+
+// ## Fits
+
+test "a fit reports each round, and then its error on the held-back days" {
+  with_server(() => {
+    _ = send("a", history(1, "elm", Simulation { airing_minutes: 30 }.readings()))
+    replies = send("a", fit(2, "elm")).lines().map(line => json.parse(line))
+    expect replies.size == 5 and replies.all(reply => reply.at("id").int() == 2)
+    expect replies[..4].map(reply => reply.at("round").int()) == [1, 2, 3, 4]
+    expect replies[3].at("minutes_set_aside").int() >= 4 * 30
+    expect replies[3].at("training_error").float() < replies[0].at("training_error").float()
+    expect replies[4].at("adopted").bool() and 0.05 < replies[4].at("held_back_error").float() < 0.1
+    expect is_close(current_model("a", "elm"), brick)
+  })
+}
+
+test "the held-back days judge a model, and have no part in fitting it" {
+  with_server(() => {
+    readings = Simulation {}.readings()
+    shaky = Simulation { noise: 0.3 }.readings().last_items(2 * 144 + 1)
+    _ = send("a", history(1, "steady", readings))
+    _ = send("a", history(2, "shaky", readings + shaky))
+    for house in ["steady", "shaky"] { _ = send("a", fit(3, house)) }
+
+    (first, second) = (current_model("a", "steady"), current_model("a", "shaky"))
+    expect second.held_back_error > 3.0 * first.held_back_error
+    expect protocol.ModelReport { ..second, held_back_error: first.held_back_error } == first
+  })
+}
+
+test "a fit on bad readings is turned down, and one on a changed house is adopted" {
+  with_server(() => {
+    expect was_adopted(learn("a", "elm", Simulation {}))
+    good = current_model("a", "elm")
+    expect not was_adopted(last_line(send("a", fit(2, "elm"))))
+
+    // Another house's readings replace the older days by mistake.
+    turned_down = json.parse(learn("a", "elm", Simulation { truth: cabin, days: 3 }))
+    expect not turned_down.at("adopted").bool()
+    expect turned_down.at("previous_held_back_error").float() == good.held_back_error
+    expect turned_down.at("held_back_error").float() > good.held_back_error
+    expect current_model("a", "elm") == good
+
+    expect was_adopted(learn("a", "elm", Simulation { truth: cabin, days: 7 }))
+    expect is_close(current_model("a", "elm"), cabin) and current_model("a", "elm").version == 2
+  })
+}
+
+test "a fit says what it lacks" {
+  with_server(() => {
+    expect field(send("a", fit(1, "elm")), "code") == "unknown_house"
+    expect field(learn("a", "elm", Simulation { days: 3 }), "code") == "too_little_history"
+    expect field(learn("a", "elm", Simulation { has_heating: false }), "code")
+      == "too_little_heating"
+    expect field(send("a", request(1, "model", "elm").finish()), "code") == "no_model"
+  })
+}
+
+test "when several clients fit one house at once, just one model is adopted" {
+  with_server(() => {
+    _ = send("a", history(1, "elm", small_house.readings()))
+    replies = simulate(only: [], () => tasks.map_index(3, i => send("client-{i}", fit(i, "elm"))))
+    expect replies.count(reply => was_adopted(last_line(reply))) == 1
+    expect current_model("a", "elm").version == 1
+  })
+}
+
+test "whatever fails during a fit, a confirmed model is kept" {
+  with_server(() => {
+    _ = send("a", history(1, "elm", small_house.readings()))
+    replies = simulate(() => send("a", fit(2, "elm")))
+
+    after = send("b", request(3, "model", "elm").finish())
+    if field(after, "reply") == "model" {
+      expect is_close(json.decode<protocol.ModelReport>(after), brick)
+    } else {
+      expect field(after, "code") == "no_model" and not replies.contains("fitted")
+    }
   })
 }

@@ -1,6 +1,7 @@
 // The messages on the wire. Each is a JSON object on a line of its own.
 import format
 import json { Json }
+import ./house { Rated }
 import ./refusal { Refusal }
 import ./units { Celsius, Power, Reading }
 
@@ -11,8 +12,10 @@ pub type HouseName = Text where 1 <= it.size <= 128
 // The client picks `id`, and every reply to the request repeats it.
 pub data Request is Json { id: Int, call: format.Flat<Call> }
 
-pub type Call = history(HistoryCall)
+pub type Call = history(HistoryCall) | fit(HouseCall) | model(HouseCall)
 pub Call is Json { tag = :member("call") }
+
+pub data HouseCall { house: HouseName }
 
 pub data HistoryCall { house: HouseName, readings: List<TimedReading> }
 pub data TimedReading { at: Moment, indoor: Celsius, outdoor: Celsius, heater: Power }
@@ -37,11 +40,55 @@ pub fn parse(line: [u8]) -> Request {
 
 // ## Replies
 
-pub type Reply = saved(Saved) | error(Problem)
+// A request gets exactly one reply that isn't `progress`, and that's its last.
+pub type Reply =
+  | saved(Saved)
+  | progress(Progress)
+  | fitted(Fitted)
+  | model(ModelReport)
+  | error(Problem)
+
 pub Reply is Json { tag = :member("reply") }
 
 pub data Saved { readings_held: Int }
 pub data Problem { code: Text, message: Text }
+
+pub data Progress { round: Int, rounds: Int, training_error: F64, minutes_set_aside: Int }
+
+// `held_back_error` is the new fit's, and `model` is the one that answers from now on.
+pub data Fitted {
+  adopted: Bool,
+  held_back_error: F64,
+  previous_held_back_error: F64?,
+  model: ModelReport,
+}
+
+pub data ModelReport {
+  version: Int,
+  heat_loss: F64,
+  heater_strength: F64,
+  lag_minutes: F64,
+  held_back_error: F64,
+}
+
+pub ModelReport is Json
+
+pub fn model_report(rated: Rated) -> ModelReport {
+  ModelReport {
+    version: rated.version,
+    heat_loss: rounded(rated.model.heat_loss, 5),
+    heater_strength: rounded(rated.model.heater_strength, 3),
+    lag_minutes: rounded(rated.model.lag_minutes, 1),
+    held_back_error: rounded_error(rated.held_back_error),
+  }
+}
+
+pub fn rounded_error(degrees: F64) -> F64 { rounded(degrees, 4) }
+
+fn rounded(number: F64, places: Int) -> F64 {
+  scale = F64(10.pow(places))
+  (number * scale).round() / scale
+}
 
 pub fn refused(refusal: Refusal) -> Reply {
   :error(Problem { code: refusal.name, message: refusal.message })

@@ -59,6 +59,7 @@ pub fn State.reading_count(self, name: Str) -> Int {
 
 // Returns a house's readings in order of time, with at most one for each minute.
 pub fn State.readings(self, name: Str) -> List<Reading> {
+  if not @houses.has(name) { fail Refusal.unknown_house }
   @days.all().under(name).values().flat_map(day => day.readings)
 }
 

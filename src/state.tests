@@ -9,6 +9,7 @@ test "readings come back in order, and the last one sent for a minute wins" (
   batches: List<List<(u8, u8)>>,
 ) {
   var state = State {}, latest = Map<Int, Reading>()
+  state.add_readings("a", [], now)
   for batch in batches {
     readings = batch.map(((step, warmth)) => reading_at((Int(step) - 9) * 240, F64(warmth) / 4.0))
     state.add_readings("a", readings, now)

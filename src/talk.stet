@@ -2,7 +2,8 @@
 import net
 import server/listener
 import ./calls
-import ./protocol { Call, Reply }
+import ./protocol { Reply, Request }
+import ./refusal { Refusal }
 
 const max_line_size = 1 << 20
 
@@ -24,14 +25,18 @@ pub fn handle_connection(edit connection: listener.Connection) {
       continue
     }
 
-    reply = respond(request.call.value) catch refusal { protocol.refused(refusal) }
+    reply = respond(edit connection, request) catch Refusal(refusal) { protocol.refused(refusal) }
     connection.send(protocol.reply_line(request.id, reply))
   }
 }
 
-fn respond(call: Call) -> Reply {
-  match call {
-    :history(history) => calls.save_history(history)
+fn respond(edit connection: listener.Connection, request: Request) -> Reply {
+  match request.call.value {
+    :model(call) => calls.show_model(call.house)
+    :fit(call) => calls.fit(call.house, progress => {
+      connection.send(protocol.reply_line(request.id, :progress(progress)))
+    })
+    :history(call) => calls.save_history(call)
   }
 }
 
