@@ -4,7 +4,8 @@ import error
 import server/rules
 import ./fitting
 import ./model { Model }
-import ./protocol { Fitted, HistoryCall, Progress, Reply, rounded_error, Saved }
+import ./planning
+import ./protocol { Fitted, HistoryCall, Progress, Reply, rounded_error, Saved, StartCall }
 import ./refusal { Refusal }
 import ./state { database, State }
 
@@ -20,6 +21,13 @@ pub fn save_history(call: HistoryCall) -> Reply {
 
 pub fn show_model(house: Str) -> Reply {
   :model(protocol.model_report(database.state().current_model(house)))
+}
+
+// This reads only what's already saved, so it never waits.
+pub fn plan_start(call: StartCall) -> Reply {
+  rated = database.state().current_model(call.house)
+  plan = planning.plan(rated.model, call.question(), Clock.now())
+  :start(protocol.start_answer(plan, call.target, rated))
 }
 
 // Calls `report` after each round.

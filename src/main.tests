@@ -1,7 +1,9 @@
 // These tests run the real main on a simulated network, disk and clock.
 import json
 import tasks
+import time
 import server/scenarios { checkpoint, power_loss, send_sigterm, set_disk_fault, start, write_bytes }
+import ./forecast
 import ./model { Model }
 import ./protocol
 import ./simulation { brick, cabin, Simulation }
@@ -215,5 +217,72 @@ test "whatever fails during a fit, a confirmed model is kept" {
     } else {
       expect field(after, "code") == "no_model" and not replies.contains("fitted")
     }
+  })
+}
+
+// ## Start times
+
+// Asks about a night at a steady 2 degrees.
+fn start_call(id: Int, house: Str, indoor: F64, wake: Moment) -> Text {
+  points = [Clock.now(), wake].map(at => forecast.Point { at, outdoor: 2.0 })
+  request(id, "start", house)
+    .put("indoor", indoor)
+    .put("target", 20.0)
+    .put("wake", wake)
+    .put("forecast", points)
+    .finish()
+}
+
+fn start_in(answer: Str) -> Moment { time.parse(field(answer, "start")) else panic("not a time") }
+
+test "a real house that starts when it's told to is warm when people wake" {
+  with_server(() => {
+    truth = each(brick, cabin, simulation.underfloor)
+    minutes_per_reading = each(2, 10)
+    _ = learn("a", "elm", Simulation { truth, minutes_per_reading, airing_minutes: 30 })
+    now = Clock.now()
+    wake = (now + 10h).round_down(1m)
+    answer = send("a", start_call(5, "elm", 19.0, wake))
+    expect field(answer, "outcome") == "on_time"
+
+    begin = start_in(answer)
+    expect begin > now and begin.round_down(1m) == begin
+    reached = simulation.after_night(truth, 19.0, 2.0, off: begin - now, on: wake - begin)
+    expected = json.parse(answer).at("expected").float()
+    expect 20.0 <= expected < 20.1
+
+    // Fewer readings leave more noise in the fit, and blur the heater's timing.
+    expect (reached - expected).abs() < if minutes_per_reading == 2 { 0.1 } else { 0.2 }
+  })
+}
+
+test "a house that can't be warm in time is told by how much" {
+  with_server(() => {
+    _ = learn("a", "elm", Simulation {})
+    now = Clock.now()
+    wake = (now + 1h).round_down(1m)
+    answer = send("a", start_call(5, "elm", 14.0, wake))
+    expect field(answer, "outcome") == "too_late"
+
+    begin = start_in(answer)
+    expect now < begin <= now + 62s
+    reached = simulation.after_night(brick, 14.0, 2.0, off: begin - now, on: wake - begin)
+    expect (json.parse(answer).at("shortfall").float() - (20.0 - reached)).abs() < 0.05
+    expect (json.parse(answer).at("expected").float() - reached).abs() < 0.05
+  })
+}
+
+test "a house that's warm enough gets no start, and a question that can't be answered says why" {
+  with_server(() => {
+    _ = learn("a", "elm", Simulation {})
+    _ = send("a", history(1, "oak", []))
+    now = Clock.now()
+    answer = send("a", start_call(5, "elm", 23.0, now + 1h))
+    expect field(answer, "outcome") == "warm_enough"
+    expect not answer.contains(`"start":`) and not answer.contains("shortfall")
+
+    expect field(send("a", start_call(5, "elm", 19.0, now)), "code") == "wake_passed"
+    expect field(send("a", start_call(5, "oak", 19.0, now + 1h)), "code") == "no_model"
+    expect field(send("a", start_call(5, "ash", 19.0, now + 1h)), "code") == "unknown_house"
   })
 }

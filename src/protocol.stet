@@ -1,7 +1,9 @@
 // The messages on the wire. Each is a JSON object on a line of its own.
 import format
 import json { Json }
+import ./forecast
 import ./house { Rated }
+import ./planning { Plan, Question }
 import ./refusal { Refusal }
 import ./units { Celsius, Power, Reading }
 
@@ -12,7 +14,7 @@ pub type HouseName = Text where 1 <= it.size <= 128
 // The client picks `id`, and every reply to the request repeats it.
 pub data Request is Json { id: Int, call: format.Flat<Call> }
 
-pub type Call = history(HistoryCall) | fit(HouseCall) | model(HouseCall)
+pub type Call = history(HistoryCall) | fit(HouseCall) | model(HouseCall) | start(StartCall)
 pub Call is Json { tag = :member("call") }
 
 pub data HouseCall { house: HouseName }
@@ -23,6 +25,19 @@ pub TimedReading is Json
 
 pub fn TimedReading.to_reading(self) -> Reading {
   Reading { minute: units.minute_of(@at), indoor: @indoor, outdoor: @outdoor, heater: @heater }
+}
+
+pub data StartCall {
+  house: HouseName,
+  indoor: Celsius,
+  heater: Power = 0.0,
+  target: Celsius,
+  wake: Moment,
+  forecast: List<forecast.Point>,
+}
+
+pub fn StartCall.question(self) -> Question {
+  Question { indoor: @indoor, heater: @heater, target: @target, wake: @wake, forecast: @forecast }
 }
 
 // `id` is none if the line isn't a JSON object with an id.
@@ -46,6 +61,7 @@ pub type Reply =
   | progress(Progress)
   | fitted(Fitted)
   | model(ModelReport)
+  | start(StartAnswer)
   | error(Problem)
 
 pub Reply is Json { tag = :member("reply") }
@@ -80,6 +96,54 @@ pub fn model_report(rated: Rated) -> ModelReport {
     heater_strength: rounded(rated.model.heater_strength, 3),
     lag_minutes: rounded(rated.model.lag_minutes, 1),
     held_back_error: rounded_error(rated.held_back_error),
+  }
+}
+
+pub type Outcome = warm_enough | on_time | too_late
+
+pub data StartAnswer {
+  outcome: Outcome,
+  start: Moment? = none,
+  expected: F64,
+  shortfall: F64? = none,
+  model: ModelReport,
+}
+
+pub fn start_answer(plan: Plan, target: Celsius, rated: Rated) -> StartAnswer {
+  // The client is told the plan's own outcome and start.
+  claim match plan {
+    :warm_enough(_) => result.outcome == :warm_enough and result.start is none
+    :on_time(start, _) => result.outcome == :on_time and result.start == start
+    :too_late(start, _) => result.outcome == :too_late and result.start == start
+  }
+
+  // **Shortfall.** There's one exactly when it's too late, and it never reads as zero.
+  claim (result.shortfall is some(degrees) and degrees > 0.0) == (plan is :too_late(_, _))
+
+  model = model_report(rated)
+  match plan {
+    :warm_enough(expected) => StartAnswer {
+      outcome: :warm_enough,
+      expected: rounded(expected, 2),
+      model,
+    }
+    :on_time(start, expected) => StartAnswer {
+      outcome: :on_time,
+      start,
+      expected: rounded(expected, 2),
+      model,
+    }
+    :too_late(start, expected) => {
+      missing = rounded(target - expected, 2)
+      shortfall = if missing > 0.0 { missing } else { 0.01 }
+      StartAnswer {
+        outcome: :too_late,
+        start,
+        expected: rounded(target - shortfall, 2),
+        shortfall,
+        model,
+      }
+    }
   }
 }
 

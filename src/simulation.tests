@@ -41,13 +41,36 @@ pub fn Simulation.readings(self) -> List<Reading> {
     is_on = @has_heating and indoor < wanted
     if is_on { heated_minutes += 1 }
     heat_loss = @truth.heat_loss + (if @is_window_open(minute) { 0.6 } else { 0.0 })
-    for _ in 0..4 {
-      heat += ((if is_on { 1.0 } else { 0.0 }) - heat) / @truth.lag_minutes / 4.0
-      indoor += (heat_loss * (outdoor - indoor) + @truth.heater_strength * heat) / 240.0
-    }
+    (indoor, heat) = after_minute(Model { ..@truth, heat_loss }, indoor, heat, outdoor, is_on)
   }
 
   readings
+}
+
+// Returns the temperature after the heater has been off for a while, and then on.
+pub fn after_night(truth: Model, first: F64, outdoor: F64, off: Duration, on: Duration) -> F64 {
+  var indoor = first, heat = 0.0
+  for minute in 0..(off + on).seconds() / 60 {
+    (indoor, heat) = after_minute(truth, indoor, heat, outdoor, minute >= off.seconds() / 60)
+  }
+
+  indoor
+}
+
+fn after_minute(
+  truth: Model,
+  first_indoor: F64,
+  first_heat: F64,
+  outdoor: F64,
+  is_on: Bool,
+) -> (F64, F64) {
+  var indoor = first_indoor, heat = first_heat
+  for _ in 0..4 {
+    heat += ((if is_on { 1.0 } else { 0.0 }) - heat) / truth.lag_minutes / 4.0
+    indoor += (truth.heat_loss * (outdoor - indoor) + truth.heater_strength * heat) / 240.0
+  }
+
+  (indoor, heat)
 }
 
 // Returns whether the loss and the strength are within 5% of the truth, and the lag is within 10%

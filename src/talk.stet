@@ -32,6 +32,7 @@ pub fn handle_connection(edit connection: listener.Connection) {
 
 fn respond(edit connection: listener.Connection, request: Request) -> Reply {
   match request.call.value {
+    :start(call) => calls.plan_start(call)
     :model(call) => calls.show_model(call.house)
     :fit(call) => calls.fit(call.house, progress => {
       connection.send(protocol.reply_line(request.id, :progress(progress)))
