@@ -31,7 +31,7 @@ pub fn plan_start(call: StartCall) -> Reply {
 }
 
 // Calls `report` after each round.
-pub fn fit<E>(house: Str, report: fn(Progress) fails E) -> Reply {
+pub fn fit(house: Str, report: fn(Progress)) -> Reply {
   readings = database.state().readings(house)
   days = compute(() => fitting.split(readings))
 

@@ -2,7 +2,9 @@
 import json
 import tasks
 import time
-import server/scenarios { checkpoint, power_loss, send_sigterm, set_disk_fault, start, write_bytes }
+import server/scenarios {
+  checkpoint, power_loss, send_sigterm, set_disk_fault, start, write_bytes, write_bytes_until,
+}
 import ./forecast
 import ./model { Model }
 import ./protocol
@@ -284,5 +286,95 @@ test "a house that's warm enough gets no start, and a question that can't be ans
     expect field(send("a", start_call(5, "elm", 19.0, now)), "code") == "wake_passed"
     expect field(send("a", start_call(5, "oak", 19.0, now + 1h)), "code") == "no_model"
     expect field(send("a", start_call(5, "ash", 19.0, now + 1h)), "code") == "unknown_house"
+  })
+}
+
+// ## Many calls on one connection
+
+// Sends lines, and reads until `count` requests have had their last reply. Returns those replies.
+fn last_replies(connection: Str, lines: [Text], count: Int) -> List<Text> {
+  sent = lines.map(line => "{line}\n").join("")
+  reply = write_bytes_until(
+    connection,
+    sent,
+    1m,
+    so_far => without_progress(so_far.bytes()).size >= count,
+  )
+  without_progress(reply.bytes())
+}
+
+fn without_progress(bytes: [u8]) -> List<Text> {
+  bytes.utf8_lossy().lines().filter(line => not line.contains(`"progress"`)).map(line => copy line)
+}
+
+fn id_of(reply: Str) -> Int { json.parse(reply).at("id").int() }
+
+test "a start is answered from the old model while a history and a fit are still going" {
+  with_server(() => {
+    _ = learn("a", "elm", small_house)
+    set_disk_fault(:slow(2s))
+    changed = Simulation { truth: cabin }.readings()
+    wake = Clock.now() + 8h
+
+    since = checkpoint()
+    urgent = last_replies(
+      "a",
+      [history(1, "elm", changed), fit(2, "elm"), start_call(3, "elm", 19.0, wake)],
+      1,
+    )
+    expect urgent.map(reply => id_of(reply)) == [3] and urgent[0].contains(`"version":1`)
+    expect checkpoint().at - since.at < 500
+
+    // The fit has run by now, but its model isn't used until it's on disk.
+    expect last_replies("a", [], 1).map(reply => id_of(reply)) == [1]
+    scenarios.wait(500ms)
+    expect last_replies("a", [start_call(4, "elm", 19.0, wake)], 1)[0].contains(`"version":1`)
+
+    expect was_adopted(last_replies("a", [], 1)[0])
+    expect send("a", start_call(5, "elm", 19.0, wake)).contains(`"version":2`)
+  })
+}
+
+test "many houses share a connection, and each fit sees the history that was sent before it" {
+  with_server(() => {
+    truths = [brick, cabin, simulation.underfloor, brick]
+    var lines = List<Text>()
+    for i, truth in truths {
+      lines.push(history(2 * i, "house-{i}", Simulation { truth, days: 5 }.readings()))
+      lines.push(fit(2 * i + 1, "house-{i}"))
+    }
+
+    replies = simulate(only: [], () => last_replies("a", lines, lines.size))
+    expect replies.map(reply => id_of(reply)).sorted() == List.filled_by(lines.size, id => id)
+    for i, truth in truths { expect is_close(current_model("a", "house-{i}"), truth) }
+  })
+}
+
+test "a gateway that's silent all night stays connected" {
+  with_server(() => {
+    expect send("a", history(1, "elm", [])) == saved(1, 0)
+    scenarios.wait(10h)
+    expect send("a", history(2, "elm", [])) == saved(2, 0)
+  })
+}
+
+test "a client that leaves during its fits does no harm, and a shutdown doesn't wait for them" {
+  with_server(() => {
+    _ = learn("a", "elm", small_house)
+    set_disk_fault(:slow(300ms))
+    work = List.filled_by(40, id => if id % 2 == 0 {
+      fit(id, "elm")
+    } else {
+      history(id, "oak", mild_readings([id]))
+    })
+
+    for client in ["leaver", "stayer"] { _ = last_replies(client, work, 1) }
+    scenarios.close("leaver")
+    expect current_model("a", "elm").version == 1
+
+    since = checkpoint()
+    send_sigterm()
+    expect since.exit_codes() == [0]
+    expect checkpoint().at - since.at < 2000
   })
 }

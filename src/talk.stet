@@ -1,44 +1,121 @@
-// Handles one connection: it reads each request, and sends the replies.
+// Handles one connection. One task reads the requests, answers the urgent ones itself and does all
+// the sending. Another saves histories in the order that they came, and the rest run fits.
+import cores
 import net
+import tasks
 import server/listener
+import ./backlog { Backlog, FitJob, Job, Work }
 import ./calls
-import ./protocol { Reply, Request }
+import ./protocol { Reply, reply_line, Request }
 import ./refusal { Refusal }
 
 const max_line_size = 1 << 20
 
 pub const options: listener.Options = listener.Options {
+  read_timeout: 60s,
   shutdown_timeout: 4s,
   files_per_connection: 0,
-  memory_per_connection: 8 * max_line_size,
+  memory_per_connection: 64 << 20,  // a full backlog and a few of the largest fits
 }
 
 pub fn handle_connection(edit connection: listener.Connection) {
+  // A gateway may be silent all night. TCP keepalive drops one that has died.
+  connection.idle_timeout = forever
+
+  changed = tasks.Notify.new()
+  fit_workers = max(cores.count() - 1, 1)  // One core is left for answering.
+  with Work = Backlog(changed) {
+    tasks.cancel_when(
+      () => converse(edit connection, changed),
+      () => {
+        _ = tasks.all(
+          () => run_jobs(changed),
+          () => tasks.each_index(fit_workers, _ => run_fits(changed)),
+        )
+      },
+    )
+  }
+}
+
+fn converse(edit connection: listener.Connection, changed: tasks.Notify) {
   loop {
+    send_output_until(edit connection, changed, () => Work.has_room())
     connection.mark_idle()  // A shutdown doesn't wait for a connection that is between requests.
-    line = connection.read_line(max_line_size)
-    request = protocol.parse(line) catch bad {
-      connection.send(protocol.reply_line(bad.id, protocol.bad_request(bad.problem)))
+    next = connection.read_line_or(max_line_size, changed, () => Work.has_output()) catch :closed {
+      // A client that has closed only its sending side still gets its replies.
+      return send_output_until(edit connection, changed, () => Work.is_done())
+    }
+
+    request = protocol.parse(next else continue) catch bad {
+      connection.send(reply_line(bad.id, protocol.bad_request(bad.problem)))
 
       // With no id, the client may be speaking another protocol, so its later lines mustn't run.
       if bad.id is none { return }
       continue
     }
 
-    reply = respond(edit connection, request) catch Refusal(refusal) { protocol.refused(refusal) }
-    connection.send(protocol.reply_line(request.id, reply))
+    if accept(request) is some(reply) { connection.send(reply_line(request.id, reply)) }
   }
 }
 
-fn respond(edit connection: listener.Connection, request: Request) -> Reply {
-  match request.call.value {
-    :start(call) => calls.plan_start(call)
-    :model(call) => calls.show_model(call.house)
-    :fit(call) => calls.fit(call.house, progress => {
-      connection.send(protocol.reply_line(request.id, :progress(progress)))
-    })
-    :history(call) => calls.save_history(call)
+// This always flushes, so that a start time isn't held back behind the requests that follow it.
+fn send_output_until(
+  edit connection: listener.Connection,
+  changed: tasks.Notify,
+  is_ready: nonblocking fn() -> Bool,
+) {
+  loop {
+    is_last = is_ready()
+    connection.send(Work.take_output())
+    connection.flush()
+    if is_last { return }
+    if not changed.wait_until(forever, () => is_ready() or Work.has_output()) {
+      fail listener.EndReason.aborted
+    }
   }
+}
+
+// Returns the reply to an urgent request, and leaves any other to the other tasks.
+fn accept(request: Request) -> Reply? {
+  // **Urgent calls** are answered with no fitting and no wait for the disk.
+  claim calls.fit never called
+  claim calls.save_history never called
+
+  match request.call.value {
+    :start(call) => return reply_from(() => calls.plan_start(call))
+    :model(call) => return reply_from(() => calls.show_model(call.house))
+    :history(call) => Work.add(Job { id: request.id, step: :history(call) })
+    :fit(call) => Work.add(Job { id: request.id, step: :fit(call.house) })
+  }
+
+  none
+}
+
+fn run_jobs(changed: tasks.Notify) {
+  while changed.wait_for_item(() => Work.next_job()) is :ok(job) {
+    match job.step {
+      :history(call) => finish(job.id, reply_from(() => calls.save_history(call)))
+      :fit(house) => if not Work.add_fit(FitJob { id: job.id, house }) {
+        finish(job.id, protocol.refused(:busy))
+      }
+    }
+  }
+}
+
+fn run_fits(changed: tasks.Notify) {
+  while changed.wait_for_item(() => Work.next_fit()) is :ok(job) {
+    reply = reply_from(() => calls.fit(job.house, progress => {
+      Work.report(reply_line(job.id, :progress(progress)))
+    }))
+
+    finish(job.id, reply)
+  }
+}
+
+fn finish(id: Int, reply: Reply) { Work.finish(reply_line(id, reply)) }
+
+fn reply_from(call: fn() -> Reply fails Refusal) -> Reply {
+  call() catch refusal { protocol.refused(refusal) }
 }
 
 pub fn send_goodbye(socket: net.Conn, reason: listener.EndReason) {
@@ -48,5 +125,5 @@ pub fn send_goodbye(socket: net.Conn, reason: listener.EndReason) {
     :draining | :idle | :stopped(_) | :closed | :aborted => return
   }
 
-  _ = Net.write(socket, protocol.reply_line(none, problem))
+  _ = Net.write(socket, reply_line(none, problem))
 }
