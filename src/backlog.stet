@@ -9,7 +9,7 @@ const max_unsaved_weight = 500_000
 const max_waiting_fits = 100_000
 
 // A fit takes its turn among the writes, so that it sees the readings that were sent before it.
-pub type Step = history(HistoryCall) | fit(HouseName)
+pub type Step = history(HistoryCall) | forget(HouseName) | fit(HouseName)
 
 pub data Job { id: Int, step: Step }
 pub data FitJob { id: Int, house: HouseName }

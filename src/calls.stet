@@ -2,21 +2,32 @@
 import cores
 import error
 import server/rules
+import server/saved_state
 import ./fitting
 import ./model { Model }
 import ./planning
 import ./protocol { Fitted, HistoryCall, Progress, Reply, rounded_error, Saved, StartCall }
 import ./refusal { Refusal }
 import ./state { database, State }
+import ./units { Reading }
 
 pub fn save_history(call: HistoryCall) -> Reply {
   readings = call.readings.map(reading => reading.to_reading())
-  readings_held = change((state, now) => {
-    state.add_readings(call.house, readings, now)
+  readings_held = change((state, tx) => {
+    state.add_readings(call.house, readings, tx.now)
     state.reading_count(call.house)
   })
 
   :saved(Saved { readings_held })
+}
+
+pub fn forget(house: Str) -> Reply {
+  change((state, tx) => {
+    tx.allow_when_full()
+    state.forget(house)
+  })
+
+  :forgotten
 }
 
 pub fn show_model(house: Str) -> Reply {
@@ -32,7 +43,7 @@ pub fn plan_start(call: StartCall) -> Reply {
 
 // Calls `report` after each round.
 pub fn fit(house: Str, report: fn(Progress)) -> Reply {
-  readings = database.state().readings(house)
+  (serial, readings) = snapshot(house)
   days = compute(() => fitting.split(readings))
 
   var latest: Model? = none
@@ -50,7 +61,7 @@ pub fn fit(house: Str, report: fn(Progress)) -> Reply {
   candidate = latest else panic("there's at least one round")
   judged = compute(() => fitting.judging_samples(candidate, days.held_back))
   (verdict, current) = change((state, _) => {
-    (state.consider(house, candidate, judged), state.current_model(house))
+    (state.consider(house, serial, candidate, judged), state.current_model(house))
   })
 
   :fitted(Fitted {
@@ -61,6 +72,11 @@ pub fn fit(house: Str, report: fn(Progress)) -> Reply {
   })
 }
 
+fn snapshot(house: Str) -> (Int, List<Reading>) {
+  saved = database.state()
+  (saved.house(house).serial, saved.readings(house))
+}
+
 // Runs `work` on a helper thread, so that this one can go on answering.
 fn compute<T: Copy + Owned>(work: pure fn() -> T fails Refusal) -> T {
   cores.compute(() => work()) else fail Refusal.busy
@@ -68,11 +84,11 @@ fn compute<T: Copy + Owned>(work: pure fn() -> T fails Refusal) -> T {
 
 // Runs `apply` on a draft of the State, and returns once its edits are on disk.
 fn change<T: Copy + Owned>(
-  apply: pure fn(edit State, Moment) -> T fails Refusal uses nothing,
+  apply: pure fn(edit State, edit saved_state.Tx) -> T fails Refusal uses nothing,
 ) -> T {
   database.change(
     rules.no_caller(),
-    (state, tx) => apply(edit state, tx.now),
+    (state, tx) => apply(edit state, edit tx),
   ) catch error.Error(e) {
     Log.line("can't save a change: {e}")
     fail if e.had_no_effect() { Refusal.not_saved } else { Refusal.maybe_saved }

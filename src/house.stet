@@ -10,10 +10,11 @@ import ./units { Minute }
 // fit, whether this model was new in it or was kept.
 pub data Rated { model: Model, version: Int, held_back_error: F64, judged_until: Minute }
 
-pub type House { pub readonly current: Rated? = none }
+// `serial` tells a house from an earlier one that had its name and was forgotten.
+pub type House { pub readonly serial: Int, pub readonly current: Rated? = none }
 pub House is store.Row
 
-pub fn House.new() -> House { House {} }
+pub fn House.new(serial: Int) -> House { House { serial } }
 
 // The errors of the candidate and of the model that it challenged, on the same samples.
 pub data Verdict { is_adopted: Bool, error: F64, previous_error: F64? }

@@ -378,3 +378,28 @@ test "a client that leaves during its fits does no harm, and a shutdown doesn't 
     expect checkpoint().at - since.at < 2000
   })
 }
+
+// ## Forgetting
+
+test "a forgotten house starts afresh, and others are left alone" {
+  with_server(() => {
+    for house in ["elm", "elm-2"] { _ = learn("a", house, small_house) }
+    for _ in 0..2 {
+      expect send("a", request(4, "forget", "elm").finish()) == `{"reply":"forgotten","id":4}`
+    }
+
+    expect send("a", history(5, "elm", [])) == saved(5, 0)
+    expect field(send("a", request(6, "model", "elm").finish()), "code") == "no_model"
+    expect send("a", history(7, "elm-2", [])) == saved(7, 5 * 48)
+    expect current_model("a", "elm-2").version == 1
+  })
+}
+
+test "a fit that's under way doesn't bring a forgotten house's model back" {
+  with_server(() => {
+    _ = send("a", history(1, "elm", small_house.readings()))
+    lines = [fit(2, "elm"), request(3, "forget", "elm").finish(), history(4, "elm", [])]
+    _ = simulate(only: [], () => last_replies("a", lines, 3))
+    expect field(send("a", request(5, "model", "elm").finish()), "code") == "no_model"
+  })
+}

@@ -14,7 +14,13 @@ pub type HouseName = Text where 1 <= it.size <= 128
 // The client picks `id`, and every reply to the request repeats it.
 pub data Request is Json { id: Int, call: format.Flat<Call> }
 
-pub type Call = history(HistoryCall) | fit(HouseCall) | model(HouseCall) | start(StartCall)
+pub type Call =
+  | history(HistoryCall)
+  | fit(HouseCall)
+  | model(HouseCall)
+  | start(StartCall)
+  | forget(HouseCall)
+
 pub Call is Json { tag = :member("call") }
 
 pub data HouseCall { house: HouseName }
@@ -62,6 +68,7 @@ pub type Reply =
   | fitted(Fitted)
   | model(ModelReport)
   | start(StartAnswer)
+  | forgotten
   | error(Problem)
 
 pub Reply is Json { tag = :member("reply") }

@@ -1,6 +1,6 @@
 // Why a call wasn't carried out. The client gets the case's name and its message.
 pub table Refusal    | message: Str {
-  unknown_house      | "no history has been sent for this house"
+  unknown_house      | "this house has sent no history, or it was forgotten"
   no_model           | "this house has no model yet, so ask for a fit"
   future_reading     | "a reading is dated over five minutes ahead of the server's clock"
   too_many_houses    | "the server has no room for another house"

@@ -17,6 +17,7 @@ data Day { readings: List<Reading> = [] }
 
 pub type State {
   houses: store.Table<Text, House> = store.Table(max_rows: max_houses),
+  last_serial: Int = 0,
   days: store.Table<(Text, Int), Day> = store.Table(),
 }
 
@@ -39,7 +40,8 @@ pub fn State.add_readings(edit self, name: Str, readings: [Reading], now: Moment
 
   if not @houses.has(name) {
     if @houses.size() >= max_houses { fail Refusal.too_many_houses }
-    @houses.insert(name, House())
+    @last_serial += 1
+    @houses.insert(name, House(@last_serial))
   }
 
   for number, added in readings.group_by(reading => reading.minute.floor_div(minutes_per_day)) {
@@ -63,6 +65,12 @@ pub fn State.readings(self, name: Str) -> List<Reading> {
   @days.all().under(name).values().flat_map(day => day.readings)
 }
 
+// Removes a house's readings and its model, if it has any.
+pub fn State.forget(edit self, name: Str) {
+  @houses.remove(name)
+  _ = @days.remove_range(:under(name))
+}
+
 // ## Models
 
 pub fn State.house(self, name: Str) -> House { @houses.get(name) else fail Refusal.unknown_house }
@@ -71,7 +79,15 @@ pub fn State.current_model(self, name: Str) -> Rated {
   @house(name).current else fail Refusal.no_model
 }
 
-pub fn State.consider(edit self, name: Str, candidate: Model, held_back: [Sample]) -> Verdict {
+// `serial` is the house's as of when the fit read its history.
+pub fn State.consider(
+  edit self,
+  name: Str,
+  serial: Int,
+  candidate: Model,
+  held_back: [Sample],
+) -> Verdict {
   edit found = @houses.get_to_edit(name) else fail Refusal.unknown_house
+  if found.serial != serial { fail Refusal.unknown_house }
   found.consider(candidate, held_back)
 }

@@ -1,3 +1,5 @@
+import ./simulation { brick }
+
 const today = 20_000
 const now = Moment.from_seconds(today * 86_400)
 
@@ -50,4 +52,18 @@ test "a full server refuses a new house, but not an old one" {
   for number in 0..max_houses { state.add_readings("{number}", [], now) }
   expect state.add_readings("new", [], now) fails :too_many_houses
   expect state.add_readings("7", [reading_at(0)], now) succeeds
+}
+
+test "a fit that outlasts its house isn't given to a new one with the same name" {
+  var state = State {}
+  readings = [reading_at(0), reading_at(10)]
+  samples = readings.map(reading => Sample { reading })
+  state.add_readings("a", readings, now)
+  serial = state.house("a").serial
+
+  state.forget("a")
+  expect state.consider("a", serial, brick, samples) fails :unknown_house
+  state.add_readings("a", [], now)
+  expect state.consider("a", serial, brick, samples) fails :unknown_house
+  expect state.consider("a", state.house("a").serial, brick, samples).is_adopted
 }

@@ -1,5 +1,5 @@
 // Handles one connection. One task reads the requests, answers the urgent ones itself and does all
-// the sending. Another saves histories in the order that they came, and the rest run fits.
+// the sending. Another makes the writes in the order that they came, and the rest run fits.
 import cores
 import net
 import tasks
@@ -80,11 +80,13 @@ fn accept(request: Request) -> Reply? {
   // **Urgent calls** are answered with no fitting and no wait for the disk.
   claim calls.fit never called
   claim calls.save_history never called
+  claim calls.forget never called
 
   match request.call.value {
     :start(call) => return reply_from(() => calls.plan_start(call))
     :model(call) => return reply_from(() => calls.show_model(call.house))
     :history(call) => Work.add(Job { id: request.id, step: :history(call) })
+    :forget(call) => Work.add(Job { id: request.id, step: :forget(call.house) })
     :fit(call) => Work.add(Job { id: request.id, step: :fit(call.house) })
   }
 
@@ -95,6 +97,7 @@ fn run_jobs(changed: tasks.Notify) {
   while changed.wait_for_item(() => Work.next_job()) is :ok(job) {
     match job.step {
       :history(call) => finish(job.id, reply_from(() => calls.save_history(call)))
+      :forget(house) => finish(job.id, reply_from(() => calls.forget(house)))
       :fit(house) => if not Work.add_fit(FitJob { id: job.id, house }) {
         finish(job.id, protocol.refused(:busy))
       }
