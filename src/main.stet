@@ -1,4 +1,4 @@
-// preheat --listen HOST:PORT [--data DIR]
+// [TOKENS=name:token,…] preheat --listen HOST:PORT [--data DIR]
 //
 // Learns how each house warms and cools, and says when to start heating it. README.md has the
 // protocol.
@@ -6,8 +6,10 @@ import cli
 import net
 import system
 import tasks
+import server/config
 import server/listener
 import server/saved_state
+import ./sign_in
 import ./state { database }
 import ./talk
 
@@ -16,13 +18,13 @@ data Options is cli.Cli {
   data: cli.File?,      // the folder that holds the readings and models (data by default)
 }
 
-fn serve(address: net.Address) {
+fn serve(address: net.Address, tokens: config.Tokens?) {
   has_listened = listener.serve(
     address.host,
     address.port,
     talk.options,
     port => Console.line("listening on {address.line_with_port(port)}"),
-    connection => talk.handle_connection(edit connection),
+    connection => talk.handle_connection(edit connection, tokens),
     talk.send_goodbye,
   )
   if not has_listened { tasks.quit(1) }
@@ -31,8 +33,9 @@ fn serve(address: net.Address) {
 fn main() {
   system.private_file_modes()  // The readings show when people are at home.
   options = cli.read<Options>("preheat")
+  tokens = sign_in.read_tokens(options.listen)
   folder: Path = options.data?.path() else "data"
   with saved_state.Store = database.open_in(folder, saved_state.Options {}) {
-    database.upkeep().run(() => serve(options.listen))
+    database.upkeep().run(() => serve(options.listen, tokens))
   }
 }

@@ -403,3 +403,27 @@ test "a fit that's under way doesn't bring a forgotten house's model back" {
     expect field(send("a", request(5, "model", "elm").finish()), "code") == "no_model"
   })
 }
+
+// ## Signing in
+
+test "with tokens, a client that hasn't shown one can do nothing" {
+  token = "0123456789abcdef0123"
+  scenarios.run(main, settings: ["--listen", "0.0.0.0:8090", "TOKENS=gateway:{token}"], () => {
+    write = history(1, "elm", mild_readings([0]))
+    first = each(`{"token":"wrong"}`, `{"token":""}`, write)
+    reply = write_bytes("stranger", "{first}\n{write}\n", 10s)
+    expect field(reply.bytes().utf8_lossy(), "code") == "bad_token"
+    expect reply.is_closed()
+
+    expect send("gateway", json.object().put("token", token).finish()) == `{"reply":"signed_in"}`
+    expect send("gateway", history(2, "elm", [])) == saved(2, 0)
+  })
+}
+
+test "without tokens, the server won't listen where other machines can connect" {
+  scenarios.run(main, autostart: false, settings: ["--listen", "0.0.0.0:8090"], () => {
+    since = checkpoint()
+    start([])
+    expect since.exit_codes() == [2]
+  })
+}

@@ -63,6 +63,7 @@ pub fn parse(line: [u8]) -> Request {
 
 // A request gets exactly one reply that isn't `progress`, and that's its last.
 pub type Reply =
+  | signed_in
   | saved(Saved)
   | progress(Progress)
   | fitted(Fitted)

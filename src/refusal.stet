@@ -1,5 +1,6 @@
 // Why a call wasn't carried out. The client gets the case's name and its message.
 pub table Refusal    | message: Str {
+  bad_token          | "the first line has to hold a valid token"
   unknown_house      | "this house has sent no history, or it was forgotten"
   no_model           | "this house has no model yet, so ask for a fit"
   future_reading     | "a reading is dated over five minutes ahead of the server's clock"

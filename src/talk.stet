@@ -3,11 +3,13 @@
 import cores
 import net
 import tasks
+import server/config
 import server/listener
 import ./backlog { Backlog, FitJob, Job, Work }
 import ./calls
 import ./protocol { Reply, reply_line, Request }
 import ./refusal { Refusal }
+import ./sign_in
 
 const max_line_size = 1 << 20
 
@@ -18,7 +20,12 @@ pub const options: listener.Options = listener.Options {
   memory_per_connection: 64 << 20,  // a full backlog and a few of the largest fits
 }
 
-pub fn handle_connection(edit connection: listener.Connection) {
+pub fn handle_connection(edit connection: listener.Connection, tokens: config.Tokens?) {
+  // **Sign-in.** If there are tokens, no request is read until the client has shown one.
+  claim before converse(_, _) { tokens is none or sign_in.admit returned true }
+
+  if tokens is some(known) and not sign_in.admit(edit connection, known) { return }
+
   // A gateway may be silent all night. TCP keepalive drops one that has died.
   connection.idle_timeout = forever
 
@@ -123,7 +130,7 @@ fn reply_from(call: fn() -> Reply fails Refusal) -> Reply {
 
 pub fn send_goodbye(socket: net.Conn, reason: listener.EndReason) {
   problem = match reason {
-    :too_long => protocol.bad_request("a line may have at most {max_line_size} bytes")
+    :too_long => protocol.bad_request("the line is too long")
     :full => protocol.refused(:busy)
     :draining | :idle | :stopped(_) | :closed | :aborted => return
   }
