@@ -1,0 +1,126 @@
+#!/usr/bin/env python3
+"""Runs the built server at its largest sizes, with real sockets, threads and time."""
+import datetime
+import json
+import os
+import pathlib
+import socket
+import subprocess
+import sys
+import threading
+import time
+
+DEMO = pathlib.Path(__file__).resolve().parent.parent / "demo"
+sys.path.insert(0, str(DEMO))
+sys.dont_write_bytecode = True
+from gateway import encode, simulate, start_call
+
+PORT = int(os.environ["PORT"])
+HOUSES = int(os.environ.get("HOUSES", 12))
+
+
+def start_server():
+    command = [os.environ["PROGRAM"], "--listen", f"127.0.0.1:{PORT}"]
+    server = subprocess.Popen(command, stdout=subprocess.PIPE)
+    assert server.stdout.readline().startswith(b"listening")
+    return server
+
+
+def connect():
+    return socket.create_connection(("127.0.0.1", PORT), timeout=120)
+
+
+def exchange(lines):
+    """Sends the lines, closes the sending side, and returns all the replies."""
+    with connect() as connection:
+        def send():
+            connection.sendall(b"".join(lines))
+            connection.shutdown(socket.SHUT_WR)
+
+        threading.Thread(target=send, daemon=True).start()
+        return [json.loads(line) for line in connection.makefile()]
+
+
+def check_demo():
+    output = subprocess.check_output([sys.executable, DEMO / "gateway.py", str(PORT)])
+    outcomes = [json.loads(line).get("outcome") for line in output.splitlines()]
+    assert outcomes[-2:] == ["on_time", "too_late"], output
+
+
+def upload_largest_histories():
+    """Each house gets a reading a minute for more days than are kept, in lines of nearly 1 MiB."""
+    readings = simulate(61, 1)
+    lines = [
+        encode(house, dict(call="history", house=f"h{house}", readings=readings[at:at + 14_000]))
+        for house in range(HOUSES)
+        for at in range(0, len(readings), 14_000)
+    ]
+    assert 0.9 * 2**20 < max(map(len, lines)) <= 2**20
+    began = time.monotonic()
+    replies = exchange(lines)
+    assert [reply["reply"] for reply in replies] == ["saved"] * len(lines), replies
+    assert 59 * 1440 < replies[-1]["readings_held"] <= 60 * 1440
+    print(f"saved {HOUSES * len(readings)} readings in {time.monotonic() - began:.1f} s")
+
+
+def ask_during_fits():
+    """Asks the longest question again and again, on the connection that has all the fits."""
+    with connect() as connection:
+        connection.setsockopt(socket.IPPROTO_TCP, socket.TCP_NODELAY, 1)
+        replies = map(json.loads, connection.makefile())
+        began = time.monotonic()
+        for house in range(HOUSES):
+            connection.sendall(encode(house, dict(call="fit", house=f"h{house}")))
+
+        fits, waits = [], []
+        while len(fits) < HOUSES:
+            time.sleep(0.01)
+            question = encode(-1, start_call("elm", 168))
+            asked_at, asked = time.time(), time.monotonic()
+            connection.sendall(question)
+            while (reply := next(replies))["id"] != -1:
+                if reply["reply"] != "progress":
+                    fits.append(reply)
+            waits.append(time.monotonic() - asked)
+            start = datetime.datetime.fromisoformat(reply["start"].replace("Z", "+00:00"))
+            assert start.timestamp() > asked_at and start.timestamp() % 60 == 0, reply
+        elapsed = time.monotonic() - began
+
+    for fit in fits:
+        assert fit["adopted"] and fit["held_back_error"] < 0.1, fit
+        for name, truth in [("heat_loss", 0.05), ("heater_strength", 2), ("lag_minutes", 25)]:
+            assert abs(fit["model"][name] / truth - 1) < 0.05, fit
+
+    waits.sort()
+    median = waits[len(waits) // 2]
+    print(f"{HOUSES} fits took {elapsed:.1f} s, and {len(waits)} starts were answered meanwhile,")
+    print(f"in {median * 1000:.1f} ms at the median and {waits[-1] * 1000:.1f} ms at worst")
+
+    # If a start waited for even one of a fit's four rounds, it would take longer than this.
+    assert median < elapsed / HOUSES / 8
+
+
+def models():
+    return exchange([encode(n, dict(call="model", house=f"h{n}")) for n in range(HOUSES)])
+
+
+server = start_server()
+try:
+    check_demo()
+    upload_largest_histories()
+    ask_during_fits()
+
+    before = models()
+    server.kill()
+    server.wait()
+    server = start_server()
+    assert models() == before and len(before) == HOUSES
+
+    # A shutdown doesn't wait for fits.
+    with connect() as connection:
+        connection.sendall(encode(0, dict(call="fit", house="h0")) * 500)
+        assert connection.recv(1)
+        server.terminate()
+        assert server.wait(10) == 0
+finally:
+    server.kill()
