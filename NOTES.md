@@ -8,6 +8,10 @@
   afterward. A thermostat that holds a night minimum will therefore be warm a little early.
 - **Should the sun and the people in a house be modeled?** The spec names heat loss, heater strength
   and lag, so only those are fitted. Other warmth shows up in the held-back error.
+- **How soon should a changed house be relearned?** A fit weighs all the kept days alike. A house
+  that suddenly cools faster, or whose heater weakens, looks at first as if its windows were open,
+  so its old model stays. After a known change, the gateway should `forget` the house and send only
+  the readings since.
 
 ## Rules that must always hold
 1. I'm never told to start in the past, or partway through a minute.
@@ -19,3 +23,43 @@
 5. Airing a room doesn't teach the server that my home is drafty.
 6. A question about when to start never waits for a fit.
 7. Readings and models that the server has confirmed survive a crash.
+
+## Other rules
+**Readings**
+- Times count to the minute. Readings may come in any order, and a later one for the same minute
+  replaces the earlier.
+- Temperatures run from -100 to 100 °C. One bad reading refuses its whole request, and so does one
+  that's dated over five minutes ahead of the server's clock.
+- A house keeps its newest 60 UTC days that have readings, and older ones are dropped.
+
+**Fits**
+- A fit runs only when it's asked for. It's dropped if its connection breaks or the server stops, as
+  are writes that haven't begun. A client that closes only its sending side still gets its replies.
+- Readings over 90 minutes apart are a gap, which is neither predicted nor counted as history.
+- Apart from gaps and open windows, a fit needs two days to train on, with two hours of full heating
+  in them, and one of its two held-back days.
+- A half hour looks like an open window if its unexplained drop is over 0.1 °C, over a quarter of the
+  house's usual loss and well above the noise. It's set aside with the hour after it. So is an
+  unexplained rise of over 5 °C, which is taken for a faulty sensor.
+- The new model decides what's set aside in the held-back days, and both are scored on what's left.
+- A tie keeps the old model. A fit fails with `superseded` if one on newer readings finished first.
+- A fit fails with `no_fit` unless it finds a heat loss of 0.002 to 2 an hour and a strength of 0.05
+  to 100 °C an hour. The lag is the best one from 1 to 480 minutes.
+
+**Start times**
+- The server's clock says what's past. The earliest start is the first whole minute that's over a
+  second away, which leaves time for the answer to arrive.
+- The wake time has to be in the next seven days, and is rounded down to its minute.
+- A forecast's points are joined by straight lines, and its first and last stand for up to three
+  hours beyond themselves. One that doesn't then cover now and the wake time is refused.
+- Temperatures in an answer are rounded to 0.01 °C, and a shortfall is at least that.
+
+**Connections and quotas**
+- Everyone who's let in may use every house. Without `TOKENS`, that's anyone on this machine.
+- An unknown field is a `bad_request`. A line with no `id`, a line over 1 MiB or a bad token closes
+  the connection. An idle connection stays open.
+- There's room for 100,000 houses, with names of 1 to 128 bytes, as far as memory allows. All kept
+  readings are in memory, at about 32 bytes each.
+- A connection may have 100,000 fits waiting, and more get `busy`.
+- While about 500,000 of a connection's readings are waiting for the disk, it isn't read, which
+  delays a `start` behind them too. A bulk upload that large should use a connection of its own.
