@@ -10,7 +10,7 @@
   and lag, so only those are fitted. Other warmth shows up in the held-back error.
 - **How soon should a changed house be relearned?** A fit weighs all the kept days alike. A house
   that suddenly cools faster, or whose heater weakens, looks at first as if its windows were open,
-  so its old model stays. After a known change, the gateway should `forget` the house and send only
+  so its old model may stay. After a known change, the gateway should `forget` the house and send only
   the readings since.
 
 ## Rules that must always hold

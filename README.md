@@ -63,12 +63,13 @@ a reply, it's safe to send the request again. NOTES.md has the limits and the sm
   `too_late` means that the earliest start falls short, and `warm_enough` that no heat is needed.
 - An answer has a shortfall above zero exactly when it's `too_late`.
 - When a fit's model is considered, it's adopted exactly if the house has none or it scores a lower
-  error than the old one on the same samples. A fit never leaves a house with a worse one, or none.
+  error than the old one on the same samples. Otherwise the old one stays.
 - The code that answers `start` and `model` never runs a fit or a write.
 - If there are tokens, no request is read until the sign-in check has passed.
 
 ## What's only tested
-- The prediction, the forecast's interpolation, the size of a shortfall, and how an error is scored.
+- The prediction, the forecast's interpolation, the size of a shortfall, how an error is scored,
+  and that each call passes the right values to the proved functions.
 - That fits recover a house, find its open windows and aren't swayed by the held-back days. All of
   that is on simulated houses that follow the same equations, and none on real ones.
 - The protocol, the check of a token, clients that act at once, and that confirmed readings and
