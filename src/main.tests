@@ -8,7 +8,7 @@ import server/scenarios {
 import ./forecast
 import ./model { Model }
 import ./protocol
-import ./simulation { brick, cabin, Simulation }
+import ./simulation { brick, cabin, Home, Simulation }
 import ./units { Reading }
 
 with scenarios
@@ -186,6 +186,43 @@ test "a fit on bad readings is turned down, and one on a changed house is adopte
 
     expect was_adopted(learn("a", "elm", Simulation { truth: cabin, days: 7 }))
     expect is_close(current_model("a", "elm"), cabin) and current_model("a", "elm").version == 2
+  })
+}
+
+const turned_up = Model { ..brick, heater_strength: 4.0 }
+
+// Fits a house after a week, and again after three weeks with its boiler turned up and two days as
+// `lately`. Returns the second fit's last reply.
+fn refit_after_boiler_change(lately: Model, is_aired: Bool) -> json.Doc {
+  var home = Home(0, outdoor: 11.0)
+  home.run_days(Model { ..brick, heat_loss: 0.055 }, 7, is_aired)
+  first_week = home.readings.size
+  _ = send("a", history(1, "elm", home.readings))
+  expect was_adopted(last_line(send("a", fit(2, "elm"))))
+
+  home.run_days(turned_up, 21, is_aired)
+  home.run_days(lately, 2, is_aired)
+  expect send("a", history(3, "elm", home.readings[first_week..])) == saved(3, 30 * 288 + 1)
+  json.parse(last_line(send("a", fit(4, "elm"))))
+}
+
+test "a model that overrates the heater doesn't win by taking its misses for open windows" {
+  with_server(() => {
+    fitted = refit_after_boiler_change(brick, is_aired: each(false, true))
+    expect not fitted.at("adopted").bool()
+    expect fitted.at("held_back_error").float() > 0.5
+    expect fitted.at("previous_held_back_error").float() < 0.1
+    expect current_model("a", "elm").version == 1
+  })
+}
+
+test "a boiler that stays turned up is learned, though the house is aired every day" {
+  with_server(() => {
+    fitted = refit_after_boiler_change(turned_up, is_aired: true)
+    expect fitted.at("adopted").bool() and fitted.at("held_back_error").float() < 0.1
+
+    adopted = current_model("a", "elm")
+    expect adopted.version == 2 and 3.8 < adopted.heater_strength < 4.2
   })
 }
 

@@ -3,7 +3,7 @@
 import math { tau }
 import random
 import ./model { Model }
-import ./units { Reading }
+import ./units { Celsius, Reading }
 
 pub const brick = Model { heat_loss: 0.05, heater_strength: 2.0, lag_minutes: 25.0 }
 pub const cabin = Model { heat_loss: 0.25, heater_strength: 8.0, lag_minutes: 6.0 }
@@ -45,6 +45,59 @@ pub fn Simulation.readings(self) -> List<Reading> {
   }
 
   readings
+}
+
+// A house whose heater a test switches by hand. Its sensor has no noise, and reports to 0.01
+// degrees.
+pub type Home {
+  pub readonly minute: Int,
+  pub readonly indoor: F64 = 20.0,
+  pub readonly readings: List<Reading>,
+  outdoor: Celsius,
+  minutes_per_reading: Int,
+  heat: F64 = 0.0,
+  unreported_minutes: Int = 0,
+  heated_minutes: Int = 0,  // of the unreported ones
+}
+
+// The first reading is at `minute`, with a cold heater.
+pub fn Home.new(minute: Int, outdoor: Celsius, minutes_per_reading: Int = 5) -> Home {
+  readings: List<Reading> = [Reading { minute, indoor: 20.0, outdoor, heater: 0.0 }]
+  Home { minute, readings, outdoor, minutes_per_reading }
+}
+
+pub fn Home.run(edit self, truth: Model, time: Duration, is_on: Bool) {
+  for _ in 0..time.seconds() / 60 {
+    (indoor, heat) = after_minute(truth, @indoor, @heat, @outdoor, is_on)
+    @indoor = indoor
+    @heat = heat
+    @minute += 1
+    @unreported_minutes += 1
+    if is_on { @heated_minutes += 1 }
+    if @unreported_minutes == @minutes_per_reading {
+      @readings.push(Reading {
+        minute: @minute,
+        indoor: (indoor * 100.0).round() / 100.0,
+        outdoor: @outdoor,
+        heater: F64(@heated_minutes) / F64(@unreported_minutes),
+      })
+
+      @unreported_minutes = 0
+      @heated_minutes = 0
+    }
+  }
+}
+
+// Runs days that are heated from 6:00 to 9:00, and may be aired from 15:00 to 15:30.
+pub fn Home.run_days(edit self, truth: Model, days: Int, is_aired: Bool) {
+  aired = Model { ..truth, heat_loss: truth.heat_loss + (if is_aired { 0.6 } else { 0.0 }) }
+  for _ in 0..days {
+    @run(truth, 6h, is_on: false)
+    @run(truth, 3h, is_on: true)
+    @run(truth, 6h, is_on: false)
+    @run(aired, 30m, is_on: false)
+    @run(truth, 8h + 30m, is_on: false)
+  }
 }
 
 // Returns the temperature after the heater has been off for a while, and then on.
