@@ -5,6 +5,7 @@ import ./history { Sample }
 import ./model { Model }
 import ./refusal { Refusal }
 import ./units { Minute }
+import ./windows
 
 // `version` counts the models that the house has had. The other two fields come from the latest
 // fit, whether this model was new in it or was kept.
@@ -22,6 +23,9 @@ pub data Verdict { is_adopted: Bool, error: F64, previous_error: F64? }
 // The old model is scored here, and not when the fit began, since another fit may have replaced it
 // in the meantime. `held_back` has to have something to predict.
 pub fn House.consider(edit self, candidate: Model, held_back: [Sample]) -> Verdict {
+  // A candidate can't hide its misses in hours that the house's model explains.
+  proved require if @current is some(rated) { windows.agrees_to_set_aside(rated.model, held_back) }
+
   // **Adoption.** A candidate is adopted exactly when there's no model yet, or it has less error.
   claim if succeeds {
     result.is_adopted

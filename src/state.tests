@@ -1,4 +1,5 @@
-import ./simulation { brick }
+import ./fitting
+import ./simulation { brick, Home }
 
 const today = 20_000
 const now = Moment.from_seconds(today * 86_400)
@@ -66,4 +67,45 @@ test "a fit that outlasts its house isn't given to a new one with the same name"
   state.add_readings("a", [], now)
   expect state.consider("a", serial, brick, samples) fails :unknown_house
   expect state.consider("a", state.house("a").serial, brick, samples).is_adopted
+}
+
+fn challenge(edit state: State, candidate: Model, held_back: [Reading]) -> Verdict {
+  judged = fitting.judging_samples(candidate, held_back)
+  state.consider("a", state.house("a").serial, candidate, judged)
+}
+
+// From a third to three times.
+fn factor(step: u8) -> F64 { 3.0.pow((F64(step) - 127.5) / 127.5) }
+
+// The house's model is nearly right, and the candidate may be wrong in any way. The test knows when
+// the window was open, so it can score both without asking either.
+test "a model is never replaced by one that predicts the unaired hours far worse" (
+  heat_loss_step: u8,
+  strength_step: u8,
+  lag_step: u8,
+  is_aired: Bool,
+) {
+  var home = Home(0, outdoor: 11.0), state = State {}
+  home.run_days(brick, 2, is_aired)
+  state.add_readings("a", home.readings, now)
+  holder = Model { ..brick, heat_loss: 0.06 }
+  expect challenge(edit state, holder, home.readings).is_adopted
+
+  // One that has only the heater wrong explains the most hours, so it has the most to gain.
+  candidate = Model {
+    heat_loss: brick.heat_loss * each(1.0, factor(heat_loss_step)),
+    heater_strength: brick.heater_strength * factor(strength_step),
+    lag_minutes: brick.lag_minutes * factor(lag_step),
+  }
+
+  unaired = home.readings.map(reading => Sample {
+    reading,
+    is_set_aside: is_aired and 15 * 60 <= reading.minute % minutes_per_day <= 16 * 60,
+  })
+
+  old_error = history.error(holder, unaired) else panic("there are no samples")
+  new_error = history.error(candidate, unaired) else panic("there are no samples")
+  verdict = challenge(edit state, candidate, home.readings)
+  if new_error > 1.5 * old_error { expect not verdict.is_adopted }
+  if old_error > 1.5 * new_error { expect verdict.is_adopted }
 }
