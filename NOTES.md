@@ -19,7 +19,8 @@
    minute longer than that takes.
 3. If my home can't be warm on time, I'm told so, and by how much it will fall short.
 4. My home's model is only replaced by one that predicts the held-back days better, and no model is
-   fitted on the days that judge it.
+   fitted on the days that judge it. It's never replaced by one that only looks better because the
+   hours that it gets wrong were left out, where the old model explains those hours.
 5. Airing a room doesn't teach the server that my home is drafty.
 6. A question about when to start never waits for a fit.
 7. Readings and models that the server has confirmed survive a crash.
@@ -41,7 +42,6 @@
 - A half hour looks like an open window if its unexplained drop is over 0.1 °C, over a quarter of the
   house's usual loss and well above the noise. It's set aside with the hour after it. So is an
   unexplained rise of over 5 °C, which is taken for a faulty sensor.
-- The new model decides what's set aside in the held-back days, and both are scored on what's left.
 - A tie keeps the old model. A fit fails with `superseded` if one on newer readings finished first.
 - A fit fails with `no_fit` unless it finds a heat loss of 0.002 to 2 an hour and a strength of 0.05
   to 100 °C an hour. The lag is the best one from 1 to 480 minutes.

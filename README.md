@@ -43,6 +43,12 @@ predictions of up to four hours.
 - A model has a `version`, `heat_loss` (the share of the difference from outdoors that's lost in an
   hour), `heater_strength` (°C an hour), `lag_minutes` and its latest `held_back_error`.
 
+A stretch of the held-back days is set aside only if both models take it for an open window, and both
+errors are over all that's left. A first model decides that alone. Readings can't always tell weak
+heating from a window, so if both models overrate the heater, its hours may still be set aside. The
+error then reads too low, or the fit is refused with `too_little_history`. The remedy is to `forget`
+the house, and send only the readings since its heating changed.
+
 **A start** has the `model` that it used, the temperature that's `expected` at the wake time, and an
 `outcome`:
 
@@ -64,6 +70,9 @@ a reply, it's safe to send the request again. NOTES.md has the limits and the sm
 - An answer has a shortfall above zero exactly when it's `too_late`.
 - When a fit's model is considered, it's adopted exactly if the house has none or it scores a lower
   error than the old one on the same samples. Otherwise the old one stays.
+- Those samples leave out a held-back reading exactly if both models would set it aside. The old
+  model is the one that the house has at that moment, even if another fit has just replaced it. What
+  one model takes for a window is only tested.
 - The code that answers `start` and `model` never runs a fit or a write.
 - If there are tokens, no request is read until the sign-in check has passed.
 

@@ -59,9 +59,8 @@ pub fn fit(house: Str, report: fn(Progress)) -> Reply {
   }
 
   candidate = latest else panic("there's at least one round")
-  judged = compute(() => fitting.judging_samples(candidate, days.held_back))
   (verdict, current) = change((state, _) => {
-    (state.consider(house, serial, candidate, judged), state.current_model(house))
+    (state.consider(house, serial, candidate, days.held_back), state.current_model(house))
   })
 
   :fitted(Fitted {

@@ -68,9 +68,26 @@ fn heating_minutes(samples: [Sample]) -> F64 {
   total
 }
 
-// Returns the held-back samples that both the new model and the old one are judged on.
-pub fn judging_samples(candidate: Model, held_back: [Reading]) -> List<Sample> {
-  samples = windows.set_aside(candidate, held_back)
+// Returns the held-back samples that the candidate is judged on, along with `holder`, the house's
+// model. A model takes the hours that it overrates for open windows, so neither decides alone.
+pub fn judging_samples(candidate: Model, holder: Model?, held_back: [Reading]) -> List<Sample> {
+  // Every reading is there, and it's set aside exactly if each model would set it aside.
+  claim if succeeds { identical(result.map(sample => sample.reading), held_back) }
+  claim if succeeds {
+    every at in 0..held_back.size {
+      result[at].is_set_aside
+        == (windows.set_aside(candidate, held_back)[at].is_set_aside
+          and (holder is not some(model) or windows.set_aside(model, held_back)[at].is_set_aside))
+    }
+  }
+
+  var samples = windows.set_aside(candidate, held_back)
+  if holder is some(model) {
+    for at, sample in windows.set_aside(model, held_back) {
+      if not sample.is_set_aside { samples[at].is_set_aside = false }
+    }
+  }
+
   if history.usable_minutes(samples) < min_judged_minutes { fail Refusal.too_little_history }
   samples
 }

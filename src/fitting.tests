@@ -1,5 +1,5 @@
 import random
-import ./simulation { brick, cabin, is_close, Simulation, underfloor }
+import ./simulation { brick, cabin, Home, is_close, Simulation, underfloor }
 
 fn last_round(readings: [Reading]) -> Round {
   training = split(readings).training
@@ -26,7 +26,7 @@ test "daily airing doesn't make a house look drafty" {
   expect is_close(round.model, truth)
   expect 4 * house.airing_minutes <= round.minutes_set_aside <= 4 * (house.airing_minutes + 130)
 
-  judged = judging_samples(round.model, split(readings).held_back)
+  judged = judging_samples(round.model, none, split(readings).held_back)
   expect judged.all(it => it.is_set_aside or not house.is_window_open(it.reading.minute))
   true_error = history.error(truth, judged) else panic("there are no samples")
   expect history.error(round.model, judged) is some(degrees) and degrees < 1.1 * true_error
@@ -75,5 +75,25 @@ test "a history that's too short, too sparse or unheated is refused" {
 
 test "a model isn't judged on the scraps that open windows leave" {
   aired = Simulation { days: 2, airing_minutes: 800 }.readings()
-  expect judging_samples(brick, aired) fails :too_little_history
+  expect judging_samples(brick, each(none, brick), aired) fails :too_little_history
+}
+
+test "only a first model, or one that the old model agrees with, is refused for what it sets aside" {
+  readings = Simulation { days: 2, minutes_per_reading: 5, noise: 0.0 }.readings()
+  too_snug = Model { ..brick, heat_loss: 0.01 }
+  expect judging_samples(too_snug, each(none, too_snug), readings) fails :too_little_history
+  expect judging_samples(too_snug, brick, readings).all(sample => not sample.is_set_aside)
+  expect judging_samples(brick, too_snug, readings).all(sample => not sample.is_set_aside)
+}
+
+test "a window that both models see is set aside, and the hours that just one overrates aren't" {
+  var home = Home(0, outdoor: 11.0)
+  home.run_days(brick, 2, is_aired: true)
+  overrated = Model { ..brick, heater_strength: 4.0 }
+  (candidate, holder) = each((overrated, brick), (brick, overrated))
+  for sample in judging_samples(candidate, holder, home.readings) {
+    since_opening = sample.reading.minute % minutes_per_day - 15 * 60
+    if 0 <= since_opening <= 30 { expect sample.is_set_aside }
+    if not (-30 <= since_opening <= 120) { expect not sample.is_set_aside }
+  }
 }

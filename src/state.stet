@@ -1,7 +1,7 @@
 // The saved data.
 import server/saved_state
 import server/store
-import ./history { Sample }
+import ./fitting
 import ./house { House, Rated, Verdict }
 import ./model { Model }
 import ./refusal { Refusal }
@@ -85,9 +85,11 @@ pub fn State.consider(
   name: Str,
   serial: Int,
   candidate: Model,
-  held_back: [Sample],
+  held_back: [Reading],
 ) -> Verdict {
   edit found = @houses.get_to_edit(name) else fail Refusal.unknown_house
   if found.serial != serial { fail Refusal.unknown_house }
-  found.consider(candidate, held_back)
+
+  // Another fit may have replaced the model since this one began, so the samples are chosen here.
+  found.consider(candidate, fitting.judging_samples(candidate, found.current?.model, held_back))
 }

@@ -1,5 +1,5 @@
-import ./fitting
-import ./simulation { brick, Home }
+import ./history { Sample }
+import ./simulation { brick, Home, Simulation }
 
 const today = 20_000
 const now = Moment.from_seconds(today * 86_400)
@@ -57,21 +57,19 @@ test "a full server refuses a new house, but not an old one" {
 
 test "a fit that outlasts its house isn't given to a new one with the same name" {
   var state = State {}
-  readings = [reading_at(0), reading_at(10)]
-  samples = readings.map(reading => Sample { reading })
+  readings = Simulation { days: 2 }.readings()
   state.add_readings("a", readings, now)
   serial = state.house("a").serial
 
   state.forget("a")
-  expect state.consider("a", serial, brick, samples) fails :unknown_house
+  expect state.consider("a", serial, brick, readings) fails :unknown_house
   state.add_readings("a", [], now)
-  expect state.consider("a", serial, brick, samples) fails :unknown_house
-  expect state.consider("a", state.house("a").serial, brick, samples).is_adopted
+  expect state.consider("a", serial, brick, readings) fails :unknown_house
+  expect state.consider("a", state.house("a").serial, brick, readings).is_adopted
 }
 
 fn challenge(edit state: State, candidate: Model, held_back: [Reading]) -> Verdict {
-  judged = fitting.judging_samples(candidate, held_back)
-  state.consider("a", state.house("a").serial, candidate, judged)
+  state.consider("a", state.house("a").serial, candidate, held_back)
 }
 
 // From a third to three times.

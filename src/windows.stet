@@ -42,7 +42,9 @@ pub fn set_aside(model: Model, readings: [Reading]) -> List<Sample> {
 // Whether the model would itself set aside every sample that's set aside.
 pub spec fn agrees_to_set_aside(model: Model, samples: [Sample]) -> Bool {
   own = set_aside(model, samples.map(sample => sample.reading))
-  every at in 0..samples.size { if samples[at].is_set_aside { own[at].is_set_aside } }
+  every at in 0..samples.size {
+    if samples[at].is_set_aside { own[at].is_set_aside }
+  }
 }
 
 // Noise goes both ways and a window only one, so the rises measure the noise even if a window was
