@@ -326,6 +326,81 @@ test "a house that's warm enough gets no start, and a question that can't be ans
   })
 }
 
+// ## Heat that's on its way
+
+const slab = Model { heat_loss: 0.025, heater_strength: 1.0, lag_minutes: 150.0 }
+
+type Heating = first_ten_hours | last_ten_hours
+
+fn this_minute() -> Moment { Clock.now().round_down(1m) }
+
+// Sends and fits a week of underfloor heating, which ended `age` before this minute.
+fn learn_slab(heating: Heating, age: Duration = 0s) {
+  var home = Home(units.minute_of(this_minute() - age - 168h), outdoor: 4.0)
+  for _ in 0..7 {
+    if heating is :last_ten_hours { home.run(slab, 14h, is_on: false) }
+    home.run(slab, 10h, is_on: true)
+    if heating is :first_ten_hours { home.run(slab, 14h, is_on: false) }
+  }
+
+  _ = send("a", history(1, "elm", home.readings))
+  expect was_adopted(last_line(send("a", fit(2, "elm"))))
+}
+
+// Asks about a night at a steady 4 degrees.
+fn ask(indoor: F64, target: F64, heater: F64, wake: Moment) -> Text {
+  points = [Clock.now(), wake].map(at => forecast.Point { at, outdoor: 4.0 })
+  call = request(5, "start", "elm")
+    .put("indoor", indoor)
+    .put("heater", heater)
+    .put("target", target)
+    .put("wake", wake)
+    .put("forecast", points)
+  send("a", call.finish())
+}
+
+// Returns how long before a wake time that's eight hours away the heating has to start.
+fn preheating(indoor: F64, target: F64, heater: F64) -> Duration {
+  wake = this_minute() + 8h
+  answer = ask(indoor, target, heater, wake)
+  expect field(answer, "outcome") == "on_time"
+  wake - start_in(answer)
+}
+
+fn is_about(found: Duration, wanted: Duration) -> Bool { wanted - 5m <= found <= wanted + 5m }
+
+test "a heater that has just come on hasn't warmed the floor yet" {
+  with_server(() => {
+    learn_slab(:first_ten_hours)
+    expect is_about(preheating(indoor: 19.0, target: 20.0, heater: each(1.0, 0.0)), 373m)
+  })
+}
+
+test "a heater that has just stopped has left the floor warm" {
+  with_server(() => {
+    learn_slab(:last_ten_hours)
+    expect is_about(preheating(indoor: 22.0, target: 21.0, heater: 0.0), 70m)
+  })
+}
+
+test "a heater that has just come on doesn't hide a shortfall" {
+  with_server(() => {
+    learn_slab(:first_ten_hours)
+    answer = ask(indoor: 19.0, target: 22.0, heater: 1.0, wake: this_minute() + 8h)
+    expect field(answer, "outcome") == "too_late"
+    expect (json.parse(answer).at("expected").float() - 21.47).abs() <= 0.05
+    expect (json.parse(answer).at("shortfall").float() - 0.53).abs() <= 0.05
+  })
+}
+
+test "the call's heater counts from the newest reading, and by itself if that's too old" {
+  with_server(() => {
+    (age, wanted) = each((60m, 324m), (120m, 217m))
+    learn_slab(:first_ten_hours, age)
+    expect is_about(preheating(indoor: 19.0, target: 20.0, heater: 1.0), wanted)
+  })
+}
+
 // ## Many calls on one connection
 
 // Sends lines, and reads until `count` requests have had their last reply. Returns those replies.
