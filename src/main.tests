@@ -63,14 +63,16 @@ fn current_model(connection: Str, house: Str) -> protocol.ModelReport {
   json.decode<protocol.ModelReport>(send(connection, request(3, "model", house).finish()))
 }
 
-fn is_close(report: protocol.ModelReport, truth: Model) -> Bool {
-  found = Model {
+fn model_in(report: protocol.ModelReport) -> Model {
+  Model {
     heat_loss: report.heat_loss,
     heater_strength: report.heater_strength,
     lag_minutes: report.lag_minutes,
   }
+}
 
-  simulation.is_close(found, truth)
+fn is_close(report: protocol.ModelReport, truth: Model) -> Bool {
+  simulation.is_close(model_in(report), truth)
 }
 
 // Coarse readings keep the tests that run many times quick.
@@ -398,6 +400,50 @@ test "the call's heater counts from the newest reading, and by itself if that's 
     (age, wanted) = each((60m, 324m), (120m, 217m))
     learn_slab(:first_ten_hours, age)
     expect is_about(preheating(indoor: 19.0, target: 20.0, heater: 1.0), wanted)
+  })
+}
+
+// A time for which the heater stays on or off, in steps of five minutes.
+data Spell { steps: u8, is_on: Bool }
+type Spells = List<Spell> where it.size <= 8
+type ReadingAge = Int where 0 <= it <= 90
+type Percent = Int where 5 <= it <= 95
+
+// Returns the temperature at `wake`, if the heater is off from now until `begin`.
+fn indoor_at(wake: Moment, home: Home, truth: Model, begin: Moment) -> F64 {
+  var later = copy home
+  later.run(truth, begin - units.start_of(home.minute), is_on: false)
+  later.run(truth, wake - begin, is_on: true)
+  later.indoor
+}
+
+// The heater switches as it likes until the newest reading, and may switch again just after it.
+test "a home that behaves as its model says gets warm on time, whatever its heater has been doing" (
+  spells: Spells,
+  age: ReadingAge,
+  is_on: Bool,
+  share: Percent,
+) {
+  with_server(() => {
+    _ = learn("a", "elm", Simulation { ..small_house, truth: each(brick, cabin, slab) })
+    truth = model_in(current_model("a", "elm"))
+
+    now = this_minute()
+    minutes = spells.sum(spell => 5 * Int(spell.steps)) + age
+    var home = Home(units.minute_of(now) - minutes, outdoor: 4.0)
+    for spell in spells { home.run(truth, 5m * Int(spell.steps), spell.is_on) }
+    _ = send("a", history(1, "elm", home.readings))
+    home.run(truth, 1m * age, is_on)
+
+    // The target takes some heating, but is within reach.
+    wake = now + 8h
+    (coldest, warmest) = (indoor_at(wake, home, truth, wake), indoor_at(wake, home, truth, now))
+    target = coldest + (warmest - coldest) * F64(share) / 100.0
+
+    answer = ask(home.indoor, target, if is_on { 1.0 } else { 0.0 }, wake)
+    expect field(answer, "outcome") == "on_time"
+    expect indoor_at(wake, home, truth, start_in(answer)) > target - 0.05
+    expect indoor_at(wake, home, truth, start_in(answer) + 5m) < target
   })
 }
 
