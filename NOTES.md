@@ -16,7 +16,8 @@
 ## Rules that must always hold
 1. I'm never told to start in the past, or partway through a minute.
 2. If I start when I'm told to, the model expects my home to be warm on time, and I don't heat for a
-   minute longer than that takes.
+   minute longer than that takes. If my readings are up to date, a home that behaves as its model
+   says is warm on time and not long before, whether or not the heater was on when I asked.
 3. If my home can't be warm on time, I'm told so, and by how much it will fall short.
 4. My home's model is only replaced by one that predicts the held-back days better, and no model is
    fitted on the days that judge it. It's never replaced by one that only looks better because the
@@ -49,6 +50,9 @@
 **Start times**
 - The server's clock says what's past. The earliest start is the first whole minute that's over a
   second away, which leaves time for the answer to arrive.
+- A reading's age counts in whole minutes, so one from the current minute is never dated after now.
+- At a house's first reading, and at the first after a gap, the heat that's reaching the room is taken
+  to be that reading's `heater`, in a start as in a fit.
 - The wake time has to be in the next seven days, and is rounded down to its minute.
 - A forecast's points are joined by straight lines, and its first and last stand for up to three
   hours beyond themselves. One that doesn't then cover now and the wake time is refused.

@@ -58,6 +58,13 @@ the house, and send only the readings since its heating changed.
 | `too_late` | Heat from `start`, the first minute possible, and expect to be `shortfall` °C under the target |
 | `warm_enough` | Nothing, so there's no `start` |
 
+A start counts the heat that's already on its way, which follows from the `heater` values of the
+house's saved readings, through the model's lag. From the newest reading until now, the heater is
+taken to have been at the call's `heater`. Readings that are dated after now, or aren't saved yet,
+don't count. If the newest one that counts is over 90 minutes old, or there's none, the heater is
+taken to have been at the call's `heater` all along, which can put a slow heater's start hours out.
+**So send a house's latest readings, and wait for `saved`, before you ask.** They don't need a fit.
+
 **Any call** may end with an `error` reply, which has a `code` and a `message`. The code is
 `bad_request` or one of those in [src/refusal.stet](src/refusal.stet). If the connection ends before
 a reply, it's safe to send the request again. NOTES.md has the limits and the smaller rules.
@@ -67,6 +74,7 @@ a reply, it's safe to send the request again. NOTES.md has the limits and the sm
   `on_time` start is before the wake time.
 - By the model's prediction, an `on_time` start reaches the target and a minute later doesn't,
   `too_late` means that the earliest start falls short, and `warm_enough` that no heat is needed.
+- With no reading from the last 90 minutes, the heat on its way is just the call's `heater`.
 - An answer has a shortfall above zero exactly when it's `too_late`.
 - When a fit's model is considered, it's adopted exactly if the house has none or it scores a lower
   error than the old one on the same samples. Otherwise the old one stays.
@@ -79,6 +87,8 @@ a reply, it's safe to send the request again. NOTES.md has the limits and the sm
 ## What's only tested
 - The prediction, the forecast's interpolation, the size of a shortfall, how an error is scored,
   and that each call passes the right values to the proved functions.
+- The heat that recent readings leave on its way, and that a simulated home that follows its model is
+  warm on time and not long before, whatever its heater has been doing.
 - That fits recover a house, find its open windows and aren't swayed by the held-back days. All of
   that is on simulated houses that follow the same equations, and none on real ones.
 - The protocol, the check of a token, clients that act at once, and that confirmed readings and

@@ -4,6 +4,7 @@ import error
 import server/rules
 import server/saved_state
 import ./fitting
+import ./history
 import ./model { Model }
 import ./planning
 import ./protocol { Fitted, HistoryCall, Progress, Reply, rounded_error, Saved, StartCall }
@@ -36,8 +37,10 @@ pub fn show_model(house: Str) -> Reply {
 
 // This reads only what's already saved, so it never waits.
 pub fn plan_start(call: StartCall) -> Reply {
-  rated = database.state().current_model(call.house)
-  plan = planning.plan(rated.model, call.question(), Clock.now())
+  (saved, now) = (database.state(), Clock.now())
+  rated = saved.current_model(call.house)
+  oldest = history.oldest_remembered(rated.model, units.minute_of(now))
+  plan = planning.plan(rated.model, saved.readings_since(call.house, oldest), call.question(), now)
   :start(protocol.start_answer(plan, call.target, rated))
 }
 

@@ -1,6 +1,7 @@
-// Runs a model over a house's past readings, to see how well it would have predicted them.
+// Runs a model over a house's past readings, to see how well it would have predicted them, and what
+// heat they've left on its way.
 import ./model { Model, Room }
-import ./units { Reading }
+import ./units { Minute, Power, Reading }
 
 // After a longer silence, there's no telling what the heater and the weather did.
 const max_gap_minutes = 90
@@ -8,6 +9,9 @@ const max_gap_minutes = 90
 // Models are fitted and judged on predictions up to this far ahead, which is a long preheat. Much
 // shorter ones would mostly measure the sensor's noise.
 pub const horizon_minutes = 240
+
+// After this many lags, two billionths of the heat are left, which is far too little to show.
+const lags_remembered = 20
 
 // A sample that's set aside isn't predicted, and no prediction starts from it. Every list of
 // samples is in order of time, with at most one for each minute.
@@ -62,4 +66,36 @@ pub fn error(model: Model, samples: [Sample]) -> F64? {
   })
 
   if count == 0 { none } else { (squares / F64(count)).sqrt() }
+}
+
+// Returns how much of full power is reaching the room at `now`, if the heater has been at `heater`
+// since the newest reading. The readings have to be in order of time.
+pub fn heat_at(model: Model, readings: [Reading], heater: Power, now: Minute) -> F64 {
+  // With no reading from the last 90 minutes, the heater is taken to have been steady.
+  claim if readings.all(reading => reading.minute > now or reading.minute < now - 90) {
+    identical(result, heater)
+  }
+
+  past = readings.filter(reading => reading.minute <= now)
+  first = past.first() else return heater
+  var heat: F64 = first.heater
+  for at in 1..past.size {
+    heat = heat_after(model, heat, past[at].heater, past[at].minute - past[at - 1].minute)
+  }
+
+  heat_after(model, heat, heater, now - past[past.size - 1].minute)
+}
+
+// As in `replay`, the heat has caught up with the heater by the end of a gap.
+fn heat_after(model: Model, first_heat: F64, heater: Power, minutes: Int) -> F64 {
+  if minutes > max_gap_minutes { return heater }
+  var heat = first_heat
+  for _ in 0..minutes { heat = model.next_heat(heat, heater) }
+  heat
+}
+
+// Readings from before this minute make no difference to `heat_at` that an answer could show.
+pub fn oldest_remembered(model: Model, now: Minute) -> Minute {
+  lag = model.lag_minutes.ceil().to_int() else panic("a lag is in range")
+  now - lags_remembered * lag - max_gap_minutes
 }

@@ -1,3 +1,4 @@
+import random
 import ./simulation { brick, cabin, Simulation }
 
 // With the heater off and no difference from outdoors, any model predicts no change.
@@ -30,4 +31,56 @@ test "the true model misses by little more than the sensor's noise, and a wrong 
   samples = Simulation {}.readings().map(reading => Sample { reading })
   expect error(brick, samples) is some(degrees) and degrees < 0.08
   expect error(cabin, samples) is some(degrees) and degrees > 0.5
+}
+
+fn heated(minute: Minute, heater: Power) -> Reading {
+  Reading { minute, indoor: 20.0, outdoor: 10.0, heater }
+}
+
+// Each minute takes the heat half of the way to the heater's setting.
+const quick = Model { ..brick, lag_minutes: 2.0 }
+
+test "the heat follows the readings, and then the heater's setting since the newest" {
+  readings = [heated(0, 0.0), heated(2, 1.0)]
+  expect heat_at(quick, readings, each(0.0, 1.0), now: 2) == 0.75
+  expect heat_at(quick, readings, 0.0, now: 3) == 0.375
+  expect heat_at(quick, readings, 1.0, now: 3) == 0.875
+}
+
+test "a reading that's dated after now doesn't count, and nor does one that's over 90 minutes old" {
+  slow = Model { ..brick, lag_minutes: 480.0 }
+  expect heat_at(slow, [], 0.5, now: 0) == 0.5
+  expect heat_at(slow, [heated(1, 1.0)], 0.5, now: 0) == 0.5
+  expect heat_at(slow, [heated(0, 0.0), heated(1, 1.0)], 0.5, now: 0) == 0.0
+  expect heat_at(slow, [heated(0, 0.0)], 1.0, now: 90) < 0.2
+  expect heat_at(slow, [heated(0, 0.0)], 1.0, now: 91) == 1.0
+  expect heat_at(slow, [heated(0, 0.0), heated(92, 0.0)], 1.0, now: 91) == 1.0
+}
+
+test "the heat at a reading is the one that a fit has there, across any gaps" (
+  model: Model,
+  steps: List<(u8, Power)>,
+) {
+  var readings = List<Reading>(), minute = 0
+  for (wait, heater) in steps {
+    minute += 1 + Int(wait) % 100
+    readings.push(heated(minute, heater))
+  }
+
+  replay(model, readings.map(reading => Sample { reading }), horizon_minutes, (at, room) => {
+    expect (heat_at(model, readings, 0.5, readings[at].minute) - room.heat).abs() < 1e-9
+  })
+}
+
+test "the readings that are too old to remember make no difference" (model: Model, seed: u16) {
+  var rng = random.new(seed), readings = List<Reading>(), minute = 0
+  longest_wait = each(5, 90, 95)
+  while minute < 10 * 1440 {
+    minute += 1 + rng.below(longest_wait)
+    readings.push(heated(minute, rng.float()))
+  }
+
+  now = minute + rng.below(92)
+  remembered = readings.filter(reading => reading.minute >= oldest_remembered(model, now))
+  expect (heat_at(model, remembered, 1.0, now) - heat_at(model, readings, 1.0, now)).abs() < 1e-8
 }

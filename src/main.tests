@@ -350,21 +350,21 @@ fn learn_slab(heating: Heating, age: Duration = 0s) {
 }
 
 // Asks about a night at a steady 4 degrees.
-fn ask(indoor: F64, target: F64, heater: F64, wake: Moment) -> Text {
+fn night_call(indoor: F64, target: F64, heater: F64, wake: Moment) -> Text {
   points = [Clock.now(), wake].map(at => forecast.Point { at, outdoor: 4.0 })
-  call = request(5, "start", "elm")
+  request(5, "start", "elm")
     .put("indoor", indoor)
     .put("heater", heater)
     .put("target", target)
     .put("wake", wake)
     .put("forecast", points)
-  send("a", call.finish())
+    .finish()
 }
 
 // Returns how long before a wake time that's eight hours away the heating has to start.
 fn preheating(indoor: F64, target: F64, heater: F64) -> Duration {
   wake = this_minute() + 8h
-  answer = ask(indoor, target, heater, wake)
+  answer = send("a", night_call(indoor, target, heater, wake))
   expect field(answer, "outcome") == "on_time"
   wake - start_in(answer)
 }
@@ -388,7 +388,8 @@ test "a heater that has just stopped has left the floor warm" {
 test "a heater that has just come on doesn't hide a shortfall" {
   with_server(() => {
     learn_slab(:first_ten_hours)
-    answer = ask(indoor: 19.0, target: 22.0, heater: 1.0, wake: this_minute() + 8h)
+    answer =
+      send("a", night_call(indoor: 19.0, target: 22.0, heater: 1.0, wake: this_minute() + 8h))
     expect field(answer, "outcome") == "too_late"
     expect (json.parse(answer).at("expected").float() - 21.47).abs() <= 0.05
     expect (json.parse(answer).at("shortfall").float() - 0.53).abs() <= 0.05
@@ -440,7 +441,7 @@ test "a home that behaves as its model says gets warm on time, whatever its heat
     (coldest, warmest) = (indoor_at(wake, home, truth, wake), indoor_at(wake, home, truth, now))
     target = coldest + (warmest - coldest) * F64(share) / 100.0
 
-    answer = ask(home.indoor, target, if is_on { 1.0 } else { 0.0 }, wake)
+    answer = send("a", night_call(home.indoor, target, if is_on { 1.0 } else { 0.0 }, wake))
     expect field(answer, "outcome") == "on_time"
     expect indoor_at(wake, home, truth, start_in(answer)) > target - 0.05
     expect indoor_at(wake, home, truth, start_in(answer) + 5m) < target
@@ -490,6 +491,27 @@ test "a start is answered from the old model while a history and a fit are still
 
     expect was_adopted(last_replies("a", [], 1)[0])
     expect send("a", start_call(5, "elm", 19.0, wake)).contains(`"version":2`)
+  })
+}
+
+test "a start counts the readings that were saved since the fit, and doesn't wait for any others" {
+  with_server(() => {
+    learn_slab(:first_ten_hours, age: 120m)
+    (now, wake) = (units.minute_of(this_minute()), this_minute() + 8h)
+    call = night_call(indoor: 19.0, target: 20.0, heater: 1.0, wake)
+
+    set_disk_fault(:slow(2s))
+    since = checkpoint()
+    urgent = last_replies("a", [history(1, "elm", mild_readings([now - 60, now])), call], 1)
+    expect urgent.map(reply => id_of(reply)) == [5] and checkpoint().at - since.at < 500
+    expect is_about(wake - start_in(urgent[0]), 217m)
+
+    // The write has begun by now, but isn't on disk.
+    scenarios.wait(500ms)
+    expect is_about(wake - start_in(last_replies("b", [call], 1)[0]), 217m)
+
+    expect last_replies("a", [], 1).map(reply => id_of(reply)) == [1]
+    expect is_about(wake - start_in(send("a", call)), 373m)
   })
 }
 

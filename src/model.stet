@@ -30,10 +30,15 @@ pub data Room {
 
 pub fn Room.indoor(self) -> F64 { @unheated + @warmth }
 
+// Returns how much of full power is reaching the room a minute later.
+pub fn Model.next_heat(self, heat: F64, heater: Power) -> F64 {
+  heat + (heater - heat) * (1.0 / @lag_minutes)
+}
+
 // Moves the room on by a minute.
 pub fn Model.step(self, edit room: Room, outdoor: F64, heater: Power) {
   loss = @heat_loss / 60.0
-  room.heat += (heater - room.heat) * (1.0 / @lag_minutes)
+  room.heat = @next_heat(room.heat, heater)
   room.unheated += (outdoor - room.unheated) * loss
   room.warmth += room.heat * (@heater_strength / 60.0) - room.warmth * loss
 }

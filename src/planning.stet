@@ -1,15 +1,16 @@
 // Works out when to start heating.
 import ./forecast
+import ./history
 import ./model { Model, Room }
 import ./refusal { Refusal }
-import ./units { Celsius, Minute, Power }
+import ./units { Celsius, Minute, Power, Reading }
 
 const max_notice = 7 * 24h
 
 // A start time is at least this far off, so that it hasn't passed when the answer arrives.
 const delivery_time = 1s
 
-// `indoor` and `heater` describe the house now.
+// `indoor` is the temperature now, and `heater` is the setting since the house's newest reading.
 pub data Question {
   indoor: Celsius,
   heater: Power,
@@ -24,7 +25,8 @@ pub type Plan =
   | on_time(start: Moment, expected: F64)
   | too_late(start: Moment, expected: F64)
 
-pub fn plan(model: Model, question: Question, now: Moment) -> Plan {
+// `readings` are the house's latest, in order of time.
+pub fn plan(model: Model, readings: [Reading], question: Question, now: Moment) -> Plan {
   // **Start times** are whole minutes, and never in the past.
   claim if succeeds and (result is :on_time(start, _) | :too_late(start, _)) {
     start >= now and start.micros() % 60_000_000 == 0
@@ -41,7 +43,8 @@ pub fn plan(model: Model, question: Question, now: Moment) -> Plan {
   // If the wake time is seconds away, there's no whole minute left to heat in.
   minutes_left = max(units.minute_of(question.wake) - first, 0)
   outdoor = forecast.by_minute(question.forecast, first, minutes_left)
-  room = Room { unheated: question.indoor, heat: question.heater }
+  heat = history.heat_at(model, readings, question.heater, units.minute_of(now))
+  room = Room { unheated: question.indoor, heat }
   Night { model, room, first, outdoor }.latest_start(question.target)
 }
 

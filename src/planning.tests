@@ -15,40 +15,40 @@ fn exact_indoor(indoor: F64, hours: F64, heated_hours: F64) -> F64 {
 
 test "the start agrees with the exact solution, to within two minutes" {
   wake = midnight + 7h
-  :on_time(start, _) = plan(house, question(19.0, 21.0, wake), midnight) else panic("no start")
+  :on_time(start, _) = plan(house, [], question(19.0, 21.0, wake), midnight) else panic("no start")
   hours = (wake - start).float_seconds() / 3600.0
   expect exact_indoor(19.0, 7.0, hours - 2.0 / 60.0) < 21.0
   expect exact_indoor(19.0, 7.0, hours + 2.0 / 60.0) > 21.0
 }
 
 test "a house that can't be warm in time starts at once" {
-  answer = plan(house, question(12.0, 21.0, midnight + 61m), midnight + 10s)
+  answer = plan(house, [], question(12.0, 21.0, midnight + 61m), midnight + 10s)
   expect answer is :too_late(start, expected)
     and start == midnight + 1m
     and (expected - exact_indoor(12.0, 1.0, 1.0)).abs() < 0.05
 }
 
 test "a house that stays warm by itself isn't heated" {
-  expect plan(house, question(22.0, 20.0, midnight + 7h, outdoor: 19.0), midnight)
+  expect plan(house, [], question(22.0, 20.0, midnight + 7h, outdoor: 19.0), midnight)
     is :warm_enough(_)
 }
 
 test "heat that's still in the radiators counts" {
   cold = question(20.0, 20.0, midnight + 20m)
-  expect plan(house, cold, midnight) is :too_late(_, _)
-  expect plan(house, Question { ..cold, heater: 1.0 }, midnight) is :warm_enough(_)
+  expect plan(house, [], cold, midnight) is :too_late(_, _)
+  expect plan(house, [], Question { ..cold, heater: 1.0 }, midnight) is :warm_enough(_)
 }
 
 test "a minute that's about to begin is skipped, even if people wake before the next" {
   soon = question(12.0, 21.0, midnight + 1m)
-  expect plan(house, soon, midnight + 58s) == :too_late(midnight + 1m, 12.0)
-  expect plan(house, soon, midnight + 59.5s) == :too_late(midnight + 2m, 12.0)
+  expect plan(house, [], soon, midnight + 58s) == :too_late(midnight + 1m, 12.0)
+  expect plan(house, [], soon, midnight + 59.5s) == :too_late(midnight + 2m, 12.0)
 }
 
 test "the wake time has to be in the next week" {
-  expect plan(house, question(19.0, 21.0, midnight), midnight) fails :wake_passed
-  expect plan(house, question(19.0, 21.0, midnight + 168h), midnight) succeeds
-  expect plan(house, question(19.0, 21.0, midnight + 168h + 1s), midnight) fails :wake_too_far
+  expect plan(house, [], question(19.0, 21.0, midnight), midnight) fails :wake_passed
+  expect plan(house, [], question(19.0, 21.0, midnight + 168h), midnight) succeeds
+  expect plan(house, [], question(19.0, 21.0, midnight + 168h + 1s), midnight) fails :wake_too_far
 }
 
 test "the search finds the same start as trying every minute" (

@@ -5,7 +5,7 @@ import ./fitting
 import ./house { House, Rated, Verdict }
 import ./model { Model }
 import ./refusal { Refusal }
-import ./units { minutes_per_day, Reading }
+import ./units { Minute, minutes_per_day, Reading }
 
 const max_houses = 100_000
 
@@ -63,6 +63,12 @@ pub fn State.reading_count(self, name: Str) -> Int {
 pub fn State.readings(self, name: Str) -> List<Reading> {
   if not @houses.has(name) { fail Refusal.unknown_house }
   @days.all().under(name).values().flat_map(day => day.readings)
+}
+
+// Returns those from `oldest` on, without reading the days before it.
+pub fn State.readings_since(self, name: Str, oldest: Minute) -> List<Reading> {
+  days = @days.all().under(name).from((name, oldest.floor_div(minutes_per_day))).values()
+  days.flat_map(day => day.readings.filter(reading => reading.minute >= oldest))
 }
 
 // Removes a house's readings and its model, if it has any.

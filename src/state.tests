@@ -34,6 +34,15 @@ test "a house keeps its newest days, and doesn't push out another's" {
   expect state.readings("ab") == [reading_at(0)]
 }
 
+test "the latest readings begin at the minute that's asked for, and are only the house's own" {
+  var state = State {}
+  readings = List.filled_by(12, step => reading_at((step - 6) * 480))
+  for name in ["", "a", "ab", "b"] { state.add_readings(name, readings, now) }
+
+  oldest = each(-9999, -1441, -1440, -1, 0, 1, 480, 481, 2400, 9999)
+  expect state.readings_since("a", oldest) == readings.filter(reading => reading.minute >= oldest)
+}
+
 test "a clock may be five minutes fast, and no more" {
   var state = State {}
   minute = today * minutes_per_day
