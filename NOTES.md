@@ -12,6 +12,10 @@
   that suddenly cools faster, or whose heater weakens, looks at first as if its windows were open,
   so its old model may stay. After a known change, the gateway should `forget` the house and send only
   the readings since.
+- **May a bulk upload be refused, so that a start never waits behind it?** While about 500,000 of a
+  connection's readings are waiting for the disk, it isn't read, so a `start` behind them on that
+  connection waits too, against rule 6. The alternative is to answer such a `history` with `busy`,
+  which gateways would have to retry. For now, an upload that large should use its own connection.
 
 ## Rules that must always hold
 1. I'm never told to start in the past, or partway through a minute.
@@ -23,7 +27,7 @@
    fitted on the days that judge it. It's never replaced by one that only looks better because the
    hours that it gets wrong were left out, where the old model explains those hours.
 5. Airing a room doesn't teach the server that my home is drafty.
-6. A question about when to start never waits for a fit.
+6. A question about when to start never waits for a fit or for the disk.
 7. Readings and models that the server has confirmed survive a crash.
 
 ## Other rules
@@ -65,5 +69,3 @@
 - There's room for 100,000 houses, with names of 1 to 128 bytes, as far as memory allows. All kept
   readings are in memory, at about 32 bytes each.
 - A connection may have 100,000 fits waiting, and more get `busy`.
-- While about 500,000 of a connection's readings are waiting for the disk, it isn't read, which
-  delays a `start` behind them too. A bulk upload that large should use a connection of its own.

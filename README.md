@@ -81,7 +81,8 @@ a reply, it's safe to send the request again. NOTES.md has the limits and the sm
 - Those samples leave out a held-back reading exactly if both models would set it aside. The old
   model is the one that the house has at that moment, even if another fit has just replaced it. What
   one model takes for a window is only tested.
-- The code that answers `start` and `model` never runs a fit or a write.
+- The code that answers `start` and `model` never runs a fit or a write, and a `start` reads only the
+  clock and what's already saved.
 - If there are tokens, no request is read until the sign-in check has passed.
 
 ## What's only tested
@@ -94,4 +95,5 @@ a reply, it's safe to send the request again. NOTES.md has the limits and the sm
 - The protocol, the check of a token, clients that act at once, and that confirmed readings and
   models survive crashes, power failures and full disks.
 - Speed. On four cores, a fit of the largest history takes under a second, and a question about a
-  week ahead is answered in about 2 ms while fits are running (test/load.py).
+  week ahead is answered in about 2 ms while fits are running, even for a house with that history and
+  nearly the longest lag (test/load.py).

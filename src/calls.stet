@@ -36,7 +36,7 @@ pub fn show_model(house: Str) -> Reply {
 }
 
 // This reads only what's already saved, so it never waits.
-pub fn plan_start(call: StartCall) -> Reply {
+pub fn plan_start(call: StartCall) -> Reply uses Clock.now, saved_state.Store.state {
   (saved, now) = (database.state(), Clock.now())
   rated = saved.current_model(call.house)
   oldest = history.oldest_remembered(rated.model, units.minute_of(now))

@@ -63,6 +63,18 @@ def upload_largest_histories():
     print(f"saved {HOUSES * len(readings)} readings in {time.monotonic() - began:.1f} s")
 
 
+def learn_slowest_house():
+    """A start looks furthest back for the longest lag, so this house's questions cost the most."""
+    # These touch 60 UTC days, so none are dropped, and the fit sees the heater start from cold.
+    readings = simulate(59, 1, heat_loss=0.025, strength=1.0, lag=470.0)
+    lines = [
+        encode(0, dict(call="history", house="slab", readings=readings[at:at + 14_000]))
+        for at in range(0, len(readings), 14_000)
+    ]
+    fit = exchange(lines + [encode(1, dict(call="fit", house="slab"))])[-1]
+    assert fit["adopted"] and fit["model"]["lag_minutes"] > 420, fit
+
+
 def ask_during_fits():
     """Asks the longest question again and again, on the connection that has all the fits."""
     with connect() as connection:
@@ -75,7 +87,7 @@ def ask_during_fits():
         fits, waits = [], []
         while len(fits) < HOUSES:
             time.sleep(0.01)
-            question = encode(-1, start_call("elm", 168))
+            question = encode(-1, start_call("slab", 168))
             asked_at, asked = time.time(), time.monotonic()
             connection.sendall(question)
             while (reply := next(replies))["id"] != -1:
@@ -108,6 +120,7 @@ server = start_server()
 try:
     check_demo()
     upload_largest_histories()
+    learn_slowest_house()
     ask_during_fits()
 
     before = models()
