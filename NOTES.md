@@ -1,21 +1,15 @@
 # Notes
 
 ## Open questions
-- **What does a first model have to beat?** The spec only compares a new model with an old one.
-  Here the first one is adopted whenever the history is enough to fit and score it. Its error goes
-  out with every start time, so the gateway can judge it.
-- **What does the heater do before the start time?** Here it's taken to be off, and at full power
-  afterward. A thermostat that holds a night minimum will therefore be warm a little early.
-- **Should the sun and the people in a house be modeled?** The spec names heat loss, heater strength
-  and lag, so only those are fitted. Other warmth shows up in the held-back error.
-- **How soon should a changed house be relearned?** A fit weighs all the kept days alike. A house
-  that suddenly cools faster, or whose heater weakens, looks at first as if its windows were open,
-  so its old model may stay. After a known change, the gateway should `forget` the house and send only
-  the readings since.
 - **May a bulk upload be refused, so that a start never waits behind it?** While about 500,000 of a
   connection's readings are waiting for the disk, it isn't read, so a `start` behind them on that
   connection waits too, against rule 6. The alternative is to answer such a `history` with `busy`,
   which gateways would have to retry. For now, an upload that large should use its own connection.
+- **Should the held-back days begin with the heat that the days before them left?** A score takes
+  that heat to be the first held-back reading's `heater`, and a fit does the same at the oldest kept
+  reading. That matters for very slow heating. With a lag of 470 minutes, an exact model has scored
+  0.27 °C, which could let a worse one win, and a fit has found a lag of 380. Carrying the heat over
+  would change how a first model is judged, so it isn't done.
 
 ## Rules that must always hold
 1. I'm never told to start in the past, or partway through a minute.
@@ -47,11 +41,16 @@
 - A half hour looks like an open window if its unexplained drop is over 0.1 °C, over a quarter of the
   house's usual loss and well above the noise. It's set aside with the hour after it. So is an
   unexplained rise of over 5 °C, which is taken for a faulty sensor.
+- A first model has nothing to beat, so it's adopted whenever the history is enough to fit and score it.
+- The sun and the people in a house aren't modeled. Their warmth shows up in the held-back error.
+- A fit weighs all the kept days alike, so a changed house may keep its old model for a while.
 - A tie keeps the old model. A fit fails with `superseded` if one on newer readings finished first.
 - A fit fails with `no_fit` unless it finds a heat loss of 0.002 to 2 an hour and a strength of 0.05
   to 100 °C an hour. The lag is the best one from 1 to 480 minutes.
 
 **Start times**
+- The heater is taken to be off until the start, so a thermostat that holds a night minimum will be
+  warm a little early.
 - The server's clock says what's past. The earliest start is the first whole minute that's over a
   second away, which leaves time for the answer to arrive.
 - A reading's age counts in whole minutes, so one from the current minute is never dated after now.
