@@ -443,8 +443,8 @@ test "a home that behaves as its model says gets warm on time, whatever its heat
 
     answer = send("a", night_call(home.indoor, target, if is_on { 1.0 } else { 0.0 }, wake))
     expect field(answer, "outcome") == "on_time"
-    expect indoor_at(wake, home, truth, start_in(answer)) > target - 0.05
-    expect indoor_at(wake, home, truth, start_in(answer) + 5m) < target
+    expect indoor_at(wake, home, truth, start_in(answer)) > target - 0.03
+    expect indoor_at(wake, home, truth, start_in(answer) + 3m) < target
   })
 }
 

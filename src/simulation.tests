@@ -1,5 +1,5 @@
-// Simulated houses for the other tests. They share no code with the server's model, and take
-// smaller steps than it does.
+// Simulated houses for the other tests. They share no code with the server's model, and all but a
+// Home take smaller steps than it does.
 import math { tau }
 import random
 import ./model { Model }
@@ -47,8 +47,8 @@ pub fn Simulation.readings(self) -> List<Reading> {
   readings
 }
 
-// A house whose heater a test switches by hand. Its sensor has no noise, and reports to 0.01
-// degrees.
+// A house that behaves just as its model says, a minute at a time, and whose heater a test switches
+// by hand. Its sensor has no noise, and reports to 0.01 degrees.
 pub type Home {
   pub readonly minute: Int,
   pub readonly indoor: F64 = 20.0,
@@ -68,7 +68,7 @@ pub fn Home.new(minute: Int, outdoor: Celsius, minutes_per_reading: Int = 5) -> 
 
 pub fn Home.run(edit self, truth: Model, time: Duration, is_on: Bool) {
   for _ in 0..time.seconds() / 60 {
-    (indoor, heat) = after_minute(truth, @indoor, @heat, @outdoor, is_on)
+    (indoor, heat) = after_minute(truth, @indoor, @heat, @outdoor, is_on, steps: 1)
     @indoor = indoor
     @heat = heat
     @minute += 1
@@ -116,11 +116,13 @@ fn after_minute(
   first_heat: F64,
   outdoor: F64,
   is_on: Bool,
+  steps: Int = 4,
 ) -> (F64, F64) {
   var indoor = first_indoor, heat = first_heat
-  for _ in 0..4 {
-    heat += ((if is_on { 1.0 } else { 0.0 }) - heat) / truth.lag_minutes / 4.0
-    indoor += (truth.heat_loss * (outdoor - indoor) + truth.heater_strength * heat) / 240.0
+  for _ in 0..steps {
+    heat += ((if is_on { 1.0 } else { 0.0 }) - heat) / truth.lag_minutes / F64(steps)
+    indoor += (truth.heat_loss * (outdoor - indoor) + truth.heater_strength * heat)
+      / F64(60 * steps)
   }
 
   (indoor, heat)
