@@ -41,7 +41,8 @@
 - A half hour looks like an open window if its unexplained drop is over 0.1 °C, over a quarter of the
   house's usual loss and well above the noise. It's set aside with the hour after it. So is an
   unexplained rise of over 5 °C, which is taken for a faulty sensor.
-- A first model has nothing to beat, so it's adopted whenever the history is enough to fit and score it.
+- A first model has nothing to beat, so it's adopted whenever the history is enough to fit and
+  score it.
 - The sun and the people in a house aren't modeled. Their warmth shows up in the held-back error.
 - A fit weighs all the kept days alike, so a changed house may keep its old model for a while.
 - A tie keeps the old model. A fit fails with `superseded` if one on newer readings finished first.
