@@ -8,7 +8,7 @@ import server/scenarios {
 import ./forecast
 import ./model { Model }
 import ./protocol
-import ./simulation { brick, cabin, Home, Simulation }
+import ./simulation { brick, cabin, Home, on_day, radiators, Simulation }
 import ./units { Reading }
 
 with scenarios
@@ -258,6 +258,72 @@ test "whatever fails during a fit, a confirmed model is kept" {
     } else {
       expect field(after, "code") == "no_model" and not replies.contains("fitted")
     }
+  })
+}
+
+// ## Where a history begins and ends
+
+// Sends and fits the readings from a minute on. Returns the fit's last reply.
+fn fit_since(oldest: Int, home: Home) -> json.Doc {
+  readings = home.readings.filter(reading => reading.minute >= oldest)
+  expect field(send("a", history(1, "elm", readings)), "reply") == "saved"
+  json.parse(last_line(send("a", fit(2, "elm"))))
+}
+
+fn home_on_timer(truth: Model, until: Int, is_aired: Bool = false) -> Home {
+  var home = Home(0, outdoor: 4.0)
+  home.run_on_timer(truth, until, is_aired)
+  home
+}
+
+fn is_within(share: F64, found: protocol.ModelReport, truth: Model) -> Bool {
+  (found.heat_loss / truth.heat_loss - 1.0).abs() < share
+    and (found.heater_strength / truth.heater_strength - 1.0).abs() < share
+    and (found.lag_minutes / truth.lag_minutes - 1.0).abs() < share
+}
+
+test "an exact model's error is near zero, at whatever hour the readings end" {
+  set_time_limit(120s)
+  with_server(() => {
+    fitted = fit_since(0, home_on_timer(radiators, on_day(8, 1h * each(0..24) + each(0m, 5m))))
+    expect fitted.at("adopted").bool() and fitted.at("held_back_error").float() < 0.03
+  })
+}
+
+test "a window that opens while the radiators are still warm doesn't count against a model" {
+  with_server(() => {
+    fitted = fit_since(0, home_on_timer(radiators, on_day(8, 10h + 5m), is_aired: true))
+    expect fitted.at("held_back_error").float() < 0.03
+    expect is_within(0.05, current_model("a", "elm"), radiators)
+  })
+}
+
+// Fits a house after a week as `first`, and again after three weeks as `second` and a few days as
+// `radiators`, five minutes after its heater stopped. Returns the second fit's last reply.
+fn refit_as_heater_stops(first: Model, second: Model) -> json.Doc {
+  var home = home_on_timer(first, on_day(8, 0h))
+  expect fit_since(0, home).at("adopted").bool()
+
+  home.run_on_timer(second, on_day(29, 0h))
+  home.run_on_timer(radiators, on_day(31, 10h + 5m))
+  fit_since(on_day(8, 5m), home)
+}
+
+test "a worse model doesn't win because the held-back days begin as the heater stops" {
+  with_server(() => {
+    fitted = refit_as_heater_stops(radiators, Model { ..radiators, heat_loss: 0.09 })
+    expect not fitted.at("adopted").bool() and current_model("a", "elm").version == 1
+    expect fitted.at("held_back_error").float() > 0.2
+    expect fitted.at("previous_held_back_error").float() < 0.03
+  })
+}
+
+test "a better model doesn't lose because the held-back days begin as the heater stops" {
+  with_server(() => {
+    fitted = refit_as_heater_stops(Model { ..radiators, heat_loss: 0.095 }, radiators)
+    expect fitted.at("adopted").bool() and current_model("a", "elm").version == 2
+    expect fitted.at("held_back_error").float() < 0.1
+    expect fitted.at("previous_held_back_error").float() > 0.12
   })
 }
 

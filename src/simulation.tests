@@ -8,6 +8,7 @@ import ./units { Celsius, Reading }
 pub const brick = Model { heat_loss: 0.05, heater_strength: 2.0, lag_minutes: 25.0 }
 pub const cabin = Model { heat_loss: 0.25, heater_strength: 8.0, lag_minutes: 6.0 }
 pub const underfloor = Model { heat_loss: 0.02, heater_strength: 0.9, lag_minutes: 150.0 }
+pub const radiators = Model { heat_loss: 0.1, heater_strength: 5.0, lag_minutes: 50.0 }
 
 // A house whose thermostat asks for 20 degrees by day and 15 by night.
 pub data Simulation {
@@ -99,6 +100,20 @@ pub fn Home.run_days(edit self, truth: Model, days: Int, is_aired: Bool) {
     @run(truth, 8h + 30m, is_on: false)
   }
 }
+
+// Runs until a minute, heated from 6:00 to 10:00 and from 17:00 to 21:00. It may be aired from
+// 10:30 to 11:00.
+pub fn Home.run_on_timer(edit self, truth: Model, until: Int, is_aired: Bool = false) {
+  while @minute < until {
+    of_day = @minute.floor_mod(1440)
+    window = if is_aired and 630 <= of_day < 660 { 0.6 } else { 0.0 }
+    is_on = of_day / 60 is 6..=9 | 17..=20
+    @run(Model { ..truth, heat_loss: truth.heat_loss + window }, 1m, is_on)
+  }
+}
+
+// Returns the minute at a time of a day. The first day is day 1.
+pub fn on_day(day: Int, time: Duration) -> Int { (day - 1) * 1440 + time.seconds() / 60 }
 
 // Returns the temperature after the heater has been off for a while, and then on.
 pub fn after_night(truth: Model, first: F64, outdoor: F64, off: Duration, on: Duration) -> F64 {
