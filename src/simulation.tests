@@ -10,6 +10,16 @@ pub const cabin = Model { heat_loss: 0.25, heater_strength: 8.0, lag_minutes: 6.
 pub const underfloor = Model { heat_loss: 0.02, heater_strength: 0.9, lag_minutes: 150.0 }
 pub const radiators = Model { heat_loss: 0.1, heater_strength: 5.0, lag_minutes: 50.0 }
 
+// Anything from a cabin to a slab with nearly the longest lag.
+pub fn any_house(edit rng: random.Rng) -> Model {
+  heat_loss = 0.015 * 16.0.pow(rng.float())
+  Model {
+    heat_loss,
+    heater_strength: heat_loss * (30.0 + 25.0 * rng.float()),
+    lag_minutes: 10.0 * 47.0.pow(rng.float().sqrt()),
+  }
+}
+
 // A house whose thermostat asks for 20 degrees by day and 15 by night.
 pub data Simulation {
   truth: Model = brick,
@@ -110,6 +120,32 @@ pub fn Home.run_on_timer(edit self, truth: Model, until: Int, is_aired: Bool = f
     is_on = of_day / 60 is 6..=9 | 17..=20
     @run(Model { ..truth, heat_loss: truth.heat_loss + window }, 1m, is_on)
   }
+}
+
+// Runs until a minute, with the heater on and off in turn for one to eight hours.
+pub fn Home.run_at_random(edit self, truth: Model, until: Int, edit rng: random.Rng) {
+  var is_on = rng.below(2) == 0
+  while @minute < until {
+    @run(truth, 1m * min(60 + 5 * rng.below(85), until - @minute), is_on)
+    is_on = not is_on
+  }
+}
+
+// Returns a model's root mean square miss after the minute `from`, in predictions of four hours.
+// The heater has to have been fully on or off in each reading. Its heat is followed from when the
+// home was new, so nothing is guessed.
+pub fn Home.real_error(self, model: Model, from: Int) -> F64 {
+  var indoor = 0.0, heat = 0.0, squares = List<F64>()
+  for reading in @readings[1..] {
+    for _ in 0..@minutes_per_reading {
+      (indoor, heat) = after_minute(model, indoor, heat, @outdoor, reading.heater == 1.0, steps: 1)
+    }
+
+    if reading.minute > from { squares.push((reading.indoor - indoor).powi(2)) }
+    if (reading.minute - from) % 240 == 0 { indoor = reading.indoor }
+  }
+
+  (squares.sum() / F64(squares.size)).sqrt()
 }
 
 // Returns the minute at a time of a day. The first day is day 1.

@@ -1,3 +1,4 @@
+import random
 import ./history { Sample }
 import ./simulation { brick, Home, Simulation }
 
@@ -115,4 +116,35 @@ test "a model is never replaced by one that predicts the unaired hours far worse
   verdict = challenge(edit state, candidate, home.readings)
   if new_error > 1.5 * old_error { expect not verdict.is_adopted }
   if old_error > 1.5 * new_error { expect verdict.is_adopted }
+}
+
+// Judges a candidate as a fit of all the home's readings would.
+fn challenge_at(edit state: State, candidate: Model, home: Home) -> Verdict {
+  state.add_readings("a", home.readings, now)
+  challenge(edit state, candidate, fitting.split(home.readings).held_back)
+}
+
+// The home follows one of the two models, so nothing should be set aside. The test scores both by
+// itself, from the heat that each would have had all along.
+test "models are judged by their real errors, wherever the held-back days begin" (seed: u16) {
+  var rng = random.new(seed), state = State {}
+  truth = simulation.any_house(edit rng)
+  rival = Model {
+    heat_loss: truth.heat_loss * (0.9 + 0.2 * rng.float()),
+    heater_strength: truth.heater_strength * (0.9 + 0.2 * rng.float()),
+    lag_minutes: truth.lag_minutes * (0.5 + 0.5 * rng.float()),
+  }
+
+  (holder, candidate) = each((truth, rival), (rival, truth))
+  var earlier = Home(0, outdoor: 4.0), home = Home(0, outdoor: 4.0)
+  earlier.run_at_random(holder, 4 * minutes_per_day, edit rng)
+  expect challenge_at(edit state, holder, earlier).error < 0.01
+
+  home.run_at_random(truth, 4 * minutes_per_day + 5 * rng.below(288), edit rng)
+  from = home.minute - 2 * minutes_per_day
+  (old_error, new_error) = (home.real_error(holder, from), home.real_error(candidate, from))
+  verdict = challenge_at(edit state, candidate, home)
+  expect (verdict.error - new_error).abs() < 1e-6
+  expect verdict.previous_error is some(degrees) and (degrees - old_error).abs() < 1e-6
+  expect verdict.is_adopted == (new_error < old_error)
 }
