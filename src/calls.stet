@@ -63,7 +63,7 @@ pub fn fit(house: Str, report: fn(Progress)) -> Reply {
 
   candidate = latest else panic("there's at least one round")
   (verdict, current) = change((state, _) => {
-    (state.consider(house, serial, candidate, days.held_back), state.current_model(house))
+    (state.consider(house, serial, candidate, days), state.current_model(house))
   })
 
   :fitted(Fitted {

@@ -45,7 +45,7 @@ pub data Round { model: Model, training_error: F64, minutes_set_aside: Int }
 pub fn run_round(training: [Reading], previous: Model?) -> Round {
   var samples = training.map(reading => Sample { reading })
   covered = history.usable_minutes(samples)
-  if previous is some(known) { samples = windows.set_aside(known, training) }
+  if previous is some(known) { samples = windows.set_aside(known, :steady, training) }
 
   usable = history.usable_minutes(samples)
   if usable < min_training_minutes { fail Refusal.too_little_history }
@@ -54,7 +54,7 @@ pub fn run_round(training: [Reading], previous: Model?) -> Round {
   fitted = least_squares.best_model(samples) else fail Refusal.no_fit
   Round {
     model: fitted,
-    training_error: history.error(fitted, samples) else panic("there are usable minutes"),
+    training_error: history.error(fitted, :steady, samples) else panic("there are usable minutes"),
     minutes_set_aside: covered - usable,
   }
 }
@@ -68,22 +68,30 @@ fn heating_minutes(samples: [Sample]) -> F64 {
   total
 }
 
+// Returns the held-back days, with what one model takes for open windows set aside.
+fn Split.seen_by(self, model: Model) -> List<Sample> {
+  windows.set_aside(model, :after(@training), @held_back)
+}
+
 // Returns the held-back samples that the candidate is judged on, along with `holder`, the house's
 // model. A model takes the hours that it overrates for open windows, so neither decides alone.
-pub fn judging_samples(candidate: Model, holder: Model?, held_back: [Reading]) -> List<Sample> {
+pub fn judging_samples(candidate: Model, holder: Model?, days: Split) -> List<Sample> {
   // Every reading is there, and it's set aside exactly if each model would set it aside.
-  claim if succeeds { identical(result.map(sample => sample.reading), held_back) }
   claim if succeeds {
-    every at in 0..held_back.size {
+    identical(result.map(sample => sample.reading), days.held_back)
+  }
+
+  claim if succeeds {
+    every at in 0..days.held_back.size {
       result[at].is_set_aside
-        == (windows.set_aside(candidate, held_back)[at].is_set_aside
-          and (holder is not some(model) or windows.set_aside(model, held_back)[at].is_set_aside))
+        == (days.seen_by(candidate)[at].is_set_aside
+          and (holder is not some(model) or days.seen_by(model)[at].is_set_aside))
     }
   }
 
-  var samples = windows.set_aside(candidate, held_back)
+  var samples = days.seen_by(candidate)
   if holder is some(model) {
-    for at, sample in windows.set_aside(model, held_back) {
+    for at, sample in days.seen_by(model) {
       if not sample.is_set_aside { samples[at].is_set_aside = false }
     }
   }

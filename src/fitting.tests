@@ -8,6 +8,8 @@ fn last_round(readings: [Reading]) -> Round {
   round
 }
 
+fn all_held_back(readings: [Reading]) -> Split { Split { training: [], held_back: readings } }
+
 test "the newest two days are held back, and an outage doesn't count toward them" {
   before_outage = Simulation { days: 4 }.readings()
   after_outage = Simulation { first_day: 30, days: 1 }.readings()
@@ -26,10 +28,13 @@ test "daily airing doesn't make a house look drafty" {
   expect is_close(round.model, truth)
   expect 4 * house.airing_minutes <= round.minutes_set_aside <= 4 * (house.airing_minutes + 130)
 
-  judged = judging_samples(round.model, none, split(readings).held_back)
+  days = split(readings)
+  judged = judging_samples(round.model, none, days)
   expect judged.all(it => it.is_set_aside or not house.is_window_open(it.reading.minute))
-  true_error = history.error(truth, judged) else panic("there are no samples")
-  expect history.error(round.model, judged) is some(degrees) and degrees < 1.1 * true_error
+  true_error =
+    history.error(truth, :after(days.training), judged) else panic("there are no samples")
+  expect history.error(round.model, :after(days.training), judged) is some(degrees)
+    and degrees < 1.1 * true_error
 }
 
 fn is_recovered(seed: Int) -> Bool {
@@ -74,16 +79,16 @@ test "a history that's too short, too sparse or unheated is refused" {
 }
 
 test "a model isn't judged on the scraps that open windows leave" {
-  aired = Simulation { days: 2, airing_minutes: 800 }.readings()
+  aired = all_held_back(Simulation { days: 2, airing_minutes: 800 }.readings())
   expect judging_samples(brick, each(none, brick), aired) fails :too_little_history
 }
 
 test "only a first model, or one that the old model agrees with, is refused for what it sets aside" {
-  readings = Simulation { days: 2, minutes_per_reading: 5, noise: 0.0 }.readings()
+  days = all_held_back(Simulation { days: 2, minutes_per_reading: 5, noise: 0.0 }.readings())
   too_snug = Model { ..brick, heat_loss: 0.01 }
-  expect judging_samples(too_snug, each(none, too_snug), readings) fails :too_little_history
-  expect judging_samples(too_snug, brick, readings).all(sample => not sample.is_set_aside)
-  expect judging_samples(brick, too_snug, readings).all(sample => not sample.is_set_aside)
+  expect judging_samples(too_snug, each(none, too_snug), days) fails :too_little_history
+  expect judging_samples(too_snug, brick, days).all(sample => not sample.is_set_aside)
+  expect judging_samples(brick, too_snug, days).all(sample => not sample.is_set_aside)
 }
 
 test "a window that both models see is set aside, and the hours that just one overrates aren't" {
@@ -91,7 +96,7 @@ test "a window that both models see is set aside, and the hours that just one ov
   home.run_days(brick, 2, is_aired: true)
   overrated = Model { ..brick, heater_strength: 4.0 }
   (candidate, holder) = each((overrated, brick), (brick, overrated))
-  for sample in judging_samples(candidate, holder, home.readings) {
+  for sample in judging_samples(candidate, holder, all_held_back(home.readings)) {
     since_opening = sample.reading.minute % minutes_per_day - 15 * 60
     if 0 <= since_opening <= 30 { expect sample.is_set_aside }
     if not (-30 <= since_opening <= 120) { expect not sample.is_set_aside }

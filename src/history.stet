@@ -17,6 +17,11 @@ const lags_remembered = 20
 // samples is in order of time, with at most one for each minute.
 pub data Sample { reading: Reading, is_set_aside: Bool = false }
 
+// What tells how much heat is on its way at the first of some samples.
+pub type LeadIn =
+  | after([Reading])  // the readings before it, which each model follows through its own lag
+  | steady            // nothing, so the heater is taken to have been at that sample's setting
+
 // Returns the minutes that lead up to a sample, or 0 if they can't be used.
 pub fn usable_minutes_before(samples: [Sample], at: Size) -> Int {
   require at < samples.size
@@ -32,9 +37,19 @@ pub fn usable_minutes(samples: [Sample]) -> Int {
 
 // Calls `visit` with the position and the prediction of each sample that has usable minutes before
 // it. The prediction starts again from a measured temperature whenever it has run for `horizon`.
-pub fn replay(model: Model, samples: [Sample], horizon: Int, visit: fn(Size, Room)) {
+pub fn replay(
+  model: Model,
+  lead_in: LeadIn,
+  samples: [Sample],
+  horizon: Int,
+  visit: fn(Size, Room),
+) {
   first = samples.first() else return
-  var room = Room { unheated: first.reading.indoor, heat: first.reading.heater }
+  var room = Room {
+    unheated: first.reading.indoor,
+    heat: first_heat(model, lead_in, first.reading),
+  }
+
   var started = first.reading.minute
   for at in 1..samples.size {
     (from, to) = (samples[at - 1].reading, samples[at].reading)
@@ -56,11 +71,22 @@ pub fn replay(model: Model, samples: [Sample], horizon: Int, visit: fn(Size, Roo
   }
 }
 
+fn first_heat(model: Model, lead_in: LeadIn, first: Reading) -> F64 {
+  match lead_in {
+    :after(earlier) => {
+      oldest = oldest_remembered(model, first.minute)
+      remembered = earlier[earlier.partition_point(reading => reading.minute < oldest)..]
+      heat_at(model, remembered, first.heater, first.minute)
+    }
+    :steady => first.heater
+  }
+}
+
 // Returns the root mean square of the model's misses in degrees, or none if it has nothing to
 // predict.
-pub fn error(model: Model, samples: [Sample]) -> F64? {
+pub fn error(model: Model, lead_in: LeadIn, samples: [Sample]) -> F64? {
   var squares = 0.0, count = 0
-  replay(model, samples, horizon_minutes, (at, room) => {
+  replay(model, lead_in, samples, horizon_minutes, (at, room) => {
     squares += (samples[at].reading.indoor - room.indoor()).powi(2)
     count += 1
   })

@@ -7,30 +7,30 @@ fn still(minute: Int, degrees: units.Celsius, is_set_aside: Bool = false) -> Sam
 }
 
 test "the error is the root mean square of the misses" {
-  expect error(brick, [still(0, 10.0), still(10, 11.0), still(20, 3.0)]) == 5.0
+  expect error(brick, :after([]), [still(0, 10.0), still(10, 11.0), still(20, 3.0)]) == 5.0
 }
 
 test "nothing is predicted across a gap, or to or from a sample that's set aside" {
-  expect error(brick, []) is none
-  expect error(brick, [still(0, 10.0), still(90, 12.0)]) == 2.0
-  expect error(brick, [still(0, 10.0), still(91, 12.0)]) is none
+  expect error(brick, :after([]), []) is none
+  expect error(brick, :after([]), [still(0, 10.0), still(90, 12.0)]) == 2.0
+  expect error(brick, :after([]), [still(0, 10.0), still(91, 12.0)]) is none
 
   samples = [still(0, 30.0), still(10, 50.0, true), still(20, 10.0), still(35, 13.0)]
-  expect error(brick, samples) == 3.0
+  expect error(brick, :after([]), samples) == 3.0
   expect usable_minutes(samples) == 15
 }
 
 test "a prediction runs for four hours before it sees another measurement" {
   samples = List.filled_by(6, hour => still(hour * 60, if hour == 0 { 10.0 } else { 20.0 }))
   var predicted = List<F64>()
-  replay(brick, samples, horizon_minutes, (_, room) => predicted.push(room.indoor()))
+  replay(brick, :after([]), samples, horizon_minutes, (_, room) => predicted.push(room.indoor()))
   expect predicted[..4] == [10.0, 10.0, 10.0, 10.0] and predicted[4] > 19.0
 }
 
 test "the true model misses by little more than the sensor's noise, and a wrong one by far more" {
   samples = Simulation {}.readings().map(reading => Sample { reading })
-  expect error(brick, samples) is some(degrees) and degrees < 0.08
-  expect error(cabin, samples) is some(degrees) and degrees > 0.5
+  expect error(brick, :after([]), samples) is some(degrees) and degrees < 0.08
+  expect error(cabin, :after([]), samples) is some(degrees) and degrees > 0.5
 }
 
 fn heated(minute: Minute, heater: Power) -> Reading {
@@ -67,9 +67,23 @@ test "the heat at a reading is the one that a fit has there, across any gaps" (
     readings.push(heated(minute, heater))
   }
 
-  replay(model, readings.map(reading => Sample { reading }), horizon_minutes, (at, room) => {
-    expect (heat_at(model, readings, 0.5, readings[at].minute) - room.heat).abs() < 1e-9
-  })
+  replay(
+    model,
+    :after([]),
+    readings.map(reading => Sample { reading }),
+    horizon_minutes,
+    (at, room) => {
+      expect (heat_at(model, readings, 0.5, readings[at].minute) - room.heat).abs() < 1e-9
+    },
+  )
+}
+
+test "a replay begins with the heat that earlier readings leave, unless a gap comes between" {
+  earlier = [heated(0, 0.0), heated(2, 1.0)]
+  slow = Model { ..brick, lag_minutes: 480.0 }
+  expect first_heat(quick, :after(earlier), heated(3, 0.0)) == 0.375
+  expect first_heat(slow, :after(earlier), heated(92, 1.0)) < 0.2
+  expect first_heat(slow, :after(earlier), heated(93, 1.0)) == 1.0
 }
 
 test "the readings that are too old to remember make no difference" (model: Model, seed: u16) {

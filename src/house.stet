@@ -4,7 +4,7 @@ import server/store
 import ./history { Sample }
 import ./model { Model }
 import ./refusal { Refusal }
-import ./units { Minute }
+import ./units { Minute, Reading }
 import ./windows
 
 // `version` counts the models that the house has had. The other two fields come from the latest
@@ -21,15 +21,23 @@ pub fn House.new(serial: Int) -> House { House { serial } }
 pub data Verdict { is_adopted: Bool, error: F64, previous_error: F64? }
 
 // The old model is scored here, and not when the fit began, since another fit may have replaced it
-// in the meantime. `held_back` has to have something to predict.
-pub fn House.consider(edit self, candidate: Model, held_back: [Sample]) -> Verdict {
+// in the meantime. `held_back` has to have something to predict, and `earlier` is the readings
+// before it.
+pub fn House.consider(
+  edit self,
+  candidate: Model,
+  earlier: [Reading],
+  held_back: [Sample],
+) -> Verdict {
   // A candidate can't hide its misses in hours that the house's model explains.
-  proved require if @current is some(rated) { windows.agrees_to_set_aside(rated.model, held_back) }
+  proved require if @current is some(rated) {
+    windows.agrees_to_set_aside(rated.model, :after(earlier), held_back)
+  }
 
   // **Adoption.** A candidate is adopted exactly when there's no model yet, or it has less error.
   claim if succeeds {
     result.is_adopted
-      == (old @current is not some(rated) or beats(candidate, rated.model, held_back))
+      == (old @current is not some(rated) or beats(candidate, rated.model, earlier, held_back))
   }
 
   claim if succeeds and result.is_adopted {
@@ -39,11 +47,12 @@ pub fn House.consider(edit self, candidate: Model, held_back: [Sample]) -> Verdi
   // However the call ends, a house never loses its model, or gets one that isn't better.
   claim if old @current is some(before) {
     @current is some(after)
-      and (identical(after.model, before.model) or beats(after.model, before.model, held_back))
+      and (identical(after.model, before.model)
+        or beats(after.model, before.model, earlier, held_back))
   }
 
   judged_until = held_back.last()?.reading.minute else panic("no samples were held back")
-  error = error_on(candidate, held_back)
+  error = error_on(candidate, earlier, held_back)
   challenger = Rated { model: candidate, version: 1, held_back_error: error, judged_until }
   holder = @current else {
     @current = challenger
@@ -53,7 +62,7 @@ pub fn House.consider(edit self, candidate: Model, held_back: [Sample]) -> Verdi
   // A slow fit mustn't undo a newer one by winning on days that are out of date.
   if judged_until < holder.judged_until { fail Refusal.superseded }
 
-  previous_error = error_on(holder.model, held_back)
+  previous_error = error_on(holder.model, earlier, held_back)
   is_adopted = error < previous_error
   @current = if is_adopted {
     Rated { ..challenger, version: holder.version + 1 }
@@ -64,12 +73,13 @@ pub fn House.consider(edit self, candidate: Model, held_back: [Sample]) -> Verdi
   Verdict { is_adopted, error, previous_error }
 }
 
-fn error_on(model: Model, held_back: [Sample]) -> F64 {
-  history.error(model, held_back) else panic("the held-back samples have nothing to predict")
+fn error_on(model: Model, earlier: [Reading], held_back: [Sample]) -> F64 {
+  history.error(model, :after(earlier), held_back)
+    else panic("the held-back samples have nothing to predict")
 }
 
-spec fn beats(challenger: Model, holder: Model, held_back: [Sample]) -> Bool {
-  history.error(challenger, held_back) is some(new_error)
-    and history.error(holder, held_back) is some(old_error)
+spec fn beats(challenger: Model, holder: Model, earlier: [Reading], held_back: [Sample]) -> Bool {
+  history.error(challenger, :after(earlier), held_back) is some(new_error)
+    and history.error(holder, :after(earlier), held_back) is some(old_error)
     and new_error < old_error
 }

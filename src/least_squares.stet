@@ -34,7 +34,7 @@ data Solution { strength: F64, squares: F64 }
 fn best_strength(samples: [Sample], heat_loss: HeatLoss, lag: Lag) -> Solution {
   unit_heater = Model { heat_loss, heater_strength: 1.0, lag_minutes: lag }
   var needed_squares = 0.0, warmth_squares = 0.0, products = 0.0
-  history.replay(unit_heater, samples, history.horizon_minutes, (at, room) => {
+  history.replay(unit_heater, :steady, samples, history.horizon_minutes, (at, room) => {
     needed = samples[at].reading.indoor - room.unheated
     needed_squares += needed * needed
     warmth_squares += room.warmth * room.warmth

@@ -1,7 +1,7 @@
 // The saved data.
 import server/saved_state
 import server/store
-import ./fitting
+import ./fitting { Split }
 import ./house { House, Rated, Verdict }
 import ./model { Model }
 import ./refusal { Refusal }
@@ -86,16 +86,11 @@ pub fn State.current_model(self, name: Str) -> Rated {
 }
 
 // `serial` is the house's as of when the fit read its history.
-pub fn State.consider(
-  edit self,
-  name: Str,
-  serial: Int,
-  candidate: Model,
-  held_back: [Reading],
-) -> Verdict {
+pub fn State.consider(edit self, name: Str, serial: Int, candidate: Model, days: Split) -> Verdict {
   edit found = @houses.get_to_edit(name) else fail Refusal.unknown_house
   if found.serial != serial { fail Refusal.unknown_house }
 
   // Another fit may have replaced the model since this one began, so the samples are chosen here.
-  found.consider(candidate, fitting.judging_samples(candidate, found.current?.model, held_back))
+  held_back = fitting.judging_samples(candidate, found.current?.model, days)
+  found.consider(candidate, days.training, held_back)
 }

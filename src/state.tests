@@ -70,16 +70,17 @@ test "a fit that outlasts its house isn't given to a new one with the same name"
   readings = Simulation { days: 2 }.readings()
   state.add_readings("a", readings, now)
   serial = state.house("a").serial
+  days = Split { training: [], held_back: readings }
 
   state.forget("a")
-  expect state.consider("a", serial, brick, readings) fails :unknown_house
+  expect state.consider("a", serial, brick, days) fails :unknown_house
   state.add_readings("a", [], now)
-  expect state.consider("a", serial, brick, readings) fails :unknown_house
-  expect state.consider("a", state.house("a").serial, brick, readings).is_adopted
+  expect state.consider("a", serial, brick, days) fails :unknown_house
+  expect state.consider("a", state.house("a").serial, brick, days).is_adopted
 }
 
 fn challenge(edit state: State, candidate: Model, held_back: [Reading]) -> Verdict {
-  state.consider("a", state.house("a").serial, candidate, held_back)
+  state.consider("a", state.house("a").serial, candidate, Split { training: [], held_back })
 }
 
 // From a third to three times.
@@ -111,8 +112,8 @@ test "a model is never replaced by one that predicts the unaired hours far worse
     is_set_aside: is_aired and 15 * 60 <= reading.minute % minutes_per_day <= 16 * 60,
   })
 
-  old_error = history.error(holder, unaired) else panic("there are no samples")
-  new_error = history.error(candidate, unaired) else panic("there are no samples")
+  old_error = history.error(holder, :after([]), unaired) else panic("there are no samples")
+  new_error = history.error(candidate, :after([]), unaired) else panic("there are no samples")
   verdict = challenge(edit state, candidate, home.readings)
   if new_error > 1.5 * old_error { expect not verdict.is_adopted }
   if old_error > 1.5 * new_error { expect verdict.is_adopted }
@@ -121,7 +122,7 @@ test "a model is never replaced by one that predicts the unaired hours far worse
 // Judges a candidate as a fit of all the home's readings would.
 fn challenge_at(edit state: State, candidate: Model, home: Home) -> Verdict {
   state.add_readings("a", home.readings, now)
-  challenge(edit state, candidate, fitting.split(home.readings).held_back)
+  state.consider("a", state.house("a").serial, candidate, fitting.split(home.readings))
 }
 
 // The home follows one of the two models, so nothing should be set aside. The test scores both by

@@ -1,6 +1,6 @@
 // Finds the stretches of a history that look like open windows, where the house cools far faster
 // than its model can explain.
-import ./history { Sample }
+import ./history { LeadIn, Sample }
 import ./model { Model }
 import ./units { Minute, Reading }
 
@@ -27,8 +27,8 @@ const min_multiple_of_usual_miss = 6.0
 data Span { from: Minute, to: Minute, drop: F64, usual_loss: F64 }
 
 // Returns the readings as samples, with those in or just after an open window set aside.
-pub fn set_aside(model: Model, readings: [Reading]) -> List<Sample> {
-  spans = spans_of(model, readings.map(reading => Sample { reading }))
+pub fn set_aside(model: Model, lead_in: LeadIn, readings: [Reading]) -> List<Sample> {
+  spans = spans_of(model, lead_in, readings.map(reading => Sample { reading }))
   usual_miss = median_rise(spans)
   suspect = spans.filter(span => span.looks_like_window(usual_miss) or span.drop < -max_rise)
 
@@ -40,8 +40,8 @@ pub fn set_aside(model: Model, readings: [Reading]) -> List<Sample> {
 }
 
 // Whether the model would itself set aside every sample that's set aside.
-pub spec fn agrees_to_set_aside(model: Model, samples: [Sample]) -> Bool {
-  own = set_aside(model, samples.map(sample => sample.reading))
+pub spec fn agrees_to_set_aside(model: Model, lead_in: LeadIn, samples: [Sample]) -> Bool {
+  own = set_aside(model, lead_in, samples.map(sample => sample.reading))
   every at in 0..samples.size {
     if samples[at].is_set_aside { own[at].is_set_aside }
   }
@@ -62,9 +62,9 @@ fn Span.looks_like_window(self, usual_miss: F64) -> Bool {
 
 // Returns a span for each sample that has a prediction, in order of both their starts and their
 // ends. One is shorter than `span_minutes` if a gap or the end of the history cuts it off.
-fn spans_of(model: Model, samples: [Sample]) -> List<Span> {
+fn spans_of(model: Model, lead_in: LeadIn, samples: [Sample]) -> List<Span> {
   var steps = List<Span>()
-  history.replay(model, samples, 0, (at, room) => {
+  history.replay(model, lead_in, samples, 0, (at, room) => {
     (from, to) = (samples[at - 1].reading, samples[at].reading)
     hours = F64(to.minute - from.minute) / 60.0
     steps.push(Span {

@@ -1,7 +1,7 @@
 import ./simulation { brick, cabin, Simulation, underfloor }
 
 fn minutes_set_aside(model: Model, readings: [Reading]) -> List<Minute> {
-  set_aside(model, readings).filter(it => it.is_set_aside).map(it => it.reading.minute)
+  set_aside(model, :after([]), readings).filter(it => it.is_set_aside).map(it => it.reading.minute)
 }
 
 test "all of an open window is set aside, and nothing far from one" {
@@ -12,7 +12,7 @@ test "all of an open window is set aside, and nothing far from one" {
     days: 3,
   }
 
-  for sample in set_aside(house.truth, house.readings()) {
+  for sample in set_aside(house.truth, :after([]), house.readings()) {
     since_opening = sample.reading.minute % 1440 - 9 * 60
     if house.is_window_open(sample.reading.minute) { expect sample.is_set_aside }
     if not (-30 <= since_opening <= house.airing_minutes + 100) { expect not sample.is_set_aside }
@@ -32,6 +32,6 @@ test "a reading that jumps up or down by itself is set aside, even at an end of 
 }
 
 test "a history with nothing to predict has no windows" {
-  expect set_aside(brick, []) == []
+  expect set_aside(brick, :after([]), []) == []
   expect minutes_set_aside(brick, Simulation { minutes_per_reading: 120 }.readings()) == []
 }
