@@ -327,6 +327,22 @@ test "a better model doesn't lose because the held-back days begin as the heater
   })
 }
 
+const thick_slab = Model { heat_loss: 0.015, heater_strength: 0.7, lag_minutes: 400.0 }
+
+test "a house is learned though its first reading comes just after the heater stops" {
+  with_server(() => {
+    (truth, share, newest) = each(
+      (radiators, 0.05, on_day(9, 10h + 5m)),
+      (thick_slab, 0.1, on_day(9, 10h + 5m)),
+      (radiators, 0.05, on_day(8, 11h + 5m)),
+    )
+
+    fitted = fit_since(on_day(4, 10h + 5m), home_on_timer(truth, newest))
+    expect is_within(share, current_model("a", "elm"), truth)
+    expect fitted.at("held_back_error").float() < 0.03
+  })
+}
+
 // ## Start times
 
 // Asks about a night at a steady 2 degrees.
