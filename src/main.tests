@@ -1,5 +1,6 @@
 // These tests run the real main on a simulated network, disk and clock.
 import json
+import random
 import tasks
 import time
 import server/scenarios {
@@ -340,6 +341,21 @@ test "a house is learned though its first reading comes just after the heater st
     fitted = fit_since(on_day(4, 10h + 5m), home_on_timer(truth, newest))
     expect is_within(share, current_model("a", "elm"), truth)
     expect fitted.at("held_back_error").float() < 0.03
+  })
+}
+
+// The shortest history that's enough has two days to hold back, two to train on, and the five
+// minutes between them. With that one, setting anything aside would get the fit refused.
+test "any home that follows its model is learned, wherever its readings begin and end" (seed: u16) {
+  with_server(() => {
+    var rng = random.new(seed), home = Home(0, outdoor: 4.0)
+    truth = simulation.any_house(edit rng)
+    oldest = 1440 + 5 * rng.below(288)
+    home.run_at_random(truth, oldest + 4 * 1440 + 5 + each(0, 5 * rng.below(288)), edit rng)
+
+    fitted = fit_since(oldest, home)
+    expect fitted.at("held_back_error").float() < 0.03
+    expect is_within(0.05, current_model("a", "elm"), truth)
   })
 }
 
