@@ -3,9 +3,8 @@ import cores
 import error
 import server/rules
 import server/saved_state
-import ./fitting
+import ./fitting { Round }
 import ./history
-import ./model { Model }
 import ./planning
 import ./protocol { Fitted, HistoryCall, Progress, Reply, rounded_error, Saved, StartCall }
 import ./refusal { Refusal }
@@ -49,19 +48,19 @@ pub fn fit(house: Str, report: fn(Progress)) -> Reply {
   (serial, readings) = snapshot(house)
   days = compute(() => fitting.split(readings))
 
-  var latest: Model? = none
-  for number in 1..=fitting.rounds {
+  var latest: Round? = none
+  for _ in 0..fitting.rounds {
     round = compute(() => fitting.run_round(days.training, latest))
-    latest = round.model
+    latest = round
     report(Progress {
-      round: number,
+      round: round.number,
       rounds: fitting.rounds,
       training_error: rounded_error(round.training_error),
       minutes_set_aside: round.minutes_set_aside,
     })
   }
 
-  candidate = latest else panic("there's at least one round")
+  candidate = latest?.model else panic("there's at least one round")
   (verdict, current) = change((state, _) => {
     (state.consider(house, serial, candidate, days), state.current_model(house))
   })

@@ -3,7 +3,7 @@ import ./history { Sample }
 import ./least_squares
 import ./model { Model }
 import ./refusal { Refusal }
-import ./units { minutes_per_day, Reading }
+import ./units { minutes_per_day, Power, Reading }
 import ./windows
 
 // These count only minutes that readings cover, so an outage doesn't leave a fit with nothing.
@@ -39,24 +39,48 @@ pub fn split(readings: [Reading]) -> Split {
 }
 
 // The outcome of one round of fitting.
-pub data Round { model: Model, training_error: F64, minutes_set_aside: Int }
+pub data Round {
+  number: Int,  // from 1
+  model: Model,
+  first_heat: Power,  // the heat that was on its way at the oldest reading
+  training_error: F64,
+  minutes_set_aside: Int,
+}
 
-// `previous` is the model from the round before, if there was one.
-pub fn run_round(training: [Reading], previous: Model?) -> Round {
+// `previous` is the round before, if there was one.
+pub fn run_round(training: [Reading], previous: Round?) -> Round {
   var samples = training.map(reading => Sample { reading })
   covered = history.usable_minutes(samples)
-  if previous is some(known) { samples = windows.set_aside(known, :steady, training) }
+  if previous is some(known) {
+    samples = windows.set_aside(known.model, :heat(known.first_heat), training)
+  }
 
   usable = history.usable_minutes(samples)
   if usable < min_training_minutes { fail Refusal.too_little_history }
   if heating_minutes(samples) < min_heating_minutes { fail Refusal.too_little_heating }
 
-  fitted = least_squares.best_model(samples) else fail Refusal.no_fit
+  // The earlier rounds only have to find the windows.
+  number = (previous?.number else 0) + 1
+  fit = least_squares.best_fit(samples, min_gain(previous, usable), is_thorough: number == rounds)
+    else fail Refusal.no_fit
   Round {
-    model: fitted,
-    training_error: history.error(fitted, :steady, samples) else panic("there are usable minutes"),
+    number,
+    model: fit.model,
+    first_heat: fit.first_heat,
+    training_error: history.error(fit.model, :heat(fit.first_heat), samples)
+      else panic("there are usable minutes"),
     minutes_set_aside: covered - usable,
   }
+}
+
+// The first heat is only fitted if that divides the squared error by this much, since it could also
+// soak up misses that have nothing to do with the heater.
+fn min_gain(previous: Round?, usable_minutes: Int) -> F64 {
+  // The first round still has its open windows, and an early one passes for a cold heater.
+  if previous is none { return 2.0 }
+
+  // After that there's only noise, so it has to gain as much as two predictions usually miss by.
+  1.0 + 2.0 * F64(history.horizon_minutes) / F64(usable_minutes)
 }
 
 fn heating_minutes(samples: [Sample]) -> F64 {

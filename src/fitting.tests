@@ -1,10 +1,10 @@
 import random
-import ./simulation { brick, cabin, Home, is_close, Simulation, underfloor }
+import ./simulation { brick, cabin, Home, is_close, on_day, radiators, Simulation, underfloor }
 
 fn last_round(readings: [Reading]) -> Round {
   training = split(readings).training
   var round = run_round(training, none)
-  for _ in 1..rounds { round = run_round(training, round.model) }
+  for _ in 1..rounds { round = run_round(training, round) }
   round
 }
 
@@ -54,6 +54,29 @@ test "any ordinary house is recovered" (seed: u16) { expect is_recovered(seed) }
 
 test "a few minutes' airing is noticed" {
   expect is_recovered(each(16, 22, 43, 663, 716, 846, 1086, 1612, 2390, 2435))
+}
+
+test "the heat at the oldest reading is found, and isn't taken for a window or a miss" {
+  var home = Home(0, outdoor: 4.0)
+  home.run_on_timer(radiators, on_day(6, 0h))
+
+  // The heater came on or stopped five minutes before.
+  (time, heat) = each((6h + 5m, 0.096), (10h + 5m, 0.897))
+  round = last_round(home.readings.filter(reading => reading.minute >= on_day(1, time)))
+  expect (round.first_heat - heat).abs() < 0.01
+  expect round.minutes_set_aside == 0 and round.training_error < 0.01
+}
+
+test "a window that's open as the readings begin isn't taken for a cold heater" {
+  var home = Home(0, outdoor: 4.0)
+  (opening, length) = (each(6h + 5m, 7h), each(30m, 2h, 3h))
+  for day in 1..=6 {
+    home.run_on_timer(brick, on_day(day, opening))
+    home.run_on_timer(Model { ..brick, heat_loss: 0.65 }, on_day(day, opening + length))
+  }
+
+  readings = home.readings.filter(reading => reading.minute >= on_day(1, opening))
+  expect is_close(last_round(readings).model, brick)
 }
 
 test "a sensor that reports half degrees, or a wild reading now and then, still gives the house" {

@@ -20,7 +20,7 @@ pub data Sample { reading: Reading, is_set_aside: Bool = false }
 // What tells how much heat is on its way at the first of some samples.
 pub type LeadIn =
   | after([Reading])  // the readings before it, which each model follows through its own lag
-  | steady            // nothing, so the heater is taken to have been at that sample's setting
+  | heat(Power)       // the heat itself, where there are none and it has to be fitted
 
 // Returns the minutes that lead up to a sample, or 0 if they can't be used.
 pub fn usable_minutes_before(samples: [Sample], at: Size) -> Int {
@@ -78,7 +78,7 @@ fn first_heat(model: Model, lead_in: LeadIn, first: Reading) -> F64 {
       remembered = earlier[earlier.partition_point(reading => reading.minute < oldest)..]
       heat_at(model, remembered, first.heater, first.minute)
     }
-    :steady => first.heater
+    :heat(heat) => heat
   }
 }
 

@@ -1,7 +1,13 @@
 import ./simulation { brick, cabin, is_close, Simulation, underfloor }
 import ./units { Reading }
 
-fn fit(readings: [Reading]) -> Model? { best_model(readings.map(reading => Sample { reading })) }
+fn fit(readings: [Reading]) -> Model? {
+  best_fit(
+    readings.map(reading => Sample { reading }),
+    min_gain: 1.0,
+    is_thorough: each(false, true),
+  )?.model
+}
 
 test "the search finds a minimum, even at an end of its range" {
   expect (minimize(1.0, 100.0, 30, x => (x - 7.0).abs()) - 7.0).abs() < 0.001

@@ -344,18 +344,46 @@ test "a house is learned though its first reading comes just after the heater st
   })
 }
 
+// The house that takes as long to cool as this one's heater takes to warm up, and the other way
+// round.
+fn twin_of(house: Model) -> Model {
+  heat_loss = 60.0 / house.lag_minutes
+  Model {
+    heat_loss,
+    heater_strength: house.heater_strength * heat_loss / house.heat_loss,
+    lag_minutes: 60.0 / house.heat_loss,
+  }
+}
+
+test "a drafty house with a slow heater isn't taken for its twin" {
+  with_server(() => {
+    usual = Model { heat_loss: 0.22, heater_strength: 9.0, lag_minutes: 160.0 }
+    (truth, swing) = each((usual, 0.0), (usual, 4.0), (twin_of(usual), 4.0))
+    var home = Home(0, outdoor: 4.0, swing: swing)
+    home.run_on_timer(truth, on_day(7, 0h))
+    _ = fit_since(each(0, on_day(2, 10h + 5m)), home)
+    expect is_within(0.05, current_model("a", "elm"), truth)
+  })
+}
+
 // The shortest history that's enough has two days to hold back, two to train on, and the five
 // minutes between them. With that one, setting anything aside would get the fit refused.
 test "any home that follows its model is learned, wherever its readings begin and end" (seed: u16) {
   with_server(() => {
-    var rng = random.new(seed), home = Home(0, outdoor: 4.0)
+    swing = each(0.0, 4.0)
+    var rng = random.new(seed), home = Home(0, outdoor: 4.0, swing: swing)
     truth = simulation.any_house(edit rng)
     oldest = 1440 + 5 * rng.below(288)
     home.run_at_random(truth, oldest + 4 * 1440 + 5 + each(0, 5 * rng.below(288)), edit rng)
 
     fitted = fit_since(oldest, home)
     expect fitted.at("held_back_error").float() < 0.03
-    expect is_within(0.05, current_model("a", "elm"), truth)
+
+    // In steady weather, a house and its twin give the same readings, and the quicker heater wins.
+    found = current_model("a", "elm")
+    has_quicker_twin = swing == 0.0 and truth.heat_loss * truth.lag_minutes > 60.0
+    expect is_within(0.05, found, truth)
+      or (has_quicker_twin and is_within(0.05, found, twin_of(truth)))
   })
 }
 

@@ -65,6 +65,7 @@ pub type Home {
   pub readonly indoor: F64 = 20.0,
   pub readonly readings: List<Reading>,
   outdoor: Celsius,
+  swing: F64,  // how far the outdoor temperature goes above and below `outdoor` each day
   minutes_per_reading: Int,
   heat: F64 = 0.0,
   unreported_minutes: Int = 0,
@@ -72,14 +73,23 @@ pub type Home {
 }
 
 // The first reading is at `minute`, with a cold heater.
-pub fn Home.new(minute: Int, outdoor: Celsius, minutes_per_reading: Int = 5) -> Home {
+pub fn Home.new(
+  minute: Int,
+  outdoor: Celsius,
+  minutes_per_reading: Int = 5,
+  swing: F64 = 0.0,
+) -> Home {
   readings: List<Reading> = [Reading { minute, indoor: 20.0, outdoor, heater: 0.0 }]
-  Home { minute, readings, outdoor, minutes_per_reading }
+  Home { minute, readings, outdoor, swing, minutes_per_reading }
+}
+
+fn Home.outdoor_at(self, minute: Int) -> Celsius {
+  @outdoor + @swing * (F64(minute - @readings[0].minute) / 1440.0 * tau).sin()
 }
 
 pub fn Home.run(edit self, truth: Model, time: Duration, is_on: Bool) {
   for _ in 0..time.seconds() / 60 {
-    (indoor, heat) = after_minute(truth, @indoor, @heat, @outdoor, is_on, steps: 1)
+    (indoor, heat) = after_minute(truth, @indoor, @heat, @outdoor_at(@minute), is_on, steps: 1)
     @indoor = indoor
     @heat = heat
     @minute += 1
@@ -89,7 +99,7 @@ pub fn Home.run(edit self, truth: Model, time: Duration, is_on: Bool) {
       @readings.push(Reading {
         minute: @minute,
         indoor: (indoor * 100.0).round() / 100.0,
-        outdoor: @outdoor,
+        outdoor: @outdoor_at(@minute),
         heater: F64(@heated_minutes) / F64(@unreported_minutes),
       })
 
@@ -137,8 +147,9 @@ pub fn Home.run_at_random(edit self, truth: Model, until: Int, edit rng: random.
 pub fn Home.real_error(self, model: Model, from: Int) -> F64 {
   var indoor = 0.0, heat = 0.0, squares = List<F64>()
   for reading in @readings[1..] {
-    for _ in 0..@minutes_per_reading {
-      (indoor, heat) = after_minute(model, indoor, heat, @outdoor, reading.heater == 1.0, steps: 1)
+    for minute in reading.minute - @minutes_per_reading..reading.minute {
+      outdoor = @outdoor_at(minute)
+      (indoor, heat) = after_minute(model, indoor, heat, outdoor, reading.heater == 1.0, steps: 1)
     }
 
     if reading.minute > from { squares.push((reading.indoor - indoor).powi(2)) }
