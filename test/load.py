@@ -73,6 +73,7 @@ def learn_slowest_house():
     ]
     fit = exchange(lines + [encode(1, dict(call="fit", house="slab"))])[-1]
     assert fit["adopted"] and fit["model"]["lag_minutes"] > 420, fit
+    assert fit["held_back_error"] < 0.1, fit
 
 
 def ask_during_fits():
