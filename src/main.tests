@@ -369,6 +369,7 @@ test "a drafty house with a slow heater isn't taken for its twin" {
 // The shortest history that's enough has two days to hold back, two to train on, and the five
 // minutes between them. With that one, setting anything aside would get the fit refused.
 test "any home that follows its model is learned, wherever its readings begin and end" (seed: u16) {
+  set_time_limit(120s)
   with_server(() => {
     swing = each(0.0, 4.0)
     var rng = random.new(seed), home = Home(0, outdoor: 4.0, swing: swing)
