@@ -1,15 +1,19 @@
 # Notes
 
 ## Open questions
-- **May a bulk upload be refused, so that a start never waits behind it?** While about 500,000 of a
-  connection's readings are waiting for the disk, it isn't read, so a `start` behind them on that
-  connection waits too, against rule 6. The alternative is to answer such a `history` with `busy`,
-  which gateways would have to retry. For now, an upload that large should use its own connection.
-- **Should the held-back days begin with the heat that the days before them left?** A score takes
-  that heat to be the first held-back reading's `heater`, and a fit does the same at the oldest kept
-  reading. That matters for very slow heating. With a lag of 470 minutes, an exact model has scored
-  0.27 °C, which could let a worse one win, and a fit has found a lag of 380. Carrying the heat over
-  would change how a first model is judged, so it isn't done.
+- **Should windows be found some other way than from a first fit that includes them?** Airing at the
+  same time every day can spoil that fit so badly that they're never found, against rule 5. An hour
+  a day with the heater running has left a house's numbers a third out, and half an hour a day gets
+  a very slow slab `no_fit` for many of the hours at which its readings could begin. Mending that
+  would change what's set aside in every house, so it isn't done.
+- **Is the quicker heater the right twin to prefer?** Swap a house's lag with its cooling time,
+  which is 60 / heat loss minutes, and the two give the same readings at a steady outdoor
+  temperature. So rule 8 can't hold for both. A fit takes the one with the shorter lag, unless the
+  other's error is clearly lower. Only a house that loses over 0.125 an hour, with a lag over 30
+  minutes, has a twin.
+- **Should a history be accepted if only its windows make it too short?** The minimum counts what's
+  left after them, so one that's very close to it can pass with one model, and be refused with a
+  truer one that sets a little more aside.
 
 ## Rules that must always hold
 1. I'm never told to start in the past, or partway through a minute.
@@ -17,12 +21,16 @@
    minute longer than that takes. If my readings are up to date, a home that behaves as its model
    says is warm on time and not long before, whether or not the heater was on when I asked.
 3. If my home can't be warm on time, I'm told so, and by how much it will fall short.
-4. My home's model is only replaced by one that predicts the held-back days better, and no model is
-   fitted on the days that judge it. It's never replaced by one that only looks better because the
-   hours that it gets wrong were left out, where the old model explains those hours.
+4. My home's model is only replaced by one that really predicts the held-back days better, at
+   whatever time of day those days begin, and no model is fitted on the days that judge it. It's
+   never replaced by one that only looks better because the hours that it gets wrong were left out,
+   where the old model explains those hours.
 5. Airing a room doesn't teach the server that my home is drafty.
-6. A question about when to start never waits for a fit or for the disk.
+6. A question about when to start never waits for a fit or for the disk, unless it's sent behind a
+   very large upload on the same connection. An upload is never refused for its sake.
 7. Readings and models that the server has confirmed survive a crash.
+8. If my home follows the model's equations and its readings have no gaps, it's learned rightly and
+   its error reads near zero, whenever the readings begin and end.
 
 ## Other rules
 **Readings**
@@ -36,6 +44,8 @@
 - A fit runs only when it's asked for. It's dropped if its connection breaks or the server stops, as
   are writes that haven't begun. A client that closes only its sending side still gets its replies.
 - Readings over 90 minutes apart are a gap, which is neither predicted nor counted as history.
+- At the first reading after a gap, the heat that's reaching the room is taken to be that reading's
+  `heater`. At the oldest kept reading it's the same, unless another heat fits clearly better.
 - Apart from gaps and open windows, a fit needs two days to train on, with two hours of full heating
   in them, and one of its two held-back days.
 - A half hour looks like an open window if its unexplained drop is over 0.1 °C, over a quarter of the
@@ -56,7 +66,7 @@
   second away, which leaves time for the answer to arrive.
 - A reading's age counts in whole minutes, so one from the current minute is never dated after now.
 - At a house's first reading, and at the first after a gap, the heat that's reaching the room is taken
-  to be that reading's `heater`, in a start as in a fit.
+  to be that reading's `heater`.
 - The wake time has to be in the next seven days, and is rounded down to its minute.
 - A forecast's points are joined by straight lines, and its first and last stand for up to three
   hours beyond themselves. One that doesn't then cover now and the wake time is refused.

@@ -29,7 +29,10 @@ in RFC 3339.
 
 Send as many requests as you like without waiting, and keep reading as you do. `start` and `model`
 are answered at once, ahead of earlier calls that are still going. `history` and `forget` are saved
-in order, and a `fit` sees everything that was sent before it.
+in order, and a `fit` sees everything that was sent before it. There's one exception: while about
+500,000 of a connection's readings are waiting for the disk, it isn't read, so a `start` that's sent
+behind them waits too. An upload is never refused for that, so give a very large one its own
+connection.
 
     {"id":1,"call":"history","house":"elm","readings":[{"at":"2027-01-08T06:00:00Z","indoor":16.5,"outdoor":2,"heater":0}]}
     {"reply":"saved","id":1,"readings_held":1}
@@ -42,6 +45,12 @@ predictions of up to four hours.
   `previous_held_back_error` if there was one, and the `model` that answers from now on.
 - A model has a `version`, `heat_loss` (the share of the difference from outdoors that's lost in an
   hour), `heater_strength` (°C an hour), `lag_minutes` and its latest `held_back_error`.
+
+The readings may begin and end at any time. A fit works out how much heat was on its way at the
+oldest one, and the held-back days begin with the heat that the readings before them leave, which
+each model follows through its own lag. But nobody knows what the heater did during a gap of over 90
+minutes, so **a gap that ends just as the heater switches can sway a fit, and can make its error
+read too high.**
 
 A stretch of the held-back days is set aside only if both models take it for an open window, and both
 errors are over all that's left. A first model decides that alone. Readings can't always tell weak
@@ -90,10 +99,12 @@ a reply, it's safe to send the request again. NOTES.md has the limits and the sm
   and that each call passes the right values to the proved functions.
 - The heat that recent readings leave on its way, and that a simulated home that follows its model is
   warm on time and not long before, whatever its heater has been doing.
-- That fits recover a house, find its open windows and aren't swayed by the held-back days. All of
-  that is on simulated houses that follow the same equations, and none on real ones.
+- That each model's error is its real one, wherever the held-back days begin.
+- That fits recover a house wherever its readings begin and end, find its open windows and aren't
+  swayed by the held-back days. All of that is on simulated houses that follow the same equations,
+  and none on real ones. NOTES.md has the cases where a fit is known to go wrong.
 - The protocol, the check of a token, clients that act at once, and that confirmed readings and
   models survive crashes, power failures and full disks.
-- Speed. On four cores, a fit of the largest history takes under a second, and a question about a
+- Speed. On four cores, a fit of the largest history takes about a second, and a question about a
   week ahead is answered in about 2 ms while fits are running, even for a house with that history and
   nearly the longest lag (test/load.py).
