@@ -440,6 +440,35 @@ test "a house that can't be warm in time is told by how much" {
   })
 }
 
+test "a start and a shortfall allow for a frost that sets in or lifts during the night" {
+  with_server(() => {
+    _ = learn("a", "elm", Simulation { ..small_house, truth: cabin })
+    truth = model_in(current_model("a", "elm"))
+
+    now = this_minute()
+    setting_in: List<units.Celsius> = [10.0, 10.0, 8.0, 4.0, -2.0, -6.0, -8.0]
+    weather = simulation.Weather { from: now, hourly: each(setting_in, setting_in.reversed()) }
+    wake = now + 6h
+    (target, outcome) = each((20.0, "on_time"), (40.0, "too_late"))
+    call = request(5, "start", "elm")
+      .put("indoor", 19.0)
+      .put("target", target)
+      .put("wake", wake)
+      .put("forecast", weather.forecast())
+
+    answer = send("a", call.finish())
+    expect field(answer, "outcome") == outcome
+    reached = weather.indoor_at(wake, truth, 19.0, now, start_in(answer))
+    expect (json.parse(answer).at("expected").float() - reached).abs() < 0.03
+    if outcome == "on_time" {
+      expect reached > target - 0.03
+      expect weather.indoor_at(wake, truth, 19.0, now, start_in(answer) + 2m) < target
+    } else {
+      expect (json.parse(answer).at("shortfall").float() - (target - reached)).abs() < 0.03
+    }
+  })
+}
+
 test "a house that's warm enough gets no start, and a question that can't be answered says why" {
   with_server(() => {
     _ = learn("a", "elm", Simulation {})

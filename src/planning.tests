@@ -1,3 +1,6 @@
+import random
+import ./simulation { Weather }
+
 const house = Model { heat_loss: 0.1, heater_strength: 3.0, lag_minutes: 20.0 }
 const midnight = Moment.from_seconds(20_000 * 86_400)
 
@@ -71,5 +74,33 @@ test "the search finds the same start as trying every minute" (
     :warm_enough(_) => expect latest == night.wake()
     :on_time(start, _) => expect latest == units.minute_of(start)
     :too_late(_, _) => expect latest is none
+  }
+}
+
+// The forecast begins before the question is asked, ends after the wake time, and is in any order.
+test "a plan follows the forecast through a night of changing weather" (seed: u16) {
+  var rng = random.new(seed)
+  truth = simulation.any_house(edit rng)
+  weather = Weather { from: midnight, hourly: List.filled_by(16, _ => 25.0 * rng.float() - 15.0) }
+  var points = weather.forecast()
+  rng.shuffle(edit points)
+
+  earliest = midnight + 1m * (1 + rng.below(120))
+  wake = earliest + 1m * (30 + rng.below(720))
+  coldest = weather.indoor_at(wake, truth, 18.0, earliest, start: wake)
+  warmest = weather.indoor_at(wake, truth, 18.0, earliest, start: earliest)
+  target = each(coldest - 0.001, coldest + (warmest - coldest) * rng.float(), warmest + 0.001)
+
+  asked = Question { indoor: 18.0, heater: 0.0, target, wake, forecast: points }
+  match plan(truth, [], asked, earliest - 2s - 1s * rng.below(58)) {
+    :warm_enough(expected) => expect target <= coldest and (expected - coldest).abs() < 1e-9
+    :on_time(start, expected) => {
+      reached = weather.indoor_at(wake, truth, 18.0, earliest, start)
+      expect reached >= target and (expected - reached).abs() < 1e-9
+      expect weather.indoor_at(wake, truth, 18.0, earliest, start + 1m) < target
+    }
+    :too_late(start, expected) => {
+      expect target > warmest and start == earliest and (expected - warmest).abs() < 1e-9
+    }
   }
 }

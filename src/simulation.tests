@@ -2,6 +2,7 @@
 // Home take smaller steps than it does.
 import math { tau }
 import random
+import ./forecast { Point }
 import ./model { Model }
 import ./units { Celsius, Reading }
 
@@ -167,6 +168,34 @@ pub fn after_night(truth: Model, first: F64, outdoor: F64, off: Duration, on: Du
   var indoor = first, heat = 0.0
   for minute in 0..(off + on).seconds() / 60 {
     (indoor, heat) = after_minute(truth, indoor, heat, outdoor, minute >= off.seconds() / 60)
+  }
+
+  indoor
+}
+
+// A night's outdoor temperature, which goes in a straight line from each hour to the next.
+pub data Weather { from: Moment, hourly: List<Celsius> }
+
+pub fn Weather.forecast(self) -> List<Point> {
+  List.filled_by(@hourly.size, hour => Point { at: @from + 1h * hour, outdoor: @hourly[hour] })
+}
+
+// Returns the temperature at `wake` of a home that's at `first` degrees `now`, with a cold heater
+// that comes on at `start`. The times are whole minutes, and it steps as a Home does.
+pub fn Weather.indoor_at(
+  self,
+  wake: Moment,
+  truth: Model,
+  first: F64,
+  now: Moment,
+  start: Moment,
+) -> F64 {
+  var indoor = first, heat = 0.0
+  for minute in (now - @from).seconds() / 60..(wake - @from).seconds() / 60 {
+    share = F64(minute % 60) / 60.0
+    outdoor = (1.0 - share) * @hourly[minute / 60] + share * @hourly[minute / 60 + 1]
+    is_on = @from + 1m * minute >= start
+    (indoor, heat) = after_minute(truth, indoor, heat, outdoor, is_on, steps: 1)
   }
 
   indoor
