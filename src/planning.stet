@@ -35,6 +35,38 @@ pub fn plan(model: Model, readings: [Reading], question: Question, now: Moment) 
   // Nobody is told that they'll be warm by heating that starts after they wake.
   claim if succeeds and result is :on_time(start, _) { start < question.wake }
 
+  // **On time.** In the question's weather, the start reaches the target, and a minute later
+  // wouldn't.
+  claim if succeeds and result is :on_time(start, expected) {
+    minute = units.minute_of(start)
+    identical(expected, predicted(model, readings, question, now, minute))
+      and expected >= question.target
+      and not (predicted(model, readings, question, now, minute + 1) >= question.target)
+  }
+
+  // **Too late.** The house is only given up on if the earliest start falls short too.
+  claim if succeeds and result is :too_late(start, expected) {
+    units.minute_of(start) == earliest_start(now)
+      and identical(expected, predicted(model, readings, question, now, earliest_start(now)))
+      and not (expected >= question.target)
+  }
+
+  // Nobody is left unheated in a house that's expected to be cold, or heated in one that isn't.
+  claim if succeeds {
+    unheated = predicted(model, readings, question, now, end_of_night(question, now))
+    if result is :warm_enough(expected) {
+      identical(expected, unheated) and expected >= question.target
+    } else {
+      not (unheated >= question.target)
+    }
+  }
+
+  // Every question about the next week is answered, if its forecast covers the night.
+  claim succeeds
+    == (now < question.wake
+      and question.wake - now <= 168h
+      and forecast.covers(question.forecast, earliest_start(now), end_of_night(question, now)))
+
   if question.wake <= now { fail Refusal.wake_passed }
   if question.wake - now > max_notice { fail Refusal.wake_too_far }
 
@@ -48,13 +80,53 @@ pub fn plan(model: Model, readings: [Reading], question: Question, now: Moment) 
   Night { model, room, first, outdoor }.latest_start(question.target)
 }
 
+// The first whole minute that's over a second away.
+spec fn earliest_start(now: Moment) -> Int { (now + 1s).micros().floor_div(60_000_000) + 1 }
+
+spec fn end_of_night(question: Question, now: Moment) -> Int {
+  max(question.wake.micros().floor_div(60_000_000), earliest_start(now))
+}
+
+// The temperature that the model predicts for the wake time, if heating starts in the minute
+// `start`. It's worked out from the question alone, so `plan` can't pass its search other values.
+spec fn predicted(
+  model: Model,
+  readings: [Reading],
+  question: Question,
+  now: Moment,
+  start: Int,
+) -> F64 {
+  first = earliest_start(now)
+  heat = history.heat_at(model, readings, question.heater, units.minute_of(now))
+  outdoor = forecast.temperatures(question.forecast, first, end_of_night(question, now))
+  room_after(model, Room { unheated: question.indoor, heat }, outdoor, start - first).indoor()
+}
+
+// The room after a minute at each outdoor temperature. The heater is off at first, and then at
+// full.
+spec fn room_after(model: Model, room: Room, outdoor: [F64], minutes_off: Int) -> Room {
+  latest = outdoor.last() else return room
+  before = room_after(model, room, outdoor[..outdoor.size - 1], minutes_off)
+  stepped(model, before, latest, if outdoor.size <= minutes_off { 0.0 } else { 1.0 })
+}
+
+fn stepped(model: Model, room: Room, outdoor: F64, heater: Power) -> Room {
+  var next = room
+  model.step(edit next, outdoor, heater)
+  next
+}
+
 // The minutes in which heating could start. `outdoor` has an item for each, up to the wake time.
 data Night { model: Model, room: Room, first: Minute, outdoor: List<F64> }
 
 // Returns the temperature at the wake time, if the heater is off until `start` and then at full.
 fn Night.indoor_at_wake(self, start: Minute) -> F64 {
+  claim identical(result, room_after(@model, @room, @outdoor, start - @first).indoor())
+
   var room = @room
   for offset, outdoor in @outdoor {
+    invariant identical(room, room_after(@model, @room, @outdoor[..offset], start - @first))
+
     @model.step(edit room, outdoor, if @first + offset < start { 0.0 } else { 1.0 })
   }
 
