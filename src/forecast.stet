@@ -1,5 +1,6 @@
 // Turns a forecast's points into an outdoor temperature for each minute.
 import json { Json }
+import ./model { is_weather }
 import ./refusal { Refusal }
 import ./units { Celsius, Minute }
 
@@ -15,6 +16,10 @@ fn Point.minute(self) -> Minute { units.minute_of(@at) }
 pub fn by_minute(forecast: [Point], first: Minute, count: Size) -> List<F64> {
   claim if succeeds {
     identical(result, temperatures(forecast, first, first + count))
+  }
+
+  claim if succeeds {
+    every outdoor in result { is_weather(outdoor) }
   }
 
   // A forecast is refused exactly if it doesn't come within three hours of both ends.
@@ -56,6 +61,8 @@ fn outdoor_at(points: [Point], minute: Minute) -> F64 {
   require points.size > 0
   proved require is_in_order(points)
 
+  claim is_weather(result)
+
   // The ends stay level.
   claim if minute < points[0].minute() { identical(result, points[0].outdoor) }
   claim if minute >= points[points.size - 1].minute() {
@@ -81,6 +88,7 @@ fn between(from: Point, to: Point, minute: Minute) -> F64 {
   // Each point counts for more, the nearer it is.
   spec passed = F64(minute - from.minute()) / F64(to.minute() - from.minute())
   claim (result - ((1.0 - passed) * from.outdoor + passed * to.outdoor)).abs() <= 1e-9
+  claim is_weather(result)
 
   share = F64(minute - from.minute()) / F64(to.minute() - from.minute())
   prove 0.0 <= share <= 1.001

@@ -1,6 +1,6 @@
 // Runs a model over a house's past readings, to see how well it would have predicted them, and what
 // heat they've left on its way.
-import ./model { Model, Room }
+import ./model { is_heat, Model, Room }
 import ./units { Minute, Power, Reading }
 
 // After a longer silence, there's no telling what the heater and the weather did.
@@ -102,10 +102,14 @@ pub fn heat_at(model: Model, readings: [Reading], heater: Power, now: Minute) ->
     identical(result, heater)
   }
 
+  claim is_heat(result)
+
   past = readings.filter(reading => reading.minute <= now)
   first = past.first() else return heater
   var heat: F64 = first.heater
   for at in 1..past.size {
+    invariant is_heat(heat)
+
     heat = heat_after(model, heat, past[at].heater, past[at].minute - past[at - 1].minute)
   }
 
@@ -116,7 +120,12 @@ pub fn heat_at(model: Model, readings: [Reading], heater: Power, now: Minute) ->
 fn heat_after(model: Model, first_heat: F64, heater: Power, minutes: Int) -> F64 {
   if minutes > max_gap_minutes { return heater }
   var heat = first_heat
-  for _ in 0..minutes { heat = model.next_heat(heat, heater) }
+  for _ in 0..minutes {
+    invariant if is_heat(first_heat) { is_heat(heat) }
+
+    heat = model.next_heat(heat, heater)
+  }
+
   heat
 }
 

@@ -30,13 +30,37 @@ pub data Room {
 
 pub fn Room.indoor(self) -> F64 { @unheated + @warmth }
 
+// The ranges in these three leave room for rounding, and rule out NaN.
+pub spec fn is_heat(heat: F64) -> Bool { -1e-6 <= heat <= 1.001 }
+
+pub spec fn is_weather(outdoor: F64) -> Bool { -101.0 <= outdoor <= 101.0 }
+
+// The strongest heater would add 50,000 degrees to the snuggest house.
+pub spec fn Room.is_in_range(self) -> Bool {
+  -102.0 <= @unheated <= 102.0 and -1.0 <= @warmth <= 100_000.0 and is_heat(@heat)
+}
+
 // Returns how much of full power is reaching the room a minute later.
 pub fn Model.next_heat(self, heat: F64, heater: Power) -> F64 {
+  // It follows the second equation, and stays in range.
+  claim if is_heat(heat) {
+    (result - heat - (heater - heat) / @lag_minutes).abs() <= 1e-12 and is_heat(result)
+  }
+
   heat + (heater - heat) * (1.0 / @lag_minutes)
 }
 
 // Moves the room on by a minute.
 pub fn Model.step(self, edit room: Room, outdoor: F64, heater: Power) {
+  claim identical(room.heat, @next_heat(old room.heat, heater))
+
+  // The two parts together follow the first equation, and stay in range.
+  claim if (old room).is_in_range() and is_weather(outdoor) {
+    indoor = (old room).indoor()
+    hourly = @heat_loss * (outdoor - indoor) + @heater_strength * room.heat
+    (room.indoor() - indoor - hourly / 60.0).abs() <= 1e-9 and room.is_in_range()
+  }
+
   loss = @heat_loss / 60.0
   room.heat = @next_heat(room.heat, heater)
   room.unheated += (outdoor - room.unheated) * loss

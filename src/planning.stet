@@ -1,7 +1,7 @@
 // Works out when to start heating.
 import ./forecast
 import ./history
-import ./model { Model, Room }
+import ./model { is_weather, Model, Room }
 import ./refusal { Refusal }
 import ./units { Celsius, Minute, Power, Reading }
 
@@ -59,6 +59,12 @@ pub fn plan(model: Model, readings: [Reading], question: Question, now: Moment) 
     } else {
       not (unheated >= question.target)
     }
+  }
+
+  // No question makes the prediction overflow, or come out as NaN.
+  claim if succeeds
+      and (result is :warm_enough(expected) | :on_time(_, expected) | :too_late(_, expected)) {
+    -104.0 <= expected <= 101_000.0
   }
 
   // Every question about the next week is answered, if its forecast covers the night.
@@ -119,13 +125,19 @@ fn stepped(model: Model, room: Room, outdoor: F64, heater: Power) -> Room {
 // The minutes in which heating could start. `outdoor` has an item for each, up to the wake time.
 data Night { model: Model, room: Room, first: Minute, outdoor: List<F64> }
 
+spec fn Night.is_in_range(self) -> Bool {
+  @room.is_in_range() and every outdoor in @outdoor { is_weather(outdoor) }
+}
+
 // Returns the temperature at the wake time, if the heater is off until `start` and then at full.
 fn Night.indoor_at_wake(self, start: Minute) -> F64 {
   claim identical(result, room_after(@model, @room, @outdoor, start - @first).indoor())
+  claim if @is_in_range() { -104.0 <= result <= 101_000.0 }
 
   var room = @room
   for offset, outdoor in @outdoor {
     invariant identical(room, room_after(@model, @room, @outdoor[..offset], start - @first))
+    invariant if @is_in_range() { room.is_in_range() }
 
     @model.step(edit room, outdoor, if @first + offset < start { 0.0 } else { 1.0 })
   }
