@@ -25,6 +25,12 @@ pub type Plan =
   | on_time(start: Moment, expected: F64)
   | too_late(start: Moment, expected: F64)
 
+pub spec fn Plan.expected(self) -> F64 {
+  match self {
+    :warm_enough(expected) | :on_time(_, expected) | :too_late(_, expected) => expected
+  }
+}
+
 // `readings` are the house's latest, in order of time.
 pub fn plan(model: Model, readings: [Reading], question: Question, now: Moment) -> Plan {
   // **Start times** are whole minutes, and never in the past.
@@ -62,10 +68,7 @@ pub fn plan(model: Model, readings: [Reading], question: Question, now: Moment) 
   }
 
   // No question makes the prediction overflow, or come out as NaN.
-  claim if succeeds
-      and (result is :warm_enough(expected) | :on_time(_, expected) | :too_late(_, expected)) {
-    -104.0 <= expected <= 101_000.0
-  }
+  claim if succeeds { -104.0 <= result.expected() <= 101_000.0 }
 
   // Every question about the next week is answered, if its forecast covers the night.
   claim succeeds

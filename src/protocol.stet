@@ -118,6 +118,9 @@ pub data StartAnswer {
 }
 
 pub fn start_answer(plan: Plan, target: Celsius, rated: Rated) -> StartAnswer {
+  proved require -104.0 <= plan.expected() <= 101_000.0
+  proved require if plan is :too_late(_, expected) { expected < target }
+
   // The client is told the plan's own outcome and start.
   claim match plan {
     :warm_enough(_) => result.outcome == :warm_enough and result.start is none
@@ -127,6 +130,15 @@ pub fn start_answer(plan: Plan, target: Celsius, rated: Rated) -> StartAnswer {
 
   // **Shortfall.** There's one exactly when it's too late, and it never reads as zero.
   claim (result.shortfall is some(degrees) and degrees > 0.0) == (plan is :too_late(_, _))
+
+  // It's how far the plan falls short, to a hundredth of a degree, and the two numbers add up.
+  claim if result.shortfall is some(degrees) {
+    (degrees - (target - plan.expected())).abs() <= 0.010_001
+      and (result.expected + degrees - target).abs() <= 0.005_001
+  }
+
+  // A shortfall and the temperature that's worked out from it are each rounded.
+  claim (result.expected - plan.expected()).abs() <= 0.015_001
 
   model = model_report(rated)
   match plan {
