@@ -36,6 +36,32 @@ pub fn show_model(house: Str) -> Reply {
 
 // This reads only what's already saved, so it never waits.
 pub fn plan_start(call: StartCall) -> Reply uses Clock.now, saved_state.Store.state {
+  // The plan is for the call's own question, at the time that the clock gave.
+  claim before planning.plan(_, _, question, now) {
+    identical(question, call.question()) and last Clock.now returned now
+  }
+
+  // It uses the house's saved model and readings.
+  claim before planning.plan(model, readings, _, now) {
+    last State.current_model(_, call.house) returned rated
+      and identical(model, rated.model)
+      and last State.readings_since(_, call.house, oldest) returned recent
+      and identical(readings, recent)
+      and oldest == history.oldest_remembered(model, units.minute_of(now))
+  }
+
+  // The client is told of that plan.
+  claim before protocol.start_answer(plan, target, rated) {
+    identical(target, call.target)
+      and last planning.plan(model, _, _, _) returned made
+      and identical(plan, made)
+      and identical(model, rated.model)
+  }
+
+  claim if succeeds {
+    last protocol.start_answer returned answer and identical(result, Reply.start(answer))
+  }
+
   (saved, now) = (database.state(), Clock.now())
   rated = saved.current_model(call.house)
   oldest = history.oldest_remembered(rated.model, units.minute_of(now))

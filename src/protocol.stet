@@ -43,6 +43,9 @@ pub data StartCall {
 }
 
 pub fn StartCall.question(self) -> Question {
+  claim identical((result.indoor, result.heater, result.target), (@indoor, @heater, @target))
+  claim result.wake == @wake and identical(result.forecast, @forecast)
+
   Question { indoor: @indoor, heater: @heater, target: @target, wake: @wake, forecast: @forecast }
 }
 
