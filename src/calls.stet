@@ -71,6 +71,33 @@ pub fn plan_start(call: StartCall) -> Reply uses Clock.now, saved_state.Store.st
 
 // Calls `report` after each round.
 pub fn fit(house: Str, report: fn(Progress)) -> Reply {
+  // The house's readings are split once.
+  claim before fitting.split(readings) {
+    not fitting.split called
+      and last State.readings(_, house) returned saved
+      and identical(readings, saved)
+  }
+
+  // **Training.** A round is given just the older days, and what an earlier round made of them.
+  claim before fitting.run_round(training, _) {
+    any fitting.split returned days { identical(training, days.training) }
+  }
+
+  claim before fitting.run_round(_, previous) {
+    if previous is some(known) {
+      any fitting.run_round returned round { identical(known, round) }
+    }
+  }
+
+  // A round's model is judged on the days that were held back from it.
+  claim before State.consider(_, name, _, _, judged) {
+    name == house and any fitting.split returned days { identical(judged, days) }
+  }
+
+  claim before State.consider(_, _, _, candidate, _) {
+    any fitting.run_round returned round { identical(candidate, round.model) }
+  }
+
   (serial, readings) = snapshot(house)
   days = compute(() => fitting.split(readings))
 

@@ -20,14 +20,31 @@ pub const rounds = 4
 
 pub data Split { training: List<Reading>, held_back: List<Reading> }
 
-// The readings have to be in order of time.
 pub fn split(readings: [Reading]) -> Split {
+  require every at in 1..readings.size { readings[at - 1].minute < readings[at].minute }
+
   // Each reading is either trained on or held back, and the newest are the ones held back.
   claim if succeeds { identical(result.training + result.held_back, readings) }
+
+  // No minute that judges a model is as early as one that it's trained on.
+  claim if succeeds {
+    every trained in result.training {
+      every judged in result.held_back { trained.minute < judged.minute }
+    }
+  }
+
+  // The held-back readings span at least two days.
+  claim if succeeds {
+    result.held_back.first() is some(oldest)
+      and result.held_back.last() is some(newest)
+      and newest.minute - oldest.minute >= 2 * 24 * 60
+  }
 
   samples = readings.map(reading => Sample { reading })
   var covered = 0
   for at in reverse 0..samples.size {
+    invariant at == 0 or covered <= readings[readings.size - 1].minute - readings[at - 1].minute
+
     if covered >= held_back_minutes {
       return Split { training: readings[..at], held_back: readings[at..] }
     }

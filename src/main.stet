@@ -9,9 +9,14 @@ import tasks
 import server/config
 import server/listener
 import server/saved_state
+import ./calls
+import ./house
 import ./sign_in
 import ./state { database }
 import ./talk
+
+// Only `calls.fit` offers a house a model, so its claims are about every model that's adopted.
+claim never uses house.House.consider except [calls.fit]
 
 data Options is cli.Cli {
   listen: net.Address,  // where gateways connect

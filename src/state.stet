@@ -87,6 +87,15 @@ pub fn State.current_model(self, name: Str) -> Rated {
 
 // `serial` is the house's as of when the fit read its history.
 pub fn State.consider(edit self, name: Str, serial: Int, candidate: Model, days: Split) -> Verdict {
+  // The heat on its way comes from the training days, and the samples from the held-back ones.
+  claim before House.consider(found, considered, earlier, held_back) {
+    identical(considered, candidate)
+      and identical(earlier, days.training)
+      and last fitting.judging_samples(challenger, holder, judged) returned samples
+      and identical((challenger, holder, judged), (candidate, found.current?.model, days))
+      and identical(held_back, samples)
+  }
+
   edit found = @houses.get_to_edit(name) else fail Refusal.unknown_house
   if found.serial != serial { fail Refusal.unknown_house }
 
