@@ -76,6 +76,10 @@ fn is_close(report: protocol.ModelReport, truth: Model) -> Bool {
   simulation.is_close(model_in(report), truth)
 }
 
+// Runs `work` with the server's tasks in the order that has this number. A fit takes so many steps
+// that `simulate` would only try four orders by itself, so the tests of races draw their own.
+fn in_order<T: Owned>(order: u16, work: fn() -> T) -> T { simulate(replay: "order({order})", work) }
+
 // Coarse readings keep the tests that run many times quick.
 const small_house = Simulation { days: 5, minutes_per_reading: 30 }
 
@@ -239,10 +243,10 @@ test "a fit says what it lacks" {
   })
 }
 
-test "when several clients fit one house at once, just one model is adopted" {
+test "when several clients fit one house at once, just one model is adopted" (order: u16) {
   with_server(() => {
     _ = send("a", history(1, "elm", small_house.readings()))
-    replies = simulate(only: [], () => tasks.map_index(3, i => send("client-{i}", fit(i, "elm"))))
+    replies = in_order(order, () => tasks.map_index(3, i => send("client-{i}", fit(i, "elm"))))
     expect replies.count(reply => was_adopted(last_line(reply))) == 1
     expect current_model("a", "elm").version == 1
   })
@@ -671,7 +675,9 @@ test "a start counts the readings that were saved since the fit, and doesn't wai
   })
 }
 
-test "many houses share a connection, and each fit sees the history that was sent before it" {
+test "many houses share a connection, and each fit sees the history that was sent before it" (
+  order: u16,
+) {
   with_server(() => {
     truths = [brick, cabin, simulation.underfloor, brick]
     var lines = List<Text>()
@@ -680,7 +686,7 @@ test "many houses share a connection, and each fit sees the history that was sen
       lines.push(fit(2 * i + 1, "house-{i}"))
     }
 
-    replies = simulate(only: [], () => last_replies("a", lines, lines.size))
+    replies = in_order(order, () => last_replies("a", lines, lines.size))
     expect replies.map(reply => id_of(reply)).sorted() == List.filled_by(lines.size, id => id)
     for i, truth in truths { expect is_close(current_model("a", "house-{i}"), truth) }
   })
@@ -731,11 +737,11 @@ test "a forgotten house starts afresh, and others are left alone" {
   })
 }
 
-test "a fit that's under way doesn't bring a forgotten house's model back" {
+test "a fit that's under way doesn't bring a forgotten house's model back" (order: u16) {
   with_server(() => {
     _ = send("a", history(1, "elm", small_house.readings()))
     lines = [fit(2, "elm"), request(3, "forget", "elm").finish(), history(4, "elm", [])]
-    _ = simulate(only: [], () => last_replies("a", lines, 3))
+    _ = in_order(order, () => last_replies("a", lines, 3))
     expect field(send("a", request(5, "model", "elm").finish()), "code") == "no_model"
   })
 }
