@@ -56,6 +56,7 @@
 - The sun and the people in a house aren't modeled. Their warmth shows up in the held-back error.
 - A fit weighs all the kept days alike, so a changed house may keep its old model for a while.
 - A tie keeps the old model. A fit fails with `superseded` if one on newer readings finished first.
+  Readings are newer after any upload that adds or corrects one, whatever its date.
 - A fit fails with `no_fit` unless it finds a heat loss of 0.002 to 2 an hour and a strength of 0.05
   to 100 °C an hour. The lag is the best one from 1 to 480 minutes.
 

@@ -5,6 +5,7 @@ import server/rules
 import server/saved_state
 import ./fitting { Round }
 import ./history
+import ./house { House }
 import ./planning
 import ./protocol { Fitted, HistoryCall, Progress, Reply, rounded_error, Saved, StartCall }
 import ./refusal { Refusal }
@@ -98,7 +99,7 @@ pub fn fit(house: Str, report: fn(Progress)) -> Reply {
     any fitting.run_round returned round { identical(candidate, round.model) }
   }
 
-  (serial, readings) = snapshot(house)
+  (seen, readings) = snapshot(house)
   days = compute(() => fitting.split(readings))
 
   var latest: Round? = none
@@ -115,7 +116,7 @@ pub fn fit(house: Str, report: fn(Progress)) -> Reply {
 
   candidate = latest?.model else panic("there's at least one round")
   (verdict, current) = change((state, _) => {
-    (state.consider(house, serial, candidate, days), state.current_model(house))
+    (state.consider(house, seen, candidate, days), state.current_model(house))
   })
 
   :fitted(Fitted {
@@ -126,9 +127,9 @@ pub fn fit(house: Str, report: fn(Progress)) -> Reply {
   })
 }
 
-fn snapshot(house: Str) -> (Int, List<Reading>) {
+fn snapshot(house: Str) -> (House, List<Reading>) {
   saved = database.state()
-  (saved.house(house).serial, saved.readings(house))
+  (saved.house(house), saved.readings(house))
 }
 
 // Runs `work` on a helper thread, so that this one can go on answering.

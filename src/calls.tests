@@ -4,7 +4,7 @@ import system { FakeDisk }
 import tasks
 import ./model { Model }
 import ./protocol { TimedReading }
-import ./simulation { brick, cabin, Simulation }
+import ./simulation { brick, cabin, radiators, Simulation }
 
 with Fs, Disk, FileInfo, FileControl = FakeDisk.new()
 
@@ -82,7 +82,14 @@ test "a fit that's overtaken by a forget and a new history leaves the new house 
 
 test "a slow fit never undoes one on newer readings" with saved_state.Store = empty_store() {
   newest = days_of(brick)
-  uploads: List<List<Reading>> = [newest[..220], newest[220..230], newest[230..]]
+
+  // The later uploads add newer days, correct the readings, or fill in a gap.
+  uploads: List<List<Reading>> = each(
+    [newest[..220], newest[220..230], newest[230..]],
+    [days_of(cabin), days_of(radiators), newest],
+    [newest[..220] + newest[230..], newest[220..225], newest[225..230]],
+  )
+
   places = each_order()
   for client, ending in race(uploads, places) {
     is_overtaken = places[client + 1..].any(place => place < places[client])

@@ -12,22 +12,35 @@ import ./windows
 pub data Rated { model: Model, version: Int, held_back_error: F64, judged_until: Minute }
 
 // `serial` tells a house from an earlier one that had its name and was forgotten.
-pub type House { pub readonly serial: Int, pub readonly current: Rated? = none }
+pub type House {
+  pub readonly serial: Int,
+  pub readonly current: Rated? = none,
+  pub readonly revision: Int = 0,  // goes up whenever its readings change
+  judged_revision: Int = 0,        // of the readings that the latest fit to finish had
+}
+
 pub House is store.Row
 
 pub fn House.new(serial: Int) -> House { House { serial } }
+
+pub fn House.note_changed_readings(edit self) {
+  claim @revision > old @revision and identical(self, House { ..old self, revision: @revision })
+
+  @revision += 1
+}
 
 // The errors of the candidate and of the model that it challenged, on the same samples.
 pub data Verdict { is_adopted: Bool, error: F64, previous_error: F64? }
 
 // The old model is scored here, and not when the fit began, since another fit may have replaced it
-// in the meantime. `held_back` has to have something to predict, and `earlier` is the readings
-// before it.
+// in the meantime. `held_back` has to have something to predict, `earlier` is the readings before
+// it, and `revision` is the house's as of when those were read.
 pub fn House.consider(
   edit self,
   candidate: Model,
   earlier: [Reading],
   held_back: [Sample],
+  revision: Int,
 ) -> Verdict {
   // A candidate can't hide its misses in hours that the house's model explains.
   proved require if @current is some(rated) {
@@ -51,16 +64,23 @@ pub fn House.consider(
         or beats(after.model, before.model, earlier, held_back))
   }
 
+  // A model is never judged on readings that are older than the last ones that it was judged on.
+  claim if succeeds {
+    @judged_revision == revision and (old @current is none or revision >= old @judged_revision)
+  }
+
   judged_until = held_back.last()?.reading.minute else panic("no samples were held back")
   error = error_on(candidate, earlier, held_back)
   challenger = Rated { model: candidate, version: 1, held_back_error: error, judged_until }
   holder = @current else {
     @current = challenger
+    @judged_revision = revision
     return Verdict { is_adopted: true, error, previous_error: none }
   }
 
   // A slow fit mustn't undo a newer one by winning on days that are out of date.
-  if judged_until < holder.judged_until { fail Refusal.superseded }
+  if revision < @judged_revision or judged_until < holder.judged_until { fail Refusal.superseded }
+  @judged_revision = revision
 
   previous_error = error_on(holder.model, earlier, held_back)
   is_adopted = error < previous_error

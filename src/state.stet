@@ -44,11 +44,18 @@ pub fn State.add_readings(edit self, name: Str, readings: [Reading], now: Moment
     @houses.insert(name, House(@last_serial))
   }
 
+  var is_changed = false
   for number, added in readings.group_by(reading => reading.minute.floor_div(minutes_per_day)) {
     known = @days.get((name, number)) else Day {}
     by_minute = Map.of(known.readings + added, reading => (reading.minute, reading))
     in_order = by_minute.values().sorted_by(reading => reading.minute)
+    if in_order != known.readings { is_changed = true }
     @days.put((name, number), Day { readings: in_order })
+  }
+
+  if is_changed {
+    edit found = @houses.get_to_edit(name) else panic("the house is there by now")
+    found.note_changed_readings()
   }
 
   excess = @days.count_under(name) - max_days
@@ -85,11 +92,12 @@ pub fn State.current_model(self, name: Str) -> Rated {
   @house(name).current else fail Refusal.no_model
 }
 
-// `serial` is the house's as of when the fit read its history.
-pub fn State.consider(edit self, name: Str, serial: Int, candidate: Model, days: Split) -> Verdict {
+// `seen` is the house as it was when the fit read its history.
+pub fn State.consider(edit self, name: Str, seen: House, candidate: Model, days: Split) -> Verdict {
   // The heat on its way comes from the training days, and the samples from the held-back ones.
-  claim before House.consider(found, considered, earlier, held_back) {
+  claim before House.consider(found, considered, earlier, held_back, revision) {
     identical(considered, candidate)
+      and revision == seen.revision
       and identical(earlier, days.training)
       and last fitting.judging_samples(challenger, holder, judged) returned samples
       and identical((challenger, holder, judged), (candidate, found.current?.model, days))
@@ -97,9 +105,9 @@ pub fn State.consider(edit self, name: Str, serial: Int, candidate: Model, days:
   }
 
   edit found = @houses.get_to_edit(name) else fail Refusal.unknown_house
-  if found.serial != serial { fail Refusal.unknown_house }
+  if found.serial != seen.serial { fail Refusal.unknown_house }
 
   // Another fit may have replaced the model since this one began, so the samples are chosen here.
   held_back = fitting.judging_samples(candidate, found.current?.model, days)
-  found.consider(candidate, days.training, held_back)
+  found.consider(candidate, days.training, held_back, seen.revision)
 }

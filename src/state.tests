@@ -24,6 +24,22 @@ test "readings come back in order, and the last one sent for a minute wins" (
   expect state.reading_count("a") == latest.size
 }
 
+test "a house's revision goes up exactly when its readings change" (
+  batches: List<List<(u8, Bool)>>,
+) {
+  var state = State {}
+  state.add_readings("a", [], now)
+  for batch in batches {
+    (readings, revision) = (state.readings("a"), state.house("a").revision)
+    added = batch.map(
+      ((step, is_warm)) => reading_at(Int(step) % 4 * 720, if is_warm { 20.0 } else { 15.0 })
+    )
+    state.add_readings("a", added, now)
+    expect state.house("a").revision - revision
+      == if state.readings("a") == readings { 0 } else { 1 }
+  }
+}
+
 test "a house keeps its newest days, and doesn't push out another's" {
   var state = State {}
   state.add_readings("ab", [reading_at(0)], now)
@@ -69,18 +85,18 @@ test "a fit that outlasts its house isn't given to a new one with the same name"
   var state = State {}
   readings = Simulation { days: 2 }.readings()
   state.add_readings("a", readings, now)
-  serial = state.house("a").serial
+  seen = state.house("a")
   days = Split { training: [], held_back: readings }
 
   state.forget("a")
-  expect state.consider("a", serial, brick, days) fails :unknown_house
+  expect state.consider("a", seen, brick, days) fails :unknown_house
   state.add_readings("a", [], now)
-  expect state.consider("a", serial, brick, days) fails :unknown_house
-  expect state.consider("a", state.house("a").serial, brick, days).is_adopted
+  expect state.consider("a", seen, brick, days) fails :unknown_house
+  expect state.consider("a", state.house("a"), brick, days).is_adopted
 }
 
 fn challenge(edit state: State, candidate: Model, held_back: [Reading]) -> Verdict {
-  state.consider("a", state.house("a").serial, candidate, Split { training: [], held_back })
+  state.consider("a", state.house("a"), candidate, Split { training: [], held_back })
 }
 
 // From a third to three times.
@@ -122,7 +138,7 @@ test "a model is never replaced by one that predicts the unaired hours far worse
 // Judges a candidate as a fit of all the home's readings would.
 fn challenge_at(edit state: State, candidate: Model, home: Home) -> Verdict {
   state.add_readings("a", home.readings, now)
-  state.consider("a", state.house("a").serial, candidate, fitting.split(home.readings))
+  state.consider("a", state.house("a"), candidate, fitting.split(home.readings))
 }
 
 // The home follows one of the two models, so nothing should be set aside. The test scores both by
