@@ -675,6 +675,43 @@ test "a start counts the readings that were saved since the fit, and doesn't wai
   })
 }
 
+// Each upload has 10,000 readings for a house of its own. With a slow disk, fifty of them fill the
+// backlog, so a start that's sent behind more isn't read until the difference has been saved.
+test "a very large upload is held up and saved whole, and only a start that's behind it waits" {
+  set_time_limit(120s)
+  with_server(() => {
+    _ = learn("a", "elm", small_house)
+    (count, saved_before_start) = each((50, 0), (56, 6))
+    upload = history(0, "NAME", mild_readings(List.filled_by(10_000, minute => minute)))
+    uploads = List.filled_by(count, id => {
+      upload.replace(`"id":0`, "\"id\":{id}").replace("NAME", "house-{id}")
+    })
+
+    question = start_call(-1, "elm", 19.0, Clock.now() + 8h)
+    set_disk_fault(:slow(500ms))
+    (replies, _) = tasks.all(
+      () => last_replies("gateway", uploads + [question], count + 1),
+      () => {
+        scenarios.wait(1s)
+        since = checkpoint()
+        expect field(send("a", question), "outcome") == "on_time"
+        expect checkpoint().at - since.at < 500
+      },
+    )
+
+    expect field(replies[saved_before_start], "outcome") == "on_time"
+    expect replies.filter(reply => id_of(reply) != -1)
+      == List.filled_by(count, id => saved(id, 10_000))
+
+    set_disk_fault(:ok)
+    power_loss()
+    start([])
+    for id in 0..count {
+      expect send("b", history(id, "house-{id}", [])) == saved(id, 10_000)
+    }
+  })
+}
+
 test "many houses share a connection, and each fit sees the history that was sent before it" (
   order: u16,
 ) {

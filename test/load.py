@@ -60,7 +60,25 @@ def upload_largest_histories():
     replies = exchange(lines)
     assert [reply["reply"] for reply in replies] == ["saved"] * len(lines), replies
     assert 59 * 1440 < replies[-1]["readings_held"] <= 60 * 1440
+    oldest_kept = sorted({reading["at"][:10] for reading in readings})[-60]
+    kept = sum(reading["at"][:10] >= oldest_kept for reading in readings)
+    held = {reply["id"]: reply["readings_held"] for reply in replies}
+    assert held == dict.fromkeys(range(HOUSES), kept), (held, kept)
     print(f"saved {HOUSES * len(readings)} readings in {time.monotonic() - began:.1f} s")
+
+
+def outrun_the_disk():
+    """Sends over twice as much as may wait, in small requests that each need their own sync."""
+    readings = simulate(1, 1)[:490]
+    lines = [encode(n, dict(call="history", house=f"n{n}", readings=readings)) for n in range(2500)]
+    replies = exchange(lines + [encode(-1, start_call("elm", 8))])
+
+    # The start isn't read until fewer than a thousand are waiting, beside the one being saved.
+    saved_before_start = [reply["id"] for reply in replies].index(-1)
+    assert replies.pop(saved_before_start)["outcome"] == "on_time"
+    assert len(lines) - saved_before_start <= 1000, saved_before_start
+    assert replies == [dict(reply="saved", id=n, readings_held=490) for n in range(len(lines))]
+    print(f"a start behind {len(lines)} uploads was answered after {saved_before_start} of them")
 
 
 def learn_slowest_house():
@@ -121,6 +139,7 @@ server = start_server()
 try:
     check_demo()
     upload_largest_histories()
+    outrun_the_disk()
     learn_slowest_house()
     ask_during_fits()
 
