@@ -5,8 +5,10 @@ import net
 import tasks
 import server/config
 import server/listener
+import server/saved_state
 import ./backlog { Backlog, FitJob, Job, Work }
 import ./calls
+import ./fitting
 import ./protocol { Reply, reply_line, Request }
 import ./refusal { Refusal }
 import ./sign_in
@@ -45,6 +47,9 @@ pub fn handle_connection(edit connection: listener.Connection, tokens: config.To
 }
 
 fn converse(edit connection: listener.Connection, changed: tasks.Notify) {
+  // No request is taken unless the backlog had room when it was last asked.
+  claim before accept(_) { last Work.has_room returned true }
+
   loop {
     send_output_until(edit connection, changed, () => Work.has_room())
     connection.mark_idle()  // A shutdown doesn't wait for a connection that is between requests.
@@ -83,11 +88,20 @@ fn send_output_until(
 }
 
 // Returns the reply to an urgent request, and leaves any other to the other tasks.
-fn accept(request: Request) -> Reply? {
+fn accept(request: Request) -> Reply? uses Clock.now, saved_state.Store.state, Work.add {
   // **Urgent calls** are answered with no fitting and no wait for the disk.
   claim calls.fit never called
   claim calls.save_history never called
   claim calls.forget never called
+  claim fitting.run_round never called
+  claim (result is not none) == (request.call.value is :start(_) | :model(_))
+
+  // An upload is always queued, however much is waiting.
+  claim if request.call.value is :history(call) {
+    any Work.add(job) returned _ {
+      job.id == request.id and job.step is :history(queued) and identical(queued, call)
+    }
+  }
 
   match request.call.value {
     :start(call) => return reply_from(() => calls.plan_start(call))
