@@ -20,6 +20,12 @@ data Greeting is Json { token: Text }
 
 // Reads the connection's first line and replies to it. Returns whether it held a valid token.
 pub fn admit(edit connection: listener.Connection, tokens: config.Tokens) -> Bool {
+  claim if succeeds {
+    result == (auth_throttle.verify_token_text returned :valid(_))
+  }
+
+  claim before auth_throttle.verify_token_text(_, _, known) { identical(known, tokens) }
+
   connection.mark_idle()
   greeting = json.try_decode<Greeting>(connection.read_line(max_line_size).utf8_lossy())
   outcome = auth_throttle.verify_token_text(connection.socket, greeting?.token else "", tokens)
