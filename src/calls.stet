@@ -13,6 +13,15 @@ import ./state { database, State }
 import ./units { Reading }
 
 pub fn save_history(call: HistoryCall) -> Reply {
+  // **Confirmation.** The client only hears `saved` once a change has put the readings on disk.
+  claim if succeeds {
+    change returned _ and State.add_readings(_, call.house, _, _) returned _
+  }
+
+  claim before State.add_readings(_, _, added, _) {
+    identical(added, call.readings.map(reading => reading.to_reading()))
+  }
+
   readings = call.readings.map(reading => reading.to_reading())
   readings_held = change((state, tx) => {
     state.add_readings(call.house, readings, tx.now)
@@ -99,6 +108,9 @@ pub fn fit(house: Str, report: fn(Progress)) -> Reply {
     any fitting.run_round returned round { identical(candidate, round.model) }
   }
 
+  // The client only hears `fitted` once the verdict is on disk.
+  claim if succeeds { change returned _ and State.consider returned _ }
+
   (seen, readings) = snapshot(house)
   days = compute(() => fitting.split(readings))
 
@@ -141,6 +153,8 @@ fn compute<T: Copy + Owned>(work: pure fn() -> T fails Refusal) -> T {
 fn change<T: Copy + Owned>(
   apply: pure fn(edit State, edit saved_state.Tx) -> T fails Refusal uses nothing,
 ) -> T {
+  claim if succeeds { saved_state.Database.change returned _ }
+
   database.change(
     rules.no_caller(),
     (state, tx) => apply(edit state, edit tx),

@@ -266,6 +266,38 @@ test "whatever fails during a fit, a confirmed model is kept" {
   })
 }
 
+test "whatever fails during a second fit, the house has the old model or the confirmed new one" {
+  with_server(() => {
+    _ = learn("a", "elm", small_house)
+    before = current_model("a", "elm")
+    _ = send("a", history(1, "elm", Simulation { ..small_house, truth: cabin }.readings()))
+    replies = simulate(() => send("a", fit(2, "elm")))
+
+    after = current_model("b", "elm")
+    if after.version == 2 {
+      expect is_close(after, cabin)
+    } else {
+      expect after == before and not replies.contains("fitted")
+    }
+  })
+}
+
+test "after a power failure, a house has the same model, the same start and the same readings" {
+  with_server(() => {
+    learn_slab(:last_ten_hours)
+    question = night_call(indoor: 22.0, target: 21.0, heater: 0.0, wake: this_minute() + 8h)
+    (model, answer) = (current_model("a", "elm"), send("a", question))
+    refit = send("a", fit(2, "elm"))
+
+    power_loss()
+    start([])
+    expect current_model("b", "elm") == model and send("b", question) == answer
+
+    // A fit's errors depend on every reading.
+    expect send("b", fit(2, "elm")) == refit
+  })
+}
+
 // ## Where a history begins and ends
 
 // Sends and fits the readings from a minute on. Returns the fit's last reply.

@@ -34,6 +34,13 @@ pub State is saved_state.Stored {
 // The readings may come in any order. One replaces an earlier one for the same minute, so it's safe
 // to send them twice.
 pub fn State.add_readings(edit self, name: Str, readings: [Reading], now: Moment) {
+  // No upload loses or changes any house's model.
+  claim every other: Text {
+    if (old @houses).row(other) is some(before) {
+      @houses.row(other) is some(after) and identical(after.current, before.current)
+    }
+  }
+
   // Such a reading would pass for the newest until its date came, and push real days out.
   latest_allowed = units.minute_of(now + 5m)
   if readings.any(reading => reading.minute > latest_allowed) { fail Refusal.future_reading }
@@ -44,8 +51,11 @@ pub fn State.add_readings(edit self, name: Str, readings: [Reading], now: Moment
     @houses.insert(name, House(@last_serial))
   }
 
+  spec houses = @houses
   var is_changed = false
   for number, added in readings.group_by(reading => reading.minute.floor_div(minutes_per_day)) {
+    invariant identical(@houses, houses)
+
     known = @days.get((name, number)) else Day {}
     by_minute = Map.of(known.readings + added, reading => (reading.minute, reading))
     in_order = by_minute.values().sorted_by(reading => reading.minute)
@@ -54,8 +64,9 @@ pub fn State.add_readings(edit self, name: Str, readings: [Reading], now: Moment
   }
 
   if is_changed {
-    edit found = @houses.get_to_edit(name) else panic("the house is there by now")
+    var found = @house(name)
     found.note_changed_readings()
+    @houses.put(name, found)
   }
 
   excess = @days.count_under(name) - max_days
