@@ -37,15 +37,18 @@ test "daily airing doesn't make a house look drafty" {
     and degrees < 1.1 * true_error
 }
 
-fn is_recovered(seed: Int) -> Bool {
-  var rng = random.new(seed)
+fn ordinary_house(edit rng: random.Rng) -> Model {
   heat_loss = 0.02 + 0.2 * rng.float()
-  truth = Model {
+  Model {
     heat_loss,
     heater_strength: heat_loss * (25.0 + 25.0 * rng.float()),
     lag_minutes: 5.0 + 85.0 * rng.float(),
   }
+}
 
+fn is_recovered(seed: Int) -> Bool {
+  var rng = random.new(seed)
+  truth = ordinary_house(edit rng)
   readings = Simulation { truth, seed, airing_minutes: rng.below(90), noise: 0.02 }.readings()
   is_close(last_round(readings).model, truth)
 }
@@ -54,6 +57,54 @@ test "any ordinary house is recovered" (seed: u16) { expect is_recovered(seed) }
 
 test "a few minutes' airing is noticed" {
   expect is_recovered(each(16, 22, 43, 663, 716, 846, 1086, 1612, 2390, 2435))
+}
+
+// A window that's barely ajar may not be found, and can then move the numbers by several percent.
+test "up to half an hour's airing, at any time and of any size, hardly changes a house" (
+  seed: u16,
+) {
+  var rng = random.new(seed)
+  truth = ordinary_house(edit rng)
+  house = Simulation {
+    truth,
+    seed,
+    noise: 0.02,
+    airing_minutes: 1 + rng.below(30),
+    airing_from: 1m * rng.below(1440),
+    airing_loss: 0.01 * 60.0.pow(rng.float()),
+  }
+
+  found = last_round(house.readings()).model
+  expect (found.heat_loss / truth.heat_loss - 1.0).abs() < 0.1
+  expect (found.heater_strength / truth.heater_strength - 1.0).abs() < 0.1
+}
+
+// A week of a brick house on a timer, which is aired at the same time each day.
+fn aired_daily(opening: Duration, length: Duration, extra_loss: F64) -> List<Reading> {
+  var home = Home(0, outdoor: 4.0, swing: 4.0)
+  aired = Model { ..brick, heat_loss: brick.heat_loss + extra_loss }
+  for day in 1..=7 {
+    home.run_on_timer(brick, on_day(day, opening))
+    home.run_on_timer(aired, on_day(day, opening + length))
+  }
+
+  home.readings
+}
+
+test "twenty minutes' airing at any hour, ajar or wide open, leaves a house on a timer as it is" {
+  readings = aired_daily(1h * each(0..24), 20m, extra_loss: each(0.05, 0.2, 0.6))
+  expect is_close(last_round(readings).model, brick)
+}
+
+// README.md gives these as cases where rule 5 is false, and says that the error shows it. If a
+// better way of finding windows makes this fail, expect the true house here, and rewrite that page.
+test "known limit: long airing at the same time each day can give a wrong model" {
+  readings = each(aired_daily(8h, 1h, 0.2), aired_daily(8h, 1h, 0.6), aired_daily(12h, 3h, 0.2))
+  (days, found) = (split(readings), last_round(readings).model)
+  expect not is_close(found, brick)
+  expect history.error(found, :after(days.training), judging_samples(found, none, days))
+      is some(degrees)
+    and degrees > 0.3
 }
 
 test "the heat at the oldest reading is found, and isn't taken for a window or a miss" {

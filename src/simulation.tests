@@ -30,11 +30,13 @@ pub data Simulation {
   noise: F64 = 0.05,  // the standard deviation of the indoor sensor
   seed: Int = 1,
   has_heating: Bool = true,
-  airing_minutes: Int = 0,  // how long a window is open from 9:00 each day
+  airing_minutes: Int = 0,     // how long a window is open each day
+  airing_from: Duration = 9h,  // the time of day when it's opened
+  airing_loss: F64 = 0.6,      // what it adds to the heat loss
 }
 
 pub fn Simulation.is_window_open(self, minute: Int) -> Bool {
-  0 <= minute.floor_mod(1440) - 9 * 60 < @airing_minutes
+  (minute - @airing_from.seconds() / 60).floor_mod(1440) < @airing_minutes
 }
 
 pub fn Simulation.readings(self) -> List<Reading> {
@@ -52,7 +54,7 @@ pub fn Simulation.readings(self) -> List<Reading> {
     wanted = if 6 <= minute.floor_mod(1440) / 60 < 22 { 20.0 } else { 15.0 }
     is_on = @has_heating and indoor < wanted
     if is_on { heated_minutes += 1 }
-    heat_loss = @truth.heat_loss + (if @is_window_open(minute) { 0.6 } else { 0.0 })
+    heat_loss = @truth.heat_loss + (if @is_window_open(minute) { @airing_loss } else { 0.0 })
     (indoor, heat) = after_minute(Model { ..@truth, heat_loss }, indoor, heat, outdoor, is_on)
   }
 
