@@ -152,6 +152,32 @@ test "a history that's too short, too sparse or unheated is refused" {
   expect last_round(Simulation { has_heating: false }.readings()) fails :too_little_heating
 }
 
+// Returns readings every five minutes, with the heater on for some time from the third hour.
+fn heated_once(heating: Duration, total: Duration) -> List<Reading> {
+  var home = Home(0, outdoor: 4.0)
+  home.run(brick, 2h, is_on: false)
+  home.run(brick, heating, is_on: true)
+  home.run(brick, total - heating - 2h, is_on: false)
+  home.readings
+}
+
+test "a fit needs exactly two days to train on, two hours of heating and a day to be judged on" {
+  expect run_round(heated_once(2h, total: 48h), none) succeeds
+  expect run_round(heated_once(2h, total: 48h - 5m), none) fails :too_little_history
+  expect run_round(heated_once(2h - 5m, total: 48h), none) fails :too_little_heating
+  expect judging_samples(brick, none, all_held_back(heated_once(2h, total: 24h))) succeeds
+  expect judging_samples(
+    brick,
+    none,
+    all_held_back(heated_once(2h, total: 24h - 5m)),
+  ) fails :too_little_history
+}
+
+test "a stuck sensor gives no model" {
+  stuck = Simulation {}.readings().map(reading => Reading { ..reading, indoor: 20.0 })
+  expect last_round(stuck) fails :no_fit
+}
+
 test "a model isn't judged on the scraps that open windows leave" {
   aired = all_held_back(Simulation { days: 2, airing_minutes: 800 }.readings())
   expect judging_samples(brick, each(none, brick), aired) fails :too_little_history

@@ -101,6 +101,9 @@ test "whatever fails, a history is saved whole or not at all, and a confirmed on
 
     held = send("reader", history(3, "elm", []))
     expect held == saved(3, 3) or (held == saved(3, 1) and reply != saved(2, 3))
+
+    // A gateway that's told that nothing has changed may rely on that.
+    if reply.contains(`"not_saved"`) { expect held == saved(3, 1) }
   })
 }
 
@@ -110,6 +113,17 @@ test "a full disk is reported, and changes nothing" {
     expect field(send("a", history(1, "elm", mild_readings([0]))), "code") == "not_saved"
     set_disk_fault(:ok)
     expect send("a", history(2, "elm", mild_readings([5]))) == saved(2, 1)
+  })
+}
+
+test "a write whose sync fails is neither confirmed nor ruled out, and can be sent again" {
+  with_server(() => {
+    upload = history(1, "elm", mild_readings([0]))
+    set_disk_fault(:error)
+    expect field(send("a", upload), "code") == "maybe_saved"
+    set_disk_fault(:ok)
+    scenarios.wait(10s)
+    expect send("a", upload) == saved(1, 1)
   })
 }
 

@@ -76,6 +76,9 @@ fn send_output_until(
   changed: tasks.Notify,
   is_ready: nonblocking fn() -> Bool,
 ) {
+  claim if succeeds { listener.Connection.flush returned _ }
+  claim after listener.Connection.send(_, _) returned _ { listener.Connection.flush called }
+
   loop {
     is_last = is_ready()
     connection.send(Work.take_output())
