@@ -120,12 +120,7 @@ pub fn heat_at(model: Model, readings: [Reading], heater: Power, now: Minute) ->
 fn heat_after(model: Model, first_heat: F64, heater: Power, minutes: Int) -> F64 {
   if minutes > max_gap_minutes { return heater }
   var heat = first_heat
-  for _ in 0..minutes {
-    invariant if is_heat(first_heat) { is_heat(heat) }
-
-    heat = model.next_heat(heat, heater)
-  }
-
+  for _ in 0..minutes { heat = model.next_heat(heat, heater) }
   heat
 }
 

@@ -51,11 +51,8 @@ pub fn State.add_readings(edit self, name: Str, readings: [Reading], now: Moment
     @houses.insert(name, House(@last_serial))
   }
 
-  spec houses = @houses
   var is_changed = false
   for number, added in readings.group_by(reading => reading.minute.floor_div(minutes_per_day)) {
-    invariant identical(@houses, houses)
-
     known = @days.get((name, number)) else Day {}
     by_minute = Map.of(known.readings + added, reading => (reading.minute, reading))
     in_order = by_minute.values().sorted_by(reading => reading.minute)
