@@ -1,11 +1,13 @@
 # Notes
 
 ## Open questions
-- **Should windows be found some other way than from a first fit that includes them?** Airing at the
-  same time every day can spoil that fit so badly that they're never found, against rule 5. An hour
-  a day with the heater running has left a house's numbers a third out, and half an hour a day gets
-  a very slow slab `no_fit` for many of the hours at which its readings could begin. Mending that
-  would change what's set aside in every house, so it isn't done.
+- **Should windows be found some other way than from a first fit that includes them?** Rule 5 is
+  false today for some houses that are aired for an hour or more, whether the window is ajar or wide
+  open, and for a very slow slab at half an hour. Airing can spoil that fit so badly that the windows
+  are never found. README.md has the cases. Mending that would change what's set aside in every
+  house, so it isn't done.
+- **Should rule 8 ask for frequent readings?** A reading only has the heater's average, so with one
+  every half hour or less often, a house that follows its model can't always have an error near zero.
 - **Is the quicker heater the right twin to prefer?** Swap a house's lag with its cooling time,
   which is 60 / heat loss minutes, and the two give the same readings at a steady outdoor
   temperature. So rule 8 can't hold for both. A fit takes the one with the shorter lag, unless the
@@ -65,6 +67,7 @@
   warm a little early.
 - The server's clock says what's past. The earliest start is the first whole minute that's over a
   second away, which leaves time for the answer to arrive.
+- The call's `indoor` is taken to hold until that minute, so a prediction leaves out up to 61 seconds.
 - A reading's age counts in whole minutes, so one from the current minute is never dated after now.
 - At a house's first reading, and at the first after a gap, the heat that's reaching the room is taken
   to be that reading's `heater`.

@@ -78,33 +78,89 @@ taken to have been at the call's `heater` all along, which can put a slow heater
 `bad_request` or one of those in [src/refusal.stet](src/refusal.stet). If the connection ends before
 a reply, it's safe to send the request again. NOTES.md has the limits and the smaller rules.
 
+## Where a fit can go wrong
+These figures are from simulated weeks of readings, with one airing a day.
+
+**Long airing can give a wrong model, so rule 5 in NOTES.md doesn't always hold.** Windows are found
+by how they differ from a first fit that includes them, and they can spoil that fit so much that
+they're never found. That happens to a window that's ajar, and to one that's wide open.
+- Up to half an hour has left an ordinary house's heat loss and heater strength within 10%, at any
+  time of day. A window that's barely ajar may not be found, and can put the lag a few minutes out.
+  A very slow slab isn't an ordinary house, and half an hour a day can get it `no_fit`.
+- An hour at the same time each day can go wrong, mostly while the heater runs on a timer. A house
+  with a heat loss of 0.05, a strength of 2 and a lag of 25, whose window adds 0.2 to its heat loss
+  from 8:00 to 9:00, is learned as (0.042, 1.4, 13) on one timer. It has also come out as
+  (0.043, 1.4, 100).
+- Three hours at the same time each day got about a quarter of houses wrong, and made some look three
+  times as drafty as they are. At a different time each day, it got about one in twenty wrong.
+
+The worst of those models had a `held_back_error` of over 0.3 °C on a good sensor. That's a reason to
+doubt a model, but a first one is adopted whatever its error.
+
+**Sparse readings blur when the heater switched,** so rule 8 is only tested with one every five
+minutes. With a thermostat that switches between readings, a house that follows its model has had an
+error of 0.12 °C with one every half hour, and 0.4 °C with one every 90 minutes. From an hour apart,
+a few houses were also learned wrongly.
+
 ## What's proved
-- A start time is a whole minute, and isn't before the clock reading that it was planned from. An
-  `on_time` start is before the wake time.
+The rules' numbers are those in NOTES.md. The proofs take the store's and the listener's word for
+what they do, and nothing is proved about reading or writing JSON.
+
+**Start times (rules 1 to 3)**
+- A `start` call is planned from its own values, the clock's time and its house's saved model, and
+  its answer is that plan's.
+- A start time is a whole minute, and isn't before that time. An `on_time` start is before the wake
+  time.
 - By the model's prediction, an `on_time` start reaches the target and a minute later doesn't,
-  `too_late` means that the earliest start falls short, and `warm_enough` that no heat is needed.
-- With no reading from the last 90 minutes, the heat on its way is just the call's `heater`.
-- An answer has a shortfall above zero exactly when it's `too_late`.
-- When a fit's model is considered, it's adopted exactly if the house has none or it scores a lower
-  error than the old one on the same samples. Otherwise the old one stays.
+  `too_late` means that the earliest start falls short, and the answer is `warm_enough` exactly if no
+  heat is needed. That no start later still would reach it is only tested.
+- That prediction begins at the earliest start, from the call's `indoor`. It follows the model's
+  equations a minute at a time, with each minute's weather on the line between the forecast's points
+  on either side of it, in whatever order they came. It's never NaN or infinite.
+- It begins with just the call's `heater` on its way if there's no reading from the last 90 minutes.
+  Otherwise that heat is only tested, and so is looking up a house's model and readings.
+- An answer has a shortfall above zero exactly when it's `too_late`. That's within 0.01 °C of how far
+  the prediction falls short, and `expected` is within 0.015 °C of the prediction.
+- For a house that has a model, a plan is refused only if the wake time isn't in the next week, or the
+  forecast doesn't come within three hours of both ends of the night.
+
+**Adopting a model (rule 4)**
+- A fit splits its house's readings once. The held-back ones span at least two days, and are all later
+  than the rest. That rests on the readings' being in order, which is checked on every fit.
+- Its rounds are given only the older readings, and the model that's considered comes from one of
+  them. No other code offers a house a model, and no upload changes one.
+- That model is adopted exactly if the house has none or it scores a lower error than the old one on
+  the same held-back samples. Both scores take their lead-in from that fit's older readings.
+  Otherwise the old one stays. How an error is scored is only tested.
 - Those samples leave out a held-back reading exactly if both models would set it aside. The old
   model is the one that the house has at that moment, even if another fit has just replaced it. What
   one model takes for a window is only tested.
-- The code that answers `start` and `model` never runs a fit or a write, and a `start` reads only the
-  clock and what's already saved.
-- If there are tokens, no request is read until the sign-in check has passed.
+- A house counts the changes to its readings, and a fit is refused if one that saw a higher count has
+  been judged. The counting is only tested.
+- None of that says that a fit ever succeeds, which is only tested.
+
+**Waiting, saving and signing in (rules 6 and 7)**
+- The code that answers `start` and `model` never runs a fit or a write, and uses nothing that waits.
+- A request is taken only after the connection's backlog has said that it has room, and an upload
+  that's taken is always queued. How much room there is, and that the queue is worked off, are only
+  tested.
+- A call ends in `saved` or `fitted` only after the store has reported that its change is on disk.
+  That the change then survives a crash is only tested.
+- If there are tokens, no request is read until the library's check of the client's token has passed.
 
 ## What's only tested
-- The prediction, the forecast's interpolation, the size of a shortfall, how an error is scored,
-  and that each call passes the right values to the proved functions.
-- The heat that recent readings leave on its way, and that a simulated home that follows its model is
-  warm on time and not long before, whatever its heater has been doing.
+- That a simulated home that follows its model is warm on time and not long before, in changing
+  weather or whatever its heater has been doing.
 - That each model's error is its real one, wherever the held-back days begin.
-- That fits recover a house wherever its readings begin and end, find its open windows and aren't
-  swayed by the held-back days. All of that is on simulated houses that follow the same equations,
-  and none on real ones. NOTES.md has the cases where a fit is known to go wrong.
-- The protocol, the check of a token, clients that act at once, and that confirmed readings and
-  models survive crashes, power failures and full disks.
+- Rules 5 and 8, within the limits above: that fits recover a house wherever its readings begin and
+  end, and find its open windows. All of that is on simulated houses that follow the same equations,
+  and none on real ones.
+- That a very large upload is held up, never refused and saved whole, and that only a `start` that's
+  behind it on the same connection waits.
+- Races. The gate runs each of three through the whole server 200 times, in drawn orders, and tries
+  every order in which three fits can finish.
+- The protocol, that each reply reaches its own request, and that confirmed readings and models
+  survive crashes, power failures and full disks.
 - Speed. On four cores, a fit of the largest history takes about a second, and a question about a
   week ahead is answered in about 2 ms while fits are running, even for a house with that history and
   nearly the longest lag (test/load.py).
