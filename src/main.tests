@@ -282,9 +282,11 @@ test "whatever fails during a fit, a confirmed model is kept" {
 
 test "whatever fails during a second fit, the house has the old model or the confirmed new one" {
   with_server(() => {
-    _ = learn("a", "elm", small_house)
+    // Barely over four days, so that there's time to try every fault.
+    _ = send("a", history(1, "elm", small_house.readings()[..196]))
+    expect was_adopted(last_line(send("a", fit(2, "elm"))))
     before = current_model("a", "elm")
-    _ = send("a", history(1, "elm", Simulation { ..small_house, truth: cabin }.readings()))
+    _ = send("a", history(1, "elm", Simulation { ..small_house, truth: cabin }.readings()[..196]))
     replies = simulate(() => send("a", fit(2, "elm")))
 
     after = current_model("b", "elm")
