@@ -9,7 +9,7 @@ import server/scenarios {
 import ./forecast
 import ./model { Model }
 import ./protocol
-import ./simulation { brick, cabin, Home, on_day, radiators, Simulation }
+import ./simulation { Airing, brick, cabin, Home, on_day, radiators, Simulation }
 import ./units { Reading }
 
 with scenarios
@@ -437,6 +437,39 @@ test "any home that follows its model is learned, wherever its readings begin an
     has_quicker_twin = swing == 0.0 and truth.heat_loss * truth.lag_minutes > 60.0
     expect is_within(0.05, found, truth)
       or (has_quicker_twin and is_within(0.05, found, twin_of(truth)))
+  })
+}
+
+// ## Airing at the same time each day
+
+test "a house that's aired at the same time each day is learned as it is" {
+  with_server(() => {
+    (truth, share, airing) = each(
+      (brick, 0.05, Airing(8h, 1h, 0.6)),
+      (brick, 0.05, Airing(12h, 3h, 0.1)),
+      (thick_slab, 0.1, Airing(9h, 30m, 0.6)),
+    )
+
+    var home = Home(0, outdoor: 4.0)
+    home.run_aired(truth, on_day(9, 0h), [airing])
+    expect fit_since(0, home).at("reply").text() == "fitted"
+
+    found = current_model("a", "elm")
+    expect is_within(share, found, truth) and found.held_back_error < 0.03
+  })
+}
+
+test "a right model isn't lost when daily airing begins" {
+  with_server(() => {
+    var home = home_on_timer(brick, on_day(9, 0h))
+    expect fit_since(0, home).at("held_back_error").float() < 0.03
+    expect is_within(0.05, current_model("a", "elm"), brick)
+
+    home.run_aired(brick, on_day(29, 0h), [Airing(12h, 3h, 0.1)])
+    expect fit_since(on_day(9, 5m), home).at("reply").text() == "fitted"
+
+    found = current_model("a", "elm")
+    expect is_within(0.05, found, brick) and found.held_back_error < 0.03
   })
 }
 

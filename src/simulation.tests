@@ -135,6 +135,25 @@ pub fn Home.run_on_timer(edit self, truth: Model, until: Int, is_aired: Bool = f
   }
 }
 
+// A window that's opened at the same time each day, and adds `extra_loss` to the heat loss.
+pub data Airing { opening: Duration, length: Duration, extra_loss: F64 }
+
+pub fn Airing.new(opening: Duration, length: Duration, extra_loss: F64) -> Airing {
+  Airing { opening, length, extra_loss }
+}
+
+pub fn Airing.is_open(self, minute: Int) -> Bool {
+  1m * (minute - @opening.seconds() / 60).floor_mod(1440) < @length
+}
+
+// Runs on the timer until a minute.
+pub fn Home.run_aired(edit self, truth: Model, until: Int, airings: [Airing]) {
+  for minute in @minute..until {
+    extra_loss = airings.first_where(airing => airing.is_open(minute))?.extra_loss else 0.0
+    @run_on_timer(Model { ..truth, heat_loss: truth.heat_loss + extra_loss }, minute + 1)
+  }
+}
+
 // Runs until a minute, with the heater on and off in turn for one to eight hours.
 pub fn Home.run_at_random(edit self, truth: Model, until: Int, edit rng: random.Rng) {
   var is_on = rng.below(2) == 0
