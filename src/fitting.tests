@@ -1,5 +1,7 @@
 import random
-import ./simulation { brick, cabin, Home, is_close, on_day, radiators, Simulation, underfloor }
+import ./simulation {
+  Airing, brick, cabin, Home, is_close, on_day, radiators, Simulation, underfloor,
+}
 
 fn last_round(readings: [Reading]) -> Round {
   training = split(readings).training
@@ -82,12 +84,7 @@ test "up to half an hour's airing, at any time and of any size, hardly changes a
 // A week of a brick house on a timer, which is aired at the same time each day.
 fn aired_daily(opening: Duration, length: Duration, extra_loss: F64) -> List<Reading> {
   var home = Home(0, outdoor: 4.0, swing: 4.0)
-  aired = Model { ..brick, heat_loss: brick.heat_loss + extra_loss }
-  for day in 1..=7 {
-    home.run_on_timer(brick, on_day(day, opening))
-    home.run_on_timer(aired, on_day(day, opening + length))
-  }
-
+  home.run_aired(brick, on_day(7, opening + length), [Airing(opening, length, extra_loss)])
   home.readings
 }
 
@@ -96,15 +93,59 @@ test "twenty minutes' airing at any hour, ajar or wide open, leaves a house on a
   expect is_close(last_round(readings).model, brick)
 }
 
-// README.md gives these as cases where rule 5 is false, and says that the error shows it. If a
-// better way of finding windows makes this fail, expect the true house here, and rewrite that page.
-test "known limit: long airing at the same time each day can give a wrong model" {
-  readings = each(aired_daily(8h, 1h, 0.2), aired_daily(8h, 1h, 0.6), aired_daily(12h, 3h, 0.2))
+fn expect_learned(truth: Model, readings: [Reading]) {
   (days, found) = (split(readings), last_round(readings).model)
-  expect not is_close(found, brick)
+  expect is_close(found, truth)
   expect history.error(found, :after(days.training), judging_samples(found, none, days))
       is some(degrees)
-    and degrees > 0.3
+    and degrees < 0.03
+}
+
+test "long airing at the same time each day leaves a house on a timer as it is" {
+  readings = each(aired_daily(8h, 1h, 0.2), aired_daily(8h, 1h, 0.6), aired_daily(12h, 3h, 0.2))
+  expect_learned(brick, readings)
+}
+
+// Its heater is clearly quicker than it cools, so it isn't taken for its twin.
+fn any_usual_house(edit rng: random.Rng) -> Model {
+  house = simulation.any_house(edit rng)
+  Model { ..house, lag_minutes: min(house.lag_minutes, 30.0 / house.heat_loss) }
+}
+
+test "up to three hours' airing a day, at any time, doesn't change what's learned" (seed: u16) {
+  set_time_limit(120s)
+  var rng = random.new(seed)
+  truth = any_usual_house(edit rng)
+  length = 1m * min(10 + rng.below(240), 180)
+  airing = Airing(1m * rng.below(1440), length, 0.1 * 6.0.pow(rng.float()))
+
+  var home = Home(rng.below(1440), outdoor: 4.0, swing: F64(4 * rng.below(2)))
+  home.run_aired(truth, on_day(8, 0h), [airing])
+  expect_learned(truth, home.readings[rng.below(288)..])
+}
+
+fn expect_drafty_house_learned(seed: Int) {
+  var rng = random.new(seed)
+  heat_loss = 0.1 + 0.9 * rng.float()
+  truth = Model {
+    heat_loss,
+    heater_strength: heat_loss * (25.0 + 25.0 * rng.float()),
+    lag_minutes: 5.0 + 25.0 * rng.float(),
+  }
+
+  var home = Home(0, outdoor: 4.0, swing: F64(4 * rng.below(2)))
+  home.run_at_random(truth, on_day(5, 1h), edit rng)
+  round = last_round(home.readings)
+  expect is_close(round.model, truth) and round.minutes_set_aside == 0
+}
+
+test "a drafty house that's never aired is learned as it is, with nothing set aside" (seed: u16) {
+  set_time_limit(120s)
+  expect_drafty_house_learned(seed)
+}
+
+test "a drafty house isn't refused because the first round's quick search ends at an edge" {
+  expect_drafty_house_learned(50040)
 }
 
 test "the heat at the oldest reading is found, and isn't taken for a window or a miss" {

@@ -473,6 +473,35 @@ test "a right model isn't lost when daily airing begins" {
   })
 }
 
+// Fits all of a home's readings, and returns how many minutes the last round set aside.
+fn minutes_set_aside(home: Home) -> Int {
+  _ = send("a", history(1, "elm", home.readings))
+  json.parse(send("a", fit(2, "elm")).lines()[3]).at("minutes_set_aside").int()
+}
+
+test "a drafty house isn't taken for an aired one" {
+  with_server(() => {
+    drafty = Model { heat_loss: 0.15, heater_strength: 5.0, lag_minutes: 25.0 }
+    expect minutes_set_aside(home_on_timer(drafty, on_day(9, 0h))) == 0
+
+    found = current_model("a", "elm")
+    expect is_within(0.05, found, drafty) and found.held_back_error < 0.03
+  })
+}
+
+test "a sunny house isn't taken for one that's aired when the sun is down" {
+  with_server(() => {
+    var home = Home(0, outdoor: 4.0, sun: 0.5)
+    home.run_on_timer(brick, on_day(9, 0h))
+    expect minutes_set_aside(home) == 0
+
+    (now, wake) = (this_minute(), this_minute() + 10h)
+    begin = start_in(send("a", night_call(indoor: 20.0, target: 20.0, heater: 0.0, wake)))
+    tonight = Home(units.minute_of(now), outdoor: 4.0)
+    expect (indoor_at(wake, tonight, brick, begin) - 20.0).abs() < 0.5
+  })
+}
+
 // ## Start times
 
 // Asks about a night at a steady 2 degrees.

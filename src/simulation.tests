@@ -69,6 +69,7 @@ pub type Home {
   pub readonly readings: List<Reading>,
   outdoor: Celsius,
   swing: F64,  // how far the outdoor temperature goes above and below `outdoor` each day
+  sun: F64,    // the degrees that it adds in an hour, from 11:00 to 15:00
   minutes_per_reading: Int,
   heat: F64 = 0.0,
   unreported_minutes: Int = 0,
@@ -81,9 +82,10 @@ pub fn Home.new(
   outdoor: Celsius,
   minutes_per_reading: Int = 5,
   swing: F64 = 0.0,
+  sun: F64 = 0.0,
 ) -> Home {
   readings: List<Reading> = [Reading { minute, indoor: 20.0, outdoor, heater: 0.0 }]
-  Home { minute, readings, outdoor, swing, minutes_per_reading }
+  Home { minute, readings, outdoor, swing, sun, minutes_per_reading }
 }
 
 fn Home.outdoor_at(self, minute: Int) -> Celsius {
@@ -93,7 +95,7 @@ fn Home.outdoor_at(self, minute: Int) -> Celsius {
 pub fn Home.run(edit self, truth: Model, time: Duration, is_on: Bool) {
   for _ in 0..time.seconds() / 60 {
     (indoor, heat) = after_minute(truth, @indoor, @heat, @outdoor_at(@minute), is_on, steps: 1)
-    @indoor = indoor
+    @indoor = indoor + (if @minute.floor_mod(1440) / 60 is 11..=14 { @sun / 60.0 } else { 0.0 })
     @heat = heat
     @minute += 1
     @unreported_minutes += 1
@@ -101,7 +103,7 @@ pub fn Home.run(edit self, truth: Model, time: Duration, is_on: Bool) {
     if @unreported_minutes == @minutes_per_reading {
       @readings.push(Reading {
         minute: @minute,
-        indoor: (indoor * 100.0).round() / 100.0,
+        indoor: (@indoor * 100.0).round() / 100.0,
         outdoor: @outdoor_at(@minute),
         heater: F64(@heated_minutes) / F64(@unreported_minutes),
       })

@@ -1,0 +1,79 @@
+#!/usr/bin/env python3
+"""Fits houses that are aired at each hour of the day. That's too many fits for unoptimized code."""
+import concurrent.futures
+import itertools
+import json
+import os
+import pathlib
+import random
+import socket
+import subprocess
+import sys
+
+sys.path.insert(0, str(pathlib.Path(__file__).resolve().parent.parent / "demo"))
+sys.dont_write_bytecode = True
+from gateway import encode, timestamp
+
+PORT = int(os.environ["PORT"])
+BRICK, RADIATORS, SLAB = (0.05, 2, 25), (0.1, 5, 50), (0.015, 0.7, 400)
+
+# A house, its sensor's noise, the share that its numbers may be out by, and a limit on its error.
+HOUSES = [
+    (BRICK, 0, 0.05, 0.03),
+    (RADIATORS, 0, 0.05, 0.03),
+    (SLAB, 0, 0.1, 0.03),
+    (BRICK, 0.03, 0.1, 0.1),
+    (RADIATORS, 0.03, 0.1, 0.1),
+]
+
+# What a window adds to the heat loss, and for how many hours.
+WINDOWS = [(0.2, 1), (0.6, 1), (0.1, 3), (0.6, 3)]
+
+
+def eight_days(house, noise, window, opening, seed):
+    (heat_loss, strength, lag), (extra_loss, hours) = house, window
+    sensor = random.Random(seed)
+    indoor, heat, heater, readings = 20.0, 0.0, 0, []
+    for minute in range(8 * 1440 + 1):
+        if minute % 5 == 0:
+            at, measured = timestamp(minute * 60), round(indoor + sensor.gauss(0, noise), 2)
+            readings.append(dict(at=at, indoor=measured, outdoor=4, heater=heater))
+        hour = minute // 60 % 24
+        heater = int(6 <= hour < 10 or 17 <= hour < 21)
+        heat += (heater - heat) / lag
+        loss = heat_loss + (extra_loss if (hour - opening) % 24 < hours else 0)
+        indoor += (loss * (4 - indoor) + strength * heat) / 60
+    return readings
+
+
+def fit(name, readings):
+    """Returns the fit's last reply."""
+    with socket.create_connection(("127.0.0.1", PORT), timeout=120) as connection:
+        connection.sendall(encode(1, dict(call="history", house=name, readings=readings)))
+        connection.sendall(encode(2, dict(call="fit", house=name)))
+        connection.shutdown(socket.SHUT_WR)
+        return json.loads(connection.makefile().readlines()[-1])
+
+
+def complaint(case):
+    """Returns None if the house is learned rightly."""
+    (house, noise, share, max_error), window, opening = case
+    name = f"{house} with noise {noise} and window {window} at {opening}:00"
+    reply = fit(name, eight_days(house, noise, window, opening, seed=name))
+    if reply["reply"] == "fitted" and reply["held_back_error"] < max_error:
+        found = [reply["model"][field] for field in ["heat_loss", "heater_strength", "lag_minutes"]]
+        if all(abs(number / truth - 1) < share for number, truth in zip(found, house)):
+            return None
+    return f"{name}: {reply}"
+
+
+command = [os.environ["PROGRAM"], "--listen", f"127.0.0.1:{PORT}"]
+server = subprocess.Popen(command, stdout=subprocess.PIPE)
+try:
+    assert server.stdout.readline().startswith(b"listening")
+    cases = list(itertools.product(HOUSES, WINDOWS, range(24)))
+    with concurrent.futures.ThreadPoolExecutor(2) as pool:
+        wrong = [text for text in pool.map(complaint, cases) if text]
+    assert not wrong, "\n".join(wrong + [f"{len(wrong)} of {len(cases)} are wrong or refused"])
+finally:
+    server.kill()
