@@ -1,8 +1,9 @@
 // Fits a model to a house's history, holding the newest days back to judge it by.
 import ./history { Sample }
-import ./least_squares
+import ./least_squares { Fit }
 import ./model { Model }
 import ./refusal { Refusal }
+import ./robust_fit
 import ./units { minutes_per_day, Power, Reading }
 import ./windows
 
@@ -14,8 +15,8 @@ const min_training_minutes = 2 * minutes_per_day
 // With less than this at full power, the heater's strength would be a guess.
 const min_heating_minutes = 120.0
 
-// Open windows make the first round's house too drafty, which hides the milder ones. Each later
-// round sets aside what the one before couldn't explain.
+// The first round has to find the house with its open windows still in. Each later round sets aside
+// what the one before couldn't explain.
 pub const rounds = 4
 
 pub data Split { training: List<Reading>, held_back: List<Reading> }
@@ -76,12 +77,15 @@ pub fn run_round(training: [Reading], previous: Round?) -> Round {
   if usable < min_training_minutes { fail Refusal.too_little_history }
   if heating_minutes(samples) < min_heating_minutes { fail Refusal.too_little_heating }
 
-  // The earlier rounds only have to find the windows.
-  number = (previous?.number else 0) + 1
-  fit = least_squares.best_fit(samples, min_gain(previous, usable), is_thorough: number == rounds)
-    else fail Refusal.no_fit
+  found = if previous is none {
+    first_fit(training)
+  } else {
+    least_squares.best_fit(samples, min_gain(usable), is_thorough: true)
+  }
+
+  fit = found else fail Refusal.no_fit
   Round {
-    number,
+    number: (previous?.number else 0) + 1,
     model: fit.model,
     first_heat: fit.first_heat,
     training_error: history.error(fit.model, :heat(fit.first_heat), samples)
@@ -90,13 +94,22 @@ pub fn run_round(training: [Reading], previous: Round?) -> Round {
   }
 }
 
-// The first heat is only fitted if that divides the squared error by this much, since it could also
-// soak up misses that have nothing to do with the heater.
-fn min_gain(previous: Round?, usable_minutes: Int) -> F64 {
-  // The first round still has its open windows, and an early one passes for a cold heater.
-  if previous is none { return 2.0 }
+// Returns a model that's only good enough to find the windows by.
+fn first_fit(training: [Reading]) -> Fit? {
+  samples = training.map(reading => Sample { reading })
 
-  // After that there's only noise, so it has to gain as much as two predictions usually miss by.
+  // An early window passes for a cold heater, so here the first heat has to gain a lot.
+  plain = least_squares.best_fit(samples, min_gain: 2.0, is_thorough: false)
+  robust = robust_fit.better_than(plain, samples) else return plain
+
+  // If what it leaves unexplained isn't windows, the later rounds have to fit that too.
+  seen = windows.set_aside(robust.model, :heat(robust.first_heat), training)
+  if plain is none or seen.any(sample => sample.is_set_aside) { robust } else { plain }
+}
+
+// The first heat is only fitted if that divides the squared error by this much, since it could also
+// soak up noise. It has to gain as much as two predictions usually miss by.
+fn min_gain(usable_minutes: Int) -> F64 {
   1.0 + 2.0 * F64(history.horizon_minutes) / F64(usable_minutes)
 }
 

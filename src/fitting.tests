@@ -24,7 +24,11 @@ test "daily airing doesn't make a house look drafty" {
   truth = each(brick, cabin, underfloor)
   house = Simulation { truth, airing_minutes: each(20, 60, 180) }
   readings = house.readings()
-  expect not is_close(run_round(split(readings).training, none).model, truth)
+
+  // The windows would spoil a fit that counted them.
+  with_windows = split(readings).training.map(reading => Sample { reading })
+  expect least_squares.best_fit(with_windows, min_gain: 2.0, is_thorough: false) is some(spoiled)
+    and not is_close(spoiled.model, truth)
 
   round = last_round(readings)
   expect is_close(round.model, truth)

@@ -148,7 +148,7 @@ fn Sums.mean_square(self, first_heat: Power) -> F64 {
 
 // Returns where `cost` is lowest, strictly between two positive numbers. It's a golden-section
 // search on their logarithms.
-fn minimize(lowest: F64, highest: F64, steps: Int, cost: fn(F64) -> F64) -> F64 {
+pub fn minimize(lowest: F64, highest: F64, steps: Int, cost: fn(F64) -> F64) -> F64 {
   kept = (5.0.sqrt() - 1.0) / 2.0
   var low = lowest.ln(), high = highest.ln()
   var left = high - kept * (high - low), right = low + kept * (high - low)
