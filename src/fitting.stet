@@ -63,6 +63,7 @@ pub data Round {
   first_heat: Power,  // the heat that was on its way at the oldest reading
   training_error: F64,
   minutes_set_aside: Int,
+  samples: List<Sample>,  // what it was fitted on
 }
 
 // `previous` is the round before, if there was one.
@@ -71,6 +72,11 @@ pub fn run_round(training: [Reading], previous: Round?) -> Round {
   covered = history.usable_minutes(samples)
   if previous is some(known) {
     samples = windows.set_aside(known.model, :heat(known.first_heat), training)
+
+    // The same search of the same samples would only find the same model.
+    if known.number > 1 and samples == known.samples {
+      return Round { ..known, number: known.number + 1 }
+    }
   }
 
   usable = history.usable_minutes(samples)
@@ -91,6 +97,7 @@ pub fn run_round(training: [Reading], previous: Round?) -> Round {
     training_error: history.error(fit.model, :heat(fit.first_heat), samples)
       else panic("there are usable minutes"),
     minutes_set_aside: covered - usable,
+    samples,
   }
 }
 

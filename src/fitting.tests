@@ -43,6 +43,16 @@ test "daily airing doesn't make a house look drafty" {
     and degrees < 1.1 * true_error
 }
 
+test "a round that has nothing new to set aside gives what a fresh search would" {
+  training = Simulation { days: 4, airing_minutes: each(0, 60) }.readings()
+  var round = run_round(training, none)
+  for _ in 1..rounds {
+    fresh = run_round(training, Round { ..round, samples: [] })
+    round = run_round(training, round)
+    expect round == fresh
+  }
+}
+
 fn ordinary_house(edit rng: random.Rng) -> Model {
   heat_loss = 0.02 + 0.2 * rng.float()
   Model {
