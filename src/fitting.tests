@@ -120,6 +120,18 @@ test "long airing at the same time each day leaves a house on a timer as it is" 
   expect_learned(brick, readings)
 }
 
+test "a window is found when the house is hardly warmer than the outdoors, or is colder" {
+  (truth, airings) = each(
+    (cabin, [Airing(3h, 2h, 0.1), Airing(14h, 1h, 0.1)]),
+    (underfloor, [Airing(3h, 2h, 0.6), Airing(14h, 1h, 0.6)]),
+  )
+
+  // It's warmest at 15:00.
+  var home = Home(on_day(1, 9h), outdoor: 4.0, swing: 4.0)
+  home.run_aired(truth, on_day(8, 0h), airings)
+  expect_learned(truth, home.readings)
+}
+
 // Its heater is clearly quicker than it cools, so it isn't taken for its twin.
 fn any_usual_house(edit rng: random.Rng) -> Model {
   house = simulation.any_house(edit rng)
