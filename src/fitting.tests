@@ -138,16 +138,25 @@ fn any_usual_house(edit rng: random.Rng) -> Model {
   Model { ..house, lag_minutes: min(house.lag_minutes, 30.0 / house.heat_loss) }
 }
 
-test "up to three hours' airing a day, at any time, doesn't change what's learned" (seed: u16) {
-  set_time_limit(120s)
+// The house is aired for up to three hours a day in all, once in each equal part of the day.
+fn expect_aired_house_learned(seed: Int) {
   var rng = random.new(seed)
   truth = any_usual_house(edit rng)
-  length = 1m * min(10 + rng.below(240), 180)
-  airing = Airing(1m * rng.below(1440), length, 0.1 * 6.0.pow(rng.float()))
+  (count, first) = (1 + rng.below(3), rng.below(1440))
+  length = 1m * (min(10 * count + rng.below(240), 180) / count)
+  airings = List.filled_by(count, part => {
+    opening = 1m * (first + part * 1440 / count + rng.below(720 / count))
+    Airing(opening, length, extra_loss: 0.1 * 6.0.pow(rng.float()))
+  })
 
-  var home = Home(rng.below(1440), outdoor: 4.0, swing: F64(4 * rng.below(2)))
-  home.run_aired(truth, on_day(8, 0h), [airing])
+  var home = Home(rng.below(1440), outdoor: F64(rng.below(17) - 4), swing: F64(4 * rng.below(2)))
+  home.run_aired(truth, on_day(8, 0h), airings)
   expect_learned(truth, home.readings[rng.below(288)..])
+}
+
+test "up to three hours' airing a day, at any times, doesn't change what's learned" (seed: u16) {
+  set_time_limit(120s)
+  expect_aired_house_learned(seed)
 }
 
 fn expect_drafty_house_learned(seed: Int) {
