@@ -159,6 +159,10 @@ test "up to three hours' airing a day, at any times, doesn't change what's learn
   expect_aired_house_learned(seed)
 }
 
+test "a drawn house whose windows were too slight to find is learned" {
+  expect_aired_house_learned(9)
+}
+
 fn expect_drafty_house_learned(seed: Int) {
   var rng = random.new(seed)
   heat_loss = 0.1 + 0.9 * rng.float()

@@ -1,5 +1,5 @@
-// Finds the stretches of a history that look like open windows, where the house cools far faster
-// than its model can explain.
+// Finds the stretches of a history that look like open windows, where the house nears the outdoor
+// temperature far faster than its model can explain.
 import ./history { LeadIn, Sample }
 import ./model { Model }
 import ./units { Minute, Reading }
@@ -10,7 +10,7 @@ const span_minutes = 30
 // A room rebounds after a window is shut, because its walls are still warm.
 const recovery_minutes = 60
 
-// A smaller drop than this, in degrees, is never taken for a window.
+// A real house strays from its model by this many degrees with its windows shut.
 const min_drop = 0.1
 
 // A drafty house can lose a little more than usual with its windows shut.
@@ -22,6 +22,11 @@ const max_rise = 5.0
 // For normal noise, six times the median miss is four standard deviations.
 const min_multiple_of_usual_miss = 6.0
 
+// A house that follows its model closely needs none of those allowances. A miss toward the outdoor
+// temperature is a window if it's this many degrees, and this many times any miss the other way.
+const min_clear_miss = 0.04
+const min_multiple_of_other_misses = 3.0
+
 // `drop` is how many more degrees the house lost than the model predicts, and `usual_loss` is how
 // many the model has it lose to the outdoors.
 data Span { from: Minute, to: Minute, drop: F64, usual_loss: F64 }
@@ -30,7 +35,10 @@ data Span { from: Minute, to: Minute, drop: F64, usual_loss: F64 }
 pub fn set_aside(model: Model, lead_in: LeadIn, readings: [Reading]) -> List<Sample> {
   spans = spans_of(model, lead_in, readings.map(reading => Sample { reading }))
   usual_miss = median_rise(spans)
-  suspect = spans.filter(span => span.looks_like_window(usual_miss) or span.drop < -max_rise)
+  worst_other_miss = spans.map(span => -span.miss_toward_outdoors()).max() else 0.0
+  suspect = spans.filter(span => {
+    span.looks_like_window(usual_miss, worst_other_miss) or span.drop < -max_rise
+  })
 
   readings.map(reading => {
     begun = suspect.partition_point(span => span.from <= reading.minute)
@@ -54,7 +62,15 @@ fn median_rise(spans: [Span]) -> F64 {
   if rises.is_empty() { 0.0 } else { rises[rises.size / 2] }
 }
 
-fn Span.looks_like_window(self, usual_miss: F64) -> Bool {
+// A window warms a house that's colder than the outdoors.
+fn Span.miss_toward_outdoors(self) -> F64 {
+  if @usual_loss < 0.0 { -@drop } else { @drop }
+}
+
+fn Span.looks_like_window(self, usual_miss: F64, worst_other_miss: F64) -> Bool {
+  clear_miss = max(min_clear_miss, min_multiple_of_other_misses * worst_other_miss)
+  if @miss_toward_outdoors() > clear_miss { return true }
+
   @drop > min_drop
     and @drop > min_multiple_of_usual_miss * usual_miss
     and @drop > min_share_of_usual_loss * @usual_loss
