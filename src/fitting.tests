@@ -132,6 +132,26 @@ test "a window is found when the house is hardly warmer than the outdoors, or is
   expect_learned(truth, home.readings)
 }
 
+test "three hours' airing may be spread over the whole day" {
+  count = each(6, 12, 18)
+  airings = List.filled_by(count, part => Airing(24h / count * part, 3h / count, 0.3))
+  var home = Home(0, outdoor: 4.0)
+  home.run_aired(brick, on_day(9, 0h), airings)
+  expect_learned(brick, home.readings)
+}
+
+test "a window may be open for three of a day's four hours of heating" {
+  var home = Home(0, outdoor: 4.0)
+  for _ in 0..8 {
+    home.run(brick, 20m, is_on: true)
+    home.run(Model { ..brick, heat_loss: 0.65 }, 3h, is_on: true)
+    home.run(brick, 40m, is_on: true)
+    home.run(brick, 20h, is_on: false)
+  }
+
+  expect_learned(brick, home.readings)
+}
+
 // Its heater is clearly quicker than it cools, so it isn't taken for its twin.
 fn any_usual_house(edit rng: random.Rng) -> Model {
   house = simulation.any_house(edit rng)
