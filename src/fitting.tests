@@ -159,10 +159,10 @@ fn any_usual_house(edit rng: random.Rng) -> Model {
 }
 
 // The house is aired for up to three hours a day in all, once in each equal part of the day.
-fn expect_aired_house_learned(seed: Int) {
+fn expect_aired_house_learned(seed: Int, max_count: Int) {
   var rng = random.new(seed)
   truth = any_usual_house(edit rng)
-  (count, first) = (1 + rng.below(3), rng.below(1440))
+  (count, first) = (1 + rng.below(max_count), rng.below(1440))
   length = 1m * (min(10 * count + rng.below(240), 180) / count)
   airings = List.filled_by(count, part => {
     opening = 1m * (first + part * 1440 / count + rng.below(720 / count))
@@ -176,11 +176,11 @@ fn expect_aired_house_learned(seed: Int) {
 
 test "up to three hours' airing a day, at any times, doesn't change what's learned" (seed: u16) {
   set_time_limit(120s)
-  expect_aired_house_learned(seed)
+  expect_aired_house_learned(seed, max_count: each(3, 12))
 }
 
 test "a drawn house whose windows were too slight to find is learned" {
-  expect_aired_house_learned(9)
+  expect_aired_house_learned(9, max_count: 3)
 }
 
 fn expect_drafty_house_learned(seed: Int) {
