@@ -1,3 +1,4 @@
+import random
 import ./simulation { brick, cabin, Simulation, underfloor }
 
 fn minutes_set_aside(model: Model, readings: [Reading]) -> List<Minute> {
@@ -29,6 +30,15 @@ test "a reading that jumps up or down by itself is set aside, even at an end of 
   (at, degrees) = each((70, 85.0), (70, 0.0), (0, 85.0), (143, 0.0), (0, 0.0), (143, 85.0))
   readings[at].indoor = degrees
   expect minutes_set_aside(brick, readings).has(readings[at].minute)
+}
+
+test "the steps of a coarse sensor aren't windows" (seed: u16) {
+  var rng = random.new(seed)
+  house = Simulation { truth: simulation.any_house(edit rng), days: 2, noise: 0.0 }
+  step = each(0.1, 0.5, 1.0)
+  var readings = house.readings()
+  for edit reading in readings { reading.indoor = (reading.indoor / step).round() * step }
+  expect minutes_set_aside(house.truth, readings) == []
 }
 
 test "a history with nothing to predict has no windows" {
