@@ -34,10 +34,10 @@ data Span { from: Minute, to: Minute, drop: F64, usual_loss: F64 }
 // Returns the readings as samples, with those in or just after an open window set aside.
 pub fn set_aside(model: Model, lead_in: LeadIn, readings: [Reading]) -> List<Sample> {
   spans = spans_of(model, lead_in, readings.map(reading => Sample { reading }))
-  usual_miss = median_rise(spans)
+  noise = max(min_multiple_of_usual_miss * median_rise(spans), 1.1 * sensor_step(readings))
   worst_other_miss = spans.map(span => -span.miss_toward_outdoors()).max() else 0.0
   suspect = spans.filter(span => {
-    span.looks_like_window(usual_miss, worst_other_miss) or span.drop < -max_rise
+    span.looks_like_window(noise, worst_other_miss) or span.drop < -max_rise
   })
 
   readings.map(reading => {
@@ -62,18 +62,26 @@ fn median_rise(spans: [Span]) -> F64 {
   if rises.is_empty() { 0.0 } else { rises[rises.size / 2] }
 }
 
+// Returns the smallest change that the sensor reports. Rounding alone can make a drop that large.
+fn sensor_step(readings: [Reading]) -> F64 {
+  var changes = List<F64>()
+  for at in 1..readings.size {
+    changes.push((readings[at].indoor - readings[at - 1].indoor).abs())
+  }
+
+  changes.filter(change => change > 0.0).min() else 0.0
+}
+
 // A window warms a house that's colder than the outdoors.
 fn Span.miss_toward_outdoors(self) -> F64 {
   if @usual_loss < 0.0 { -@drop } else { @drop }
 }
 
-fn Span.looks_like_window(self, usual_miss: F64, worst_other_miss: F64) -> Bool {
+fn Span.looks_like_window(self, noise: F64, worst_other_miss: F64) -> Bool {
   clear_miss = max(min_clear_miss, min_multiple_of_other_misses * worst_other_miss)
   if @miss_toward_outdoors() > clear_miss { return true }
 
-  @drop > min_drop
-    and @drop > min_multiple_of_usual_miss * usual_miss
-    and @drop > min_share_of_usual_loss * @usual_loss
+  @drop > min_drop and @drop > noise and @drop > min_share_of_usual_loss * @usual_loss
 }
 
 // Returns a span for each sample that has a prediction, in order of both their starts and their
