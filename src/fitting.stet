@@ -81,7 +81,7 @@ pub fn run_round(training: [Reading], previous: Round?) -> Round {
 
   usable = history.usable_minutes(samples)
   if usable < min_training_minutes { fail Refusal.too_little_history }
-  if heating_minutes(samples) < min_heating_minutes { fail Refusal.too_little_heating }
+  if history.heating_minutes(samples) < min_heating_minutes { fail Refusal.too_little_heating }
 
   found = if previous is none {
     first_fit(training)
@@ -118,15 +118,6 @@ fn first_fit(training: [Reading]) -> Fit? {
 // soak up noise. It has to gain as much as two predictions usually miss by.
 fn min_gain(usable_minutes: Int) -> F64 {
   1.0 + 2.0 * F64(history.horizon_minutes) / F64(usable_minutes)
-}
-
-fn heating_minutes(samples: [Sample]) -> F64 {
-  var total = 0.0
-  for at, sample in samples {
-    total += sample.reading.heater * F64(history.usable_minutes_before(samples, at))
-  }
-
-  total
 }
 
 // Returns the held-back days, with what one model takes for open windows set aside.

@@ -107,9 +107,9 @@ test "twenty minutes' airing at any hour, ajar or wide open, leaves a house on a
   expect is_close(last_round(readings).model, brick)
 }
 
-fn expect_learned(truth: Model, readings: [Reading]) {
+fn expect_learned(truth: Model, readings: [Reading], share: F64 = 0.05) {
   (days, found) = (split(readings), last_round(readings).model)
-  expect is_close(found, truth)
+  expect is_close(found, truth, share)
   expect history.error(found, :after(days.training), judging_samples(found, none, days))
       is some(degrees)
     and degrees < 0.03
@@ -169,9 +169,13 @@ fn expect_aired_house_learned(seed: Int, max_count: Int) {
     Airing(opening, length, extra_loss: 0.1 * 6.0.pow(rng.float()))
   })
 
+  // Half of the training days may be set aside, so it takes over four to be sure of leaving two.
   var home = Home(rng.below(1440), outdoor: F64(rng.below(17) - 4), swing: F64(4 * rng.below(2)))
-  home.run_aired(truth, on_day(8, 0h), airings)
-  expect_learned(truth, home.readings[rng.below(288)..])
+  home.run_aired(truth, on_day(9, 1h), airings)
+
+  // A slab loses so little heat that a window which is too slight to find still shows in its model.
+  is_slab = truth.heat_loss < 0.02 and truth.lag_minutes > 200.0
+  expect_learned(truth, home.readings[rng.below(288)..], share: if is_slab { 0.1 } else { 0.05 })
 }
 
 test "up to three hours' airing a day, at any times, doesn't change what's learned" (seed: u16) {
@@ -250,6 +254,14 @@ test "a history that's too short, too sparse or unheated is refused" {
   expect last_round(Simulation { days: 5 }.readings()) succeeds
   expect last_round(Simulation { minutes_per_reading: 120 }.readings()) fails :too_little_history
   expect last_round(Simulation { has_heating: false }.readings()) fails :too_little_heating
+}
+
+test "a history that only its windows make too short is refused" {
+  var shut = Home(0, outdoor: 4.0), aired = Home(0, outdoor: 4.0)
+  shut.run_on_timer(brick, on_day(5, 1h))
+  aired.run_aired(brick, on_day(5, 1h), [Airing(8h, 1h, 0.6)])
+  expect last_round(shut.readings) succeeds
+  expect last_round(aired.readings) fails :too_little_history
 }
 
 // Returns readings every five minutes, with the heater on for some time from the third hour.

@@ -35,6 +35,16 @@ pub fn usable_minutes(samples: [Sample]) -> Int {
   List.filled_by(samples.size, at => usable_minutes_before(samples, at)).sum()
 }
 
+// Returns how many minutes at full power the heating in the usable minutes comes to.
+pub fn heating_minutes(samples: [Sample]) -> F64 {
+  var total = 0.0
+  for at, sample in samples {
+    total += sample.reading.heater * F64(usable_minutes_before(samples, at))
+  }
+
+  total
+}
+
 // Calls `visit` with the position and the prediction of each sample that has usable minutes before
 // it. The prediction starts again from a measured temperature whenever it has run for `horizon`.
 pub fn replay(

@@ -1,6 +1,6 @@
 import random
 import ./history { Sample }
-import ./simulation { brick, Home, Simulation }
+import ./simulation { Airing, brick, Home, Simulation }
 
 const today = 20_000
 const now = Moment.from_seconds(today * 86_400)
@@ -133,6 +133,22 @@ test "a model is never replaced by one that predicts the unaired hours far worse
   verdict = challenge(edit state, candidate, home.readings)
   if new_error > 1.5 * old_error { expect not verdict.is_adopted }
   if old_error > 1.5 * new_error { expect verdict.is_adopted }
+}
+
+// With many windows, one model may set aside the time around them, and the other just the windows.
+// The rival is close enough to see them. NOTES.md has an open question about one that isn't.
+test "the true model beats a draftier one, however the held-back days are aired" (seed: u16) {
+  var rng = random.new(seed), home = Home(0, outdoor: 4.0), state = State {}
+  (count, first) = (1 + rng.below(12), 1m * rng.below(1440))
+  airings = List.filled_by(count, part => {
+    Airing(first + 24h / count * part, 3h / count, extra_loss: 0.1 + 0.5 * rng.float())
+  })
+
+  home.run_aired(brick, 2 * minutes_per_day, airings)
+  state.add_readings("a", home.readings, now)
+  too_drafty = Model { ..brick, heat_loss: brick.heat_loss * (1.05 + 0.1 * rng.float()) }
+  expect challenge(edit state, brick, home.readings).error < 0.03
+  expect not challenge(edit state, too_drafty, home.readings).is_adopted
 }
 
 // Judges a candidate as a fit of all the home's readings would.

@@ -33,18 +33,34 @@ data Span { from: Minute, to: Minute, drop: F64, usual_loss: F64 }
 
 // Returns the readings as samples, with those in or just after an open window set aside.
 pub fn set_aside(model: Model, lead_in: LeadIn, readings: [Reading]) -> List<Sample> {
-  spans = spans_of(model, lead_in, readings.map(reading => Sample { reading }))
+  whole = readings.map(reading => Sample { reading })
+  steps = steps_of(model, lead_in, whole)
+  spans = List.filled_by(steps.size, first => first_span(steps[first..]))
   noise = max(min_multiple_of_usual_miss * median_rise(spans), 1.1 * sensor_step(readings))
   worst_other_miss = spans.map(span => -span.miss_toward_outdoors()).max() else 0.0
-  suspect = spans.filter(span => {
-    span.looks_like_window(noise, worst_other_miss) or span.drop < -max_rise
-  })
 
-  readings.map(reading => {
-    begun = suspect.partition_point(span => span.from <= reading.minute)
-    is_set_aside = begun > 0 and reading.minute <= suspect[begun - 1].to + recovery_minutes
-    Sample { reading, is_set_aside }
-  })
+  var wide = copy whole, narrow = copy whole
+  for first, span in spans {
+    if span.looks_like_window(noise, worst_other_miss) or span.drop < -max_rise {
+      set_aside_between(edit wide, span.from, span.to + recovery_minutes)
+      (from, to) = span.core(steps[first..])
+      set_aside_between(edit narrow, from, to)
+    }
+  }
+
+  // It's safer to leave out the time around a window too. But that can use up a house that's aired
+  // many times a day, or for most of the time that it's heated.
+  leaves_enough = 2 * history.usable_minutes(wide) >= history.usable_minutes(whole)
+    and 4.0 * history.heating_minutes(wide) >= history.heating_minutes(whole)
+  if leaves_enough { wide } else { narrow }
+}
+
+fn set_aside_between(edit samples: [Sample], from: Minute, to: Minute) {
+  first = samples.partition_point(sample => sample.reading.minute < from)
+  for edit sample in samples[first..] {
+    if sample.reading.minute > to { break }
+    sample.is_set_aside = true
+  }
 }
 
 // Whether the model would itself set aside every sample that's set aside.
@@ -84,9 +100,21 @@ fn Span.looks_like_window(self, noise: F64, worst_other_miss: F64) -> Bool {
   @drop > min_drop and @drop > noise and @drop > min_share_of_usual_loss * @usual_loss
 }
 
-// Returns a span for each sample that has a prediction, in order of both their starts and their
-// ends. One is shorter than `span_minutes` if a gap or the end of the history cuts it off.
-fn spans_of(model: Model, lead_in: LeadIn, samples: [Sample]) -> List<Span> {
+// Returns when the drop happened, apart from its first and last tenths. The steps begin with this
+// span's.
+fn Span.core(self, steps: [Span]) -> (Minute, Minute) {
+  var from = @from, share = 0.0
+  for step in steps {
+    share += step.drop / @drop
+    if share < 0.1 { from = step.to }
+    if share > 0.9 { return (from, step.to) }
+  }
+
+  panic("a span's steps add up to its drop")
+}
+
+// Returns a span from the sample before, for each sample that has a prediction.
+fn steps_of(model: Model, lead_in: LeadIn, samples: [Sample]) -> List<Span> {
   var steps = List<Span>()
   history.replay(model, lead_in, samples, 0, (at, room) => {
     (from, to) = (samples[at - 1].reading, samples[at].reading)
@@ -99,15 +127,19 @@ fn spans_of(model: Model, lead_in: LeadIn, samples: [Sample]) -> List<Span> {
     })
   })
 
-  List.filled_by(steps.size, first => {
-    var span = steps[first]
-    for step in steps[first + 1..] {
-      if span.to - span.from >= span_minutes or step.from != span.to { break }
-      span.to = step.to
-      span.drop += step.drop
-      span.usual_loss += step.usual_loss
-    }
+  steps
+}
 
-    span
-  })
+// Joins the first steps into a span of `span_minutes`, or a shorter one if a gap or the end of the
+// history cuts it off.
+fn first_span(steps: [Span]) -> Span {
+  var span = steps[0]
+  for step in steps[1..] {
+    if span.to - span.from >= span_minutes or step.from != span.to { break }
+    span.to = step.to
+    span.drop += step.drop
+    span.usual_loss += step.usual_loss
+  }
+
+  span
 }

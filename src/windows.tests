@@ -1,5 +1,5 @@
 import random
-import ./simulation { brick, cabin, Simulation, underfloor }
+import ./simulation { Airing, brick, cabin, Home, on_day, Simulation, underfloor }
 
 fn minutes_set_aside(model: Model, readings: [Reading]) -> List<Minute> {
   set_aside(model, :after([]), readings).filter(it => it.is_set_aside).map(it => it.reading.minute)
@@ -17,6 +17,18 @@ test "all of an open window is set aside, and nothing far from one" {
     since_opening = sample.reading.minute % 1440 - 9 * 60
     if house.is_window_open(sample.reading.minute) { expect sample.is_set_aside }
     if not (-30 <= since_opening <= house.airing_minutes + 100) { expect not sample.is_set_aside }
+  }
+}
+
+test "the hour after a window is set aside too, unless that would leave under half of the time" {
+  (count, last_minute) = each((4, 90), (6, 30))
+  var home = Home(0, outdoor: 4.0)
+  airings = List.filled_by(count, part => Airing(24h / count * part, 30m, 0.6))
+  home.run_aired(brick, on_day(2, 23h), airings)
+  for sample in set_aside(brick, :after([]), home.readings) {
+    since_opening = sample.reading.minute % (1440 / count)
+    if since_opening <= last_minute { expect sample.is_set_aside }
+    if count == 6 and since_opening > last_minute { expect not sample.is_set_aside }
   }
 }
 
