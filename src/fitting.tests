@@ -187,6 +187,10 @@ test "a drawn house whose windows were too slight to find is learned" {
   expect_aired_house_learned(9, max_count: 3)
 }
 
+test "a slab that the first round has found isn't lost once its windows are set aside" {
+  expect_aired_house_learned(each(509, 681, 991), max_count: 3)
+}
+
 fn expect_drafty_house_learned(seed: Int) {
   var rng = random.new(seed)
   heat_loss = 0.1 + 0.9 * rng.float()
