@@ -73,7 +73,7 @@ pub fn run_round(training: [Reading], previous: Round?) -> Round {
   if previous is some(known) {
     samples = windows.set_aside(known.model, :heat(known.first_heat), training)
 
-    // The same search of the same samples would only find the same model.
+    // Another thorough search of the same samples would only find the same model.
     if known.number > 1 and samples == known.samples {
       return Round { ..known, number: known.number + 1 }
     }
@@ -83,10 +83,11 @@ pub fn run_round(training: [Reading], previous: Round?) -> Round {
   if usable < min_training_minutes { fail Refusal.too_little_history }
   if history.heating_minutes(samples) < min_heating_minutes { fail Refusal.too_little_heating }
 
-  found = if previous is none {
-    first_fit(training)
+  found = if previous is some(known) {
+    likely_lag = known.model.lag_minutes
+    least_squares.best_fit(samples, min_gain(usable), is_thorough: true, likely_lag)
   } else {
-    least_squares.best_fit(samples, min_gain(usable), is_thorough: true)
+    first_fit(training)
   }
 
   fit = found else fail Refusal.no_fit

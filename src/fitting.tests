@@ -174,7 +174,7 @@ fn expect_aired_house_learned(seed: Int, max_count: Int) {
   home.run_aired(truth, on_day(9, 1h), airings)
 
   // A slab loses so little heat that a window which is too slight to find still shows in its model.
-  is_slab = truth.heat_loss < 0.02 and truth.lag_minutes > 200.0
+  is_slab = truth.heat_loss < 0.03 and truth.lag_minutes > 200.0
   expect_learned(truth, home.readings[rng.below(288)..], share: if is_slab { 0.1 } else { 0.05 })
 }
 

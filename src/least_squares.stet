@@ -16,11 +16,17 @@ pub data Fit { model: Model, first_heat: Power }
 
 // Returns none if no plausible house explains the samples. The first heat is taken to be the first
 // sample's `heater`, unless another divides the squared error by more than `min_gain`. A thorough
-// search takes twice as long, and tells a house from its twin.
-pub fn best_fit(samples: [Sample], min_gain: F64, is_thorough: Bool) -> Fit? {
+// search takes twice as long, and tells a house from its twin. It also tries `likely_lag`, since
+// the error can have several dips, and a search finds just one.
+pub fn best_fit(
+  samples: [Sample],
+  min_gain: F64,
+  is_thorough: Bool,
+  likely_lag: Lag? = none,
+) -> Fit? {
   if samples.is_empty() { return none }
   problem = Problem { samples, min_gain }
-  best = if is_thorough { problem.search_both_twins() } else { problem.search(:any) }
+  best = if is_thorough { problem.search_both_twins(likely_lag) } else { problem.search(:any) }
 
   // A search that ends at an edge hasn't found a minimum. A stuck sensor leads there.
   if best.heat_loss < 1.01 * min_heat_loss or best.heat_loss > 0.99 * max_heat_loss { return none }
@@ -43,8 +49,14 @@ type Houses = any | heater_is_quicker | heater_is_slower
 // Nearly every real heater is quicker than its house, so the other twin has to be clearly better.
 // It forgets a noisy reading sooner, which alone can take a third off its error. The hundredth of
 // a degree allows for where each search stopped.
-fn Problem.search_both_twins(self) -> Solution {
-  (usual, other) = (@search(:heater_is_quicker), @search(:heater_is_slower))
+fn Problem.search_both_twins(self, likely_lag: Lag?) -> Solution {
+  var usual = @search(:heater_is_quicker)
+  if likely_lag is some(lag) {
+    likely = @best_at(lag, :heater_is_quicker)
+    if likely.cost < usual.cost { usual = likely }
+  }
+
+  other = @search(:heater_is_slower)
   if 1.5 * other.cost.sqrt() + 0.01 < usual.cost.sqrt() { other } else { usual }
 }
 
