@@ -1,21 +1,13 @@
 # Notes
 
 ## Open questions
-- **Should windows be found some other way than from a first fit that includes them?** Rule 5 is
-  false today for some houses that are aired for an hour or more, whether the window is ajar or wide
-  open, and for a very slow slab at half an hour. Airing can spoil that fit so badly that the windows
-  are never found. README.md has the cases. Mending that would change what's set aside in every
-  house, so it isn't done.
-- **Should rule 8 ask for frequent readings?** A reading only has the heater's average, so with one
-  every half hour or less often, a house that follows its model can't always have an error near zero.
-- **Is the quicker heater the right twin to prefer?** Swap a house's lag with its cooling time,
-  which is 60 / heat loss minutes, and the two give the same readings at a steady outdoor
-  temperature. So rule 8 can't hold for both. A fit takes the one with the shorter lag, unless the
-  other's error is clearly lower. Only a house that loses over 0.125 an hour, with a lag over 30
-  minutes, has a twin.
-- **Should a history be accepted if only its windows make it too short?** The minimum counts what's
-  left after them, so one that's very close to it can pass with one model, and be refused with a
-  truer one that sets a little more aside.
+- **Should a window that only the house's own model sees count against it?** A held-back stretch is
+  set aside only if both models take it for a window. A far too drafty candidate may not, and can
+  then beat a right model by predicting the aired hours better. That needs a wrong candidate, as from
+  training days that are outside rule 5 or are another house's.
+- **Should rule 5 name the cases where readings can't show a window clearly?** It can still be false
+  for very many short airings, for a window that's ajar through most of a day's heating, and for a
+  very drafty house on a thermostat. README.md has the figures.
 
 ## Rules that must always hold
 1. I'm never told to start in the past, or partway through a minute.
@@ -27,12 +19,16 @@
    whatever time of day those days begin, and no model is fitted on the days that judge it. It's
    never replaced by one that only looks better because the hours that it gets wrong were left out,
    where the old model explains those hours.
-5. Airing a room doesn't teach the server that my home is drafty.
+5. Airing for up to three hours a day in all doesn't change what's learned about my home, at whatever
+   hour I do it, with the heater on or off. That's promised for a home that follows the model's
+   equations, and windows that add 0.1 to 0.6 to its heat loss. A home that really is drafty is
+   learned as drafty.
 6. A question about when to start never waits for a fit or for the disk, unless it's sent behind a
    very large upload on the same connection. An upload is never refused for its sake.
 7. Readings and models that the server has confirmed survive a crash.
-8. If my home follows the model's equations and its readings have no gaps, it's learned rightly and
-   its error reads near zero, whenever the readings begin and end.
+8. If my home follows the model's equations and has a reading at least every five minutes, it's
+   learned rightly and its error reads near zero, whenever the readings begin and end. The exception
+   is a home that its readings can't tell from its twin: of the two, the quicker heater is taken.
 
 ## Other rules
 **Readings**
@@ -49,10 +45,15 @@
 - At the first reading after a gap, the heat that's reaching the room is taken to be that reading's
   `heater`. At the oldest kept reading it's the same, unless another heat fits clearly better.
 - Apart from gaps and open windows, a fit needs two days to train on, with two hours of full heating
-  in them, and one of its two held-back days.
+  in them, and one of its two held-back days. So a history that only its windows make too short is
+  refused.
 - A half hour looks like an open window if its unexplained drop is over 0.1 °C, over a quarter of the
-  house's usual loss and well above the noise. It's set aside with the hour after it. So is an
-  unexplained rise of over 5 °C, which is taken for a faulty sensor.
+  house's usual loss, well above the noise and over one step of the sensor. So does one that moves
+  toward the outdoor temperature by over 0.04 °C, and by over three times any miss the other way.
+- Such a half hour is set aside with the hour after it. So is an unexplained rise of over 5 °C, which
+  is taken for a faulty sensor. If that would take over half of the time or three quarters of the
+  heating, only the minutes of the drops and rises themselves are set aside.
+- The first round sets nothing aside, so its `training_error` includes the windows.
 - A first model has nothing to beat, so it's adopted whenever the history is enough to fit and
   score it.
 - The sun and the people in a house aren't modeled. Their warmth shows up in the held-back error.

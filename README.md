@@ -79,28 +79,39 @@ taken to have been at the call's `heater` all along, which can put a slow heater
 a reply, it's safe to send the request again. NOTES.md has the limits and the smaller rules.
 
 ## Where a fit can go wrong
-These figures are from simulated weeks of readings, with one airing a day.
+These figures are from simulated weeks of readings.
 
-**Long airing can give a wrong model, so rule 5 in NOTES.md doesn't always hold.** Windows are found
-by how they differ from a first fit that includes them, and they can spoil that fit so much that
-they're never found. That happens to a window that's ajar, and to one that's wide open.
-- Up to half an hour has left an ordinary house's heat loss and heater strength within 10%, at any
-  time of day. A window that's barely ajar may not be found, and can put the lag a few minutes out.
-  A very slow slab isn't an ordinary house, and half an hour a day can get it `no_fit`.
-- An hour at the same time each day can go wrong, mostly while the heater runs on a timer. A house
-  with a heat loss of 0.05, a strength of 2 and a lag of 25, whose window adds 0.2 to its heat loss
-  from 8:00 to 9:00, is learned as (0.042, 1.4, 13) on one timer. It has also come out as
-  (0.043, 1.4, 100).
-- Three hours at the same time each day got about a quarter of houses wrong, and made some look three
-  times as drafty as they are. At a different time each day, it got about one in twenty wrong.
+**Airing is only promised to do no harm for up to three hours a day in all, with windows that add 0.1
+to 0.6 to the heat loss** (rule 5 in NOTES.md). Windows are found by how they differ from the model
+that explains most of the history, so longer or fainter airing can pass for the house itself. Up to
+half an hour of fainter airing has left an ordinary house's heat loss and heater strength within 10%.
 
-The worst of those models had a `held_back_error` of over 0.3 °C on a good sensor. That's a reason to
-doubt a model, but a first one is adopted whatever its error.
+Within that limit, 3,500 drawn houses that are heated twice a day and aired up to twelve times had
+their heat loss and strength within 5%, or 10% for a slab. These can still go wrong:
+- Very many short airings. Eighteen a day seldom got a house wrong, but of those with 13 to 36, about
+  half were.
+- A window that's ajar through most of a day's only heating, which looks like a weaker heater. That
+  got about one in forty of the houses that are aired around that time.
+- A house with a heat loss over 0.25, whose thermostat switches between readings. About one in a
+  hundred was over 25% out or refused, and one in five was over 5% out or had an error over 0.03.
+- A window that's lost in a sensor's noise or its steps, as a slight one is with half degrees.
+- A house on a thermostat that's aired just as it warms up each day, which can hide its lag.
 
-**Sparse readings blur when the heater switched,** so rule 8 is only tested with one every five
-minutes. With a thermostat that switches between readings, a house that follows its model has had an
-error of 0.12 °C with one every half hour, and 0.4 °C with one every 90 minutes. From an hour apart,
-a few houses were also learned wrongly.
+A large `held_back_error` is a reason to doubt a model, but a first one is adopted whatever its error.
+
+**A house that already has a wrong model may keep it.** If that model doesn't see the windows, they
+stay in the held-back days, and count against the right one. The remedy is to `forget` the house, and
+send its readings again.
+
+**A house may be taken for its twin.** Swap its lag with its cooling time, which is 60 / heat loss
+minutes, and the two give the same readings at a steady outdoor temperature. A fit takes the one with
+the quicker heater, as nearly every real house has, unless changing weather makes the other's error
+clearly lower. Only a house that loses over 0.125 an hour, with a lag over 30 minutes, has a twin.
+
+**Sparse readings blur when the heater switched,** so rule 8 is only promised with one at least every
+five minutes. With a thermostat that switches between readings, a house that follows its model has
+had an error of 0.12 °C with one every half hour, and 0.4 °C with one every 90 minutes. From an hour
+apart, a few houses were also learned wrongly.
 
 ## What's proved
 The rules' numbers are those in NOTES.md. The proofs take the store's and the listener's word for
@@ -153,8 +164,8 @@ what they do, and nothing is proved about reading or writing JSON.
   weather or whatever its heater has been doing.
 - That each model's error is its real one, wherever the held-back days begin.
 - Rules 5 and 8, within the limits above: that fits recover a house wherever its readings begin and
-  end, and find its open windows. All of that is on simulated houses that follow the same equations,
-  and none on real ones.
+  end, find its open windows at any hour (test/airing.py), and don't take a drafty or a sunny house
+  for an aired one. All of that is on simulated houses, and none on real ones.
 - That a very large upload is held up, never refused and saved whole, and that only a `start` that's
   behind it on the same connection waits.
 - Races. The gate runs each of three through the whole server 200 times, in drawn orders, and tries
