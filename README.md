@@ -93,7 +93,7 @@ their heat loss and strength within 5%, or 10% for a slab. These can still go wr
 - A window that's ajar through most of a day's only heating, which looks like a weaker heater. That
   got about one in forty of the houses that are aired around that time.
 - A house with a heat loss over 0.25, whose thermostat switches between readings. About one in a
-  hundred was over 25% out or refused, and one in five was over 5% out or had an error over 0.03.
+  thirty was over 25% out or refused, and about half had an error over 0.03 °C.
 - A window that's lost in a sensor's noise or its steps, as a slight one is with half degrees.
 - A house on a thermostat that's aired just as it warms up each day, which can hide its lag.
 
