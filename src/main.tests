@@ -502,6 +502,32 @@ test "a sunny house isn't taken for one that's aired when the sun is down" {
   })
 }
 
+// ## Histories in which little changes
+
+const held_at_20 = Simulation { days: 10, minutes_per_reading: 5, noise: 0.03, night_setting: 20.0 }
+
+test "a house that's held at one temperature, or whose heater never stops, isn't given a guess" {
+  with_server(() => {
+    underheated = Model { heat_loss: 0.07, heater_strength: 0.8, lag_minutes: 150.0 }
+    house = Simulation { ..held_at_20, truth: each(brick, underheated) }
+    _ = send("a", history(1, "elm", house.settled_readings()))
+    expect last_line(send("a", fit(2, "elm"))).contains(`"code":"too_steady"`)
+    expect field(send("a", start_call(3, "elm", 17.0, Clock.now() + 10h)), "code") == "no_model"
+  })
+}
+
+test "a right model isn't lost when the house is held at one temperature for two months" {
+  with_server(() => {
+    expect was_adopted(learn("a", "elm", Simulation {}))
+
+    // It takes two requests to carry this many readings.
+    later = Simulation { ..held_at_20, first_day: 6, days: 62 }.settled_readings()
+    for part in later.chunks(9_000) { _ = send("a", history(1, "elm", part)) }
+    _ = send("a", fit(2, "elm"))
+    expect is_close(current_model("a", "elm"), brick)
+  })
+}
+
 // ## Start times
 
 // Asks about a night at a steady 2 degrees.

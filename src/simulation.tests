@@ -21,7 +21,7 @@ pub fn any_house(edit rng: random.Rng) -> Model {
   }
 }
 
-// A house whose thermostat asks for 20 degrees by day and 15 by night.
+// A house whose thermostat asks for 20 degrees by day, and `night_setting` by night.
 pub data Simulation {
   truth: Model = brick,
   first_day: Int = 0,
@@ -30,6 +30,7 @@ pub data Simulation {
   noise: F64 = 0.05,  // the standard deviation of the indoor sensor
   seed: Int = 1,
   has_heating: Bool = true,
+  night_setting: F64 = 15.0,
   airing_minutes: Int = 0,     // how long a window is open each day
   airing_from: Duration = 9h,  // the time of day when it's opened
   airing_loss: F64 = 0.6,      // what it adds to the heat loss
@@ -51,7 +52,7 @@ pub fn Simulation.readings(self) -> List<Reading> {
       heated_minutes = 0
     }
 
-    wanted = if 6 <= minute.floor_mod(1440) / 60 < 22 { 20.0 } else { 15.0 }
+    wanted = if 6 <= minute.floor_mod(1440) / 60 < 22 { 20.0 } else { @night_setting }
     is_on = @has_heating and indoor < wanted
     if is_on { heated_minutes += 1 }
     heat_loss = @truth.heat_loss + (if @is_window_open(minute) { @airing_loss } else { 0.0 })
@@ -59,6 +60,11 @@ pub fn Simulation.readings(self) -> List<Reading> {
   }
 
   readings
+}
+
+// Leaves out the first two days, in which the house warms up from a cold start.
+pub fn Simulation.settled_readings(self) -> List<Reading> {
+  @readings().filter(reading => reading.minute >= (@first_day + 2) * 1440)
 }
 
 // A house that behaves just as its model says, a minute at a time, and whose heater a test switches
