@@ -215,6 +215,39 @@ test "a drafty house isn't refused because the first round's quick search ends a
   expect_drafty_house_learned(50040)
 }
 
+// Returns how many degrees three hours of heating add on a cold morning.
+fn gain_from_preheating(house: Model) -> F64 {
+  heated = simulation.after_night(house, 17.0, 4.0, off: 0h, on: 3h)
+  heated - simulation.after_night(house, 17.0, 4.0, off: 3h, on: 0h)
+}
+
+// The thermostat may have little or no setback, and the heater may be too weak ever to reach it.
+test "however little changes in a house, it's refused or its model knows how fast it warms" (
+  seed: u16,
+) {
+  set_time_limit(120s)
+  var rng = random.new(seed)
+  usual = ordinary_house(edit rng)
+  truth = each(usual, Model { ..usual, heater_strength: 8.0 * usual.heat_loss })
+  setback = F64(rng.below(3))
+  house = Simulation {
+    truth,
+    seed,
+    days: 7,
+    minutes_per_reading: 5,
+    noise: 0.025 * F64(rng.below(3)),
+    night_setting: 20.0 - setback,
+  }
+
+  round = last_round(house.settled_readings()) catch refusal {
+    expect refusal.name is "too_steady" | "no_fit"
+    expect setback == 0.0 or truth != usual
+    return
+  }
+
+  expect (gain_from_preheating(round.model) / gain_from_preheating(truth) - 1.0).abs() < 0.2
+}
+
 test "the heat at the oldest reading is found, and isn't taken for a window or a miss" {
   var home = Home(0, outdoor: 4.0)
   home.run_on_timer(radiators, on_day(6, 0h))
