@@ -27,8 +27,9 @@
    very large upload on the same connection. An upload is never refused for its sake.
 7. Readings and models that the server has confirmed survive a crash.
 8. If my home follows the model's equations and has a reading at least every five minutes, it's
-   learned rightly and its error reads near zero, whenever the readings begin and end. The exception
-   is a home that its readings can't tell from its twin: of the two, the quicker heater is taken.
+   learned rightly and its error reads near zero, whenever the readings begin and end. There are two
+   exceptions. Of a home and a twin that its readings can't tell apart, the quicker heater is taken.
+   And if my home's temperature or heater hardly changes, the fit is refused and doesn't guess.
 
 ## Other rules
 **Readings**
@@ -47,6 +48,9 @@
 - Apart from gaps and open windows, a fit needs two days to train on, with two hours of full heating
   in them, and one of its two held-back days. So a history that only its windows make too short is
   refused.
+- A fit fails with `too_steady`, in place of its last `progress`, unless both of these hold for what
+  it trained on. The indoor temperature's standard deviation is 0.5 °C, or twice the training error
+  plus 0.01. The heater departs from its average by 30 minutes at full power in all.
 - A half hour looks like an open window if its unexplained drop is over 0.1 °C, over a quarter of the
   house's usual loss, well above the noise and over one step of the sensor. So does one that moves
   toward the outdoor temperature by over 0.04 °C, and by over three times any miss the other way.

@@ -46,6 +46,11 @@ predictions of up to four hours.
 - A model has a `version`, `heat_loss` (the share of the difference from outdoors that's lost in an
   hour), `heater_strength` (°C an hour), `lag_minutes` and its latest `held_back_error`.
 
+**A house has to warm and cool to be learned.** One that's held at one temperature doesn't show how
+fast it warms, and a heater that never stops doesn't show its lag. Such a fit is refused, with
+`too_steady` or `no_fit`, and any old model stays. The remedy is a few nights with the thermostat
+turned down by some degrees, and then two more days, since the newest two are held back.
+
 The readings may begin and end at any time. A fit works out how much heat was on its way at the
 oldest one, and the held-back days begin with the heat that the readings before them leave, which
 each model follows through its own lag. But nobody knows what the heater did during a gap of over 90
@@ -102,6 +107,9 @@ A large `held_back_error` is a reason to doubt a model, but a first one is adopt
 **A house that already has a wrong model may keep it.** If that model doesn't see the windows, they
 stay in the held-back days, and count against the right one. The remedy is to `forget` the house, and
 send its readings again.
+
+**A house that only just changes enough may still be learned badly.** With a sensor that reports
+tenths, one that stayed within about a tenth of a degree of its setting came out up to half too quick.
 
 **A house may be taken for its twin.** Swap its lag with its cooling time, which is 60 / heat loss
 minutes, and the two give the same readings at a steady outdoor temperature. A fit takes the one with
@@ -165,7 +173,8 @@ what they do, and nothing is proved about reading or writing JSON.
 - That each model's error is its real one, wherever the held-back days begin.
 - Rules 5 and 8, within the limits above: that fits recover a house wherever its readings begin and
   end, find its open windows at any hour (test/airing.py), and don't take a drafty or a sunny house
-  for an aired one. All of that is on simulated houses, and none on real ones.
+  for an aired one. They refuse one in which too little changes. All of that is on simulated houses,
+  and none on real ones.
 - That a very large upload is held up, never refused and saved whole, and that only a `start` that's
   behind it on the same connection waits.
 - Races. The gate runs each of three through the whole server 200 times, in drawn orders, and tries

@@ -4,6 +4,7 @@ import ./least_squares { Fit }
 import ./model { Model }
 import ./refusal { Refusal }
 import ./robust_fit
+import ./steadiness
 import ./units { minutes_per_day, Power, Reading }
 import ./windows
 
@@ -68,6 +69,17 @@ pub data Round {
 
 // `previous` is the round before, if there was one.
 pub fn run_round(training: [Reading], previous: Round?) -> Round {
+  round = search_round(training, previous)
+
+  // Until the last round, open windows may account for both the changes and the error.
+  if round.number == rounds and steadiness.is_too_steady(round.samples, round.training_error) {
+    fail Refusal.too_steady
+  }
+
+  round
+}
+
+fn search_round(training: [Reading], previous: Round?) -> Round {
   var samples = training.map(reading => Sample { reading })
   covered = history.usable_minutes(samples)
   if previous is some(known) {

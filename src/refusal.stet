@@ -7,6 +7,7 @@ pub table Refusal    | message: Str {
   too_many_houses    | "the server has no room for another house"
   too_little_history | "a fit needs four days of readings, apart from gaps and open windows"
   too_little_heating | "a fit needs two hours of heating before the held-back days"
+  too_steady         | "a fit needs the temperature and the heater to change, as with a setback"
   no_fit             | "no plausible house explains the readings"
   superseded         | "a fit on newer readings finished first"
   wake_passed        | "the wake time has passed"
