@@ -143,6 +143,20 @@ test "a bad request is explained, and the connection stays open" {
   })
 }
 
+test "one house's NaN doesn't cost the other houses their uploads or their connection" {
+  with_server(() => {
+    set_disk_fault(:slow(100ms))
+    upload = history(2, "ash", mild_readings([0]))
+    broken = upload.replace(`"indoor":20`, "\"indoor\":{each("NaN", "Infinity", "-Infinity")}")
+    lines = [history(1, "elm", mild_readings([0])), broken, history(3, "oak", mild_readings([0]))]
+
+    replies = last_replies("gateway", lines, 3)
+    expect replies[0].starts_with(`{"reply":"error","id":2,"code":"bad_request"`)
+    expect replies[1..] == [saved(1, 1), saved(3, 1)]
+    expect field(send("gateway", fit(4, "ash")), "code") == "unknown_house"
+  })
+}
+
 test "a line that has no id or is too long closes the connection, and later lines aren't run" {
   with_server(() => {
     first = each("HELLO", "\{}", "[".repeat((1 << 20) + 1))
