@@ -83,8 +83,8 @@
 
 **Connections and quotas**
 - Everyone who's let in may use every house. Without `TOKENS`, that's anyone on this machine.
-- An unknown field is a `bad_request`. A line with no `id`, a line over 1 MiB or a bad token closes
-  the connection. An idle connection stays open.
+- An unknown field or a `NaN` is a `bad_request`. A line with no `id` (even a blank one), a line over
+  1 MiB or a bad token closes the connection, and drops its waiting calls. An idle one stays open.
 - There's room for 100,000 houses, with names of 1 to 128 bytes, as far as memory allows. All kept
   readings are in memory, at about 32 bytes each.
 - A connection may have 100,000 fits waiting, and more get `busy`.

@@ -57,7 +57,8 @@ data RequestId is Json { id: Int }
 // An unknown field is refused, so that a misspelled one doesn't silently take its default.
 pub fn parse(line: [u8]) -> Request {
   json.decode_strict<Request>(line, accepts_non_finite: false) catch e {
-    id = json.try_decode<RequestId>(line.utf8_lossy())?.id
+    // Some gateways write a failed sensor's NaN, which isn't JSON. That line still has an id.
+    id = json.try_decode<RequestId>(json.make_strict(line, :null).utf8_lossy())?.id
     fail BadRequest { id, problem: e.public_message() }
   }
 }
