@@ -87,4 +87,6 @@
   1 MiB or a bad token closes the connection, and drops its waiting calls. An idle one stays open.
 - There's room for 100,000 houses, with names of 1 to 128 bytes, as far as memory allows. All kept
   readings are in memory, at about 32 bytes each.
+- Once three quarters of the memory is in use, uploads get `not_saved`, and a fit that needs too much
+  gets `busy`. A connection whose own waiting uploads take too much of the rest is reset.
 - A connection may have 100,000 fits waiting, and more get `busy`.

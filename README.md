@@ -181,6 +181,7 @@ what they do, and nothing is proved about reading or writing JSON.
   every order in which three fits can finish.
 - The protocol, that each reply reaches its own request, and that confirmed readings and models
   survive crashes, power failures and full disks.
+- That a fit which runs out of memory leaves its connection working (test/memory.py).
 - Speed. On four cores, a fit of the largest history takes about a second, and a question about a
   week ahead is answered in about 2 ms while fits are running, even for a house with that history and
   nearly the longest lag (test/load.py).

@@ -131,11 +131,18 @@ fn run_jobs(changed: tasks.Notify) {
 
 fn run_fits(changed: tasks.Notify) {
   while changed.wait_for_item(() => Work.next_fit()) is :ok(job) {
-    reply = reply_from(() => calls.fit(job.house, progress => {
-      Work.report(reply_line(job.id, :progress(progress)))
-    }))
+    finish(job.id, reply_to_fit(job))
+  }
+}
 
-    finish(job.id, reply)
+// A fit needs far more memory than any other call, so it's the first to be stopped on a full
+// server. It's isolated so that the connection isn't stopped with it.
+fn reply_to_fit(job: FitJob) -> Reply {
+  tasks.isolated(() => reply_from(() => calls.fit(job.house, progress => {
+    Work.report(reply_line(job.id, :progress(progress)))
+  }))) catch tasks.StopReport(stop) {
+    if stop.reason is :panic | :cpu { panic("a fit neither panics nor holds up its core") }
+    protocol.refused(:busy)
   }
 }
 
