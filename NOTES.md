@@ -3,11 +3,21 @@
 ## Open questions
 - **Should a window that only the house's own model sees count against it?** A held-back stretch is
   set aside only if both models take it for a window. A far too drafty candidate may not, and can
-  then beat a right model by predicting the aired hours better. That needs a wrong candidate, as from
-  training days that are outside rule 5 or are another house's.
+  then beat a right model by predicting the aired hours better, against rule 4. A house of (0.05, 2,
+  25) that was twice as drafty for 18 days, and then aired twelve times a day for two, lost its model
+  to (0.061, 1.77, 22). Trusting the old model alone would favor one that overrates the heater.
 - **Should rule 5 name the cases where readings can't show a window clearly?** It can still be false
   for very many short airings, for a window that's ajar through most of a day's heating, and for a
   very drafty house on a thermostat. README.md has the figures.
+- **Is it right to refuse a house that's never turned down?** It gets `too_steady`, and no start times
+  until it has had a setback. The other way is to adopt a guess, and mark it as one in the replies.
+- **Should held-back days with no heating be able to replace a model?** They can, though they say
+  nothing about the heater, so a summer's fit can spoil a good model. The fit could be refused.
+- **Should two readings in one minute be merged?** The later one replaces the earlier, whose `heater`
+  is lost, against rule 8. A gateway that also reported 20 seconds after each switch got a lag 15%
+  too long, or twice too long with readings every half hour. Merging needs their seconds to be saved.
+- **Should a forecast with a long hole be refused?** Any two points are joined, so one from last summer
+  and one for next week pass for tonight's weather, with no warning.
 
 ## Rules that must always hold
 1. I'm never told to start in the past, or partway through a minute.

@@ -31,7 +31,8 @@ Send as many requests as you like without waiting, and keep reading as you do. `
 are answered at once, ahead of earlier calls that are still going. `history` and `forget` are saved
 in order, and a `fit` sees everything that was sent before it. There's one exception: while about
 500,000 of a connection's readings are waiting for the disk, it isn't read, so a `start` that's sent
-behind them waits too. An upload is never refused for that, so give a very large one its own
+behind them waits too. Each request counts as ten more readings, so about 45,000 uploads of one
+reading do the same. An upload is never refused for that, so give a very large one its own
 connection.
 
     {"id":1,"call":"history","house":"elm","readings":[{"at":"2027-01-08T06:00:00Z","indoor":16.5,"outdoor":2,"heater":0}]}
@@ -111,6 +112,13 @@ send its readings again.
 **A house that only just changes enough may still be learned badly.** With a sensor that reports
 tenths, one that stayed within about a tenth of a degree of its setting came out up to half too quick.
 
+**A summer's fit can replace a good model.** With a few hours of heating in two sunny months, and none
+in the held-back days, one won that left the house 1.9 °C cold on a winter morning. It's safest not to
+ask for fits outside the heating season.
+
+**Heavy walls aren't modeled.** If they soak up and give back much of the heat, a house comes out too
+snug, and much of its history may be taken for open windows.
+
 **A house may be taken for its twin.** Swap its lag with its cooling time, which is 60 / heat loss
 minutes, and the two give the same readings at a steady outdoor temperature. A fit takes the one with
 the quicker heater, as nearly every real house has, unless changing weather makes the other's error
@@ -156,7 +164,8 @@ what they do, and nothing is proved about reading or writing JSON.
   one model takes for a window is only tested.
 - A house counts the changes to its readings, and a fit is refused if one that saw a higher count has
   been judged. The counting is only tested.
-- None of that says that a fit ever succeeds, which is only tested.
+- None of that says that a fit ever succeeds, that it's the named house that gets the model, or that
+  the `fitted` reply reports what happened. Those are only tested.
 
 **Waiting, saving and signing in (rules 6 and 7)**
 - The code that answers `start` and `model` never runs a fit or a write, and uses nothing that waits.
