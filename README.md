@@ -110,14 +110,14 @@ stay in the held-back days, and count against the right one. The remedy is to `f
 send its readings again.
 
 **A house that only just changes enough may still be learned badly.** With a sensor that reports
-tenths, one that stayed within about a tenth of a degree of its setting came out up to half too quick.
+tenths, some that a thermostat held nearly steady came out with heat loss and strength 50% too high.
 
 **A summer's fit can replace a good model.** With a few hours of heating in two sunny months, and none
 in the held-back days, one won that left the house 1.9 °C cold on a winter morning. It's safest not to
 ask for fits outside the heating season.
 
-**Heavy walls aren't modeled.** If they soak up and give back much of the heat, a house comes out too
-snug, and much of its history may be taken for open windows.
+**Heavy walls aren't modeled.** If they soak up and give back much of the heat, a large part of the
+history may be taken for open windows.
 
 **A house may be taken for its twin.** Swap its lag with its cooling time, which is 60 / heat loss
 minutes, and the two give the same readings at a steady outdoor temperature. A fit takes the one with
