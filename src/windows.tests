@@ -44,13 +44,20 @@ test "a reading that jumps up or down by itself is set aside, even at an end of 
   expect minutes_set_aside(brick, readings).has(readings[at].minute)
 }
 
-test "the steps of a coarse sensor aren't windows" (seed: u16) {
+fn expect_no_windows_in_steps(seed: Int, step: F64) {
   var rng = random.new(seed)
   house = Simulation { truth: simulation.any_house(edit rng), days: 2, noise: 0.0 }
-  step = each(0.1, 0.5, 1.0)
   var readings = house.readings()
   for edit reading in readings { reading.indoor = (reading.indoor / step).round() * step }
   expect minutes_set_aside(house.truth, readings) == []
+}
+
+test "the steps of a coarse sensor aren't windows" (seed: u16) {
+  expect_no_windows_in_steps(seed, step: each(0.1, 0.5, 1.0))
+}
+
+test "one step down isn't a window, though the model hardly ever misses the other way" {
+  expect_no_windows_in_steps(1452, step: 0.1)
 }
 
 test "a history with nothing to predict has no windows" {
