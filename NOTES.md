@@ -61,8 +61,8 @@
 - A fit fails with `too_steady`, in place of its last `progress`, unless both of these hold for what
   it trained on. The indoor temperature's standard deviation is 0.5 °C, or twice the training error
   plus 0.01. The heater departs from its average by 30 minutes at full power in all.
-- A half hour looks like an open window if its unexplained drop is over 0.1 °C, over a quarter of the
-  house's usual loss, well above the noise and over one step of the sensor. So does one that moves
+- A half hour looks like an open window if its unexplained drop is over 0.1 °C plus one step of the
+  sensor, over a quarter of the house's usual loss and well above the noise. So does one that moves
   toward the outdoor temperature by over 0.04 °C, and by over three times any miss the other way.
 - Such a half hour is set aside with the hour after it. So is an unexplained rise of over 5 °C, which
   is taken for a faulty sensor. If that would take over half of the time or three quarters of the

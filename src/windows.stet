@@ -36,12 +36,12 @@ pub fn set_aside(model: Model, lead_in: LeadIn, readings: [Reading]) -> List<Sam
   whole = readings.map(reading => Sample { reading })
   steps = steps_of(model, lead_in, whole)
   spans = List.filled_by(steps.size, first => first_span(steps[first..]))
-  noise = max(min_multiple_of_usual_miss * median_rise(spans), 1.1 * sensor_step(readings))
+  allowance = max(min_drop + sensor_step(readings), min_multiple_of_usual_miss * median_rise(spans))
   worst_other_miss = spans.map(span => -span.miss_toward_outdoors()).max() else 0.0
 
   var wide = copy whole, narrow = copy whole
   for first, span in spans {
-    if span.looks_like_window(noise, worst_other_miss) or span.drop < -max_rise {
+    if span.looks_like_window(allowance, worst_other_miss) or span.drop < -max_rise {
       set_aside_between(edit wide, span.from, span.to + recovery_minutes)
       (from, to) = span.core(steps[first..])
       set_aside_between(edit narrow, from, to)
@@ -78,7 +78,7 @@ fn median_rise(spans: [Span]) -> F64 {
   if rises.is_empty() { 0.0 } else { rises[rises.size / 2] }
 }
 
-// Returns the smallest change that the sensor reports. Rounding alone can make a drop that large.
+// Returns the smallest change that the sensor reports. Rounding can add that much to any drop.
 fn sensor_step(readings: [Reading]) -> F64 {
   var changes = List<F64>()
   for at in 1..readings.size {
@@ -93,11 +93,11 @@ fn Span.miss_toward_outdoors(self) -> F64 {
   if @usual_loss < 0.0 { -@drop } else { @drop }
 }
 
-fn Span.looks_like_window(self, noise: F64, worst_other_miss: F64) -> Bool {
+fn Span.looks_like_window(self, allowance: F64, worst_other_miss: F64) -> Bool {
   clear_miss = max(min_clear_miss, min_multiple_of_other_misses * worst_other_miss)
   if @miss_toward_outdoors() > clear_miss { return true }
 
-  @drop > min_drop and @drop > noise and @drop > min_share_of_usual_loss * @usual_loss
+  @drop > allowance and @drop > min_share_of_usual_loss * @usual_loss
 }
 
 // Returns when the drop happened, apart from its first and last tenths. The steps begin with this

@@ -56,8 +56,8 @@ test "the steps of a coarse sensor aren't windows" (seed: u16) {
   expect_no_windows_in_steps(seed, step: each(0.1, 0.5, 1.0))
 }
 
-test "one step down isn't a window, though the model hardly ever misses the other way" {
-  expect_no_windows_in_steps(1452, step: 0.1)
+test "one step down isn't a window when it comes on top of a small miss" {
+  expect_no_windows_in_steps(each(1452, 2206, 38649, 53213, 62711), step: 0.1)
 }
 
 test "a history with nothing to predict has no windows" {
