@@ -5,7 +5,8 @@
   set aside only if both models take it for a window. A far too drafty candidate may not, and can
   then beat a right model by predicting the aired hours better, against rule 4. A house of (0.05, 2,
   25) that was twice as drafty for 18 days, and then aired twelve times a day for two, lost its model
-  to (0.061, 1.77, 22). Trusting the old model alone would favor one that overrates the heater.
+  to (0.061, 1.77, 22). Very rarely, one that's only 15% too drafty wins too. Trusting the old model
+  alone would favor one that overrates the heater.
 - **Should rule 5 name the cases where readings can't show a window clearly?** It can still be false
   for very many short airings, for a window that's ajar through most of a day's heating, and for a
   very drafty house on a thermostat. README.md has the figures.

@@ -136,7 +136,8 @@ test "a model is never replaced by one that predicts the unaired hours far worse
 }
 
 // With many windows, one model may set aside the time around them, and the other just the windows.
-// The rival is close enough to see them. NOTES.md has an open question about one that isn't.
+// The rival is nearly always close enough to see them. NOTES.md has an open question about one that
+// isn't, and a long search finds such a case here: with seed 6053, it misses four windows and wins.
 test "the true model beats a draftier one, however the held-back days are aired" (seed: u16) {
   var rng = random.new(seed), home = Home(0, outdoor: 4.0), state = State {}
   (count, first) = (1 + rng.below(12), 1m * rng.below(1440))
