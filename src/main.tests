@@ -8,7 +8,7 @@ import server/scenarios {
 }
 import ./forecast
 import ./model { Model }
-import ./protocol
+import ./protocol { TimedReading }
 import ./simulation { Airing, brick, cabin, Home, on_day, radiators, Simulation }
 import ./units { Reading }
 
@@ -27,15 +27,21 @@ fn request(id: Int, call: Str, house: Str) -> json.Writer {
   json.object().put("id", id).put("call", call).put("house", house)
 }
 
-fn history(id: Int, house: Str, readings: [Reading]) -> Text {
-  timed = readings.map(reading => protocol.TimedReading {
+fn timed(reading: Reading) -> TimedReading {
+  TimedReading {
     at: Moment.from_seconds(reading.minute * 60),
     indoor: reading.indoor,
     outdoor: reading.outdoor,
     heater: reading.heater,
-  })
+  }
+}
 
-  request(id, "history", house).put("readings", timed).finish()
+fn timed_history(id: Int, house: Str, readings: [TimedReading]) -> Text {
+  request(id, "history", house).put("readings", readings).finish()
+}
+
+fn history(id: Int, house: Str, readings: [Reading]) -> Text {
+  timed_history(id, house, readings.map(reading => timed(reading)))
 }
 
 fn mild_readings(minutes: [Int]) -> List<Reading> {
@@ -755,6 +761,87 @@ test "a home that behaves as its model says gets warm on time, whatever its heat
     expect field(answer, "outcome") == "on_time"
     expect indoor_at(wake, home, truth, start_in(answer)) > target - 0.03
     expect indoor_at(wake, home, truth, start_in(answer) + 3m) < target
+  })
+}
+
+// ## Several readings in a minute
+
+// Eight days on the timer, from a gateway that also reports 20 seconds after each switch.
+fn with_switch_reports(minutes_per_reading: Int) -> List<TimedReading> {
+  var home = Home(0, outdoor: 4.0, minutes_per_reading), readings = List<TimedReading>()
+  home.run_on_timer(brick, on_day(9, 0h))
+  for at, reading in home.readings {
+    regular = timed(reading)
+    readings.push(regular)
+    if home.readings.get(at + 1) is some(next) and next.heater != reading.heater {
+      readings.push(TimedReading { ..regular, at: regular.at + 20s, heater: next.heater })
+    }
+  }
+
+  readings
+}
+
+fn is_right(found: protocol.ModelReport, truth: Model) -> Bool {
+  is_within(0.05, found, truth) and found.held_back_error < 0.03
+}
+
+fn first_model(connection: Str, house: Str) -> protocol.ModelReport {
+  expect was_adopted(last_line(send(connection, fit(2, house))))
+  current_model(connection, house)
+}
+
+test "a reading just after each switch doesn't erase the heating before it" {
+  with_server(() => {
+    (minutes_per_reading, held) = each((5, 2305), (30, 385))
+    readings = with_switch_reports(minutes_per_reading)
+    expect readings.size == held + 8 * 4
+    expect send("a", timed_history(1, "elm", readings)) == saved(1, held)
+    expect is_right(first_model("a", "elm"), brick)
+  })
+}
+
+test "readings may be shuffled, split around a restart and sent again" {
+  with_server(() => {
+    readings = with_switch_reports(30)
+    _ = send("a", timed_history(1, "in order", readings))
+    wanted = first_model("a", "in order")
+
+    var shuffled = copy readings, rng = random.new(1)
+    rng.shuffle(edit shuffled)
+    _ = send("a", timed_history(1, "elm", shuffled[..200]))
+    power_loss()
+    start([])
+    expect send("b", timed_history(1, "elm", shuffled[200..])) == saved(1, 385)
+    if each(true, false) {
+      expect send("b", timed_history(1, "elm", readings.reversed())) == saved(1, 385)
+    }
+
+    expect first_model("b", "elm") == wanted
+  })
+}
+
+test "readings that share a minute can each be corrected" {
+  with_server(() => {
+    readings = with_switch_reports(30)
+    _ = send("a", timed_history(1, "once", readings))
+
+    always_on = readings.map(reading => TimedReading { ..reading, heater: 1.0 })
+    _ = send("a", timed_history(1, "elm", always_on))
+    expect send("a", timed_history(1, "elm", readings)) == saved(1, 385)
+    expect first_model("a", "elm") == first_model("a", "once")
+  })
+}
+
+test "a start counts the heating before a reading that says that the heater has just stopped" {
+  with_server(() => {
+    learn_slab(:last_ten_hours)
+    scenarios.wait(30s)
+    question = night_call(indoor: 22.0, target: 21.0, heater: 0.0, wake: this_minute() + 8h)
+    before = send("a", question)
+
+    stopped = TimedReading { at: this_minute() + 20s, indoor: 22.0, outdoor: 4.0, heater: 0.0 }
+    expect send("a", timed_history(1, "elm", [stopped])) == saved(1, 7 * 288 + 1)
+    expect send("a", question) == before
   })
 }
 
