@@ -1,5 +1,6 @@
 import random
 import ./history { Sample }
+import ./protocol { TimedReading }
 import ./simulation { Airing, brick, Home, Simulation }
 
 const today = 20_000
@@ -181,4 +182,84 @@ test "models are judged by their real errors, wherever the held-back days begin"
   expect (verdict.error - new_error).abs() < 1e-6
   expect verdict.previous_error is some(degrees) and (degrees - old_error).abs() < 1e-6
   expect verdict.is_adopted == (new_error < old_error)
+}
+
+// ## What a house holds of its gateway's readings
+
+// A gateway's readings in order of time, from shortly before a midnight. The first two share a
+// minute, and the rest come from a second to 85 minutes apart.
+fn any_readings(edit rng: random.Rng) -> List<TimedReading> {
+  var at = Moment.epoch() - 1m * rng.below(30), heater = 0.0, readings = List<TimedReading>()
+  (longest_waits, kinds) = ([20, 90, 300, 85 * 60], 1 + rng.below(4))
+  for count in 0..300 {
+    if rng.below(3) == 0 { heater = [0.0, 1.0, rng.float()][rng.below(3)] }
+    readings.push(TimedReading { at, indoor: 30.0 * rng.float(), outdoor: rng.float(), heater })
+    at += 1s * (1 + rng.below(if count == 0 { 59 } else { longest_waits[rng.below(kinds)] }))
+  }
+
+  readings
+}
+
+fn State.upload(edit self, name: Str, readings: [TimedReading]) {
+  @add_readings(name, readings.map(reading => reading.to_reading()), now)
+}
+
+// Sends wrong values for some of the seconds, and then each reading at least once, in any order.
+fn State.upload_untidily(edit self, name: Str, readings: [TimedReading], edit rng: random.Rng) {
+  mistaken = readings.filter(_ => rng.below(4) == 0)
+  @upload(name, mistaken.map(it => TimedReading { ..it, at: it.at + 999ms, heater: 0.7 }))
+  var shuffled = readings.list() + readings.filter(_ => rng.below(2) == 0)
+  rng.shuffle(edit shuffled)
+  for part in shuffled.chunks(50 + rng.below(400)) { @upload(name, part) }
+}
+
+// A model steps in whole minutes, so some seconds of heating may have to count in the next one.
+test "all the heating that's reported is counted once, however the readings arrive" (seed: u16) {
+  var rng = random.new(seed), state = State {}
+  sent = any_readings(edit rng)
+  minutes = sent.chunks_by(reading => units.minute_of(reading.at))
+  state.upload("tidy", sent)
+  state.upload_untidily("a", sent, edit rng)
+  expect state.reading_count("a") == minutes.size
+
+  held = state.readings("a")
+  expect held == state.readings("tidy") and held.size == minutes.size
+
+  var reported_seconds = 0.0, counted_seconds = 0.0, newest = sent[0]
+  for at, minute in minutes {
+    for reading in minute {
+      reported_seconds += reading.heater * (reading.at - newest.at).float_seconds()
+      newest = reading
+    }
+
+    if at > 0 {
+      counted_seconds += held[at].heater * F64(60 * (held[at].minute - held[at - 1].minute))
+    }
+
+    expect (counted_seconds - reported_seconds).abs() < 60.0
+    expect held[at].minute == units.minute_of(newest.at)
+    expect (held[at].indoor, held[at].outdoor) == (newest.indoor, newest.outdoor)
+  }
+
+  // A start is planned from the same readings as a fit.
+  expect state.readings_since("a", held[0].minute) == held
+}
+
+test "a heater that never changes is held as steady, however its readings are spaced" (seed: u16) {
+  var rng = random.new(seed), state = State {}
+  heater = each(0.0, 0.3, 1.0)
+  state.upload("a", any_readings(edit rng).map(reading => TimedReading { ..reading, heater }))
+  expect state.readings("a").all(reading => reading.heater == heater)
+}
+
+test "with at most one reading a minute, their seconds make no difference" (seed: u16) {
+  var rng = random.new(seed), state = State {}, sent = any_readings(edit rng)
+  sent.dedup_by(reading => units.minute_of(reading.at))
+  state.upload("a", sent)
+  expect state.readings("a") == sent.map(it => Reading {
+    minute: units.minute_of(it.at),
+    indoor: it.indoor,
+    outdoor: it.outdoor,
+    heater: it.heater,
+  })
 }
