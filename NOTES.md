@@ -14,9 +14,6 @@
   until it has had a setback. The other way is to adopt a guess, and mark it as one in the replies.
 - **Should held-back days with no heating be able to replace a model?** They can, though they say
   nothing about the heater, so a summer's fit can spoil a good model. The fit could be refused.
-- **Should two readings in one minute be merged?** The later one replaces the earlier, whose `heater`
-  is lost, against rule 8. A gateway that also reported 20 seconds after each switch got a lag 15%
-  too long, or twice too long with readings every half hour. Merging needs their seconds to be saved.
 - **Should a forecast with a long hole be refused?** Any two points are joined, so one from last summer
   and one for next week pass for tonight's weather, with no warning.
 
@@ -41,11 +38,16 @@
    learned rightly and its error reads near zero, whenever the readings begin and end. There are two
    exceptions. Of a home and a twin that its readings can't tell apart, the quicker heater is taken.
    And if my home's temperature or heater hardly changes, the fit is refused and doesn't guess.
+9. All the heating that my gateway reports is counted, and only once, however its readings arrive.
 
 ## Other rules
 **Readings**
-- Times count to the minute. Readings may come in any order, and a later one for the same minute
-  replaces the earlier.
+- A reading's time is rounded down to its second. One that was saved without its second counts as
+  dated at the start of its minute.
+- Until two readings share a minute, times count in whole minutes. From there on, heating counts to
+  the second. A fit or a start goes by the readings that it uses.
+- A minute's `heater` stays within the values of its own readings and of those in the minute that's
+  held before it. Under a minute of heating may therefore be made up for in a later minute.
 - Temperatures run from -100 to 100 °C. One bad reading refuses its whole request, and so does one
   that's dated over five minutes ahead of the server's clock.
 - A house keeps its newest 60 UTC days that have readings, and older ones are dropped.
@@ -55,7 +57,8 @@
   are writes that haven't begun. A client that closes only its sending side still gets its replies.
 - Readings over 90 minutes apart are a gap, which is neither predicted nor counted as history.
 - At the first reading after a gap, the heat that's reaching the room is taken to be that reading's
-  `heater`. At the oldest kept reading it's the same, unless another heat fits clearly better.
+  `heater`, whatever follows in its minute. At the oldest kept reading it's the same, unless another
+  heat fits clearly better.
 - Apart from gaps and open windows, a fit needs two days to train on, with two hours of full heating
   in them, and one of its two held-back days. So a history that only its windows make too short is
   refused.
@@ -97,7 +100,7 @@
 - An unknown field or a `NaN` is a `bad_request`. A line with no `id` (even a blank one), a line over
   1 MiB or a bad token closes the connection, and drops its waiting calls. An idle one stays open.
 - There's room for 100,000 houses, with names of 1 to 128 bytes, as far as memory allows. All kept
-  readings are in memory, at about 32 bytes each.
+  readings are in memory, at about 40 bytes each, even those that share a minute.
 - Once three quarters of the memory is in use, uploads get `not_saved`, and a fit that needs too much
   gets `busy`. A connection whose own waiting uploads take too much of the rest is reset.
 - A connection may have 100,000 fits waiting, and more get `busy`.

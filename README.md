@@ -27,6 +27,10 @@ in RFC 3339.
 
 `heater` runs from 0 (off) to 1 (full power). In a reading, it's the average since the one before.
 
+Readings may come in any order, and may be sent again: one replaces another only if it's for the same
+second. Those at different seconds of a minute all count, so a gateway may report on a timer and at
+each switch. That minute has the temperatures of the latest, and `readings_held` counts it once.
+
 Send as many requests as you like without waiting, and keep reading as you do. `start` and `model`
 are answered at once, ahead of earlier calls that are still going. `history` and `forget` are saved
 in order, and a `fit` sees everything that was sent before it. There's one exception: while about
@@ -179,6 +183,8 @@ what they do, and nothing is proved about reading or writing JSON.
 ## What's only tested
 - That a simulated home that follows its model is warm on time and not long before, in changing
   weather or whatever its heater has been doing.
+- Rule 9: that the heating which is held stays within a minute of what was reported, however the
+  readings are spaced, ordered, split or repeated.
 - That each model's error is its real one, wherever the held-back days begin.
 - Rules 5 and 8, within the limits above: that fits recover a house wherever its readings begin and
   end, find its open windows at any hour (test/airing.py), and don't take a drafty or a sunny house

@@ -139,9 +139,10 @@ pub fn fit(house: Str, report: fn(Progress)) -> Reply {
   })
 }
 
+// A house may have millions of readings to merge, and a start mustn't wait for that.
 fn snapshot(house: Str) -> (House, List<Reading>) {
   saved = database.state()
-  (saved.house(house), saved.readings(house))
+  (saved.house(house), compute(() => saved.readings(house)))
 }
 
 // Runs `work` on a helper thread, so that this one can go on answering.

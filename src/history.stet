@@ -4,7 +4,7 @@ import ./model { is_heat, Model, Room }
 import ./units { Minute, Power, Reading }
 
 // After a longer silence, there's no telling what the heater and the weather did.
-const max_gap_minutes = 90
+pub const max_gap_minutes = 90
 
 // Models are fitted and judged on predictions up to this far ahead, which is a long preheat. Much
 // shorter ones would mostly measure the sensor's noise.

@@ -40,7 +40,10 @@ fn main() {
   options = cli.read<Options>("preheat")
   tokens = sign_in.read_tokens(options.listen)
   folder: Path = options.data?.path() else "data"
-  with saved_state.Store = database.open_in(folder, saved_state.Options {}) {
+
+  // An upload rewrites each day that it touches, and 60 with a reading every second take 200 MB.
+  saving = saved_state.Options { max_change_bytes: system.no_limit }
+  with saved_state.Store = database.open_in(folder, saving) {
     database.upkeep().run(() => serve(options.listen, tokens))
   }
 }

@@ -30,7 +30,8 @@ pub data TimedReading { at: Moment, indoor: Celsius, outdoor: Celsius, heater: P
 pub TimedReading is Json
 
 pub fn TimedReading.to_reading(self) -> Reading {
-  Reading { minute: units.minute_of(@at), indoor: @indoor, outdoor: @outdoor, heater: @heater }
+  (minute, second) = (units.minute_of(@at), units.second_of(@at))
+  Reading { minute, second, indoor: @indoor, outdoor: @outdoor, heater: @heater }
 }
 
 pub data StartCall {

@@ -3,6 +3,7 @@ import server/saved_state
 import server/store
 import ./fitting { Split }
 import ./house { House, Rated, Verdict }
+import ./merging { Merger }
 import ./model { Model }
 import ./refusal { Refusal }
 import ./units { Minute, minutes_per_day, Reading }
@@ -12,8 +13,16 @@ const max_houses = 100_000
 // A house keeps this many of its newest days that have readings.
 pub const max_days = 60
 
-// One UTC day's readings, in order of time.
-data Day { readings: List<Reading> = [] }
+// One UTC day's readings as they were sent, in order of time. `extra_count` is how many of them
+// aren't the first in their minute.
+data Day { readings: List<Reading> = [], extra_count: Int = 0 }
+
+fn Day.new(take readings: List<Reading>) -> Day {
+  minutes = readings.chunks_by(reading => reading.minute).size
+  Day { extra_count: readings.size - minutes, readings }
+}
+
+fn Day.minute_count(self) -> Int { @readings.size - @extra_count }
 
 pub type State {
   houses: store.Table<Text, House> = store.Table(max_rows: max_houses),
@@ -31,7 +40,7 @@ pub State is saved_state.Stored {
 
 // ## Readings
 
-// The readings may come in any order. One replaces an earlier one for the same minute, so it's safe
+// The readings may come in any order. One replaces an earlier one for the same second, so it's safe
 // to send them twice.
 pub fn State.add_readings(edit self, name: Str, readings: [Reading], now: Moment) {
   // No upload loses or changes any house's model.
@@ -54,10 +63,10 @@ pub fn State.add_readings(edit self, name: Str, readings: [Reading], now: Moment
   var is_changed = false
   for number, added in readings.group_by(reading => reading.minute.floor_div(minutes_per_day)) {
     known = @days.get((name, number)) else Day {}
-    by_minute = Map.of(known.readings + added, reading => (reading.minute, reading))
-    in_order = by_minute.values().sorted_by(reading => reading.minute)
+    by_second = Map.of(known.readings + added, reading => (reading.seconds_since_1970(), reading))
+    in_order = by_second.values().sorted_by(reading => reading.seconds_since_1970())
     if in_order != known.readings { is_changed = true }
-    @days.put((name, number), Day { readings: in_order })
+    @days.put((name, number), Day(in_order))
   }
 
   if is_changed {
@@ -70,20 +79,28 @@ pub fn State.add_readings(edit self, name: Str, readings: [Reading], now: Moment
   if excess > 0 { _ = @days.remove_range(:under(name), limit: excess) }
 }
 
+// Readings that share a minute count as one.
 pub fn State.reading_count(self, name: Str) -> Int {
-  @days.all().under(name).map(row => row.value().readings.size).sum()
+  @days.all().under(name).map(row => row.value().minute_count()).sum()
 }
 
-// Returns a house's readings in order of time, with at most one for each minute.
+// Returns a house's readings in order of time, merged into one for each minute that has any.
 pub fn State.readings(self, name: Str) -> List<Reading> {
   if not @houses.has(name) { fail Refusal.unknown_house }
-  @days.all().under(name).values().flat_map(day => day.readings)
+  var merger = Merger()
+  for row in @days.all().under(name) { merger.add(row.value().readings) }
+  merger.merged
 }
 
 // Returns those from `oldest` on, without reading the days before it.
 pub fn State.readings_since(self, name: Str, oldest: Minute) -> List<Reading> {
-  days = @days.all().under(name).from((name, oldest.floor_div(minutes_per_day))).values()
-  days.flat_map(day => day.readings.filter(reading => reading.minute >= oldest))
+  var merger = Merger()
+  for row in @days.all().under(name).from((name, oldest.floor_div(minutes_per_day))) {
+    readings = row.value().readings
+    merger.add(readings[readings.partition_point(reading => reading.minute < oldest)..])
+  }
+
+  merger.merged
 }
 
 // Removes a house's readings and its model, if it has any.

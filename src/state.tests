@@ -10,7 +10,7 @@ fn reading_at(minute: Int, indoor: units.Celsius = 20.0) -> Reading {
   Reading { minute, indoor, outdoor: 5.0, heater: 0.0 }
 }
 
-test "readings come back in order, and the last one sent for a minute wins" (
+test "readings come back in order, and the last one sent for a second wins" (
   batches: List<List<(u8, u8)>>,
 ) {
   var state = State {}, latest = Map<Int, Reading>()

@@ -9,13 +9,27 @@ pub type Power = F64 where 0.0 <= it <= 1.0
 // A whole minute, counted from the start of 1970.
 pub type Minute = Int
 
+// A whole second, counted from the start of its minute.
+pub type Second = Int where 0 <= it < 60
+
 pub const minutes_per_day = 24 * 60
 const micros_per_minute = 60_000_000
 
 // Returns the minute that a moment is in.
 pub fn minute_of(moment: Moment) -> Minute { moment.micros().floor_div(micros_per_minute) }
 
+pub fn second_of(moment: Moment) -> Second { moment.micros().floor_div(1_000_000).floor_mod(60) }
+
 pub fn start_of(minute: Minute) -> Moment { Moment.from_seconds(minute * 60) }
 
-// `heater` is the average since the reading before this one.
-pub data Reading { minute: Minute, indoor: Celsius, outdoor: Celsius, heater: Power }
+// `heater` is the average since the reading before this one. Fits and starts take no notice of
+// `second`, since a `Merger` has left them one reading for each minute.
+pub data Reading {
+  minute: Minute,
+  second: Second = 0,
+  indoor: Celsius,
+  outdoor: Celsius,
+  heater: Power,
+}
+
+pub fn Reading.seconds_since_1970(self) -> Int { 60 * @minute + @second }

@@ -1,0 +1,60 @@
+// Turns a house's readings, which are dated to the second, into the one for each minute that fits
+// and starts use.
+import ./history { max_gap_minutes }
+import ./units { Reading }
+
+// A model steps in whole minutes, but the time from one minute's latest reading to the next's may
+// be up to 59 seconds more or less. An average `heater` would lose or double the heating in those
+// seconds, so what doesn't fit in one minute is carried on to the next that it does fit in.
+pub type Merger {
+  pub readonly merged: List<Reading> = [],
+  previous: Previous? = none,
+  carried: F64 = 0.0,  // seconds at full power, and negative if they were counted early
+
+  // Until two readings share a minute, each is taken as it is, whatever its second.
+  counts_seconds: Bool = false,
+}
+
+// The latest reading of the minute before, and the range of that minute's `heater` values.
+data Previous { latest: Reading, lowest: F64, highest: F64 }
+
+pub fn Merger.new() -> Merger { Merger {} }
+
+// The readings have to be in order of time, and in later minutes than any that were added before.
+pub fn Merger.add(edit self, readings: [Reading]) {
+  for of_minute in readings.chunks_by(reading => reading.minute) { @add_minute(of_minute) }
+}
+
+fn Merger.add_minute(edit self, readings: [Reading]) {
+  (first, latest) = (readings[0], readings[readings.size - 1])
+  if readings.size > 1 { @counts_seconds = true }
+
+  var lowest: F64 = first.heater, highest: F64 = first.heater, heating = 0.0
+  for at in 1..readings.size {
+    heating += heating_between(readings[at - 1], readings[at])
+    lowest = min(lowest, readings[at].heater)
+    highest = max(highest, readings[at].heater)
+  }
+
+  // After a gap, `heater` tells the heat that's on its way, and no heating before it is counted.
+  var heater = first.heater
+  if @counts_seconds
+      and @previous is some(previous)
+      and first.minute - previous.latest.minute <= max_gap_minutes {
+    seconds = F64(60 * (first.minute - previous.latest.minute))
+    heating += @carried + heating_between(previous.latest, first)
+
+    // Staying within what was reported keeps a steady heater steady, however it's sampled.
+    heater = (heating / seconds).clamp(min(lowest, previous.lowest), max(highest, previous.highest))
+    heating -= heater * seconds
+  }
+
+  @carried = heating
+  @previous = Previous { latest, lowest, highest }
+  @merged.push(Reading { ..latest, second: 0, heater })
+}
+
+// In seconds at full power.
+fn heating_between(from: Reading, to: Reading) -> F64 {
+  to.heater * F64(to.seconds_since_1970() - from.seconds_since_1970())
+}

@@ -1,0 +1,28 @@
+import ./units { Power }
+
+fn heated(minute: Int, second: units.Second, heater: Power) -> Reading {
+  Reading { minute, second, indoor: 20.0, outdoor: 5.0, heater }
+}
+
+fn heaters(readings: [Reading]) -> List<F64> {
+  var merger = Merger()
+  merger.add(readings)
+  merger.merged.map(reading => F64(reading.heater))
+}
+
+test "a short burst of heating counts for just its seconds" {
+  readings = [heated(0, 0, 0.0), heated(1, 10, 0.0), heated(1, 40, 1.0), heated(2, 0, 0.0)]
+  expect heaters(readings) == [0.0, 0.5, 0.0]
+}
+
+test "heating that a full minute has no room for counts in the next" {
+  readings = [heated(0, 0, 0.0), heated(1, 0, 1.0), heated(1, 15, 1.0), heated(2, 0, 0.0)]
+  expect heaters(readings) == [0.0, 1.0, 0.25]
+}
+
+test "at the first minute and after a gap, the first reading tells the heat, and the rest count" {
+  after_gap = [heated(91, 0, 0.0), heated(91, 30, 1.0), heated(92, 0, 0.0)]
+  expect heaters(after_gap) == [0.0, 0.5]
+  expect heaters([heated(0, 0, 1.0), heated(0, 45, 1.0)].list() + after_gap.list())
+    == [1.0, 0.0, 0.5]
+}
