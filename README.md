@@ -42,6 +42,10 @@ connection.
     {"id":1,"call":"history","house":"elm","readings":[{"at":"2027-01-08T06:00:00Z","indoor":16.5,"outdoor":2,"heater":0}]}
     {"reply":"saved","id":1,"readings_held":1}
 
+**Don't report every second.** It works, but such a house takes 200 MB, and an upload rewrites each day
+that it touches. That takes up to 50 ms for one such day, and for all 60 it can hold up every other
+call for a third of a second.
+
 **A fit** needs a little over four days of readings. It holds the newest two days back, and scores
 both the new model and the old one on them. An error is the root mean square miss in °C, over
 predictions of up to four hours.
@@ -198,5 +202,6 @@ what they do, and nothing is proved about reading or writing JSON.
   survive crashes, power failures and full disks.
 - That a fit which runs out of memory leaves its connection working (test/memory.py).
 - Speed. On four cores, a fit of the largest history takes about a second, and a question about a
-  week ahead is answered in about 2 ms while fits are running, even for a house with that history and
-  nearly the longest lag (test/load.py).
+  week ahead is answered in about 2 ms while fits are running, even for a house with a reading every
+  minute and nearly the longest lag (test/load.py). With one every second, that's about 10 ms
+  (test/every_second.py).
