@@ -548,6 +548,65 @@ test "a right model isn't lost when the house is held at one temperature for two
   })
 }
 
+// ## Held-back days that hardly test the heater
+
+// Sends and fits all of a home's readings. Returns the fit's last reply.
+fn refit(home: Home) -> Text {
+  for part in home.readings.chunks(9_000) {
+    expect field(send("a", history(1, "elm", part)), "reply") == "saved"
+  }
+
+  last_line(send("a", fit(2, "elm")))
+}
+
+// Fits a new house, and returns its model, which has to be right.
+fn learn_rightly(home: Home, truth: Model) -> protocol.ModelReport {
+  expect was_adopted(refit(home))
+  learned = current_model("a", "elm")
+  expect learned.version == 1 and is_right(learned, truth)
+  learned
+}
+
+test "a summer's fit doesn't replace a good model" {
+  with_server(() => {
+    var home = home_on_timer(brick, on_day(9, 0h))
+    before = learn_rightly(home, brick)
+
+    home.change_weather(outdoor: 17.0, sun: 0.5)
+    for day in 9..=70 {
+      home.run_mornings(brick, 1, if day is 20..=23 { 1h } else { 0h })
+    }
+
+    expect refit(home).contains(`"code":"too_little_heating"`)
+    expect current_model("a", "elm") == before
+  })
+}
+
+test "a house's model is only challenged on held-back days with two hours of heating" {
+  with_server(() => {
+    var home = home_on_timer(brick, on_day(9, 0h))
+    before = learn_rightly(home, brick)
+
+    heating = each(55m, 1h)
+    home.run_mornings(brick, 2, heating)
+    reply = refit(home)
+    if heating == 1h {
+      expect field(reply, "reply") == "fitted" and is_right(current_model("a", "elm"), brick)
+    } else {
+      expect reply.contains(`"code":"too_little_heating"`)
+      expect current_model("a", "elm") == before
+    }
+  })
+}
+
+test "a first model needs no heating in its held-back days" {
+  with_server(() => {
+    var home = home_on_timer(brick, on_day(9, 0h))
+    home.run_mornings(brick, 2, heating: 0h)
+    _ = learn_rightly(home, brick)
+  })
+}
+
 // ## Start times
 
 // Asks about a night at a steady 2 degrees.

@@ -94,6 +94,11 @@ pub fn Home.new(
   Home { minute, readings, outdoor, swing, sun, minutes_per_reading }
 }
 
+pub fn Home.change_weather(edit self, outdoor: Celsius, sun: F64) {
+  @outdoor = outdoor
+  @sun = sun
+}
+
 fn Home.outdoor_at(self, minute: Int) -> Celsius {
   @outdoor + @swing * (F64(minute - @readings[0].minute) / 1440.0 * tau).sin()
 }
@@ -129,6 +134,15 @@ pub fn Home.run_days(edit self, truth: Model, days: Int, is_aired: Bool) {
     @run(truth, 6h, is_on: false)
     @run(aired, 30m, is_on: false)
     @run(truth, 8h + 30m, is_on: false)
+  }
+}
+
+// Runs days that are heated for some time from 6:00.
+pub fn Home.run_mornings(edit self, truth: Model, days: Int, heating: Duration) {
+  for _ in 0..days {
+    @run(truth, 6h, is_on: false)
+    @run(truth, heating, is_on: true)
+    @run(truth, 18h - heating, is_on: false)
   }
 }
 
