@@ -81,11 +81,13 @@ pub fn plan_start(call: StartCall) -> Reply uses Clock.now, saved_state.Store.st
 
 // Calls `report` after each round.
 pub fn fit(house: Str, report: fn(Progress)) -> Reply {
-  // The house's readings are split once.
+  // The house's readings are read once, and split once.
+  claim before State.readings(_, _) { not State.readings called }
   claim before fitting.split(readings) {
     not fitting.split called
-      and last State.readings(_, house) returned saved
-      and identical(readings, saved)
+      and any State.readings(_, name) returned saved {
+        name == house and identical(readings, saved)
+      }
   }
 
   // **Training.** A round is given just the older days, and what an earlier round made of them.
