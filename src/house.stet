@@ -47,6 +47,9 @@ pub fn House.consider(
     windows.agrees_to_set_aside(rated.model, :after(earlier), held_back)
   }
 
+  // A model is only challenged on days with two hours of full heating, give or take rounding.
+  proved require if @current is some(_) { all_heating(held_back) >= 119.999 }
+
   // **Adoption.** A candidate is adopted exactly when there's no model yet, or it has less error.
   claim if succeeds {
     result.is_adopted
@@ -96,6 +99,12 @@ pub fn House.consider(
 fn error_on(model: Model, earlier: [Reading], held_back: [Sample]) -> F64 {
   history.error(model, :after(earlier), held_back)
     else panic("the held-back samples have nothing to predict")
+}
+
+// In minutes at full power, whether or not they're set aside.
+spec fn all_heating(samples: [Sample]) -> F64 {
+  readings = samples.map(sample => sample.reading)
+  history.heating_minutes(readings.map(reading => Sample { reading }))
 }
 
 spec fn beats(challenger: Model, holder: Model, earlier: [Reading], held_back: [Sample]) -> Bool {

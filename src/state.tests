@@ -1,5 +1,6 @@
 import random
 import ./history { Sample }
+import ./model { Room }
 import ./protocol { TimedReading }
 import ./simulation { Airing, brick, Home, Simulation }
 
@@ -182,6 +183,41 @@ test "models are judged by their real errors, wherever the held-back days begin"
   expect (verdict.error - new_error).abs() < 1e-6
   expect verdict.previous_error is some(degrees) and (degrees - old_error).abs() < 1e-6
   expect verdict.is_adopted == (new_error < old_error)
+}
+
+// ## Days that hardly test the heater
+
+// The heater runs at part power in spells of any length, which come to a minute either side of two
+// hours at full power, or to just that. Nothing else happens, so there's no window to set aside.
+test "a house's model is challenged exactly if the held-back days have two hours of heating" (
+  seed: u16,
+) {
+  var rng = random.new(seed), state = State {}
+  minutes = each(119, 120, 121)
+  var tenths = List.filled(2 * minutes_per_day, 0), left = 10 * minutes
+  while left > 0 {
+    at = rng.below(tenths.size)
+    added = min(1 + rng.below(10), min(10 - tenths[at], left))
+    tenths[at] += added
+    left -= added
+  }
+
+  var room = Room { unheated: 20.0, heat: 0.0 }, readings: List<Reading> = [reading_at(0)]
+  for at, power in tenths {
+    heater = F64(power) / 10.0
+    brick.step(edit room, 5.0, heater)
+    readings.push(Reading { ..reading_at(at + 1, room.indoor()), heater })
+  }
+
+  state.add_readings("a", readings, now)
+  expect challenge(edit state, Model { ..brick, heat_loss: 0.055 }, readings).is_adopted
+  before = state.house("a")
+  if minutes >= 120 {
+    expect challenge(edit state, brick, readings).is_adopted
+  } else {
+    expect challenge(edit state, brick, readings) fails :too_little_heating
+    expect state.house("a") == before
+  }
 }
 
 // ## What a house holds of its gateway's readings
