@@ -12,8 +12,6 @@
   very drafty house on a thermostat. README.md has the figures.
 - **Is it right to refuse a house that's never turned down?** It gets `too_steady`, and no start times
   until it has had a setback. The other way is to adopt a guess, and mark it as one in the replies.
-- **Should held-back days with no heating be able to replace a model?** They can, though they say
-  nothing about the heater, so a summer's fit can spoil a good model. The fit could be refused.
 - **Should a forecast with a long hole be refused?** Any two points are joined, so one from last summer
   and one for next week pass for tonight's weather, with no warning.
 
@@ -39,6 +37,7 @@
    exceptions. Of a home and a twin that its readings can't tell apart, the quicker heater is taken.
    And if my home's temperature or heater hardly changes, the fit is refused and doesn't guess.
 9. All the heating that my gateway reports is counted, and only once, however its readings arrive.
+10. My home's model is never replaced on the strength of days that hardly test its heater.
 
 ## Other rules
 **Readings**

@@ -72,6 +72,10 @@ heating from a window, so if both models overrate the heater, its hours may stil
 error then reads too low, or the fit is refused with `too_little_history`. The remedy is to `forget`
 the house, and send only the readings since its heating changed.
 
+**A model is only replaced on days that test its heater.** If the house has a model when the fit is
+judged, and the held-back days have under two hours of heating at full power in all, the fit fails
+with `too_little_heating`. The model, its version and its error stay as they were.
+
 **A start** has the `model` that it used, the temperature that's `expected` at the wake time, and an
 `outcome`:
 
@@ -120,9 +124,9 @@ send its readings again.
 **A house that only just changes enough may still be learned badly.** With a sensor that reports
 tenths, some that a thermostat held nearly steady came out with heat loss and strength 50% too high.
 
-**A summer's fit can replace a good model.** With a few hours of heating in two sunny months, and none
-in the held-back days, one won that left the house 1.9 °C cold on a winter morning. It's safest not to
-ask for fits outside the heating season.
+**Fits in mild, sunny weather can still make a model worse for winter.** Two hours of heating in the
+held-back days are enough for a fit to be judged, and a model that takes the sun for a snugger house
+may then win. It's safest not to ask for fits outside the heating season.
 
 **Heavy walls aren't modeled.** If they soak up and give back much of the heat, a large part of the
 history may be taken for open windows.

@@ -4,7 +4,7 @@ import system { FakeDisk }
 import tasks
 import ./model { Model }
 import ./protocol { TimedReading }
-import ./simulation { brick, cabin, radiators, Simulation }
+import ./simulation { brick, cabin, Home, on_day, radiators, Simulation }
 
 with Fs, Disk, FileInfo, FileControl = FakeDisk.new()
 
@@ -61,6 +61,18 @@ test "of several fits on the same readings, just the first to finish is adopted"
   }
 
   expect database.state().current_model("elm").version == 1
+}
+
+test "a fit on unheated days is refused if another has given the house a model since it began"
+    with saved_state.Store = empty_store() {
+  var home = Home(0, outdoor: 4.0, minutes_per_reading: 30)
+  home.run_on_timer(brick, on_day(4, 0h))
+  home.run_mornings(brick, 2, heating: 0h)
+
+  places = each_order()
+  for client, ending in race(List.filled(3, home.readings), places) {
+    expect ending == if places[client] == 1 { :adopted } else { :refused(:too_little_heating) }
+  }
 }
 
 test "a fit that's overtaken by a forget and a new history leaves the new house alone"

@@ -13,8 +13,12 @@ const held_back_minutes = 2 * minutes_per_day
 const min_judged_minutes = minutes_per_day
 const min_training_minutes = 2 * minutes_per_day
 
-// With less than this at full power, the heater's strength would be a guess.
-const min_heating_minutes = 120.0
+// Shares of full power can add up to a hair less than they should.
+const rounding_minutes = 1e-6
+
+// With less than this at full power, the heater's strength would be a guess, and so would which of
+// two models has it right.
+const min_heating_minutes = 120.0 - rounding_minutes
 
 // The first round has to find the house with its open windows still in. Each later round sets aside
 // what the one before couldn't explain.
@@ -159,6 +163,9 @@ pub fn judging_samples(candidate: Model, holder: Model?, days: Split) -> List<Sa
     for at, sample in days.seen_by(model) {
       if not sample.is_set_aside { samples[at].is_set_aside = false }
     }
+
+    heating = history.heating_minutes(days.held_back.map(reading => Sample { reading }))
+    if not (heating >= min_heating_minutes) { fail Refusal.too_little_heating }
   }
 
   if history.usable_minutes(samples) < min_judged_minutes { fail Refusal.too_little_history }

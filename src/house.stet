@@ -48,7 +48,7 @@ pub fn House.consider(
   }
 
   // A model is only challenged on days with two hours of full heating, give or take rounding.
-  proved require if @current is some(_) { all_heating(held_back) >= 119.999 }
+  proved require if @current is not none { all_heating(held_back) >= 119.999 }
 
   // **Adoption.** A candidate is adopted exactly when there's no model yet, or it has less error.
   claim if succeeds {

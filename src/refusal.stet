@@ -6,7 +6,7 @@ pub table Refusal    | message: Str {
   future_reading     | "a reading is dated over five minutes ahead of the server's clock"
   too_many_houses    | "the server has no room for another house"
   too_little_history | "a fit needs four days of readings, apart from gaps and open windows"
-  too_little_heating | "a fit needs two hours of heating before the held-back days"
+  too_little_heating | "a fit needs two hours of heating before the held-back days, and two more in them to replace a model"
   too_steady         | "a fit needs the temperature and the heater to change, as with a setback"
   no_fit             | "no plausible house explains the readings"
   superseded         | "a fit on newer readings finished first"
