@@ -607,6 +607,31 @@ test "a first model needs no heating in its held-back days" {
   })
 }
 
+// Runs until a day ends, heated from 6:00 to 8:00 and from 17:00 to 19:00.
+fn run_on_short_timer(edit home: Home, truth: Model, last_day: Int) {
+  for minute in home.minute..on_day(last_day, 24h) {
+    home.run(truth, 1m, is_on: minute % 1440 / 60 is 6..=7 | 17..=18)
+  }
+}
+
+test "a heater that has been halved doesn't pass for open windows, and can be learned afresh" {
+  with_server(() => {
+    var home = Home(0, outdoor: 9.0)
+    run_on_short_timer(edit home, turned_up, last_day: 14)
+    before = learn_rightly(home, turned_up)
+
+    run_on_short_timer(edit home, brick, last_day: 18)
+    expect refit(home).contains(`"code":"heating_unexplained"`)
+    expect current_model("a", "elm") == before
+
+    // This is README.md's remedy.
+    run_on_short_timer(edit home, brick, last_day: 19)
+    _ = send("a", request(4, "forget", "elm").finish())
+    expect fit_since(on_day(15, 0h), home).at("adopted").bool()
+    expect is_right(current_model("a", "elm"), brick)
+  })
+}
+
 // ## Start times
 
 // Asks about a night at a steady 2 degrees.

@@ -30,11 +30,11 @@ HOUSES = [
 WINDOWS = [(0.2, 1), (0.6, 1), (0.1, 3), (0.6, 3)]
 
 
-def eight_days(house, noise, window, opening, seed):
+def ten_days(house, noise, window, opening, seed):
     (heat_loss, strength, lag), (extra_loss, hours) = house, window
     sensor = random.Random(seed)
     indoor, heat, heater, readings = 20.0, 0.0, 0, []
-    for minute in range(8 * 1440 + 1):
+    for minute in range(10 * 1440 + 1):
         if minute % 5 == 0:
             at, measured = timestamp(minute * 60), round(indoor + sensor.gauss(0, noise), 2)
             readings.append(dict(at=at, indoor=measured, outdoor=4, heater=heater))
@@ -55,16 +55,29 @@ def fit(name, readings):
         return json.loads(connection.makefile().readlines()[-1])
 
 
+def is_right(reply, house, share, max_error):
+    if reply["reply"] != "fitted":
+        return False
+    found = [reply["model"][field] for field in ["heat_loss", "heater_strength", "lag_minutes"]]
+    return (
+        max(reply["held_back_error"], reply["model"]["held_back_error"]) < max_error
+        and all(abs(number / truth - 1) < share for number, truth in zip(found, house))
+    )
+
+
 def complaint(case):
     """Returns None if the house is learned rightly."""
     (house, noise, share, max_error), window, opening = case
     name = f"{house} with noise {noise} and window {window} at {opening}:00"
-    reply = fit(name, eight_days(house, noise, window, opening, seed=name))
-    if reply["reply"] == "fitted" and reply["held_back_error"] < max_error:
-        found = [reply["model"][field] for field in ["heat_loss", "heater_strength", "lag_minutes"]]
-        if all(abs(number / truth - 1) < share for number, truth in zip(found, house)):
-            return None
-    return f"{name}: {reply}"
+    readings = ten_days(house, noise, window, opening, seed=name)
+
+    # Each is fitted after eight days, and the plain house again after two more.
+    parts = [readings[:8 * 288 + 1], readings[8 * 288 + 1:]]
+    for part in parts if (house, noise) == (BRICK, 0) else parts[:1]:
+        reply = fit(name, part)
+        if not is_right(reply, house, share, max_error):
+            return f"{name}, up to {part[-1]['at']}: {reply}"
+    return None
 
 
 command = [os.environ["PROGRAM"], "--listen", f"127.0.0.1:{PORT}"]
