@@ -47,8 +47,12 @@ pub fn House.consider(
     windows.agrees_to_set_aside(rated.model, :after(earlier), held_back)
   }
 
-  // A model is only challenged on days with two hours of full heating, give or take rounding.
+  // A model is only challenged on days with two hours of full heating, and only if a quarter of
+  // their heating counts toward the errors. Both allow for rounding.
   proved require if @current is not none { all_heating(held_back) >= 119.999 }
+  proved require if @current is not none {
+    history.heating_minutes(held_back) >= 0.25 * (all_heating(held_back) - 0.001)
+  }
 
   // **Adoption.** A candidate is adopted exactly when there's no model yet, or it has less error.
   claim if succeeds {

@@ -3,6 +3,7 @@ import ./history { Sample }
 import ./model { Room }
 import ./protocol { TimedReading }
 import ./simulation { Airing, brick, Home, Simulation }
+import ./windows
 
 const today = 20_000
 const now = Moment.from_seconds(today * 86_400)
@@ -216,6 +217,41 @@ test "a house's model is challenged exactly if the held-back days have two hours
     expect challenge(edit state, brick, readings).is_adopted
   } else {
     expect challenge(edit state, brick, readings) fails :too_little_heating
+    expect state.house("a") == before
+  }
+}
+
+// Both models are the house as it was. Its heater may since have weakened by any amount, and a
+// window may be open for any part of the heating.
+test "a house's model is challenged exactly if a quarter of the heating is left to judge on" (
+  seed: u16,
+) {
+  var rng = random.new(seed), home = Home(0, outdoor: F64(rng.below(10))), state = State {}
+  model = Model { ..brick, heater_strength: 2.0 + 4.0 * rng.float(), lag_minutes: each(5.0, 25.0) }
+  share = each(1.0, 0.2 + 0.8 * rng.float())
+  weakened = Model { ..model, heater_strength: model.heater_strength * share }
+  (heating, airing) = (1h + 5m * rng.below(36), 5m * rng.below(48))
+  for minute in 0..2 * minutes_per_day {
+    since_six = 1m * (minute % minutes_per_day) - 6h
+    window = if 0m <= since_six < airing { 0.3 } else { 0.0 }
+    home.run(Model { ..weakened, heat_loss: 0.05 + window }, 1m, is_on: 0m <= since_six < heating)
+  }
+
+  state.add_readings("a", home.readings, now)
+  expect challenge(edit state, model, home.readings).is_adopted
+  before = state.house("a")
+
+  seen = windows.set_aside(model, :after([]), home.readings)
+  var judged = 0m
+  for at in 1..seen.size {
+    is_judged = not seen[at - 1].is_set_aside and not seen[at].is_set_aside
+    if is_judged and seen[at].reading.heater == 1.0 { judged += 5m }
+  }
+
+  if judged * 4 >= heating * 2 {
+    expect challenge(edit state, model, home.readings) succeeds
+  } else {
+    expect challenge(edit state, model, home.readings) fails Refusal
     expect state.house("a") == before
   }
 }
