@@ -61,6 +61,8 @@
 - Apart from gaps and open windows, a fit needs two days to train on, with two hours of full heating
   in them, and one of its two held-back days. So a history that only its windows make too short is
   refused.
+- The refusals that keep a house's model come when a fit is judged, after its last `progress`. So one
+  that can't be trained fails for that reason first. Heating during a gap doesn't count toward them.
 - A fit fails with `too_steady`, in place of its last `progress`, unless both of these hold for what
   it trained on. The indoor temperature's standard deviation is 0.5 °C, or twice the training error
   plus 0.01. The heater departs from its average by 30 minutes at full power in all.

@@ -67,14 +67,23 @@ minutes, so **a gap that ends just as the heater switches can sway a fit, and ca
 read too high.**
 
 A stretch of the held-back days is set aside only if both models take it for an open window, and both
-errors are over all that's left. A first model decides that alone. Readings can't always tell weak
-heating from a window, so if both models overrate the heater, its hours may still be set aside. The
-error then reads too low, or the fit is refused with `too_little_history`. The remedy is to `forget`
-the house, and send only the readings since its heating changed.
+errors are over all that's left. A first model decides that alone.
 
 **A model is only replaced on days that test its heater.** If the house has a model when the fit is
-judged, and the held-back days have under two hours of heating at full power in all, the fit fails
-with `too_little_heating`. The model, its version and its error stay as they were.
+judged, the fit fails for the first of these that applies. The model, its version and its error then
+stay as they were.
+
+| `code` | The held-back days | The remedy |
+|-|-|-|
+| `too_little_heating` | have under two hours of heating at full power in all | Fit again when the house is being heated |
+| `heating_unexplained` | have over three quarters of their heating set aside | See below |
+| `too_little_history` | have under a day left that isn't set aside | Fit again after two days with less airing |
+
+Readings can't always tell weak heating from a window, so `heating_unexplained` may mean either. If a
+window was open while the heater ran, fit again after two days with it shut. If the heater has
+weakened, have it mended, or `forget` the house and send only the readings since it changed, once
+there are over four days of them. **A smaller change, or a first fit, can still get an error that's
+too low,** since the hours in which both models overrate the heater may still be set aside.
 
 **A start** has the `model` that it used, the temperature that's `expected` at the wake time, and an
 `outcome`:
@@ -163,9 +172,10 @@ what they do, and nothing is proved about reading or writing JSON.
 - For a house that has a model, a plan is refused only if the wake time isn't in the next week, or the
   forecast doesn't come within three hours of both ends of the night.
 
-**Adopting a model (rule 4)**
-- A fit splits its house's readings once. The held-back ones span at least two days, and are all later
-  than the rest. That rests on the readings' being in order, which is checked on every fit.
+**Adopting a model (rules 4 and 10)**
+- A fit splits its house's readings once, after they've been merged into minutes. The held-back ones
+  span at least two days, and are all later than the rest. That rests on the readings' being in order,
+  which is checked on every fit.
 - Its rounds are given only the older readings, and the model that's considered comes from one of
   them. No other code offers a house a model, and no upload changes one.
 - That model is adopted exactly if the house has none or it scores a lower error than the old one on
@@ -174,6 +184,9 @@ what they do, and nothing is proved about reading or writing JSON.
 - Those samples leave out a held-back reading exactly if both models would set it aside. The old
   model is the one that the house has at that moment, even if another fit has just replaced it. What
   one model takes for a window is only tested.
+- A house's model is only challenged if the held-back days have two hours of heating at full power,
+  and a quarter of their heating isn't set aside (rule 10). Adding up the heating is only tested, and
+  so is which refusal a fit gets.
 - A house counts the changes to its readings, and a fit is refused if one that saw a higher count has
   been judged. The counting is only tested.
 - None of that says that a fit ever succeeds, that it's the named house that gets the model, or that

@@ -20,6 +20,9 @@ const rounding_minutes = 1e-6
 // two models has it right.
 const min_heating_minutes = 120.0 - rounding_minutes
 
+// This much of the held-back days' heating has to be left once the windows are set aside.
+const min_share_of_heating = 0.25
+
 // The first round has to find the house with its open windows still in. Each later round sets aside
 // what the one before couldn't explain.
 pub const rounds = 4
@@ -166,6 +169,13 @@ pub fn judging_samples(candidate: Model, holder: Model?, days: Split) -> List<Sa
 
     heating = history.heating_minutes(days.held_back.map(reading => Sample { reading }))
     if not (heating >= min_heating_minutes) { fail Refusal.too_little_heating }
+
+    // If both models overrate the heater, they agree that its hours are windows, and what's left
+    // makes both look right.
+    min_judged_heating = min_share_of_heating * (heating - rounding_minutes)
+    if not (history.heating_minutes(samples) >= min_judged_heating) {
+      fail Refusal.heating_unexplained
+    }
   }
 
   if history.usable_minutes(samples) < min_judged_minutes { fail Refusal.too_little_history }

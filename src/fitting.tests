@@ -335,9 +335,28 @@ test "a model isn't judged on the scraps that open windows leave" {
 test "only a first model, or one that the old model agrees with, is refused for what it sets aside" {
   days = all_held_back(Simulation { days: 2, minutes_per_reading: 5, noise: 0.0 }.readings())
   too_snug = Model { ..brick, heat_loss: 0.01 }
-  expect judging_samples(too_snug, each(none, too_snug), days) fails :too_little_history
+  expect judging_samples(too_snug, none, days) fails :too_little_history
+  expect judging_samples(too_snug, too_snug, days) fails :heating_unexplained
   expect judging_samples(too_snug, brick, days).all(sample => not sample.is_set_aside)
   expect judging_samples(brick, too_snug, days).all(sample => not sample.is_set_aside)
+}
+
+test "too little heating is told before unexplained heating, and that before too little time" {
+  // The heater does nothing, and the days are too short to judge on.
+  dead = Model { ..brick, heater_strength: 0.05 }
+  heating = each(2h - 5m, 2h)
+  var home = Home(0, outdoor: 4.0)
+  home.run(brick, 2h, is_on: false)
+  home.run(dead, heating, is_on: true)
+  home.run(dead, 12h, is_on: false)
+
+  days = all_held_back(home.readings)
+  expect judging_samples(brick, none, days) fails :too_little_history
+  if heating < 2h {
+    expect judging_samples(brick, brick, days) fails :too_little_heating
+  } else {
+    expect judging_samples(brick, brick, days) fails :heating_unexplained
+  }
 }
 
 test "a window that both models see is set aside, and the hours that just one overrates aren't" {

@@ -51,7 +51,7 @@ pub fn House.consider(
   // their heating counts toward the errors. Both allow for rounding.
   proved require if @current is not none { all_heating(held_back) >= 119.999 }
   proved require if @current is not none {
-    history.heating_minutes(held_back) >= 0.25 * (all_heating(held_back) - 0.001)
+    history.heating_minutes(held_back) >= 0.25 * (all_heating(held_back) - 1e-6)
   }
 
   // **Adoption.** A candidate is adopted exactly when there's no model yet, or it has less error.

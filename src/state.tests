@@ -251,7 +251,7 @@ test "a house's model is challenged exactly if a quarter of the heating is left 
   if judged * 4 >= heating * 2 {
     expect challenge(edit state, model, home.readings) succeeds
   } else {
-    expect challenge(edit state, model, home.readings) fails Refusal
+    expect challenge(edit state, model, home.readings) fails :heating_unexplained
     expect state.house("a") == before
   }
 }
