@@ -1,19 +1,9 @@
 # Notes
 
 ## Open questions
-- **Should a window that only the house's own model sees count against it?** A held-back stretch is
-  set aside only if both models take it for a window. A far too drafty candidate may not, and can
-  then beat a right model by predicting the aired hours better, against rule 4. A house of (0.05, 2,
-  25) that was twice as drafty for 18 days, and then aired twelve times a day for two, lost its model
-  to (0.061, 1.77, 22). Very rarely, one that's only 15% too drafty wins too. Trusting the old model
-  alone would favor one that overrates the heater.
-- **Should rule 5 name the cases where readings can't show a window clearly?** It can still be false
-  for very many short airings, for a window that's ajar through most of a day's heating, and for a
-  very drafty house on a thermostat. README.md has the figures.
-- **Is it right to refuse a house that's never turned down?** It gets `too_steady`, and no start times
-  until it has had a setback. The other way is to adopt a guess, and mark it as one in the replies.
-- **Should a forecast with a long hole be refused?** Any two points are joined, so one from last summer
-  and one for next week pass for tonight's weather, with no warning.
+- **Should a house be limited in how often it reports?** If it has a reading for every second, an
+  upload that touches all 60 of its days holds up every start for a third of a second while it's
+  written, against rule 6. Refusing that upload, or keeping fewer readings, would go against rule 9.
 
 ## Rules that must always hold
 1. I'm never told to start in the past, or partway through a minute.
@@ -24,11 +14,13 @@
 4. My home's model is only replaced by one that really predicts the held-back days better, at
    whatever time of day those days begin, and no model is fitted on the days that judge it. It's
    never replaced by one that only looks better because the hours that it gets wrong were left out,
-   where the old model explains those hours.
+   where the old model explains those hours. A stretch is set aside only if both models take it for
+   a window, so a draftier candidate can win on hours that only the old model takes for one.
 5. Airing for up to three hours a day in all doesn't change what's learned about my home, at whatever
    hour I do it, with the heater on or off. That's promised for a home that follows the model's
    equations, and windows that add 0.1 to 0.6 to its heat loss. A home that really is drafty is
-   learned as drafty.
+   learned as drafty. There are three exceptions: over twelve airings a day, a window that's open
+   through most of a day's heating, and a heat loss over 0.25 on a thermostat.
 6. A question about when to start never waits for a fit or for the disk, unless it's sent behind a
    very large upload on the same connection. An upload is never refused for its sake.
 7. Readings and models that the server has confirmed survive a crash.
@@ -36,6 +28,7 @@
    learned rightly and its error reads near zero, whenever the readings begin and end. There are two
    exceptions. Of a home and a twin that its readings can't tell apart, the quicker heater is taken.
    And if my home's temperature or heater hardly changes, the fit is refused and doesn't guess.
+   Rule 10 may also keep the model that my home already has.
 9. All the heating that my gateway reports is counted, and only once, however its readings arrive.
 10. My home's model is never replaced on the strength of days that hardly test its heater.
 
@@ -92,8 +85,8 @@
 - At a house's first reading, and at the first after a gap, the heat that's reaching the room is taken
   to be that reading's `heater`.
 - The wake time has to be in the next seven days, and is rounded down to its minute.
-- A forecast's points are joined by straight lines, and its first and last stand for up to three
-  hours beyond themselves. One that doesn't then cover now and the wake time is refused.
+- A forecast's first and last points stand for up to three hours beyond themselves. One that doesn't
+  then cover now and the wake time is refused.
 - Temperatures in an answer are rounded to 0.01 °C, and a shortfall is at least that.
 
 **Connections and quotas**

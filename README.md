@@ -67,7 +67,8 @@ minutes, so **a gap that ends just as the heater switches can sway a fit, and ca
 read too high.**
 
 A stretch of the held-back days is set aside only if both models take it for an open window, and both
-errors are over all that's left. A first model decides that alone.
+errors are over all that's left. A first model decides that alone. So **a draftier candidate can win
+on hours that only the old model takes for a window.**
 
 **A model is only replaced on days that test its heater.** If the house has a model when the fit is
 judged, the fit fails for the first of these that applies. The model, its version and its error then
@@ -94,6 +95,9 @@ too low,** since the hours in which both models overrate the heater may still be
 | `too_late` | Heat from `start`, the first minute possible, and expect to be `shortfall` °C under the target |
 | `warm_enough` | Nothing, so there's no `start` |
 
+Any two points of a forecast are joined by a straight line, however far apart they are, so one with a
+long hole gets no warning.
+
 A start counts the heat that's already on its way, which follows from the `heater` values of the
 house's saved readings, through the model's lag. From the newest reading until now, the heater is
 taken to have been at the call's `heater`. Readings that are dated after now, or aren't saved yet,
@@ -114,9 +118,10 @@ that explains most of the history, so longer or fainter airing can pass for the 
 half an hour of fainter airing has left an ordinary house's heat loss and heater strength within 10%.
 
 Within that limit, 3,500 drawn houses that are heated twice a day and aired up to twelve times had
-their heat loss and strength within 5%, or 10% for a slab. These can still go wrong:
-- Very many short airings. Eighteen a day seldom got a house wrong, but of those with 13 to 36, about
-  half were.
+their heat loss and strength within 5%, or 10% for a slab. These can still go wrong, and the
+first three are rule 5's exceptions:
+- Over twelve airings a day. Eighteen a day seldom got a house wrong, but of those with 13 to 36,
+  about half were.
 - A window that's ajar through most of a day's only heating, which looks like a weaker heater. That
   got about one in forty of the houses that are aired around that time.
 - A house with a heat loss over 0.25, whose thermostat switches between readings. About one in a

@@ -17,3 +17,7 @@ test "a forecast has to come within three hours of both ends" {
   expect by_minute([point(180, 1.0)], 0, 361) fails :short_forecast
   expect by_minute([], 0, 1) fails :short_forecast
 }
+
+test "two points are joined however far apart they are" {
+  expect by_minute([point(-200_000, 20.0), point(200_000, 0.0)], 0, 1) == [10.0]
+}

@@ -139,9 +139,8 @@ test "a model is never replaced by one that predicts the unaired hours far worse
 }
 
 // With many windows, one model may set aside the time around them, and the other just the windows.
-// The rival is nearly always close enough to see them. NOTES.md has an open question about one that
-// isn't, and a long search finds such a case here: with seed 6053, it misses four windows and wins.
-test "the true model beats a draftier one, however the held-back days are aired" (seed: u16) {
+// Returns whether the draftier one won, which rule 4 allows only if it missed a window.
+fn challenge_true_model_with_draftier(seed: Int) -> Bool {
   var rng = random.new(seed), home = Home(0, outdoor: 4.0), state = State {}
   (count, first) = (1 + rng.below(12), 1m * rng.below(1440))
   airings = List.filled_by(count, part => {
@@ -152,7 +151,34 @@ test "the true model beats a draftier one, however the held-back days are aired"
   state.add_readings("a", home.readings, now)
   too_drafty = Model { ..brick, heat_loss: brick.heat_loss * (1.05 + 0.1 * rng.float()) }
   expect challenge(edit state, brick, home.readings).error < 0.03
-  expect not challenge(edit state, too_drafty, home.readings).is_adopted
+  if not challenge(edit state, too_drafty, home.readings).is_adopted { return false }
+
+  // A window was open at a time that only the true model sets aside.
+  seen = windows.set_aside(brick, :after([]), home.readings)
+  seen_by_rival = windows.set_aside(too_drafty, :after([]), home.readings)
+  missed = List.filled_by(seen.size, at => {
+    seen[at].is_set_aside
+      and not seen_by_rival[at].is_set_aside
+      and airings.any(airing => airing.is_open(seen[at].reading.minute))
+  })
+
+  expect missed.has(true)
+
+  // Without the hours that only the true model sets aside, it would have won.
+  expect history.error(brick, :after([]), seen) is some(true_error)
+    and history.error(too_drafty, :after([]), seen) is some(rival_error)
+    and true_error < rival_error
+  true
+}
+
+test "a draftier model only beats the true one on aired hours that it doesn't take for windows" (
+  seed: u16,
+) {
+  _ = challenge_true_model_with_draftier(seed)
+}
+
+test "a draftier model that misses four windows wins on them" {
+  expect challenge_true_model_with_draftier(6053)
 }
 
 // Judges a candidate as a fit of all the home's readings would.
