@@ -42,9 +42,9 @@ connection.
     {"id":1,"call":"history","house":"elm","readings":[{"at":"2027-01-08T06:00:00Z","indoor":16.5,"outdoor":2,"heater":0}]}
     {"reply":"saved","id":1,"readings_held":1}
 
-**Don't report every second.** It works, but such a house takes 200 MB, and an upload rewrites each day
-that it touches. That takes up to 50 ms for one such day, and for all 60 it can hold up every other
-call for a third of a second.
+**A reading every second is costly.** Such a house takes 200 MB, and an upload rewrites each day that
+it touches. That takes about 50 ms for one such day, and for all 60 it can hold up every other call
+for a third of a second.
 
 **A fit** needs a little over four days of readings. It holds the newest two days back, and scores
 both the new model and the old one on them. An error is the root mean square miss in °C, over
@@ -209,8 +209,9 @@ what they do, and nothing is proved about reading or writing JSON.
 ## What's only tested
 - That a simulated home that follows its model is warm on time and not long before, in changing
   weather or whatever its heater has been doing.
-- Rule 9: that the heating which is held stays within a minute of what was reported, however the
-  readings are spaced, ordered, split or repeated.
+- Rule 9: that the heating which fits and starts count stays within a minute of what was reported,
+  however the readings are spaced, ordered, split or repeated. That's from the first minute that has
+  two readings, and apart from gaps. Before it, each reading's time is rounded down to its minute.
 - That each model's error is its real one, wherever the held-back days begin.
 - Rules 5 and 8, within the limits above: that fits recover a house wherever its readings begin and
   end, find its open windows at any hour (test/airing.py), and don't take a drafty or a sunny house
