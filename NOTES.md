@@ -1,9 +1,7 @@
 # Notes
 
 ## Open questions
-- **Should a house be limited in how often it reports?** If it has a reading for every second, an
-  upload that touches all 60 of its days holds up every start for a third of a second while it's
-  written, against rule 6. Refusing that upload, or keeping fewer readings, would go against rule 9.
+None.
 
 ## Rules that must always hold
 1. I'm never told to start in the past, or partway through a minute.
@@ -19,10 +17,13 @@
 5. Airing for up to three hours a day in all doesn't change what's learned about my home, at whatever
    hour I do it, with the heater on or off. That's promised for a home that follows the model's
    equations, and windows that add 0.1 to 0.6 to its heat loss. A home that really is drafty is
-   learned as drafty. There are three exceptions: over twelve airings a day, a window that's open
-   through most of a day's heating, and a heat loss over 0.25 on a thermostat.
+   learned as drafty. There are five exceptions: over twelve airings a day, a window that's open
+   through most of a day's heating, a heat loss over 0.25 on a thermostat, a window that's lost in a
+   sensor's noise or its steps, and airing just as a thermostat warms the house up each day.
 6. A question about when to start never waits for a fit or for the disk, unless it's sent behind a
-   very large upload on the same connection. An upload is never refused for its sake.
+   very large upload on the same connection. An upload is never refused for its sake. There's one
+   more exception: a house may report as often as it likes, and one with several readings a minute
+   may hold up starts as README.md describes. Its calibrated starts may be slower too.
 7. Readings and models that the server has confirmed survive a crash.
 8. If my home follows the model's equations and has a reading at least every five minutes, it's
    learned rightly and its error reads near zero, whenever the readings begin and end. There are two
@@ -31,6 +32,11 @@
    Rule 10 may also keep the model that my home already has.
 9. All the heating that my gateway reports is counted, and only once, however its readings arrive.
 10. My home's model is never replaced on the strength of days that hardly test its heater.
+11. When I ask for a calibrated start and three nights count, one odd night never takes my factor
+    outside the range of the others, apart from the factor's own limits.
+12. Calibrating changes nothing that's saved, and no other answer.
+13. If my home follows its model, a calibrated start still has it warm on time and not long before.
+    For any home, rules 1 to 3 hold for that start, by the model with its calibrated strength.
 
 ## Other rules
 **Readings**
@@ -88,6 +94,14 @@
 - A forecast's first and last points stand for up to three hours beyond themselves. One that doesn't
   then cover now and the wake time is refused.
 - Temperatures in an answer are rounded to 0.01 °C, and a shortfall is at least that.
+
+**Calibrated starts**
+- The nights' times count back from the wake time's minute, so the latest is at least a day before it.
+- A reading that's exactly six hours before such a time is outside its six hours. The first one inside
+  them lasts all the minutes since the one before it, even across a gap. A house's first lasts none.
+- A gap doesn't break a run. It only rules a night out if it's between its beginning and its end.
+- Between two readings, the outdoor temperature is taken to be their mean, as it is in a fit.
+- The reply's `factor` is the start's, even where the limits on a strength hold the plan to less.
 
 **Connections and quotas**
 - Everyone who's let in may use every house. Without `TOKENS`, that's anyone on this machine.

@@ -42,9 +42,9 @@ connection.
     {"id":1,"call":"history","house":"elm","readings":[{"at":"2027-01-08T06:00:00Z","indoor":16.5,"outdoor":2,"heater":0}]}
     {"reply":"saved","id":1,"readings_held":1}
 
-**A reading every second is costly.** Such a house takes 200 MB, and an upload rewrites each day that
-it touches. That takes about 50 ms for one such day, and for all 60 it can hold up every other call
-for a third of a second.
+**A house may report as often as it likes, but a reading every second is costly.** Such a house takes
+200 MB, and an upload rewrites each day that it touches. That takes about 50 ms for one such day, and
+for all 60 it can hold up every other call for a third of a second.
 
 **A fit** needs a little over four days of readings. It holds the newest two days back, and scores
 both the new model and the old one on them. An error is the root mean square miss in °C, over
@@ -118,8 +118,8 @@ that explains most of the history, so longer or fainter airing can pass for the 
 half an hour of fainter airing has left an ordinary house's heat loss and heater strength within 10%.
 
 Within that limit, 3,500 drawn houses that are heated twice a day and aired up to twelve times had
-their heat loss and strength within 5%, or 10% for a slab. These can still go wrong, and the
-first three are rule 5's exceptions:
+their heat loss and strength within 5%, or 10% for a slab. These can still go wrong, and are
+rule 5's exceptions:
 - Over twelve airings a day. Eighteen a day seldom got a house wrong, but of those with 13 to 36,
   about half were.
 - A window that's ajar through most of a day's only heating, which looks like a weaker heater. That
