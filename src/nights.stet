@@ -1,0 +1,87 @@
+// Finds the last few nights in a house's readings, and how strong each shows its heater to be.
+import ./history { Sample }
+import ./model { Model, Room }
+import ./units { Celsius, Minute, minutes_per_day, Reading }
+
+const days_searched = 7
+
+// A night ends in this many minutes up to the wake time's time of day.
+const minutes_searched = 6 * 60
+
+// A heater at this or more is taken to be preheating.
+const full_power = 0.95
+
+const min_notice_minutes = 60
+const max_notice_minutes = 720
+
+// If the heat has added fewer degrees than this, a night says too little about the heater.
+const min_warmth = 1.0
+
+// `predicted` and `measured` are the temperatures at its end. `factor` is the multiple of the
+// model's strength that would have made them equal.
+pub data Night { ended: Minute, predicted: F64, measured: Celsius, factor: F64 }
+
+// Returns the nights that count, newest first. The readings have to be in order of time, with at
+// most one for each minute.
+pub fn recent(model: Model, readings: [Reading], now: Minute, wake: Minute) -> List<Night> {
+  wake_times(now, wake).filter_map(time => {
+    end = try end_of_longest_run(readings, time)
+    night_ending(model, readings[..end + 1], notice(now, wake))
+  })
+}
+
+// The latest times that are whole days before `wake` and aren't after `now`, newest first.
+fn wake_times(now: Minute, wake: Minute) -> List<Minute> {
+  var latest = now - (now - wake).floor_mod(minutes_per_day)
+  if latest == wake { latest -= minutes_per_day }
+  List.filled_by(days_searched, day => latest - day * minutes_per_day)
+}
+
+// A past night is followed for about as long as tonight's has to be predicted.
+fn notice(now: Minute, wake: Minute) -> Int {
+  (wake - now).clamp(min_notice_minutes, max_notice_minutes)
+}
+
+// Returns the position of the last reading in the longest run at full power, in the hours up to
+// `time`. The later run wins a tie.
+fn end_of_longest_run(readings: [Reading], time: Minute) -> Size? {
+  var end: Size? = none
+  var longest = 0, length = 0
+  for at in count_through(readings, time - minutes_searched)..count_through(readings, time) {
+    if readings[at].heater < full_power {
+      length = 0
+      continue
+    }
+
+    if at > 0 { length += readings[at].minute - readings[at - 1].minute }
+    if length >= longest { (end, longest) = (at, length) }
+  }
+
+  end
+}
+
+// Returns the night that ends at the last of these readings, if it counts.
+fn night_ending(model: Model, readings: [Reading], notice_minutes: Int) -> Night? {
+  end = readings[readings.size - 1]
+  beginning = try Size.of(count_through(readings, end.minute - notice_minutes) - 1)
+  samples = readings[beginning..].map(reading => Sample { reading })
+  minutes = end.minute - readings[beginning].minute
+  has_gap = history.usable_minutes(samples) < minutes
+  if has_gap { return none }
+
+  var last: Room? = none
+  history.replay(model, :after(readings[..beginning]), samples, minutes, (_, room) => {
+    last = room
+  })
+
+  room = last else panic("a night with no gap is predicted to its end")
+  if room.warmth < min_warmth { return none }
+
+  factor = (end.indoor - room.unheated) / room.warmth
+  Night { ended: end.minute, predicted: room.indoor(), measured: end.indoor, factor }
+}
+
+// How many of the readings are in that minute or before it.
+fn count_through(readings: [Reading], minute: Minute) -> Size {
+  readings.partition_point(reading => reading.minute <= minute)
+}
