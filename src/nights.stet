@@ -19,7 +19,11 @@ const min_warmth = 1.0
 
 // `predicted` and `measured` are the temperatures at its end. `factor` is the multiple of the
 // model's strength that would have made them equal.
-pub data Night { ended: Minute, predicted: F64, measured: Celsius, factor: F64 }
+pub data Night { ended: Minute, predicted: F64, measured: Celsius, factor: NightFactor }
+
+// It has no limits of its own. Temperatures do, and so a night that counts is far inside these,
+// which rule out NaN and overflow.
+pub type NightFactor = F64 where -1e6 <= it <= 1e6
 
 // Returns the nights that count, newest first. The readings have to be in order of time, with at
 // most one for each minute.
