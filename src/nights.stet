@@ -34,6 +34,12 @@ pub fn recent(model: Model, readings: [Reading], now: Minute, wake: Minute) -> L
   })
 }
 
+// Of the readings before this minute, only the last makes a difference that an answer could show.
+pub fn oldest_needed(model: Model, now: Minute, wake: Minute) -> Minute {
+  earliest_end = wake_times(now, wake)[days_searched - 1] - minutes_searched
+  history.oldest_remembered(model, earliest_end - notice(now, wake) - history.max_gap_minutes)
+}
+
 // The latest times that are whole days before `wake` and aren't after `now`, newest first.
 fn wake_times(now: Minute, wake: Minute) -> List<Minute> {
   var latest = now - (now - wake).floor_mod(minutes_per_day)

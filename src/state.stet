@@ -103,6 +103,17 @@ pub fn State.readings_since(self, name: Str, oldest: Minute) -> List<Reading> {
   merger.merged
 }
 
+// Returns those from the last one before `oldest` on, so that any gap which ends after it shows.
+pub fn State.readings_reaching(self, name: Str, oldest: Minute) -> List<Reading> {
+  for row in @days.all().under(name).through((name, oldest.floor_div(minutes_per_day))).reversed() {
+    if row.value().readings.last_where(reading => reading.minute < oldest) is some(before) {
+      return @readings_since(name, before.minute)
+    }
+  }
+
+  @readings_since(name, oldest)
+}
+
 // Removes a house's readings and its model, if it has any.
 pub fn State.forget(edit self, name: Str) {
   @houses.remove(name)

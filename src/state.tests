@@ -1,6 +1,7 @@
 import random
 import ./history { Sample }
 import ./model { Room }
+import ./nights { Night }
 import ./protocol { TimedReading }
 import ./simulation { Airing, brick, Home, Simulation }
 import ./windows
@@ -61,6 +62,18 @@ test "the latest readings begin at the minute that's asked for, and are only the
 
   oldest = each(-9999, -1441, -1440, -1, 0, 1, 480, 481, 2400, 9999)
   expect state.readings_since("a", oldest) == readings.filter(reading => reading.minute >= oldest)
+}
+
+test "readings that reach a minute begin with the house's last one before it, however old" {
+  var state = State {}
+  readings = [-5000, -10, 0, 20, 1440, 9000].map(minute => reading_at(minute))
+  state.add_readings("a", readings, now)
+  for name in ["", "ab"] {
+    state.add_readings(name, [reading_at(-6000), reading_at(5000)], now)
+  }
+
+  (oldest, skipped) = each((-5000, 0), (-10, 0), (0, 1), (1, 2), (1440, 3), (8999, 4), (99_999, 5))
+  expect state.readings_reaching("a", oldest) == readings[skipped..]
 }
 
 test "a clock may be five minutes fast, and no more" {
@@ -360,4 +373,107 @@ test "with at most one reading a minute, their seconds make no difference" (seed
     outdoor: it.outdoor,
     heater: it.heater,
   })
+}
+
+// ## The nights that a house's readings give
+
+// Up to 20 days of readings at uneven times, with runs of heating and gaps of up to five days.
+fn uneven_readings(edit rng: random.Rng) -> List<Reading> {
+  var readings = List<Reading>(), minute = rng.below(10 * 1440), heater = 0.0
+  (step, gap_odds) = ([5, 10, 30][rng.below(3)], [30, 300, 3000][rng.below(3)])
+  while minute < 20 * 1440 {
+    if rng.below(4) == 0 { heater = [0.0, 1.0, 1.0, 0.95, rng.float()][rng.below(5)] }
+    readings.push(Reading {
+      minute,
+      indoor: 25.0 * rng.float(),
+      outdoor: 9.0 * rng.float(),
+      heater,
+    })
+
+    longest = if rng.below(gap_odds) == 0 { [100, 7200][rng.below(2)] / step } else { 3 }
+    minute += step * (1 + rng.below(longest))
+  }
+
+  readings
+}
+
+// Tries every stretch of readings as the run.
+fn plain_end(readings: [Reading], time: Int) -> Int? {
+  var runs = List<(Int, Int)>()
+  for first in 0..readings.size {
+    for last in first..readings.size {
+      if not (time - 360 < readings[last].minute <= time and readings[last].heater >= 0.95) {
+        break
+      }
+
+      runs.push((readings[last].minute - readings[max(first - 1, 0)].minute, last))
+    }
+  }
+
+  runs.max()?.1
+}
+
+// Follows the heat from the first reading of all, and the temperature from the beginning.
+fn plain_prediction(model: Model, strength: F64, readings: [Reading], beginning: Int) -> F64 {
+  var heat: F64 = readings[0].heater, indoor: F64 = readings[beginning].indoor
+  for at in 1..readings.size {
+    (from, to) = (readings[at - 1], readings[at])
+    if to.minute - from.minute > 90 { heat = to.heater }
+    for _ in from.minute..to.minute {
+      heat += (to.heater - heat) / model.lag_minutes
+      loss = model.heat_loss * (indoor - (from.outdoor + to.outdoor) / 2.0)
+      if at > beginning { indoor += (strength * heat - loss) / 60.0 }
+    }
+  }
+
+  indoor
+}
+
+fn plain_nights(model: Model, readings: [Reading], asked: Int, wake: Int) -> List<Night> {
+  times = List.filled_by(15, day => wake - 1440 * (day + 1)).filter(time => time <= asked)
+  times[..7].filter_map(time => {
+    end = try plain_end(readings, time)
+    latest = readings[end].minute - min(max(wake - asked, 60), 720)
+    beginning = try readings.find_last_where(reading => reading.minute <= latest)
+    for at in beginning..end {
+      if readings[at + 1].minute - readings[at].minute > 90 { return none }
+    }
+
+    unheated = plain_prediction(model, 0.0, readings[..end + 1], beginning)
+    predicted = plain_prediction(model, model.heater_strength, readings[..end + 1], beginning)
+    if predicted - unheated < 1.0 { return none }
+    measured = readings[end].indoor
+    factor = (measured - unheated) / (predicted - unheated)
+    Night { ended: readings[end].minute, predicted, measured, factor }
+  })
+}
+
+fn State.nights(self, model: Model, asked: Int, wake: Int) -> List<Night> {
+  fetched = @readings_reaching("a", nights.oldest_needed(model, asked, wake))
+  nights.recent(model, fetched, asked, wake)
+}
+
+test "the readings that a start fetches give the nights that a plain search of them all does" (
+  seed: u16,
+) {
+  var rng = random.new(seed), state = State {}
+  (model, readings) = (simulation.any_house(edit rng), uneven_readings(edit rng))
+  state.add_readings("a", readings, now)
+  asked = 18 * 1440 + 5 * rng.below(3 * 288)
+  wake = asked + 5 * rng.below(each(24, 288, 7 * 288))
+
+  found = state.nights(model, asked, wake)
+  wanted = plain_nights(model, readings, asked, wake)
+  expect found.map(it => (it.ended, it.measured)) == wanted.map(it => (it.ended, it.measured))
+  for at, night in found {
+    expect (night.predicted - wanted[at].predicted).abs() < 1e-6
+    expect (night.factor - wanted[at].factor).abs() < 1e-6
+  }
+}
+
+test "a run that follows a silence of weeks lasts for all of it" {
+  var state = State {}
+  heaters = [(0, 0.0), (50_000, 1.0), (50_080, 1.0), (50_085, 0.0), (50_170, 1.0)]
+  state.add_readings("a", heaters.map(((at, heater)) => Reading { ..reading_at(at), heater }), now)
+  expect state.nights(brick, asked: 51_580, wake: 51_610).map(night => night.ended) == [50_080]
 }
