@@ -3,9 +3,12 @@ import cores
 import error
 import server/rules
 import server/saved_state
+import ./calibration { Calibration }
 import ./fitting { Round }
 import ./history
 import ./house { House }
+import ./model { Model }
+import ./nights
 import ./planning
 import ./protocol { Fitted, HistoryCall, Progress, Reply, rounded_error, Saved, StartCall }
 import ./refusal { Refusal }
@@ -51,21 +54,34 @@ pub fn plan_start(call: StartCall) -> Reply uses Clock.now, saved_state.Store.st
     identical(question, call.question()) and last Clock.now returned now
   }
 
-  // It uses the house's saved model and readings.
+  // It uses the house's saved model and readings, and calibrates that model only if it's asked to.
   claim before planning.plan(model, readings, _, now) {
     last State.current_model(_, call.house) returned rated
-      and identical(model, rated.model)
+      and (if call.calibrate {
+        last calibration.from_nights returned found
+          and identical(model, found.applied_to(rated.model))
+      } else {
+        identical(model, rated.model)
+      })
       and last State.readings_since(_, call.house, oldest) returned recent
       and identical(readings, recent)
       and oldest == history.oldest_remembered(model, units.minute_of(now))
   }
 
-  // The client is told of that plan.
-  claim before protocol.start_answer(plan, target, rated) {
+  // The client is told of that plan, of the saved model, and of a calibration if it asked for one.
+  claim before protocol.start_answer(plan, target, rated, calibrated) {
     identical(target, call.target)
-      and last planning.plan(model, _, _, _) returned made
+      and last planning.plan returned made
       and identical(plan, made)
-      and identical(model, rated.model)
+      and last State.current_model(_, call.house) returned current
+      and identical(rated, current)
+      and (calibrated is not none) == call.calibrate
+  }
+
+  claim before protocol.start_answer(_, _, _, calibrated) {
+    if calibrated is some(told) {
+      last calibration.from_nights returned found and identical(told, found)
+    }
   }
 
   claim if succeeds {
@@ -74,9 +90,19 @@ pub fn plan_start(call: StartCall) -> Reply uses Clock.now, saved_state.Store.st
 
   (saved, now) = (database.state(), Clock.now())
   rated = saved.current_model(call.house)
-  oldest = history.oldest_remembered(rated.model, units.minute_of(now))
-  plan = planning.plan(rated.model, saved.readings_since(call.house, oldest), call.question(), now)
-  :start(protocol.start_answer(plan, call.target, rated))
+  calibrated = if call.calibrate { calibrate(saved, call, rated.model, now) } else { none }
+  model = calibrated?.applied_to(rated.model) else rated.model
+  oldest = history.oldest_remembered(model, units.minute_of(now))
+  plan = planning.plan(model, saved.readings_since(call.house, oldest), call.question(), now)
+  :start(protocol.start_answer(plan, call.target, rated, calibrated))
+}
+
+// These readings aren't shared with the plan. How they merge may depend on where they begin, and a
+// factor of 1 has to give the same plan as no calibration.
+fn calibrate(saved: State, call: StartCall, model: Model, now: Moment) -> Calibration {
+  (minute, wake) = (units.minute_of(now), units.minute_of(call.wake))
+  readings = saved.readings_reaching(call.house, nights.oldest_needed(model, minute, wake))
+  calibration.from_nights(nights.recent(model, readings, minute, wake))
 }
 
 // Calls `report` after each round.

@@ -929,6 +929,126 @@ test "a start counts the heating before a reading that says that the heater has 
   })
 }
 
+// ## Calibrated starts
+
+const halved = Model { ..turned_up, heater_strength: 2.0 }
+
+// Returns a time of a day, for a home whose day 1 begins at the first midnight of a scene.
+fn day_at(day: Int, time: Duration) -> Moment { first_midnight + 24h * (day - 1) + time }
+
+const first_midnight = Moment.from_seconds(20_879 * 86_400)
+
+fn wait_until(time: Moment) { scenarios.wait(time - Clock.now()) }
+
+// Runs until a time, heated from 17:00 to 19:00, and perhaps from 5:00 to 7:00.
+fn run_early(edit home: Home, truth: Model, until: Moment, has_mornings: Bool = true) {
+  for minute in home.minute..units.minute_of(until) {
+    hour = minute % 1440 / 60
+    home.run(truth, 1m, is_on: (has_mornings and hour is 5..=6) or hour is 17..=18)
+  }
+}
+
+// Waits until the newest of these readings, and sends them all.
+fn catch_up(readings: [Reading]) {
+  wait_until(units.start_of(readings[readings.size - 1].minute))
+  expect field(send("a", history(1, "elm", readings)), "reply") == "saved"
+}
+
+// Returns a home whose first 14 days have been sent and fitted.
+fn fitted_home() -> Home {
+  var home = Home(units.minute_of(first_midnight), outdoor: 9.0)
+  run_early(edit home, turned_up, day_at(15, 0h))
+  catch_up(home.readings)
+  expect was_adopted(last_line(send("a", fit(2, "elm"))))
+  home
+}
+
+// Runs the home until 22:00 on a day, and sends its readings.
+fn reach_evening(edit home: Home, truth: Model, day: Int) {
+  run_early(edit home, truth, day_at(day, 22h))
+  catch_up(home.readings)
+}
+
+// Asks about a night at a steady 9 degrees, with no `calibrate`.
+fn question(readings: [Reading], wake: Moment, target: F64 = 20.0) -> json.Writer {
+  request(5, "start", "elm")
+    .put("indoor", readings[readings.size - 1].indoor)
+    .put("target", target)
+    .put("wake", wake)
+    .put("forecast", [Clock.now(), wake].map(at => forecast.Point { at, outdoor: 9.0 }))
+}
+
+fn ask_calibrated(readings: [Reading], wake: Moment, target: F64 = 20.0) -> Text {
+  send("a", question(readings, wake, target).put("calibrate", true).finish())
+}
+
+data Calibrated is json.Json { calibration: protocol.CalibrationReport }
+
+fn nights_in(answer: Str) -> List<protocol.NightReport> {
+  json.decode<Calibrated>(answer).calibration.nights
+}
+
+fn factor_in(answer: Str) -> F64 { json.decode<Calibrated>(answer).calibration.factor }
+
+fn has_factors(answer: Str, of_start: F64, of_nights: [F64]) -> Bool {
+  found = [factor_in(answer)].list() + nights_in(answer).map(night => night.factor)
+  wanted = [of_start].list() + of_nights.list()
+  found.size == wanted.size
+    and List.filled_by(found.size, at => found[at] - wanted[at]).all(miss => miss.abs() <= 0.01)
+}
+
+fn has_nights(answer: Str, days: [Int], ended: Duration) -> Bool {
+  nights_in(answer).map(night => night.ended) == days.map(day => day_at(day, ended))
+}
+
+fn starts_near(answer: Str, time: Moment) -> Bool { time - 2m <= start_in(answer) <= time + 2m }
+
+fn is_near(found: F64, degrees: F64) -> Bool { (found - degrees).abs() <= 0.05 }
+
+test "a house that doesn't change has a factor of 1, and the same start as ever" {
+  with_server(() => {
+    var home = fitted_home()
+    reach_evening(edit home, turned_up, day: 20)
+    wake = day_at(21, 7h)
+    answer = ask_calibrated(home.readings, wake)
+    expect has_factors(answer, 1.0, [1.0; 5]) and has_nights(answer, [20, 19, 18, 17, 16], 7h)
+    expect nights_in(answer).all(it => is_near(it.predicted, 24.6) and is_near(it.measured, 24.6))
+
+    plain = send("a", question(home.readings, wake).finish())
+    expect starts_near(answer, day_at(21, 6h + 16m)) and start_in(answer) == start_in(plain)
+    expect not plain.contains("calibration")
+    expect send("a", question(home.readings, wake).put("calibrate", false).finish()) == plain
+    expect field(send("a", question(home.readings, wake).put("calibrate", 1).finish()), "code")
+      == "bad_request"
+  })
+}
+
+test "a halved heater counts on its third morning, and the saved model stays as it was" {
+  with_server(() => {
+    var home = fitted_home()
+    reach_evening(edit home, halved, day: 16)
+    expect has_factors(ask_calibrated(home.readings, day_at(17, 7h)), 1.0, [
+      0.5, 0.5, 1.0, 1.0, 1.0,
+    ])
+
+    reach_evening(edit home, halved, day: 17)
+    wake = day_at(18, 7h)
+    (model, plain) = (current_model("a", "elm"), send("a", question(home.readings, wake).finish()))
+    answer = ask_calibrated(home.readings, wake)
+    expect has_factors(answer, 0.5, [0.5, 0.5, 0.5, 1.0, 1.0])
+    expect starts_near(answer, day_at(18, 3h + 16m))
+    expect is_near(indoor_at(wake, home, halved, start_in(answer)), 20.0)
+    newest = nights_in(answer)[0]
+    expect is_near(newest.predicted, 20.3) and is_near(newest.measured, 17.23)
+
+    expect model.version == 1 and (model.heater_strength - 4.0).abs() < 0.01
+    expect answer.contains(json.encode(model)) and current_model("a", "elm") == model
+    expect send("a", question(home.readings, wake).finish()) == plain
+    expect starts_near(plain, day_at(18, 5h))
+    expect is_near(indoor_at(wake, home, halved, start_in(plain)), 16.9)
+  })
+}
+
 // ## Many calls on one connection
 
 // Sends lines, and reads until `count` requests have had their last reply. Returns those replies.

@@ -1,6 +1,7 @@
 // The messages on the wire. Each is a JSON object on a line of its own.
 import format
 import json { Json }
+import ./calibration { Calibration }
 import ./forecast
 import ./house { Rated }
 import ./planning { Plan, Question }
@@ -41,6 +42,7 @@ pub data StartCall {
   target: Celsius,
   wake: Moment,
   forecast: List<forecast.Point>,
+  calibrate: Bool = false,
 }
 
 pub fn StartCall.question(self) -> Question {
@@ -112,6 +114,20 @@ pub fn model_report(rated: Rated) -> ModelReport {
   }
 }
 
+pub data CalibrationReport is Json { factor: F64, nights: List<NightReport> }
+pub data NightReport { ended: Moment, predicted: F64, measured: F64, factor: F64 }
+
+fn calibration_report(found: Calibration) -> CalibrationReport {
+  nights = found.nights.map(night => NightReport {
+    ended: units.start_of(night.ended),
+    predicted: rounded(night.predicted, 2),
+    measured: rounded(night.measured, 2),
+    factor: rounded(night.factor, 3),
+  })
+
+  CalibrationReport { factor: rounded(found.factor, 3), nights }
+}
+
 pub type Outcome = warm_enough | on_time | too_late
 
 pub data StartAnswer {
@@ -120,9 +136,15 @@ pub data StartAnswer {
   expected: F64,
   shortfall: F64? = none,
   model: ModelReport,
+  calibration: CalibrationReport?,
 }
 
-pub fn start_answer(plan: Plan, target: Celsius, rated: Rated) -> StartAnswer {
+pub fn start_answer(
+  plan: Plan,
+  target: Celsius,
+  rated: Rated,
+  calibrated: Calibration? = none,
+) -> StartAnswer {
   proved require -104.0 <= plan.expected() <= 101_000.0
   proved require if plan is :too_late(_, expected) { expected < target }
 
@@ -146,17 +168,20 @@ pub fn start_answer(plan: Plan, target: Celsius, rated: Rated) -> StartAnswer {
   claim (result.expected - plan.expected()).abs() <= 0.015_001
 
   model = model_report(rated)
+  report = calibrated.map(found => calibration_report(found))
   match plan {
     :warm_enough(expected) => StartAnswer {
       outcome: :warm_enough,
       expected: rounded(expected, 2),
       model,
+      calibration: report,
     }
     :on_time(start, expected) => StartAnswer {
       outcome: :on_time,
       start,
       expected: rounded(expected, 2),
       model,
+      calibration: report,
     }
     :too_late(start, expected) => {
       missing = rounded(target - expected, 2)
@@ -167,6 +192,7 @@ pub fn start_answer(plan: Plan, target: Celsius, rated: Rated) -> StartAnswer {
         expected: rounded(target - shortfall, 2),
         shortfall,
         model,
+        calibration: report,
       }
     }
   }
