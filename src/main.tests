@@ -1049,6 +1049,150 @@ test "a halved heater counts on its third morning, and the saved model stays as 
   })
 }
 
+test "a window on two of five mornings doesn't sway a start" {
+  with_server(() => {
+    var home = fitted_home()
+    for day in [18, 20] {
+      run_early(edit home, halved, day_at(day, 5h))
+      run_early(edit home, Model { ..halved, heat_loss: 0.65 }, day_at(day, 6h))
+    }
+
+    reach_evening(edit home, halved, day: 20)
+    answer = ask_calibrated(home.readings, day_at(21, 7h))
+    expect has_factors(answer, 0.5, [0.13, 0.5, 0.106, 0.5, 0.5])
+    expect starts_near(answer, day_at(21, 2h + 44m))
+  })
+}
+
+test "two nights are listed, but aren't enough to change a start" {
+  with_server(() => {
+    var home = fitted_home()
+    run_early(edit home, halved, day_at(21, 0h), has_mornings: false)
+    reach_evening(edit home, halved, day: 22)
+    expect has_factors(ask_calibrated(home.readings, day_at(23, 7h)), 1.0, [0.5, 0.5])
+  })
+}
+
+test "four nights give the mean of the middle two" {
+  with_server(() => {
+    var home = fitted_home()
+    run_early(edit home, turned_up, day_at(19, 0h), has_mornings: false)
+    run_early(edit home, turned_up, day_at(21, 0h))
+    reach_evening(edit home, halved, day: 22)
+    answer = ask_calibrated(home.readings, day_at(23, 7h))
+    expect has_factors(answer, 0.75, [0.5, 0.5, 1.0, 1.0])
+    expect starts_near(answer, day_at(23, 4h + 32m))
+  })
+}
+
+test "a night with a gap is passed over, and a restart changes nothing" {
+  with_server(() => {
+    var home = fitted_home()
+    run_early(edit home, halved, day_at(20, 22h))
+    catch_up(
+      home.readings.filter(it => not (day_at(19, 1h) < units.start_of(it.minute) < day_at(19, 3h)))
+    )
+    answer = ask_calibrated(home.readings, day_at(21, 7h))
+    expect has_nights(answer, [20, 18, 17, 16, 15], 7h) and has_factors(answer, 0.5, [0.5; 5])
+    expect starts_near(answer, day_at(21, 3h + 11m))
+
+    power_loss()
+    start([])
+    expect send("b", question(home.readings, day_at(21, 7h)).put("calibrate", true).finish())
+      == answer
+  })
+}
+
+test "a start's factor is at least 0.4, and a shortfall is by that strength" {
+  with_server(() => {
+    var home = fitted_home()
+    reach_evening(edit home, Model { ..turned_up, heater_strength: 1.0 }, day: 20)
+    answer = ask_calibrated(home.readings, day_at(21, 7h), target: 25.0)
+    expect has_factors(answer, 0.4, [0.25; 5])
+    expect field(answer, "outcome") == "too_late" and start_in(answer) == day_at(20, 22h + 1m)
+    expect is_near(json.parse(answer).at("expected").float(), 22.53)
+    expect is_near(json.parse(answer).at("shortfall").float(), 2.47)
+  })
+}
+
+test "a start's factor is at most 2.5" {
+  with_server(() => {
+    var home = fitted_home()
+    reach_evening(edit home, Model { ..turned_up, heater_strength: 12.0 }, day: 20)
+    expect has_factors(ask_calibrated(home.readings, day_at(21, 7h), target: 25.0), 2.5, [3.0; 5])
+  })
+}
+
+test "the nights are the heating in the six hours up to the wake time's time of day" {
+  with_server(() => {
+    var home = fitted_home()
+    reach_evening(edit home, halved, day: 20)
+    for (wake, ended, begin) in [
+      (day_at(21, 9h + 30m), 7h, day_at(21, 5h + 21m)),
+      (day_at(23, 7h), 7h, day_at(23, 27m)),
+      (day_at(21, 19h), 19h, day_at(21, 13h + 52m)),
+    ] {
+      answer = ask_calibrated(home.readings, wake)
+      expect has_nights(answer, [20, 19, 18, 17, 16], ended) and has_factors(answer, 0.5, [0.5; 5])
+      expect starts_near(answer, begin)
+    }
+
+    expect is_near(nights_in(ask_calibrated(home.readings, day_at(23, 7h)))[0].predicted, 20.33)
+    expect ask_calibrated(home.readings, day_at(21, 15h)).ends_with(`{"factor":1,"nights":[]}}`)
+  })
+}
+
+// A house that no model fits, since its walls soak up heat and give it back.
+data Walled { indoor: F64 = 20.0, walls: F64 = 20.0, heat: F64 = 0.0 }
+
+fn Walled.step(edit self, is_on: Bool) {
+  @heat += ((if is_on { 1.0 } else { 0.0 }) - @heat) / 25.0
+  from_walls = @walls - @indoor
+  @indoor += (0.12 * (9.0 - @indoor) + 0.6 * from_walls + 4.0 * @heat) / 60.0
+  @walls -= 0.12 * from_walls / 60.0
+}
+
+// Returns the temperature at `wake`, if the heater is off from this minute until `begin`.
+fn Walled.indoor_at(self, wake: Moment, begin: Moment) -> F64 {
+  var later = self
+  for minute in units.minute_of(Clock.now())..units.minute_of(wake) {
+    later.step(is_on: minute >= units.minute_of(begin))
+  }
+
+  later.indoor
+}
+
+test "a house with heavy walls is no longer warm an hour early" {
+  with_server(() => {
+    first = units.minute_of(first_midnight)
+    var house = Walled {}, heated_minutes = 0
+    var readings: List<Reading> = [
+      Reading { minute: first, indoor: 20.0, outdoor: 9.0, heater: 0.0 },
+    ]
+    for minute in first..units.minute_of(day_at(20, 22h)) {
+      is_on = minute % 1440 / 60 is 5..=21 and house.indoor < 20.0
+      house.step(is_on)
+      if is_on { heated_minutes += 1 }
+      if minute % 5 == 4 {
+        (indoor, heater) = ((house.indoor * 100.0).round() / 100.0, F64(heated_minutes) / 5.0)
+        readings.push(Reading { minute: minute + 1, indoor, outdoor: 9.0, heater })
+        heated_minutes = 0
+      }
+    }
+
+    catch_up(readings[..14 * 288 + 1])
+    expect was_adopted(last_line(send("a", fit(2, "elm"))))
+    catch_up(readings)
+
+    wake = day_at(21, 7h)
+    (answer, plain) = (ask_calibrated(readings, wake), send("a", question(readings, wake).finish()))
+    expect (factor_in(answer) - 1.6).abs() < 0.05
+    expect (house.indoor_at(wake, start_in(answer)) - 20.0).abs() < 0.4
+    expect is_about(start_in(answer) - start_in(plain), 1h)
+    expect is_near(house.indoor_at(wake, start_in(plain)), 21.7)
+  })
+}
+
 // ## Many calls on one connection
 
 // Sends lines, and reads until `count` requests have had their last reply. Returns those replies.
