@@ -1,4 +1,7 @@
-import ./simulation { brick }
+import random
+import ./planning { Question }
+import ./simulation { brick, Home }
+import ./units { Minute }
 
 fn night_with(factor: F64) -> Night { Night { ended: 0, predicted: 20.0, measured: 20.0, factor } }
 
@@ -28,4 +31,66 @@ test "only the strength is calibrated, and it stays one that a fit may find" {
   (saved, factor, planned) = each((4.0, 0.5, 2.0), (0.1, 0.4, 0.05), (50.0, 2.5, 100.0))
   expect Calibration { factor, nights: [] }.applied_to(Model { ..brick, heater_strength: saved })
     == Model { ..brick, heater_strength: planned }
+}
+
+// Returns the temperature at `wake`, if the heater is off from now until `begin`.
+fn indoor_at(wake: Minute, home: Home, truth: Model, begin: Minute) -> F64 {
+  var later = copy home
+  later.run(truth, 1m * (begin - home.minute), is_on: false)
+  later.run(truth, 1m * (wake - begin), is_on: true)
+  later.indoor
+}
+
+// The home is heated at random, or by a thermostat that may switch between readings.
+fn expect_warm_on_time(seed: u16, minutes_per_reading: Int, has_thermostat: Bool) {
+  var rng = random.new(seed)
+  var home = Home(0, outdoor: 4.0, minutes_per_reading, swing: F64(rng.below(5)))
+  truth = simulation.any_house(edit rng)
+  now = 9 * 1440 + 5 * rng.below(288)
+  if not has_thermostat { home.run_at_random(truth, now, edit rng) }
+  while home.minute < now {
+    home.run(
+      truth,
+      1m,
+      is_on: home.indoor < if home.minute % 1440 / 60 is 5..=21 { 20.0 } else { 15.0 },
+    )
+  }
+
+  // The target takes some heating, but is within reach.
+  wake = now + 30 + rng.below([90, 1440][rng.below(2)])
+  (coldest, warmest) = (indoor_at(wake, home, truth, wake), indoor_at(wake, home, truth, now))
+  target = coldest + (warmest - coldest) * (0.1 + 0.7 * rng.float())
+
+  // The sensor's hundredths may be 1% of the degree that a night needs. A switch between readings
+  // adds to that, since they don't say when it came.
+  calibrated = from_nights(nights.recent(truth, home.readings, now, wake))
+  is_blurred = has_thermostat and minutes_per_reading > 1
+  if not is_blurred { expect (calibrated.factor - 1.0).abs() < 0.012 }
+
+  question = Question {
+    indoor: home.indoor,
+    heater: 0.0,
+    target,
+    wake: units.start_of(wake),
+    forecast: home.forecast(wake),
+  }
+
+  model = calibrated.applied_to(truth)
+  begin = match planning.plan(model, home.readings, question, units.start_of(now)) {
+    :on_time(start, _) | :too_late(start, _) => units.minute_of(start)
+    :warm_enough(_) => wake
+  }
+
+  // Any plan leaves out the minute in which it's asked for.
+  slack = 0.012 * (target - coldest) + truth.heater_strength / 60.0
+  expect indoor_at(wake, home, truth, begin) > target - slack
+  expect indoor_at(wake, home, truth, min(begin + 1, wake)) < target + slack
+}
+
+test "a home that follows its model is still warm on time, and not long before" (seed: u16) {
+  expect_warm_on_time(seed, minutes_per_reading: each(1, 5), has_thermostat: each(true, false))
+}
+
+test "a quick heater is warm on time though switches between readings put its factor 1.5% out" {
+  expect_warm_on_time(30_336, minutes_per_reading: 5, has_thermostat: true)
 }

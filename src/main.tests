@@ -1142,6 +1142,58 @@ test "the nights are the heating in the six hours up to the wake time's time of 
   })
 }
 
+test "a calibrated start is refused just as a plain one is" {
+  with_server(() => {
+    home = fitted_home()
+    _ = send("a", history(1, "oak", []))
+    now = Clock.now()
+    (house, wake, code) = each(
+      ("ash", now + 8h, "unknown_house"),
+      ("oak", now + 8h, "no_model"),
+      ("elm", now, "wake_passed"),
+      ("elm", Moment.epoch(), "wake_passed"),
+      ("elm", now + 169h, "wake_too_far"),
+      ("elm", now + 24h * 2_000_000, "wake_too_far"),
+      ("elm", now + 8h, "short_forecast"),
+    )
+
+    call = request(5, "start", house)
+      .put("indoor", home.indoor)
+      .put("target", 20.0)
+      .put("wake", wake)
+      .put("forecast", List<forecast.Point>())
+      .put("calibrate", true)
+    expect field(send("a", call.finish()), "code") == code
+  })
+}
+
+test "calibrated starts don't wait for an upload or a fit, and change no other answer" {
+  with_server(() => {
+    var home = fitted_home()
+    reach_evening(edit home, halved, day: 16)
+    run_early(edit home, halved, day_at(17, 22h))
+    wait_until(day_at(17, 22h))
+    plain = question(home.readings, day_at(18, 7h)).finish()
+    calibrated = question(home.readings, day_at(18, 7h)).put("calibrate", true).finish()
+    (plain_before, calibrated_before) = (send("a", plain), send("a", calibrated))
+    expect has_factors(calibrated_before, 1.0, [0.5, 0.5, 1.0, 1.0, 1.0])
+
+    set_disk_fault(:slow(2s))
+    since = checkpoint()
+    work = [history(1, "elm", home.readings.last_items(288)), fit(2, "elm")]
+    replies = tasks.map_index(3, client => {
+      last_replies("client-{client}", work.list() + [calibrated, plain], 2)
+    })
+
+    expect checkpoint().at - since.at < 500
+    expect replies.all(pair => pair == [calibrated_before, plain_before])
+
+    // The third morning counts once it's saved.
+    expect field(last_replies("client-0", [], 1)[0], "reply") == "saved"
+    expect has_factors(send("a", calibrated), 0.5, [0.5, 0.5, 0.5, 1.0, 1.0])
+  })
+}
+
 // A house that no model fits, since its walls soak up heat and give it back.
 data Walled { indoor: F64 = 20.0, walls: F64 = 20.0, heat: F64 = 0.0 }
 

@@ -103,6 +103,14 @@ fn Home.outdoor_at(self, minute: Int) -> Celsius {
   @outdoor + @swing * (F64(minute - @readings[0].minute) / 1440.0 * tau).sin()
 }
 
+// A true forecast, with a point for each ten minutes until `end`.
+pub fn Home.forecast(self, end: Int) -> List<Point> {
+  List.filled_by((end - @minute) / 10 + 2, step => {
+    minute = @minute + 10 * step
+    Point { at: Moment.from_seconds(60 * minute), outdoor: @outdoor_at(minute) }
+  })
+}
+
 pub fn Home.run(edit self, truth: Model, time: Duration, is_on: Bool) {
   for _ in 0..time.seconds() / 60 {
     (indoor, heat) = after_minute(truth, @indoor, @heat, @outdoor_at(@minute), is_on, steps: 1)
