@@ -39,6 +39,12 @@ def check(connection, replies):
     assert fit["adopted"] and fit["model"]["lag_minutes"] > 420, fit
     assert fit["held_back_error"] < 0.1, fit
 
+    # The wake time is an hour before the house is aired, so its nights have no open window.
+    asked = time.monotonic()
+    found = ask(dict(start_call("slab", 6 * 24 + 8), calibrate=True))["calibration"]
+    print(f"a calibrated start took {(time.monotonic() - asked) * 1000:.0f} ms")
+    assert len(found["nights"]) == 5 and abs(found["factor"] - 1) < 0.05, found
+
     def time_start():
         asked = time.monotonic()
         assert ask(start_call("slab", 168))["outcome"] == "on_time"

@@ -94,6 +94,27 @@ def learn_slowest_house():
     assert fit["held_back_error"] < 0.1, fit
 
 
+def time_calibration():
+    """Asks about the slowest house's last morning of the week, an hour before it's aired."""
+    with connect() as connection:
+        connection.setsockopt(socket.IPPROTO_TCP, socket.TCP_NODELAY, 1)
+        replies = map(json.loads, connection.makefile())
+
+        def ask(calibrate):
+            question = encode(0, dict(start_call("slab", 6 * 24 + 8), calibrate=calibrate))
+            asked = time.monotonic()
+            connection.sendall(question)
+            reply = next(replies)
+            return time.monotonic() - asked, reply
+
+        plain, calibrated = (min(ask(flag)[0] for _ in range(50)) for flag in (False, True))
+        found = ask(True)[1]["calibration"]
+
+    print(f"a start took {plain * 1000:.1f} ms, or {calibrated * 1000:.1f} ms if calibrated")
+    assert len(found["nights"]) == 5 and abs(found["factor"] - 1) < 0.05, found
+    assert calibrated < 0.010
+
+
 def ask_during_fits():
     """Asks the longest question again and again, on the connection that has all the fits."""
     with connect() as connection:
@@ -141,6 +162,7 @@ try:
     upload_largest_histories()
     outrun_the_disk()
     learn_slowest_house()
+    time_calibration()
     ask_during_fits()
 
     before = models()
