@@ -22,6 +22,13 @@ pub fn from_nights(counted: [Night]) -> Calibration {
   claim identical(result.nights, counted[..min(counted.size, 5)])
   claim if counted.size < 3 { result.factor == 1.0 }
 
+  // Apart from its limits, it's a median, with at least half of those nights on each side.
+  claim if counted.size >= 3 {
+    (result.factor == 0.4 or 2 * count_at_least(result.nights, result.factor) >= result.nights.size)
+      and (result.factor == 2.5
+        or 2 * count_at_most(result.nights, result.factor) >= result.nights.size)
+  }
+
   // **One odd night** can't take the factor outside the range of the others, since there are always
   // two nights that reach it from each side. Only the factor's own limits can.
   claim if counted.size >= 3 {
