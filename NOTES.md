@@ -1,7 +1,15 @@
 # Notes
 
 ## Open questions
-None.
+- **Should a night count if its readings can't show the heater's strength?** The nights are counted
+  just as README.md says, and in two cases that can go against rule 13. In both, the house follows
+  its model, and the figures are for simulated ones.
+  - A gap ends at or shortly before the beginning of most nights, so the heat that's then on its way
+    is a guess. Three ordinary houses whose gateway was silent from 20:00 to 22:00 were about 0.2 °C
+    out, but of 600 drawn ones the worst were 3 °C cold and 13 °C warm. Such nights could be left out.
+  - The readings are coarse, next to the 1 °C that a night needs. Nine houses in ten were within
+    0.04 °C of their plain start's result with a sensor that reports tenths, or with a reading every
+    hour. With half degrees that was 0.2 °C, and the worst was 1.6 °C warm.
 
 ## Rules that must always hold
 1. I'm never told to start in the past, or partway through a minute.

@@ -21,7 +21,7 @@ in RFC 3339.
 |-|-|-|
 | `history` | `readings`, each with `at`, `indoor`, `outdoor` and `heater` | `saved`, with `readings_held` |
 | `fit` | | `progress` after each of four rounds, and then `fitted` |
-| `start` | `indoor` now, `target`, `wake`, a `forecast` of `at` and `outdoor`, and optionally `heater` now (0) | `start` |
+| `start` | `indoor` now, `target`, `wake`, a `forecast` of `at` and `outdoor`, and optionally `heater` now (0) and `calibrate` (false) | `start` |
 | `model` | | `model` |
 | `forget` | | `forgotten`, once the house's readings and model are removed |
 
@@ -83,8 +83,9 @@ stay as they were.
 Readings can't always tell weak heating from a window, so `heating_unexplained` may mean either. If a
 window was open while the heater ran, fit again after two days with it shut. If the heater has
 weakened, have it mended, or `forget` the house and send only the readings since it changed, once
-there are over four days of them. **A smaller change, or a first fit, can still get an error that's
-too low,** since the hours in which both models overrate the heater may still be set aside.
+there are over four days of them. Meanwhile, **ask for starts with `calibrate`**, which follows a
+weaker heater with no new fit. **A smaller change, or a first fit, can still get an error that's too
+low,** since the hours in which both models overrate the heater may still be set aside.
 
 **A start** has the `model` that it used, the temperature that's `expected` at the wake time, and an
 `outcome`:
@@ -108,6 +109,50 @@ taken to have been at the call's `heater` all along, which can put a slow heater
 **Any call** may end with an `error` reply, which has a `code` and a `message`. The code is
 `bad_request` or one of those in [src/refusal.stet](src/refusal.stet). If the connection ends before
 a reply, it's safe to send the request again. NOTES.md has the limits and the smaller rules.
+
+## Calibrating a start
+A house that doesn't quite follow its model misses in the same way every morning. With
+`"calibrate":true`, a start is planned with the heater strength that recent nights show. Nothing is
+saved, and `model` is still the saved one. This house's heater was halved three mornings ago, and
+without `calibrate` it would start at 05:00 and wake at 16.9 °C. Each message is really one line.
+
+    {"id":5,"call":"start","house":"elm","indoor":16.61,"target":20,"wake":"2027-03-19T07:00:00Z",
+     "forecast":[{"at":"2027-03-18T22:00:00Z","outdoor":9},{"at":"2027-03-19T07:00:00Z","outdoor":9}],
+     "calibrate":true}
+
+    {"reply":"start","id":5,"outcome":"on_time","start":"2027-03-19T03:16:00.000Z","expected":20,
+     "model":{"version":1,"heat_loss":0.05002,"heater_strength":4.001,"lag_minutes":25,"held_back_error":0.003},
+     "calibration":{"factor":0.501,"nights":[
+      {"ended":"2027-03-18T07:00:00.000Z","predicted":20.3,"measured":17.23,"factor":0.501},
+      {"ended":"2027-03-17T07:00:00.000Z","predicted":21.29,"measured":18.22,"factor":0.5},
+      {"ended":"2027-03-16T07:00:00.000Z","predicted":24.6,"measured":21.52,"factor":0.5},
+      {"ended":"2027-03-15T07:00:00.000Z","predicted":24.6,"measured":24.6,"factor":1.001},
+      {"ended":"2027-03-14T07:00:00.000Z","predicted":24.6,"measured":24.6,"factor":1.001}]}}
+
+Each of the latest seven times that are whole days before the wake time, and aren't after now, may
+give a night:
+- It `ended` with the longest run of readings with a `heater` of at least 0.95, in the six hours up
+  to that time. The later run wins a tie.
+- It begins at the last reading that's as long before that as the wake time is from now, which is
+  held to between one and twelve hours.
+- The saved model is followed from there, with nothing set aside, to give `predicted`. The night's
+  `factor` is the multiple of its strength that would have given what was `measured`.
+- It doesn't count if it has no such run or beginning, if it has a gap, or if the model's heat has
+  added under 1 °C by its end.
+
+`nights` has the newest five that count, newest first. The start's `factor` is the median of theirs,
+held to between 0.4 and 2.5, or 1 if there are under three. The plan uses the model's strength times
+that, held to the strengths that a fit may find. Factors are rounded to 0.001, and temperatures to
+0.01 °C. A factor that keeps falling may be a failing heater.
+
+**Calibrating has its limits.**
+- A change takes up to three mornings to count.
+- A window that's open on most nights counts as a weaker heater.
+- A night minimum still makes a start early.
+- A coarse sensor, sparse readings or a gap just before most nights can sway the factor, even in a
+  house that follows its model. The open question in NOTES.md has figures.
+- It's slower for a house with several readings a minute. With one every second it takes about 25 ms,
+  and other calls wait for it.
 
 ## Where a fit can go wrong
 These figures are from simulated weeks of readings.
@@ -161,7 +206,8 @@ what they do, and nothing is proved about reading or writing JSON.
 
 **Start times (rules 1 to 3)**
 - A `start` call is planned from its own values, the clock's time and its house's saved model, and
-  its answer is that plan's.
+  its answer is that plan's. With `calibrate`, the plan has the calibrated model instead, and that's
+  the model in the rest of this list.
 - A start time is a whole minute, and isn't before that time. An `on_time` start is before the wake
   time.
 - By the model's prediction, an `on_time` start reaches the target and a minute later doesn't,
@@ -176,6 +222,16 @@ what they do, and nothing is proved about reading or writing JSON.
   the prediction falls short, and `expected` is within 0.015 °C of the prediction.
 - For a house that has a model, a plan is refused only if the wake time isn't in the next week, or the
   forecast doesn't come within three hours of both ends of the night.
+
+**Calibrated starts (rules 11 and 12)**
+- A start is calibrated exactly if its call asks for that. Only the model's strength differs, which
+  is the saved one times the factor, held to between 0.05 and 100.
+- The first five of the nights that were found are used, and with under three the factor is 1.
+  Otherwise it's a median of theirs, and no one night takes it outside the range of the others. That's
+  apart from its own limits, and to within 0.00000001.
+- Finding the nights, their order and their own factors are only tested. So are that four nights give
+  just the mean of the middle two, and what the reply's `calibration` holds.
+- The code that answers a start can only read the clock and what's saved, so it changes nothing.
 
 **Adopting a model (rules 4 and 10)**
 - A fit splits its house's readings once, after they've been merged into minutes. The held-back ones
@@ -208,7 +264,9 @@ what they do, and nothing is proved about reading or writing JSON.
 
 ## What's only tested
 - That a simulated home that follows its model is warm on time and not long before, in changing
-  weather or whatever its heater has been doing.
+  weather or whatever its heater has been doing. With `calibrate` (rule 13), that's tested with a
+  reading every minute or every five, to 0.01 °C and with no gaps.
+- That the nights are those that a plain search of the whole history finds, with any gaps.
 - Rule 9: that the heating which fits and starts count stays within a minute of what was reported,
   however the readings are spaced, ordered, split or repeated. That's from the first minute that has
   two readings, and apart from gaps. Before it, each reading's time is rounded down to its minute.
@@ -226,5 +284,5 @@ what they do, and nothing is proved about reading or writing JSON.
 - That a fit which runs out of memory leaves its connection working (test/memory.py).
 - Speed. On four cores, a fit of the largest history takes about a second, and a question about a
   week ahead is answered in about 2 ms while fits are running, even for a house with a reading every
-  minute and nearly the longest lag (test/load.py). With one every second, that's about 10 ms
-  (test/every_second.py).
+  minute and nearly the longest lag (test/load.py). Calibrating adds about 1 ms. With one every
+  second, a plain start takes about 10 ms (test/every_second.py).
