@@ -1,22 +1,19 @@
 # Notes
 
 ## Open questions
-- **Should a night count if its readings can't show the heater's strength?** The nights are counted
-  just as README.md says, and in two cases that can go against rule 13. In both, the house follows
-  its model, and the figures are for simulated ones.
-  - A gap ends at or shortly before the beginning of most nights, so the heat that's then on its way
-    is a guess. Three ordinary houses whose gateway was silent from 20:00 to 22:00 were about 0.2 °C
-    out, but of 600 drawn ones the worst were 3 °C cold and 13 °C warm. Such nights could be left out.
-  - The readings are coarse, next to the 1 °C that a night needs. Nine houses in ten were within
-    0.04 °C of their plain start's result with a sensor that reports tenths, or with a reading every
-    hour. With half degrees that was 0.2 °C, and the worst was 1.6 °C warm.
+- **What should a thermostat be told once the step that it needed has passed?** Starts are meant to
+  be rounded down, but asked at 05:50 with a step of 15, a start of 05:59 would become 05:45, which
+  breaks rule 1. So the answer is `too_late`, with the next step, 06:00, and the shortfall from there.
+  That step may even be after the wake time, and `expected` is then the temperature with no heating.
 
 ## Rules that must always hold
 1. I'm never told to start in the past, or partway through a minute.
 2. If I start when I'm told to, the model expects my home to be warm on time, and I don't heat for a
-   minute longer than that takes. If my readings are up to date, a home that behaves as its model
-   says is warm on time and not long before, whether or not the heater was on when I asked.
-3. If my home can't be warm on time, I'm told so, and by how much it will fall short.
+   whole step longer than that takes. A step is a minute, unless I give my thermostat's. If my
+   readings are up to date, a home that behaves as its model says is warm on time and not much over
+   a step before, whether or not the heater was on when I asked.
+3. If my home can't be warm on time from any step that's still to come, I'm told so, and by how much
+   it will fall short.
 4. My home's model is only replaced by one that really predicts the held-back days better, at
    whatever time of day those days begin, and no model is fitted on the days that judge it. It's
    never replaced by one that only looks better because the hours that it gets wrong were left out,
@@ -43,8 +40,10 @@
 11. When I ask for a calibrated start and three nights count, one odd night never takes my factor
     outside the range of the others, apart from the factor's own limits.
 12. Calibrating changes nothing that's saved, and no other answer.
-13. If my home follows its model, a calibrated start still has it warm on time and not long before.
-    For any home, rules 1 to 3 hold for that start, by the model with its calibrated strength.
+13. If my home follows its model, a calibrated start still has it warm on time and not much over a
+    step before. There are two exceptions: a coarse sensor, and sparse readings. For any home, rules
+    1 to 3 hold for that start, by the model with its calibrated strength.
+14. Every start that I'm given is on one of my thermostat's steps.
 
 ## Other rules
 **Readings**
@@ -93,7 +92,7 @@
 - The heater is taken to be off until the start, so a thermostat that holds a night minimum will be
   warm a little early.
 - The server's clock says what's past. The earliest start is the first whole minute that's over a
-  second away, which leaves time for the answer to arrive.
+  second away, which leaves time for the answer to arrive. A step before that minute has passed.
 - The call's `indoor` is taken to hold until that minute, so a prediction leaves out up to 61 seconds.
 - A reading's age counts in whole minutes, so one from the current minute is never dated after now.
 - At a house's first reading, and at the first after a gap, the heat that's reaching the room is taken
@@ -107,7 +106,9 @@
 - The nights' times count back from the wake time's minute, so the latest is at least a day before it.
 - A reading that's exactly six hours before such a time is outside its six hours. The first one inside
   them lasts all the minutes since the one before it, even across a gap. A house's first lasts none.
-- A gap doesn't break a run. It only rules a night out if it's between its beginning and its end.
+- A gap doesn't break a run. It rules a night out if it's between its beginning and its end, or if
+  it ends at the beginning or under five lags before it. That's the saved lag, before any rounding.
+- A gap ends at the first reading after it. The time before a house's first reading isn't a gap.
 - Between two readings, the outdoor temperature is taken to be their mean, as it is in a fit.
 - The reply's `factor` is the start's, even where the limits on a strength hold the plan to less.
 
