@@ -138,7 +138,8 @@ give a night:
 - The saved model is followed from there, with nothing set aside, to give `predicted`. The night's
   `factor` is the multiple of its strength that would have given what was `measured`.
 - It doesn't count if it has no such run or beginning, if it has a gap, or if the model's heat has
-  added under 1 °C by its end.
+  added under 1 °C by its end. Nor does it if a gap ends at its beginning or under five of the model's
+  lags before it, since the heat that was then on its way is a guess.
 
 `nights` has the newest five that count, newest first. The start's `factor` is the median of theirs,
 held to between 0.4 and 2.5, or 1 if there are under three. The plan uses the model's strength times
@@ -149,8 +150,11 @@ that, held to the strengths that a fit may find. Factors are rounded to 0.001, a
 - A change takes up to three mornings to count.
 - A window that's open on most nights counts as a weaker heater.
 - A night minimum still makes a start early.
-- A coarse sensor, sparse readings or a gap just before most nights can sway the factor, even in a
-  house that follows its model. The open question in NOTES.md has figures.
+- A house whose gateway is silent every evening may have no nights that count, and so a factor of 1.
+- A coarse sensor or sparse readings can sway the factor, even in a house that follows its model.
+  They're rule 13's exceptions. Nine simulated houses in ten were within 0.04 °C of their plain
+  start's result with a sensor that reports tenths, or with a reading every hour. With half degrees
+  that was 0.2 °C, and the worst was 1.6 °C warm.
 - It's slower for a house with several readings a minute. With one every second it takes about 25 ms,
   and other calls wait for it.
 

@@ -1103,6 +1103,46 @@ test "a night with a gap is passed over, and a restart changes nothing" {
   })
 }
 
+// Leaves out the readings between two times of each of some days.
+fn silenced(readings: [Reading], days: [Int], from: Duration, to: Duration) -> List<Reading> {
+  readings.filter(reading => {
+    not days.any(day => day_at(day, from) < units.start_of(reading.minute) < day_at(day, to))
+  })
+}
+
+test "a night that begins under five lags after a gap is passed over" {
+  with_server(() => {
+    var home = fitted_home()
+    run_early(edit home, turned_up, day_at(20, 22h))
+    (gap_end, days) = each((20h, [19, 18, 17, 16, 15]), (19h + 50m, [20, 19, 18, 17, 16]))
+    catch_up(silenced(home.readings, [19], 18h, gap_end))
+    answer = ask_calibrated(home.readings, day_at(21, 7h), target: 21.0)
+    expect has_nights(answer, days, 7h) and has_factors(answer, 1.0, [1.0; 5])
+  })
+}
+
+test "a floor-heated house whose gateway is silent each evening is still warm on time" {
+  with_server(() => {
+    floor = Model { heat_loss: 0.05, heater_strength: 2.0, lag_minutes: 150.0 }
+    var home = Home(units.minute_of(first_midnight), outdoor: 9.0)
+    for minute in home.minute..units.minute_of(day_at(20, 22h)) {
+      time = 1m * (minute % 1440)
+      home.run(floor, 1m, is_on: 4h <= time < 7h or 17h <= time < 21h + 30m)
+    }
+
+    catch_up(home.readings[..14 * 288 + 1])
+    expect was_adopted(last_line(send("a", fit(2, "elm"))))
+    catch_up(silenced(home.readings, [15, 16, 17, 18, 19], 20h, 22h))
+
+    wake = day_at(21, 7h)
+    answer = ask_calibrated(home.readings, wake, target: 22.0)
+    expect has_nights(answer, [15, 14], 7h) and has_factors(answer, 1.0, [1.0; 2])
+    expect day_at(21, 4h + 9m) <= start_in(answer) <= day_at(21, 4h + 11m)
+    expect start_in(answer) == start_in(send("a", question(home.readings, wake, 22.0).finish()))
+    expect is_near(indoor_at(wake, home, floor, start_in(answer)), 22.0)
+  })
+}
+
 test "a start's factor is at least 0.4, and a shortfall is by that strength" {
   with_server(() => {
     var home = fitted_home()

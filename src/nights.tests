@@ -42,14 +42,24 @@ test "a run has only the readings of the six hours, but the first lasts since th
   expect run_end([(700, 1.0), (710, 0.0), (711, 1.0)]) == 711
 }
 
-fn counts(minutes: [Int], notice_minutes: Int) -> Bool {
-  night_ending(quick, minutes.map(minute => heated(minute, 1.0)), notice_minutes) is not none
+fn counts(minutes: [Int], notice_minutes: Int, model: Model = quick) -> Bool {
+  night_ending(model, minutes.map(minute => heated(minute, 1.0)), notice_minutes) is not none
 }
 
 test "a night needs a beginning, and no gap after it" {
   expect counts([0, 60], 60) and not counts([1, 60], 60)
   expect counts([0, 90, 100], 60) and not counts([0, 91, 100], 60)
-  expect counts([0, 200, 260], 60) and not counts([0, 200, 260], 61)
+  expect counts([0, 200, 210, 270], 60) and not counts([0, 200, 210, 270], 71)
+}
+
+test "a night doesn't count if a gap ends at its beginning, or under five lags before it" {
+  expect counts([0, 90, 150], 60) and not counts([0, 91, 151], 60)
+  expect counts([0, 200, 205, 265], 60) and not counts([0, 200, 204, 264], 60)
+
+  // The lag isn't rounded, and it's the newest gap that matters.
+  slower = Model { ..quick, lag_minutes: 2.1 }
+  expect counts([0, 200, 211, 271], 60, slower) and not counts([0, 200, 210, 270], 60, slower)
+  expect not counts([0, 200, 400, 405, 410, 470], 60, slower)
 }
 
 test "a night needs a degree from the model's heat, whatever was measured" {

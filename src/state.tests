@@ -435,8 +435,10 @@ fn plain_nights(model: Model, readings: [Reading], asked: Int, wake: Int) -> Lis
     end = try plain_end(readings, time)
     latest = readings[end].minute - min(max(wake - asked, 60), 720)
     beginning = try readings.find_last_where(reading => reading.minute <= latest)
-    for at in beginning..end {
-      if readings[at + 1].minute - readings[at].minute > 90 { return none }
+    for at in 0..end {
+      if readings[at + 1].minute - readings[at].minute <= 90 { continue }
+      minutes_before = readings[beginning].minute - readings[at + 1].minute
+      if at >= beginning or F64(minutes_before) / model.lag_minutes < 5.0 { return none }
     }
 
     unheated = plain_prediction(model, 0.0, readings[..end + 1], beginning)
@@ -473,7 +475,10 @@ test "the readings that a start fetches give the nights that a plain search of t
 
 test "a run that follows a silence of weeks lasts for all of it" {
   var state = State {}
-  heaters = [(0, 0.0), (50_000, 1.0), (50_080, 1.0), (50_085, 0.0), (50_170, 1.0)]
+  heaters = [(0, 0.0), (50_000, 1.0), (50_020, 1.0), (50_080, 1.0), (50_085, 0.0), (50_170, 1.0)]
   state.add_readings("a", heaters.map(((at, heater)) => Reading { ..reading_at(at), heater }), now)
-  expect state.nights(brick, asked: 51_580, wake: 51_610).map(night => night.ended) == [50_080]
+
+  // The night begins at 50,020, which is five of this heater's lags after the silence.
+  quick = Model { ..brick, lag_minutes: 4.0 }
+  expect state.nights(quick, asked: 51_580, wake: 51_610).map(night => night.ended) == [50_080]
 }
