@@ -3,7 +3,7 @@ import ./forecast
 import ./history
 import ./model { is_weather, Model, Room }
 import ./refusal { Refusal }
-import ./units { Celsius, Minute, Power, Reading }
+import ./units { Celsius, Minute, Power, Reading, StepMinutes }
 
 const max_notice = 7 * 24h
 
@@ -17,6 +17,7 @@ pub data Question {
   target: Celsius,
   wake: Moment,
   forecast: List<forecast.Point>,
+  step_minutes: StepMinutes = 1,
 }
 
 // `expected` is the temperature at the wake time, if the plan is followed.
@@ -38,22 +39,29 @@ pub fn plan(model: Model, readings: [Reading], question: Question, now: Moment) 
     start >= now and start.micros() % 60_000_000 == 0
   }
 
+  // **Steps.** Every start is a multiple of the thermostat's step past the hour.
+  claim if succeeds and (result is :on_time(start, _) | :too_late(start, _)) {
+    units.minute_of(start).floor_mod(60) % question.step_minutes == 0
+  }
+
   // Nobody is told that they'll be warm by heating that starts after they wake.
   claim if succeeds and result is :on_time(start, _) { start < question.wake }
 
-  // **On time.** In the question's weather, the start reaches the target, and a minute later
+  // **On time.** In the question's weather, the start reaches the target, and a step later
   // wouldn't.
   claim if succeeds and result is :on_time(start, expected) {
     minute = units.minute_of(start)
     identical(expected, predicted(model, readings, question, now, minute))
       and expected >= question.target
-      and not (predicted(model, readings, question, now, minute + 1) >= question.target)
+      and not (predicted(model, readings, question, now, minute + question.step_minutes)
+        >= question.target)
   }
 
-  // **Too late.** The house is only given up on if the earliest start falls short too.
+  // **Too late.** The house is only given up on if the first step that's left falls short too.
   claim if succeeds and result is :too_late(start, expected) {
-    units.minute_of(start) == earliest_start(now)
-      and identical(expected, predicted(model, readings, question, now, earliest_start(now)))
+    minute = units.minute_of(start)
+    earliest_start(now) <= minute < earliest_start(now) + question.step_minutes
+      and identical(expected, predicted(model, readings, question, now, minute))
       and not (expected >= question.target)
   }
 
@@ -86,7 +94,7 @@ pub fn plan(model: Model, readings: [Reading], question: Question, now: Moment) 
   outdoor = forecast.by_minute(question.forecast, first, minutes_left)
   heat = history.heat_at(model, readings, question.heater, units.minute_of(now))
   room = Room { unheated: question.indoor, heat }
-  Night { model, room, first, outdoor }.latest_start(question.target)
+  Night { model, room, first, outdoor }.latest_start(question.target, question.step_minutes)
 }
 
 // The first whole minute that's over a second away.
@@ -152,19 +160,20 @@ fn Night.wake(self) -> Minute { @first + @outdoor.size }
 
 fn Night.is_warm(self, start: Minute, target: Celsius) -> Bool { @indoor_at_wake(start) >= target }
 
-fn Night.latest_start(self, target: Celsius) -> Plan {
-  // **On time.** The start reaches the target, and a minute later wouldn't.
+fn Night.latest_start(self, target: Celsius, step: StepMinutes) -> Plan {
+  // **On time.** The start reaches the target, and a step later wouldn't.
   claim if result is :on_time(start, expected) {
     minute = units.minute_of(start)
     identical(expected, @indoor_at_wake(minute))
       and expected >= target
-      and not (@indoor_at_wake(minute + 1) >= target)
+      and not (@indoor_at_wake(minute + step) >= target)
   }
 
-  // **Too late.** The house is only given up on if the earliest start falls short too.
+  // **Too late.** The house is only given up on if the first step that's left falls short too.
   claim if result is :too_late(start, expected) {
-    start == units.start_of(@first)
-      and identical(expected, @indoor_at_wake(@first))
+    minute = units.minute_of(start)
+    @first <= minute < @first + step
+      and identical(expected, @indoor_at_wake(minute))
       and not (expected >= target)
   }
 
@@ -174,18 +183,21 @@ fn Night.latest_start(self, target: Celsius) -> Plan {
   }
 
   if @is_warm(@wake(), target) { return :warm_enough(@indoor_at_wake(@wake())) }
-  if not @is_warm(@first, target) {
-    return :too_late(units.start_of(@first), @indoor_at_wake(@first))
+
+  // These count steps. Searching only those that are left rounds a start down, but never into the
+  // past.
+  var early = @first.ceil_div(step), late = @wake().ceil_div(step)
+  if not @is_warm(early * step, target) {
+    return :too_late(units.start_of(early * step), @indoor_at_wake(early * step))
   }
 
-  var early = @first, late = @wake()
   while late - early > 1 {
-    invariant @first <= early < late <= @wake()
-    invariant @is_warm(early, target) and not @is_warm(late, target)
+    invariant @first.ceil_div(step) <= early < late <= @wake().ceil_div(step)
+    invariant @is_warm(early * step, target) and not @is_warm(late * step, target)
 
     middle = early + (late - early) / 2
-    if @is_warm(middle, target) { early = middle } else { late = middle }
+    if @is_warm(middle * step, target) { early = middle } else { late = middle }
   }
 
-  :on_time(units.start_of(early), @indoor_at_wake(early))
+  :on_time(units.start_of(early * step), @indoor_at_wake(early * step))
 }

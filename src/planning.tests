@@ -70,7 +70,7 @@ test "the search finds the same start as trying every minute" (
   starts = List.filled_by(outdoor.size + 1, offset => 100 + offset)
   latest = starts.last_where(start => night.indoor_at_wake(start) >= target)
 
-  match night.latest_start(target) {
+  match night.latest_start(target, step: 1) {
     :warm_enough(_) => expect latest == night.wake()
     :on_time(start, _) => expect latest == units.minute_of(start)
     :too_late(_, _) => expect latest is none
@@ -101,6 +101,66 @@ test "a plan follows the forecast through a night of changing weather" (seed: u1
     }
     :too_late(start, expected) => {
       expect target > warmest and start == earliest and (expected - warmest).abs() < 1e-9
+    }
+  }
+}
+
+// ## A thermostat's steps
+
+// With no step, this house has to start between 5:46 and 5:59.
+fn plan_in_steps(step_minutes: StepMinutes, now: Duration, wake: Duration = 7h) -> Plan {
+  asked = Question { ..question(19.2, 20.0, midnight + wake), step_minutes }
+  plan(house, [], asked, midnight + now)
+}
+
+test "a start is rounded down to a step, unless that step has passed or is about to" {
+  expect plan_in_steps(1, 5h + 44m) is :on_time(start, _) and 5h + 45m < start - midnight < 6h
+  expect plan_in_steps(15, 5h + 44m + 58s) is :on_time(start, _) and start == midnight + 5h + 45m
+
+  now = each(5h + 44m + 59s, 5h + 45m, 5h + 46m)
+  expect plan_in_steps(1, now) is :on_time(_, _)
+  expect plan_in_steps(15, now) is :too_late(start, expected)
+    and start == midnight + 6h
+    and 19.5 < expected < 20.0
+}
+
+test "with no step left before the wake time, the house is expected to be as cold as with no heat" {
+  wake = each(6h + 40m, 7h)
+  expect plan_in_steps(60, now: 6h + 9m, wake) is :too_late(start, expected)
+    and start == midnight + 7h
+    and (expected - exact_indoor(19.2, (wake - 6h - 10m).float_seconds() / 3600.0, 0.0)).abs()
+      < 0.01
+}
+
+// It may be asked at any second, and half of the nights are under an hour.
+test "a stepped plan is the plain one rounded down, or else starts on the next step" (seed: u16) {
+  var rng = random.new(seed)
+  truth = simulation.any_house(edit rng)
+  weather = Weather { from: midnight, hourly: List.filled_by(16, _ => 25.0 * rng.float() - 15.0) }
+  earliest = midnight + 1m * (1 + rng.below(120))
+  (now, wake) =
+    (earliest - 2s - 1s * rng.below(58), earliest + 1m * rng.below([60, 720][rng.below(2)]))
+  coldest = weather.indoor_at(wake, truth, 18.0, earliest, start: wake)
+  warmest = weather.indoor_at(wake, truth, 18.0, earliest, start: earliest)
+  target = coldest + (warmest - coldest + 0.001) * (1.2 * rng.float() - 0.1)
+
+  asked = Question { indoor: 18.0, heater: 0.0, target, wake, forecast: weather.forecast() }
+  plain = plan(truth, [], asked, now)
+  for step_minutes in [1, 2, 3, 4, 5, 6, 10, 12, 15, 20, 30, 60] {
+    (step, stepped_plan) =
+      (1m * step_minutes, plan(truth, [], Question { ..asked, step_minutes }, now))
+    if plain is :on_time(unrounded, _) | :too_late(unrounded, _) {
+      rounded = unrounded.round_down(step)
+      wanted = if rounded >= earliest { rounded } else { rounded + step }
+      reached = weather.indoor_at(wake, truth, 18.0, earliest, wanted)
+      expect (stepped_plan is :on_time(_, _)) == (plain is :on_time(_, _) and wanted == rounded)
+      expect (stepped_plan is :on_time(_, _)) == (reached >= target)
+      expect (stepped_plan is :on_time(start, expected) | :too_late(start, expected))
+        and start == wanted
+        and (expected - reached).abs() < 1e-9
+      expect weather.indoor_at(wake, truth, 18.0, earliest, wanted + step) < target
+    } else {
+      expect stepped_plan == plain
     }
   }
 }
