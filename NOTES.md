@@ -93,6 +93,7 @@
   warm a little early.
 - The server's clock says what's past. The earliest start is the first whole minute that's over a
   second away, which leaves time for the answer to arrive. A step before that minute has passed.
+- Like an `id`, `step_minutes` is written without a point, so `15.0` is a `bad_request`.
 - The call's `indoor` is taken to hold until that minute, so a prediction leaves out up to 61 seconds.
 - A reading's age counts in whole minutes, so one from the current minute is never dated after now.
 - At a house's first reading, and at the first after a gap, the heat that's reaching the room is taken

@@ -21,7 +21,7 @@ in RFC 3339.
 |-|-|-|
 | `history` | `readings`, each with `at`, `indoor`, `outdoor` and `heater` | `saved`, with `readings_held` |
 | `fit` | | `progress` after each of four rounds, and then `fitted` |
-| `start` | `indoor` now, `target`, `wake`, a `forecast` of `at` and `outdoor`, and optionally `heater` now (0) and `calibrate` (false) | `start` |
+| `start` | `indoor` now, `target`, `wake`, a `forecast` of `at` and `outdoor`, and optionally `heater` now (0), `calibrate` (false) and `step_minutes` (1) | `start` |
 | `model` | | `model` |
 | `forget` | | `forgotten`, once the house's readings and model are removed |
 
@@ -92,9 +92,20 @@ low,** since the hours in which both models overrate the heater may still be set
 
 | `outcome` | What to do |
 |-|-|
-| `on_time` | Heat at full power from `start`, the latest minute that reaches the target |
-| `too_late` | Heat from `start`, the first minute possible, and expect to be `shortfall` °C under the target |
+| `on_time` | Heat at full power from `start`, the latest step that reaches the target |
+| `too_late` | Heat from `start`, the first step that's still to come, and expect to be `shortfall` °C under the target |
 | `warm_enough` | Nothing, so there's no `start` |
+
+**A step** is a minute, unless the call has `step_minutes`, for a thermostat that can only be
+scheduled on the quarter hour, say. That's a whole number from 1 to 60 that divides 60. The steps are
+the multiples of it past the hour **in UTC**, whatever offset `wake` is written with, so at +05:30 a
+step of 60 falls on the half hour. The wake time needn't be on one. The start is rounded down, as from
+05:59 to 05:45 with 15, and `expected` is for full heating from there, so it may be over the target.
+
+**Ask before the step that you need has passed,** since a start is never in the past. Asked at 05:50,
+that house is `too_late`, with a start of 06:00 and the shortfall from then. That's so even if its
+heater came on at 05:45, since the heater is taken to be off until the start. If no step is left before
+the wake time, the start is still the next one, and `expected` is the temperature with no heating.
 
 Any two points of a forecast are joined by a straight line, however far apart they are, so one with a
 long hole gets no warning.
@@ -144,7 +155,8 @@ give a night:
 `nights` has the newest five that count, newest first. The start's `factor` is the median of theirs,
 held to between 0.4 and 2.5, or 1 if there are under three. The plan uses the model's strength times
 that, held to the strengths that a fit may find. Factors are rounded to 0.001, and temperatures to
-0.01 °C. A factor that keeps falling may be a failing heater.
+0.01 °C. A factor that keeps falling may be a failing heater. With `step_minutes`, it's the calibrated
+start that's rounded, and the factor and the nights are the same.
 
 **Calibrating has its limits.**
 - A change takes up to three mornings to count.

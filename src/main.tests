@@ -1285,6 +1285,139 @@ test "a house with heavy walls is no longer warm an hour early" {
   })
 }
 
+// ## A thermostat's steps
+
+// Returns a home that hasn't changed since its fit, at 22:00 on day 20.
+fn unchanged_home() -> Home {
+  var home = fitted_home()
+  reach_evening(edit home, turned_up, day: 20)
+  home
+}
+
+fn ask_in_steps(home: Home, wake: Moment, target: F64, step: Int) -> Text {
+  send("a", question(home.readings, wake, target).put("step_minutes", step).finish())
+}
+
+fn expects(answer: Str, outcome: Str, degrees: F64) -> Bool {
+  field(answer, "outcome") == outcome
+    and is_near(json.parse(answer).at("expected").float(), degrees)
+}
+
+fn is_on_time(answer: Str, begin: Moment, degrees: F64) -> Bool {
+  expects(answer, "on_time", degrees) and start_in(answer) == begin
+}
+
+test "a start is rounded down to a step, and the temperature that's expected is from there" {
+  with_server(() => {
+    (home, wake) = (unchanged_home(), day_at(21, 7h))
+    plain = send("a", question(home.readings, wake, 21.0).finish())
+    expect is_on_time(plain, day_at(21, 5h + 59m), 21.0)
+    expect ask_in_steps(home, wake, 21.0, step: 1) == plain
+
+    for (step, minutes, degrees) in [
+      (5, 55, 21.24),
+      (15, 45, 21.85),
+      (20, 40, 22.15),
+      (30, 30, 22.76),
+      (60, 0, 24.61),
+    ] {
+      expect is_on_time(
+        ask_in_steps(home, wake, 21.0, step),
+        day_at(21, 5h + 1m * minutes),
+        degrees,
+      )
+    }
+  })
+}
+
+test "a start that's already on a step stays" {
+  with_server(() => {
+    (home, wake) = (unchanged_home(), day_at(21, 7h))
+    plain = send("a", question(home.readings, wake, 20.92).finish())
+    expect is_on_time(plain, day_at(21, 6h), 20.95)
+    for step in [15, 60] { expect ask_in_steps(home, wake, 20.92, step) == plain }
+  })
+}
+
+test "steps are in UTC, wherever the wake time is" {
+  with_server(() => {
+    (home, wake) = (unchanged_home(), day_at(21, 7h + 10m))
+    expect start_in(send("a", question(home.readings, wake, 21.0).finish())) == day_at(21, 6h + 7m)
+    expect is_on_time(ask_in_steps(home, wake, 21.0, step: 15), day_at(21, 6h), 21.46)
+
+    call = question(home.readings, day_at(21, 7h), 21.0).put("step_minutes", 60).finish()
+    in_india = call.replace("T07:00:00.000Z", "T12:30:00+05:30")
+    expect in_india != call and is_on_time(send("a", in_india), day_at(21, 5h), 24.61)
+  })
+}
+
+test "a house that's warm enough gets no start, whatever its step" {
+  with_server(() => {
+    answer = ask_in_steps(unchanged_home(), day_at(21, 7h), 16.0, step: 15)
+    expect expects(answer, "warm_enough", 18.45) and not answer.contains(`"start":`)
+  })
+}
+
+test "a step has to be a whole number of minutes that divides an hour" {
+  with_server(() => {
+    (home, wake) = (unchanged_home(), day_at(21, 7h))
+    call = question(home.readings, wake, 16.0).put("step_minutes", "STEP").finish()
+    for step in [
+      "0",
+      "-15",
+      "7",
+      "45",
+      "120",
+      "7.5",
+      `"15"`,
+      "null",
+      "true",
+      "-9223372036854775808",
+    ] {
+      expect field(send("a", call.replace(`"STEP"`, step)), "code") == "bad_request"
+    }
+
+    taken = List.filled_by(61, step => step).filter(step => {
+      field(ask_in_steps(home, wake, 21.0, step), "reply") == "start"
+    })
+
+    expect taken == [1, 2, 3, 4, 5, 6, 10, 12, 15, 20, 30, 60]
+  })
+}
+
+test "it's the calibrated start that's rounded, and the calibration is the same" {
+  with_server(() => {
+    var home = fitted_home()
+    reach_evening(edit home, halved, day: 17)
+    wake = day_at(18, 7h)
+    unrounded = ask_calibrated(home.readings, wake)
+    expect is_on_time(unrounded, day_at(18, 3h + 16m), 20.0)
+
+    call = question(home.readings, wake).put("calibrate", true).put("step_minutes", 30)
+    answer = send("a", call.finish())
+    expect is_on_time(answer, day_at(18, 3h), 20.45) and (factor_in(answer) - 0.5).abs() <= 0.01
+    expect json.decode<Calibrated>(answer) == json.decode<Calibrated>(unrounded)
+  })
+}
+
+test "a thermostat that has missed its step is given the next one, and told how cold it'll be" {
+  with_server(() => {
+    var home = unchanged_home()
+    home.run(turned_up, 7h + 50m, is_on: false)
+    catch_up(home.readings)
+    wake = day_at(21, 7h)
+    expect is_on_time(ask_in_steps(home, wake, 21.3, step: 1), day_at(21, 5h + 54m), 21.3)
+
+    // No step would have been soon enough for the higher target.
+    reached = indoor_at(wake, home, turned_up, day_at(21, 6h))
+    for target in [21.3, 30.0] {
+      answer = ask_in_steps(home, wake, target, step: 15)
+      expect expects(answer, "too_late", reached) and start_in(answer) == day_at(21, 6h)
+      expect is_near(json.parse(answer).at("shortfall").float(), target - reached)
+    }
+  })
+}
+
 // ## Many calls on one connection
 
 // Sends lines, and reads until `count` requests have had their last reply. Returns those replies.

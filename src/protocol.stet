@@ -6,7 +6,7 @@ import ./forecast
 import ./house { Rated }
 import ./planning { Plan, Question }
 import ./refusal { Refusal }
-import ./units { Celsius, Power, Reading }
+import ./units { Celsius, Power, Reading, StepMinutes }
 
 pub type HouseName = Text where 1 <= it.size <= 128
 
@@ -43,13 +43,22 @@ pub data StartCall {
   wake: Moment,
   forecast: List<forecast.Point>,
   calibrate: Bool = false,
+  step_minutes: StepMinutes = 1,
 }
 
 pub fn StartCall.question(self) -> Question {
   claim identical((result.indoor, result.heater, result.target), (@indoor, @heater, @target))
   claim result.wake == @wake and identical(result.forecast, @forecast)
+  claim result.step_minutes == @step_minutes
 
-  Question { indoor: @indoor, heater: @heater, target: @target, wake: @wake, forecast: @forecast }
+  Question {
+    indoor: @indoor,
+    heater: @heater,
+    target: @target,
+    wake: @wake,
+    forecast: @forecast,
+    step_minutes: @step_minutes,
+  }
 }
 
 // `id` is none if the line isn't a JSON object with an id.

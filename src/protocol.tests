@@ -8,6 +8,15 @@ test "a tiny shortfall isn't rounded away" {
   expect answer.shortfall == 0.01 and answer.expected == 19.99
 }
 
+test "a step that doesn't divide an hour is explained" {
+  line = `{"id":1,"call":"start","house":"elm","indoor":18,"target":20,`
+    + `"wake":"2027-01-09T07:00:00Z","forecast":[],"step_minutes":45}`
+  expect parse(line) fails BadRequest {
+    id: 1,
+    problem: `"step_minutes": must be 1 to 60 and divide 60`,
+  }
+}
+
 test "an answer is one line of JSON" {
   answer = start_answer(:too_late(Moment.from_seconds(3_660), 17.654), 20.0, rated)
   expect reply_line(4, :start(answer))

@@ -14,7 +14,7 @@ pub type Second = Int where 0 <= it < 60
 
 // How far apart the times are that a thermostat can be scheduled for. Each hour of UTC has one at
 // its start, so they're the Minutes that this divides.
-pub type StepMinutes = Int where 1 <= it <= 60 and 60 % it == 0
+pub type StepMinutes = Int where 1 <= it <= 60 and 60 % it == 0, "must be 1 to 60 and divide 60"
 
 pub const minutes_per_day = 24 * 60
 const micros_per_minute = 60_000_000
