@@ -127,6 +127,16 @@ spec fn room_after(model: Model, room: Room, outdoor: [F64], minutes_off: Int) -
   stepped(model, before, latest, if outdoor.size <= minutes_off { 0.0 } else { 1.0 })
 }
 
+// A start at the wake time or after it leaves the heater off all night, whenever it is.
+proof fn late_starts_give_no_heat(model: Model, room: Room, outdoor: [F64], one: Int, other: Int) {
+  require one >= outdoor.size, other >= outdoor.size
+  claim identical(room_after(model, room, outdoor, one), room_after(model, room, outdoor, other))
+
+  if outdoor.size > 0 {
+    late_starts_give_no_heat(model, room, outdoor[..outdoor.size - 1], one, other)
+  }
+}
+
 fn stepped(model: Model, room: Room, outdoor: F64, heater: Power) -> Room {
   var next = room
   model.step(edit next, outdoor, heater)
@@ -140,9 +150,13 @@ spec fn Night.is_in_range(self) -> Bool {
   @room.is_in_range() and every outdoor in @outdoor { is_weather(outdoor) }
 }
 
+spec fn Night.predicted(self, start: Int) -> F64 {
+  room_after(@model, @room, @outdoor, start - @first).indoor()
+}
+
 // Returns the temperature at the wake time, if the heater is off until `start` and then at full.
 fn Night.indoor_at_wake(self, start: Minute) -> F64 {
-  claim identical(result, room_after(@model, @room, @outdoor, start - @first).indoor())
+  claim identical(result, @predicted(start))
   claim if @is_in_range() { -104.0 <= result <= 101_000.0 }
 
   var room = @room
@@ -161,43 +175,52 @@ fn Night.wake(self) -> Minute { @first + @outdoor.size }
 fn Night.is_warm(self, start: Minute, target: Celsius) -> Bool { @indoor_at_wake(start) >= target }
 
 fn Night.latest_start(self, target: Celsius, step: StepMinutes) -> Plan {
+  // The start is a step that's still to come. If it's on time, it's before the wake time.
+  claim if result is :on_time(start, _) | :too_late(start, _) {
+    minute = units.minute_of(start)
+    start == units.start_of(minute) and minute >= @first and minute % step == 0
+  }
+
+  claim if result is :on_time(start, _) { units.minute_of(start) < @wake() }
+
   // **On time.** The start reaches the target, and a step later wouldn't.
   claim if result is :on_time(start, expected) {
     minute = units.minute_of(start)
-    identical(expected, @indoor_at_wake(minute))
+    identical(expected, @predicted(minute))
       and expected >= target
-      and not (@indoor_at_wake(minute + step) >= target)
+      and not (@predicted(minute + step) >= target)
   }
 
   // **Too late.** The house is only given up on if the first step that's left falls short too.
   claim if result is :too_late(start, expected) {
     minute = units.minute_of(start)
     @first <= minute < @first + step
-      and identical(expected, @indoor_at_wake(minute))
+      and identical(expected, @predicted(minute))
       and not (expected >= target)
   }
 
   // Nobody is left unheated in a house that's expected to be cold.
   claim if result is :warm_enough(expected) {
-    identical(expected, @indoor_at_wake(@wake())) and expected >= target
+    identical(expected, @predicted(@wake())) and expected >= target
   }
 
   if @is_warm(@wake(), target) { return :warm_enough(@indoor_at_wake(@wake())) }
 
-  // These count steps. Searching only those that are left rounds a start down, but never into the
-  // past.
-  var early = @first.ceil_div(step), late = @wake().ceil_div(step)
-  if not @is_warm(early * step, target) {
-    return :too_late(units.start_of(early * step), @indoor_at_wake(early * step))
+  // Searching only the steps that are left rounds a start down, but never into the past.
+  var early = @first.round_up(step), late = @wake().round_up(step)
+  if not @is_warm(early, target) {
+    return :too_late(units.start_of(early), @indoor_at_wake(early))
   }
 
-  while late - early > 1 {
-    invariant @first.ceil_div(step) <= early < late <= @wake().ceil_div(step)
-    invariant @is_warm(early * step, target) and not @is_warm(late * step, target)
+  proof late_starts_give_no_heat(@model, @room, @outdoor, late - @first, @outdoor.size)
+  while late - early > step {
+    invariant @first <= early < late < @wake() + step and early % step == 0 and late % step == 0
+    invariant @predicted(early) >= target and not (@predicted(late) >= target)
 
-    middle = early + (late - early) / 2
-    if @is_warm(middle * step, target) { early = middle } else { late = middle }
+    middle = early + (late - early) / step / 2 * step
+    if @is_warm(middle, target) { early = middle } else { late = middle }
   }
 
-  :on_time(units.start_of(early * step), @indoor_at_wake(early * step))
+  prove late == early + step by { cases step }
+  :on_time(units.start_of(early), @indoor_at_wake(early))
 }
