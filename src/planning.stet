@@ -221,6 +221,6 @@ fn Night.latest_start(self, target: Celsius, step: StepMinutes) -> Plan {
     if @is_warm(middle, target) { early = middle } else { late = middle }
   }
 
-  prove late == early + step by { cases step }
+  prove late == early + step
   :on_time(units.start_of(early), @indoor_at_wake(early))
 }
