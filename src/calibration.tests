@@ -1,7 +1,7 @@
 import random
 import ./planning { Question }
 import ./simulation { brick, Home }
-import ./units { Minute }
+import ./units { Minute, Reading }
 
 fn night_with(factor: F64) -> Night { Night { ended: 0, predicted: 20.0, measured: 20.0, factor } }
 
@@ -41,8 +41,22 @@ fn indoor_at(wake: Minute, home: Home, truth: Model, begin: Minute) -> F64 {
   later.indoor
 }
 
+// Leaves out two hours of readings at the same time on each day but the latest.
+fn with_daily_gaps(home: Home, edit rng: random.Rng) -> List<Reading> {
+  gap_end = 5 * rng.below(288)
+  home.readings.filter(reading => {
+    reading.minute >= home.minute - 1440
+      or not (0 < (gap_end - reading.minute).floor_mod(1440) < 120)
+  })
+}
+
 // The home is heated at random, or by a thermostat that may switch between readings.
-fn expect_warm_on_time(seed: u16, minutes_per_reading: Int, has_thermostat: Bool) {
+fn expect_warm_on_time(
+  seed: u16,
+  minutes_per_reading: Int,
+  has_thermostat: Bool,
+  has_gaps: Bool = false,
+) {
   var rng = random.new(seed)
   var home = Home(0, outdoor: 4.0, minutes_per_reading, swing: F64(rng.below(5)))
   truth = simulation.any_house(edit rng)
@@ -63,9 +77,13 @@ fn expect_warm_on_time(seed: u16, minutes_per_reading: Int, has_thermostat: Bool
 
   // The sensor's hundredths may be 1% of the degree that a night needs. A switch between readings
   // adds to that, since they don't say when it came.
-  calibrated = from_nights(nights.recent(truth, home.readings, now, wake))
+  readings = if has_gaps { with_daily_gaps(home, edit rng) } else { home.readings }
+  calibrated = from_nights(nights.recent(truth, readings, now, wake))
   is_blurred = has_thermostat and minutes_per_reading > 1
-  if not is_blurred { expect (calibrated.factor - 1.0).abs() < 0.012 }
+
+  // Five lags after a gap, the guess at its heat can still be worth this many degrees.
+  guessed = if has_gaps { 0.007 * truth.heater_strength * truth.lag_minutes / 60.0 } else { 0.0 }
+  if not is_blurred { expect (calibrated.factor - 1.0).abs() < 0.012 + guessed }
 
   question = Question {
     indoor: home.indoor,
@@ -91,6 +109,19 @@ test "a home that follows its model is still warm on time, and not long before" 
   expect_warm_on_time(seed, minutes_per_reading: each(1, 5), has_thermostat: each(true, false))
 }
 
+test "such a home is warm on time though its gateway is silent for two hours a day" (seed: u16) {
+  expect_warm_on_time(
+    seed,
+    minutes_per_reading: each(1, 5),
+    has_thermostat: each(true, false),
+    has_gaps: true,
+  )
+}
+
 test "a quick heater is warm on time though switches between readings put its factor 1.5% out" {
   expect_warm_on_time(30_336, minutes_per_reading: 5, has_thermostat: true)
+}
+
+test "a slow heater is warm on time though the heat that's guessed after gaps puts its factor 2% out" {
+  expect_warm_on_time(20_485, minutes_per_reading: 1, has_thermostat: true, has_gaps: true)
 }
