@@ -115,6 +115,23 @@ def time_calibration():
     assert calibrated < 0.010
 
 
+def check_steps():
+    """Asks the slowest house the longest question with every step, and one that it's too late for."""
+    def ask(hours, **fields):
+        call = dict(start_call("slab", hours), calibrate=True, **fields)
+        steps = [step for step in range(1, 61) if 60 % step == 0]
+        asked_at = time.time()
+        replies = exchange([encode(step, dict(call, step_minutes=step)) for step in steps])
+        assert [reply["id"] for reply in replies] == steps, replies
+        for reply in replies:
+            start = datetime.datetime.fromisoformat(reply["start"].replace("Z", "+00:00"))
+            assert start.timestamp() > asked_at and start.timestamp() % (60 * reply["id"]) == 0, reply
+        return replies
+
+    assert all(reply["outcome"] == "on_time" and reply["expected"] >= 20 for reply in ask(168))
+    assert all(reply["outcome"] == "too_late" for reply in ask(1, target=30))
+
+
 def ask_during_fits():
     """Asks the longest question again and again, on the connection that has all the fits."""
     with connect() as connection:
@@ -163,6 +180,7 @@ try:
     outrun_the_disk()
     learn_slowest_house()
     time_calibration()
+    check_steps()
     ask_during_fits()
 
     before = models()
