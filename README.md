@@ -162,7 +162,8 @@ start that's rounded, and the factor and the nights are the same.
 - A change takes up to three mornings to count.
 - A window that's open on most nights counts as a weaker heater.
 - A night minimum still makes a start early.
-- A house whose gateway is silent every evening may have no nights that count, and so a factor of 1.
+- A house whose gateway is silent every day may have no nights that count, and so a factor of 1. That's
+  likeliest with a slow heater, since five lags of 150 minutes are over twelve hours.
 - A coarse sensor or sparse readings can sway the factor, even in a house that follows its model.
   They're rule 13's exceptions. Nine simulated houses in ten were within 0.04 °C of their plain
   start's result with a sensor that reports tenths, or with a reading every hour. With half degrees
@@ -220,18 +221,20 @@ apart, a few houses were also learned wrongly.
 The rules' numbers are those in NOTES.md. The proofs take the store's and the listener's word for
 what they do, and nothing is proved about reading or writing JSON.
 
-**Start times (rules 1 to 3)**
+**Start times (rules 1 to 3, and 14)**
 - A `start` call is planned from its own values, the clock's time and its house's saved model, and
   its answer is that plan's. With `calibrate`, the plan has the calibrated model instead, and that's
   the model in the rest of this list.
-- A start time is a whole minute, and isn't before that time. An `on_time` start is before the wake
-  time.
-- By the model's prediction, an `on_time` start reaches the target and a minute later doesn't,
-  `too_late` means that the earliest start falls short, and the answer is `warm_enough` exactly if no
-  heat is needed. That no start later still would reach it is only tested.
-- That prediction begins at the earliest start, from the call's `indoor`. It follows the model's
-  equations a minute at a time, with each minute's weather on the line between the forecast's points
-  on either side of it, in whatever order they came. It's never NaN or infinite.
+- A start time is a whole minute, is on one of the call's steps, and isn't before that time. An
+  `on_time` start is before the wake time.
+- By the model's prediction, an `on_time` start reaches the target and a step later doesn't, a
+  `too_late` start is the first step that's still to come and falls short, and the answer is
+  `warm_enough` exactly if no heat is needed. That no start later still would reach the target is
+  only tested, and so is that an `on_time` start is the one with no step, rounded down.
+- That prediction begins at the first whole minute that's over a second away, from the call's
+  `indoor`. It follows the model's equations a minute at a time, with each minute's weather on the
+  line between the forecast's points on either side of it, in whatever order they came. It's never
+  NaN or infinite.
 - It begins with just the call's `heater` on its way if there's no reading from the last 90 minutes.
   Otherwise that heat is only tested, and so is looking up a house's model and readings.
 - An answer has a shortfall above zero exactly when it's `too_late`. That's within 0.01 °C of how far
@@ -281,8 +284,9 @@ what they do, and nothing is proved about reading or writing JSON.
 ## What's only tested
 - That a simulated home that follows its model is warm on time and not long before, in changing
   weather or whatever its heater has been doing. With `calibrate` (rule 13), that's tested with a
-  reading every minute or every five, to 0.01 °C and with no gaps.
+  reading every minute or every five, to 0.01 °C, with no gaps or one of two hours on each earlier day.
 - That the nights are those that a plain search of the whole history finds, with any gaps.
+- That a `step_minutes` which doesn't divide an hour is refused, and that a step changes no calibration.
 - Rule 9: that the heating which fits and starts count stays within a minute of what was reported,
   however the readings are spaced, ordered, split or repeated. That's from the first minute that has
   two readings, and apart from gaps. Before it, each reading's time is rounded down to its minute.
