@@ -219,26 +219,29 @@ apart, a few houses were also learned wrongly.
 
 ## What's proved
 The rules' numbers are those in NOTES.md. The proofs take the store's and the listener's word for
-what they do, and nothing is proved about reading or writing JSON.
+what they do, and nothing is proved about reading or writing JSON. **The proofs are about what the
+model predicts, and none says that a home really will be warm.** Learning the right model, and counting
+the heating in its readings, are only tested. REVIEWS.md has cases where a start is wrong.
 
 **Start times (rules 1 to 3, and 14)**
 - A `start` call is planned from its own values, the clock's time and its house's saved model, and
   its answer is that plan's. With `calibrate`, the plan has the calibrated model instead, and that's
   the model in the rest of this list.
-- A start time is a whole minute, is on one of the call's steps, and isn't before that time. An
-  `on_time` start is before the wake time.
-- By the model's prediction, an `on_time` start reaches the target and a step later doesn't, a
-  `too_late` start is the first step that's still to come and falls short, and the answer is
-  `warm_enough` exactly if no heat is needed. That no start later still would reach the target is
-  only tested, and so is that an `on_time` start is the one with no step, rounded down.
-- That prediction begins at the first whole minute that's over a second away, from the call's
-  `indoor`. It follows the model's equations a minute at a time, with each minute's weather on the
-  line between the forecast's points on either side of it, in whatever order they came. It's never
-  NaN or infinite.
-- It begins with just the call's `heater` on its way if there's no reading from the last 90 minutes.
-  Otherwise that heat is only tested, and so is looking up a house's model and readings.
-- An answer has a shortfall above zero exactly when it's `too_late`. That's within 0.01 °C of how far
-  the prediction falls short, and `expected` is within 0.015 °C of the prediction.
+- A start time is a whole minute, is on one of the call's steps, and isn't in the past by the server's
+  clock. An `on_time` start is before the wake time, but a `too_late` one may not be.
+- By the model's prediction, an `on_time` start reaches the target, and the next step doesn't. That no
+  later step does is only tested, and so is that it's the start for a step of 1, rounded down.
+- A `too_late` start is the first step that's still to come, and it's predicted to fall short. The
+  answer is `warm_enough` exactly if the target is predicted to be met with the heater off.
+- The prediction has the heater off until the start, even if it's on now, and then at full power. It
+  begins from the call's `indoor`, at the first whole minute that's over a second away.
+- It follows the model's equations a minute at a time, and is never NaN or infinite. The weather is on
+  straight lines between the forecast's points, in whatever order they came, and level beyond them.
+- With no reading from the last 90 minutes, the heat that's already on its way is taken from the
+  call's `heater` alone. Working it out from readings is only tested, and so is looking up a house's
+  model and readings.
+- An answer has a shortfall above zero exactly when it's `too_late`. The shortfall is within 0.01 °C of
+  the predicted one, and `expected` is within 0.015 °C of the prediction.
 - For a house that has a model, a plan is refused only if the wake time isn't in the next week, or the
   forecast doesn't come within three hours of both ends of the night.
 
@@ -246,10 +249,11 @@ what they do, and nothing is proved about reading or writing JSON.
 - A start is calibrated exactly if its call asks for that. Only the model's strength differs, which
   is the saved one times the factor, held to between 0.05 and 100.
 - The first five of the nights that were found are used, and with under three the factor is 1.
-  Otherwise it's a median of theirs, and no one night takes it outside the range of the others. That's
-  apart from its own limits, and to within 0.00000001.
-- Finding the nights, their order and their own factors are only tested. So are that four nights give
-  just the mean of the middle two, and what the reply's `calibration` holds.
+  Otherwise it's a median of their factors, held to between 0.4 and 2.5. Apart from those limits and
+  rounding, no one night takes it outside the range of the others.
+- Finding the nights, their order and their own factors are only tested, so nothing proves that
+  calibrating helps. That four nights give the mean of the middle two is only tested too, as is what
+  the reply's `calibration` holds.
 - The code that answers a start can only read the clock and what's saved, so it changes nothing.
 
 **Adopting a model (rules 4 and 10)**
@@ -258,28 +262,30 @@ what they do, and nothing is proved about reading or writing JSON.
   which is checked on every fit.
 - Its rounds are given only the older readings, and the model that's considered comes from one of
   them. No other code offers a house a model, and no upload changes one.
-- That model is adopted exactly if the house has none or it scores a lower error than the old one on
-  the same held-back samples. Both scores take their lead-in from that fit's older readings.
-  Otherwise the old one stays. How an error is scored is only tested.
-- Those samples leave out a held-back reading exactly if both models would set it aside. The old
+- Unless the fit is refused, that model is adopted exactly if the house has none, or it has a lower
+  error than the old one. Otherwise the old one stays. Both are scored on the same held-back readings,
+  and are given the same older ones for the heat that's on its way. How an error is scored is only
+  tested.
+- A held-back reading is left out of the scores exactly if both models would set it aside. The old
   model is the one that the house has at that moment, even if another fit has just replaced it. What
   one model takes for a window is only tested.
 - A house's model is only challenged if the held-back days have two hours of heating at full power,
   and a quarter of their heating isn't set aside (rule 10). Adding up the heating is only tested, and
   so is which refusal a fit gets.
-- A house counts the changes to its readings, and a fit is refused if one that saw a higher count has
-  been judged. The counting is only tested.
+- A fit is refused if one on newer readings has already been judged. Keeping track of which readings
+  are newer is only tested.
 - None of that says that a fit ever succeeds, that it's the named house that gets the model, or that
   the `fitted` reply reports what happened. Those are only tested.
 
 **Waiting, saving and signing in (rules 6 and 7)**
 - The code that answers `start` and `model` never runs a fit or a write, and uses nothing that waits.
-- A request is taken only after the connection's backlog has said that it has room, and an upload
-  that's taken is always queued. How much room there is, and that the queue is worked off, are only
-  tested.
+  That other calls don't hold it up is only tested.
+- A request is taken only when its connection's queue has room, and an upload that's taken is always
+  queued. How much room there is, and that the queue is worked off, are only tested.
 - A call ends in `saved` or `fitted` only after the store has reported that its change is on disk.
-  That the change then survives a crash is only tested.
+  That the change holds the readings that were sent, and then survives a crash, is only tested.
 - If there are tokens, no request is read until the library's check of the client's token has passed.
+  Reading `TOKENS`, and refusing to listen to other machines without it, are only tested.
 
 ## What's only tested
 - That a simulated home that follows its model is warm on time and not long before, in changing
