@@ -93,3 +93,92 @@ case 1, and a floor-heated one has a strength of 2 and a lag of 150.
   forecast points.
 
 Full disks, full memory, heavy walls, and a draftier candidate's winning on aired hours weren't tried.
+
+## 2027-01-09, at b908d1c
+A second look at the same code, where the review above didn't go. Three more bugs, all seen on the built
+server. That review's bugs weren't tried again.
+
+Every house here follows the model's equations a minute at a time, from 20 °C and a cold heater at 00:00
+on day 1. Its readings are rounded to 0.01 °C, and each `heater` is the true average since the one before.
+The question is asked at 22:00 on the last day, with the true `indoor` and forecast, a target of 21 and a
+wake time of 07:00. All times were shifted by whole minutes, to make that 22:00 the server's now.
+
+### Bug 4. A sensor that's stuck for some hours spoils the model, and can cost a house its right one
+**Input.** The house of the ticket's case 1, with 20 days of readings. From 00:00 to 06:00 on day 6, each
+`indoor` is 85, which is a common sensor's value after a reset. Send them all, fit, and ask.
+
+**Right answer.** A heat loss of 0.05, a strength of 4 and a start of 05:59, or else a refused fit. NOTES.md
+takes a rise of over 5 °C for a faulty sensor, though it only promises to set aside the hour after it.
+The server does give that answer if those readings are left out, or are 0, or last only an hour.
+
+**What it did.** It adopted each of these, and the start came with no warning but the model's error. In
+the last row, days 1 to 14 had been fitted first, and **the right model was replaced**.
+
+| `indoor` is 85 for | Heat loss | Strength | Error | Answer | It wakes at |
+|-|-|-|-|-|-|
+| those six hours | 0.034 | 3.32 | 0.46 | `on_time` at 06:26 | **19.50** |
+| all of day 6 | 0.019 | 3.25 | 0.73 | `warm_enough`, expecting 21.50 | **18.45** |
+| days 17 to 19 | 0.014 | 2.68 | 1.56 | `warm_enough`, expecting 22.05 | **18.45** |
+
+With `calibrate`, they wake at 19.71, 18.45 and 18.45. A sensor that only repeats its last value, from 00:00
+on day 15 to 16:40 on day 20, also gets the right model replaced, and the house wakes at 20.14.
+
+### Bug 5. With a reading every half hour, daily airing changes what's learned
+**Input.** The heat loss is 0.15, the strength 8 and the lag 15, and it's 0 °C outdoors. The set point is 21
+from 06:00 to 22:00, and otherwise 16. Each minute, the heater comes on if it's over 0.25 °C under that, and
+goes off if it's over 0.25 °C above. A window adds 0.2 to the heat loss from 14:00 to 16:00 each day.
+There's a reading every 30 minutes, for 14 days. Send them all, fit, and ask.
+
+**Right answer.** What the house gets with the window shut, by rule 5: a heat loss of 0.144, a strength of
+7.7, and a start of 04:30 that wakes it at 20.89. None of that rule's five exceptions applies, and only
+rule 8 asks for a reading every five minutes. README.md warns of wrong models "from an hour apart".
+
+**What it did.** It set nothing aside, and adopted a heat loss of **0.098** and a strength of **4.84**, with an
+error of 1.52. The start is `on_time` at 03:45, `expected` is 21.03, and the house wakes at **25.03**. If the
+airing only begins on day 8, after a right fit, a fit on day 21 **replaces the right model**, and it wakes at 23.78.
+
+Of some ordinary thermostat houses that are learned to within 15% unaired, airing spoiled 9 fits in 264 with a
+reading every 30 minutes, 37 in 276 with one an hour, and none in 1,152 with one every 5 to 20 minutes.
+Aired 8 or 12 times a day, three drawn houses went wrong with one every 15.
+
+### Bug 6. A switch that's reported in the same second as the timer's reading miscounts the heating
+**Input.** The heat loss is 0.05, the strength 4 and the lag 25, and it's 9 °C outdoors, for 14 days. From 05:00
+to 09:00 and from 16:00 to 22:00, the heater is on for the first two minutes of every five. The gateway reports
+every five minutes and at each switch, and its timer runs half a second behind the thermostat's:
+05:00:00.100 (0), 05:00:00.600 (1), 05:02:00 (1), 05:05:00.100 (0), 05:05:00.600 (1), and so on.
+
+**Right answer.** A strength of 4 and a start of 06:18, by rules 8 and 9. The server does give those if each
+pair is sent in the other order, or if the timer's reading is at 05:00:01. README.md says that a reading
+replaces one for the same second, so the owner may prefer an exception. But it also invites readings "on a
+timer and at each switch", in any order, and rule 9 says "however its readings arrive".
+
+**What it did.** The strength is **1.602**, with an error of only 0.014. The start is `on_time` at 05:37,
+`expected` is 21.02, and the house wakes at **23.41**, with or without `calibrate`. The house of the ticket's
+case 1, with such a pair at each switch and a timer of 15 minutes, is refused with `too_little_heating`,
+though it's heated for four hours a day.
+
+### For the owner to decide
+- **Heavy walls,** which README.md names. Three such houses on a thermostat woke 2 to 2.9 °C warm, with errors
+  of 0.56 to 0.83. With `calibrate`, they woke 0.2 to 0.6 °C cold.
+- **Sparse readings can pass for windows.** Take bug 5's thermostat and readings, with a heat loss of 0.1, a
+  strength of 6, 9 °C outdoors and no airing at all. Its 14 days are refused with `too_little_history`.
+- **Other sensor faults have no rule.** With `outdoor` stuck at 0 from day 15, case 1's house lost its right
+  model and woke 0.9 °C cold. With `indoor` at 0 on those days it kept it, but `calibrate` woke it 3.8 °C warm.
+- **A data file that's cut short loses confirmed houses.** The server starts, and only its log says so. That's
+  the store's way with a torn write. A file with changed bytes, or a missing one, does stop it.
+
+### What else was tried, and found no bug
+- About 1,100 drawn houses, each with and without airing, and with a reading every one to five minutes. They had
+  modulating, weather-compensated, short-cycling or tariff-led heaters, or weekend or holiday use, as well as
+  timers and thermostats. All had their heat loss and strength within 10%.
+- About 300 houses at the limits of heat loss and lag, of which one, with 0.0021 and 480, got `no_fit`. Airing
+  with a sensor that reports tenths, single wild readings, and two months at one temperature.
+- Airing for four to ten hours a day after a right fit. No draftier candidate won.
+- Full memory and a restart with it, a file size limit and recovery from it, a data folder that's deleted while
+  in use or reached through a link, and data that was saved in each of the two earlier formats.
+- Starts while 1,500 houses uploaded 59 days each, while 20,000 sent one reading, and during fits on 40
+  connections. The slowest took 0.1 s. A restart with that gigabyte took 2 s.
+- Huge, deeply nested and too long lines, names that differ only by a NUL or a space, and a `fit`, a
+  `forget` and a new history that were sent together.
+
+A disk that's really full, and a change of the server's clock, weren't tried.
