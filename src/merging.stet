@@ -1,7 +1,7 @@
 // Turns a house's readings, which are dated to the second, into the one for each minute that fits
 // and starts use.
 import ./history { max_gap_minutes }
-import ./units { Reading }
+import ./units { Reading, SavedReading }
 
 // A model steps in whole minutes, but the time from one minute's latest reading to the next's may
 // be up to 59 seconds more or less. An average `heater` would lose or double the heating in those
@@ -16,16 +16,16 @@ pub type Merger {
 }
 
 // The latest reading of the minute before, and the range of that minute's `heater` values.
-data Previous { latest: Reading, lowest: F64, highest: F64 }
+data Previous { latest: SavedReading, lowest: F64, highest: F64 }
 
 pub fn Merger.new() -> Merger { Merger {} }
 
 // The readings have to be in order of time, and in later minutes than any that were added before.
-pub fn Merger.add(edit self, readings: [Reading]) {
+pub fn Merger.add(edit self, readings: [SavedReading]) {
   for of_minute in readings.chunks_by(reading => reading.minute) { @add_minute(of_minute) }
 }
 
-fn Merger.add_minute(edit self, readings: [Reading]) {
+fn Merger.add_minute(edit self, readings: [SavedReading]) {
   (first, latest) = (readings[0], readings[readings.size - 1])
   if readings.size > 1 { @counts_seconds = true }
 
@@ -51,10 +51,15 @@ fn Merger.add_minute(edit self, readings: [Reading]) {
 
   @carried = heating
   @previous = Previous { latest, lowest, highest }
-  @merged.push(Reading { ..latest, second: 0, heater })
+  @merged.push(Reading {
+    minute: latest.minute,
+    indoor: latest.indoor,
+    outdoor: latest.outdoor,
+    heater,
+  })
 }
 
 // In seconds at full power.
-fn heating_between(from: Reading, to: Reading) -> F64 {
+fn heating_between(from: SavedReading, to: SavedReading) -> F64 {
   to.heater * F64(to.seconds_since_1970() - from.seconds_since_1970())
 }

@@ -1,10 +1,10 @@
 import ./units { Power }
 
-fn heated(minute: Int, second: units.Second, heater: Power) -> Reading {
-  Reading { minute, second, indoor: 20.0, outdoor: 5.0, heater }
+fn heated(minute: Int, second: units.Second, heater: Power) -> SavedReading {
+  SavedReading { minute, second, indoor: 20.0, outdoor: 5.0, heater }
 }
 
-fn heaters(readings: [Reading]) -> List<F64> {
+fn heaters(readings: [SavedReading]) -> List<F64> {
   var merger = Merger()
   merger.add(readings)
   merger.merged.map(reading => F64(reading.heater))

@@ -6,7 +6,7 @@ import ./forecast
 import ./house { Rated }
 import ./planning { Plan, Question }
 import ./refusal { Refusal }
-import ./units { Celsius, Power, Reading, StepMinutes }
+import ./units { Celsius, Power, SavedReading, StepMinutes }
 
 pub type HouseName = Text where 1 <= it.size <= 128
 
@@ -30,9 +30,9 @@ pub data HistoryCall { house: HouseName, readings: List<TimedReading> }
 pub data TimedReading { at: Moment, indoor: Celsius, outdoor: Celsius, heater: Power }
 pub TimedReading is Json
 
-pub fn TimedReading.to_reading(self) -> Reading {
+pub fn TimedReading.to_reading(self) -> SavedReading {
   (minute, second) = (units.minute_of(@at), units.second_of(@at))
-  Reading { minute, second, indoor: @indoor, outdoor: @outdoor, heater: @heater }
+  SavedReading { minute, second, indoor: @indoor, outdoor: @outdoor, heater: @heater }
 }
 
 pub data StartCall {

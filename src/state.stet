@@ -6,7 +6,7 @@ import ./house { House, Rated, Verdict }
 import ./merging { Merger }
 import ./model { Model }
 import ./refusal { Refusal }
-import ./units { Minute, minutes_per_day, Reading }
+import ./units { Minute, minutes_per_day, Reading, SavedReading }
 
 const max_houses = 100_000
 
@@ -15,9 +15,9 @@ pub const max_days = 60
 
 // One UTC day's readings as they were sent, in order of time. `extra_count` is how many of them
 // aren't the first in their minute.
-data Day { readings: List<Reading> = [], extra_count: Int = 0 }
+data Day { readings: List<SavedReading> = [], extra_count: Int = 0 }
 
-fn Day.new(take readings: List<Reading>) -> Day {
+fn Day.new(take readings: List<SavedReading>) -> Day {
   minutes = readings.chunks_by(reading => reading.minute).size
   Day { extra_count: readings.size - minutes, readings }
 }
@@ -42,7 +42,7 @@ pub State is saved_state.Stored {
 
 // The readings may come in any order. One replaces an earlier one for the same second, so it's safe
 // to send them twice.
-pub fn State.add_readings(edit self, name: Str, readings: [Reading], now: Moment) {
+pub fn State.add_readings(edit self, name: Str, readings: [SavedReading], now: Moment) {
   // No upload loses or changes any house's model.
   claim every other: Text {
     if (old @houses).row(other) is some(before) {

@@ -13,14 +13,24 @@ fn reading_at(minute: Int, indoor: units.Celsius = 20.0) -> Reading {
   Reading { minute, indoor, outdoor: 5.0, heater: 0.0 }
 }
 
+// Saves readings that were taken on whole minutes.
+fn State.add(edit self, name: Str, readings: [Reading]) {
+  saved = readings.map(reading => {
+    Reading { minute, indoor, outdoor, heater } = reading
+    SavedReading { minute, indoor, outdoor, heater }
+  })
+
+  @add_readings(name, saved, now)
+}
+
 test "readings come back in order, and the last one sent for a second wins" (
   batches: List<List<(u8, u8)>>,
 ) {
   var state = State {}, latest = Map<Int, Reading>()
-  state.add_readings("a", [], now)
+  state.add("a", [])
   for batch in batches {
     readings = batch.map(((step, warmth)) => reading_at((Int(step) - 9) * 240, F64(warmth) / 4.0))
-    state.add_readings("a", readings, now)
+    state.add("a", readings)
     for reading in readings { latest[reading.minute] = reading }
   }
 
@@ -32,13 +42,13 @@ test "a house's revision goes up exactly when its readings change" (
   batches: List<List<(u8, Bool)>>,
 ) {
   var state = State {}
-  state.add_readings("a", [], now)
+  state.add("a", [])
   for batch in batches {
     (readings, revision) = (state.readings("a"), state.house("a").revision)
     added = batch.map(
       ((step, is_warm)) => reading_at(Int(step) % 4 * 720, if is_warm { 20.0 } else { 15.0 })
     )
-    state.add_readings("a", added, now)
+    state.add("a", added)
     expect state.house("a").revision - revision
       == if state.readings("a") == readings { 0 } else { 1 }
   }
@@ -46,10 +56,10 @@ test "a house's revision goes up exactly when its readings change" (
 
 test "a house keeps its newest days, and doesn't push out another's" {
   var state = State {}
-  state.add_readings("ab", [reading_at(0)], now)
+  state.add("ab", [reading_at(0)])
   daily = List.filled_by(max_days + 3, day => reading_at(day * minutes_per_day))
-  state.add_readings("a", daily, now)
-  state.add_readings("a", [reading_at(-1)], now)
+  state.add("a", daily)
+  state.add("a", [reading_at(-1)])
 
   expect state.readings("a") == daily[3..]
   expect state.readings("ab") == [reading_at(0)]
@@ -58,7 +68,7 @@ test "a house keeps its newest days, and doesn't push out another's" {
 test "the latest readings begin at the minute that's asked for, and are only the house's own" {
   var state = State {}
   readings = List.filled_by(12, step => reading_at((step - 6) * 480))
-  for name in ["", "a", "ab", "b"] { state.add_readings(name, readings, now) }
+  for name in ["", "a", "ab", "b"] { state.add(name, readings) }
 
   oldest = each(-9999, -1441, -1440, -1, 0, 1, 480, 481, 2400, 9999)
   expect state.readings_since("a", oldest) == readings.filter(reading => reading.minute >= oldest)
@@ -67,10 +77,8 @@ test "the latest readings begin at the minute that's asked for, and are only the
 test "readings that reach a minute begin with the house's last one before it, however old" {
   var state = State {}
   readings = [-5000, -10, 0, 20, 1440, 9000].map(minute => reading_at(minute))
-  state.add_readings("a", readings, now)
-  for name in ["", "ab"] {
-    state.add_readings(name, [reading_at(-6000), reading_at(5000)], now)
-  }
+  state.add("a", readings)
+  for name in ["", "ab"] { state.add(name, [reading_at(-6000), reading_at(5000)]) }
 
   (oldest, skipped) = each((-5000, 0), (-10, 0), (0, 1), (1, 2), (1440, 3), (8999, 4), (99_999, 5))
   expect state.readings_reaching("a", oldest) == readings[skipped..]
@@ -79,34 +87,34 @@ test "readings that reach a minute begin with the house's last one before it, ho
 test "a clock may be five minutes fast, and no more" {
   var state = State {}
   minute = today * minutes_per_day
-  expect state.add_readings("a", [reading_at(minute + 5)], now) succeeds
-  expect state.add_readings("a", [reading_at(minute + 6)], now) fails :future_reading
+  expect state.add("a", [reading_at(minute + 5)]) succeeds
+  expect state.add("a", [reading_at(minute + 6)]) fails :future_reading
 }
 
 test "a house is known once it has a history, and has no model until a fit" {
   var state = State {}
   expect state.current_model("a") fails :unknown_house
-  state.add_readings("a", [], now)
+  state.add("a", [])
   expect state.current_model("a") fails :no_model
 }
 
 test "a full server refuses a new house, but not an old one" {
   var state = State {}
-  for number in 0..max_houses { state.add_readings("{number}", [], now) }
-  expect state.add_readings("new", [], now) fails :too_many_houses
-  expect state.add_readings("7", [reading_at(0)], now) succeeds
+  for number in 0..max_houses { state.add("{number}", []) }
+  expect state.add("new", []) fails :too_many_houses
+  expect state.add("7", [reading_at(0)]) succeeds
 }
 
 test "a fit that outlasts its house isn't given to a new one with the same name" {
   var state = State {}
   readings = Simulation { days: 2 }.readings()
-  state.add_readings("a", readings, now)
+  state.add("a", readings)
   seen = state.house("a")
   days = Split { training: [], held_back: readings }
 
   state.forget("a")
   expect state.consider("a", seen, brick, days) fails :unknown_house
-  state.add_readings("a", [], now)
+  state.add("a", [])
   expect state.consider("a", seen, brick, days) fails :unknown_house
   expect state.consider("a", state.house("a"), brick, days).is_adopted
 }
@@ -128,7 +136,7 @@ test "a model is never replaced by one that predicts the unaired hours far worse
 ) {
   var home = Home(0, outdoor: 11.0), state = State {}
   home.run_days(brick, 2, is_aired)
-  state.add_readings("a", home.readings, now)
+  state.add("a", home.readings)
   holder = Model { ..brick, heat_loss: 0.06 }
   expect challenge(edit state, holder, home.readings).is_adopted
 
@@ -161,7 +169,7 @@ fn challenge_true_model_with_draftier(seed: Int) -> Bool {
   })
 
   home.run_aired(brick, 2 * minutes_per_day, airings)
-  state.add_readings("a", home.readings, now)
+  state.add("a", home.readings)
   too_drafty = Model { ..brick, heat_loss: brick.heat_loss * (1.05 + 0.1 * rng.float()) }
   expect challenge(edit state, brick, home.readings).error < 0.03
   if not challenge(edit state, too_drafty, home.readings).is_adopted { return false }
@@ -196,7 +204,7 @@ test "a draftier model that misses four windows wins on them" {
 
 // Judges a candidate as a fit of all the home's readings would.
 fn challenge_at(edit state: State, candidate: Model, home: Home) -> Verdict {
-  state.add_readings("a", home.readings, now)
+  state.add("a", home.readings)
   state.consider("a", state.house("a"), candidate, fitting.split(home.readings))
 }
 
@@ -249,7 +257,7 @@ test "a house's model is challenged exactly if the held-back days have two hours
     readings.push(Reading { ..reading_at(at + 1, room.indoor()), heater })
   }
 
-  state.add_readings("a", readings, now)
+  state.add("a", readings)
   expect challenge(edit state, Model { ..brick, heat_loss: 0.055 }, readings).is_adopted
   before = state.house("a")
   if minutes >= 120 {
@@ -276,7 +284,7 @@ test "a house's model is challenged exactly if a quarter of the heating is left 
     home.run(Model { ..weakened, heat_loss: 0.05 + window }, 1m, is_on: 0m <= since_six < heating)
   }
 
-  state.add_readings("a", home.readings, now)
+  state.add("a", home.readings)
   expect challenge(edit state, model, home.readings).is_adopted
   before = state.house("a")
 
@@ -460,7 +468,7 @@ test "the readings that a start fetches give the nights that a plain search of t
 ) {
   var rng = random.new(seed), state = State {}
   (model, readings) = (simulation.any_house(edit rng), uneven_readings(edit rng))
-  state.add_readings("a", readings, now)
+  state.add("a", readings)
   asked = 18 * 1440 + 5 * rng.below(3 * 288)
   wake = asked + 5 * rng.below(each(24, 288, 7 * 288))
 
@@ -476,7 +484,7 @@ test "the readings that a start fetches give the nights that a plain search of t
 test "a run that follows a silence of weeks lasts for all of it" {
   var state = State {}
   heaters = [(0, 0.0), (50_000, 1.0), (50_020, 1.0), (50_080, 1.0), (50_085, 0.0), (50_170, 1.0)]
-  state.add_readings("a", heaters.map(((at, heater)) => Reading { ..reading_at(at), heater }), now)
+  state.add("a", heaters.map(((at, heater)) => Reading { ..reading_at(at), heater }))
 
   // The night begins at 50,020, which is five of this heater's lags after the silence.
   quick = Model { ..brick, lag_minutes: 4.0 }

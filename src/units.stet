@@ -26,9 +26,8 @@ pub fn second_of(moment: Moment) -> Second { moment.micros().floor_div(1_000_000
 
 pub fn start_of(minute: Minute) -> Moment { Moment.from_seconds(minute * 60) }
 
-// `heater` is the average since the reading before this one. Fits and starts take no notice of
-// `second`, since a `Merger` has left them one reading for each minute.
-pub data Reading {
+// A reading as its gateway sent it. `heater` is the average since the reading before this one.
+pub data SavedReading {
   minute: Minute,
   second: Second = 0,
   indoor: Celsius,
@@ -36,4 +35,7 @@ pub data Reading {
   heater: Power,
 }
 
-pub fn Reading.seconds_since_1970(self) -> Int { 60 * @minute + @second }
+pub fn SavedReading.seconds_since_1970(self) -> Int { 60 * @minute + @second }
+
+// What a `Merger` makes of one minute's saved readings. Fits and starts only use these.
+pub data Reading { minute: Minute, indoor: Celsius, outdoor: Celsius, heater: Power }
