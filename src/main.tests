@@ -1,5 +1,6 @@
 // These tests run the real main on a simulated network, disk and clock.
 import json
+import math { tau }
 import random
 import tasks
 import time
@@ -9,7 +10,7 @@ import server/scenarios {
 import ./forecast
 import ./model { Model }
 import ./protocol { TimedReading }
-import ./simulation { Airing, brick, cabin, Home, on_day, radiators, Simulation }
+import ./simulation { Airing, brick, cabin, FineHome, Home, on_day, radiators, Simulation }
 import ./units { Reading }
 
 with scenarios
@@ -1415,6 +1416,103 @@ test "a thermostat that has missed its step is given the next one, and told how 
       expect expects(answer, "too_late", reached) and start_in(answer) == day_at(21, 6h)
       expect is_near(json.parse(answer).at("shortfall").float(), target - reached)
     }
+  })
+}
+
+// ## A gateway that reports each switch
+
+// A home on the evening before it's asked about, with the weather until the morning.
+data Evening { truth: Model, readings: List<TimedReading>, forecast: List<forecast.Point> }
+
+fn Evening.new(
+  truth: Model,
+  take readings: List<TimedReading>,
+  weather: fn(Moment) -> units.Celsius,
+) -> Evening {
+  times = List.filled_by(10, hour => readings[readings.size - 1].at + 1h * hour)
+  Evening {
+    truth,
+    readings,
+    forecast: times.map(at => forecast.Point { at, outdoor: weather(at) }),
+  }
+}
+
+// Sends readings in requests that aren't too long.
+fn upload(house: Str, readings: [TimedReading], connection: Str = "a") {
+  for part in readings.chunks(9_000) {
+    expect field(send(connection, timed_history(1, house, part)), "reply") == "saved"
+  }
+}
+
+fn is_learned(found: protocol.ModelReport, truth: Model) -> Bool {
+  (found.heat_loss / truth.heat_loss - 1.0).abs() < 0.02
+    and (found.heater_strength / truth.heater_strength - 1.0).abs() < 0.02
+    and found.held_back_error < 0.03
+}
+
+// Waits until the evening, and sends and fits all its readings.
+fn Evening.learn(self, house: Str) {
+  wait_until(@forecast[0].at)
+  upload(house, @readings)
+  expect is_learned(first_model("a", house), @truth)
+}
+
+// Asks for 21 degrees in nine hours.
+fn Evening.ask(self, house: Str, calibrate: Bool = false, connection: Str = "a") -> Text {
+  call = request(5, "start", house)
+    .put("indoor", @readings[@readings.size - 1].indoor)
+    .put("target", 21.0)
+    .put("wake", @forecast[9].at)
+    .put("forecast", @forecast)
+    .put("calibrate", calibrate)
+  send(connection, call.finish())
+}
+
+fn is_in_pulsed_hours(time: Moment) -> Bool { time.seconds() / 3600 % 24 is 5..=8 | 16..=21 }
+
+// For ten hours a day, its heater is on at the start of every five minutes.
+fn pulsed_evening(on: Duration) -> Evening {
+  var home = FineHome(first_midnight, outdoor: 9.0)
+  while home.now < day_at(15, 22h) {
+    home.pulse(turned_up, if is_in_pulsed_hours(home.now) { on } else { 0s }, _ => 9.0)
+  }
+
+  Evening(turned_up, home.readings, _ => 9.0)
+}
+
+fn changing_weather(time: Moment) -> units.Celsius {
+  minute = F64((time - first_midnight).seconds() / 60)
+  5.0 - 3.0 * (tau * (minute - 240.0) / 1440.0).cos() + 3.0 * (minute / 1500.0).sin()
+}
+
+// Its thermostat heats for more of every five minutes, the colder it is.
+fn proportional_evening() -> Evening {
+  truth = Model { heat_loss: 0.1, heater_strength: 4.0, lag_minutes: 15.0 }
+  var home = FineHome(first_midnight, changing_weather(first_midnight))
+  while home.now < day_at(15, 22h) {
+    set_point = if home.now.seconds() / 3600 % 24 is 6..=21 { 21.0 } else { 16.0 }
+    wanted = 1s * (300.0 * (set_point - home.indoor) / 1.5).round().to_int_clamped(0, 300)
+    on = if wanted < 1m { 0s } else if wanted > 4m { 5m } else { wanted }
+    home.pulse(truth, on, time => changing_weather(time))
+  }
+
+  Evening(truth, home.readings, time => changing_weather(time))
+}
+
+test "a heater that's on for part of every five minutes is learned, though no readings share a minute" {
+  with_server(() => {
+    on = each(70s, 110s, 170s, 230s)
+    evening = pulsed_evening(on)
+    evening.learn("elm")
+    if on == 110s { expect starts_near(evening.ask("elm"), day_at(16, 6h)) }
+  })
+}
+
+test "a house whose thermostat switches at any second is learned" {
+  with_server(() => {
+    evening = proportional_evening()
+    evening.learn("elm")
+    expect starts_near(evening.ask("elm"), day_at(16, 4h + 5m))
   })
 }
 

@@ -4,6 +4,7 @@ import math { tau }
 import random
 import ./forecast { Point }
 import ./model { Model }
+import ./protocol { TimedReading }
 import ./units { Celsius, Reading }
 
 pub const brick = Model { heat_loss: 0.05, heater_strength: 2.0, lag_minutes: 25.0 }
@@ -209,6 +210,49 @@ pub fn Home.real_error(self, model: Model, from: Int) -> F64 {
   }
 
   (squares.sum() / F64(squares.size)).sqrt()
+}
+
+// A house that follows its model's equations a second at a time, and whose gateway reports whenever
+// a test says. Its sensor has no noise, and reports to 0.01 degrees.
+pub type FineHome {
+  pub readonly now: Moment,
+  pub readonly indoor: F64 = 19.0,
+  pub readonly readings: List<TimedReading>,
+  pub outdoor: Celsius,
+  heat: F64 = 0.0,
+  heated: Duration = 0s,  // since the newest reading
+}
+
+// The first reading is at `now`, with a cold heater.
+pub fn FineHome.new(now: Moment, outdoor: Celsius) -> FineHome {
+  FineHome { now, readings: [TimedReading { at: now, indoor: 19.0, outdoor, heater: 0.0 }], outdoor }
+}
+
+pub fn FineHome.run(edit self, truth: Model, time: Duration, is_on: Bool) {
+  for _ in 0..time.seconds() {
+    @heat += ((if is_on { 1.0 } else { 0.0 }) - @heat) / truth.lag_minutes / 60.0
+    @indoor += (truth.heat_loss * (@outdoor - @indoor) + truth.heater_strength * @heat) / 3600.0
+  }
+
+  @now += time
+  if is_on { @heated += time }
+}
+
+pub fn FineHome.report(edit self) {
+  heater = @heated.float_seconds() / (@now - @readings[@readings.size - 1].at).float_seconds()
+  indoor = (@indoor * 100.0).round() / 100.0
+  @readings.push(TimedReading { at: @now, indoor, outdoor: @outdoor, heater })
+  @heated = 0s
+}
+
+// Runs for five minutes, with the heater on at first. The gateway reports the switch and the end.
+// `weather` gives the outdoor temperature at a time.
+pub fn FineHome.pulse(edit self, truth: Model, on: Duration, weather: fn(Moment) -> Celsius) {
+  for second in 1..=300 {
+    @run(truth, 1s, is_on: 1s * second <= on)
+    if second % 60 == 0 { @outdoor = weather(@now) }
+    if second == 300 or 1s * second == on { @report() }
+  }
 }
 
 // Returns the minute at a time of a day. The first day is day 1.
