@@ -1516,6 +1516,26 @@ test "a house whose thermostat switches at any second is learned" {
   })
 }
 
+test "calibrating such a house changes nothing, even if only its oldest readings share a minute" {
+  with_server(() => {
+    (evening, begin) = if each(true, false) {
+      (pulsed_evening(110s), day_at(16, 6h))
+    } else {
+      (proportional_evening(), day_at(16, 4h + 5m))
+    }
+
+    if each(true, false) {
+      wait_until(day_at(2, 0h))
+      upload("elm", [TimedReading { ..evening.readings[0], at: first_midnight + 1s }])
+    }
+
+    evening.learn("elm")
+    answer = evening.ask("elm", calibrate: true)
+    expect nights_in(answer).size == 5 and (factor_in(answer) - 1.0).abs() <= 0.03
+    expect starts_near(answer, begin)
+  })
+}
+
 // ## Many calls on one connection
 
 // Sends lines, and reads until `count` requests have had their last reply. Returns those replies.
