@@ -1471,13 +1471,17 @@ fn Evening.ask(self, house: Str, calibrate: Bool = false, connection: Str = "a")
 fn is_in_pulsed_hours(time: Moment) -> Bool { time.seconds() / 3600 % 24 is 5..=8 | 16..=21 }
 
 // For ten hours a day, its heater is on at the start of every five minutes.
-fn pulsed_evening(on: Duration) -> Evening {
-  var home = FineHome(first_midnight, outdoor: 9.0)
+fn pulsed_evening(
+  on: Duration,
+  truth: Model = turned_up,
+  from: Moment = first_midnight,
+) -> Evening {
+  var home = FineHome(from, outdoor: 9.0)
   while home.now < day_at(15, 22h) {
-    home.pulse(turned_up, if is_in_pulsed_hours(home.now) { on } else { 0s }, _ => 9.0)
+    home.pulse(truth, if is_in_pulsed_hours(home.now) { on } else { 0s }, _ => 9.0)
   }
 
-  Evening(turned_up, home.readings, _ => 9.0)
+  Evening(truth, home.readings, _ => 9.0)
 }
 
 fn changing_weather(time: Moment) -> units.Celsius {
@@ -1533,6 +1537,26 @@ test "calibrating such a house changes nothing, even if only its oldest readings
     answer = evening.ask("elm", calibrate: true)
     expect nights_in(answer).size == 5 and (factor_in(answer) - 1.0).abs() <= 0.03
     expect starts_near(answer, begin)
+  })
+}
+
+test "a house is learned and its nights are found, at whatever seconds its heater switches" (
+  seed: u16,
+) {
+  set_time_limit(120s)
+  with_server(() => {
+    var rng = random.new(seed)
+    truth = Model {
+      heat_loss: 0.06 + 0.09 * rng.float(),
+      heater_strength: 4.0 + 2.0 * rng.float(),
+      lag_minutes: 10.0 + 30.0 * rng.float(),
+    }
+
+    evening = pulsed_evening(1m + 1s * rng.below(181), truth, day_at(10, 1s * rng.below(60)))
+    evening.learn("elm")
+    answer = evening.ask("elm", calibrate: true)
+    expect nights_in(answer).size == 5
+    expect nights_in(answer).all(night => (night.factor - 1.0).abs() <= 0.03)
   })
 }
 

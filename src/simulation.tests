@@ -225,7 +225,11 @@ pub type FineHome {
 
 // The first reading is at `now`, with a cold heater.
 pub fn FineHome.new(now: Moment, outdoor: Celsius) -> FineHome {
-  FineHome { now, readings: [TimedReading { at: now, indoor: 19.0, outdoor, heater: 0.0 }], outdoor }
+  FineHome {
+    now,
+    readings: [TimedReading { at: now, indoor: 19.0, outdoor, heater: 0.0 }],
+    outdoor,
+  }
 }
 
 pub fn FineHome.run(edit self, truth: Model, time: Duration, is_on: Bool) {

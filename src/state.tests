@@ -305,15 +305,16 @@ test "a house's model is challenged exactly if a quarter of the heating is left 
 
 // ## What a house holds of its gateway's readings
 
-// A gateway's readings in order of time, from shortly before a midnight. The first two share a
-// minute, and the rest come from a second to 85 minutes apart.
+// A gateway's readings in order of time, from shortly before a midnight. They come from a second
+// to 85 minutes apart, and half of the gateways never send two in a minute.
 fn any_readings(edit rng: random.Rng) -> List<TimedReading> {
-  var at = Moment.epoch() - 1m * rng.below(30), heater = 0.0, readings = List<TimedReading>()
+  var at = Moment.epoch() - 1s * rng.below(1800), heater = 0.0, readings = List<TimedReading>()
   (longest_waits, kinds) = ([20, 90, 300, 85 * 60], 1 + rng.below(4))
-  for count in 0..300 {
+  shortest_wait = [1, 60][rng.below(2)]
+  for _ in 0..300 {
     if rng.below(3) == 0 { heater = [0.0, 1.0, rng.float()][rng.below(3)] }
     readings.push(TimedReading { at, indoor: 30.0 * rng.float(), outdoor: rng.float(), heater })
-    at += 1s * (1 + rng.below(if count == 0 { 59 } else { longest_waits[rng.below(kinds)] }))
+    at += 1s * (shortest_wait + rng.below(longest_waits[rng.below(kinds)]))
   }
 
   readings
@@ -333,19 +334,9 @@ fn State.upload_untidily(edit self, name: Str, readings: [TimedReading], edit rn
 }
 
 // A model steps in whole minutes, so some seconds of heating may have to count in the next one.
-test "all the heating that's reported is counted once, however the readings arrive" (seed: u16) {
-  var rng = random.new(seed), state = State {}
-  sent = any_readings(edit rng)
-  minutes = sent.chunks_by(reading => units.minute_of(reading.at))
-  state.upload("tidy", sent)
-  state.upload_untidily("a", sent, edit rng)
-  expect state.reading_count("a") == minutes.size
-
-  held = state.readings("a")
-  expect held == state.readings("tidy") and held.size == minutes.size
-
+fn expect_counted(held: [Reading], sent: [TimedReading]) {
   var reported_seconds = 0.0, counted_seconds = 0.0, newest = sent[0]
-  for at, minute in minutes {
+  for at, minute in sent.chunks_by(reading => units.minute_of(reading.at)) {
     for reading in minute {
       reported_seconds += reading.heater * (reading.at - newest.at).float_seconds()
       newest = reading
@@ -359,9 +350,24 @@ test "all the heating that's reported is counted once, however the readings arri
     expect held[at].minute == units.minute_of(newest.at)
     expect (held[at].indoor, held[at].outdoor) == (newest.indoor, newest.outdoor)
   }
+}
 
-  // A start is planned from the same readings as a fit.
+test "all the heating that's reported is counted once, however the readings arrive" (seed: u16) {
+  var rng = random.new(seed), state = State {}
+  sent = any_readings(edit rng)
+  minutes = sent.chunks_by(reading => units.minute_of(reading.at))
+  state.upload("tidy", sent)
+  state.upload_untidily("a", sent, edit rng)
+  expect state.reading_count("a") == minutes.size
+
+  held = state.readings("a")
+  expect held == state.readings("tidy") and held.size == minutes.size
+  expect_counted(held, sent)
+
+  // A start and its nights are planned from readings that begin later, and count just the same.
   expect state.readings_since("a", held[0].minute) == held
+  recent = state.readings_reaching("a", held[rng.below(held.size)].minute)
+  expect_counted(recent, sent.filter(reading => units.minute_of(reading.at) >= recent[0].minute))
 }
 
 test "a heater that never changes is held as steady, however its readings are spaced" (seed: u16) {
@@ -371,9 +377,10 @@ test "a heater that never changes is held as steady, however its readings are sp
   expect state.readings("a").all(reading => reading.heater == heater)
 }
 
-test "with at most one reading a minute, their seconds make no difference" (seed: u16) {
-  var rng = random.new(seed), state = State {}, sent = any_readings(edit rng)
-  sent.dedup_by(reading => units.minute_of(reading.at))
+test "readings on whole minutes are held exactly as they were sent" (seed: u16) {
+  var rng = random.new(seed), state = State {}
+  var sent = any_readings(edit rng).map(it => TimedReading { ..it, at: it.at.round_down(1m) })
+  sent.dedup_by(reading => reading.at)
   state.upload("a", sent)
   expect state.readings("a") == sent.map(it => Reading {
     minute: units.minute_of(it.at),
