@@ -35,7 +35,8 @@
    exceptions. Of a home and a twin that its readings can't tell apart, the quicker heater is taken.
    And if my home's temperature or heater hardly changes, the fit is refused and doesn't guess.
    Rule 10 may also keep the model that my home already has.
-9. All the heating that my gateway reports is counted, and only once, however its readings arrive.
+9. All the heating that my gateway reports is counted, and only once, in fits, starts and nights
+   alike, at whatever instant and in whatever order it reports.
 10. My home's model is never replaced on the strength of days that hardly test its heater.
 11. When I ask for a calibrated start and three nights count, one odd night never takes my factor
     outside the range of the others, apart from the factor's own limits.
@@ -49,10 +50,9 @@
 **Readings**
 - A reading's time is rounded down to its second. One that was saved without its second counts as
   dated at the start of its minute.
-- Until two readings share a minute, times count in whole minutes. From there on, heating counts to
-  the second. A fit or a start goes by the readings that it uses.
 - A minute's `heater` stays within the values of its own readings and of those in the minute that's
-  held before it. Under a minute of heating may therefore be made up for in a later minute.
+  held before it. Under a minute of heating may therefore be made up for in a later minute, and
+  a start or a night that ends before then goes without it.
 - Temperatures run from -100 to 100 °C. One bad reading refuses its whole request, and so does one
   that's dated over five minutes ahead of the server's clock.
 - A house keeps its newest 60 UTC days that have readings, and older ones are dropped.
@@ -105,6 +105,8 @@
 
 **Calibrated starts**
 - The nights' times count back from the wake time's minute, so the latest is at least a day before it.
+- A minute is part of a run if each of its readings has a `heater` of at least 0.95, or if the heating
+  that's counted up to it comes to that.
 - A reading that's exactly six hours before such a time is outside its six hours. The first one inside
   them lasts all the minutes since the one before it, even across a gap. A house's first lasts none.
 - A gap doesn't break a run. It rules a night out if it's between its beginning and its end, or if

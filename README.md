@@ -28,8 +28,8 @@ in RFC 3339.
 `heater` runs from 0 (off) to 1 (full power). In a reading, it's the average since the one before.
 
 Readings may come in any order, and may be sent again: one replaces another only if it's for the same
-second. Those at different seconds of a minute all count, so a gateway may report on a timer and at
-each switch. That minute has the temperatures of the latest, and `readings_held` counts it once.
+second. Heating counts to the second, so a gateway may report on a timer and at each switch. A minute
+with several readings has the temperatures of the latest, and `readings_held` counts it once.
 
 Send as many requests as you like without waiting, and keep reading as you do. `start` and `model`
 are answered at once, ahead of earlier calls that are still going. `history` and `forget` are saved
@@ -293,9 +293,8 @@ the heating in its readings, are only tested. REVIEWS.md has cases where a start
   reading every minute or every five, to 0.01 °C, with no gaps or one of two hours on each earlier day.
 - That the nights are those that a plain search of the whole history finds, with any gaps.
 - That a `step_minutes` which doesn't divide an hour is refused, and that a step changes no calibration.
-- Rule 9: that the heating which fits and starts count stays within a minute of what was reported,
-  however the readings are spaced, ordered, split or repeated. That's from the first minute that has
-  two readings, and apart from gaps. Before it, each reading's time is rounded down to its minute.
+- Rule 9: that the heating which fits, starts and nights count stays within a minute of what was
+  reported, apart from gaps, however the readings are spaced, ordered, split or repeated.
 - That each model's error is its real one, wherever the held-back days begin.
 - Rules 5 and 8, within the limits above: that fits recover a house wherever its readings begin and
   end, find its open windows at any hour (test/airing.py), and don't take a drafty or a sunny house

@@ -1,7 +1,7 @@
 // Turns a house's readings, which are dated to the second, into the one for each minute that fits
 // and starts use.
 import ./history { max_gap_minutes }
-import ./units { Reading, SavedReading }
+import ./units { full_power, Reading, SavedReading }
 
 // A model steps in whole minutes, but the time from one minute's latest reading to the next's may
 // be up to 59 seconds more or less. An average `heater` would lose or double the heating in those
@@ -10,9 +10,6 @@ pub type Merger {
   pub readonly merged: List<Reading> = [],
   previous: Previous? = none,
   carried: F64 = 0.0,  // seconds at full power, and negative if they were counted early
-
-  // Until two readings share a minute, each is taken as it is, whatever its second.
-  counts_seconds: Bool = false,
 }
 
 // The latest reading of the minute before, and the range of that minute's `heater` values.
@@ -27,35 +24,37 @@ pub fn Merger.add(edit self, readings: [SavedReading]) {
 
 fn Merger.add_minute(edit self, readings: [SavedReading]) {
   (first, latest) = (readings[0], readings[readings.size - 1])
-  if readings.size > 1 { @counts_seconds = true }
 
-  var lowest: F64 = first.heater, highest: F64 = first.heater, heating = 0.0
+  // `surplus` is the heating that whole minutes at the first reading's `heater` would leave out.
+  var lowest: F64 = first.heater, highest: F64 = first.heater, surplus = 0.0
   for at in 1..readings.size {
-    heating += heating_between(readings[at - 1], readings[at])
+    surplus += heating_between(readings[at - 1], readings[at])
     lowest = min(lowest, readings[at].heater)
     highest = max(highest, readings[at].heater)
   }
 
   // After a gap, `heater` tells the heat that's on its way, and no heating before it is counted.
   var heater = first.heater
-  if @counts_seconds
-      and @previous is some(previous)
-      and first.minute - previous.latest.minute <= max_gap_minutes {
+  if @previous is some(previous) and first.minute - previous.latest.minute <= max_gap_minutes {
     seconds = F64(60 * (first.minute - previous.latest.minute))
-    heating += @carried + heating_between(previous.latest, first)
+    surplus += @carried + first.heater * F64(first.second - previous.latest.second)
 
     // Staying within what was reported keeps a steady heater steady, however it's sampled.
-    heater = (heating / seconds).clamp(min(lowest, previous.lowest), max(highest, previous.highest))
-    heating -= heater * seconds
+    heater = (first.heater + surplus / seconds).clamp(
+      min(lowest, previous.lowest),
+      max(highest, previous.highest),
+    )
+    surplus -= (heater - first.heater) * seconds
   }
 
-  @carried = heating
+  @carried = surplus
   @previous = Previous { latest, lowest, highest }
   @merged.push(Reading {
     minute: latest.minute,
     indoor: latest.indoor,
     outdoor: latest.outdoor,
     heater,
+    is_diluted: heater < full_power <= lowest,
   })
 }
 

@@ -26,3 +26,10 @@ test "at the first minute and after a gap, the first reading tells the heat, and
   expect heaters([heated(0, 0, 1.0), heated(0, 45, 1.0)].list() + after_gap.list())
     == [1.0, 0.0, 0.5]
 }
+
+test "a burst that's too short to fill its minutes is still at full power" {
+  var merger = Merger()
+  merger.add([heated(0, 40, 0.0), heated(2, 10, 1.0), heated(5, 40, 0.0)])
+  expect merger.merged.map(reading => F64(reading.heater)) == [0.0, 0.75, 0.0]
+  expect merger.merged.map(reading => reading.is_at_full_power()) == [false, true, false]
+}

@@ -8,9 +8,6 @@ const days_searched = 7
 // A night ends in this many minutes up to the wake time's time of day.
 const minutes_searched = 6 * 60
 
-// A heater at this or more is taken to be preheating.
-const full_power = 0.95
-
 const min_notice_minutes = 60
 const max_notice_minutes = 720
 
@@ -62,7 +59,7 @@ fn end_of_longest_run(readings: [Reading], time: Minute) -> Size? {
   var end: Size? = none
   var longest = 0, length = 0
   for at in count_through(readings, time - minutes_searched)..count_through(readings, time) {
-    if readings[at].heater < full_power {
+    if not readings[at].is_at_full_power() {
       length = 0
       continue
     }

@@ -16,7 +16,7 @@ fn reading_at(minute: Int, indoor: units.Celsius = 20.0) -> Reading {
 // Saves readings that were taken on whole minutes.
 fn State.add(edit self, name: Str, readings: [Reading]) {
   saved = readings.map(reading => {
-    Reading { minute, indoor, outdoor, heater } = reading
+    Reading { minute, indoor, outdoor, heater, .. } = reading
     SavedReading { minute, indoor, outdoor, heater }
   })
 

@@ -6,6 +6,9 @@ pub type Celsius = F64 where -100.0 <= it <= 100.0
 // How hard a heater runs, from off to full power.
 pub type Power = F64 where 0.0 <= it <= 1.0
 
+// A heater at this or more is taken to be preheating.
+pub const full_power = 0.95
+
 // A whole minute, counted from the start of 1970.
 pub type Minute = Int
 
@@ -38,4 +41,14 @@ pub data SavedReading {
 pub fn SavedReading.seconds_since_1970(self) -> Int { 60 * @minute + @second }
 
 // What a `Merger` makes of one minute's saved readings. Fits and starts only use these.
-pub data Reading { minute: Minute, indoor: Celsius, outdoor: Celsius, heater: Power }
+pub data Reading {
+  minute: Minute,
+  indoor: Celsius,
+  outdoor: Celsius,
+  heater: Power,
+
+  // They were all at full power, but for too few seconds to make `heater` so.
+  is_diluted: Bool = false,
+}
+
+pub fn Reading.is_at_full_power(self) -> Bool { @heater >= full_power or @is_diluted }
