@@ -1560,6 +1560,59 @@ test "a house is learned and its nights are found, at whatever seconds its heate
   })
 }
 
+// ## A faulty sensor
+
+// On day 20, of a house that's heated from 5:00 to 7:00 and from 17:00 to 19:00.
+fn usual_evening() -> Evening {
+  var home = Home(units.minute_of(first_midnight), outdoor: 9.0)
+  run_early(edit home, turned_up, day_at(20, 22h))
+  Evening(turned_up, home.readings.map(reading => timed(reading)), _ => 9.0)
+}
+
+fn Evening.stuck(self, degrees: units.Celsius, from: Moment, until: Moment) -> Evening {
+  readings = @readings.map(it => if from <= it.at < until {
+    TimedReading { ..it, indoor: degrees }
+  } else {
+    it
+  })
+
+  Evening { ..self, readings }
+}
+
+// Sends and fits the first 14 days, and waits until the evening.
+fn Evening.learn_fortnight(self, house: Str) {
+  Evening { ..self, readings: @readings.filter(it => it.at <= day_at(15, 0h)) }.learn(house)
+}
+
+test "a sensor that's stuck over 60 degrees doesn't spoil a model, whatever it's stuck at" {
+  with_server(() => {
+    (sound, until) = (usual_evening(), day_at(6, each(6h, 24h)))
+    answers = [85.0, 60.01, 100.0].map(degrees => {
+      (evening, house) = (sound.stuck(degrees, day_at(6, 0h), until), "{degrees}")
+      evening.learn(house)
+      [false, true].map(calibrate => evening.ask(house, calibrate))
+    })
+
+    expect answers[0].all(answer => starts_near(answer, day_at(21, 5h + 59m)))
+    expect answers.all(pair => pair == answers[0])
+  })
+}
+
+test "three days of a stuck sensor don't cost a house its model, and their nights don't count" {
+  with_server(() => {
+    evening = usual_evening().stuck(85.0, day_at(17, 0h), day_at(20, 0h))
+    evening.learn_fortnight("elm")
+    upload("elm", evening.readings)
+    _ = send("a", fit(2, "elm"))
+    expect is_learned(current_model("a", "elm"), turned_up)
+    expect starts_near(evening.ask("elm"), day_at(21, 5h + 59m))
+
+    answer = evening.ask("elm", calibrate: true)
+    expect has_nights(answer, [16, 15, 14], 7h) and has_factors(answer, 1.0, [1.0; 3])
+    expect starts_near(answer, day_at(21, 5h + 59m))
+  })
+}
+
 // ## Many calls on one connection
 
 // Sends lines, and reads until `count` requests have had their last reply. Returns those replies.
