@@ -1613,6 +1613,85 @@ test "three days of a stuck sensor don't cost a house its model, and their night
   })
 }
 
+// Makes the sensor fail for up to two days at any time, and in a few other readings. Some of those
+// are added within a sound reading's minute, before or after it.
+fn Evening.with_faults(self, edit rng: random.Rng) -> Evening {
+  from = @readings[rng.below(@readings.size)].at - 12h
+  var evening = @stuck(85.0, from, from + 1m * rng.below(2880))
+  for _ in 0..rng.below(8) {
+    at = rng.below(evening.readings.size - 1)
+    (reading, next) = (evening.readings[at], evening.readings[at + 1])
+    if rng.below(2) == 0 and next.at - reading.at > 1m {
+      evening.readings.insert(at + 1, TimedReading {
+        ..reading,
+        at: reading.at + 20s,
+        heater: next.heater,
+      })
+    }
+
+    evening.readings[at + rng.below(2)].indoor = 85.0
+  }
+
+  evening
+}
+
+test "wherever its sensor fails, a house is learned, and just the nights with a fault are lost" (
+  seed: u16,
+) {
+  set_time_limit(120s)
+  with_server(() => {
+    var rng = random.new(seed), sound = usual_evening()
+    sound.readings.retain(reading => reading.at >= day_at(13, 12h))
+    evening = sound.with_faults(edit rng)
+    evening.learn("elm")
+
+    faults = evening.readings.filter(it => it.indoor > 60.0).map(it => it.at.round_down(1m))
+    days = [20, 19, 18, 17, 16, 15, 14].filter(day => {
+      not faults.any(fault => day_at(day - 1, 22h) <= fault <= day_at(day, 7h))
+    })
+
+    answer = evening.ask("elm", calibrate: true)
+    expect has_nights(answer, days.first_items(5), 7h) and (factor_in(answer) - 1.0).abs() < 0.01
+    expect starts_near(answer, day_at(21, 5h + 59m))
+  })
+}
+
+// The house may be aired or hardly change, and its sensor may be noisy or coarse, so that every
+// part of a fit has something to decide.
+test "what a faulty reading gives for indoor changes no answer" (seed: u16) {
+  set_time_limit(120s)
+  with_server(() => {
+    var rng = random.new(seed)
+    house = Simulation {
+      first_day: units.minute_of(first_midnight) / 1440,
+      days: 7,
+      minutes_per_reading: 20,
+      noise: 0.04 * F64(rng.below(3)),
+      seed,
+      night_setting: [15.0, 15.0, 20.0][rng.below(3)],
+      airing_minutes: rng.below(90),
+      airing_loss: 0.1,
+    }
+
+    step = [0.01, 0.5][rng.below(2)]
+    readings =
+      house.readings().map(it => timed(Reading { ..it, indoor: (it.indoor / step).round() * step }))
+    evening = Evening(house.truth, readings, _ => 4.0).with_faults(edit rng)
+    wait_until(evening.forecast[0].at)
+    replies = ["steady", "wild"].map(name => {
+      upload(name, evening.readings.map(reading => if name == "wild" and reading.indoor > 60.0 {
+        TimedReading { ..reading, indoor: 100.0 - 39.99 * rng.float() }
+      } else {
+        reading
+      }))
+
+      [send("a", fit(2, name)), send("a", fit(2, name)), evening.ask(name, calibrate: true)]
+    })
+
+    expect replies[0] == replies[1]
+  })
+}
+
 // ## Many calls on one connection
 
 // Sends lines, and reads until `count` requests have had their last reply. Returns those replies.
