@@ -1,6 +1,9 @@
 # Notes
 
 ## Open questions
+- **Should a `start` call whose own `indoor` is over 60 °C be refused?** Only a reading's is called
+  faulty, so the call's is taken as it is. A gateway that passes on a stuck sensor's 85 is told
+  `warm_enough`, with an `expected` of over 50. README.md warns of it.
 - **What should a thermostat be told once the step that it needed has passed?** Starts are meant to
   be rounded down, but asked at 05:50 with a step of 15, a start of 05:59 would become 05:45, which
   breaks rule 1. So the answer is `too_late`, with the next step, 06:00, and the shortfall from there.
@@ -31,10 +34,11 @@
    may hold up starts as README.md describes. Its calibrated starts may be slower too.
 7. Readings and models that the server has confirmed survive a crash.
 8. If my home follows the model's equations and has a reading at least every five minutes, it's
-   learned rightly and its error reads near zero, whenever the readings begin and end. There are two
+   learned rightly and its error reads near zero, whenever the readings begin and end. There are three
    exceptions. Of a home and a twin that its readings can't tell apart, the quicker heater is taken.
-   And if my home's temperature or heater hardly changes, the fit is refused and doesn't guess.
-   Rule 10 may also keep the model that my home already has.
+   If my home's temperature or heater hardly changes, the fit is refused and doesn't guess. And an
+   `indoor` over 60 °C is faulty, so it's never learned from or scored, even if it's true. Rule 10
+   may also keep the model that my home already has.
 9. All the heating that my gateway reports is counted, and only once, in fits, starts and nights
    alike, at whatever instant and in whatever order it reports.
 10. My home's model is never replaced on the strength of days that hardly test its heater.
@@ -45,6 +49,7 @@
     step before. There are two exceptions: a coarse sensor, and sparse readings. For any home, rules
     1 to 3 hold for that start, by the model with its calibrated strength.
 14. Every start that I'm given is on one of my thermostat's steps.
+15. What a faulty reading gives for `indoor` changes no answer.
 
 ## Other rules
 **Readings**
@@ -53,6 +58,8 @@
 - A minute's `heater` stays within the values of its own readings and of those in the minute that's
   held before it. Under a minute of heating may therefore be made up for in a later minute, and
   a start or a night that ends before then goes without it.
+- A minute has the `indoor` of its latest sound reading, and is only faulty if it has none. But any
+  faulty reading in a night's minutes, from its first to its last, rules that night out.
 - Temperatures run from -100 to 100 °C. One bad reading refuses its whole request, and so does one
   that's dated over five minutes ahead of the server's clock.
 - A house keeps its newest 60 UTC days that have readings, and older ones are dropped.
@@ -61,12 +68,14 @@
 - A fit runs only when it's asked for. It's dropped if its connection breaks or the server stops, as
   are writes that haven't begun. A client that closes only its sending side still gets its replies.
 - Readings over 90 minutes apart are a gap, which is neither predicted nor counted as history.
+- The time on both sides of a faulty reading isn't counted as history either, and nor is its heating.
+  So the held-back days reach further back, and `minutes_set_aside` leaves it out. It isn't a gap.
 - At the first reading after a gap, the heat that's reaching the room is taken to be that reading's
   `heater`, whatever follows in its minute. At the oldest kept reading it's the same, unless another
   heat fits clearly better.
-- Apart from gaps and open windows, a fit needs two days to train on, with two hours of full heating
-  in them, and one of its two held-back days. So a history that only its windows make too short is
-  refused.
+- Apart from gaps, faults and open windows, a fit needs two days to train on, with two hours of full
+  heating in them, and one of its two held-back days. So a history that only its windows make too
+  short is refused.
 - The refusals that keep a house's model come when a fit is judged, after its last `progress`. So one
   that can't be trained fails for that reason first. Heating during a gap doesn't count toward them.
 - A fit fails with `too_steady`, in place of its last `progress`, unless both of these hold for what

@@ -31,6 +31,10 @@ Readings may come in any order, and may be sent again: one replaces another only
 second. Heating counts to the second, so a gateway may report on a timer and at each switch. A minute
 with several readings has the temperatures of the latest, and `readings_held` counts it once.
 
+**A reading whose `indoor` is over 60 °C is faulty,** however long that lasts. It's still saved, and its
+heating is still on its way, but its temperature is never learned from or scored. A `start` call's own
+`indoor` is taken as it is, so **don't ask with a faulty sensor's value**, or you'll be `warm_enough`.
+
 Send as many requests as you like without waiting, and keep reading as you do. `start` and `model`
 are answered at once, ahead of earlier calls that are still going. `history` and `forget` are saved
 in order, and a `fit` sees everything that was sent before it. There's one exception: while about
@@ -148,9 +152,9 @@ give a night:
   held to between one and twelve hours.
 - The saved model is followed from there, with nothing set aside, to give `predicted`. The night's
   `factor` is the multiple of its strength that would have given what was `measured`.
-- It doesn't count if it has no such run or beginning, if it has a gap, or if the model's heat has
-  added under 1 °C by its end. Nor does it if a gap ends at its beginning or under five of the model's
-  lags before it, since the heat that was then on its way is a guess.
+- It doesn't count if it has no such run or beginning, if it has a gap or a faulty reading, or if the
+  model's heat has added under 1 °C by its end. Nor does it if a gap ends at its beginning or under
+  five of the model's lags before it, since the heat that was then on its way is a guess.
 
 `nights` has the newest five that count, newest first. The start's `factor` is the median of theirs,
 held to between 0.4 and 2.5, or 1 if there are under three. The plan uses the model's strength times
@@ -203,6 +207,13 @@ tenths, some that a thermostat held nearly steady came out with heat loss and st
 **Fits in mild, sunny weather can still make a model worse for winter.** Two hours of heating in the
 held-back days are enough for a fit to be judged, and a model that takes the sun for a snugger house
 may then win. It's safest not to ask for fits outside the heating season.
+
+**A sensor that's stuck at any other value, indoors or out, can still sway a fit or a factor.** Only an
+`indoor` over 60 °C is known to be faulty. One that repeated its last value for six days cost a house
+its right model, and so did an `outdoor` that was stuck at 0. Both woke 0.9 °C cold. With `indoor` stuck
+at 0, `calibrate` woke a house 3.8 °C warm. The remedy is to `forget` the house, send its readings again
+without the stuck ones, and fit it. Sending those with an `indoor` over 60 works too, and keeps their
+heating.
 
 **Heavy walls aren't modeled.** If they soak up and give back much of the heat, a large part of the
 history may be taken for open windows.
@@ -295,6 +306,8 @@ the heating in its readings, are only tested. REVIEWS.md has cases where a start
 - That a `step_minutes` which doesn't divide an hour is refused, and that a step changes no calibration.
 - Rule 9: that the heating which fits, starts and nights count stays within a minute of what was
   reported, apart from gaps, however the readings are spaced, ordered, split or repeated.
+- Rule 15: that faulty readings' values change no reply, wherever they fall. Also that a house with up
+  to two days of them is still learned, and loses just the nights that include one.
 - That each model's error is its real one, wherever the held-back days begin.
 - Rules 5 and 8, within the limits above: that fits recover a house wherever its readings begin and
   end, find its open windows at any hour (test/airing.py), and don't take a drafty or a sunny house

@@ -8,7 +8,8 @@ import ./steadiness
 import ./units { minutes_per_day, Power, Reading }
 import ./windows
 
-// These count only minutes that readings cover, so an outage doesn't leave a fit with nothing.
+// These count only minutes that sound readings cover, so an outage doesn't leave a fit with
+// nothing.
 const held_back_minutes = 2 * minutes_per_day
 const min_judged_minutes = minutes_per_day
 const min_training_minutes = 2 * minutes_per_day

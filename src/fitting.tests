@@ -20,6 +20,19 @@ test "the newest two days are held back, and an outage doesn't count toward them
     == before_outage.last_items(146) + after_outage
 }
 
+test "the time that a sensor is faulty doesn't count toward the held-back days either" {
+  var readings = Simulation { days: 7 }.readings()
+  for edit reading in readings[4 * 144..] { reading.indoor = 85.0 }
+  expect split(readings).held_back == readings.last_items(5 * 144 + 1)
+}
+
+test "heating doesn't test a model while the sensor is faulty" {
+  var readings = heated_once(2h, total: 48h)
+  expect judging_samples(brick, brick, all_held_back(readings)) succeeds
+  readings[30].indoor = 85.0
+  expect judging_samples(brick, brick, all_held_back(readings)) fails :too_little_heating
+}
+
 test "daily airing doesn't make a house look drafty" {
   truth = each(brick, cabin, underfloor)
   house = Simulation { truth, airing_minutes: each(20, 60, 180) }

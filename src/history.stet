@@ -1,7 +1,7 @@
 // Runs a model over a house's past readings, to see how well it would have predicted them, and what
 // heat they've left on its way.
 import ./model { is_heat, Model, Room }
-import ./units { Minute, Power, Reading }
+import ./units { is_faulty, Minute, Power, Reading }
 
 // After a longer silence, there's no telling what the heater and the weather did.
 pub const max_gap_minutes = 90
@@ -13,9 +13,12 @@ pub const horizon_minutes = 240
 // After this many lags, two billionths of the heat are left, which is far too little to show.
 const lags_remembered = 20
 
-// A sample that's set aside isn't predicted, and no prediction starts from it. Every list of
-// samples is in order of time, with at most one for each minute.
+// Every list of samples is in order of time, with at most one for each minute.
 pub data Sample { reading: Reading, is_set_aside: Bool = false }
+
+// Only a usable sample is predicted, or has a prediction start from it. Any sample's heating adds
+// to the heat that's on its way.
+pub fn Sample.is_usable(self) -> Bool { not @is_set_aside and not is_faulty(@reading.indoor) }
 
 // What tells how much heat is on its way at the first of some samples.
 pub type LeadIn =
@@ -26,7 +29,7 @@ pub type LeadIn =
 pub fn usable_minutes_before(samples: [Sample], at: Size) -> Int {
   require at < samples.size
 
-  if at == 0 or samples[at - 1].is_set_aside or samples[at].is_set_aside { return 0 }
+  if at == 0 or not samples[at - 1].is_usable() or not samples[at].is_usable() { return 0 }
   minutes = samples[at].reading.minute - samples[at - 1].reading.minute
   if minutes <= max_gap_minutes { minutes } else { 0 }
 }

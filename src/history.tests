@@ -20,6 +20,14 @@ test "nothing is predicted across a gap, or to or from a sample that's set aside
   expect usable_minutes(samples) == 15
 }
 
+test "nothing is predicted to or from a reading that's over 60 degrees" {
+  expect error(brick, :after([]), [still(0, 10.0), still(10, 60.0)]) == 50.0
+
+  samples = [still(0, 30.0), still(10, 60.01), still(20, 10.0), still(35, 13.0)]
+  expect error(brick, :after([]), samples) == 3.0
+  expect usable_minutes(samples) == 15
+}
+
 test "a prediction runs for four hours before it sees another measurement" {
   samples = List.filled_by(6, hour => still(hour * 60, if hour == 0 { 10.0 } else { 20.0 }))
   var predicted = List<F64>()

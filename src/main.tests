@@ -1422,16 +1422,23 @@ test "a thermostat that has missed its step is given the next one, and told how 
 // ## A gateway that reports each switch
 
 // A home on the evening before it's asked about, with the weather until the morning.
-data Evening { truth: Model, readings: List<TimedReading>, forecast: List<forecast.Point> }
+data Evening {
+  truth: Model,
+  indoor: units.Celsius,
+  readings: List<TimedReading>,
+  forecast: List<forecast.Point>,
+}
 
 fn Evening.new(
   truth: Model,
   take readings: List<TimedReading>,
   weather: fn(Moment) -> units.Celsius,
 ) -> Evening {
-  times = List.filled_by(10, hour => readings[readings.size - 1].at + 1h * hour)
+  newest = readings[readings.size - 1]
+  times = List.filled_by(10, hour => newest.at + 1h * hour)
   Evening {
     truth,
+    indoor: newest.indoor,
     readings,
     forecast: times.map(at => forecast.Point { at, outdoor: weather(at) }),
   }
@@ -1460,7 +1467,7 @@ fn Evening.learn(self, house: Str) {
 // Asks for 21 degrees in nine hours.
 fn Evening.ask(self, house: Str, calibrate: Bool = false, connection: Str = "a") -> Text {
   call = request(5, "start", house)
-    .put("indoor", @readings[@readings.size - 1].indoor)
+    .put("indoor", @indoor)
     .put("target", 21.0)
     .put("wake", @forecast[9].at)
     .put("forecast", @forecast)

@@ -1,7 +1,7 @@
 // Turns a house's readings, which are dated to the second, into the one for each minute that fits
 // and starts use.
 import ./history { max_gap_minutes }
-import ./units { full_power, Reading, SavedReading }
+import ./units { full_power, is_faulty, Reading, SavedReading }
 
 // A model steps in whole minutes, but the time from one minute's latest reading to the next's may
 // be up to 59 seconds more or less. An average `heater` would lose or double the heating in those
@@ -49,12 +49,14 @@ fn Merger.add_minute(edit self, readings: [SavedReading]) {
 
   @carried = surplus
   @previous = Previous { latest, lowest, highest }
+  sound = readings.last_where(reading => not is_faulty(reading.indoor))
   @merged.push(Reading {
     minute: latest.minute,
-    indoor: latest.indoor,
+    indoor: sound?.indoor else latest.indoor,
     outdoor: latest.outdoor,
     heater,
     is_diluted: heater < full_power <= lowest,
+    hides_fault: sound is not none and readings.any(reading => is_faulty(reading.indoor)),
   })
 }
 

@@ -33,3 +33,18 @@ test "a burst that's too short to fill its minutes is still at full power" {
   expect merger.merged.map(reading => F64(reading.heater)) == [0.0, 0.75, 0.0]
   expect merger.merged.map(reading => reading.is_at_full_power()) == [false, true, false]
 }
+
+test "a minute has the indoor temperature of its latest sound reading, and remembers a faulty one" {
+  (first, second, indoor, hides_fault) = each(
+    (20.0, 21.0, 21.0, false),
+    (20.0, 85.0, 20.0, true),
+    (85.0, 21.0, 21.0, true),
+    (90.0, 85.0, 85.0, false),
+  )
+  var merger = Merger()
+  merger.add([
+    SavedReading { ..heated(0, 0, 0.0), indoor: first },
+    SavedReading { ..heated(0, 30, 0.0), indoor: second },
+  ])
+  expect merger.merged == [Reading { minute: 0, indoor, outdoor: 5.0, heater: 0.0, hides_fault }]
+}

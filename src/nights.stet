@@ -77,15 +77,16 @@ fn night_ending(model: Model, readings: [Reading], notice_minutes: Int) -> Night
   beginning = try Size.of(count_through(readings, end.minute - notice_minutes) - 1)
   samples = readings[beginning..].map(reading => Sample { reading })
   minutes = end.minute - readings[beginning].minute
-  has_gap = history.usable_minutes(samples) < minutes
-  if has_gap or follows_gap(model, readings[..beginning + 1]) { return none }
+  has_gap_or_fault =
+    history.usable_minutes(samples) < minutes or samples.any(sample => sample.reading.hides_fault)
+  if has_gap_or_fault or follows_gap(model, readings[..beginning + 1]) { return none }
 
   var last: Room? = none
   history.replay(model, :after(readings[..beginning]), samples, minutes, (_, room) => {
     last = room
   })
 
-  room = last else panic("a night with no gap is predicted to its end")
+  room = last else panic("a night with no gap or fault is predicted to its end")
   if room.warmth < min_warmth { return none }
 
   factor = (end.indoor - room.unheated) / room.warmth

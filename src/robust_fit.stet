@@ -48,6 +48,7 @@ fn jitter(samples: [Sample]) -> F64 {
   indoor = samples.map(sample => sample.reading.indoor)
   var bends = List<F64>()
   for at in 2..indoor.size {
+    if not samples[at - 2..=at].all(sample => sample.is_usable()) { continue }
     bend = (indoor[at] - 2.0 * indoor[at - 1] + indoor[at - 2]).abs()
     if bend > 1e-6 { bends.push(bend) }
   }

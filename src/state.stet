@@ -65,7 +65,7 @@ pub fn State.add_readings(edit self, name: Str, readings: [SavedReading], now: M
     known = @days.get((name, number)) else Day {}
     by_second = Map.of(known.readings + added, reading => (reading.seconds_since_1970(), reading))
     in_order = by_second.values().sorted_by(reading => reading.seconds_since_1970())
-    if in_order != known.readings { is_changed = true }
+    if not tell_same(in_order, known.readings) { is_changed = true }
     @days.put((name, number), Day(in_order))
   }
 
@@ -77,6 +77,15 @@ pub fn State.add_readings(edit self, name: Str, readings: [SavedReading], now: M
 
   excess = @days.count_under(name) - max_days
   if excess > 0 { _ = @days.remove_range(:under(name), limit: excess) }
+}
+
+fn tell_same(readings: [SavedReading], others: [SavedReading]) -> Bool {
+  if readings.size != others.size { return false }
+  for at, reading in readings {
+    if not reading.tells_same_as(others[at]) { return false }
+  }
+
+  true
 }
 
 // Readings that share a minute count as one.

@@ -54,6 +54,16 @@ test "a house's revision goes up exactly when its readings change" (
   }
 }
 
+test "a faulty reading is saved, and isn't made newer by another faulty value" {
+  var state = State {}
+  state.add("a", [reading_at(0, 85.0)])
+  state.add("a", [reading_at(0, 60.01)])
+  expect state.reading_count("a") == 1 and state.house("a").revision == 1
+
+  state.add("a", [reading_at(0, 60.0)])
+  expect state.house("a").revision == 2
+}
+
 test "a house keeps its newest days, and doesn't push out another's" {
   var state = State {}
   state.add("ab", [reading_at(0)])

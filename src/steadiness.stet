@@ -23,7 +23,7 @@ pub fn is_too_steady(samples: [Sample], error: F64) -> Bool {
 
 // Returns the standard deviation of the indoor temperature.
 fn indoor_spread(samples: [Sample]) -> F64 {
-  indoor = samples.filter(sample => not sample.is_set_aside).map(sample => sample.reading.indoor)
+  indoor = samples.filter(sample => sample.is_usable()).map(sample => sample.reading.indoor)
   average = indoor.sum(degrees => F64(degrees)) / F64(indoor.size)
   (indoor.sum(degrees => (degrees - average).powi(2)) / F64(indoor.size)).sqrt()
 }

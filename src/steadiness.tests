@@ -23,6 +23,12 @@ test "a heater has to stop for over a quarter of an hour" {
   expect not is_too_steady(two_days(1.0, minutes_off: 16), 0.0)
 }
 
+test "a faulty reading isn't a change" {
+  var samples = two_days(0.0, minutes_off: 600)
+  samples[1000].reading.indoor = 85.0
+  expect is_too_steady(samples, 0.0)
+}
+
 test "changes that are set aside don't count" {
   var aired = two_days(0.0, minutes_off: 600), stopped = two_days(1.0, minutes_off: 600)
   for edit sample in aired[1000..1200] {

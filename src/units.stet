@@ -3,6 +3,9 @@
 // These ranges refuse NaN and the codes that broken sensors send, such as -127.
 pub type Celsius = F64 where -100.0 <= it <= 100.0
 
+// No home is this hot. A common sensor gives 85 after a reset, and can stick there.
+pub fn is_faulty(indoor: Celsius) -> Bool { indoor > 60.0 }
+
 // How hard a heater runs, from off to full power.
 pub type Power = F64 where 0.0 <= it <= 1.0
 
@@ -40,6 +43,13 @@ pub data SavedReading {
 
 pub fn SavedReading.seconds_since_1970(self) -> Int { 60 * @minute + @second }
 
+// Whether no answer could tell two readings apart.
+pub fn SavedReading.tells_same_as(self, other: SavedReading) -> Bool {
+  @seconds_since_1970() == other.seconds_since_1970()
+    and (@indoor == other.indoor or (is_faulty(@indoor) and is_faulty(other.indoor)))
+    and (@outdoor, @heater) == (other.outdoor, other.heater)
+}
+
 // What a `Merger` makes of one minute's saved readings. Fits and starts only use these.
 pub data Reading {
   minute: Minute,
@@ -49,6 +59,9 @@ pub data Reading {
 
   // They were all at full power, but for too few seconds to make `heater` so.
   is_diluted: Bool = false,
+
+  // One of them was faulty, though `indoor` is from a sound one.
+  hides_fault: Bool = false,
 }
 
 pub fn Reading.is_at_full_power(self) -> Bool { @heater >= full_power or @is_diluted }

@@ -2,7 +2,7 @@
 // temperature far faster than its model can explain.
 import ./history { LeadIn, Sample }
 import ./model { Model }
-import ./units { Minute, Reading }
+import ./units { is_faulty, Minute, Reading }
 
 // One reading's change is mostly noise, so they're judged over spans of at least this long.
 const span_minutes = 30
@@ -82,7 +82,8 @@ fn median_rise(spans: [Span]) -> F64 {
 fn sensor_step(readings: [Reading]) -> F64 {
   var changes = List<F64>()
   for at in 1..readings.size {
-    changes.push((readings[at].indoor - readings[at - 1].indoor).abs())
+    (from, to) = (readings[at - 1].indoor, readings[at].indoor)
+    if not is_faulty(from) and not is_faulty(to) { changes.push((to - from).abs()) }
   }
 
   changes.filter(change => change > 0.0).min() else 0.0

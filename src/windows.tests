@@ -39,7 +39,7 @@ test "the cooling at night isn't a window, even with a poor sensor" {
 
 test "a reading that jumps up or down by itself is set aside, even at an end of the history" {
   var readings = Simulation { days: 1 }.readings()
-  (at, degrees) = each((70, 85.0), (70, 0.0), (0, 85.0), (143, 0.0), (0, 0.0), (143, 85.0))
+  (at, degrees) = each((70, 60.0), (70, 0.0), (0, 60.0), (143, 0.0), (0, 0.0), (143, 60.0))
   readings[at].indoor = degrees
   expect minutes_set_aside(brick, readings).has(readings[at].minute)
 }
