@@ -1699,6 +1699,65 @@ test "what a faulty reading gives for indoor changes no answer" (seed: u16) {
   })
 }
 
+// ## Two readings in a second
+
+// On day 14, of a house that's heated for two minutes in five. Its gateway's timer reports half a
+// second after each switch on does.
+fn doubled_evening() -> Evening {
+  var home = Home(units.minute_of(first_midnight), outdoor: 9.0, minutes_per_reading: 1)
+  var readings = List<TimedReading>()
+  for minute in home.minute..=units.minute_of(day_at(14, 22h)) {
+    (newest, is_pulsed) =
+      (timed(home.readings[home.readings.size - 1]), is_in_pulsed_hours(units.start_of(minute)))
+    if minute % 5 == 0 and is_pulsed {
+      readings.push(TimedReading { ..newest, at: newest.at + 100ms })
+      readings.push(TimedReading { ..newest, at: newest.at + 600ms, heater: 1.0 })
+    } else if minute % 5 == 0 or (minute % 5 == 2 and is_pulsed) {
+      readings.push(newest)
+    }
+
+    home.run(turned_up, 1m, is_on: is_pulsed and minute % 5 < 2)
+  }
+
+  Evening(turned_up, readings, _ => 9.0)
+}
+
+test "a switch in the same second as the timer's reading is counted, in whatever order they come" {
+  with_server(() => {
+    evening = doubled_evening()
+    all = evening.readings
+    (switches, timer) =
+      (all.filter(it => it.at.ms() % 1000 != 600), all.filter(it => it.at.ms() % 1000 == 600))
+    (first, second) = each<(List<TimedReading>, List<TimedReading>)>(
+      (all, []),
+      (all.reversed(), []),
+      (all, all),
+      (switches, timer),
+      (timer, switches),
+    )
+
+    wait_until(day_at(14, 22h))
+    upload("elm", first)
+    if each(false, true) {
+      power_loss()
+      start([])
+    }
+
+    upload("elm", second, connection: "b")
+    expect is_learned(first_model("b", "elm"), turned_up)
+    expect starts_near(evening.ask("elm", connection: "b"), day_at(15, 6h + 18m))
+  })
+}
+
+test "the earliest of a second's readings can be corrected" {
+  with_server(() => {
+    evening = doubled_evening()
+    wait_until(day_at(14, 22h))
+    upload("elm", evening.readings.map(it => TimedReading { ..it, indoor: 15.0, heater: 1.0 }))
+    evening.learn("elm")
+  })
+}
+
 // ## Many calls on one connection
 
 // Sends lines, and reads until `count` requests have had their last reply. Returns those replies.
