@@ -334,10 +334,11 @@ fn State.upload(edit self, name: Str, readings: [TimedReading]) {
   @add_readings(name, readings.map(reading => reading.to_reading()), now)
 }
 
-// Sends wrong values for some of the seconds, and then each reading at least once, in any order.
+// Sends wrong values for some of the milliseconds, and then each reading at least once, in any
+// order.
 fn State.upload_untidily(edit self, name: Str, readings: [TimedReading], edit rng: random.Rng) {
   mistaken = readings.filter(_ => rng.below(4) == 0)
-  @upload(name, mistaken.map(it => TimedReading { ..it, at: it.at + 999ms, heater: 0.7 }))
+  @upload(name, mistaken.map(it => TimedReading { ..it, at: it.at + 999us, heater: 0.7 }))
   var shuffled = readings.list() + readings.filter(_ => rng.below(2) == 0)
   rng.shuffle(edit shuffled)
   for part in shuffled.chunks(50 + rng.below(400)) { @upload(name, part) }
@@ -378,6 +379,30 @@ test "all the heating that's reported is counted once, however the readings arri
   expect state.readings_since("a", held[0].minute) == held
   recent = state.readings_reaching("a", held[rng.below(held.size)].minute)
   expect_counted(recent, sent.filter(reading => units.minute_of(reading.at) >= recent[0].minute))
+}
+
+// Each second has up to four readings, at any instants and with any values.
+test "a second's earliest reading counts, in whatever order they arrive" (seed: u16) {
+  var rng = random.new(seed), state = State {}
+  var earliest = List<TimedReading>(), sent = List<TimedReading>()
+  for reading in any_readings(edit rng) {
+    first = TimedReading { ..reading, at: reading.at + 1ms * rng.below(999) }
+    earliest.push(first)
+    sent.push(first)
+    for _ in 0..rng.below(4) {
+      wait = 1ms * (1 + rng.below(999 - (first.at - reading.at).ms()))
+      sent.push(TimedReading {
+        ..first,
+        at: first.at + wait,
+        indoor: 30.0 * rng.float(),
+        heater: rng.float(),
+      })
+    }
+  }
+
+  state.upload("tidy", earliest)
+  state.upload_untidily("a", sent, edit rng)
+  expect state.readings("a") == state.readings("tidy")
 }
 
 test "a heater that never changes is held as steady, however its readings are spaced" (seed: u16) {
