@@ -53,8 +53,10 @@
 
 ## Other rules
 **Readings**
-- A reading's time is rounded down to its second. One that was saved without its second counts as
-  dated at the start of its minute.
+- Only a second's earliest reading is kept, by its time rounded down to a millisecond. It then counts
+  as dated at the start of its second, and the next kept reading's `heater` covers the rest.
+- A reading that was saved without its millisecond is replaced by any for its second. One that was
+  saved without its second counts as dated at the start of its minute.
 - A minute's `heater` stays within the values of its own readings and of those in the minute that's
   held before it. Under a minute of heating may therefore be made up for in a later minute, and
   a start or a night that ends before then goes without it.

@@ -27,9 +27,14 @@ in RFC 3339.
 
 `heater` runs from 0 (off) to 1 (full power). In a reading, it's the average since the one before.
 
-Readings may come in any order, and may be sent again: one replaces another only if it's for the same
-second. Heating counts to the second, so a gateway may report on a timer and at each switch. A minute
-with several readings has the temperatures of the latest, and `readings_held` counts it once.
+Readings may come in any order, and may be sent again: one replaces another that's for the same
+millisecond. Heating counts to the second, so a gateway may report on a timer and at each switch. Of a
+second's readings, the earliest counts. A minute with several readings has the temperatures of the
+latest, and `readings_held` counts it once.
+
+**A gateway that only gives whole seconds mustn't send two readings in one.** The second to arrive is
+taken for a correction, which can miscount all the heating since the reading before. Give milliseconds,
+or send only the earlier one.
 
 **A reading whose `indoor` is over 60 °C is faulty,** however long that lasts. It's still saved, and its
 heating is still on its way, but its temperature is never learned from or scored. A `start` call's own
@@ -305,7 +310,8 @@ the heating in its readings, are only tested. REVIEWS.md has cases where a start
 - That the nights are those that a plain search of the whole history finds, with any gaps.
 - That a `step_minutes` which doesn't divide an hour is refused, and that a step changes no calibration.
 - Rule 9: that the heating which fits, starts and nights count stays within a minute of what was
-  reported, apart from gaps, however the readings are spaced, ordered, split or repeated.
+  reported, apart from gaps, however the readings are spaced, ordered, split or repeated. Of the readings
+  in one second, that's only what the earliest reports.
 - Rule 15: that faulty readings' values change no reply, wherever they fall. Also that a house with up
   to two days of them is still learned, and loses just the nights that include one.
 - That each model's error is its real one, wherever the held-back days begin.

@@ -37,7 +37,7 @@ fn Merger.add_minute(edit self, readings: [SavedReading]) {
   var heater = first.heater
   if @previous is some(previous) and first.minute - previous.latest.minute <= max_gap_minutes {
     seconds = F64(60 * (first.minute - previous.latest.minute))
-    surplus += @carried + first.heater * F64(first.second - previous.latest.second)
+    surplus += @carried + first.heater * F64(Int(first.second) - previous.latest.second)
 
     // Staying within what was reported keeps a steady heater steady, however it's sampled.
     heater = (first.heater + surplus / seconds).clamp(

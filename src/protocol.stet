@@ -31,8 +31,14 @@ pub data TimedReading { at: Moment, indoor: Celsius, outdoor: Celsius, heater: P
 pub TimedReading is Json
 
 pub fn TimedReading.to_reading(self) -> SavedReading {
-  (minute, second) = (units.minute_of(@at), units.second_of(@at))
-  SavedReading { minute, second, indoor: @indoor, outdoor: @outdoor, heater: @heater }
+  SavedReading {
+    minute: units.minute_of(@at),
+    second: units.second_of(@at),
+    millisecond: units.millisecond_of(@at),
+    indoor: @indoor,
+    outdoor: @outdoor,
+    heater: @heater,
+  }
 }
 
 pub data StartCall {

@@ -40,7 +40,7 @@ pub State is saved_state.Stored {
 
 // ## Readings
 
-// The readings may come in any order. One replaces an earlier one for the same second, so it's safe
+// The readings may come in any order. One replaces another for the same millisecond, so it's safe
 // to send them twice.
 pub fn State.add_readings(edit self, name: Str, readings: [SavedReading], now: Moment) {
   // No upload loses or changes any house's model.
@@ -63,8 +63,7 @@ pub fn State.add_readings(edit self, name: Str, readings: [SavedReading], now: M
   var is_changed = false
   for number, added in readings.group_by(reading => reading.minute.floor_div(minutes_per_day)) {
     known = @days.get((name, number)) else Day {}
-    by_second = Map.of(known.readings + added, reading => (reading.seconds_since_1970(), reading))
-    in_order = by_second.values().sorted_by(reading => reading.seconds_since_1970())
+    in_order = earliest_of_each_second(known.readings + added)
     if not tell_same(in_order, known.readings) { is_changed = true }
     @days.put((name, number), Day(in_order))
   }
@@ -77,6 +76,18 @@ pub fn State.add_readings(edit self, name: Str, readings: [SavedReading], now: M
 
   excess = @days.count_under(name) - max_days
   if excess > 0 { _ = @days.remove_range(:under(name), limit: excess) }
+}
+
+// A second's earliest reading tells the heating since the second before, and its others only a
+// fraction of a second's. The last in the list wins a tie.
+fn earliest_of_each_second(readings: [SavedReading]) -> List<SavedReading> {
+  var by_second = Map<Int, SavedReading>()
+  for reading in readings {
+    edit kept = by_second.get_or_insert(reading.seconds_since_1970(), reading)
+    if reading.millisecond <= kept.millisecond { kept = reading }
+  }
+
+  by_second.values().sorted_by(reading => reading.seconds_since_1970())
 }
 
 fn tell_same(readings: [SavedReading], others: [SavedReading]) -> Bool {

@@ -405,6 +405,26 @@ test "a second's earliest reading counts, in whatever order they arrive" (seed: 
   expect state.readings("a") == state.readings("tidy")
 }
 
+test "a reading that was saved without its millisecond is replaced by any for its second" {
+  var state = State {}
+  state.add_readings(
+    "a",
+    [SavedReading { minute: 0, indoor: 20.0, outdoor: 5.0, heater: 0.0 }],
+    now,
+  )
+  resent = TimedReading {
+    at: Moment.epoch() + each(0ms, 600ms, 999ms),
+    indoor: 20.0,
+    outdoor: 5.0,
+    heater: 0.0,
+  }
+
+  indoor = each(20.0, 15.0)
+  state.upload("a", [TimedReading { ..resent, indoor }])
+  expect state.readings("a") == [reading_at(0, indoor)]
+  expect state.house("a").revision == if indoor == 20.0 { 1 } else { 2 }
+}
+
 test "a heater that never changes is held as steady, however its readings are spaced" (seed: u16) {
   var rng = random.new(seed), state = State {}
   heater = each(0.0, 0.3, 1.0)

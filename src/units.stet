@@ -16,7 +16,10 @@ pub const full_power = 0.95
 pub type Minute = Int
 
 // A whole second, counted from the start of its minute.
-pub type Second = Int where 0 <= it < 60
+pub type Second = u8 where it < 60
+
+// A whole millisecond, counted from the start of its second.
+pub type Millisecond = u16 where it < 1000
 
 // How far apart the times are that a thermostat can be scheduled for. Each hour of UTC has one at
 // its start, so they're the Minutes that this divides.
@@ -28,7 +31,13 @@ const micros_per_minute = 60_000_000
 // Returns the minute that a moment is in.
 pub fn minute_of(moment: Moment) -> Minute { moment.micros().floor_div(micros_per_minute) }
 
-pub fn second_of(moment: Moment) -> Second { moment.micros().floor_div(1_000_000).floor_mod(60) }
+pub fn second_of(moment: Moment) -> Second {
+  u8(moment.micros().floor_div(1_000_000).floor_mod(60))
+}
+
+pub fn millisecond_of(moment: Moment) -> Millisecond {
+  u16(moment.micros().floor_div(1000).floor_mod(1000))
+}
 
 pub fn start_of(minute: Minute) -> Moment { Moment.from_seconds(minute * 60) }
 
@@ -36,6 +45,7 @@ pub fn start_of(minute: Minute) -> Moment { Moment.from_seconds(minute * 60) }
 pub data SavedReading {
   minute: Minute,
   second: Second = 0,
+  millisecond: Millisecond = 999,  // so that any reading replaces one that was saved without this
   indoor: Celsius,
   outdoor: Celsius,
   heater: Power,
