@@ -1758,6 +1758,65 @@ test "the earliest of a second's readings can be corrected" {
   })
 }
 
+// ## Heat that's a guess
+
+// Returns whether a start says that its heat is a guess. If it isn't, it mustn't have the field.
+fn is_guessed(answer: Str) -> Bool {
+  expect field(answer, "reply") == "start"
+  expect answer.contains("heat_guessed") == answer.contains(`"heat_guessed":true`)
+  answer.contains("heat_guessed")
+}
+
+test "a floor-heated home is told of the guess just after a gap, until the gap is filled" {
+  with_server(() => {
+    floor = Model { heat_loss: 0.05, heater_strength: 2.0, lag_minutes: 150.0 }
+    var home = Home(units.minute_of(first_midnight), outdoor: 9.0)
+    for minute in home.minute..units.minute_of(day_at(20, 22h)) {
+      home.run(floor, 1m, is_on: minute % 1440 / 60 is 3..=6 | 15..=18)
+    }
+
+    catch_up(home.readings[..14 * 288 + 1])
+    expect was_adopted(last_line(send("a", fit(2, "elm"))))
+    var readings = silenced(home.readings, [20], 15h, 22h)
+    readings[readings.size - 1].heater = 4.0 / 7.0
+    catch_up(readings)
+
+    wake = day_at(21, 7h)
+    answer = send("a", question(readings, wake, 21.0).finish())
+    expect starts_near(answer, day_at(21, 5h + 24m)) and is_guessed(answer)
+    for (target, outcome) in [(20.0, "warm_enough"), (21.0, "on_time"), (40.0, "too_late")] {
+      for (calibrate, step) in [(false, 1), (false, 15), (true, 1), (true, 60)] {
+        call =
+          question(readings, wake, target).put("calibrate", calibrate).put("step_minutes", step)
+        reply = send("a", call.finish())
+        expect field(reply, "outcome") == outcome and is_guessed(reply)
+      }
+    }
+
+    catch_up(home.readings)
+    filled = send("a", question(readings, wake, 21.0).finish())
+    expect starts_near(filled, day_at(21, 4h + 20m)) and not is_guessed(filled)
+  })
+}
+
+test "the heat is a guess for five lags after a gap, and once the newest reading is over 90 minutes old" {
+  with_server(() => {
+    var home = fitted_home()
+    run_early(edit home, turned_up, day_at(20, 22h))
+    (from, to, wanted) = each(
+      (18h, 20h, true),
+      (18h, 19h + 50m, false),
+      (20h + 25m, 24h, true),
+      (20h + 30m, 24h, false),
+    )
+    catch_up(silenced(home.readings, [20], from, to))
+    wait_until(day_at(20, 22h))
+
+    answer = send("a", question(home.readings, day_at(21, 7h), 21.0).finish())
+    expect starts_near(answer, day_at(21, 5h + 59m)) and is_guessed(answer) == wanted
+  })
+}
+
 // ## Many calls on one connection
 
 // Sends lines, and reads until `count` requests have had their last reply. Returns those replies.
