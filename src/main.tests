@@ -1817,6 +1817,50 @@ test "the heat is a guess for five lags after a gap, and once the newest reading
   })
 }
 
+// The gateway is silent for 95 minutes to four days, until recently, now or later. The heater goes
+// on switching meanwhile, and the gateway's clock may be a reading ahead.
+test "a home is warm on time unless it's told of a guess, and is only told after a silence" (
+  seed: u16,
+) {
+  set_time_limit(120s)
+  with_server(() => {
+    var rng = random.new(seed)
+    _ = learn("a", "elm", Simulation { ..small_house, truth: [brick, cabin, slab][rng.below(3)] })
+    truth = model_in(current_model("a", "elm"))
+
+    now = units.minute_of(this_minute())
+    var home = Home(now - 6 * 1440, outdoor: 4.0)
+    home.run_at_random(truth, now, edit rng)
+    end = now + 5 - 5 * rng.below([3, 30, 200][rng.below(3)])
+    last_before = end - 95 - 5 * rng.below([12, 1152][rng.below(2)])
+    ahead = mild_readings(if rng.below(2) == 0 { [now + 5] } else { [] })
+    _ = send(
+      "a",
+      history(1, "elm", home.readings.filter(it => not (last_before < it.minute < end)) + ahead),
+    )
+
+    wake = this_minute() + 8h
+    (coldest, warmest) =
+      (indoor_at(wake, home, truth, wake), indoor_at(wake, home, truth, this_minute()))
+    target = coldest + (warmest - coldest) * (0.1 + 0.8 * rng.float())
+    answer = send("a", night_call(home.indoor, target, heater: 0.0, wake))
+
+    // The lag is only reported to a tenth of a minute.
+    lags = F64(now - end) / truth.lag_minutes
+    if end > now {
+      expect is_guessed(answer) == (now - last_before > 90)
+    } else if (lags - 5.0).abs() > 0.05 {
+      expect is_guessed(answer) == (lags < 5.0)
+    }
+
+    // Under 1% of a guess is left after five lags.
+    if end <= now and not is_guessed(answer) {
+      expect indoor_at(wake, home, truth, start_in(answer)) > target - 0.05
+      expect indoor_at(wake, home, truth, start_in(answer) + 3m) < target + 0.02
+    }
+  })
+}
+
 // ## Many calls on one connection
 
 // Sends lines, and reads until `count` requests have had their last reply. Returns those replies.
