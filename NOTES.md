@@ -13,8 +13,8 @@
 1. I'm never told to start in the past, or partway through a minute.
 2. If I start when I'm told to, the model expects my home to be warm on time, and I don't heat for a
    whole step longer than that takes. A step is a minute, unless I give my thermostat's. If my
-   readings are up to date, a home that behaves as its model says is warm on time and not much over
-   a step before, whether or not the heater was on when I asked.
+   readings are up to date and the reply has no `heat_guessed`, a home that behaves as its model says
+   is warm on time and not much over a step before, whether or not the heater was on when I asked.
 3. If my home can't be warm on time from any step that's still to come, I'm told so, and by how much
    it will fall short.
 4. My home's model is only replaced by one that really predicts the held-back days better, at
@@ -45,11 +45,12 @@
 11. When I ask for a calibrated start and three nights count, one odd night never takes my factor
     outside the range of the others, apart from the factor's own limits.
 12. Calibrating changes nothing that's saved, and no other answer.
-13. If my home follows its model, a calibrated start still has it warm on time and not much over a
-    step before. There are two exceptions: a coarse sensor, and sparse readings. For any home, rules
-    1 to 3 hold for that start, by the model with its calibrated strength.
+13. If my home follows its model, a calibrated start with no `heat_guessed` still has it warm on time
+    and not much over a step before. There are two exceptions: a coarse sensor, and sparse readings.
+    For any home, rules 1 to 3 hold for that start, by the model with its calibrated strength.
 14. Every start that I'm given is on one of my thermostat's steps.
 15. What a faulty reading gives for `indoor` changes no answer.
+16. I'm told whenever a gap or old readings leave my home's stored heat to a guess.
 
 ## Other rules
 **Readings**
@@ -107,6 +108,7 @@
 - Like an `id`, `step_minutes` is written without a point, so `15.0` is a `bad_request`.
 - The call's `indoor` is taken to hold until that minute, so a prediction leaves out up to 61 seconds.
 - A reading's age counts in whole minutes, so one from the current minute is never dated after now.
+  So does the time since a gap. Faulty readings count like any others for both.
 - At a house's first reading, and at the first after a gap, the heat that's reaching the room is taken
   to be that reading's `heater`.
 - The wake time has to be in the next seven days, and is rounded down to its minute.

@@ -126,6 +126,16 @@ don't count. If the newest one that counts is over 90 minutes old, or there's no
 taken to have been at the call's `heater` all along, which can put a slow heater's start hours out.
 **So send a house's latest readings, and wait for `saved`, before you ask.** They don't need a fit.
 
+**A reply with `"heat_guessed":true` may not have the home warm on time,** since the heat that's on its
+way is a guess. A floor-heated home woke 1 °C cold just after a gap, and one with old readings 3.3 °C.
+Whatever its outcome, its step and `calibrate`, a reply has that field exactly if one of these holds:
+- No reading counts, or the newest that does is over 90 minutes old.
+- A gap of over 90 minutes ended now, or under five of the saved model's lags ago. The time before a
+  house's first reading isn't a gap.
+
+**Send the missing readings, or ask again later,** once there are fresh ones and those lags have passed.
+If the `heater` of the reading after a gap was an average over the gap, send that one again too.
+
 **Any call** may end with an `error` reply, which has a `code` and a `message`. The code is
 `bad_request` or one of those in [src/refusal.stet](src/refusal.stet). If the connection ends before
 a reply, it's safe to send the request again. NOTES.md has the limits and the smaller rules.
@@ -256,6 +266,9 @@ the heating in its readings, are only tested. REVIEWS.md has cases where a start
 - With no reading from the last 90 minutes, the heat that's already on its way is taken from the
   call's `heater` alone. Working it out from readings is only tested, and so is looking up a house's
   model and readings.
+- An answer has `heat_guessed` exactly if the readings that it was planned from have none from the last
+  90 minutes, or have a gap that ended under five of the saved model's lags ago (rule 16). That they're
+  in order, and reach back far enough to show every such gap, is only tested.
 - An answer has a shortfall above zero exactly when it's `too_late`. The shortfall is within 0.01 °C of
   the predicted one, and `expected` is within 0.015 °C of the prediction.
 - For a house that has a model, a plan is refused only if the wake time isn't in the next week, or the
@@ -305,8 +318,9 @@ the heating in its readings, are only tested. REVIEWS.md has cases where a start
 
 ## What's only tested
 - That a simulated home that follows its model is warm on time and not long before, in changing
-  weather or whatever its heater has been doing. With `calibrate` (rule 13), that's tested with a
-  reading every minute or every five, to 0.01 °C, with no gaps or one of two hours on each earlier day.
+  weather or whatever its heater has been doing, and after a gap once there's no `heat_guessed`. With
+  `calibrate` (rule 13), that's tested with a reading every minute or every five, to 0.01 °C, with no
+  gaps or one of two hours on each earlier day.
 - That the nights are those that a plain search of the whole history finds, with any gaps.
 - That a `step_minutes` which doesn't divide an hour is refused, and that a step changes no calibration.
 - Rule 9: that the heating which fits, starts and nights count stays within a minute of what was

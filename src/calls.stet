@@ -63,13 +63,13 @@ pub fn plan_start(call: StartCall) -> Reply uses Clock.now, saved_state.Store.st
       } else {
         identical(model, rated.model)
       })
-      and last State.readings_since(_, call.house, oldest) returned recent
+      and last State.readings_reaching(_, call.house, oldest) returned recent
       and identical(readings, recent)
       and oldest == history.oldest_remembered(model, units.minute_of(now))
   }
 
   // The client is told of that plan, of the saved model, and of a calibration if it asked for one.
-  claim before protocol.start_answer(plan, target, rated, calibrated) {
+  claim before protocol.start_answer(plan, target, rated, calibrated, _) {
     identical(target, call.target)
       and last planning.plan returned made
       and identical(plan, made)
@@ -78,10 +78,16 @@ pub fn plan_start(call: StartCall) -> Reply uses Clock.now, saved_state.Store.st
       and (calibrated is not none) == call.calibrate
   }
 
-  claim before protocol.start_answer(_, _, _, calibrated) {
+  claim before protocol.start_answer(_, _, _, calibrated, _) {
     if calibrated is some(told) {
       last calibration.from_nights returned found and identical(told, found)
     }
+  }
+
+  // It's told of a guess by the plan's own readings and time, and the saved model's lag.
+  claim before protocol.start_answer(_, _, rated, _, is_heat_guessed) {
+    last planning.plan(_, readings, _, now) returned _
+      and is_heat_guessed == history.is_heat_guessed(rated.model, readings, units.minute_of(now))
   }
 
   claim if succeeds {
@@ -92,9 +98,11 @@ pub fn plan_start(call: StartCall) -> Reply uses Clock.now, saved_state.Store.st
   rated = saved.current_model(call.house)
   calibrated = if call.calibrate { calibrate(saved, call, rated.model, now) } else { none }
   model = calibrated?.applied_to(rated.model) else rated.model
-  oldest = history.oldest_remembered(model, units.minute_of(now))
-  plan = planning.plan(model, saved.readings_since(call.house, oldest), call.question(), now)
-  :start(protocol.start_answer(plan, call.target, rated, calibrated))
+  minute = units.minute_of(now)
+  readings = saved.readings_reaching(call.house, history.oldest_remembered(model, minute))
+  plan = planning.plan(model, readings, call.question(), now)
+  is_heat_guessed = history.is_heat_guessed(rated.model, readings, minute)
+  :start(protocol.start_answer(plan, call.target, rated, calibrated, is_heat_guessed))
 }
 
 // These readings aren't shared with the plan. How they merge may depend on where they begin, and a

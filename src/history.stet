@@ -13,6 +13,10 @@ pub const horizon_minutes = 240
 // After this many lags, two billionths of the heat are left, which is far too little to show.
 const lags_remembered = 20
 
+// The heat that's on its way as a gap ends is a guess. After this many lags, under 1% of it is
+// left.
+const lags_after_gap = 5.0
+
 // Every list of samples is in order of time, with at most one for each minute.
 pub data Sample { reading: Reading, is_set_aside: Bool = false }
 
@@ -135,6 +139,38 @@ fn heat_after(model: Model, first_heat: F64, heater: Power, minutes: Int) -> F64
   var heat = first_heat
   for _ in 0..minutes { heat = model.next_heat(heat, heater) }
   heat
+}
+
+// Whether old readings or a gap leave `heat_at` to a guess. The readings have to be in order of
+// time.
+pub fn is_heat_guessed(model: Model, readings: [Reading], now: Minute) -> Bool {
+  // It is exactly if no reading is from the last 90 minutes, or a gap ended in the last five lags.
+  claim if is_in_order(readings) {
+    result
+      == (readings.all(reading => reading.minute > now or reading.minute < now - 90)
+        or any at in 1..readings.size {
+          readings[at].minute - readings[at - 1].minute > 90
+            and readings[at].minute <= now
+            and F64(now - readings[at].minute) < 5.0 * model.lag_minutes
+        })
+  }
+
+  past = readings[..readings.partition_point(reading => reading.minute <= now)]
+  newest = past.last() else return true
+  if now - newest.minute > max_gap_minutes { return true }
+
+  for at in reverse 1..past.size {
+    if F64(now - past[at].minute) >= lags_after_gap * model.lag_minutes { break }
+    if past[at].minute - past[at - 1].minute > max_gap_minutes { return true }
+  }
+
+  false
+}
+
+spec fn is_in_order(readings: [Reading]) -> Bool {
+  every later in 0..readings.size {
+    every earlier in 0..later { readings[earlier].minute < readings[later].minute }
+  }
 }
 
 // Readings from before this minute make no difference to `heat_at` that an answer could show.

@@ -65,6 +65,24 @@ test "a reading that's dated after now doesn't count, and nor does one that's ov
   expect heat_at(slow, [heated(0, 0.0), heated(92, 0.0)], 1.0, now: 91) == 1.0
 }
 
+fn is_guess(minutes: [Int], now: Minute, model: Model = quick) -> Bool {
+  is_heat_guessed(model, minutes.map(minute => heated(minute, 1.0)), now)
+}
+
+test "the heat is a guess with no reading from the last 90 minutes, but not at a house's first" {
+  expect is_guess([], now: 0) and is_guess([1], now: 0) and not is_guess([0], now: 0)
+  expect is_guess([0, 92], now: 91) and not is_guess([0, 92], now: 90)
+}
+
+test "the heat is a guess from the end of a gap until five lags have passed" {
+  expect is_guess([0, 91], now: 91) and not is_guess([0, 90], now: 90)
+  expect is_guess([0, 91, 95], now: 100) and not is_guess([0, 91, 95], now: 101)
+
+  // The lags count up to now, and aren't rounded.
+  slower = Model { ..quick, lag_minutes: 2.1 }
+  expect is_guess([0, 91], now: 101, slower) and not is_guess([0, 91], now: 102, slower)
+}
+
 test "the heat at a reading is the one that a fit has there, across any gaps" (
   model: Model,
   steps: List<(u8, Power)>,

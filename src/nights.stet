@@ -14,10 +14,6 @@ const max_notice_minutes = 720
 // If the heat has added fewer degrees than this, a night says too little about the heater.
 const min_warmth = 1.0
 
-// The heat that's on its way as a gap ends is a guess. After this many lags, under 1% of it is
-// left.
-const lags_after_gap = 5.0
-
 // `predicted` and `measured` are the temperatures at its end. `factor` is the multiple of the
 // model's strength that would have made them equal.
 pub data Night { ended: Minute, predicted: F64, measured: Celsius, factor: NightFactor }
@@ -79,7 +75,9 @@ fn night_ending(model: Model, readings: [Reading], notice_minutes: Int) -> Night
   minutes = end.minute - readings[beginning].minute
   has_gap_or_fault =
     history.usable_minutes(samples) < minutes or samples.any(sample => sample.reading.hides_fault)
-  if has_gap_or_fault or follows_gap(model, readings[..beginning + 1]) { return none }
+  if has_gap_or_fault or history.is_heat_guessed(model, readings, readings[beginning].minute) {
+    return none
+  }
 
   var last: Room? = none
   history.replay(model, :after(readings[..beginning]), samples, minutes, (_, room) => {
@@ -91,18 +89,6 @@ fn night_ending(model: Model, readings: [Reading], notice_minutes: Int) -> Night
 
   factor = (end.indoor - room.unheated) / room.warmth
   Night { ended: end.minute, predicted: room.indoor(), measured: end.indoor, factor }
-}
-
-// Whether a gap ends at the last of these readings, or too shortly before it for its heat to be
-// known.
-fn follows_gap(model: Model, readings: [Reading]) -> Bool {
-  latest = readings[readings.size - 1].minute
-  for at in reverse 1..readings.size {
-    if F64(latest - readings[at].minute) >= lags_after_gap * model.lag_minutes { break }
-    if readings[at].minute - readings[at - 1].minute > history.max_gap_minutes { return true }
-  }
-
-  false
 }
 
 // How many of the readings are in that minute or before it.

@@ -150,6 +150,7 @@ pub data StartAnswer {
   start: Moment? = none,
   expected: F64,
   shortfall: F64? = none,
+  heat_guessed: Bool?,  // true, or else left out
   model: ModelReport,
   calibration: CalibrationReport?,
 }
@@ -159,6 +160,7 @@ pub fn start_answer(
   target: Celsius,
   rated: Rated,
   calibrated: Calibration? = none,
+  is_heat_guessed: Bool = false,
 ) -> StartAnswer {
   proved require -104.0 <= plan.expected() <= 101_000.0
   proved require if plan is :too_late(_, expected) { expected < target }
@@ -182,12 +184,17 @@ pub fn start_answer(
   // A shortfall and the temperature that's worked out from it are each rounded.
   claim (result.expected - plan.expected()).abs() <= 0.015_001
 
+  // Every outcome tells of a guess, and otherwise has no such field.
+  claim result.heat_guessed == if is_heat_guessed { some(true) } else { none }
+
+  heat_guessed = if is_heat_guessed { some(true) } else { none }
   model = model_report(rated)
   report = calibrated.map(found => calibration_report(found))
   match plan {
     :warm_enough(expected) => StartAnswer {
       outcome: :warm_enough,
       expected: rounded(expected, 2),
+      heat_guessed,
       model,
       calibration: report,
     }
@@ -195,6 +202,7 @@ pub fn start_answer(
       outcome: :on_time,
       start,
       expected: rounded(expected, 2),
+      heat_guessed,
       model,
       calibration: report,
     }
@@ -206,6 +214,7 @@ pub fn start_answer(
         start,
         expected: rounded(target - shortfall, 2),
         shortfall,
+        heat_guessed,
         model,
         calibration: report,
       }

@@ -113,7 +113,7 @@ pub fn State.readings(self, name: Str) -> List<Reading> {
 }
 
 // Returns those from `oldest` on, without reading the days before it.
-pub fn State.readings_since(self, name: Str, oldest: Minute) -> List<Reading> {
+fn State.readings_since(self, name: Str, oldest: Minute) -> List<Reading> {
   var merger = Merger()
   for row in @days.all().under(name).from((name, oldest.floor_div(minutes_per_day))) {
     readings = row.value().readings
