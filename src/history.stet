@@ -151,7 +151,7 @@ pub fn is_heat_guessed(model: Model, readings: [Reading], now: Minute) -> Bool {
         or any at in 1..readings.size {
           readings[at].minute - readings[at - 1].minute > 90
             and readings[at].minute <= now
-            and F64(now - readings[at].minute) < 5.0 * model.lag_minutes
+            and now - readings[at].minute < minutes_guessed_after_gap(model)
         })
   }
 
@@ -159,12 +159,20 @@ pub fn is_heat_guessed(model: Model, readings: [Reading], now: Minute) -> Bool {
   newest = past.last() else return true
   if now - newest.minute > max_gap_minutes { return true }
 
+  guessed_minutes = minutes_guessed_after_gap(model)
   for at in reverse 1..past.size {
-    if F64(now - past[at].minute) >= lags_after_gap * model.lag_minutes { break }
+    if now - past[at].minute >= guessed_minutes { break }
     if past[at].minute - past[at - 1].minute > max_gap_minutes { return true }
   }
 
   false
+}
+
+fn minutes_guessed_after_gap(model: Model) -> Int {
+  // It's five lags, rounded up to a minute. The range leaves room for a float's rounding.
+  claim -1e-6 <= F64(result) - 5.0 * model.lag_minutes <= 1.000_001
+
+  (lags_after_gap * model.lag_minutes).ceil().to_int() else panic("a lag is in range")
 }
 
 spec fn is_in_order(readings: [Reading]) -> Bool {
