@@ -4,10 +4,6 @@
 - **Should a `start` call whose own `indoor` is over 60 °C be refused?** Only a reading's is called
   faulty, so the call's is taken as it is. A gateway that passes on a stuck sensor's 85 is told
   `warm_enough`, with an `expected` of over 50. README.md warns of it.
-- **What should a thermostat be told once the step that it needed has passed?** Starts are meant to
-  be rounded down, but asked at 05:50 with a step of 15, a start of 05:59 would become 05:45, which
-  breaks rule 1. So the answer is `too_late`, with the next step, 06:00, and the shortfall from there.
-  That step may even be after the wake time, and `expected` is then the temperature with no heating.
 
 ## Rules that must always hold
 1. I'm never told to start in the past, or partway through a minute.
@@ -24,10 +20,11 @@
    a window, so a draftier candidate can win on hours that only the old model takes for one.
 5. Airing for up to three hours a day in all doesn't change what's learned about my home, at whatever
    hour I do it, with the heater on or off. That's promised for a home that follows the model's
-   equations, and windows that add 0.1 to 0.6 to its heat loss. A home that really is drafty is
-   learned as drafty. There are five exceptions: over twelve airings a day, a window that's open
-   through most of a day's heating, a heat loss over 0.25 on a thermostat, a window that's lost in a
-   sensor's noise or its steps, and airing just as a thermostat warms the house up each day.
+   equations and has a reading at least every five minutes, and windows that add 0.1 to 0.6 to its
+   heat loss. A home that really is drafty is learned as drafty. There are five exceptions: over
+   twelve airings a day, a window that's open through most of a day's heating, a heat loss over 0.25
+   on a thermostat, a window that's lost in a sensor's noise or its steps, and airing just as a
+   thermostat warms the house up each day.
 6. A question about when to start never waits for a fit or for the disk, unless it's sent behind a
    very large upload on the same connection. An upload is never refused for its sake. There's one
    more exception: a house may report as often as it likes, and one with several readings a minute

@@ -12,6 +12,9 @@ To listen where other machines can connect, set `TOKENS=name:token,…`, with lo
 client's first line then has to be `{"token":"…"}`, and it gets `{"reply":"signed_in"}`. There's no
 TLS, so use a private network or a tunnel.
 
+**Keep a backup of the data folder.** A data file that's been cut short passes for a write that a crash
+tore, so the server starts without the houses that were lost, and only its log says so.
+
 ## The protocol
 Each request and reply is a JSON object on one line, ended by a newline. A request has an integer
 `id`, a `call` and a `house`, and its replies repeat the `id`. Temperatures are in °C, and times are
@@ -73,7 +76,7 @@ The readings may begin and end at any time. A fit works out how much heat was on
 oldest one, and the held-back days begin with the heat that the readings before them leave, which
 each model follows through its own lag. But nobody knows what the heater did during a gap of over 90
 minutes, so **a gap that ends just as the heater switches can sway a fit, and can make its error
-read too high.**
+read too high.** A floor-heated house that was silent for ten hours every day woke 0.5 °C cold.
 
 A stretch of the held-back days is set aside only if both models take it for an open window, and both
 errors are over all that's left. A first model decides that alone. So **a draftier candidate can win
@@ -116,8 +119,12 @@ that house is `too_late`, with a start of 06:00 and the shortfall from then. Tha
 heater came on at 05:45, since the heater is taken to be off until the start. If no step is left before
 the wake time, the start is still the next one, and `expected` is the temperature with no heating.
 
+**Keep a start once it has come, and ask a minute or two before a step.** A gateway that asks on each
+step, and takes the new answer before it switches, never heats, since that answer's start is always a
+later step. One that asked again after its heater had come on, and obeyed, woke 0.5 °C colder for it.
+
 Any two points of a forecast are joined by a straight line, however far apart they are, so one with a
-long hole gets no warning.
+long hole gets no warning, even if it has nothing about tonight.
 
 A start counts the heat that's already on its way, which follows from the `heater` values of the
 house's saved readings, through the model's lag. From the newest reading until now, the heater is
@@ -179,7 +186,10 @@ start that's rounded, and the factor and the nights are the same.
 
 **Calibrating has its limits.**
 - A change takes up to three mornings to count.
-- A window that's open on most nights counts as a weaker heater.
+- A window that's open on most nights counts as a weaker heater, which woke a house 2 °C warm on a
+  night with it shut.
+- Lost readings can sway the factor, if they're too few to be a gap and the next one's `heater` doesn't
+  cover their time. Losing 90 minutes each evening woke a floor-heated house 0.9 °C cold.
 - A night minimum still makes a start early.
 - A house whose gateway is silent every day may have no nights that count, and so a factor of 1. That's
   likeliest with a slow heater, since five lags of 150 minutes are over twelve hours.
@@ -194,9 +204,10 @@ start that's rounded, and the factor and the nights are the same.
 These figures are from simulated weeks of readings.
 
 **Airing is only promised to do no harm for up to three hours a day in all, with windows that add 0.1
-to 0.6 to the heat loss** (rule 5 in NOTES.md). Windows are found by how they differ from the model
-that explains most of the history, so longer or fainter airing can pass for the house itself. Up to
-half an hour of fainter airing has left an ordinary house's heat loss and heater strength within 10%.
+to 0.6 to the heat loss, and a reading at least every five minutes** (rule 5 in NOTES.md). Windows are
+found by how they differ from the model that explains most of the history, so longer or fainter airing
+can pass for the house itself. Up to half an hour of fainter airing has left an ordinary house's heat
+loss and heater strength within 10%.
 
 Within that limit, 3,500 drawn houses that are heated twice a day and aired up to twelve times had
 their heat loss and strength within 5%, or 10% for a slab. These can still go wrong, and are
@@ -231,7 +242,8 @@ without the stuck ones, and fit it. Sending those with an `indoor` over 60 works
 heating.
 
 **Heavy walls aren't modeled.** If they soak up and give back much of the heat, a large part of the
-history may be taken for open windows.
+history may be taken for open windows. Three such houses woke 2 to 2.9 °C warm, or with `calibrate`,
+0.2 to 0.6 °C cold.
 
 **A house may be taken for its twin.** Swap its lag with its cooling time, which is 60 / heat loss
 minutes, and the two give the same readings at a steady outdoor temperature. A fit takes the one with
@@ -243,11 +255,15 @@ five minutes. With a thermostat that switches between readings, a house that fol
 had an error of 0.12 °C with one every half hour, and 0.4 °C with one every 90 minutes. From an hour
 apart, a few houses were also learned wrongly.
 
+**Half-hourly readings can hide airing, or be mistaken for it.** Two hours of daily airing got one such
+house's strength of 8 learned as 4.8, and it woke 4 °C warm. That can also replace a right model. Another
+that was never aired had so much set aside that its fit was refused with `too_little_history`.
+
 ## What's proved
 The rules' numbers are those in NOTES.md. The proofs take the store's and the listener's word for
 what they do, and nothing is proved about reading or writing JSON. **The proofs are about what the
 model predicts, and none says that a home really will be warm.** Learning the right model, and counting
-the heating in its readings, are only tested. REVIEWS.md has cases where a start is wrong.
+the heating in its readings, are only tested. The sections above have cases where a start is wrong.
 
 **Start times (rules 1 to 3, and 14)**
 - A `start` call is planned from its own values, the clock's time and its house's saved model, and
