@@ -284,7 +284,8 @@ the heating in its readings, are only tested. The sections above have cases wher
   model and readings.
 - An answer has `heat_guessed` exactly if the readings that it was planned from have none from the last
   90 minutes, or have a gap that ended under five of the saved model's lags ago (rule 16). That they're
-  in order, and reach back far enough to show every such gap, is only tested.
+  in order and reach back far enough to show every such gap is only tested, and so is the minute in
+  which exactly five lags have passed.
 - An answer has a shortfall above zero exactly when it's `too_late`. The shortfall is within 0.01 °C of
   the predicted one, and `expected` is within 0.015 °C of the prediction.
 - For a house that has a model, a plan is refused only if the wake time isn't in the next week, or the
