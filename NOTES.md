@@ -1,16 +1,14 @@
 # Notes
 
-## Open questions
-- **Should a `start` call whose own `indoor` is over 60 °C be refused?** Only a reading's is called
-  faulty, so the call's is taken as it is. A gateway that passes on a stuck sensor's 85 is told
-  `warm_enough`, with an `expected` of over 50. README.md warns of it.
-
 ## Rules that must always hold
-1. I'm never told to start in the past, or partway through a minute.
+1. Every start that I'm given is on one of my thermostat's steps, and is never in the past or partway
+   through a minute. A step is a minute, unless I give my thermostat's.
 2. If I start when I'm told to, the model expects my home to be warm on time, and I don't heat for a
-   whole step longer than that takes. A step is a minute, unless I give my thermostat's. If my
-   readings are up to date and the reply has no `heat_guessed`, a home that behaves as its model says
-   is warm on time and not much over a step before, whether or not the heater was on when I asked.
+   whole step longer than that takes. For a calibrated start, that's the model with its calibrated
+   strength, here and in rule 3. If my readings are up to date and the reply has no `heat_guessed`, a
+   home that behaves as its saved model says is warm on time and not much over a step before, whether
+   or not the heater was on when I asked. That holds for a calibrated start too, with two exceptions: a
+   coarse sensor, and sparse readings.
 3. If my home can't be warm on time from any step that's still to come, I'm told so, and by how much
    it will fall short.
 4. My home's model is only replaced by one that really predicts the held-back days better, at
@@ -33,21 +31,16 @@
 8. If my home follows the model's equations and has a reading at least every five minutes, it's
    learned rightly and its error reads near zero, whenever the readings begin and end. There are three
    exceptions. Of a home and a twin that its readings can't tell apart, the quicker heater is taken.
-   If my home's temperature or heater hardly changes, the fit is refused and doesn't guess. And an
-   `indoor` over 60 °C is faulty, so it's never learned from or scored, even if it's true. Rule 10
-   may also keep the model that my home already has.
+   If my home's temperature or heater hardly changes, the fit is refused and doesn't guess. And in any
+   home, a reading's `indoor` over 60 °C is faulty, even if it's true: it's never learned from or
+   scored, and its value changes no answer. Rule 10 may also keep the model that my home already has.
 9. All the heating that my gateway reports is counted, and only once, in fits, starts and nights
    alike, at whatever instant and in whatever order it reports.
 10. My home's model is never replaced on the strength of days that hardly test its heater.
 11. When I ask for a calibrated start and three nights count, one odd night never takes my factor
     outside the range of the others, apart from the factor's own limits.
 12. Calibrating changes nothing that's saved, and no other answer.
-13. If my home follows its model, a calibrated start with no `heat_guessed` still has it warm on time
-    and not much over a step before. There are two exceptions: a coarse sensor, and sparse readings.
-    For any home, rules 1 to 3 hold for that start, by the model with its calibrated strength.
-14. Every start that I'm given is on one of my thermostat's steps.
-15. What a faulty reading gives for `indoor` changes no answer.
-16. I'm told whenever a gap or old readings leave my home's stored heat to a guess.
+13. I'm told whenever a gap or old readings leave my home's stored heat to a guess.
 
 ## Other rules
 **Readings**

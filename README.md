@@ -194,7 +194,7 @@ start that's rounded, and the factor and the nights are the same.
 - A house whose gateway is silent every day may have no nights that count, and so a factor of 1. That's
   likeliest with a slow heater, since five lags of 150 minutes are over twelve hours.
 - A coarse sensor or sparse readings can sway the factor, even in a house that follows its model.
-  They're rule 13's exceptions. Nine simulated houses in ten were within 0.04 °C of their plain
+  They're rule 2's exceptions. Nine simulated houses in ten were within 0.04 °C of their plain
   start's result with a sensor that reports tenths, or with a reading every hour. With half degrees
   that was 0.2 °C, and the worst was 1.6 °C warm.
 - It's slower for a house with several readings a minute. With one every second it takes about 25 ms,
@@ -265,7 +265,7 @@ what they do, and nothing is proved about reading or writing JSON. **The proofs 
 model predicts, and none says that a home really will be warm.** Learning the right model, and counting
 the heating in its readings, are only tested. The sections above have cases where a start is wrong.
 
-**Start times (rules 1 to 3, and 14)**
+**Start times (rules 1 to 3, and 13)**
 - A `start` call is planned from its own values, the clock's time and its house's saved model, and
   its answer is that plan's. With `calibrate`, the plan has the calibrated model instead, and that's
   the model in the rest of this list.
@@ -283,7 +283,7 @@ the heating in its readings, are only tested. The sections above have cases wher
   call's `heater` alone. Working it out from readings is only tested, and so is looking up a house's
   model and readings.
 - An answer has `heat_guessed` exactly if the readings that it was planned from have none from the last
-  90 minutes, or have a gap that ended under five of the saved model's lags ago (rule 16). That they're
+  90 minutes, or have a gap that ended under five of the saved model's lags ago (rule 13). That they're
   in order and reach back far enough to show every such gap is only tested, and so is the minute in
   which exactly five lags have passed.
 - An answer has a shortfall above zero exactly when it's `too_late`. The shortfall is within 0.01 °C of
@@ -336,14 +336,14 @@ the heating in its readings, are only tested. The sections above have cases wher
 ## What's only tested
 - That a simulated home that follows its model is warm on time and not long before, in changing
   weather or whatever its heater has been doing, and after a gap once there's no `heat_guessed`. With
-  `calibrate` (rule 13), that's tested with a reading every minute or every five, to 0.01 °C, with no
+  `calibrate` (rule 2), that's tested with a reading every minute or every five, to 0.01 °C, with no
   gaps or one of two hours on each earlier day.
 - That the nights are those that a plain search of the whole history finds, with any gaps.
 - That a `step_minutes` which doesn't divide an hour is refused, and that a step changes no calibration.
 - Rule 9: that the heating which fits, starts and nights count stays within a minute of what was
   reported, apart from gaps, however the readings are spaced, ordered, split or repeated. Of the readings
   in one second, that's only what the earliest reports.
-- Rule 15: that faulty readings' values change no reply, wherever they fall. Also that a house with up
+- Rule 8: that faulty readings' values change no reply, wherever they fall. Also that a house with up
   to two days of them is still learned, and loses just the nights that include one.
 - That each model's error is its real one, wherever the held-back days begin.
 - Rules 5 and 8, within the limits above: that fits recover a house wherever its readings begin and
