@@ -174,6 +174,28 @@ test "a line that has no id or is too long closes the connection, and later line
   })
 }
 
+test "one reading from the future refuses its whole request, and doesn't make a house known" {
+  with_server(() => {
+    _ = unchanged_home()
+    times = [day_at(20, 21h + 59m), day_at(20, 22h + 10m)]
+    readings = mild_readings(times.map(at => units.minute_of(at)))
+    for house in ["elm", "oak"] {
+      expect field(send("a", history(1, house, readings)), "code") == "future_reading"
+    }
+
+    expect send("a", history(2, "elm", [])) == saved(2, 5737)
+    expect field(send("a", request(3, "model", "oak").finish()), "code") == "unknown_house"
+  })
+}
+
+test "a house's name may have 128 bytes, and no more" {
+  with_server(() => {
+    (letter, most) = each(("a", 128), ("é", 64))
+    expect send("a", history(1, letter.repeat(most), [])) == saved(1, 0)
+    expect field(send("a", history(2, letter.repeat(most + 1), [])), "code") == "bad_request"
+  })
+}
+
 test "a shutdown doesn't wait for an idle client" {
   with_server(() => {
     expect send("a", history(1, "elm", [])) == saved(1, 0)
@@ -1352,6 +1374,16 @@ test "steps are in UTC, wherever the wake time is" {
   })
 }
 
+test "a wake time is rounded down to its minute" {
+  with_server(() => {
+    call = question(unchanged_home().readings, day_at(21, 7h), 21.0).finish()
+    later = call.replace(`"wake":"2027-03-22T07:00:00.000Z"`, `"wake":"2027-03-22T07:00:59Z"`)
+    answer = send("a", call)
+    expect later != call and send("a", later) == answer
+    expect starts_near(answer, day_at(21, 5h + 59m))
+  })
+}
+
 test "a house that's warm enough gets no start, whatever its step" {
   with_server(() => {
     answer = ask_in_steps(unchanged_home(), day_at(21, 7h), 16.0, step: 15)
@@ -1370,6 +1402,7 @@ test "a step has to be a whole number of minutes that divides an hour" {
       "45",
       "120",
       "7.5",
+      "15.0",
       `"15"`,
       "null",
       "true",
@@ -1616,6 +1649,54 @@ test "three days of a stuck sensor don't cost a house its model, and their night
 
     answer = evening.ask("elm", calibrate: true)
     expect has_nights(answer, [16, 15, 14], 7h) and has_factors(answer, 1.0, [1.0; 3])
+    expect starts_near(answer, day_at(21, 5h + 59m))
+  })
+}
+
+test "a question's own indoor is taken as it is, even over 60 degrees" {
+  with_server(() => {
+    evening = Evening { ..usual_evening(), indoor: 85.0 }
+    evening.learn_fortnight("elm")
+    upload("elm", evening.readings)
+    for calibrate in [false, true] {
+      answer = evening.ask("elm", calibrate)
+      expect expects(answer, "warm_enough", 57.49) and not is_guessed(answer)
+    }
+  })
+}
+
+test "faulty readings keep the heat from being a guess, as missing ones don't" {
+  with_server(() => {
+    evening = usual_evening().stuck(85.0, day_at(20, 18h), day_at(21, 0h))
+    are_sent = each(true, false)
+    evening.learn_fortnight("elm")
+    upload("elm", evening.readings.filter(reading => are_sent or reading.at < day_at(20, 18h)))
+    answer = evening.ask("elm")
+    expect starts_near(answer, day_at(21, 5h + 59m)) and is_guessed(answer) == not are_sent
+  })
+}
+
+test "readings in Fahrenheit are saved, but give no model" {
+  with_server(() => {
+    evening = usual_evening().stuck(68.0, day_at(1, 0h), day_at(21, 0h))
+    wait_until(day_at(20, 22h))
+    expect send("a", timed_history(1, "elm", evening.readings)) == saved(1, 5737)
+    expect field(send("a", fit(2, "elm")), "code") == "too_little_history"
+    expect field(evening.ask("elm"), "code") == "no_model"
+  })
+}
+
+test "a faulty reading in a sound one's minute rules out just the night that it's in" {
+  with_server(() => {
+    evening = usual_evening()
+    evening.learn_fortnight("elm")
+    upload("elm", evening.readings)
+    (time, days) = each((3h, [20, 18, 17, 16, 15]), (12h, [20, 19, 18, 17, 16]))
+    fault = TimedReading { at: day_at(19, time + 20s), indoor: 85.0, outdoor: 9.0, heater: 0.0 }
+    expect send("a", timed_history(1, "elm", [fault])) == saved(1, 5737)
+
+    answer = evening.ask("elm", calibrate: true)
+    expect has_nights(answer, days, 7h) and (factor_in(answer) - 1.0).abs() <= 0.01
     expect starts_near(answer, day_at(21, 5h + 59m))
   })
 }
