@@ -1,8 +1,8 @@
-import ./protocol { TimedReading }
+import ./protocol { SentReading }
 
 test "there's no room while too many readings wait, and there is once they're taken" {
   var backlog = Backlog(tasks.Notify.new())
-  reading = TimedReading { at: Moment.epoch(), indoor: 20.0, outdoor: 5.0, heater: 0.0 }
+  reading = SentReading { at: Moment.epoch(), indoor: 20.0, outdoor: 5.0, heater: 0.0 }
   call = HistoryCall { house: "elm", readings: List.filled(max_unsaved_weight / 2, reading) }
   for id in 0..2 {
     expect backlog.has_room()

@@ -1,7 +1,7 @@
 import random
 import ./planning { Question }
 import ./simulation { brick, Home }
-import ./units { Minute, Reading }
+import ./units { Minute, MinuteReading }
 
 fn night_with(factor: F64) -> Night { Night { ended: 0, predicted: 20.0, measured: 20.0, factor } }
 
@@ -42,7 +42,7 @@ fn indoor_at(wake: Minute, home: Home, truth: Model, begin: Minute) -> F64 {
 }
 
 // Leaves out two hours of readings at the same time on each day but the latest.
-fn with_daily_gaps(home: Home, edit rng: random.Rng) -> List<Reading> {
+fn with_daily_gaps(home: Home, edit rng: random.Rng) -> List<MinuteReading> {
   gap_end = 5 * rng.below(288)
   home.readings.filter(reading => {
     reading.minute >= home.minute - 1440

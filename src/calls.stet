@@ -13,22 +13,22 @@ import ./planning
 import ./protocol { Fitted, HistoryCall, Progress, Reply, rounded_error, Saved, StartCall }
 import ./refusal { Refusal }
 import ./state { database, State }
-import ./units { Reading }
+import ./units { MinuteReading }
 
 pub fn save_history(call: HistoryCall) -> Reply {
   // **Confirmation.** The client only hears `saved` once a change has put the readings on disk.
   claim if succeeds {
-    change returned _ and State.add_readings(_, call.house, _, _) returned _
+    change returned _ and State.save_readings(_, call.house, _, _) returned _
   }
 
-  claim before State.add_readings(_, _, added, _) {
-    identical(added, call.readings.map(reading => reading.to_reading()))
+  claim before State.save_readings(_, _, added, _) {
+    identical(added, call.readings.map(reading => reading.to_saved()))
   }
 
-  readings = call.readings.map(reading => reading.to_reading())
+  readings = call.readings.map(reading => reading.to_saved())
   readings_held = change((state, tx) => {
-    state.add_readings(call.house, readings, tx.now)
-    state.reading_count(call.house)
+    state.save_readings(call.house, readings, tx.now)
+    state.minute_count(call.house)
   })
 
   :saved(Saved { readings_held })
@@ -63,7 +63,7 @@ pub fn plan_start(call: StartCall) -> Reply uses Clock.now, saved_state.Store.st
       } else {
         identical(model, rated.model)
       })
-      and last State.readings_reaching(_, call.house, oldest) returned recent
+      and last State.minute_readings_reaching(_, call.house, oldest) returned recent
       and identical(readings, recent)
       and oldest == history.oldest_remembered(model, units.minute_of(now))
   }
@@ -99,7 +99,7 @@ pub fn plan_start(call: StartCall) -> Reply uses Clock.now, saved_state.Store.st
   calibrated = if call.calibrate { calibrate(saved, call, rated.model, now) } else { none }
   model = calibrated?.applied_to(rated.model) else rated.model
   minute = units.minute_of(now)
-  readings = saved.readings_reaching(call.house, history.oldest_remembered(model, minute))
+  readings = saved.minute_readings_reaching(call.house, history.oldest_remembered(model, minute))
   plan = planning.plan(model, readings, call.question(), now)
   is_heat_guessed = history.is_heat_guessed(rated.model, readings, minute)
   :start(protocol.start_answer(plan, call.target, rated, calibrated, is_heat_guessed))
@@ -109,17 +109,17 @@ pub fn plan_start(call: StartCall) -> Reply uses Clock.now, saved_state.Store.st
 // factor of 1 has to give the same plan as no calibration.
 fn calibrate(saved: State, call: StartCall, model: Model, now: Moment) -> Calibration {
   (minute, wake) = (units.minute_of(now), units.minute_of(call.wake))
-  readings = saved.readings_reaching(call.house, nights.oldest_needed(model, minute, wake))
+  readings = saved.minute_readings_reaching(call.house, nights.oldest_needed(model, minute, wake))
   calibration.from_nights(nights.recent(model, readings, minute, wake))
 }
 
 // Calls `report` after each round.
 pub fn fit(house: Str, report: fn(Progress)) -> Reply {
   // The house's readings are read once, and split once.
-  claim before State.readings(_, _) { not State.readings called }
+  claim before State.minute_readings(_, _) { not State.minute_readings called }
   claim before fitting.split(readings) {
     not fitting.split called
-      and any State.readings(_, name) returned saved {
+      and any State.minute_readings(_, name) returned saved {
         name == house and identical(readings, saved)
       }
   }
@@ -176,9 +176,9 @@ pub fn fit(house: Str, report: fn(Progress)) -> Reply {
 }
 
 // A house may have millions of readings to merge, and a start mustn't wait for that.
-fn snapshot(house: Str) -> (House, List<Reading>) {
+fn snapshot(house: Str) -> (House, List<MinuteReading>) {
   saved = database.state()
-  (saved.house(house), compute(() => saved.readings(house)))
+  (saved.house(house), compute(() => saved.minute_readings(house)))
 }
 
 // Runs `work` on a helper thread, so that this one can go on answering.

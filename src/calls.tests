@@ -3,7 +3,7 @@
 import system { FakeDisk }
 import tasks
 import ./model { Model }
-import ./protocol { TimedReading }
+import ./protocol { SentReading }
 import ./simulation { brick, cabin, Home, on_day, radiators, Simulation }
 
 with Fs, Disk, FileInfo, FileControl = FakeDisk.new()
@@ -12,8 +12,8 @@ fn empty_store() -> saved_state.OpenStore<State> {
   database.open_in("data", saved_state.Options {})
 }
 
-fn upload(readings: [Reading]) {
-  timed = readings.map(reading => TimedReading {
+fn upload(readings: [MinuteReading]) {
+  timed = readings.map(reading => SentReading {
     at: units.start_of(reading.minute),
     indoor: reading.indoor,
     outdoor: reading.outdoor,
@@ -23,7 +23,7 @@ fn upload(readings: [Reading]) {
   expect save_history(HistoryCall { house: "elm", readings: timed }) is :saved(_)
 }
 
-fn days_of(truth: Model) -> List<Reading> {
+fn days_of(truth: Model) -> List<MinuteReading> {
   Simulation { truth, days: 5, minutes_per_reading: 30 }.readings()
 }
 
@@ -41,7 +41,7 @@ fn slow_fit(time: Duration) -> Ending {
 
 // Three clients each send readings and then fit them, a second apart. `places` has the order in
 // which their fits finish.
-fn race(uploads: [List<Reading>], places: [Int]) -> List<Ending> {
+fn race(uploads: [List<MinuteReading>], places: [Int]) -> List<Ending> {
   tasks.map_index(3, client => {
     _ = tasks.sleep(1s * client)
     upload(uploads[client])
@@ -96,7 +96,7 @@ test "a slow fit never undoes one on newer readings" with saved_state.Store = em
   newest = days_of(brick)
 
   // The later uploads add newer days, correct the readings, or fill in a gap.
-  uploads: List<List<Reading>> = each(
+  uploads: List<List<MinuteReading>> = each(
     [newest[..220], newest[220..230], newest[230..]],
     [days_of(cabin), days_of(radiators), newest],
     [newest[..220] + newest[230..], newest[220..225], newest[225..230]],

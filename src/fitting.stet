@@ -5,7 +5,7 @@ import ./model { Model }
 import ./refusal { Refusal }
 import ./robust_fit
 import ./steadiness
-import ./units { minutes_per_day, Power, Reading }
+import ./units { minutes_per_day, Power, MinuteReading }
 import ./windows
 
 // These count only minutes that sound readings cover, so an outage doesn't leave a fit with
@@ -28,9 +28,9 @@ const min_share_of_heating = 0.25
 // what the one before couldn't explain.
 pub const rounds = 4
 
-pub data Split { training: List<Reading>, held_back: List<Reading> }
+pub data Split { training: List<MinuteReading>, held_back: List<MinuteReading> }
 
-pub fn split(readings: [Reading]) -> Split {
+pub fn split(readings: [MinuteReading]) -> Split {
   require every at in 1..readings.size { readings[at - 1].minute < readings[at].minute }
 
   // Each reading is either trained on or held back, and the newest are the ones held back.
@@ -76,7 +76,7 @@ pub data Round {
 }
 
 // `previous` is the round before, if there was one.
-pub fn run_round(training: [Reading], previous: Round?) -> Round {
+pub fn run_round(training: [MinuteReading], previous: Round?) -> Round {
   round = search_round(training, previous)
 
   // Until the last round, open windows may account for both the changes and the error.
@@ -87,7 +87,7 @@ pub fn run_round(training: [Reading], previous: Round?) -> Round {
   round
 }
 
-fn search_round(training: [Reading], previous: Round?) -> Round {
+fn search_round(training: [MinuteReading], previous: Round?) -> Round {
   var samples = training.map(reading => Sample { reading })
   covered = history.usable_minutes(samples)
   if previous is some(known) {
@@ -123,7 +123,7 @@ fn search_round(training: [Reading], previous: Round?) -> Round {
 }
 
 // Returns a model that's only good enough to find the windows by.
-fn first_fit(training: [Reading]) -> Fit? {
+fn first_fit(training: [MinuteReading]) -> Fit? {
   samples = training.map(reading => Sample { reading })
 
   // An early window passes for a cold heater, so here the first heat has to gain a lot.

@@ -3,14 +3,14 @@ import ./simulation {
   Airing, brick, cabin, Home, is_close, on_day, radiators, Simulation, underfloor,
 }
 
-fn last_round(readings: [Reading]) -> Round {
+fn last_round(readings: [MinuteReading]) -> Round {
   training = split(readings).training
   var round = run_round(training, none)
   for _ in 1..rounds { round = run_round(training, round) }
   round
 }
 
-fn all_held_back(readings: [Reading]) -> Split { Split { training: [], held_back: readings } }
+fn all_held_back(readings: [MinuteReading]) -> Split { Split { training: [], held_back: readings } }
 
 test "the newest two days are held back, and an outage doesn't count toward them" {
   before_outage = Simulation { days: 4 }.readings()
@@ -109,7 +109,7 @@ test "up to half an hour's airing, at any time and of any size, hardly changes a
 }
 
 // A week of a brick house on a timer, which is aired at the same time each day.
-fn aired_daily(opening: Duration, length: Duration, extra_loss: F64) -> List<Reading> {
+fn aired_daily(opening: Duration, length: Duration, extra_loss: F64) -> List<MinuteReading> {
   var home = Home(0, outdoor: 4.0, swing: 4.0)
   home.run_aired(brick, on_day(7, opening + length), [Airing(opening, length, extra_loss)])
   home.readings
@@ -120,7 +120,7 @@ test "twenty minutes' airing at any hour, ajar or wide open, leaves a house on a
   expect is_close(last_round(readings).model, brick)
 }
 
-fn expect_learned(truth: Model, readings: [Reading], share: F64 = 0.05) {
+fn expect_learned(truth: Model, readings: [MinuteReading], share: F64 = 0.05) {
   (days, found) = (split(readings), last_round(readings).model)
   expect is_close(found, truth, share)
   expect history.error(found, :after(days.training), judging_samples(found, none, days))
@@ -315,7 +315,7 @@ test "a history that only its windows make too short is refused" {
 }
 
 // Returns readings every five minutes, with the heater on for some time from the third hour.
-fn heated_once(heating: Duration, total: Duration) -> List<Reading> {
+fn heated_once(heating: Duration, total: Duration) -> List<MinuteReading> {
   var home = Home(0, outdoor: 4.0)
   home.run(brick, 2h, is_on: false)
   home.run(brick, heating, is_on: true)
@@ -336,7 +336,7 @@ test "a fit needs exactly two days to train on, two hours of heating and a day t
 }
 
 test "a stuck sensor gives no model" {
-  stuck = Simulation {}.readings().map(reading => Reading { ..reading, indoor: 20.0 })
+  stuck = Simulation {}.readings().map(reading => MinuteReading { ..reading, indoor: 20.0 })
   expect last_round(stuck) fails :no_fit
 }
 

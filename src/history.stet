@@ -1,7 +1,7 @@
 // Runs a model over a house's past readings, to see how well it would have predicted them, and what
 // heat they've left on its way.
 import ./model { is_heat, Model, Room }
-import ./units { is_faulty, Minute, Power, Reading }
+import ./units { is_faulty, Minute, Power, MinuteReading }
 
 // After a longer silence, there's no telling what the heater and the weather did.
 pub const max_gap_minutes = 90
@@ -18,7 +18,7 @@ const lags_remembered = 20
 const lags_after_gap = 5.0
 
 // Every list of samples is in order of time, with at most one for each minute.
-pub data Sample { reading: Reading, is_set_aside: Bool = false }
+pub data Sample { reading: MinuteReading, is_set_aside: Bool = false }
 
 // Only a usable sample is predicted, or has a prediction start from it. Any sample's heating adds
 // to the heat that's on its way.
@@ -26,8 +26,8 @@ pub fn Sample.is_usable(self) -> Bool { not @is_set_aside and not is_faulty(@rea
 
 // What tells how much heat is on its way at the first of some samples.
 pub type LeadIn =
-  | after([Reading])  // the readings before it, which each model follows through its own lag
-  | heat(Power)       // the heat itself, where there are none and it has to be fitted
+  | after([MinuteReading])  // the readings before it, which each model follows through its own lag
+  | heat(Power)             // the heat itself, where there are none and it has to be fitted
 
 // Returns the minutes that lead up to a sample, or 0 if they can't be used.
 pub fn usable_minutes_before(samples: [Sample], at: Size) -> Int {
@@ -88,7 +88,7 @@ pub fn replay(
   }
 }
 
-fn first_heat(model: Model, lead_in: LeadIn, first: Reading) -> F64 {
+fn first_heat(model: Model, lead_in: LeadIn, first: MinuteReading) -> F64 {
   match lead_in {
     :after(earlier) => {
       oldest = oldest_remembered(model, first.minute)
@@ -113,7 +113,7 @@ pub fn error(model: Model, lead_in: LeadIn, samples: [Sample]) -> F64? {
 
 // Returns how much of full power is reaching the room at `now`, if the heater has been at `heater`
 // since the newest reading. The readings have to be in order of time.
-pub fn heat_at(model: Model, readings: [Reading], heater: Power, now: Minute) -> F64 {
+pub fn heat_at(model: Model, readings: [MinuteReading], heater: Power, now: Minute) -> F64 {
   // With no reading from the last 90 minutes, the heater is taken to have been steady.
   claim if readings.all(reading => reading.minute > now or reading.minute < now - 90) {
     identical(result, heater)
@@ -143,7 +143,7 @@ fn heat_after(model: Model, first_heat: F64, heater: Power, minutes: Int) -> F64
 
 // Whether old readings or a gap leave `heat_at` to a guess. The readings have to be in order of
 // time.
-pub fn is_heat_guessed(model: Model, readings: [Reading], now: Minute) -> Bool {
+pub fn is_heat_guessed(model: Model, readings: [MinuteReading], now: Minute) -> Bool {
   // It is exactly if no reading is from the last 90 minutes, or a gap ended in the last five lags.
   claim if is_in_order(readings) {
     result
@@ -175,7 +175,7 @@ fn minutes_guessed_after_gap(model: Model) -> Int {
   (lags_after_gap * model.lag_minutes).ceil().to_int() else panic("a lag is in range")
 }
 
-spec fn is_in_order(readings: [Reading]) -> Bool {
+spec fn is_in_order(readings: [MinuteReading]) -> Bool {
   every later in 0..readings.size {
     every earlier in 0..later { readings[earlier].minute < readings[later].minute }
   }

@@ -3,7 +3,10 @@ import ./simulation { brick, cabin, Simulation }
 
 // With the heater off and no difference from outdoors, any model predicts no change.
 fn still(minute: Int, degrees: units.Celsius, is_set_aside: Bool = false) -> Sample {
-  Sample { reading: Reading { minute, indoor: degrees, outdoor: 10.0, heater: 0.0 }, is_set_aside }
+  Sample {
+    reading: MinuteReading { minute, indoor: degrees, outdoor: 10.0, heater: 0.0 },
+    is_set_aside,
+  }
 }
 
 test "the error is the root mean square of the misses" {
@@ -41,8 +44,8 @@ test "the true model misses by little more than the sensor's noise, and a wrong 
   expect error(cabin, :after([]), samples) is some(degrees) and degrees > 0.5
 }
 
-fn heated(minute: Minute, heater: Power) -> Reading {
-  Reading { minute, indoor: 20.0, outdoor: 10.0, heater }
+fn heated(minute: Minute, heater: Power) -> MinuteReading {
+  MinuteReading { minute, indoor: 20.0, outdoor: 10.0, heater }
 }
 
 // Each minute takes the heat half of the way to the heater's setting.
@@ -87,7 +90,7 @@ test "the heat at a reading is the one that a fit has there, across any gaps" (
   model: Model,
   steps: List<(u8, Power)>,
 ) {
-  var readings = List<Reading>(), minute = 0
+  var readings = List<MinuteReading>(), minute = 0
   for (wait, heater) in steps {
     minute += 1 + Int(wait) % 100
     readings.push(heated(minute, heater))
@@ -113,7 +116,7 @@ test "a replay begins with the heat that earlier readings leave, unless a gap co
 }
 
 test "the readings that are too old to remember make no difference" (model: Model, seed: u16) {
-  var rng = random.new(seed), readings = List<Reading>(), minute = 0
+  var rng = random.new(seed), readings = List<MinuteReading>(), minute = 0
   longest_wait = each(5, 90, 95)
   while minute < 10 * 1440 {
     minute += 1 + rng.below(longest_wait)

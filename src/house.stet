@@ -4,7 +4,7 @@ import server/store
 import ./history { Sample }
 import ./model { Model }
 import ./refusal { Refusal }
-import ./units { Minute, Reading }
+import ./units { Minute, MinuteReading }
 import ./windows
 
 // `version` counts the models that the house has had. The other two fields come from the latest
@@ -38,7 +38,7 @@ pub data Verdict { is_adopted: Bool, error: F64, previous_error: F64? }
 pub fn House.consider(
   edit self,
   candidate: Model,
-  earlier: [Reading],
+  earlier: [MinuteReading],
   held_back: [Sample],
   revision: Int,
 ) -> Verdict {
@@ -100,7 +100,7 @@ pub fn House.consider(
   Verdict { is_adopted, error, previous_error }
 }
 
-fn error_on(model: Model, earlier: [Reading], held_back: [Sample]) -> F64 {
+fn error_on(model: Model, earlier: [MinuteReading], held_back: [Sample]) -> F64 {
   history.error(model, :after(earlier), held_back)
     else panic("the held-back samples have nothing to predict")
 }
@@ -111,7 +111,12 @@ spec fn all_heating(samples: [Sample]) -> F64 {
   history.heating_minutes(readings.map(reading => Sample { reading }))
 }
 
-spec fn beats(challenger: Model, holder: Model, earlier: [Reading], held_back: [Sample]) -> Bool {
+spec fn beats(
+  challenger: Model,
+  holder: Model,
+  earlier: [MinuteReading],
+  held_back: [Sample],
+) -> Bool {
   history.error(challenger, :after(earlier), held_back) is some(new_error)
     and history.error(holder, :after(earlier), held_back) is some(old_error)
     and new_error < old_error

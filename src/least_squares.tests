@@ -1,7 +1,7 @@
 import ./simulation { brick, cabin, is_close, Simulation, underfloor }
-import ./units { Reading }
+import ./units { MinuteReading }
 
-fn fit(readings: [Reading]) -> Model? {
+fn fit(readings: [MinuteReading]) -> Model? {
   best_fit(
     readings.map(reading => Sample { reading }),
     min_gain: 1.0,
@@ -30,6 +30,7 @@ test "there's no model if the heater never ran, or the sensor is stuck" {
   expect fit([]) is none
   expect fit(Simulation { days: 2, has_heating: false }.readings()) is none
 
-  stuck = Simulation { days: 2 }.readings().map(reading => Reading { ..reading, indoor: 20.0 })
+  stuck =
+    Simulation { days: 2 }.readings().map(reading => MinuteReading { ..reading, indoor: 20.0 })
   expect fit(stuck) is none
 }

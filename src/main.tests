@@ -9,9 +9,9 @@ import server/scenarios {
 }
 import ./forecast
 import ./model { Model }
-import ./protocol { TimedReading }
+import ./protocol { SentReading }
 import ./simulation { Airing, brick, cabin, FineHome, Home, on_day, radiators, Simulation }
-import ./units { Reading }
+import ./units { MinuteReading }
 
 with scenarios
 
@@ -28,8 +28,8 @@ fn request(id: Int, call: Str, house: Str) -> json.Writer {
   json.object().put("id", id).put("call", call).put("house", house)
 }
 
-fn timed(reading: Reading) -> TimedReading {
-  TimedReading {
+fn timed(reading: MinuteReading) -> SentReading {
+  SentReading {
     at: Moment.from_seconds(reading.minute * 60),
     indoor: reading.indoor,
     outdoor: reading.outdoor,
@@ -37,16 +37,16 @@ fn timed(reading: Reading) -> TimedReading {
   }
 }
 
-fn timed_history(id: Int, house: Str, readings: [TimedReading]) -> Text {
+fn timed_history(id: Int, house: Str, readings: [SentReading]) -> Text {
   request(id, "history", house).put("readings", readings).finish()
 }
 
-fn history(id: Int, house: Str, readings: [Reading]) -> Text {
+fn history(id: Int, house: Str, readings: [MinuteReading]) -> Text {
   timed_history(id, house, readings.map(reading => timed(reading)))
 }
 
-fn mild_readings(minutes: [Int]) -> List<Reading> {
-  minutes.map(minute => Reading { minute, indoor: 20.0, outdoor: 15.0, heater: 0.0 })
+fn mild_readings(minutes: [Int]) -> List<MinuteReading> {
+  minutes.map(minute => MinuteReading { minute, indoor: 20.0, outdoor: 15.0, heater: 0.0 })
 }
 
 fn saved(id: Int, count: Int) -> Text {
@@ -874,14 +874,14 @@ test "a home that behaves as its model says gets warm on time, whatever its heat
 // ## Several readings in a minute
 
 // Eight days on the timer, from a gateway that also reports 20 seconds after each switch.
-fn with_switch_reports(minutes_per_reading: Int) -> List<TimedReading> {
-  var home = Home(0, outdoor: 4.0, minutes_per_reading), readings = List<TimedReading>()
+fn with_switch_reports(minutes_per_reading: Int) -> List<SentReading> {
+  var home = Home(0, outdoor: 4.0, minutes_per_reading), readings = List<SentReading>()
   home.run_on_timer(brick, on_day(9, 0h))
   for at, reading in home.readings {
     regular = timed(reading)
     readings.push(regular)
     if home.readings.get(at + 1) is some(next) and next.heater != reading.heater {
-      readings.push(TimedReading { ..regular, at: regular.at + 20s, heater: next.heater })
+      readings.push(SentReading { ..regular, at: regular.at + 20s, heater: next.heater })
     }
   }
 
@@ -932,7 +932,7 @@ test "readings that share a minute can each be corrected" {
     readings = with_switch_reports(30)
     _ = send("a", timed_history(1, "once", readings))
 
-    always_on = readings.map(reading => TimedReading { ..reading, heater: 1.0 })
+    always_on = readings.map(reading => SentReading { ..reading, heater: 1.0 })
     _ = send("a", timed_history(1, "elm", always_on))
     expect send("a", timed_history(1, "elm", readings)) == saved(1, 385)
     expect first_model("a", "elm") == first_model("a", "once")
@@ -946,7 +946,7 @@ test "a start counts the heating before a reading that says that the heater has 
     question = night_call(indoor: 22.0, target: 21.0, heater: 0.0, wake: this_minute() + 8h)
     before = send("a", question)
 
-    stopped = TimedReading { at: this_minute() + 20s, indoor: 22.0, outdoor: 4.0, heater: 0.0 }
+    stopped = SentReading { at: this_minute() + 20s, indoor: 22.0, outdoor: 4.0, heater: 0.0 }
     expect send("a", timed_history(1, "elm", [stopped])) == saved(1, 7 * 288 + 1)
     expect send("a", question) == before
   })
@@ -972,7 +972,7 @@ fn run_early(edit home: Home, truth: Model, until: Moment, has_mornings: Bool = 
 }
 
 // Waits until the newest of these readings, and sends them all.
-fn catch_up(readings: [Reading]) {
+fn catch_up(readings: [MinuteReading]) {
   wait_until(units.start_of(readings[readings.size - 1].minute))
   expect field(send("a", history(1, "elm", readings)), "reply") == "saved"
 }
@@ -993,7 +993,7 @@ fn reach_evening(edit home: Home, truth: Model, day: Int) {
 }
 
 // Asks about a night at a steady 9 degrees, with no `calibrate`.
-fn question(readings: [Reading], wake: Moment, target: F64 = 20.0) -> json.Writer {
+fn question(readings: [MinuteReading], wake: Moment, target: F64 = 20.0) -> json.Writer {
   request(5, "start", "elm")
     .put("indoor", readings[readings.size - 1].indoor)
     .put("target", target)
@@ -1001,7 +1001,7 @@ fn question(readings: [Reading], wake: Moment, target: F64 = 20.0) -> json.Write
     .put("forecast", [Clock.now(), wake].map(at => forecast.Point { at, outdoor: 9.0 }))
 }
 
-fn ask_calibrated(readings: [Reading], wake: Moment, target: F64 = 20.0) -> Text {
+fn ask_calibrated(readings: [MinuteReading], wake: Moment, target: F64 = 20.0) -> Text {
   send("a", question(readings, wake, target).put("calibrate", true).finish())
 }
 
@@ -1127,7 +1127,12 @@ test "a night with a gap is passed over, and a restart changes nothing" {
 }
 
 // Leaves out the readings between two times of each of some days.
-fn silenced(readings: [Reading], days: [Int], from: Duration, to: Duration) -> List<Reading> {
+fn silenced(
+  readings: [MinuteReading],
+  days: [Int],
+  from: Duration,
+  to: Duration,
+) -> List<MinuteReading> {
   readings.filter(reading => {
     not days.any(day => day_at(day, from) < units.start_of(reading.minute) < day_at(day, to))
   })
@@ -1281,8 +1286,8 @@ test "a house with heavy walls is no longer warm an hour early" {
   with_server(() => {
     first = units.minute_of(first_midnight)
     var house = Walled {}, heated_minutes = 0
-    var readings: List<Reading> = [
-      Reading { minute: first, indoor: 20.0, outdoor: 9.0, heater: 0.0 },
+    var readings: List<MinuteReading> = [
+      MinuteReading { minute: first, indoor: 20.0, outdoor: 9.0, heater: 0.0 },
     ]
     for minute in first..units.minute_of(day_at(20, 22h)) {
       is_on = minute % 1440 / 60 is 5..=21 and house.indoor < 20.0
@@ -1290,7 +1295,7 @@ test "a house with heavy walls is no longer warm an hour early" {
       if is_on { heated_minutes += 1 }
       if minute % 5 == 4 {
         (indoor, heater) = ((house.indoor * 100.0).round() / 100.0, F64(heated_minutes) / 5.0)
-        readings.push(Reading { minute: minute + 1, indoor, outdoor: 9.0, heater })
+        readings.push(MinuteReading { minute: minute + 1, indoor, outdoor: 9.0, heater })
         heated_minutes = 0
       }
     }
@@ -1458,13 +1463,13 @@ test "a thermostat that has missed its step is given the next one, and told how 
 data Evening {
   truth: Model,
   indoor: units.Celsius,
-  readings: List<TimedReading>,
+  readings: List<SentReading>,
   forecast: List<forecast.Point>,
 }
 
 fn Evening.new(
   truth: Model,
-  take readings: List<TimedReading>,
+  take readings: List<SentReading>,
   weather: fn(Moment) -> units.Celsius,
 ) -> Evening {
   newest = readings[readings.size - 1]
@@ -1478,7 +1483,7 @@ fn Evening.new(
 }
 
 // Sends readings in requests that aren't too long.
-fn upload(house: Str, readings: [TimedReading], connection: Str = "a") {
+fn upload(house: Str, readings: [SentReading], connection: Str = "a") {
   for part in readings.chunks(9_000) {
     expect field(send(connection, timed_history(1, house, part)), "reply") == "saved"
   }
@@ -1570,7 +1575,7 @@ test "calibrating such a house changes nothing, even if only its oldest readings
 
     if each(true, false) {
       wait_until(day_at(2, 0h))
-      upload("elm", [TimedReading { ..evening.readings[0], at: first_midnight + 1s }])
+      upload("elm", [SentReading { ..evening.readings[0], at: first_midnight + 1s }])
     }
 
     evening.learn("elm")
@@ -1611,7 +1616,7 @@ fn usual_evening() -> Evening {
 
 fn Evening.stuck(self, degrees: units.Celsius, from: Moment, until: Moment) -> Evening {
   readings = @readings.map(it => if from <= it.at < until {
-    TimedReading { ..it, indoor: degrees }
+    SentReading { ..it, indoor: degrees }
   } else {
     it
   })
@@ -1692,7 +1697,7 @@ test "a faulty reading in a sound one's minute rules out just the night that it'
     evening.learn_fortnight("elm")
     upload("elm", evening.readings)
     (time, days) = each((3h, [20, 18, 17, 16, 15]), (12h, [20, 19, 18, 17, 16]))
-    fault = TimedReading { at: day_at(19, time + 20s), indoor: 85.0, outdoor: 9.0, heater: 0.0 }
+    fault = SentReading { at: day_at(19, time + 20s), indoor: 85.0, outdoor: 9.0, heater: 0.0 }
     expect send("a", timed_history(1, "elm", [fault])) == saved(1, 5737)
 
     answer = evening.ask("elm", calibrate: true)
@@ -1710,7 +1715,7 @@ fn Evening.with_faults(self, edit rng: random.Rng) -> Evening {
     at = rng.below(evening.readings.size - 1)
     (reading, next) = (evening.readings[at], evening.readings[at + 1])
     if rng.below(2) == 0 and next.at - reading.at > 1m {
-      evening.readings.insert(at + 1, TimedReading {
+      evening.readings.insert(at + 1, SentReading {
         ..reading,
         at: reading.at + 20s,
         heater: next.heater,
@@ -1762,13 +1767,13 @@ test "what a faulty reading gives for indoor changes no answer" (seed: u16) {
     }
 
     step = [0.01, 0.5][rng.below(2)]
-    readings =
-      house.readings().map(it => timed(Reading { ..it, indoor: (it.indoor / step).round() * step }))
+    readings = house.readings()
+      .map(it => timed(MinuteReading { ..it, indoor: (it.indoor / step).round() * step }))
     evening = Evening(house.truth, readings, _ => 4.0).with_faults(edit rng)
     wait_until(evening.forecast[0].at)
     replies = ["steady", "wild"].map(name => {
       upload(name, evening.readings.map(reading => if name == "wild" and reading.indoor > 60.0 {
-        TimedReading { ..reading, indoor: 100.0 - 39.99 * rng.float() }
+        SentReading { ..reading, indoor: 100.0 - 39.99 * rng.float() }
       } else {
         reading
       }))
@@ -1786,13 +1791,13 @@ test "what a faulty reading gives for indoor changes no answer" (seed: u16) {
 // second after each switch on does.
 fn doubled_evening() -> Evening {
   var home = Home(units.minute_of(first_midnight), outdoor: 9.0, minutes_per_reading: 1)
-  var readings = List<TimedReading>()
+  var readings = List<SentReading>()
   for minute in home.minute..=units.minute_of(day_at(14, 22h)) {
     (newest, is_pulsed) =
       (timed(home.readings[home.readings.size - 1]), is_in_pulsed_hours(units.start_of(minute)))
     if minute % 5 == 0 and is_pulsed {
-      readings.push(TimedReading { ..newest, at: newest.at + 100ms })
-      readings.push(TimedReading { ..newest, at: newest.at + 600ms, heater: 1.0 })
+      readings.push(SentReading { ..newest, at: newest.at + 100ms })
+      readings.push(SentReading { ..newest, at: newest.at + 600ms, heater: 1.0 })
     } else if minute % 5 == 0 or (minute % 5 == 2 and is_pulsed) {
       readings.push(newest)
     }
@@ -1809,7 +1814,7 @@ test "a switch in the same second as the timer's reading is counted, in whatever
     all = evening.readings
     (switches, timer) =
       (all.filter(it => it.at.ms() % 1000 != 600), all.filter(it => it.at.ms() % 1000 == 600))
-    (first, second) = each<(List<TimedReading>, List<TimedReading>)>(
+    (first, second) = each<(List<SentReading>, List<SentReading>)>(
       (all, []),
       (all.reversed(), []),
       (all, all),
@@ -1834,7 +1839,7 @@ test "the earliest of a second's readings can be corrected" {
   with_server(() => {
     evening = doubled_evening()
     wait_until(day_at(14, 22h))
-    upload("elm", evening.readings.map(it => TimedReading { ..it, indoor: 15.0, heater: 1.0 }))
+    upload("elm", evening.readings.map(it => SentReading { ..it, indoor: 15.0, heater: 1.0 }))
     evening.learn("elm")
   })
 }

@@ -1,13 +1,13 @@
 // Turns a house's readings, which are dated to the second, into the one for each minute that fits
 // and starts use.
 import ./history { max_gap_minutes }
-import ./units { full_power, is_faulty, Reading, SavedReading }
+import ./units { full_power, is_faulty, MinuteReading, SavedReading }
 
 // A model steps in whole minutes, but the time from one minute's latest reading to the next's may
 // be up to 59 seconds more or less. An average `heater` would lose or double the heating in those
 // seconds, so what doesn't fit in one minute is carried on to the next that it does fit in.
 pub type Merger {
-  pub readonly merged: List<Reading> = [],
+  pub readonly merged: List<MinuteReading> = [],
   previous: Previous? = none,
   carried: F64 = 0.0,  // seconds at full power, and negative if they were counted early
 }
@@ -50,7 +50,7 @@ fn Merger.add_minute(edit self, readings: [SavedReading]) {
   @carried = surplus
   @previous = Previous { latest, lowest, highest }
   sound = readings.last_where(reading => not is_faulty(reading.indoor))
-  @merged.push(Reading {
+  @merged.push(MinuteReading {
     minute: latest.minute,
     indoor: sound?.indoor else latest.indoor,
     outdoor: latest.outdoor,

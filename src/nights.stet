@@ -1,7 +1,7 @@
 // Finds the last few nights in a house's readings, and how strong each shows its heater to be.
 import ./history { Sample }
 import ./model { Model, Room }
-import ./units { Celsius, Minute, minutes_per_day, Reading }
+import ./units { Celsius, Minute, minutes_per_day, MinuteReading }
 
 const days_searched = 7
 
@@ -24,7 +24,7 @@ pub type NightFactor = F64 where -1e6 <= it <= 1e6
 
 // Returns the nights that count, newest first. The readings have to be in order of time, with at
 // most one for each minute.
-pub fn recent(model: Model, readings: [Reading], now: Minute, wake: Minute) -> List<Night> {
+pub fn recent(model: Model, readings: [MinuteReading], now: Minute, wake: Minute) -> List<Night> {
   wake_times(now, wake).filter_map(time => {
     end = try end_of_longest_run(readings, time)
     night_ending(model, readings[..end + 1], notice(now, wake))
@@ -51,7 +51,7 @@ fn notice(now: Minute, wake: Minute) -> Int {
 
 // Returns the position of the last reading in the longest run at full power, in the hours up to
 // `time`. The later run wins a tie.
-fn end_of_longest_run(readings: [Reading], time: Minute) -> Size? {
+fn end_of_longest_run(readings: [MinuteReading], time: Minute) -> Size? {
   var end: Size? = none
   var longest = 0, length = 0
   for at in count_through(readings, time - minutes_searched)..count_through(readings, time) {
@@ -68,7 +68,7 @@ fn end_of_longest_run(readings: [Reading], time: Minute) -> Size? {
 }
 
 // Returns the night that ends at the last of these readings, if it counts.
-fn night_ending(model: Model, readings: [Reading], notice_minutes: Int) -> Night? {
+fn night_ending(model: Model, readings: [MinuteReading], notice_minutes: Int) -> Night? {
   end = readings[readings.size - 1]
   beginning = try Size.of(count_through(readings, end.minute - notice_minutes) - 1)
   samples = readings[beginning..].map(reading => Sample { reading })
@@ -92,6 +92,6 @@ fn night_ending(model: Model, readings: [Reading], notice_minutes: Int) -> Night
 }
 
 // How many of the readings are in that minute or before it.
-fn count_through(readings: [Reading], minute: Minute) -> Size {
+fn count_through(readings: [MinuteReading], minute: Minute) -> Size {
   readings.partition_point(reading => reading.minute <= minute)
 }

@@ -5,8 +5,8 @@ import ./units { Power }
 // Its heater has no lag, so an hour at full power adds nearly 6 degrees.
 const quick = Model { heat_loss: 0.002, heater_strength: 6.0, lag_minutes: 1.0 }
 
-fn heated(minute: Minute, heater: Power) -> Reading {
-  Reading { minute, indoor: 20.0, outdoor: 20.0, heater }
+fn heated(minute: Minute, heater: Power) -> MinuteReading {
+  MinuteReading { minute, indoor: 20.0, outdoor: 20.0, heater }
 }
 
 test "the times are whole days before the wake time, and now may be one of them" {
@@ -63,7 +63,7 @@ test "a night doesn't count if a gap ends at its beginning, or under five lags b
 }
 
 test "a night needs a degree from the model's heat, whatever was measured" {
-  readings = [heated(0, 1.0), Reading { ..heated(60, 1.0), indoor: each(15.0, 20.0, 25.0) }]
+  readings = [heated(0, 1.0), MinuteReading { ..heated(60, 1.0), indoor: each(15.0, 20.0, 25.0) }]
   expect night_ending(Model { ..quick, heater_strength: 1.0 }, readings, 60) is none
   expect night_ending(Model { ..quick, heater_strength: 1.01 }, readings, 60) is some(night)
     and (night.factor - (night.measured - 20.0) / 1.009).abs() < 0.001

@@ -3,7 +3,7 @@ import ./forecast
 import ./history
 import ./model { is_weather, Model, Room }
 import ./refusal { Refusal }
-import ./units { Celsius, Minute, Power, Reading, StepMinutes }
+import ./units { Celsius, Minute, Power, MinuteReading, StepMinutes }
 
 const max_notice = 7 * 24h
 
@@ -33,7 +33,7 @@ pub spec fn Plan.expected(self) -> F64 {
 }
 
 // `readings` are the house's latest, in order of time.
-pub fn plan(model: Model, readings: [Reading], question: Question, now: Moment) -> Plan {
+pub fn plan(model: Model, readings: [MinuteReading], question: Question, now: Moment) -> Plan {
   // **Start times** are whole minutes, and never in the past.
   claim if succeeds and (result is :on_time(start, _) | :too_late(start, _)) {
     start >= now and start.micros() % 60_000_000 == 0
@@ -108,7 +108,7 @@ spec fn end_of_night(question: Question, now: Moment) -> Int {
 // `start`. It's worked out from the question alone, so `plan` can't pass its search other values.
 spec fn predicted(
   model: Model,
-  readings: [Reading],
+  readings: [MinuteReading],
   question: Question,
   now: Moment,
   start: Int,

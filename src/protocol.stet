@@ -26,11 +26,11 @@ pub Call is Json { tag = :member("call") }
 
 pub data HouseCall { house: HouseName }
 
-pub data HistoryCall { house: HouseName, readings: List<TimedReading> }
-pub data TimedReading { at: Moment, indoor: Celsius, outdoor: Celsius, heater: Power }
-pub TimedReading is Json
+pub data HistoryCall { house: HouseName, readings: List<SentReading> }
+pub data SentReading { at: Moment, indoor: Celsius, outdoor: Celsius, heater: Power }
+pub SentReading is Json
 
-pub fn TimedReading.to_reading(self) -> SavedReading {
+pub fn SentReading.to_saved(self) -> SavedReading {
   SavedReading {
     minute: units.minute_of(@at),
     second: units.second_of(@at),

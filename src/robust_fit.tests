@@ -1,7 +1,7 @@
 import ./simulation { Airing, brick, Home, is_close, on_day, radiators, Simulation, underfloor }
-import ./units { Reading }
+import ./units { MinuteReading }
 
-fn fit(readings: [Reading], rival: Model? = none) -> Fit? {
+fn fit(readings: [MinuteReading], rival: Model? = none) -> Fit? {
   samples = readings.map(reading => Sample { reading })
   better_than(rival.map(model => Fit { model, first_heat: 0.0 }), samples)
 }
@@ -47,6 +47,7 @@ test "there's no model if the heater never ran, or the sensor is stuck" {
   expect fit([]) is none
   expect fit(Simulation { days: 2, has_heating: false }.readings()) is none
 
-  stuck = Simulation { days: 2 }.readings().map(reading => Reading { ..reading, indoor: 20.0 })
+  stuck =
+    Simulation { days: 2 }.readings().map(reading => MinuteReading { ..reading, indoor: 20.0 })
   expect fit(stuck) is none
 }

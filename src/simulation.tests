@@ -4,8 +4,8 @@ import math { tau }
 import random
 import ./forecast { Point }
 import ./model { Model }
-import ./protocol { TimedReading }
-import ./units { Celsius, Reading }
+import ./protocol { SentReading }
+import ./units { Celsius, MinuteReading }
 
 pub const brick = Model { heat_loss: 0.05, heater_strength: 2.0, lag_minutes: 25.0 }
 pub const cabin = Model { heat_loss: 0.25, heater_strength: 8.0, lag_minutes: 6.0 }
@@ -41,15 +41,21 @@ pub fn Simulation.is_window_open(self, minute: Int) -> Bool {
   (minute - @airing_from.seconds() / 60).floor_mod(1440) < @airing_minutes
 }
 
-pub fn Simulation.readings(self) -> List<Reading> {
-  var rng = random.new(@seed), readings = List<Reading>()
+pub fn Simulation.readings(self) -> List<MinuteReading> {
+  var rng = random.new(@seed), readings = List<MinuteReading>()
   var indoor = 17.0, heat = 0.0, heated_minutes = 0
   for minute in @first_day * 1440..(@first_day + @days) * 1440 {
     day = F64(minute) / 1440.0
     outdoor = 4.0 - 4.0 * (day * tau).cos() + 3.0 * day.sin()
     if minute % @minutes_per_reading == 0 {
       heater = F64(heated_minutes) / F64(@minutes_per_reading)
-      readings.push(Reading { minute, indoor: indoor + @noise * rng.normal(), outdoor, heater })
+      readings.push(MinuteReading {
+        minute,
+        indoor: indoor + @noise * rng.normal(),
+        outdoor,
+        heater,
+      })
+
       heated_minutes = 0
     }
 
@@ -64,7 +70,7 @@ pub fn Simulation.readings(self) -> List<Reading> {
 }
 
 // Leaves out the first two days, in which the house warms up from a cold start.
-pub fn Simulation.settled_readings(self) -> List<Reading> {
+pub fn Simulation.settled_readings(self) -> List<MinuteReading> {
   @readings().filter(reading => reading.minute >= (@first_day + 2) * 1440)
 }
 
@@ -73,7 +79,7 @@ pub fn Simulation.settled_readings(self) -> List<Reading> {
 pub type Home {
   pub readonly minute: Int,
   pub readonly indoor: F64 = 20.0,
-  pub readonly readings: List<Reading>,
+  pub readonly readings: List<MinuteReading>,
   outdoor: Celsius,
   swing: F64,  // how far the outdoor temperature goes above and below `outdoor` each day
   sun: F64,    // the degrees that it adds in an hour, from 11:00 to 15:00
@@ -91,7 +97,7 @@ pub fn Home.new(
   swing: F64 = 0.0,
   sun: F64 = 0.0,
 ) -> Home {
-  readings: List<Reading> = [Reading { minute, indoor: 20.0, outdoor, heater: 0.0 }]
+  readings: List<MinuteReading> = [MinuteReading { minute, indoor: 20.0, outdoor, heater: 0.0 }]
   Home { minute, readings, outdoor, swing, sun, minutes_per_reading }
 }
 
@@ -121,7 +127,7 @@ pub fn Home.run(edit self, truth: Model, time: Duration, is_on: Bool) {
     @unreported_minutes += 1
     if is_on { @heated_minutes += 1 }
     if @unreported_minutes == @minutes_per_reading {
-      @readings.push(Reading {
+      @readings.push(MinuteReading {
         minute: @minute,
         indoor: (@indoor * 100.0).round() / 100.0,
         outdoor: @outdoor_at(@minute),
@@ -217,7 +223,7 @@ pub fn Home.real_error(self, model: Model, from: Int) -> F64 {
 pub type FineHome {
   pub readonly now: Moment,
   pub readonly indoor: F64 = 19.0,
-  pub readonly readings: List<TimedReading>,
+  pub readonly readings: List<SentReading>,
   pub outdoor: Celsius,
   heat: F64 = 0.0,
   heated: Duration = 0s,  // since the newest reading
@@ -225,11 +231,7 @@ pub type FineHome {
 
 // The first reading is at `now`, with a cold heater.
 pub fn FineHome.new(now: Moment, outdoor: Celsius) -> FineHome {
-  FineHome {
-    now,
-    readings: [TimedReading { at: now, indoor: 19.0, outdoor, heater: 0.0 }],
-    outdoor,
-  }
+  FineHome { now, readings: [SentReading { at: now, indoor: 19.0, outdoor, heater: 0.0 }], outdoor }
 }
 
 pub fn FineHome.run(edit self, truth: Model, time: Duration, is_on: Bool) {
@@ -245,7 +247,7 @@ pub fn FineHome.run(edit self, truth: Model, time: Duration, is_on: Bool) {
 pub fn FineHome.report(edit self) {
   heater = @heated.float_seconds() / (@now - @readings[@readings.size - 1].at).float_seconds()
   indoor = (@indoor * 100.0).round() / 100.0
-  @readings.push(TimedReading { at: @now, indoor, outdoor: @outdoor, heater })
+  @readings.push(SentReading { at: @now, indoor, outdoor: @outdoor, heater })
   @heated = 0s
 }
 

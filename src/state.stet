@@ -6,7 +6,7 @@ import ./house { House, Rated, Verdict }
 import ./merging { Merger }
 import ./model { Model }
 import ./refusal { Refusal }
-import ./units { Minute, minutes_per_day, Reading, SavedReading }
+import ./units { Minute, minutes_per_day, MinuteReading, SavedReading }
 
 const max_houses = 100_000
 
@@ -42,7 +42,7 @@ pub State is saved_state.Stored {
 
 // The readings may come in any order. One replaces another for the same millisecond, so it's safe
 // to send them twice.
-pub fn State.add_readings(edit self, name: Str, readings: [SavedReading], now: Moment) {
+pub fn State.save_readings(edit self, name: Str, readings: [SavedReading], now: Moment) {
   // No upload loses or changes any house's model.
   claim every other: Text {
     if (old @houses).row(other) is some(before) {
@@ -100,12 +100,12 @@ fn tell_same(readings: [SavedReading], others: [SavedReading]) -> Bool {
 }
 
 // Readings that share a minute count as one.
-pub fn State.reading_count(self, name: Str) -> Int {
+pub fn State.minute_count(self, name: Str) -> Int {
   @days.all().under(name).map(row => row.value().minute_count()).sum()
 }
 
 // Returns a house's readings in order of time, merged into one for each minute that has any.
-pub fn State.readings(self, name: Str) -> List<Reading> {
+pub fn State.minute_readings(self, name: Str) -> List<MinuteReading> {
   if not @houses.has(name) { fail Refusal.unknown_house }
   var merger = Merger()
   for row in @days.all().under(name) { merger.add(row.value().readings) }
@@ -113,7 +113,7 @@ pub fn State.readings(self, name: Str) -> List<Reading> {
 }
 
 // Returns those from `oldest` on, without reading the days before it.
-fn State.readings_since(self, name: Str, oldest: Minute) -> List<Reading> {
+fn State.minute_readings_since(self, name: Str, oldest: Minute) -> List<MinuteReading> {
   var merger = Merger()
   for row in @days.all().under(name).from((name, oldest.floor_div(minutes_per_day))) {
     readings = row.value().readings
@@ -124,14 +124,14 @@ fn State.readings_since(self, name: Str, oldest: Minute) -> List<Reading> {
 }
 
 // Returns those from the last one before `oldest` on, so that any gap which ends after it shows.
-pub fn State.readings_reaching(self, name: Str, oldest: Minute) -> List<Reading> {
+pub fn State.minute_readings_reaching(self, name: Str, oldest: Minute) -> List<MinuteReading> {
   for row in @days.all().under(name).through((name, oldest.floor_div(minutes_per_day))).reversed() {
     if row.value().readings.last_where(reading => reading.minute < oldest) is some(before) {
-      return @readings_since(name, before.minute)
+      return @minute_readings_since(name, before.minute)
     }
   }
 
-  @readings_since(name, oldest)
+  @minute_readings_since(name, oldest)
 }
 
 // Removes a house's readings and its model, if it has any.

@@ -2,31 +2,31 @@ import random
 import ./history { Sample }
 import ./model { Room }
 import ./nights { Night }
-import ./protocol { TimedReading }
+import ./protocol { SentReading }
 import ./simulation { Airing, brick, Home, Simulation }
 import ./windows
 
 const today = 20_000
 const now = Moment.from_seconds(today * 86_400)
 
-fn reading_at(minute: Int, indoor: units.Celsius = 20.0) -> Reading {
-  Reading { minute, indoor, outdoor: 5.0, heater: 0.0 }
+fn reading_at(minute: Int, indoor: units.Celsius = 20.0) -> MinuteReading {
+  MinuteReading { minute, indoor, outdoor: 5.0, heater: 0.0 }
 }
 
 // Saves readings that were taken on whole minutes.
-fn State.add(edit self, name: Str, readings: [Reading]) {
+fn State.add(edit self, name: Str, readings: [MinuteReading]) {
   saved = readings.map(reading => {
-    Reading { minute, indoor, outdoor, heater, .. } = reading
+    MinuteReading { minute, indoor, outdoor, heater, .. } = reading
     SavedReading { minute, indoor, outdoor, heater }
   })
 
-  @add_readings(name, saved, now)
+  @save_readings(name, saved, now)
 }
 
-test "readings come back in order, and the last one sent for a second wins" (
+test "readings come back in order, and one that's sent again for the same instant replaces the first" (
   batches: List<List<(u8, u8)>>,
 ) {
-  var state = State {}, latest = Map<Int, Reading>()
+  var state = State {}, latest = Map<Int, MinuteReading>()
   state.add("a", [])
   for batch in batches {
     readings = batch.map(((step, warmth)) => reading_at((Int(step) - 9) * 240, F64(warmth) / 4.0))
@@ -34,8 +34,8 @@ test "readings come back in order, and the last one sent for a second wins" (
     for reading in readings { latest[reading.minute] = reading }
   }
 
-  expect state.readings("a") == latest.values().sorted_by(reading => reading.minute)
-  expect state.reading_count("a") == latest.size
+  expect state.minute_readings("a") == latest.values().sorted_by(reading => reading.minute)
+  expect state.minute_count("a") == latest.size
 }
 
 test "a house's revision goes up exactly when its readings change" (
@@ -44,13 +44,13 @@ test "a house's revision goes up exactly when its readings change" (
   var state = State {}
   state.add("a", [])
   for batch in batches {
-    (readings, revision) = (state.readings("a"), state.house("a").revision)
+    (readings, revision) = (state.minute_readings("a"), state.house("a").revision)
     added = batch.map(
       ((step, is_warm)) => reading_at(Int(step) % 4 * 720, if is_warm { 20.0 } else { 15.0 })
     )
     state.add("a", added)
     expect state.house("a").revision - revision
-      == if state.readings("a") == readings { 0 } else { 1 }
+      == if state.minute_readings("a") == readings { 0 } else { 1 }
   }
 }
 
@@ -58,7 +58,7 @@ test "a faulty reading is saved, and isn't made newer by another faulty value" {
   var state = State {}
   state.add("a", [reading_at(0, 85.0)])
   state.add("a", [reading_at(0, 60.01)])
-  expect state.reading_count("a") == 1 and state.house("a").revision == 1
+  expect state.minute_count("a") == 1 and state.house("a").revision == 1
 
   state.add("a", [reading_at(0, 60.0)])
   expect state.house("a").revision == 2
@@ -71,8 +71,8 @@ test "a house keeps its newest days, and doesn't push out another's" {
   state.add("a", daily)
   state.add("a", [reading_at(-1)])
 
-  expect state.readings("a") == daily[3..]
-  expect state.readings("ab") == [reading_at(0)]
+  expect state.minute_readings("a") == daily[3..]
+  expect state.minute_readings("ab") == [reading_at(0)]
 }
 
 test "the latest readings begin at the minute that's asked for, and are only the house's own" {
@@ -81,7 +81,8 @@ test "the latest readings begin at the minute that's asked for, and are only the
   for name in ["", "a", "ab", "b"] { state.add(name, readings) }
 
   oldest = each(-9999, -1441, -1440, -1, 0, 1, 480, 481, 2400, 9999)
-  expect state.readings_since("a", oldest) == readings.filter(reading => reading.minute >= oldest)
+  expect state.minute_readings_since("a", oldest)
+    == readings.filter(reading => reading.minute >= oldest)
 }
 
 test "readings that reach a minute begin with the house's last one before it, however old" {
@@ -91,7 +92,7 @@ test "readings that reach a minute begin with the house's last one before it, ho
   for name in ["", "ab"] { state.add(name, [reading_at(-6000), reading_at(5000)]) }
 
   (oldest, skipped) = each((-5000, 0), (-10, 0), (0, 1), (1, 2), (1440, 3), (8999, 4), (99_999, 5))
-  expect state.readings_reaching("a", oldest) == readings[skipped..]
+  expect state.minute_readings_reaching("a", oldest) == readings[skipped..]
 }
 
 test "a clock may be five minutes fast, and no more" {
@@ -129,7 +130,7 @@ test "a fit that outlasts its house isn't given to a new one with the same name"
   expect state.consider("a", state.house("a"), brick, days).is_adopted
 }
 
-fn challenge(edit state: State, candidate: Model, held_back: [Reading]) -> Verdict {
+fn challenge(edit state: State, candidate: Model, held_back: [MinuteReading]) -> Verdict {
   state.consider("a", state.house("a"), candidate, Split { training: [], held_back })
 }
 
@@ -260,11 +261,11 @@ test "a house's model is challenged exactly if the held-back days have two hours
     left -= added
   }
 
-  var room = Room { unheated: 20.0, heat: 0.0 }, readings: List<Reading> = [reading_at(0)]
+  var room = Room { unheated: 20.0, heat: 0.0 }, readings: List<MinuteReading> = [reading_at(0)]
   for at, power in tenths {
     heater = F64(power) / 10.0
     brick.step(edit room, 5.0, heater)
-    readings.push(Reading { ..reading_at(at + 1, room.indoor()), heater })
+    readings.push(MinuteReading { ..reading_at(at + 1, room.indoor()), heater })
   }
 
   state.add("a", readings)
@@ -317,35 +318,35 @@ test "a house's model is challenged exactly if a quarter of the heating is left 
 
 // A gateway's readings in order of time, from shortly before a midnight. They come from a second
 // to 85 minutes apart, and half of the gateways never send two in a minute.
-fn any_readings(edit rng: random.Rng) -> List<TimedReading> {
-  var at = Moment.epoch() - 1s * rng.below(1800), heater = 0.0, readings = List<TimedReading>()
+fn any_readings(edit rng: random.Rng) -> List<SentReading> {
+  var at = Moment.epoch() - 1s * rng.below(1800), heater = 0.0, readings = List<SentReading>()
   (longest_waits, kinds) = ([20, 90, 300, 85 * 60], 1 + rng.below(4))
   shortest_wait = [1, 60][rng.below(2)]
   for _ in 0..300 {
     if rng.below(3) == 0 { heater = [0.0, 1.0, rng.float()][rng.below(3)] }
-    readings.push(TimedReading { at, indoor: 30.0 * rng.float(), outdoor: rng.float(), heater })
+    readings.push(SentReading { at, indoor: 30.0 * rng.float(), outdoor: rng.float(), heater })
     at += 1s * (shortest_wait + rng.below(longest_waits[rng.below(kinds)]))
   }
 
   readings
 }
 
-fn State.upload(edit self, name: Str, readings: [TimedReading]) {
-  @add_readings(name, readings.map(reading => reading.to_reading()), now)
+fn State.upload(edit self, name: Str, readings: [SentReading]) {
+  @save_readings(name, readings.map(reading => reading.to_saved()), now)
 }
 
 // Sends wrong values for some of the milliseconds, and then each reading at least once, in any
 // order.
-fn State.upload_untidily(edit self, name: Str, readings: [TimedReading], edit rng: random.Rng) {
+fn State.upload_untidily(edit self, name: Str, readings: [SentReading], edit rng: random.Rng) {
   mistaken = readings.filter(_ => rng.below(4) == 0)
-  @upload(name, mistaken.map(it => TimedReading { ..it, at: it.at + 999us, heater: 0.7 }))
+  @upload(name, mistaken.map(it => SentReading { ..it, at: it.at + 999us, heater: 0.7 }))
   var shuffled = readings.list() + readings.filter(_ => rng.below(2) == 0)
   rng.shuffle(edit shuffled)
   for part in shuffled.chunks(50 + rng.below(400)) { @upload(name, part) }
 }
 
 // A model steps in whole minutes, so some seconds of heating may have to count in the next one.
-fn expect_counted(held: [Reading], sent: [TimedReading]) {
+fn expect_counted(held: [MinuteReading], sent: [SentReading]) {
   var reported_seconds = 0.0, counted_seconds = 0.0, newest = sent[0]
   for at, minute in sent.chunks_by(reading => units.minute_of(reading.at)) {
     for reading in minute {
@@ -369,29 +370,29 @@ test "all the heating that's reported is counted once, however the readings arri
   minutes = sent.chunks_by(reading => units.minute_of(reading.at))
   state.upload("tidy", sent)
   state.upload_untidily("a", sent, edit rng)
-  expect state.reading_count("a") == minutes.size
+  expect state.minute_count("a") == minutes.size
 
-  held = state.readings("a")
-  expect held == state.readings("tidy") and held.size == minutes.size
+  held = state.minute_readings("a")
+  expect held == state.minute_readings("tidy") and held.size == minutes.size
   expect_counted(held, sent)
 
   // A start and its nights are planned from readings that begin later, and count just the same.
-  expect state.readings_since("a", held[0].minute) == held
-  recent = state.readings_reaching("a", held[rng.below(held.size)].minute)
+  expect state.minute_readings_since("a", held[0].minute) == held
+  recent = state.minute_readings_reaching("a", held[rng.below(held.size)].minute)
   expect_counted(recent, sent.filter(reading => units.minute_of(reading.at) >= recent[0].minute))
 }
 
 // Each second has up to four readings, at any instants and with any values.
 test "a second's earliest reading counts, in whatever order they arrive" (seed: u16) {
   var rng = random.new(seed), state = State {}
-  var earliest = List<TimedReading>(), sent = List<TimedReading>()
+  var earliest = List<SentReading>(), sent = List<SentReading>()
   for reading in any_readings(edit rng) {
-    first = TimedReading { ..reading, at: reading.at + 1ms * rng.below(999) }
+    first = SentReading { ..reading, at: reading.at + 1ms * rng.below(999) }
     earliest.push(first)
     sent.push(first)
     for _ in 0..rng.below(4) {
       wait = 1ms * (1 + rng.below(999 - (first.at - reading.at).ms()))
-      sent.push(TimedReading {
+      sent.push(SentReading {
         ..first,
         at: first.at + wait,
         indoor: 30.0 * rng.float(),
@@ -402,17 +403,17 @@ test "a second's earliest reading counts, in whatever order they arrive" (seed: 
 
   state.upload("tidy", earliest)
   state.upload_untidily("a", sent, edit rng)
-  expect state.readings("a") == state.readings("tidy")
+  expect state.minute_readings("a") == state.minute_readings("tidy")
 }
 
 test "a reading that was saved without its millisecond is replaced by any for its second" {
   var state = State {}
-  state.add_readings(
+  state.save_readings(
     "a",
     [SavedReading { minute: 0, indoor: 20.0, outdoor: 5.0, heater: 0.0 }],
     now,
   )
-  resent = TimedReading {
+  resent = SentReading {
     at: Moment.epoch() + each(0ms, 600ms, 999ms),
     indoor: 20.0,
     outdoor: 5.0,
@@ -420,24 +421,24 @@ test "a reading that was saved without its millisecond is replaced by any for it
   }
 
   indoor = each(20.0, 15.0)
-  state.upload("a", [TimedReading { ..resent, indoor }])
-  expect state.readings("a") == [reading_at(0, indoor)]
+  state.upload("a", [SentReading { ..resent, indoor }])
+  expect state.minute_readings("a") == [reading_at(0, indoor)]
   expect state.house("a").revision == if indoor == 20.0 { 1 } else { 2 }
 }
 
 test "a heater that never changes is held as steady, however its readings are spaced" (seed: u16) {
   var rng = random.new(seed), state = State {}
   heater = each(0.0, 0.3, 1.0)
-  state.upload("a", any_readings(edit rng).map(reading => TimedReading { ..reading, heater }))
-  expect state.readings("a").all(reading => reading.heater == heater)
+  state.upload("a", any_readings(edit rng).map(reading => SentReading { ..reading, heater }))
+  expect state.minute_readings("a").all(reading => reading.heater == heater)
 }
 
 test "readings on whole minutes are held exactly as they were sent" (seed: u16) {
   var rng = random.new(seed), state = State {}
-  var sent = any_readings(edit rng).map(it => TimedReading { ..it, at: it.at.round_down(1m) })
+  var sent = any_readings(edit rng).map(it => SentReading { ..it, at: it.at.round_down(1m) })
   sent.dedup_by(reading => reading.at)
   state.upload("a", sent)
-  expect state.readings("a") == sent.map(it => Reading {
+  expect state.minute_readings("a") == sent.map(it => MinuteReading {
     minute: units.minute_of(it.at),
     indoor: it.indoor,
     outdoor: it.outdoor,
@@ -448,12 +449,12 @@ test "readings on whole minutes are held exactly as they were sent" (seed: u16) 
 // ## The nights that a house's readings give
 
 // Up to 20 days of readings at uneven times, with runs of heating and gaps of up to five days.
-fn uneven_readings(edit rng: random.Rng) -> List<Reading> {
-  var readings = List<Reading>(), minute = rng.below(10 * 1440), heater = 0.0
+fn uneven_readings(edit rng: random.Rng) -> List<MinuteReading> {
+  var readings = List<MinuteReading>(), minute = rng.below(10 * 1440), heater = 0.0
   (step, gap_odds) = ([5, 10, 30][rng.below(3)], [30, 300, 3000][rng.below(3)])
   while minute < 20 * 1440 {
     if rng.below(4) == 0 { heater = [0.0, 1.0, 1.0, 0.95, rng.float()][rng.below(5)] }
-    readings.push(Reading {
+    readings.push(MinuteReading {
       minute,
       indoor: 25.0 * rng.float(),
       outdoor: 9.0 * rng.float(),
@@ -468,7 +469,7 @@ fn uneven_readings(edit rng: random.Rng) -> List<Reading> {
 }
 
 // Tries every stretch of readings as the run.
-fn plain_end(readings: [Reading], time: Int) -> Int? {
+fn plain_end(readings: [MinuteReading], time: Int) -> Int? {
   var runs = List<(Int, Int)>()
   for first in 0..readings.size {
     for last in first..readings.size {
@@ -484,7 +485,7 @@ fn plain_end(readings: [Reading], time: Int) -> Int? {
 }
 
 // Follows the heat from the first reading of all, and the temperature from the beginning.
-fn plain_prediction(model: Model, strength: F64, readings: [Reading], beginning: Int) -> F64 {
+fn plain_prediction(model: Model, strength: F64, readings: [MinuteReading], beginning: Int) -> F64 {
   var heat: F64 = readings[0].heater, indoor: F64 = readings[beginning].indoor
   for at in 1..readings.size {
     (from, to) = (readings[at - 1], readings[at])
@@ -499,7 +500,7 @@ fn plain_prediction(model: Model, strength: F64, readings: [Reading], beginning:
   indoor
 }
 
-fn plain_nights(model: Model, readings: [Reading], asked: Int, wake: Int) -> List<Night> {
+fn plain_nights(model: Model, readings: [MinuteReading], asked: Int, wake: Int) -> List<Night> {
   times = List.filled_by(15, day => wake - 1440 * (day + 1)).filter(time => time <= asked)
   times[..7].filter_map(time => {
     end = try plain_end(readings, time)
@@ -521,7 +522,7 @@ fn plain_nights(model: Model, readings: [Reading], asked: Int, wake: Int) -> Lis
 }
 
 fn State.nights(self, model: Model, asked: Int, wake: Int) -> List<Night> {
-  fetched = @readings_reaching("a", nights.oldest_needed(model, asked, wake))
+  fetched = @minute_readings_reaching("a", nights.oldest_needed(model, asked, wake))
   nights.recent(model, fetched, asked, wake)
 }
 
@@ -546,7 +547,7 @@ test "the readings that a start fetches give the nights that a plain search of t
 test "a run that follows a silence of weeks lasts for all of it" {
   var state = State {}
   heaters = [(0, 0.0), (50_000, 1.0), (50_020, 1.0), (50_080, 1.0), (50_085, 0.0), (50_170, 1.0)]
-  state.add("a", heaters.map(((at, heater)) => Reading { ..reading_at(at), heater }))
+  state.add("a", heaters.map(((at, heater)) => MinuteReading { ..reading_at(at), heater }))
 
   // The night begins at 50,020, which is five of this heater's lags after the silence.
   quick = Model { ..brick, lag_minutes: 4.0 }

@@ -1,9 +1,9 @@
-import ./units { Reading }
+import ./units { MinuteReading }
 
 // Two days by the minute, in which the temperature is `spread` above and below 20 in turn.
 fn two_days(spread: F64, minutes_off: Int) -> List<Sample> {
   List.filled_by(2 * 1440, minute => Sample {
-    reading: Reading {
+    reading: MinuteReading {
       minute,
       indoor: if minute / 60 % 2 == 0 { 20.0 + spread } else { 20.0 - spread },
       outdoor: 4.0,

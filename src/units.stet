@@ -61,7 +61,7 @@ pub fn SavedReading.tells_same_as(self, other: SavedReading) -> Bool {
 }
 
 // What a `Merger` makes of one minute's saved readings. Fits and starts only use these.
-pub data Reading {
+pub data MinuteReading {
   minute: Minute,
   indoor: Celsius,
   outdoor: Celsius,
@@ -74,4 +74,4 @@ pub data Reading {
   hides_fault: Bool = false,
 }
 
-pub fn Reading.is_at_full_power(self) -> Bool { @heater >= full_power or @is_diluted }
+pub fn MinuteReading.is_at_full_power(self) -> Bool { @heater >= full_power or @is_diluted }

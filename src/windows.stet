@@ -2,7 +2,7 @@
 // temperature far faster than its model can explain.
 import ./history { LeadIn, Sample }
 import ./model { Model }
-import ./units { is_faulty, Minute, Reading }
+import ./units { is_faulty, Minute, MinuteReading }
 
 // One reading's change is mostly noise, so they're judged over spans of at least this long.
 const span_minutes = 30
@@ -32,7 +32,7 @@ const min_multiple_of_other_misses = 3.0
 data Span { from: Minute, to: Minute, drop: F64, usual_loss: F64 }
 
 // Returns the readings as samples, with those in or just after an open window set aside.
-pub fn set_aside(model: Model, lead_in: LeadIn, readings: [Reading]) -> List<Sample> {
+pub fn set_aside(model: Model, lead_in: LeadIn, readings: [MinuteReading]) -> List<Sample> {
   whole = readings.map(reading => Sample { reading })
   steps = steps_of(model, lead_in, whole)
   spans = List.filled_by(steps.size, first => first_span(steps[first..]))
@@ -79,7 +79,7 @@ fn median_rise(spans: [Span]) -> F64 {
 }
 
 // Returns the smallest change that the sensor reports. Rounding can add that much to any drop.
-fn sensor_step(readings: [Reading]) -> F64 {
+fn sensor_step(readings: [MinuteReading]) -> F64 {
   var changes = List<F64>()
   for at in 1..readings.size {
     (from, to) = (readings[at - 1].indoor, readings[at].indoor)

@@ -1,7 +1,7 @@
 import random
 import ./simulation { Airing, brick, cabin, Home, on_day, Simulation, underfloor }
 
-fn minutes_set_aside(model: Model, readings: [Reading]) -> List<Minute> {
+fn minutes_set_aside(model: Model, readings: [MinuteReading]) -> List<Minute> {
   set_aside(model, :after([]), readings).filter(it => it.is_set_aside).map(it => it.reading.minute)
 }
 
