@@ -1,4 +1,4 @@
-import ./protocol { SentReading }
+import ./readings { SentReading }
 
 test "there's no room while too many readings wait, and there is once they're taken" {
   var backlog = Backlog(tasks.Notify.new())

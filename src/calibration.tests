@@ -1,7 +1,8 @@
 import random
 import ./planning { Question }
+import ./readings { MinuteReading }
 import ./simulation { brick, Home }
-import ./units { Minute, MinuteReading }
+import ./units { Minute }
 
 fn night_with(factor: F64) -> Night { Night { ended: 0, predicted: 20.0, measured: 20.0, factor } }
 

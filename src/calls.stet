@@ -11,9 +11,10 @@ import ./model { Model }
 import ./nights
 import ./planning
 import ./protocol { Fitted, HistoryCall, Progress, Reply, rounded_error, Saved, StartCall }
+import ./readings { MinuteReading }
 import ./refusal { Refusal }
 import ./state { database, State }
-import ./units { MinuteReading }
+import ./units
 
 pub fn save_history(call: HistoryCall) -> Reply {
   // **Confirmation.** The client only hears `saved` once a change has put the readings on disk.
@@ -86,8 +87,8 @@ pub fn plan_start(call: StartCall) -> Reply uses Clock.now, saved_state.Store.st
 
   // It's told of a guess by the plan's own readings and time, and the saved model's lag.
   claim before protocol.start_answer(_, _, rated, _, is_heat_guessed) {
-    last planning.plan(_, readings, _, now) returned _
-      and is_heat_guessed == history.is_heat_guessed(rated.model, readings, units.minute_of(now))
+    last planning.plan(_, recent, _, now) returned _
+      and is_heat_guessed == history.is_heat_guessed(rated.model, recent, units.minute_of(now))
   }
 
   claim if succeeds {

@@ -3,7 +3,7 @@
 import system { FakeDisk }
 import tasks
 import ./model { Model }
-import ./protocol { SentReading }
+import ./readings { SentReading }
 import ./simulation { brick, cabin, Home, on_day, radiators, Simulation }
 
 with Fs, Disk, FileInfo, FileControl = FakeDisk.new()

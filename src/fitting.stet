@@ -2,10 +2,11 @@
 import ./history { Sample }
 import ./least_squares { Fit }
 import ./model { Model }
+import ./readings { MinuteReading }
 import ./refusal { Refusal }
 import ./robust_fit
 import ./steadiness
-import ./units { minutes_per_day, Power, MinuteReading }
+import ./units { minutes_per_day, Power }
 import ./windows
 
 // These count only minutes that sound readings cover, so an outage doesn't leave a fit with

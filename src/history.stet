@@ -1,7 +1,8 @@
 // Runs a model over a house's past readings, to see how well it would have predicted them, and what
 // heat they've left on its way.
 import ./model { is_heat, Model, Room }
-import ./units { is_faulty, Minute, Power, MinuteReading }
+import ./readings { is_faulty, MinuteReading }
+import ./units { Minute, Power }
 
 // After a longer silence, there's no telling what the heater and the weather did.
 pub const max_gap_minutes = 90

@@ -3,8 +3,9 @@
 import server/store
 import ./history { Sample }
 import ./model { Model }
+import ./readings { MinuteReading }
 import ./refusal { Refusal }
-import ./units { Minute, MinuteReading }
+import ./units { Minute }
 import ./windows
 
 // `version` counts the models that the house has had. The other two fields come from the latest

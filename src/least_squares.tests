@@ -1,5 +1,5 @@
+import ./readings { MinuteReading }
 import ./simulation { brick, cabin, is_close, Simulation, underfloor }
-import ./units { MinuteReading }
 
 fn fit(readings: [MinuteReading]) -> Model? {
   best_fit(

@@ -9,9 +9,10 @@ import server/scenarios {
 }
 import ./forecast
 import ./model { Model }
-import ./protocol { SentReading }
+import ./protocol
+import ./readings { MinuteReading, SentReading }
 import ./simulation { Airing, brick, cabin, FineHome, Home, on_day, radiators, Simulation }
-import ./units { MinuteReading }
+import ./units
 
 with scenarios
 

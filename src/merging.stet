@@ -1,7 +1,7 @@
 // Turns a house's readings, which are dated to the second, into the one for each minute that fits
 // and starts use.
 import ./history { max_gap_minutes }
-import ./units { full_power, is_faulty, MinuteReading, SavedReading }
+import ./readings { full_power, is_faulty, MinuteReading, NightMarks, SavedReading }
 
 // A model steps in whole minutes, but the time from one minute's latest reading to the next's may
 // be up to 59 seconds more or less. An average `heater` would lose or double the heating in those
@@ -55,8 +55,10 @@ fn Merger.add_minute(edit self, readings: [SavedReading]) {
     indoor: sound?.indoor else latest.indoor,
     outdoor: latest.outdoor,
     heater,
-    is_diluted: heater < full_power <= lowest,
-    hides_fault: sound is not none and readings.any(reading => is_faulty(reading.indoor)),
+    for_nights: NightMarks {
+      is_short_burst: heater < full_power <= lowest,
+      hides_fault: sound is not none and readings.any(reading => is_faulty(reading.indoor)),
+    },
   })
 }
 

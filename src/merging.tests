@@ -46,6 +46,7 @@ test "a minute has the indoor temperature of its latest sound reading, and remem
     SavedReading { ..heated(0, 0, 0.0), indoor: first },
     SavedReading { ..heated(0, 30, 0.0), indoor: second },
   ])
+  for_nights = NightMarks { hides_fault }
   expect merger.merged
-    == [MinuteReading { minute: 0, indoor, outdoor: 5.0, heater: 0.0, hides_fault }]
+    == [MinuteReading { minute: 0, indoor, outdoor: 5.0, heater: 0.0, for_nights }]
 }

@@ -1,7 +1,8 @@
 // Finds the last few nights in a house's readings, and how strong each shows its heater to be.
 import ./history { Sample }
 import ./model { Model, Room }
-import ./units { Celsius, Minute, minutes_per_day, MinuteReading }
+import ./readings { MinuteReading }
+import ./units { Celsius, Minute, minutes_per_day }
 
 const days_searched = 7
 
@@ -73,8 +74,8 @@ fn night_ending(model: Model, readings: [MinuteReading], notice_minutes: Int) ->
   beginning = try Size.of(count_through(readings, end.minute - notice_minutes) - 1)
   samples = readings[beginning..].map(reading => Sample { reading })
   minutes = end.minute - readings[beginning].minute
-  has_gap_or_fault =
-    history.usable_minutes(samples) < minutes or samples.any(sample => sample.reading.hides_fault)
+  has_gap_or_fault = history.usable_minutes(samples) < minutes
+    or samples.any(sample => sample.reading.for_nights.hides_fault)
   if has_gap_or_fault or history.is_heat_guessed(model, readings, readings[beginning].minute) {
     return none
   }

@@ -2,8 +2,9 @@
 import ./forecast
 import ./history
 import ./model { is_weather, Model, Room }
+import ./readings { MinuteReading }
 import ./refusal { Refusal }
-import ./units { Celsius, Minute, Power, MinuteReading, StepMinutes }
+import ./units { Celsius, Minute, Power, StepMinutes }
 
 const max_notice = 7 * 24h
 

@@ -5,8 +5,9 @@ import ./calibration { Calibration }
 import ./forecast
 import ./house { Rated }
 import ./planning { Plan, Question }
+import ./readings { SentReading }
 import ./refusal { Refusal }
-import ./units { Celsius, Power, SavedReading, StepMinutes }
+import ./units { Celsius, Power, StepMinutes }
 
 pub type HouseName = Text where 1 <= it.size <= 128
 
@@ -27,19 +28,6 @@ pub Call is Json { tag = :member("call") }
 pub data HouseCall { house: HouseName }
 
 pub data HistoryCall { house: HouseName, readings: List<SentReading> }
-pub data SentReading { at: Moment, indoor: Celsius, outdoor: Celsius, heater: Power }
-pub SentReading is Json
-
-pub fn SentReading.to_saved(self) -> SavedReading {
-  SavedReading {
-    minute: units.minute_of(@at),
-    second: units.second_of(@at),
-    millisecond: units.millisecond_of(@at),
-    indoor: @indoor,
-    outdoor: @outdoor,
-    heater: @heater,
-  }
-}
 
 pub data StartCall {
   house: HouseName,

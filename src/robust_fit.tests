@@ -1,5 +1,5 @@
+import ./readings { MinuteReading }
 import ./simulation { Airing, brick, Home, is_close, on_day, radiators, Simulation, underfloor }
-import ./units { MinuteReading }
 
 fn fit(readings: [MinuteReading], rival: Model? = none) -> Fit? {
   samples = readings.map(reading => Sample { reading })

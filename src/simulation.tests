@@ -4,8 +4,8 @@ import math { tau }
 import random
 import ./forecast { Point }
 import ./model { Model }
-import ./protocol { SentReading }
-import ./units { Celsius, MinuteReading }
+import ./readings { MinuteReading, SentReading }
+import ./units { Celsius }
 
 pub const brick = Model { heat_loss: 0.05, heater_strength: 2.0, lag_minutes: 25.0 }
 pub const cabin = Model { heat_loss: 0.25, heater_strength: 8.0, lag_minutes: 6.0 }

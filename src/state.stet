@@ -5,8 +5,9 @@ import ./fitting { Split }
 import ./house { House, Rated, Verdict }
 import ./merging { Merger }
 import ./model { Model }
+import ./readings { MinuteReading, SavedReading }
 import ./refusal { Refusal }
-import ./units { Minute, minutes_per_day, MinuteReading, SavedReading }
+import ./units { Minute, minutes_per_day }
 
 const max_houses = 100_000
 

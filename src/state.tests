@@ -2,7 +2,7 @@ import random
 import ./history { Sample }
 import ./model { Room }
 import ./nights { Night }
-import ./protocol { SentReading }
+import ./readings { SentReading }
 import ./simulation { Airing, brick, Home, Simulation }
 import ./windows
 

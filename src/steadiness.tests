@@ -1,4 +1,4 @@
-import ./units { MinuteReading }
+import ./readings { MinuteReading }
 
 // Two days by the minute, in which the temperature is `spread` above and below 20 in turn.
 fn two_days(spread: F64, minutes_off: Int) -> List<Sample> {

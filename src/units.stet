@@ -3,14 +3,8 @@
 // These ranges refuse NaN and the codes that broken sensors send, such as -127.
 pub type Celsius = F64 where -100.0 <= it <= 100.0
 
-// No home is this hot. A common sensor gives 85 after a reset, and can stick there.
-pub fn is_faulty(indoor: Celsius) -> Bool { indoor > 60.0 }
-
 // How hard a heater runs, from off to full power.
 pub type Power = F64 where 0.0 <= it <= 1.0
-
-// A heater at this or more is taken to be preheating.
-pub const full_power = 0.95
 
 // A whole minute, counted from the start of 1970.
 pub type Minute = Int
@@ -40,38 +34,3 @@ pub fn millisecond_of(moment: Moment) -> Millisecond {
 }
 
 pub fn start_of(minute: Minute) -> Moment { Moment.from_seconds(minute * 60) }
-
-// A reading as its gateway sent it. `heater` is the average since the reading before this one.
-pub data SavedReading {
-  minute: Minute,
-  second: Second = 0,
-  millisecond: Millisecond = 999,  // so that any reading replaces one that was saved without this
-  indoor: Celsius,
-  outdoor: Celsius,
-  heater: Power,
-}
-
-pub fn SavedReading.seconds_since_1970(self) -> Int { 60 * @minute + @second }
-
-// Whether no answer could tell two readings apart.
-pub fn SavedReading.tells_same_as(self, other: SavedReading) -> Bool {
-  @seconds_since_1970() == other.seconds_since_1970()
-    and (@indoor == other.indoor or (is_faulty(@indoor) and is_faulty(other.indoor)))
-    and (@outdoor, @heater) == (other.outdoor, other.heater)
-}
-
-// What a `Merger` makes of one minute's saved readings. Fits and starts only use these.
-pub data MinuteReading {
-  minute: Minute,
-  indoor: Celsius,
-  outdoor: Celsius,
-  heater: Power,
-
-  // They were all at full power, but for too few seconds to make `heater` so.
-  is_diluted: Bool = false,
-
-  // One of them was faulty, though `indoor` is from a sound one.
-  hides_fault: Bool = false,
-}
-
-pub fn MinuteReading.is_at_full_power(self) -> Bool { @heater >= full_power or @is_diluted }

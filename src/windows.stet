@@ -2,7 +2,8 @@
 // temperature far faster than its model can explain.
 import ./history { LeadIn, Sample }
 import ./model { Model }
-import ./units { is_faulty, Minute, MinuteReading }
+import ./readings { is_faulty, MinuteReading }
+import ./units { Minute }
 
 // One reading's change is mostly noise, so they're judged over spans of at least this long.
 const span_minutes = 30
