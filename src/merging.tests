@@ -1,6 +1,4 @@
-import ./units { Power }
-
-fn heated(minute: Int, second: units.Second, heater: Power) -> SavedReading {
+fn heated(minute: Int, second: Second, heater: Power) -> SavedReading {
   SavedReading { minute, second, indoor: 20.0, outdoor: 5.0, heater }
 }
 
