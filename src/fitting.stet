@@ -1,5 +1,5 @@
 // Fits a model to a house's history, holding the newest days back to judge it by.
-import ./history { Sample }
+import ./history { Sample, samples_of }
 import ./least_squares { Fit }
 import ./model { Model }
 import ./readings { MinuteReading }
@@ -51,7 +51,7 @@ pub fn split(readings: [MinuteReading]) -> Split {
       and newest.minute - oldest.minute >= 2 * 24 * 60
   }
 
-  samples = readings.map(reading => Sample { reading })
+  samples = samples_of(readings)
   var covered = 0
   for at in reverse 0..samples.size {
     invariant at == 0 or covered <= readings[readings.size - 1].minute - readings[at - 1].minute
@@ -89,7 +89,7 @@ pub fn run_round(training: [MinuteReading], previous: Round?) -> Round {
 }
 
 fn search_round(training: [MinuteReading], previous: Round?) -> Round {
-  var samples = training.map(reading => Sample { reading })
+  var samples = samples_of(training)
   covered = history.usable_minutes(samples)
   if previous is some(known) {
     samples = windows.set_aside(known.model, :heat(known.first_heat), training)
@@ -125,7 +125,7 @@ fn search_round(training: [MinuteReading], previous: Round?) -> Round {
 
 // Returns a model that's only good enough to find the windows by.
 fn first_fit(training: [MinuteReading]) -> Fit? {
-  samples = training.map(reading => Sample { reading })
+  samples = samples_of(training)
 
   // An early window passes for a cold heater, so here the first heat has to gain a lot.
   plain = least_squares.best_fit(samples, min_gain: 2.0, is_thorough: false)
@@ -169,7 +169,7 @@ pub fn judging_samples(candidate: Model, holder: Model?, days: Split) -> List<Sa
       if not sample.is_set_aside { samples[at].is_set_aside = false }
     }
 
-    heating = history.heating_minutes(days.held_back.map(reading => Sample { reading }))
+    heating = history.heating_minutes(samples_of(days.held_back))
     if not (heating >= min_heating_minutes) { fail Refusal.too_little_heating }
 
     // If both models overrate the heater, they agree that its hours are windows, and what's left

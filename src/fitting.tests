@@ -39,7 +39,7 @@ test "daily airing doesn't make a house look drafty" {
   readings = house.readings()
 
   // The windows would spoil a fit that counted them.
-  with_windows = split(readings).training.map(reading => Sample { reading })
+  with_windows = samples_of(split(readings).training)
   expect least_squares.best_fit(with_windows, min_gain: 2.0, is_thorough: false) is some(spoiled)
     and not is_close(spoiled.model, truth)
 

@@ -1,11 +1,8 @@
 // Runs a model over a house's past readings, to see how well it would have predicted them, and what
 // heat they've left on its way.
 import ./model { is_heat, Model, Room }
-import ./readings { is_faulty, MinuteReading }
+import ./readings { is_faulty, is_gap, max_gap_minutes, MinuteReading }
 import ./units { Minute, Power }
-
-// After a longer silence, there's no telling what the heater and the weather did.
-pub const max_gap_minutes = 90
 
 // Models are fitted and judged on predictions up to this far ahead, which is a long preheat. Much
 // shorter ones would mostly measure the sensor's noise.
@@ -20,6 +17,11 @@ const lags_after_gap = 5.0
 
 // Every list of samples is in order of time, with at most one for each minute.
 pub data Sample { reading: MinuteReading, is_set_aside: Bool = false }
+
+// Returns the readings as samples, with nothing set aside.
+pub fn samples_of(readings: [MinuteReading]) -> List<Sample> {
+  readings.map(reading => Sample { reading })
+}
 
 // Only a usable sample is predicted, or has a prediction start from it. Any sample's heating adds
 // to the heat that's on its way.
@@ -36,7 +38,7 @@ pub fn usable_minutes_before(samples: [Sample], at: Size) -> Int {
 
   if at == 0 or not samples[at - 1].is_usable() or not samples[at].is_usable() { return 0 }
   minutes = samples[at].reading.minute - samples[at - 1].reading.minute
-  if minutes <= max_gap_minutes { minutes } else { 0 }
+  if is_gap(minutes) { 0 } else { minutes }
 }
 
 pub fn usable_minutes(samples: [Sample]) -> Int {
@@ -65,14 +67,14 @@ pub fn replay(
   first = samples.first() else return
   var room = Room {
     unheated: first.reading.indoor,
-    heat: first_heat(model, lead_in, first.reading),
+    heat: lead_in.heat_at_first(model, first.reading),
   }
 
   var started = first.reading.minute
   for at in 1..samples.size {
     (from, to) = (samples[at - 1].reading, samples[at].reading)
     minutes = to.minute - from.minute
-    if minutes > max_gap_minutes {
+    if is_gap(minutes) {
       room.heat = to.heater
     } else {
       outdoor = (from.outdoor + to.outdoor) / 2.0
@@ -89,8 +91,9 @@ pub fn replay(
   }
 }
 
-fn first_heat(model: Model, lead_in: LeadIn, first: MinuteReading) -> F64 {
-  match lead_in {
+// Returns how much of full power is reaching the room at the first sample.
+fn LeadIn.heat_at_first(self, model: Model, first: MinuteReading) -> F64 {
+  match self {
     :after(earlier) => {
       oldest = oldest_remembered(model, first.minute)
       remembered = earlier[earlier.partition_point(reading => reading.minute < oldest)..]
@@ -135,9 +138,9 @@ pub fn heat_at(model: Model, readings: [MinuteReading], heater: Power, now: Minu
 }
 
 // As in `replay`, the heat has caught up with the heater by the end of a gap.
-fn heat_after(model: Model, first_heat: F64, heater: Power, minutes: Int) -> F64 {
-  if minutes > max_gap_minutes { return heater }
-  var heat = first_heat
+fn heat_after(model: Model, heat_before: F64, heater: Power, minutes: Int) -> F64 {
+  if is_gap(minutes) { return heater }
+  var heat = heat_before
   for _ in 0..minutes { heat = model.next_heat(heat, heater) }
   heat
 }
@@ -158,12 +161,12 @@ pub fn is_heat_guessed(model: Model, readings: [MinuteReading], now: Minute) -> 
 
   past = readings[..readings.partition_point(reading => reading.minute <= now)]
   newest = past.last() else return true
-  if now - newest.minute > max_gap_minutes { return true }
+  if is_gap(now - newest.minute) { return true }
 
   guessed_minutes = minutes_guessed_after_gap(model)
   for at in reverse 1..past.size {
     if now - past[at].minute >= guessed_minutes { break }
-    if past[at].minute - past[at - 1].minute > max_gap_minutes { return true }
+    if is_gap(past[at].minute - past[at - 1].minute) { return true }
   }
 
   false

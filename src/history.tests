@@ -39,7 +39,7 @@ test "a prediction runs for four hours before it sees another measurement" {
 }
 
 test "the true model misses by little more than the sensor's noise, and a wrong one by far more" {
-  samples = Simulation {}.readings().map(reading => Sample { reading })
+  samples = samples_of(Simulation {}.readings())
   expect error(brick, :after([]), samples) is some(degrees) and degrees < 0.08
   expect error(cabin, :after([]), samples) is some(degrees) and degrees > 0.5
 }
@@ -96,23 +96,17 @@ test "the heat at a reading is the one that a fit has there, across any gaps" (
     readings.push(heated(minute, heater))
   }
 
-  replay(
-    model,
-    :after([]),
-    readings.map(reading => Sample { reading }),
-    horizon_minutes,
-    (at, room) => {
-      expect (heat_at(model, readings, 0.5, readings[at].minute) - room.heat).abs() < 1e-9
-    },
-  )
+  replay(model, :after([]), samples_of(readings), horizon_minutes, (at, room) => {
+    expect (heat_at(model, readings, 0.5, readings[at].minute) - room.heat).abs() < 1e-9
+  })
 }
 
 test "a replay begins with the heat that earlier readings leave, unless a gap comes between" {
-  earlier = [heated(0, 0.0), heated(2, 1.0)]
+  lead_in = LeadIn.after([heated(0, 0.0), heated(2, 1.0)])
   slow = Model { ..brick, lag_minutes: 480.0 }
-  expect first_heat(quick, :after(earlier), heated(3, 0.0)) == 0.375
-  expect first_heat(slow, :after(earlier), heated(92, 1.0)) < 0.2
-  expect first_heat(slow, :after(earlier), heated(93, 1.0)) == 1.0
+  expect lead_in.heat_at_first(quick, heated(3, 0.0)) == 0.375
+  expect lead_in.heat_at_first(slow, heated(92, 1.0)) < 0.2
+  expect lead_in.heat_at_first(slow, heated(93, 1.0)) == 1.0
 }
 
 test "the readings that are too old to remember make no difference" (model: Model, seed: u16) {

@@ -1,7 +1,8 @@
+import ./history { samples_of }
 import ./simulation { brick, cabin, Simulation }
 
 fn days_of(truth: Model, first_day: Int) -> List<Sample> {
-  Simulation { truth, first_day, days: 2 }.readings().map(reading => Sample { reading })
+  samples_of(Simulation { truth, first_day, days: 2 }.readings())
 }
 
 test "the first model is adopted, and only a better one replaces it" {

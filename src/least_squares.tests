@@ -1,12 +1,9 @@
+import ./history { samples_of }
 import ./readings { MinuteReading }
 import ./simulation { brick, cabin, is_close, Simulation, underfloor }
 
 fn fit(readings: [MinuteReading]) -> Model? {
-  best_fit(
-    readings.map(reading => Sample { reading }),
-    min_gain: 1.0,
-    is_thorough: each(false, true),
-  )?.model
+  best_fit(samples_of(readings), min_gain: 1.0, is_thorough: each(false, true))?.model
 }
 
 test "the search finds a minimum, even at an end of its range" {

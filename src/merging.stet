@@ -1,7 +1,6 @@
 // Turns a house's readings, which are dated to the second, into the one for each minute that fits
 // and starts use.
-import ./history { max_gap_minutes }
-import ./readings { full_power, is_faulty, MinuteReading, NightMarks, SavedReading }
+import ./readings { full_power, is_faulty, is_gap, MinuteReading, NightMarks, SavedReading }
 import ./units { Celsius, Power, Second }
 
 // A model steps in whole minutes, but the time from one minute's latest reading to the next's may
@@ -71,7 +70,7 @@ fn Merger.count_heating(edit self, heating: Heating) -> Power {
   before = replace(edit @previous, heating)
 
   // After a gap, `heater` tells the heat that's on its way, and no heating before it is counted.
-  if before is not some(previous) or first.minute - previous.first.minute > max_gap_minutes {
+  if before is not some(previous) or is_gap(first.minute - previous.first.minute) {
     @carried = heating.after_first
     return first.heater
   }

@@ -1,7 +1,7 @@
 // Finds the last few nights in a house's readings, and how strong each shows its heater to be.
-import ./history { Sample }
+import ./history { samples_of }
 import ./model { Model, Room }
-import ./readings { MinuteReading }
+import ./readings { max_gap_minutes, MinuteReading }
 import ./units { Celsius, Minute, minutes_per_day }
 
 const days_searched = 7
@@ -35,7 +35,7 @@ pub fn recent(model: Model, readings: [MinuteReading], now: Minute, wake: Minute
 // Of the readings before this minute, only the last makes a difference that an answer could show.
 pub fn oldest_needed(model: Model, now: Minute, wake: Minute) -> Minute {
   earliest_end = wake_times(now, wake)[days_searched - 1] - minutes_searched
-  history.oldest_remembered(model, earliest_end - notice(now, wake) - history.max_gap_minutes)
+  history.oldest_remembered(model, earliest_end - notice(now, wake) - max_gap_minutes)
 }
 
 // The latest times that are whole days before `wake` and aren't after `now`, newest first.
@@ -72,7 +72,7 @@ fn end_of_longest_run(readings: [MinuteReading], time: Minute) -> Size? {
 fn night_ending(model: Model, readings: [MinuteReading], notice_minutes: Int) -> Night? {
   end = readings[readings.size - 1]
   beginning = try Size.of(count_through(readings, end.minute - notice_minutes) - 1)
-  samples = readings[beginning..].map(reading => Sample { reading })
+  samples = samples_of(readings[beginning..])
   minutes = end.minute - readings[beginning].minute
   has_gap_or_fault = history.usable_minutes(samples) < minutes
     or samples.any(sample => sample.reading.for_nights.hides_fault)

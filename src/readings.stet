@@ -11,6 +11,12 @@ import ./units { Celsius, Millisecond, Minute, Power, Second }
 // No home is this hot. A common sensor gives 85 after a reset, and can stick there.
 pub fn is_faulty(indoor: Celsius) -> Bool { indoor > 60.0 }
 
+// After a longer silence, there's no telling what the heater and the weather did.
+pub const max_gap_minutes = 90
+
+// Whether a silence of this many minutes is a gap.
+pub fn is_gap(minutes: Int) -> Bool { minutes > max_gap_minutes }
+
 // `heater` is the average since the reading before this one.
 pub data SentReading { at: Moment, indoor: Celsius, outdoor: Celsius, heater: Power }
 pub SentReading is Json

@@ -1,8 +1,9 @@
+import ./history { samples_of }
 import ./readings { MinuteReading }
 import ./simulation { Airing, brick, Home, is_close, on_day, radiators, Simulation, underfloor }
 
 fn fit(readings: [MinuteReading], rival: Model? = none) -> Fit? {
-  samples = readings.map(reading => Sample { reading })
+  samples = samples_of(readings)
   better_than(rival.map(model => Fit { model, first_heat: 0.0 }), samples)
 }
 

@@ -1,6 +1,6 @@
 // Finds the stretches of a history that look like open windows, where the house nears the outdoor
 // temperature far faster than its model can explain.
-import ./history { LeadIn, Sample }
+import ./history { LeadIn, Sample, samples_of }
 import ./model { Model }
 import ./readings { is_faulty, MinuteReading }
 import ./units { Minute }
@@ -34,7 +34,7 @@ data Span { from: Minute, to: Minute, drop: F64, usual_loss: F64 }
 
 // Returns the readings as samples, with those in or just after an open window set aside.
 pub fn set_aside(model: Model, lead_in: LeadIn, readings: [MinuteReading]) -> List<Sample> {
-  whole = readings.map(reading => Sample { reading })
+  whole = samples_of(readings)
   steps = steps_of(model, lead_in, whole)
   spans = List.filled_by(steps.size, first => first_span(steps[first..]))
   allowance = max(min_drop + sensor_step(readings), min_multiple_of_usual_miss * median_rise(spans))
