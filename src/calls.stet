@@ -5,7 +5,6 @@ import server/rules
 import server/saved_state
 import ./calibration { Calibration }
 import ./fitting { Round }
-import ./history
 import ./house { House }
 import ./model { Model }
 import ./nights
@@ -14,6 +13,7 @@ import ./protocol { Fitted, HistoryCall, Progress, Reply, rounded_error, Saved, 
 import ./readings { MinuteReading }
 import ./refusal { Refusal }
 import ./state { database, State }
+import ./stored_heat
 import ./units
 
 pub fn save_history(call: HistoryCall) -> Reply {
@@ -66,7 +66,7 @@ pub fn plan_start(call: StartCall) -> Reply uses Clock.now, saved_state.Store.st
       })
       and last State.minute_readings_reaching(_, call.house, oldest) returned recent
       and identical(readings, recent)
-      and oldest == history.oldest_remembered(model, units.minute_of(now))
+      and oldest == stored_heat.oldest_remembered(model, units.minute_of(now))
   }
 
   // The client is told of that plan, of the saved model, and of a calibration if it asked for one.
@@ -88,7 +88,7 @@ pub fn plan_start(call: StartCall) -> Reply uses Clock.now, saved_state.Store.st
   // It's told of a guess by the plan's own readings and time, and the saved model's lag.
   claim before protocol.start_answer(_, _, rated, _, is_heat_guessed) {
     last planning.plan(_, recent, _, now) returned _
-      and is_heat_guessed == history.is_heat_guessed(rated.model, recent, units.minute_of(now))
+      and is_heat_guessed == stored_heat.is_heat_guessed(rated.model, recent, units.minute_of(now))
   }
 
   claim if succeeds {
@@ -100,9 +100,10 @@ pub fn plan_start(call: StartCall) -> Reply uses Clock.now, saved_state.Store.st
   calibrated = if call.calibrate { calibrate(saved, call, rated.model, now) } else { none }
   model = calibrated?.applied_to(rated.model) else rated.model
   minute = units.minute_of(now)
-  readings = saved.minute_readings_reaching(call.house, history.oldest_remembered(model, minute))
+  readings =
+    saved.minute_readings_reaching(call.house, stored_heat.oldest_remembered(model, minute))
   plan = planning.plan(model, readings, call.question(), now)
-  is_heat_guessed = history.is_heat_guessed(rated.model, readings, minute)
+  is_heat_guessed = stored_heat.is_heat_guessed(rated.model, readings, minute)
   :start(protocol.start_answer(plan, call.target, rated, calibrated, is_heat_guessed))
 }
 

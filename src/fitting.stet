@@ -1,10 +1,11 @@
 // Fits a model to a house's history, holding the newest days back to judge it by.
-import ./history { Sample, samples_of }
 import ./least_squares { Fit }
 import ./model { Model }
 import ./readings { MinuteReading }
 import ./refusal { Refusal }
 import ./robust_fit
+import ./sampling { Sample, samples_of }
+import ./scoring
 import ./steadiness
 import ./units { minutes_per_day, Power }
 import ./windows
@@ -60,7 +61,7 @@ pub fn split(readings: [MinuteReading]) -> Split {
       return Split { training: readings[..at], held_back: readings[at..] }
     }
 
-    covered += history.usable_minutes_before(samples, at)
+    covered += sampling.usable_minutes_before(samples, at)
   }
 
   fail Refusal.too_little_history
@@ -90,7 +91,7 @@ pub fn run_round(training: [MinuteReading], previous: Round?) -> Round {
 
 fn search_round(training: [MinuteReading], previous: Round?) -> Round {
   var samples = samples_of(training)
-  covered = history.usable_minutes(samples)
+  covered = sampling.usable_minutes(samples)
   if previous is some(known) {
     samples = windows.set_aside(known.model, :heat(known.first_heat), training)
 
@@ -100,9 +101,9 @@ fn search_round(training: [MinuteReading], previous: Round?) -> Round {
     }
   }
 
-  usable = history.usable_minutes(samples)
+  usable = sampling.usable_minutes(samples)
   if usable < min_training_minutes { fail Refusal.too_little_history }
-  if history.heating_minutes(samples) < min_heating_minutes { fail Refusal.too_little_heating }
+  if sampling.heating_minutes(samples) < min_heating_minutes { fail Refusal.too_little_heating }
 
   found = if previous is some(known) {
     likely_lag = known.model.lag_minutes
@@ -116,7 +117,7 @@ fn search_round(training: [MinuteReading], previous: Round?) -> Round {
     number: (previous?.number else 0) + 1,
     model: fit.model,
     first_heat: fit.first_heat,
-    training_error: history.error(fit.model, :heat(fit.first_heat), samples)
+    training_error: scoring.error(fit.model, :heat(fit.first_heat), samples)
       else panic("there are usable minutes"),
     minutes_set_aside: covered - usable,
     samples,
@@ -139,7 +140,7 @@ fn first_fit(training: [MinuteReading]) -> Fit? {
 // The first heat is only fitted if that divides the squared error by this much, since it could also
 // soak up noise. It has to gain as much as two predictions usually miss by.
 fn min_gain(usable_minutes: Int) -> F64 {
-  1.0 + 2.0 * F64(history.horizon_minutes) / F64(usable_minutes)
+  1.0 + 2.0 * F64(scoring.horizon_minutes) / F64(usable_minutes)
 }
 
 // Returns the held-back days, with what one model takes for open windows set aside.
@@ -169,17 +170,17 @@ pub fn judging_samples(candidate: Model, holder: Model?, days: Split) -> List<Sa
       if not sample.is_set_aside { samples[at].is_set_aside = false }
     }
 
-    heating = history.heating_minutes(samples_of(days.held_back))
+    heating = sampling.heating_minutes(samples_of(days.held_back))
     if not (heating >= min_heating_minutes) { fail Refusal.too_little_heating }
 
     // If both models overrate the heater, they agree that its hours are windows, and what's left
     // makes both look right.
     min_judged_heating = min_share_of_heating * (heating - rounding_minutes)
-    if not (history.heating_minutes(samples) >= min_judged_heating) {
+    if not (sampling.heating_minutes(samples) >= min_judged_heating) {
       fail Refusal.heating_unexplained
     }
   }
 
-  if history.usable_minutes(samples) < min_judged_minutes { fail Refusal.too_little_history }
+  if sampling.usable_minutes(samples) < min_judged_minutes { fail Refusal.too_little_history }
   samples
 }

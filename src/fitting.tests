@@ -51,8 +51,8 @@ test "daily airing doesn't make a house look drafty" {
   judged = judging_samples(round.model, none, days)
   expect judged.all(it => it.is_set_aside or not house.is_window_open(it.reading.minute))
   true_error =
-    history.error(truth, :after(days.training), judged) else panic("there are no samples")
-  expect history.error(round.model, :after(days.training), judged) is some(degrees)
+    scoring.error(truth, :after(days.training), judged) else panic("there are no samples")
+  expect scoring.error(round.model, :after(days.training), judged) is some(degrees)
     and degrees < 1.1 * true_error
 }
 
@@ -123,7 +123,7 @@ test "twenty minutes' airing at any hour, ajar or wide open, leaves a house on a
 fn expect_learned(truth: Model, readings: [MinuteReading], share: F64 = 0.05) {
   (days, found) = (split(readings), last_round(readings).model)
   expect is_close(found, truth, share)
-  expect history.error(found, :after(days.training), judging_samples(found, none, days))
+  expect scoring.error(found, :after(days.training), judging_samples(found, none, days))
       is some(degrees)
     and degrees < 0.03
 }

@@ -1,10 +1,11 @@
 // A house's last good model. Other modules can't write it, so `consider` is the only way to change
 // it.
 import server/store
-import ./history { Sample }
 import ./model { Model }
 import ./readings { MinuteReading }
 import ./refusal { Refusal }
+import ./sampling { Sample }
+import ./scoring
 import ./units { Minute }
 import ./windows
 
@@ -52,7 +53,7 @@ pub fn House.consider(
   // their heating counts toward the errors. Both allow for rounding.
   proved require if @current is not none { all_heating(held_back) >= 119.999 }
   proved require if @current is not none {
-    history.heating_minutes(held_back) >= 0.25 * (all_heating(held_back) - 1e-6)
+    sampling.heating_minutes(held_back) >= 0.25 * (all_heating(held_back) - 1e-6)
   }
 
   // **Adoption.** A candidate is adopted exactly when there's no model yet, or it has less error.
@@ -102,14 +103,14 @@ pub fn House.consider(
 }
 
 fn error_on(model: Model, earlier: [MinuteReading], held_back: [Sample]) -> F64 {
-  history.error(model, :after(earlier), held_back)
+  scoring.error(model, :after(earlier), held_back)
     else panic("the held-back samples have nothing to predict")
 }
 
 // In minutes at full power, whether or not they're set aside.
 spec fn all_heating(samples: [Sample]) -> F64 {
   readings = samples.map(sample => sample.reading)
-  history.heating_minutes(readings.map(reading => Sample { reading }))
+  sampling.heating_minutes(readings.map(reading => Sample { reading }))
 }
 
 spec fn beats(
@@ -118,7 +119,7 @@ spec fn beats(
   earlier: [MinuteReading],
   held_back: [Sample],
 ) -> Bool {
-  history.error(challenger, :after(earlier), held_back) is some(new_error)
-    and history.error(holder, :after(earlier), held_back) is some(old_error)
+  scoring.error(challenger, :after(earlier), held_back) is some(new_error)
+    and scoring.error(holder, :after(earlier), held_back) is some(old_error)
     and new_error < old_error
 }

@@ -1,4 +1,4 @@
-import ./history { samples_of }
+import ./sampling { samples_of }
 import ./simulation { brick, cabin, Simulation }
 
 fn days_of(truth: Model, first_day: Int) -> List<Sample> {

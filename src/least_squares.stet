@@ -1,10 +1,12 @@
 // Finds the model with the least squared error on some samples. It searches for the lag, and at
 // each lag for the heat loss. Given those two, formulas give the best strength and the heat that
 // was on its way at the first sample, which no reading tells.
-import ./history { Sample }
 import ./model {
   HeaterStrength, HeatLoss, Lag, max_heat_loss, max_lag, min_heat_loss, min_lag, Model,
 }
+import ./sampling { Sample }
+import ./scoring
+import ./stored_heat
 import ./units { Power }
 
 // Each step leaves 62% of a range. These find the lag to 1%, and the heat loss to 0.1%.
@@ -110,17 +112,17 @@ data Sums {
 fn sums_for(unit_heater: Model, samples: [Sample]) -> Sums {
   // The first heat fades, so a long history's later samples needn't be replayed twice.
   faded_at = samples.partition_point(sample => {
-    history.oldest_remembered(unit_heater, sample.reading.minute) <= samples[0].reading.minute
+    stored_heat.oldest_remembered(unit_heater, sample.reading.minute) <= samples[0].reading.minute
   })
 
   early = samples[..faded_at]
   var from_full = List.filled(early.size, 0.0)
-  history.replay(unit_heater, :heat(1.0), early, history.horizon_minutes, (at, room) => {
+  scoring.replay(unit_heater, :heat(1.0), early, scoring.horizon_minutes, (at, room) => {
     from_full[at] = room.warmth
   })
 
   var sums = Sums {}
-  history.replay(unit_heater, :heat(0.0), samples, history.horizon_minutes, (at, room) => {
+  scoring.replay(unit_heater, :heat(0.0), samples, scoring.horizon_minutes, (at, room) => {
     needed = samples[at].reading.indoor - room.unheated
     sums.count += 1
     sums.needed_squares += needed * needed

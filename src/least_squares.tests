@@ -1,5 +1,5 @@
-import ./history { samples_of }
 import ./readings { MinuteReading }
+import ./sampling { samples_of }
 import ./simulation { brick, cabin, is_close, Simulation, underfloor }
 
 fn fit(readings: [MinuteReading]) -> Model? {

@@ -1,7 +1,9 @@
 // Finds the last few nights in a house's readings, and how strong each shows its heater to be.
-import ./history { samples_of }
 import ./model { Model, Room }
 import ./readings { max_gap_minutes, MinuteReading }
+import ./sampling { samples_of }
+import ./scoring
+import ./stored_heat
 import ./units { Celsius, Minute, minutes_per_day }
 
 const days_searched = 7
@@ -35,7 +37,7 @@ pub fn recent(model: Model, readings: [MinuteReading], now: Minute, wake: Minute
 // Of the readings before this minute, only the last makes a difference that an answer could show.
 pub fn oldest_needed(model: Model, now: Minute, wake: Minute) -> Minute {
   earliest_end = wake_times(now, wake)[days_searched - 1] - minutes_searched
-  history.oldest_remembered(model, earliest_end - notice(now, wake) - max_gap_minutes)
+  stored_heat.oldest_remembered(model, earliest_end - notice(now, wake) - max_gap_minutes)
 }
 
 // The latest times that are whole days before `wake` and aren't after `now`, newest first.
@@ -74,14 +76,14 @@ fn night_ending(model: Model, readings: [MinuteReading], notice_minutes: Int) ->
   beginning = try Size.of(count_through(readings, end.minute - notice_minutes) - 1)
   samples = samples_of(readings[beginning..])
   minutes = end.minute - readings[beginning].minute
-  has_gap_or_fault = history.usable_minutes(samples) < minutes
+  has_gap_or_fault = sampling.usable_minutes(samples) < minutes
     or samples.any(sample => sample.reading.for_nights.hides_fault)
-  if has_gap_or_fault or history.is_heat_guessed(model, readings, readings[beginning].minute) {
+  if has_gap_or_fault or stored_heat.is_heat_guessed(model, readings, readings[beginning].minute) {
     return none
   }
 
   var last: Room? = none
-  history.replay(model, :after(readings[..beginning]), samples, minutes, (_, room) => {
+  scoring.replay(model, :after(readings[..beginning]), samples, minutes, (_, room) => {
     last = room
   })
 

@@ -1,9 +1,9 @@
 // Works out when to start heating.
 import ./forecast
-import ./history
 import ./model { is_weather, Model, Room }
 import ./readings { MinuteReading }
 import ./refusal { Refusal }
+import ./stored_heat
 import ./units { Celsius, Minute, Power, StepMinutes }
 
 const max_notice = 7 * 24h
@@ -93,7 +93,7 @@ pub fn plan(model: Model, readings: [MinuteReading], question: Question, now: Mo
   // If the wake time is seconds away, there's no whole minute left to heat in.
   minutes_left = max(units.minute_of(question.wake) - first, 0)
   outdoor = forecast.by_minute(question.forecast, first, minutes_left)
-  heat = history.heat_at(model, readings, question.heater, units.minute_of(now))
+  heat = stored_heat.heat_at(model, readings, question.heater, units.minute_of(now))
   room = Room { unheated: question.indoor, heat }
   Night { model, room, first, outdoor }.latest_start(question.target, question.step_minutes)
 }
@@ -115,7 +115,7 @@ spec fn predicted(
   start: Int,
 ) -> F64 {
   first = earliest_start(now)
-  heat = history.heat_at(model, readings, question.heater, units.minute_of(now))
+  heat = stored_heat.heat_at(model, readings, question.heater, units.minute_of(now))
   outdoor = forecast.temperatures(question.forecast, first, end_of_night(question, now))
   room_after(model, Room { unheated: question.indoor, heat }, outdoor, start - first).indoor()
 }

@@ -4,7 +4,7 @@
 // 2. `to_saved` makes it a `SavedReading`, and the State keeps the earliest of each second.
 // 3. Whenever those are read back, a `merging.Merger` makes a `MinuteReading` of each minute's.
 //    Fits and starts only use these.
-// 4. To predict from one, it's put in a `history.Sample`, which says whether it's set aside.
+// 4. To predict from one, it's put in a `sampling.Sample`, which says whether it's set aside.
 import json { Json }
 import ./units { Celsius, Millisecond, Minute, Power, Second }
 

@@ -5,10 +5,11 @@
 // linear in three unknowns, so they're solved for again and again, with less and less weight on the
 // stretches that don't fit. That's rougher than least squares, and only has to find the windows.
 import sorted
-import vectors { vec3, Vec3 }
-import ./history { Sample }
+import vectors { Vec3, vec3 }
 import ./least_squares { Fit }
 import ./model { HeaterStrength, HeatLoss, Lag, max_lag, min_heat_loss, min_lag, Model }
+import ./sampling { Sample }
+import ./scoring
 import ./units { Power }
 
 const stretch_minutes = 20
@@ -111,10 +112,10 @@ fn plausible_fit(unknowns: Unknowns, lag: Lag) -> Fit? {
 fn Problem.stretches(self, lag: Lag) -> List<Stretch> {
   unit_heater = Model { heat_loss: min_heat_loss, heater_strength: 1.0, lag_minutes: lag }
   var from_full = List.filled(@samples.size, 0.0)
-  history.replay(unit_heater, :heat(1.0), @samples, 0, (at, room) => from_full[at] = room.warmth)
+  scoring.replay(unit_heater, :heat(1.0), @samples, 0, (at, room) => from_full[at] = room.warmth)
 
   var stretches = List<Stretch>(), latest = Stretch {}, length = 0
-  history.replay(unit_heater, :heat(0.0), @samples, 0, (at, room) => {
+  scoring.replay(unit_heater, :heat(0.0), @samples, 0, (at, room) => {
     (from, to) = (@samples[at - 1].reading, @samples[at].reading)
     minutes = to.minute - from.minute
     difference = (from.outdoor - from.indoor + to.outdoor - to.indoor) / 2.0

@@ -1,5 +1,5 @@
-import ./history { samples_of }
 import ./readings { MinuteReading }
+import ./sampling { samples_of }
 import ./simulation { Airing, brick, Home, is_close, on_day, radiators, Simulation, underfloor }
 
 fn fit(readings: [MinuteReading], rival: Model? = none) -> Fit? {

@@ -1,8 +1,9 @@
 import random
-import ./history { Sample }
 import ./model { Room }
 import ./nights { Night }
 import ./readings { SentReading }
+import ./sampling { Sample }
+import ./scoring
 import ./simulation { Airing, brick, Home, Simulation }
 import ./windows
 
@@ -163,8 +164,8 @@ test "a model is never replaced by one that predicts the unaired hours far worse
     is_set_aside: is_aired and 15 * 60 <= reading.minute % minutes_per_day <= 16 * 60,
   })
 
-  old_error = history.error(holder, :after([]), unaired) else panic("there are no samples")
-  new_error = history.error(candidate, :after([]), unaired) else panic("there are no samples")
+  old_error = scoring.error(holder, :after([]), unaired) else panic("there are no samples")
+  new_error = scoring.error(candidate, :after([]), unaired) else panic("there are no samples")
   verdict = challenge(edit state, candidate, home.readings)
   if new_error > 1.5 * old_error { expect not verdict.is_adopted }
   if old_error > 1.5 * new_error { expect verdict.is_adopted }
@@ -197,8 +198,8 @@ fn challenge_true_model_with_draftier(seed: Int) -> Bool {
   expect missed.has(true)
 
   // Without the hours that only the true model sets aside, it would have won.
-  expect history.error(brick, :after([]), seen) is some(true_error)
-    and history.error(too_drafty, :after([]), seen) is some(rival_error)
+  expect scoring.error(brick, :after([]), seen) is some(true_error)
+    and scoring.error(too_drafty, :after([]), seen) is some(rival_error)
     and true_error < rival_error
   true
 }

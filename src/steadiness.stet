@@ -2,7 +2,7 @@
 // temperature shows how much heating it needs, but not how fast it warms or cools. A heater that
 // never changes shows no lag. Very different models then predict the readings about equally well,
 // so the sensor's noise picks one, and its small error gives no warning.
-import ./history { Sample }
+import ./sampling { Sample }
 
 // Two degrees of setback have about twice this spread. Any more is enough, however large the error.
 const ample_spread = 0.5
@@ -29,10 +29,10 @@ fn indoor_spread(samples: [Sample]) -> F64 {
 }
 
 fn switching_minutes(samples: [Sample]) -> F64 {
-  average = history.heating_minutes(samples) / F64(history.usable_minutes(samples))
+  average = sampling.heating_minutes(samples) / F64(sampling.usable_minutes(samples))
   var total = 0.0
   for at, sample in samples {
-    minutes = history.usable_minutes_before(samples, at)
+    minutes = sampling.usable_minutes_before(samples, at)
     total += (sample.reading.heater - average).abs() * F64(minutes)
   }
 

@@ -1,8 +1,10 @@
 // Finds the stretches of a history that look like open windows, where the house nears the outdoor
 // temperature far faster than its model can explain.
-import ./history { LeadIn, Sample, samples_of }
 import ./model { Model }
 import ./readings { is_faulty, MinuteReading }
+import ./sampling { Sample, samples_of }
+import ./scoring
+import ./stored_heat { LeadIn }
 import ./units { Minute }
 
 // One reading's change is mostly noise, so they're judged over spans of at least this long.
@@ -51,8 +53,8 @@ pub fn set_aside(model: Model, lead_in: LeadIn, readings: [MinuteReading]) -> Li
 
   // It's safer to leave out the time around a window too. But that can use up a house that's aired
   // many times a day, or for most of the time that it's heated.
-  leaves_enough = 2 * history.usable_minutes(wide) >= history.usable_minutes(whole)
-    and 4.0 * history.heating_minutes(wide) >= history.heating_minutes(whole)
+  leaves_enough = 2 * sampling.usable_minutes(wide) >= sampling.usable_minutes(whole)
+    and 4.0 * sampling.heating_minutes(wide) >= sampling.heating_minutes(whole)
   if leaves_enough { wide } else { narrow }
 }
 
@@ -118,7 +120,7 @@ fn Span.core(self, steps: [Span]) -> (Minute, Minute) {
 // Returns a span from the sample before, for each sample that has a prediction.
 fn steps_of(model: Model, lead_in: LeadIn, samples: [Sample]) -> List<Span> {
   var steps = List<Span>()
-  history.replay(model, lead_in, samples, 0, (at, room) => {
+  scoring.replay(model, lead_in, samples, 0, (at, room) => {
     (from, to) = (samples[at - 1].reading, samples[at].reading)
     hours = F64(to.minute - from.minute) / 60.0
     steps.push(Span {

@@ -1,12 +1,7 @@
-// Runs a model over a house's past readings, to see how well it would have predicted them, and what
-// heat they've left on its way.
-import ./model { is_heat, Model, Room }
-import ./readings { is_faulty, is_gap, max_gap_minutes, MinuteReading }
+// Works out the heat that's on its way, which a heater has given out and the room has yet to get.
+import ./model { is_heat, Model }
+import ./readings { is_gap, max_gap_minutes, MinuteReading }
 import ./units { Minute, Power }
-
-// Models are fitted and judged on predictions up to this far ahead, which is a long preheat. Much
-// shorter ones would mostly measure the sensor's noise.
-pub const horizon_minutes = 240
 
 // After this many lags, two billionths of the heat are left, which is far too little to show.
 const lags_remembered = 20
@@ -15,84 +10,13 @@ const lags_remembered = 20
 // left.
 const lags_after_gap = 5.0
 
-// Every list of samples is in order of time, with at most one for each minute.
-pub data Sample { reading: MinuteReading, is_set_aside: Bool = false }
-
-// Returns the readings as samples, with nothing set aside.
-pub fn samples_of(readings: [MinuteReading]) -> List<Sample> {
-  readings.map(reading => Sample { reading })
-}
-
-// Only a usable sample is predicted, or has a prediction start from it. Any sample's heating adds
-// to the heat that's on its way.
-pub fn Sample.is_usable(self) -> Bool { not @is_set_aside and not is_faulty(@reading.indoor) }
-
 // What tells how much heat is on its way at the first of some samples.
 pub type LeadIn =
   | after([MinuteReading])  // the readings before it, which each model follows through its own lag
   | heat(Power)             // the heat itself, where there are none and it has to be fitted
 
-// Returns the minutes that lead up to a sample, or 0 if they can't be used.
-pub fn usable_minutes_before(samples: [Sample], at: Size) -> Int {
-  require at < samples.size
-
-  if at == 0 or not samples[at - 1].is_usable() or not samples[at].is_usable() { return 0 }
-  minutes = samples[at].reading.minute - samples[at - 1].reading.minute
-  if is_gap(minutes) { 0 } else { minutes }
-}
-
-pub fn usable_minutes(samples: [Sample]) -> Int {
-  List.filled_by(samples.size, at => usable_minutes_before(samples, at)).sum()
-}
-
-// Returns how many minutes at full power the heating in the usable minutes comes to.
-pub fn heating_minutes(samples: [Sample]) -> F64 {
-  var total = 0.0
-  for at, sample in samples {
-    total += sample.reading.heater * F64(usable_minutes_before(samples, at))
-  }
-
-  total
-}
-
-// Calls `visit` with the position and the prediction of each sample that has usable minutes before
-// it. The prediction starts again from a measured temperature whenever it has run for `horizon`.
-pub fn replay(
-  model: Model,
-  lead_in: LeadIn,
-  samples: [Sample],
-  horizon: Int,
-  visit: fn(Size, Room),
-) {
-  first = samples.first() else return
-  var room = Room {
-    unheated: first.reading.indoor,
-    heat: lead_in.heat_at_first(model, first.reading),
-  }
-
-  var started = first.reading.minute
-  for at in 1..samples.size {
-    (from, to) = (samples[at - 1].reading, samples[at].reading)
-    minutes = to.minute - from.minute
-    if is_gap(minutes) {
-      room.heat = to.heater
-    } else {
-      outdoor = (from.outdoor + to.outdoor) / 2.0
-      for _ in 0..minutes { model.step(edit room, outdoor, to.heater) }
-    }
-
-    is_usable = usable_minutes_before(samples, at) > 0
-    if is_usable { visit(at, room) }
-    if not is_usable or to.minute - started >= horizon {
-      // Over a summer, the heat would fade into subnormal floats, which are very slow.
-      room = Room { unheated: to.indoor, heat: if room.heat < 1e-12 { 0.0 } else { room.heat } }
-      started = to.minute
-    }
-  }
-}
-
 // Returns how much of full power is reaching the room at the first sample.
-fn LeadIn.heat_at_first(self, model: Model, first: MinuteReading) -> F64 {
+pub fn LeadIn.heat_at_first(self, model: Model, first: MinuteReading) -> F64 {
   match self {
     :after(earlier) => {
       oldest = oldest_remembered(model, first.minute)
@@ -101,18 +25,6 @@ fn LeadIn.heat_at_first(self, model: Model, first: MinuteReading) -> F64 {
     }
     :heat(heat) => heat
   }
-}
-
-// Returns the root mean square of the model's misses in degrees, or none if it has nothing to
-// predict.
-pub fn error(model: Model, lead_in: LeadIn, samples: [Sample]) -> F64? {
-  var squares = 0.0, count = 0
-  replay(model, lead_in, samples, horizon_minutes, (at, room) => {
-    squares += (samples[at].reading.indoor - room.indoor()).powi(2)
-    count += 1
-  })
-
-  if count == 0 { none } else { (squares / F64(count)).sqrt() }
 }
 
 // Returns how much of full power is reaching the room at `now`, if the heater has been at `heater`
@@ -137,7 +49,7 @@ pub fn heat_at(model: Model, readings: [MinuteReading], heater: Power, now: Minu
   heat_after(model, heat, heater, now - past[past.size - 1].minute)
 }
 
-// As in `replay`, the heat has caught up with the heater by the end of a gap.
+// As in `scoring.replay`, the heat has caught up with the heater by the end of a gap.
 fn heat_after(model: Model, heat_before: F64, heater: Power, minutes: Int) -> F64 {
   if is_gap(minutes) { return heater }
   var heat = heat_before
