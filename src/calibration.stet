@@ -1,15 +1,11 @@
 // Corrects a model's heater strength for one start, by how the last few nights went.
-import ./model { Model }
+import ./model { max_strength, min_strength, Model }
 import ./nights { Night, NightFactor }
 
 const most_nights = 5
 const fewest_nights = 3
 const min_factor = 0.4
 const max_factor = 2.5
-
-// These are the limits of a model.HeaterStrength.
-const min_strength = 0.05
-const max_strength = 100.0
 
 // What a start multiplies the model's strength by.
 pub type Factor = F64 where min_factor <= it <= max_factor

@@ -6,6 +6,8 @@ import ./units { Power }
 
 pub const min_heat_loss = 0.002
 pub const max_heat_loss = 2.0
+pub const min_strength = 0.05
+pub const max_strength = 100.0
 pub const min_lag = 1.0
 pub const max_lag = 480.0
 
@@ -13,7 +15,7 @@ pub const max_lag = 480.0
 pub type HeatLoss = F64 where min_heat_loss <= it <= max_heat_loss
 
 // The degrees that full power adds in an hour, before any loss.
-pub type HeaterStrength = F64 where 0.05 <= it <= 100.0
+pub type HeaterStrength = F64 where min_strength <= it <= max_strength
 
 // The minutes that the heat takes to get about two thirds of the way to a new setting.
 pub type Lag = F64 where min_lag <= it <= max_lag

@@ -95,7 +95,7 @@ pub fn plan(model: Model, readings: [MinuteReading], question: Question, now: Mo
   outdoor = forecast.by_minute(question.forecast, first, minutes_left)
   heat = stored_heat.heat_at(model, readings, question.heater, units.minute_of(now))
   room = Room { unheated: question.indoor, heat }
-  Night { model, room, first, outdoor }.latest_start(question.target, question.step_minutes)
+  Tonight { model, room, first, outdoor }.latest_start(question.target, question.step_minutes)
 }
 
 // The first whole minute that's over a second away.
@@ -145,18 +145,18 @@ fn stepped(model: Model, room: Room, outdoor: F64, heater: Power) -> Room {
 }
 
 // The minutes in which heating could start. `outdoor` has an item for each, up to the wake time.
-data Night { model: Model, room: Room, first: Minute, outdoor: List<F64> }
+data Tonight { model: Model, room: Room, first: Minute, outdoor: List<F64> }
 
-spec fn Night.is_in_range(self) -> Bool {
+spec fn Tonight.is_in_range(self) -> Bool {
   @room.is_in_range() and every outdoor in @outdoor { is_weather(outdoor) }
 }
 
-spec fn Night.predicted(self, start: Int) -> F64 {
+spec fn Tonight.predicted(self, start: Int) -> F64 {
   room_after(@model, @room, @outdoor, start - @first).indoor()
 }
 
 // Returns the temperature at the wake time, if the heater is off until `start` and then at full.
-fn Night.indoor_at_wake(self, start: Minute) -> F64 {
+fn Tonight.indoor_at_wake(self, start: Minute) -> F64 {
   claim identical(result, @predicted(start))
   claim if @is_in_range() { -104.0 <= result <= 101_000.0 }
 
@@ -171,11 +171,13 @@ fn Night.indoor_at_wake(self, start: Minute) -> F64 {
   room.indoor()
 }
 
-fn Night.wake(self) -> Minute { @first + @outdoor.size }
+fn Tonight.wake(self) -> Minute { @first + @outdoor.size }
 
-fn Night.is_warm(self, start: Minute, target: Celsius) -> Bool { @indoor_at_wake(start) >= target }
+fn Tonight.is_warm(self, start: Minute, target: Celsius) -> Bool {
+  @indoor_at_wake(start) >= target
+}
 
-fn Night.latest_start(self, target: Celsius, step: StepMinutes) -> Plan {
+fn Tonight.latest_start(self, target: Celsius, step: StepMinutes) -> Plan {
   // The start is a step that's still to come. If it's on time, it's before the wake time.
   claim if result is :on_time(start, _) | :too_late(start, _) {
     minute = units.minute_of(start)

@@ -62,16 +62,16 @@ test "the search finds the same start as trying every minute" (
   share: u8,
 ) {
   outdoor = weather.flat_map(degrees => List<F64>.filled(5, degrees))
-  night = Night { model, room: Room { unheated: indoor, heat: heater }, first: 100, outdoor }
+  tonight = Tonight { model, room: Room { unheated: indoor, heat: heater }, first: 100, outdoor }
 
   // The targets run from below the unheated temperature to above the highest that can be reached.
-  (coldest, warmest) = (night.indoor_at_wake(night.wake()), night.indoor_at_wake(100))
+  (coldest, warmest) = (tonight.indoor_at_wake(tonight.wake()), tonight.indoor_at_wake(100))
   target = Celsius.of(coldest + (warmest - coldest) * (F64(share) - 20.5) / 200.0) else return
   starts = List.filled_by(outdoor.size + 1, offset => 100 + offset)
-  latest = starts.last_where(start => night.indoor_at_wake(start) >= target)
+  latest = starts.last_where(start => tonight.indoor_at_wake(start) >= target)
 
-  match night.latest_start(target, step: 1) {
-    :warm_enough(_) => expect latest == night.wake()
+  match tonight.latest_start(target, step: 1) {
+    :warm_enough(_) => expect latest == tonight.wake()
     :on_time(start, _) => expect latest == units.minute_of(start)
     :too_late(_, _) => expect latest is none
   }

@@ -175,38 +175,24 @@ pub fn start_answer(
   // Every outcome tells of a guess, and otherwise has no such field.
   claim result.heat_guessed == if is_heat_guessed { some(true) } else { none }
 
-  heat_guessed = if is_heat_guessed { some(true) } else { none }
-  model = model_report(rated)
-  report = calibrated.map(found => calibration_report(found))
-  match plan {
-    :warm_enough(expected) => StartAnswer {
-      outcome: :warm_enough,
-      expected: rounded(expected, 2),
-      heat_guessed,
-      model,
-      calibration: report,
+  (outcome, start, expected, shortfall): (Outcome, Moment?, F64, F64?) = match plan {
+    :warm_enough(degrees) => (:warm_enough, none, degrees, none)
+    :on_time(time, degrees) => (:on_time, time, degrees, none)
+    :too_late(time, degrees) => {
+      missing = rounded(target - degrees, 2)
+      told = if missing > 0.0 { missing } else { 0.01 }
+      (:too_late, time, target - told, told)
     }
-    :on_time(start, expected) => StartAnswer {
-      outcome: :on_time,
-      start,
-      expected: rounded(expected, 2),
-      heat_guessed,
-      model,
-      calibration: report,
-    }
-    :too_late(start, expected) => {
-      missing = rounded(target - expected, 2)
-      shortfall = if missing > 0.0 { missing } else { 0.01 }
-      StartAnswer {
-        outcome: :too_late,
-        start,
-        expected: rounded(target - shortfall, 2),
-        shortfall,
-        heat_guessed,
-        model,
-        calibration: report,
-      }
-    }
+  }
+
+  StartAnswer {
+    outcome,
+    start,
+    expected: rounded(expected, 2),
+    shortfall,
+    heat_guessed: if is_heat_guessed { some(true) } else { none },
+    model: model_report(rated),
+    calibration: calibrated.map(found => calibration_report(found)),
   }
 }
 
