@@ -176,19 +176,19 @@ pub fn start_answer(
   claim result.heat_guessed == if is_heat_guessed { some(true) } else { none }
 
   (outcome, start, expected, shortfall): (Outcome, Moment?, F64, F64?) = match plan {
-    :warm_enough(degrees) => (:warm_enough, none, degrees, none)
-    :on_time(time, degrees) => (:on_time, time, degrees, none)
+    :warm_enough(degrees) => (:warm_enough, none, rounded(degrees, 2), none)
+    :on_time(time, degrees) => (:on_time, time, rounded(degrees, 2), none)
     :too_late(time, degrees) => {
       missing = rounded(target - degrees, 2)
       told = if missing > 0.0 { missing } else { 0.01 }
-      (:too_late, time, target - told, told)
+      (:too_late, time, rounded(target - told, 2), told)
     }
   }
 
   StartAnswer {
     outcome,
     start,
-    expected: rounded(expected, 2),
+    expected,
     shortfall,
     heat_guessed: if is_heat_guessed { some(true) } else { none },
     model: model_report(rated),
