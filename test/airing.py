@@ -1,20 +1,11 @@
-#!/usr/bin/env python3
+#!/usr/bin/env -S python3 -B
 """Fits houses that are aired at each hour of the day. That's too many fits for unoptimized code."""
 import concurrent.futures
 import itertools
-import json
-import os
-import pathlib
 import random
-import socket
-import subprocess
-import sys
 
-sys.path.insert(0, str(pathlib.Path(__file__).resolve().parent.parent / "demo"))
-sys.dont_write_bytecode = True
-from gateway import encode, timestamp
+from harness import exchange, fit_line, history_lines, running_server, timestamp
 
-PORT = int(os.environ["PORT"])
 BRICK, RADIATORS, SLAB = (0.05, 2, 25), (0.1, 5, 50), (0.015, 0.7, 400)
 
 # A house, its sensor's noise, the share that its numbers may be out by, and a limit on its error.
@@ -46,15 +37,6 @@ def ten_days(house, noise, window, opening, seed):
     return readings
 
 
-def fit(name, readings):
-    """Returns the fit's last reply."""
-    with socket.create_connection(("127.0.0.1", PORT), timeout=120) as connection:
-        connection.sendall(encode(1, dict(call="history", house=name, readings=readings)))
-        connection.sendall(encode(2, dict(call="fit", house=name)))
-        connection.shutdown(socket.SHUT_WR)
-        return json.loads(connection.makefile().readlines()[-1])
-
-
 def is_right(reply, house, share, max_error):
     if reply["reply"] != "fitted":
         return False
@@ -74,19 +56,14 @@ def complaint(case):
     # Each is fitted after eight days, and the plain house again after two more.
     parts = [readings[:8 * 288 + 1], readings[8 * 288 + 1:]]
     for part in parts if (house, noise) == (BRICK, 0) else parts[:1]:
-        reply = fit(name, part)
+        reply = exchange(history_lines(1, name, part, len(part)) + [fit_line(2, name)])[-1]
         if not is_right(reply, house, share, max_error):
             return f"{name}, up to {part[-1]['at']}: {reply}"
     return None
 
 
-command = [os.environ["PROGRAM"], "--listen", f"127.0.0.1:{PORT}"]
-server = subprocess.Popen(command, stdout=subprocess.PIPE)
-try:
-    assert server.stdout.readline().startswith(b"listening")
+with running_server():
     cases = list(itertools.product(HOUSES, WINDOWS, range(24)))
     with concurrent.futures.ThreadPoolExecutor(2) as pool:
         wrong = [text for text in pool.map(complaint, cases) if text]
     assert not wrong, "\n".join(wrong + [f"{len(wrong)} of {len(cases)} are wrong or refused"])
-finally:
-    server.kill()

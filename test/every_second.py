@@ -1,24 +1,15 @@
-#!/usr/bin/env python3
+#!/usr/bin/env -S python3 -B
 """Runs the largest house through the built server. It has a reading for every second."""
-import json
-import os
-import pathlib
-import socket
-import subprocess
-import sys
 import time
 
-sys.path.insert(0, str(pathlib.Path(__file__).resolve().parent.parent / "demo"))
-sys.dont_write_bytecode = True
-from gateway import encode, simulate, start_call
-
-PORT = int(os.environ["PORT"])
+from harness import Client, encode, fit_line, running_server, simulate, start_call
 
 
-def check(connection, replies):
+def check(client):
     def ask(call):
-        connection.sendall(encode(1, call))
-        return next(reply for reply in replies if reply["id"] == 1 and reply["reply"] != "progress")
+        [reply] = client.ask(encode(1, call))
+        assert reply["id"] == 1, reply
+        return reply
 
     def upload(readings):
         return ask(dict(call="history", house="slab", readings=readings)).get("readings_held")
@@ -54,20 +45,13 @@ def check(connection, replies):
     alone, as_fit_begins = [], []
     for _ in range(3):
         alone.append(time_start())
-        connection.sendall(encode(2, dict(call="fit", house="slab")))
+        client.send(fit_line(2, "slab"))
         time.sleep(0.005)
         as_fit_begins.append(time_start())
-        assert next(reply for reply in replies if reply["reply"] != "progress")["reply"] == "fitted"
+        assert client.last_reply()["reply"] == "fitted"
     print(f"a start took {min(alone) * 1000:.0f} ms, or {min(as_fit_begins) * 1000:.0f} in a fit")
     assert min(as_fit_begins) < 4 * max(alone)
 
 
-command = [os.environ["PROGRAM"], "--listen", f"127.0.0.1:{PORT}"]
-server = subprocess.Popen(command, stdout=subprocess.PIPE)
-try:
-    assert server.stdout.readline().startswith(b"listening")
-    with socket.create_connection(("127.0.0.1", PORT), timeout=120) as connection:
-        connection.setsockopt(socket.IPPROTO_TCP, socket.TCP_NODELAY, 1)
-        check(connection, map(json.loads, connection.makefile()))
-finally:
-    server.kill()
+with running_server(), Client() as client:
+    check(client)

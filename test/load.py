@@ -1,44 +1,18 @@
-#!/usr/bin/env python3
+#!/usr/bin/env -S python3 -B
 """Runs the built server at its largest sizes, with real sockets, threads and time."""
 import datetime
 import json
 import os
-import pathlib
-import socket
 import subprocess
 import sys
-import threading
 import time
 
-DEMO = pathlib.Path(__file__).resolve().parent.parent / "demo"
-sys.path.insert(0, str(DEMO))
-sys.dont_write_bytecode = True
-from gateway import encode, simulate, start_call
+from harness import (
+    DEMO, PORT, Client, encode, exchange, fit_line, history_lines, running_server, simulate,
+    start_call,
+)
 
-PORT = int(os.environ["PORT"])
 HOUSES = int(os.environ.get("HOUSES", 12))
-
-
-def start_server():
-    command = [os.environ["PROGRAM"], "--listen", f"127.0.0.1:{PORT}"]
-    server = subprocess.Popen(command, stdout=subprocess.PIPE)
-    assert server.stdout.readline().startswith(b"listening")
-    return server
-
-
-def connect():
-    return socket.create_connection(("127.0.0.1", PORT), timeout=120)
-
-
-def exchange(lines):
-    """Sends the lines, closes the sending side, and returns all the replies."""
-    with connect() as connection:
-        def send():
-            connection.sendall(b"".join(lines))
-            connection.shutdown(socket.SHUT_WR)
-
-        threading.Thread(target=send, daemon=True).start()
-        return [json.loads(line) for line in connection.makefile()]
 
 
 def check_demo():
@@ -51,9 +25,9 @@ def upload_largest_histories():
     """Each house gets a reading a minute for more days than are kept, in lines of nearly 1 MiB."""
     readings = simulate(61, 1)
     lines = [
-        encode(house, dict(call="history", house=f"h{house}", readings=readings[at:at + 14_000]))
+        line
         for house in range(HOUSES)
-        for at in range(0, len(readings), 14_000)
+        for line in history_lines(house, f"h{house}", readings, 14_000)
     ]
     assert 0.9 * 2**20 < max(map(len, lines)) <= 2**20
     began = time.monotonic()
@@ -85,26 +59,18 @@ def learn_slowest_house():
     """A start looks furthest back for the longest lag, so this house's questions cost the most."""
     # These touch 60 UTC days, so none are dropped, and the fit sees the heater start from cold.
     readings = simulate(59, 1, heat_loss=0.025, strength=1.0, lag=470.0)
-    lines = [
-        encode(0, dict(call="history", house="slab", readings=readings[at:at + 14_000]))
-        for at in range(0, len(readings), 14_000)
-    ]
-    fit = exchange(lines + [encode(1, dict(call="fit", house="slab"))])[-1]
+    fit = exchange(history_lines(0, "slab", readings, 14_000) + [fit_line(1, "slab")])[-1]
     assert fit["adopted"] and fit["model"]["lag_minutes"] > 420, fit
     assert fit["held_back_error"] < 0.1, fit
 
 
 def time_calibration():
     """Asks about the slowest house's last morning of the week, an hour before it's aired."""
-    with connect() as connection:
-        connection.setsockopt(socket.IPPROTO_TCP, socket.TCP_NODELAY, 1)
-        replies = map(json.loads, connection.makefile())
-
+    with Client() as client:
         def ask(calibrate):
             question = encode(0, dict(start_call("slab", 6 * 24 + 8), calibrate=calibrate))
             asked = time.monotonic()
-            connection.sendall(question)
-            reply = next(replies)
+            [reply] = client.ask(question)
             return time.monotonic() - asked, reply
 
         plain, calibrated = (min(ask(flag)[0] for _ in range(50)) for flag in (False, True))
@@ -134,22 +100,19 @@ def check_steps():
 
 def ask_during_fits():
     """Asks the longest question again and again, on the connection that has all the fits."""
-    with connect() as connection:
-        connection.setsockopt(socket.IPPROTO_TCP, socket.TCP_NODELAY, 1)
-        replies = map(json.loads, connection.makefile())
+    with Client() as client:
         began = time.monotonic()
         for house in range(HOUSES):
-            connection.sendall(encode(house, dict(call="fit", house=f"h{house}")))
+            client.send(fit_line(house, f"h{house}"))
 
         fits, waits = [], []
         while len(fits) < HOUSES:
             time.sleep(0.01)
             question = encode(-1, start_call("slab", 168))
             asked_at, asked = time.time(), time.monotonic()
-            connection.sendall(question)
-            while (reply := next(replies))["id"] != -1:
-                if reply["reply"] != "progress":
-                    fits.append(reply)
+            client.send(question)
+            while (reply := client.last_reply())["id"] != -1:
+                fits.append(reply)
             waits.append(time.monotonic() - asked)
             start = datetime.datetime.fromisoformat(reply["start"].replace("Z", "+00:00"))
             assert start.timestamp() > asked_at and start.timestamp() % 60 == 0, reply
@@ -173,8 +136,7 @@ def models():
     return exchange([encode(n, dict(call="model", house=f"h{n}")) for n in range(HOUSES)])
 
 
-server = start_server()
-try:
+with running_server():
     check_demo()
     upload_largest_histories()
     outrun_the_disk()
@@ -182,18 +144,15 @@ try:
     time_calibration()
     check_steps()
     ask_during_fits()
-
     before = models()
-    server.kill()
-    server.wait()
-    server = start_server()
+
+# That server was killed, and this one starts on its data.
+with running_server() as server:
     assert models() == before and len(before) == HOUSES
 
     # A shutdown doesn't wait for fits.
-    with connect() as connection:
-        connection.sendall(encode(0, dict(call="fit", house="h0")) * 500)
-        assert connection.recv(1)
+    with Client() as client:
+        client.send(fit_line(0, "h0") * 500)
+        assert next(client.replies)
         server.terminate()
         assert server.wait(10) == 0
-finally:
-    server.kill()
