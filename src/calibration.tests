@@ -2,7 +2,7 @@ import random
 import ./planning { Question }
 import ./readings { MinuteReading }
 import ./simulation { brick, Home }
-import ./units { Minute }
+import ./units
 
 fn night_with(factor: F64) -> Night { Night { ended: 0, predicted: 20.0, measured: 20.0, factor } }
 
@@ -32,14 +32,6 @@ test "only the strength is calibrated, and it stays one that a fit may find" {
   (saved, factor, planned) = each((4.0, 0.5, 2.0), (0.1, 0.4, 0.05), (50.0, 2.5, 100.0))
   expect Calibration { factor, nights: [] }.applied_to(Model { ..brick, heater_strength: saved })
     == Model { ..brick, heater_strength: planned }
-}
-
-// Returns the temperature at `wake`, if the heater is off from now until `begin`.
-fn indoor_at(wake: Minute, home: Home, truth: Model, begin: Minute) -> F64 {
-  var later = copy home
-  later.run(truth, 1m * (begin - home.minute), is_on: false)
-  later.run(truth, 1m * (wake - begin), is_on: true)
-  later.indoor
 }
 
 // Leaves out two hours of readings at the same time on each day but the latest.
@@ -72,14 +64,15 @@ fn expect_warm_on_time(
   }
 
   // The target takes some heating, but is within reach.
-  wake = now + 30 + rng.below([90, 1440][rng.below(2)])
-  (coldest, warmest) = (indoor_at(wake, home, truth, wake), indoor_at(wake, home, truth, now))
+  wake_minute = now + 30 + rng.below([90, 1440][rng.below(2)])
+  (asked, wake) = (units.start_of(now), units.start_of(wake_minute))
+  (coldest, warmest) = (home.indoor_at(wake, truth, wake), home.indoor_at(wake, truth, asked))
   target = coldest + (warmest - coldest) * (0.1 + 0.7 * rng.float())
 
   // The sensor's hundredths may be 1% of the degree that a night needs. A switch between readings
   // adds to that, since they don't say when it came.
   readings = if has_gaps { with_daily_gaps(home, edit rng) } else { home.readings }
-  calibrated = from_nights(nights.recent(truth, readings, now, wake))
+  calibrated = from_nights(nights.recent(truth, readings, now, wake_minute))
   is_blurred = has_thermostat and minutes_per_reading > 1
 
   // Five lags after a gap, the guess at its heat can still be worth this many degrees.
@@ -90,20 +83,20 @@ fn expect_warm_on_time(
     indoor: home.indoor,
     heater: 0.0,
     target,
-    wake: units.start_of(wake),
-    forecast: home.forecast(wake),
+    wake,
+    forecast: home.forecast(wake_minute),
   }
 
   model = calibrated.applied_to(truth)
-  begin = match planning.plan(model, home.readings, question, units.start_of(now)) {
-    :on_time(start, _) | :too_late(start, _) => units.minute_of(start)
+  begin = match planning.plan(model, home.readings, question, asked) {
+    :on_time(start, _) | :too_late(start, _) => start
     :warm_enough(_) => wake
   }
 
   // Any plan leaves out the minute in which it's asked for.
   slack = 0.012 * (target - coldest) + truth.heater_strength / 60.0
-  expect indoor_at(wake, home, truth, begin) > target - slack
-  expect indoor_at(wake, home, truth, min(begin + 1, wake)) < target + slack
+  expect home.indoor_at(wake, truth, begin) > target - slack
+  expect home.indoor_at(wake, truth, min(begin + 1m, wake)) < target + slack
 }
 
 test "a home that follows its model is still warm on time, and not long before" (seed: u16) {

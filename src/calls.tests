@@ -3,8 +3,9 @@
 import system { FakeDisk }
 import tasks
 import ./model { Model }
-import ./readings { SentReading }
-import ./simulation { brick, cabin, Home, on_day, radiators, Simulation }
+import ./simulation {
+  as_sent, brick, cabin, Home, on_day, radiators, Simulation, unheated, usual_timer,
+}
 
 with Fs, Disk, FileInfo, FileControl = FakeDisk.new()
 
@@ -13,14 +14,7 @@ fn empty_store() -> saved_state.OpenStore<State> {
 }
 
 fn upload(readings: [MinuteReading]) {
-  timed = readings.map(reading => SentReading {
-    at: units.start_of(reading.minute),
-    indoor: reading.indoor,
-    outdoor: reading.outdoor,
-    heater: reading.heater,
-  })
-
-  expect save_history(HistoryCall { house: "elm", readings: timed }) is :saved(_)
+  expect save_history(HistoryCall { house: "elm", readings: as_sent(readings) }) is :saved(_)
 }
 
 fn days_of(truth: Model) -> List<MinuteReading> {
@@ -66,8 +60,8 @@ test "of several fits on the same readings, just the first to finish is adopted"
 test "a fit on unheated days is refused if another has given the house a model since it began"
     with saved_state.Store = empty_store() {
   var home = Home(0, outdoor: 4.0, minutes_per_reading: 30)
-  home.run_on_timer(brick, on_day(4, 0h))
-  home.run_mornings(brick, 2, heating: 0h)
+  home.follow(brick, usual_timer, on_day(4, 0h))
+  home.follow(brick, unheated, on_day(6, 0h))
 
   places = each_order()
   for client, ending in race(List.filled(3, home.readings), places) {

@@ -1,6 +1,7 @@
 import random
 import ./simulation {
-  Airing, brick, cabin, Home, is_close, on_day, radiators, Simulation, underfloor,
+  Airing, brick, cabin, Home, is_close, on_day, radiators, Simulation, Timetable, underfloor,
+  usual_timer,
 }
 
 fn last_round(readings: [MinuteReading]) -> Round {
@@ -111,7 +112,8 @@ test "up to half an hour's airing, at any time and of any size, hardly changes a
 // A week of a brick house on a timer, which is aired at the same time each day.
 fn aired_daily(opening: Duration, length: Duration, extra_loss: F64) -> List<MinuteReading> {
   var home = Home(0, outdoor: 4.0, swing: 4.0)
-  home.run_aired(brick, on_day(7, opening + length), [Airing(opening, length, extra_loss)])
+  timetable = usual_timer.aired([Airing(opening, length, extra_loss)])
+  home.follow(brick, timetable, on_day(7, opening + length))
   home.readings
 }
 
@@ -141,7 +143,7 @@ test "a window is found when the house is hardly warmer than the outdoors, or is
 
   // It's warmest at 15:00.
   var home = Home(on_day(1, 9h), outdoor: 4.0, swing: 4.0)
-  home.run_aired(truth, on_day(8, 0h), airings)
+  home.follow(truth, usual_timer.aired(airings), on_day(8, 0h))
   expect_learned(truth, home.readings)
 }
 
@@ -149,19 +151,13 @@ test "three hours' airing may be spread over the whole day" {
   count = each(6, 12, 18)
   airings = List.filled_by(count, part => Airing(24h / count * part, 3h / count, 0.3))
   var home = Home(0, outdoor: 4.0)
-  home.run_aired(brick, on_day(9, 0h), airings)
+  home.follow(brick, usual_timer.aired(airings), on_day(9, 0h))
   expect_learned(brick, home.readings)
 }
 
 test "a window may be open for three of a day's four hours of heating" {
   var home = Home(0, outdoor: 4.0)
-  for _ in 0..8 {
-    home.run(brick, 20m, is_on: true)
-    home.run(Model { ..brick, heat_loss: 0.65 }, 3h, is_on: true)
-    home.run(brick, 40m, is_on: true)
-    home.run(brick, 20h, is_on: false)
-  }
-
+  home.follow(brick, Timetable([(0h, 4h)]).aired([Airing(20m, 3h, 0.6)]), on_day(9, 0h))
   expect_learned(brick, home.readings)
 }
 
@@ -184,7 +180,7 @@ fn expect_aired_house_learned(seed: Int, max_count: Int) {
 
   // Half of the training days may be set aside, so it takes over four to be sure of leaving two.
   var home = Home(rng.below(1440), outdoor: F64(rng.below(17) - 4), swing: F64(4 * rng.below(2)))
-  home.run_aired(truth, on_day(9, 1h), airings)
+  home.follow(truth, usual_timer.aired(airings), on_day(9, 1h))
 
   // A slab loses so little heat that a window which is too slight to find still shows in its model.
   is_slab = truth.heat_loss < 0.03 and truth.lag_minutes > 200.0
@@ -263,7 +259,7 @@ test "however little changes in a house, it's refused or its model knows how fas
 
 test "the heat at the oldest reading is found, and isn't taken for a window or a miss" {
   var home = Home(0, outdoor: 4.0)
-  home.run_on_timer(radiators, on_day(6, 0h))
+  home.follow(radiators, usual_timer, on_day(6, 0h))
 
   // The heater came on or stopped five minutes before.
   (time, heat) = each((6h + 5m, 0.096), (10h + 5m, 0.897))
@@ -275,11 +271,7 @@ test "the heat at the oldest reading is found, and isn't taken for a window or a
 test "a window that's open as the readings begin isn't taken for a cold heater" {
   var home = Home(0, outdoor: 4.0)
   (opening, length) = (each(6h + 5m, 7h), each(30m, 2h, 3h))
-  for day in 1..=6 {
-    home.run_on_timer(brick, on_day(day, opening))
-    home.run_on_timer(Model { ..brick, heat_loss: 0.65 }, on_day(day, opening + length))
-  }
-
+  home.follow(brick, usual_timer.aired([Airing(opening, length, 0.6)]), on_day(6, opening + length))
   readings = home.readings.filter(reading => reading.minute >= on_day(1, opening))
   expect is_close(last_round(readings).model, brick)
 }
@@ -308,8 +300,8 @@ test "a history that's too short, too sparse or unheated is refused" {
 
 test "a history that only its windows make too short is refused" {
   var shut = Home(0, outdoor: 4.0), aired = Home(0, outdoor: 4.0)
-  shut.run_on_timer(brick, on_day(5, 1h))
-  aired.run_aired(brick, on_day(5, 1h), [Airing(8h, 1h, 0.6)])
+  shut.follow(brick, usual_timer, on_day(5, 1h))
+  aired.follow(brick, usual_timer.aired([Airing(8h, 1h, 0.6)]), on_day(5, 1h))
   expect last_round(shut.readings) succeeds
   expect last_round(aired.readings) fails :too_little_history
 }
@@ -374,7 +366,7 @@ test "too little heating is told before unexplained heating, and that before too
 
 test "a window that both models see is set aside, and the hours that just one overrates aren't" {
   var home = Home(0, outdoor: 11.0)
-  home.run_days(brick, 2, is_aired: true)
+  home.follow(brick, Timetable([(6h, 9h)]).aired([Airing(15h, 30m, 0.6)]), on_day(3, 0h))
   overrated = Model { ..brick, heater_strength: 4.0 }
   (candidate, holder) = each((overrated, brick), (brick, overrated))
   for sample in judging_samples(candidate, holder, all_held_back(home.readings)) {

@@ -11,7 +11,10 @@ import ./forecast
 import ./model { Model }
 import ./protocol
 import ./readings { MinuteReading, SentReading }
-import ./simulation { Airing, brick, cabin, FineHome, Home, on_day, radiators, Simulation }
+import ./simulation {
+  Airing, as_sent, brick, cabin, FineHome, Home, on_day, radiators, Simulation, Timetable, unheated,
+  usual_timer,
+}
 import ./units
 
 with scenarios
@@ -29,21 +32,12 @@ fn request(id: Int, call: Str, house: Str) -> json.Writer {
   json.object().put("id", id).put("call", call).put("house", house)
 }
 
-fn timed(reading: MinuteReading) -> SentReading {
-  SentReading {
-    at: Moment.from_seconds(reading.minute * 60),
-    indoor: reading.indoor,
-    outdoor: reading.outdoor,
-    heater: reading.heater,
-  }
-}
-
 fn timed_history(id: Int, house: Str, readings: [SentReading]) -> Text {
   request(id, "history", house).put("readings", readings).finish()
 }
 
 fn history(id: Int, house: Str, readings: [MinuteReading]) -> Text {
-  timed_history(id, house, readings.map(reading => timed(reading)))
+  timed_history(id, house, as_sent(readings))
 }
 
 fn mild_readings(minutes: [Int]) -> List<MinuteReading> {
@@ -260,13 +254,14 @@ const turned_up = Model { ..brick, heater_strength: 4.0 }
 // `lately`. Returns the second fit's last reply.
 fn refit_after_boiler_change(lately: Model, is_aired: Bool) -> json.Doc {
   var home = Home(0, outdoor: 11.0)
-  home.run_days(Model { ..brick, heat_loss: 0.055 }, 7, is_aired)
+  timetable = Timetable([(6h, 9h)]).aired([Airing(15h, if is_aired { 30m } else { 0m }, 0.6)])
+  home.follow(Model { ..brick, heat_loss: 0.055 }, timetable, on_day(8, 0h))
   first_week = home.readings.size
   _ = send("a", history(1, "elm", home.readings))
   expect was_adopted(last_line(send("a", fit(2, "elm"))))
 
-  home.run_days(turned_up, 21, is_aired)
-  home.run_days(lately, 2, is_aired)
+  home.follow(turned_up, timetable, on_day(29, 0h))
+  home.follow(lately, timetable, on_day(31, 0h))
   expect send("a", history(3, "elm", home.readings[first_week..])) == saved(3, 30 * 288 + 1)
   json.parse(last_line(send("a", fit(4, "elm"))))
 }
@@ -367,9 +362,9 @@ fn fit_since(oldest: Int, home: Home) -> json.Doc {
   json.parse(last_line(send("a", fit(2, "elm"))))
 }
 
-fn home_on_timer(truth: Model, until: Int, is_aired: Bool = false) -> Home {
+fn home_on_timer(truth: Model, until: Int, timetable: Timetable = usual_timer) -> Home {
   var home = Home(0, outdoor: 4.0)
-  home.run_on_timer(truth, until, is_aired)
+  home.follow(truth, timetable, until)
   home
 }
 
@@ -389,7 +384,8 @@ test "an exact model's error is near zero, at whatever hour the readings end" {
 
 test "a window that opens while the radiators are still warm doesn't count against a model" {
   with_server(() => {
-    fitted = fit_since(0, home_on_timer(radiators, on_day(8, 10h + 5m), is_aired: true))
+    aired = usual_timer.aired([Airing(10h + 30m, 30m, 0.6)])
+    fitted = fit_since(0, home_on_timer(radiators, on_day(8, 10h + 5m), aired))
     expect fitted.at("held_back_error").float() < 0.03
     expect is_within(0.05, current_model("a", "elm"), radiators)
   })
@@ -401,8 +397,8 @@ fn refit_as_heater_stops(first: Model, second: Model) -> json.Doc {
   var home = home_on_timer(first, on_day(8, 0h))
   expect fit_since(0, home).at("adopted").bool()
 
-  home.run_on_timer(second, on_day(29, 0h))
-  home.run_on_timer(radiators, on_day(31, 10h + 5m))
+  home.follow(second, usual_timer, on_day(29, 0h))
+  home.follow(radiators, usual_timer, on_day(31, 10h + 5m))
   fit_since(on_day(8, 5m), home)
 }
 
@@ -456,7 +452,7 @@ test "a drafty house with a slow heater isn't taken for its twin" {
     usual = Model { heat_loss: 0.22, heater_strength: 9.0, lag_minutes: 160.0 }
     (truth, swing) = each((usual, 0.0), (usual, 4.0), (twin_of(usual), 4.0))
     var home = Home(0, outdoor: 4.0, swing: swing)
-    home.run_on_timer(truth, on_day(7, 0h))
+    home.follow(truth, usual_timer, on_day(7, 0h))
     _ = fit_since(each(0, on_day(2, 10h + 5m)), home)
     expect is_within(0.05, current_model("a", "elm"), truth)
   })
@@ -495,7 +491,7 @@ test "a house that's aired at the same time each day is learned as it is" {
     )
 
     var home = Home(0, outdoor: 4.0)
-    home.run_aired(truth, on_day(9, 0h), [airing])
+    home.follow(truth, usual_timer.aired([airing]), on_day(9, 0h))
     expect fit_since(0, home).at("reply").text() == "fitted"
 
     found = current_model("a", "elm")
@@ -509,7 +505,7 @@ test "a right model isn't lost when daily airing begins" {
     expect fit_since(0, home).at("held_back_error").float() < 0.03
     expect is_within(0.05, current_model("a", "elm"), brick)
 
-    home.run_aired(brick, on_day(29, 0h), [Airing(12h, 3h, 0.1)])
+    home.follow(brick, usual_timer.aired([Airing(12h, 3h, 0.1)]), on_day(29, 0h))
     expect fit_since(on_day(9, 5m), home).at("reply").text() == "fitted"
 
     found = current_model("a", "elm")
@@ -536,13 +532,13 @@ test "a drafty house isn't taken for an aired one" {
 test "a sunny house isn't taken for one that's aired when the sun is down" {
   with_server(() => {
     var home = Home(0, outdoor: 4.0, sun: 0.5)
-    home.run_on_timer(brick, on_day(9, 0h))
+    home.follow(brick, usual_timer, on_day(9, 0h))
     expect minutes_set_aside(home) == 0
 
     (now, wake) = (this_minute(), this_minute() + 10h)
     begin = start_in(send("a", night_call(indoor: 20.0, target: 20.0, heater: 0.0, wake)))
     tonight = Home(units.minute_of(now), outdoor: 4.0)
-    expect (indoor_at(wake, tonight, brick, begin) - 20.0).abs() < 0.5
+    expect (tonight.indoor_at(wake, brick, begin) - 20.0).abs() < 0.5
   })
 }
 
@@ -597,9 +593,9 @@ test "a summer's fit doesn't replace a good model" {
     before = learn_rightly(home, brick)
 
     home.change_weather(outdoor: 17.0, sun: 0.5)
-    for day in 9..=70 {
-      home.run_mornings(brick, 1, if day is 20..=23 { 1h } else { 0h })
-    }
+    home.follow(brick, unheated, on_day(20, 0h))
+    home.follow(brick, Timetable([(6h, 7h)]), on_day(24, 0h))
+    home.follow(brick, unheated, on_day(71, 0h))
 
     expect refit(home).contains(`"code":"too_little_heating"`)
     expect current_model("a", "elm") == before
@@ -612,7 +608,7 @@ test "a house's model is only challenged on held-back days with two hours of hea
     before = learn_rightly(home, brick)
 
     heating = each(55m, 1h)
-    home.run_mornings(brick, 2, heating)
+    home.follow(brick, Timetable([(6h, 6h + heating)]), on_day(11, 0h))
     reply = refit(home)
     if heating == 1h {
       expect field(reply, "reply") == "fitted" and is_right(current_model("a", "elm"), brick)
@@ -626,30 +622,24 @@ test "a house's model is only challenged on held-back days with two hours of hea
 test "a first model needs no heating in its held-back days" {
   with_server(() => {
     var home = home_on_timer(brick, on_day(9, 0h))
-    home.run_mornings(brick, 2, heating: 0h)
+    home.follow(brick, unheated, on_day(11, 0h))
     _ = learn_rightly(home, brick)
   })
-}
-
-// Runs until a day ends, heated from 6:00 to 8:00 and from 17:00 to 19:00.
-fn run_on_short_timer(edit home: Home, truth: Model, last_day: Int) {
-  for minute in home.minute..on_day(last_day, 24h) {
-    home.run(truth, 1m, is_on: minute % 1440 / 60 is 6..=7 | 17..=18)
-  }
 }
 
 test "a heater that has been halved doesn't pass for open windows, and can be learned afresh" {
   with_server(() => {
     var home = Home(0, outdoor: 9.0)
-    run_on_short_timer(edit home, turned_up, last_day: 14)
+    timer = Timetable([(6h, 8h), (17h, 19h)])
+    home.follow(turned_up, timer, on_day(14, 24h))
     before = learn_rightly(home, turned_up)
 
-    run_on_short_timer(edit home, brick, last_day: 18)
+    home.follow(brick, timer, on_day(18, 24h))
     expect refit(home).contains(`"code":"heating_unexplained"`)
     expect current_model("a", "elm") == before
 
     // This is README.md's remedy.
-    run_on_short_timer(edit home, brick, last_day: 19)
+    home.follow(brick, timer, on_day(19, 24h))
     _ = send("a", request(4, "forget", "elm").finish())
     expect fit_since(on_day(15, 0h), home).at("adopted").bool()
     expect is_right(current_model("a", "elm"), brick)
@@ -763,11 +753,9 @@ fn this_minute() -> Moment { Clock.now().round_down(1m) }
 // Sends and fits a week of underfloor heating, which ended `age` before this minute.
 fn learn_slab(heating: Heating, age: Duration = 0s) {
   var home = Home(units.minute_of(this_minute() - age - 168h), outdoor: 4.0)
-  for _ in 0..7 {
-    if heating is :last_ten_hours { home.run(slab, 14h, is_on: false) }
-    home.run(slab, 10h, is_on: true)
-    if heating is :first_ten_hours { home.run(slab, 14h, is_on: false) }
-  }
+  time_of_day = 1m * (home.minute % 1440)
+  on = time_of_day + (if heating is :last_ten_hours { 14h } else { 0h })
+  home.follow(slab, Timetable([(on, on + 10h)]), on_day(8, time_of_day))
 
   _ = send("a", history(1, "elm", home.readings))
   expect was_adopted(last_line(send("a", fit(2, "elm"))))
@@ -834,14 +822,6 @@ type Spells = List<Spell> where it.size <= 8
 type ReadingAge = Int where 0 <= it <= 90
 type Percent = Int where 5 <= it <= 95
 
-// Returns the temperature at `wake`, if the heater is off from now until `begin`.
-fn indoor_at(wake: Moment, home: Home, truth: Model, begin: Moment) -> F64 {
-  var later = copy home
-  later.run(truth, begin - units.start_of(home.minute), is_on: false)
-  later.run(truth, wake - begin, is_on: true)
-  later.indoor
-}
-
 // The heater switches as it likes until the newest reading, and may switch again just after it.
 test "a home that behaves as its model says gets warm on time, whatever its heater has been doing" (
   spells: Spells,
@@ -862,13 +842,13 @@ test "a home that behaves as its model says gets warm on time, whatever its heat
 
     // The target takes some heating, but is within reach.
     wake = now + 8h
-    (coldest, warmest) = (indoor_at(wake, home, truth, wake), indoor_at(wake, home, truth, now))
+    (coldest, warmest) = (home.indoor_at(wake, truth, wake), home.indoor_at(wake, truth, now))
     target = coldest + (warmest - coldest) * F64(share) / 100.0
 
     answer = send("a", night_call(home.indoor, target, if is_on { 1.0 } else { 0.0 }, wake))
     expect field(answer, "outcome") == "on_time"
-    expect indoor_at(wake, home, truth, start_in(answer)) > target - 0.03
-    expect indoor_at(wake, home, truth, start_in(answer) + 3m) < target
+    expect home.indoor_at(wake, truth, start_in(answer)) > target - 0.03
+    expect home.indoor_at(wake, truth, start_in(answer) + 3m) < target
   })
 }
 
@@ -877,11 +857,10 @@ test "a home that behaves as its model says gets warm on time, whatever its heat
 // Eight days on the timer, from a gateway that also reports 20 seconds after each switch.
 fn with_switch_reports(minutes_per_reading: Int) -> List<SentReading> {
   var home = Home(0, outdoor: 4.0, minutes_per_reading), readings = List<SentReading>()
-  home.run_on_timer(brick, on_day(9, 0h))
-  for at, reading in home.readings {
-    regular = timed(reading)
+  home.follow(brick, usual_timer, on_day(9, 0h))
+  for at, regular in as_sent(home.readings) {
     readings.push(regular)
-    if home.readings.get(at + 1) is some(next) and next.heater != reading.heater {
+    if home.readings.get(at + 1) is some(next) and next.heater != regular.heater {
       readings.push(SentReading { ..regular, at: regular.at + 20s, heater: next.heater })
     }
   }
@@ -962,15 +941,10 @@ fn day_at(day: Int, time: Duration) -> Moment { first_midnight + 24h * (day - 1)
 
 const first_midnight = Moment.from_seconds(20_879 * 86_400)
 
-fn wait_until(time: Moment) { scenarios.wait(time - Clock.now()) }
+const early_timer = Timetable([(5h, 7h), (17h, 19h)])
+const evenings_only = Timetable([(17h, 19h)])
 
-// Runs until a time, heated from 17:00 to 19:00, and perhaps from 5:00 to 7:00.
-fn run_early(edit home: Home, truth: Model, until: Moment, has_mornings: Bool = true) {
-  for minute in home.minute..units.minute_of(until) {
-    hour = minute % 1440 / 60
-    home.run(truth, 1m, is_on: (has_mornings and hour is 5..=6) or hour is 17..=18)
-  }
-}
+fn wait_until(time: Moment) { scenarios.wait(time - Clock.now()) }
 
 // Waits until the newest of these readings, and sends them all.
 fn catch_up(readings: [MinuteReading]) {
@@ -981,7 +955,7 @@ fn catch_up(readings: [MinuteReading]) {
 // Returns a home whose first 14 days have been sent and fitted.
 fn fitted_home() -> Home {
   var home = Home(units.minute_of(first_midnight), outdoor: 9.0)
-  run_early(edit home, turned_up, day_at(15, 0h))
+  home.follow(turned_up, early_timer, on_day(15, 0h))
   catch_up(home.readings)
   expect was_adopted(last_line(send("a", fit(2, "elm"))))
   home
@@ -989,7 +963,7 @@ fn fitted_home() -> Home {
 
 // Runs the home until 22:00 on a day, and sends its readings.
 fn reach_evening(edit home: Home, truth: Model, day: Int) {
-  run_early(edit home, truth, day_at(day, 22h))
+  home.follow(truth, early_timer, on_day(day, 22h))
   catch_up(home.readings)
 }
 
@@ -1061,7 +1035,7 @@ test "a halved heater counts on its third morning, and the saved model stays as 
     answer = ask_calibrated(home.readings, wake)
     expect has_factors(answer, 0.5, [0.5, 0.5, 0.5, 1.0, 1.0])
     expect starts_near(answer, day_at(18, 3h + 16m))
-    expect is_near(indoor_at(wake, home, halved, start_in(answer)), 20.0)
+    expect is_near(home.indoor_at(wake, halved, start_in(answer)), 20.0)
     newest = nights_in(answer)[0]
     expect is_near(newest.predicted, 20.3) and is_near(newest.measured, 17.23)
 
@@ -1069,7 +1043,7 @@ test "a halved heater counts on its third morning, and the saved model stays as 
     expect answer.contains(json.encode(model)) and current_model("a", "elm") == model
     expect send("a", question(home.readings, wake).finish()) == plain
     expect starts_near(plain, day_at(18, 5h))
-    expect is_near(indoor_at(wake, home, halved, start_in(plain)), 16.9)
+    expect is_near(home.indoor_at(wake, halved, start_in(plain)), 16.9)
   })
 }
 
@@ -1077,8 +1051,8 @@ test "a window on two of five mornings doesn't sway a start" {
   with_server(() => {
     var home = fitted_home()
     for day in [18, 20] {
-      run_early(edit home, halved, day_at(day, 5h))
-      run_early(edit home, Model { ..halved, heat_loss: 0.65 }, day_at(day, 6h))
+      home.follow(halved, early_timer, on_day(day, 0h))
+      home.follow(halved, early_timer.aired([Airing(5h, 1h, 0.6)]), on_day(day, 6h))
     }
 
     reach_evening(edit home, halved, day: 20)
@@ -1091,7 +1065,7 @@ test "a window on two of five mornings doesn't sway a start" {
 test "two nights are listed, but aren't enough to change a start" {
   with_server(() => {
     var home = fitted_home()
-    run_early(edit home, halved, day_at(21, 0h), has_mornings: false)
+    home.follow(halved, evenings_only, on_day(21, 0h))
     reach_evening(edit home, halved, day: 22)
     expect has_factors(ask_calibrated(home.readings, day_at(23, 7h)), 1.0, [0.5, 0.5])
   })
@@ -1100,8 +1074,8 @@ test "two nights are listed, but aren't enough to change a start" {
 test "four nights give the mean of the middle two" {
   with_server(() => {
     var home = fitted_home()
-    run_early(edit home, turned_up, day_at(19, 0h), has_mornings: false)
-    run_early(edit home, turned_up, day_at(21, 0h))
+    home.follow(turned_up, evenings_only, on_day(19, 0h))
+    home.follow(turned_up, early_timer, on_day(21, 0h))
     reach_evening(edit home, halved, day: 22)
     answer = ask_calibrated(home.readings, day_at(23, 7h))
     expect has_factors(answer, 0.75, [0.5, 0.5, 1.0, 1.0])
@@ -1112,7 +1086,7 @@ test "four nights give the mean of the middle two" {
 test "a night with a gap is passed over, and a restart changes nothing" {
   with_server(() => {
     var home = fitted_home()
-    run_early(edit home, halved, day_at(20, 22h))
+    home.follow(halved, early_timer, on_day(20, 22h))
     catch_up(
       home.readings.filter(it => not (day_at(19, 1h) < units.start_of(it.minute) < day_at(19, 3h)))
     )
@@ -1142,7 +1116,7 @@ fn silenced(
 test "a night that begins under five lags after a gap is passed over" {
   with_server(() => {
     var home = fitted_home()
-    run_early(edit home, turned_up, day_at(20, 22h))
+    home.follow(turned_up, early_timer, on_day(20, 22h))
     (gap_end, days) = each((20h, [19, 18, 17, 16, 15]), (19h + 50m, [20, 19, 18, 17, 16]))
     catch_up(silenced(home.readings, [19], 18h, gap_end))
     answer = ask_calibrated(home.readings, day_at(21, 7h), target: 21.0)
@@ -1154,10 +1128,7 @@ test "a floor-heated house whose gateway is silent each evening is still warm on
   with_server(() => {
     floor = Model { heat_loss: 0.05, heater_strength: 2.0, lag_minutes: 150.0 }
     var home = Home(units.minute_of(first_midnight), outdoor: 9.0)
-    for minute in home.minute..units.minute_of(day_at(20, 22h)) {
-      time = 1m * (minute % 1440)
-      home.run(floor, 1m, is_on: 4h <= time < 7h or 17h <= time < 21h + 30m)
-    }
+    home.follow(floor, Timetable([(4h, 7h), (17h, 21h + 30m)]), on_day(20, 22h))
 
     catch_up(home.readings[..14 * 288 + 1])
     expect was_adopted(last_line(send("a", fit(2, "elm"))))
@@ -1168,7 +1139,7 @@ test "a floor-heated house whose gateway is silent each evening is still warm on
     expect has_nights(answer, [15, 14], 7h) and has_factors(answer, 1.0, [1.0; 2])
     expect day_at(21, 4h + 9m) <= start_in(answer) <= day_at(21, 4h + 11m)
     expect start_in(answer) == start_in(send("a", question(home.readings, wake, 22.0).finish()))
-    expect is_near(indoor_at(wake, home, floor, start_in(answer)), 22.0)
+    expect is_near(home.indoor_at(wake, floor, start_in(answer)), 22.0)
   })
 }
 
@@ -1240,7 +1211,7 @@ test "calibrated starts don't wait for an upload or a fit, and change no other a
   with_server(() => {
     var home = fitted_home()
     reach_evening(edit home, halved, day: 16)
-    run_early(edit home, halved, day_at(17, 22h))
+    home.follow(halved, early_timer, on_day(17, 22h))
     wait_until(day_at(17, 22h))
     plain = question(home.readings, day_at(18, 7h)).finish()
     calibrated = question(home.readings, day_at(18, 7h)).put("calibrate", true).finish()
@@ -1449,7 +1420,7 @@ test "a thermostat that has missed its step is given the next one, and told how 
     expect is_on_time(ask_in_steps(home, wake, 21.3, step: 1), day_at(21, 5h + 54m), 21.3)
 
     // No step would have been soon enough for the higher target.
-    reached = indoor_at(wake, home, turned_up, day_at(21, 6h))
+    reached = home.indoor_at(wake, turned_up, day_at(21, 6h))
     for target in [21.3, 30.0] {
       answer = ask_in_steps(home, wake, target, step: 15)
       expect expects(answer, "too_late", reached) and start_in(answer) == day_at(21, 6h)
@@ -1514,9 +1485,9 @@ fn Evening.ask(self, house: Str, calibrate: Bool = false, connection: Str = "a")
   send(connection, call.finish())
 }
 
-fn is_in_pulsed_hours(time: Moment) -> Bool { time.seconds() / 3600 % 24 is 5..=8 | 16..=21 }
+const pulsed_hours = Timetable([(5h, 9h), (16h, 22h)])
 
-// For ten hours a day, its heater is on at the start of every five minutes.
+// In those hours, its heater is on at the start of every five minutes.
 fn pulsed_evening(
   on: Duration,
   truth: Model = turned_up,
@@ -1524,7 +1495,8 @@ fn pulsed_evening(
 ) -> Evening {
   var home = FineHome(from, outdoor: 9.0)
   while home.now < day_at(15, 22h) {
-    home.pulse(truth, if is_in_pulsed_hours(home.now) { on } else { 0s }, _ => 9.0)
+    is_pulsed = pulsed_hours.is_heating(units.minute_of(home.now))
+    home.pulse(truth, if is_pulsed { on } else { 0s }, _ => 9.0)
   }
 
   Evening(truth, home.readings, _ => 9.0)
@@ -1611,8 +1583,8 @@ test "a house is learned and its nights are found, at whatever seconds its heate
 // On day 20, of a house that's heated from 5:00 to 7:00 and from 17:00 to 19:00.
 fn usual_evening() -> Evening {
   var home = Home(units.minute_of(first_midnight), outdoor: 9.0)
-  run_early(edit home, turned_up, day_at(20, 22h))
-  Evening(turned_up, home.readings.map(reading => timed(reading)), _ => 9.0)
+  home.follow(turned_up, early_timer, on_day(20, 22h))
+  Evening(turned_up, as_sent(home.readings), _ => 9.0)
 }
 
 fn Evening.stuck(self, degrees: units.Celsius, from: Moment, until: Moment) -> Evening {
@@ -1768,8 +1740,8 @@ test "what a faulty reading gives for indoor changes no answer" (seed: u16) {
     }
 
     step = [0.01, 0.5][rng.below(2)]
-    readings = house.readings()
-      .map(it => timed(MinuteReading { ..it, indoor: (it.indoor / step).round() * step }))
+    var readings = as_sent(house.readings())
+    for edit reading in readings { reading.indoor = (reading.indoor / step).round() * step }
     evening = Evening(house.truth, readings, _ => 4.0).with_faults(edit rng)
     wait_until(evening.forecast[0].at)
     replies = ["steady", "wild"].map(name => {
@@ -1794,8 +1766,7 @@ fn doubled_evening() -> Evening {
   var home = Home(units.minute_of(first_midnight), outdoor: 9.0, minutes_per_reading: 1)
   var readings = List<SentReading>()
   for minute in home.minute..=units.minute_of(day_at(14, 22h)) {
-    (newest, is_pulsed) =
-      (timed(home.readings[home.readings.size - 1]), is_in_pulsed_hours(units.start_of(minute)))
+    (newest, is_pulsed) = (as_sent(home.readings.last_items(1))[0], pulsed_hours.is_heating(minute))
     if minute % 5 == 0 and is_pulsed {
       readings.push(SentReading { ..newest, at: newest.at + 100ms })
       readings.push(SentReading { ..newest, at: newest.at + 600ms, heater: 1.0 })
@@ -1858,9 +1829,7 @@ test "a floor-heated home is told of the guess just after a gap, until the gap i
   with_server(() => {
     floor = Model { heat_loss: 0.05, heater_strength: 2.0, lag_minutes: 150.0 }
     var home = Home(units.minute_of(first_midnight), outdoor: 9.0)
-    for minute in home.minute..units.minute_of(day_at(20, 22h)) {
-      home.run(floor, 1m, is_on: minute % 1440 / 60 is 3..=6 | 15..=18)
-    }
+    home.follow(floor, Timetable([(3h, 7h), (15h, 19h)]), on_day(20, 22h))
 
     catch_up(home.readings[..14 * 288 + 1])
     expect was_adopted(last_line(send("a", fit(2, "elm"))))
@@ -1889,7 +1858,7 @@ test "a floor-heated home is told of the guess just after a gap, until the gap i
 test "the heat is a guess for five lags after a gap, and once the newest reading is over 90 minutes old" {
   with_server(() => {
     var home = fitted_home()
-    run_early(edit home, turned_up, day_at(20, 22h))
+    home.follow(turned_up, early_timer, on_day(20, 22h))
     (from, to, wanted) = each(
       (18h, 20h, true),
       (18h, 19h + 50m, false),
@@ -1928,7 +1897,7 @@ test "a home is warm on time unless it's told of a guess, and is only told after
 
     wake = this_minute() + 8h
     (coldest, warmest) =
-      (indoor_at(wake, home, truth, wake), indoor_at(wake, home, truth, this_minute()))
+      (home.indoor_at(wake, truth, wake), home.indoor_at(wake, truth, this_minute()))
     target = coldest + (warmest - coldest) * (0.1 + 0.8 * rng.float())
     answer = send("a", night_call(home.indoor, target, heater: 0.0, wake))
 
@@ -1942,8 +1911,8 @@ test "a home is warm on time unless it's told of a guess, and is only told after
 
     // Under 1% of a guess is left after five lags.
     if end <= now and not is_guessed(answer) {
-      expect indoor_at(wake, home, truth, start_in(answer)) > target - 0.05
-      expect indoor_at(wake, home, truth, start_in(answer) + 3m) < target + 0.02
+      expect home.indoor_at(wake, truth, start_in(answer)) > target - 0.05
+      expect home.indoor_at(wake, truth, start_in(answer) + 3m) < target + 0.02
     }
   })
 }

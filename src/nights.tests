@@ -1,5 +1,5 @@
 import random
-import ./simulation { brick, Home, on_day }
+import ./simulation { brick, Home, on_day, usual_timer }
 import ./units { Power }
 
 // Its heater has no lag, so an hour at full power adds nearly 6 degrees.
@@ -74,7 +74,8 @@ test "each night shows how a home's heater compares with its model's" (seed: u16
   var rng = random.new(seed), home = Home(0, outdoor: 4.0, swing: 4.0)
   model = simulation.any_house(edit rng)
   factor = 0.2 + 1.8 * rng.float()
-  home.run_on_timer(Model { ..model, heater_strength: model.heater_strength * factor }, 9 * 1440)
+  truth = Model { ..model, heater_strength: model.heater_strength * factor }
+  home.follow(truth, usual_timer, on_day(10, 0h))
 
   found = recent(model, home.readings, home.minute, wake: home.minute + 600)
   expect found.all(night => (night.factor - factor).abs() < 0.012)
@@ -83,7 +84,7 @@ test "each night shows how a home's heater compares with its model's" (seed: u16
 
 test "a week of nights is searched, newest first" {
   var home = Home(0, outdoor: 4.0)
-  home.run_on_timer(brick, on_day(10, 22h))
+  home.follow(brick, usual_timer, on_day(10, 22h))
   expect recent(brick, home.readings, home.minute, on_day(11, 11h)).map(night => night.ended)
     == List.filled_by(7, day => on_day(10 - day, 10h))
   expect recent(brick, [], home.minute, on_day(11, 11h)).is_empty()

@@ -1,6 +1,8 @@
 import ./readings { MinuteReading }
 import ./sampling { samples_of }
-import ./simulation { Airing, brick, Home, is_close, on_day, radiators, Simulation, underfloor }
+import ./simulation {
+  Airing, brick, Home, is_close, on_day, radiators, Simulation, underfloor, usual_timer,
+}
 
 fn fit(readings: [MinuteReading], rival: Model? = none) -> Fit? {
   samples = samples_of(readings)
@@ -10,13 +12,14 @@ fn fit(readings: [MinuteReading], rival: Model? = none) -> Fit? {
 test "a house is found with its windows still in, though they're open for most of a heating" {
   truth = each(brick, radiators, underfloor)
   var home = Home(0, outdoor: 4.0)
-  home.run_aired(truth, on_day(4, 0h), [Airing(each(6h, 7h, 12h), 3h, each(0.1, 0.6))])
+  airing = Airing(each(6h, 7h, 12h), 3h, each(0.1, 0.6))
+  home.follow(truth, usual_timer.aired([airing]), on_day(4, 0h))
   expect fit(home.readings) is some(found) and is_close(found.model, truth)
 }
 
 test "the sun isn't taken for part of the heater" {
   var home = Home(0, outdoor: 4.0, sun: each(0.5, 1.0))
-  home.run_on_timer(brick, on_day(4, 0h))
+  home.follow(brick, usual_timer, on_day(4, 0h))
   expect fit(home.readings) is some(found) and is_close(found.model, brick)
 }
 
@@ -28,7 +31,7 @@ test "a drafty house that a thermostat holds steady isn't taken for one that nev
 
 test "the heat at the first reading is found, and it does no harm if a gap hides it" {
   var home = Home(0, outdoor: 4.0)
-  home.run_on_timer(radiators, on_day(4, 0h))
+  home.follow(radiators, usual_timer, on_day(4, 0h))
   readings = home.readings.filter(reading => reading.minute >= on_day(1, 10h + 5m))
   expect fit(readings) is some(found) and (found.first_heat - 0.897).abs() < 0.02
 

@@ -1,5 +1,6 @@
-// Simulated houses for the other tests. They share no code with the server's model, and all but a
-// Home take smaller steps than it does.
+// Simulated houses for the other tests. They share no code with the server's model. A Home and a
+// Weather step a minute at a time, as that does. A Simulation and `after_night` take four steps a
+// minute, and a FineHome takes one a second.
 import math { tau }
 import random
 import ./forecast { Point }
@@ -74,6 +75,34 @@ pub fn Simulation.settled_readings(self) -> List<MinuteReading> {
   @readings().filter(reading => reading.minute >= (@first_day + 2) * 1440)
 }
 
+// A window that's opened at the same time each day, and adds `extra_loss` to the heat loss.
+pub data Airing { opening: Duration, length: Duration, extra_loss: F64 }
+
+pub fn Airing.new(opening: Duration, length: Duration, extra_loss: F64) -> Airing {
+  Airing { opening, length, extra_loss }
+}
+
+pub fn Airing.is_open(self, minute: Int) -> Bool {
+  1m * (minute - @opening.seconds() / 60).floor_mod(1440) < @length
+}
+
+// What happens in a house each day. `heating` has the times of day at which the heater comes on and
+// goes off, and a spell may run past midnight.
+pub data Timetable { heating: List<(Duration, Duration)>, airings: List<Airing> = [] }
+
+pub fn Timetable.new(take heating: List<(Duration, Duration)>) -> Timetable {
+  Timetable { heating }
+}
+
+pub fn Timetable.aired(self, airings: [Airing]) -> Timetable { Timetable { ..self, airings } }
+
+pub fn Timetable.is_heating(self, minute: Int) -> Bool {
+  @heating.any(((on, off)) => 1m * (minute - on.seconds() / 60).floor_mod(1440) < off - on)
+}
+
+pub const usual_timer = Timetable([(6h, 10h), (17h, 21h)])
+pub const unheated = Timetable([])
+
 // A house that behaves just as its model says, a minute at a time, and whose heater a test switches
 // by hand. Its sensor has no noise, and reports to 0.01 degrees.
 pub type Home {
@@ -140,55 +169,21 @@ pub fn Home.run(edit self, truth: Model, time: Duration, is_on: Bool) {
   }
 }
 
-// Runs days that are heated from 6:00 to 9:00, and may be aired from 15:00 to 15:30.
-pub fn Home.run_days(edit self, truth: Model, days: Int, is_aired: Bool) {
-  aired = Model { ..truth, heat_loss: truth.heat_loss + (if is_aired { 0.6 } else { 0.0 }) }
-  for _ in 0..days {
-    @run(truth, 6h, is_on: false)
-    @run(truth, 3h, is_on: true)
-    @run(truth, 6h, is_on: false)
-    @run(aired, 30m, is_on: false)
-    @run(truth, 8h + 30m, is_on: false)
+// `until` is in minutes from the midnight that begins the home's first day, as `on_day` gives it.
+pub fn Home.follow(edit self, truth: Model, timetable: Timetable, until: Int) {
+  midnight = @readings[0].minute - @readings[0].minute.floor_mod(1440)
+  for minute in @minute..midnight + until {
+    window = timetable.airings.first_where(airing => airing.is_open(minute))?.extra_loss else 0.0
+    @run(Model { ..truth, heat_loss: truth.heat_loss + window }, 1m, timetable.is_heating(minute))
   }
 }
 
-// Runs days that are heated for some time from 6:00.
-pub fn Home.run_mornings(edit self, truth: Model, days: Int, heating: Duration) {
-  for _ in 0..days {
-    @run(truth, 6h, is_on: false)
-    @run(truth, heating, is_on: true)
-    @run(truth, 18h - heating, is_on: false)
-  }
-}
-
-// Runs until a minute, heated from 6:00 to 10:00 and from 17:00 to 21:00. It may be aired from
-// 10:30 to 11:00.
-pub fn Home.run_on_timer(edit self, truth: Model, until: Int, is_aired: Bool = false) {
-  while @minute < until {
-    of_day = @minute.floor_mod(1440)
-    window = if is_aired and 630 <= of_day < 660 { 0.6 } else { 0.0 }
-    is_on = of_day / 60 is 6..=9 | 17..=20
-    @run(Model { ..truth, heat_loss: truth.heat_loss + window }, 1m, is_on)
-  }
-}
-
-// A window that's opened at the same time each day, and adds `extra_loss` to the heat loss.
-pub data Airing { opening: Duration, length: Duration, extra_loss: F64 }
-
-pub fn Airing.new(opening: Duration, length: Duration, extra_loss: F64) -> Airing {
-  Airing { opening, length, extra_loss }
-}
-
-pub fn Airing.is_open(self, minute: Int) -> Bool {
-  1m * (minute - @opening.seconds() / 60).floor_mod(1440) < @length
-}
-
-// Runs on the timer until a minute.
-pub fn Home.run_aired(edit self, truth: Model, until: Int, airings: [Airing]) {
-  for minute in @minute..until {
-    extra_loss = airings.first_where(airing => airing.is_open(minute))?.extra_loss else 0.0
-    @run_on_timer(Model { ..truth, heat_loss: truth.heat_loss + extra_loss }, minute + 1)
-  }
+// Returns the temperature at `wake`, if the heater is off from now until `start`.
+pub fn Home.indoor_at(self, wake: Moment, truth: Model, start: Moment) -> F64 {
+  var later = copy self
+  later.run(truth, start - units.start_of(@minute), is_on: false)
+  later.run(truth, wake - start, is_on: true)
+  later.indoor
 }
 
 // Runs until a minute, with the heater on and off in turn for one to eight hours.
@@ -261,6 +256,16 @@ pub fn FineHome.pulse(edit self, truth: Model, on: Duration, weather: fn(Moment)
   }
 }
 
+// Returns what a gateway would send of readings that were taken on whole minutes.
+pub fn as_sent(readings: [MinuteReading]) -> List<SentReading> {
+  readings.map(reading => SentReading {
+    at: Moment.from_seconds(reading.minute * 60),
+    indoor: reading.indoor,
+    outdoor: reading.outdoor,
+    heater: reading.heater,
+  })
+}
+
 // Returns the minute at a time of a day. The first day is day 1.
 pub fn on_day(day: Int, time: Duration) -> Int { (day - 1) * 1440 + time.seconds() / 60 }
 
@@ -304,13 +309,13 @@ pub fn Weather.indoor_at(
 
 fn after_minute(
   truth: Model,
-  first_indoor: F64,
-  first_heat: F64,
+  indoor_before: F64,
+  heat_before: F64,
   outdoor: F64,
   is_on: Bool,
   steps: Int = 4,
 ) -> (F64, F64) {
-  var indoor = first_indoor, heat = first_heat
+  var indoor = indoor_before, heat = heat_before
   for _ in 0..steps {
     heat += ((if is_on { 1.0 } else { 0.0 }) - heat) / truth.lag_minutes / F64(steps)
     indoor += (truth.heat_loss * (outdoor - indoor) + truth.heater_strength * heat)

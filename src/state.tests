@@ -4,7 +4,7 @@ import ./nights { Night }
 import ./readings { SentReading }
 import ./sampling { Sample }
 import ./scoring
-import ./simulation { Airing, brick, Home, Simulation }
+import ./simulation { Airing, brick, Home, on_day, Simulation, Timetable, usual_timer }
 import ./windows
 
 const today = 20_000
@@ -147,7 +147,8 @@ test "a model is never replaced by one that predicts the unaired hours far worse
   is_aired: Bool,
 ) {
   var home = Home(0, outdoor: 11.0), state = State {}
-  home.run_days(brick, 2, is_aired)
+  airing = Airing(15h, if is_aired { 30m } else { 0m }, 0.6)
+  home.follow(brick, Timetable([(6h, 9h)]).aired([airing]), on_day(3, 0h))
   state.add("a", home.readings)
   holder = Model { ..brick, heat_loss: 0.06 }
   expect challenge(edit state, holder, home.readings).is_adopted
@@ -180,7 +181,7 @@ fn challenge_true_model_with_draftier(seed: Int) -> Bool {
     Airing(first + 24h / count * part, 3h / count, extra_loss: 0.1 + 0.5 * rng.float())
   })
 
-  home.run_aired(brick, 2 * minutes_per_day, airings)
+  home.follow(brick, usual_timer.aired(airings), on_day(3, 0h))
   state.add("a", home.readings)
   too_drafty = Model { ..brick, heat_loss: brick.heat_loss * (1.05 + 0.1 * rng.float()) }
   expect challenge(edit state, brick, home.readings).error < 0.03
@@ -290,12 +291,8 @@ test "a house's model is challenged exactly if a quarter of the heating is left 
   share = each(1.0, 0.2 + 0.8 * rng.float())
   weakened = Model { ..model, heater_strength: model.heater_strength * share }
   (heating, airing) = (1h + 5m * rng.below(36), 5m * rng.below(48))
-  for minute in 0..2 * minutes_per_day {
-    since_six = 1m * (minute % minutes_per_day) - 6h
-    window = if 0m <= since_six < airing { 0.3 } else { 0.0 }
-    home.run(Model { ..weakened, heat_loss: 0.05 + window }, 1m, is_on: 0m <= since_six < heating)
-  }
-
+  timetable = Timetable([(6h, 6h + heating)]).aired([Airing(6h, airing, 0.3)])
+  home.follow(weakened, timetable, on_day(3, 0h))
   state.add("a", home.readings)
   expect challenge(edit state, model, home.readings).is_adopted
   before = state.house("a")

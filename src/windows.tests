@@ -1,5 +1,5 @@
 import random
-import ./simulation { Airing, brick, cabin, Home, on_day, Simulation, underfloor }
+import ./simulation { Airing, brick, cabin, Home, on_day, Simulation, underfloor, usual_timer }
 
 fn minutes_set_aside(model: Model, readings: [MinuteReading]) -> List<Minute> {
   set_aside(model, :after([]), readings).filter(it => it.is_set_aside).map(it => it.reading.minute)
@@ -24,7 +24,7 @@ test "the hour after a window is set aside too, unless that would leave under ha
   (count, last_minute) = each((4, 90), (6, 30))
   var home = Home(0, outdoor: 4.0)
   airings = List.filled_by(count, part => Airing(24h / count * part, 30m, 0.6))
-  home.run_aired(brick, on_day(2, 23h), airings)
+  home.follow(brick, usual_timer.aired(airings), on_day(2, 23h))
   for sample in set_aside(brick, :after([]), home.readings) {
     since_opening = sample.reading.minute % (1440 / count)
     if since_opening <= last_minute { expect sample.is_set_aside }
