@@ -6,6 +6,7 @@ import ./model { Model }
 import ./simulation {
   as_sent, brick, cabin, Home, on_day, radiators, Simulation, unheated, usual_timer,
 }
+import ./tolerance { is_within }
 
 with Fs, Disk, FileInfo, FileControl = FakeDisk.new()
 
@@ -83,7 +84,7 @@ test "a fit that's overtaken by a forget and a new history leaves the new house 
   )
 
   expect first == :refused(:unknown_house) and second == :adopted
-  expect simulation.is_close(database.state().current_model("elm").model, brick)
+  expect is_within(:five_percent_loose_lag, database.state().current_model("elm").model, brick)
 }
 
 test "a slow fit never undoes one on newer readings" with saved_state.Store = empty_store() {
@@ -102,5 +103,5 @@ test "a slow fit never undoes one on newer readings" with saved_state.Store = em
     expect (ending == :refused(:superseded)) == is_overtaken
   }
 
-  expect simulation.is_close(database.state().current_model("elm").model, brick)
+  expect is_within(:five_percent_loose_lag, database.state().current_model("elm").model, brick)
 }

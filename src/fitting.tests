@@ -1,8 +1,8 @@
 import random
 import ./simulation {
-  Airing, brick, cabin, Home, is_close, on_day, radiators, Simulation, Timetable, underfloor,
-  usual_timer,
+  Airing, brick, cabin, Home, on_day, radiators, Simulation, Timetable, underfloor, usual_timer,
 }
+import ./tolerance { is_within, Tolerance }
 
 fn last_round(readings: [MinuteReading]) -> Round {
   training = split(readings).training
@@ -42,10 +42,10 @@ test "daily airing doesn't make a house look drafty" {
   // The windows would spoil a fit that counted them.
   with_windows = samples_of(split(readings).training)
   expect least_squares.best_fit(with_windows, min_gain: 2.0, is_thorough: false) is some(spoiled)
-    and not is_close(spoiled.model, truth)
+    and not is_within(:five_percent_loose_lag, spoiled.model, truth)
 
   round = last_round(readings)
-  expect is_close(round.model, truth)
+  expect is_within(:five_percent_loose_lag, round.model, truth)
   expect 4 * house.airing_minutes <= round.minutes_set_aside <= 4 * (house.airing_minutes + 130)
 
   days = split(readings)
@@ -80,7 +80,7 @@ fn is_recovered(seed: Int) -> Bool {
   var rng = random.new(seed)
   truth = ordinary_house(edit rng)
   readings = Simulation { truth, seed, airing_minutes: rng.below(90), noise: 0.02 }.readings()
-  is_close(last_round(readings).model, truth)
+  is_within(:five_percent_loose_lag, last_round(readings).model, truth)
 }
 
 test "any ordinary house is recovered" (seed: u16) { expect is_recovered(seed) }
@@ -104,9 +104,7 @@ test "up to half an hour's airing, at any time and of any size, hardly changes a
     airing_loss: 0.01 * 60.0.pow(rng.float()),
   }
 
-  found = last_round(house.readings()).model
-  expect (found.heat_loss / truth.heat_loss - 1.0).abs() < 0.1
-  expect (found.heater_strength / truth.heater_strength - 1.0).abs() < 0.1
+  expect is_within(:ten_percent_any_lag, last_round(house.readings()).model, truth)
 }
 
 // A week of a brick house on a timer, which is aired at the same time each day.
@@ -119,12 +117,16 @@ fn aired_daily(opening: Duration, length: Duration, extra_loss: F64) -> List<Min
 
 test "twenty minutes' airing at any hour, ajar or wide open, leaves a house on a timer as it is" {
   readings = aired_daily(1h * each(0..24), 20m, extra_loss: each(0.05, 0.2, 0.6))
-  expect is_close(last_round(readings).model, brick)
+  expect is_within(:five_percent_loose_lag, last_round(readings).model, brick)
 }
 
-fn expect_learned(truth: Model, readings: [MinuteReading], share: F64 = 0.05) {
+fn expect_learned(
+  truth: Model,
+  readings: [MinuteReading],
+  allowed: Tolerance = :five_percent_loose_lag,
+) {
   (days, found) = (split(readings), last_round(readings).model)
-  expect is_close(found, truth, share)
+  expect is_within(allowed, found, truth)
   expect scoring.error(found, :after(days.training), judging_samples(found, none, days))
       is some(degrees)
     and degrees < 0.03
@@ -184,7 +186,8 @@ fn expect_aired_house_learned(seed: Int, max_count: Int) {
 
   // A slab loses so little heat that a window which is too slight to find still shows in its model.
   is_slab = truth.heat_loss < 0.03 and truth.lag_minutes > 200.0
-  expect_learned(truth, home.readings[rng.below(288)..], share: if is_slab { 0.1 } else { 0.05 })
+  allowed: Tolerance = if is_slab { :ten_percent_loose_lag } else { :five_percent_loose_lag }
+  expect_learned(truth, home.readings[rng.below(288)..], allowed)
 }
 
 test "up to three hours' airing a day, at any times, doesn't change what's learned" (seed: u16) {
@@ -212,7 +215,7 @@ fn expect_drafty_house_learned(seed: Int) {
   var home = Home(0, outdoor: 4.0, swing: F64(4 * rng.below(2)))
   home.run_at_random(truth, on_day(5, 1h), edit rng)
   round = last_round(home.readings)
-  expect is_close(round.model, truth) and round.minutes_set_aside == 0
+  expect is_within(:five_percent_loose_lag, round.model, truth) and round.minutes_set_aside == 0
 }
 
 test "a drafty house that's never aired is learned as it is, with nothing set aside" (seed: u16) {
@@ -273,7 +276,7 @@ test "a window that's open as the readings begin isn't taken for a cold heater" 
   (opening, length) = (each(6h + 5m, 7h), each(30m, 2h, 3h))
   home.follow(brick, usual_timer.aired([Airing(opening, length, 0.6)]), on_day(6, opening + length))
   readings = home.readings.filter(reading => reading.minute >= on_day(1, opening))
-  expect is_close(last_round(readings).model, brick)
+  expect is_within(:five_percent_loose_lag, last_round(readings).model, brick)
 }
 
 test "a sensor that reports half degrees, or a wild reading now and then, still gives the house" {
@@ -287,7 +290,7 @@ test "a sensor that reports half degrees, or a wild reading now and then, still 
     }
   }
 
-  expect is_close(last_round(readings).model, brick)
+  expect is_within(:five_percent_loose_lag, last_round(readings).model, brick)
 }
 
 test "a history that's too short, too sparse or unheated is refused" {

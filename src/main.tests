@@ -15,6 +15,7 @@ import ./simulation {
   Airing, as_sent, brick, cabin, FineHome, Home, on_day, radiators, Simulation, Timetable, unheated,
   usual_timer,
 }
+import ./tolerance { is_within, Tolerance }
 import ./units
 
 with scenarios
@@ -74,8 +75,15 @@ fn model_in(report: protocol.ModelReport) -> Model {
   }
 }
 
-fn is_close(report: protocol.ModelReport, truth: Model) -> Bool {
-  simulation.is_close(model_in(report), truth)
+// Whether a reported model is near the truth, and its held-back error is under any limit.
+fn is_report_within(
+  allowed: Tolerance,
+  found: protocol.ModelReport,
+  truth: Model,
+  error_under: F64? = none,
+) -> Bool {
+  is_within(allowed, model_in(found), truth)
+    and (error_under is not some(limit) or found.held_back_error < limit)
 }
 
 // Runs `work` with the server's tasks in the order that has this number. A fit takes so many steps
@@ -212,7 +220,7 @@ test "a fit reports each round, and then its error on the held-back days" {
     expect replies[3].at("minutes_set_aside").int() >= 4 * 30
     expect replies[3].at("training_error").float() < replies[0].at("training_error").float()
     expect replies[4].at("adopted").bool() and 0.05 < replies[4].at("held_back_error").float() < 0.1
-    expect is_close(current_model("a", "elm"), brick)
+    expect is_report_within(:five_percent_loose_lag, current_model("a", "elm"), brick)
   })
 }
 
@@ -244,7 +252,8 @@ test "a fit on bad readings is turned down, and one on a changed house is adopte
     expect current_model("a", "elm") == good
 
     expect was_adopted(learn("a", "elm", Simulation { truth: cabin, days: 7 }))
-    expect is_close(current_model("a", "elm"), cabin) and current_model("a", "elm").version == 2
+    expect is_report_within(:five_percent_loose_lag, current_model("a", "elm"), cabin)
+      and current_model("a", "elm").version == 2
   })
 }
 
@@ -312,7 +321,11 @@ test "whatever fails during a fit, a confirmed model is kept" {
 
     after = send("b", request(3, "model", "elm").finish())
     if field(after, "reply") == "model" {
-      expect is_close(json.decode<protocol.ModelReport>(after), brick)
+      expect is_report_within(
+        :five_percent_loose_lag,
+        json.decode<protocol.ModelReport>(after),
+        brick,
+      )
     } else {
       expect field(after, "code") == "no_model" and not replies.contains("fitted")
     }
@@ -330,7 +343,7 @@ test "whatever fails during a second fit, the house has the old model or the con
 
     after = current_model("b", "elm")
     if after.version == 2 {
-      expect is_close(after, cabin)
+      expect is_report_within(:five_percent_loose_lag, after, cabin)
     } else {
       expect after == before and not replies.contains("fitted")
     }
@@ -368,12 +381,6 @@ fn home_on_timer(truth: Model, until: Int, timetable: Timetable = usual_timer) -
   home
 }
 
-fn is_within(share: F64, found: protocol.ModelReport, truth: Model) -> Bool {
-  (found.heat_loss / truth.heat_loss - 1.0).abs() < share
-    and (found.heater_strength / truth.heater_strength - 1.0).abs() < share
-    and (found.lag_minutes / truth.lag_minutes - 1.0).abs() < share
-}
-
 test "an exact model's error is near zero, at whatever hour the readings end" {
   set_time_limit(120s)
   with_server(() => {
@@ -387,7 +394,7 @@ test "a window that opens while the radiators are still warm doesn't count again
     aired = usual_timer.aired([Airing(10h + 30m, 30m, 0.6)])
     fitted = fit_since(0, home_on_timer(radiators, on_day(8, 10h + 5m), aired))
     expect fitted.at("held_back_error").float() < 0.03
-    expect is_within(0.05, current_model("a", "elm"), radiators)
+    expect is_report_within(:five_percent, current_model("a", "elm"), radiators)
   })
 }
 
@@ -424,14 +431,14 @@ const thick_slab = Model { heat_loss: 0.015, heater_strength: 0.7, lag_minutes: 
 
 test "a house is learned though its first reading comes just after the heater stops" {
   with_server(() => {
-    (truth, share, newest) = each(
-      (radiators, 0.05, on_day(9, 10h + 5m)),
-      (thick_slab, 0.1, on_day(9, 10h + 5m)),
-      (radiators, 0.05, on_day(8, 11h + 5m)),
+    (truth, allowed, newest) = each(
+      (radiators, Tolerance.five_percent, on_day(9, 10h + 5m)),
+      (thick_slab, Tolerance.ten_percent, on_day(9, 10h + 5m)),
+      (radiators, Tolerance.five_percent, on_day(8, 11h + 5m)),
     )
 
     fitted = fit_since(on_day(4, 10h + 5m), home_on_timer(truth, newest))
-    expect is_within(share, current_model("a", "elm"), truth)
+    expect is_report_within(allowed, current_model("a", "elm"), truth)
     expect fitted.at("held_back_error").float() < 0.03
   })
 }
@@ -454,7 +461,7 @@ test "a drafty house with a slow heater isn't taken for its twin" {
     var home = Home(0, outdoor: 4.0, swing: swing)
     home.follow(truth, usual_timer, on_day(7, 0h))
     _ = fit_since(each(0, on_day(2, 10h + 5m)), home)
-    expect is_within(0.05, current_model("a", "elm"), truth)
+    expect is_report_within(:five_percent, current_model("a", "elm"), truth)
   })
 }
 
@@ -475,8 +482,8 @@ test "any home that follows its model is learned, wherever its readings begin an
     // In steady weather, a house and its twin give the same readings, and the quicker heater wins.
     found = current_model("a", "elm")
     has_quicker_twin = swing == 0.0 and truth.heat_loss * truth.lag_minutes > 60.0
-    expect is_within(0.05, found, truth)
-      or (has_quicker_twin and is_within(0.05, found, twin_of(truth)))
+    expect is_report_within(:five_percent, found, truth)
+      or (has_quicker_twin and is_report_within(:five_percent, found, twin_of(truth)))
   })
 }
 
@@ -484,10 +491,10 @@ test "any home that follows its model is learned, wherever its readings begin an
 
 test "a house that's aired at the same time each day is learned as it is" {
   with_server(() => {
-    (truth, share, airing) = each(
-      (brick, 0.05, Airing(8h, 1h, 0.6)),
-      (brick, 0.05, Airing(12h, 3h, 0.1)),
-      (thick_slab, 0.1, Airing(9h, 30m, 0.6)),
+    (truth, allowed, airing) = each(
+      (brick, Tolerance.five_percent, Airing(8h, 1h, 0.6)),
+      (brick, Tolerance.five_percent, Airing(12h, 3h, 0.1)),
+      (thick_slab, Tolerance.ten_percent, Airing(9h, 30m, 0.6)),
     )
 
     var home = Home(0, outdoor: 4.0)
@@ -495,7 +502,7 @@ test "a house that's aired at the same time each day is learned as it is" {
     expect fit_since(0, home).at("reply").text() == "fitted"
 
     found = current_model("a", "elm")
-    expect is_within(share, found, truth) and found.held_back_error < 0.03
+    expect is_report_within(allowed, found, truth, error_under: 0.03)
   })
 }
 
@@ -503,13 +510,13 @@ test "a right model isn't lost when daily airing begins" {
   with_server(() => {
     var home = home_on_timer(brick, on_day(9, 0h))
     expect fit_since(0, home).at("held_back_error").float() < 0.03
-    expect is_within(0.05, current_model("a", "elm"), brick)
+    expect is_report_within(:five_percent, current_model("a", "elm"), brick)
 
     home.follow(brick, usual_timer.aired([Airing(12h, 3h, 0.1)]), on_day(29, 0h))
     expect fit_since(on_day(9, 5m), home).at("reply").text() == "fitted"
 
     found = current_model("a", "elm")
-    expect is_within(0.05, found, brick) and found.held_back_error < 0.03
+    expect is_report_within(:five_percent, found, brick, error_under: 0.03)
   })
 }
 
@@ -525,7 +532,7 @@ test "a drafty house isn't taken for an aired one" {
     expect minutes_set_aside(home_on_timer(drafty, on_day(9, 0h))) == 0
 
     found = current_model("a", "elm")
-    expect is_within(0.05, found, drafty) and found.held_back_error < 0.03
+    expect is_report_within(:five_percent, found, drafty, error_under: 0.03)
   })
 }
 
@@ -564,7 +571,7 @@ test "a right model isn't lost when the house is held at one temperature for two
     later = Simulation { ..held_at_20, first_day: 6, days: 62 }.settled_readings()
     for part in later.chunks(9_000) { _ = send("a", history(1, "elm", part)) }
     _ = send("a", fit(2, "elm"))
-    expect is_close(current_model("a", "elm"), brick)
+    expect is_report_within(:five_percent_loose_lag, current_model("a", "elm"), brick)
   })
 }
 
@@ -583,7 +590,7 @@ fn refit(home: Home) -> Text {
 fn learn_rightly(home: Home, truth: Model) -> protocol.ModelReport {
   expect was_adopted(refit(home))
   learned = current_model("a", "elm")
-  expect learned.version == 1 and is_right(learned, truth)
+  expect learned.version == 1 and is_report_within(:five_percent, learned, truth, error_under: 0.03)
   learned
 }
 
@@ -611,7 +618,8 @@ test "a house's model is only challenged on held-back days with two hours of hea
     home.follow(brick, Timetable([(6h, 6h + heating)]), on_day(11, 0h))
     reply = refit(home)
     if heating == 1h {
-      expect field(reply, "reply") == "fitted" and is_right(current_model("a", "elm"), brick)
+      expect field(reply, "reply") == "fitted"
+        and is_report_within(:five_percent, current_model("a", "elm"), brick, error_under: 0.03)
     } else {
       expect reply.contains(`"code":"too_little_heating"`)
       expect current_model("a", "elm") == before
@@ -642,7 +650,7 @@ test "a heater that has been halved doesn't pass for open windows, and can be le
     home.follow(brick, timer, on_day(19, 24h))
     _ = send("a", request(4, "forget", "elm").finish())
     expect fit_since(on_day(15, 0h), home).at("adopted").bool()
-    expect is_right(current_model("a", "elm"), brick)
+    expect is_report_within(:five_percent, current_model("a", "elm"), brick, error_under: 0.03)
   })
 }
 
@@ -868,10 +876,6 @@ fn with_switch_reports(minutes_per_reading: Int) -> List<SentReading> {
   readings
 }
 
-fn is_right(found: protocol.ModelReport, truth: Model) -> Bool {
-  is_within(0.05, found, truth) and found.held_back_error < 0.03
-}
-
 fn first_model(connection: Str, house: Str) -> protocol.ModelReport {
   expect was_adopted(last_line(send(connection, fit(2, house))))
   current_model(connection, house)
@@ -883,7 +887,7 @@ test "a reading just after each switch doesn't erase the heating before it" {
     readings = with_switch_reports(minutes_per_reading)
     expect readings.size == held + 8 * 4
     expect send("a", timed_history(1, "elm", readings)) == saved(1, held)
-    expect is_right(first_model("a", "elm"), brick)
+    expect is_report_within(:five_percent, first_model("a", "elm"), brick, error_under: 0.03)
   })
 }
 
@@ -1461,17 +1465,11 @@ fn upload(house: Str, readings: [SentReading], connection: Str = "a") {
   }
 }
 
-fn is_learned(found: protocol.ModelReport, truth: Model) -> Bool {
-  (found.heat_loss / truth.heat_loss - 1.0).abs() < 0.02
-    and (found.heater_strength / truth.heater_strength - 1.0).abs() < 0.02
-    and found.held_back_error < 0.03
-}
-
 // Waits until the evening, and sends and fits all its readings.
 fn Evening.learn(self, house: Str) {
   wait_until(@forecast[0].at)
   upload(house, @readings)
-  expect is_learned(first_model("a", house), @truth)
+  expect is_report_within(:two_percent_any_lag, first_model("a", house), @truth, error_under: 0.03)
 }
 
 // Asks for 21 degrees in nine hours.
@@ -1622,7 +1620,12 @@ test "three days of a stuck sensor don't cost a house its model, and their night
     evening.learn_fortnight("elm")
     upload("elm", evening.readings)
     _ = send("a", fit(2, "elm"))
-    expect is_learned(current_model("a", "elm"), turned_up)
+    expect is_report_within(
+      :two_percent_any_lag,
+      current_model("a", "elm"),
+      turned_up,
+      error_under: 0.03,
+    )
     expect starts_near(evening.ask("elm"), day_at(21, 5h + 59m))
 
     answer = evening.ask("elm", calibrate: true)
@@ -1802,7 +1805,12 @@ test "a switch in the same second as the timer's reading is counted, in whatever
     }
 
     upload("elm", second, connection: "b")
-    expect is_learned(first_model("b", "elm"), turned_up)
+    expect is_report_within(
+      :two_percent_any_lag,
+      first_model("b", "elm"),
+      turned_up,
+      error_under: 0.03,
+    )
     expect starts_near(evening.ask("elm", connection: "b"), day_at(15, 6h + 18m))
   })
 }
@@ -2034,7 +2042,9 @@ test "many houses share a connection, and each fit sees the history that was sen
 
     replies = in_order(order, () => last_replies("a", lines, lines.size))
     expect replies.map(reply => id_of(reply)).sorted() == List.filled_by(lines.size, id => id)
-    for i, truth in truths { expect is_close(current_model("a", "house-{i}"), truth) }
+    for i, truth in truths {
+      expect is_report_within(:five_percent_loose_lag, current_model("a", "house-{i}"), truth)
+    }
   })
 }
 

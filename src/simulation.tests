@@ -324,11 +324,3 @@ fn after_minute(
 
   (indoor, heat)
 }
-
-// Returns whether the loss and the strength are within a share of the truth, and the lag is within
-// 10% and two minutes.
-pub fn is_close(found: Model, truth: Model, share: F64 = 0.05) -> Bool {
-  (found.heat_loss / truth.heat_loss - 1.0).abs() < share
-    and (found.heater_strength / truth.heater_strength - 1.0).abs() < share
-    and (found.lag_minutes - truth.lag_minutes).abs() < 0.1 * truth.lag_minutes + 2.0
-}
