@@ -33,16 +33,22 @@ fn request(id: Int, call: Str, house: Str) -> json.Writer {
   json.object().put("id", id).put("call", call).put("house", house)
 }
 
-fn timed_history(id: Int, house: Str, readings: [SentReading]) -> Text {
+// A call that has nothing but its house.
+fn house_call(id: Int, call: Str, house: Str) -> Text { request(id, call, house).finish() }
+
+fn fit_call(id: Int, house: Str) -> Text { house_call(id, "fit", house) }
+
+fn history_call(id: Int, house: Str, readings: [SentReading]) -> Text {
   request(id, "history", house).put("readings", readings).finish()
 }
 
-fn history(id: Int, house: Str, readings: [MinuteReading]) -> Text {
-  timed_history(id, house, as_sent(readings))
-}
-
-fn mild_readings(minutes: [Int]) -> List<MinuteReading> {
-  minutes.map(minute => MinuteReading { minute, indoor: 20.0, outdoor: 15.0, heater: 0.0 })
+fn mild_readings(minutes: [Int]) -> List<SentReading> {
+  minutes.map(minute => SentReading {
+    at: units.start_of(minute),
+    indoor: 20.0,
+    outdoor: 15.0,
+    heater: 0.0,
+  })
 }
 
 fn saved(id: Int, count: Int) -> Text {
@@ -51,20 +57,38 @@ fn saved(id: Int, count: Int) -> Text {
 
 fn field(reply: Str, name: Str) -> Text { json.parse(reply).at(name).text() }
 
-fn fit(id: Int, house: Str) -> Text { request(id, "fit", house).finish() }
+fn number(reply: Str, name: Str) -> F64 { json.parse(reply).at(name).float() }
 
 fn last_line(replies: Str) -> Text { replies.lines().last() else "" }
 
-// Sends a simulated house's readings and fits them. Returns the fit's last reply.
-fn learn(connection: Str, house: Str, simulated: Simulation) -> Text {
-  expect field(send(connection, history(1, house, simulated.readings())), "reply") == "saved"
-  last_line(send(connection, fit(2, house)))
-}
-
 fn was_adopted(fitted: Str) -> Bool { json.parse(fitted).at("adopted").bool() }
 
-fn current_model(connection: Str, house: Str) -> protocol.ModelReport {
-  json.decode<protocol.ModelReport>(send(connection, request(3, "model", house).finish()))
+fn wait_until(time: Moment) {
+  if time > Clock.now() { scenarios.wait(time - Clock.now()) }
+}
+
+// Waits until the newest of the readings has been taken, and has them all saved.
+fn upload(house: Str, readings: [SentReading], connection: Str = "a") {
+  if readings.map(reading => reading.at).max() is some(newest) { wait_until(newest) }
+  for part in readings.chunks(9_000) {  // Many more would make a line too long.
+    expect field(send(connection, history_call(1, house, part)), "reply") == "saved"
+  }
+}
+
+// Returns the fit's last reply.
+fn fit(house: Str, connection: Str = "a") -> Text {
+  last_line(send(connection, fit_call(2, house)))
+}
+
+fn model_of(house: Str, connection: Str = "a") -> protocol.ModelReport {
+  json.decode<protocol.ModelReport>(send(connection, house_call(3, "model", house)))
+}
+
+// Uploads and fits the readings, and returns the new model, which has to be adopted.
+fn learn(house: Str, readings: [SentReading], connection: Str = "a") -> protocol.ModelReport {
+  upload(house, readings, connection)
+  expect was_adopted(fit(house, connection))
+  model_of(house, connection)
 }
 
 fn model_in(report: protocol.ModelReport) -> Model {
@@ -97,19 +121,19 @@ const small_house = Simulation { days: 5, minutes_per_reading: 30 }
 
 test "confirmed readings survive a power failure, and sending one twice is harmless" {
   with_server(() => {
-    expect send("before", history(1, "elm", mild_readings([0, 5]))) == saved(1, 2)
+    expect send("before", history_call(1, "elm", mild_readings([0, 5]))) == saved(1, 2)
     power_loss()
     start([])
-    expect send("after", history(2, "elm", mild_readings([5, 10]))) == saved(2, 3)
+    expect send("after", history_call(2, "elm", mild_readings([5, 10]))) == saved(2, 3)
   })
 }
 
 test "whatever fails, a history is saved whole or not at all, and a confirmed one is kept" {
   with_server(() => {
-    expect send("writer", history(1, "elm", mild_readings([0]))) == saved(1, 1)
-    reply = simulate(() => send("writer", history(2, "elm", mild_readings([5, 5000]))))
+    expect send("writer", history_call(1, "elm", mild_readings([0]))) == saved(1, 1)
+    reply = simulate(() => send("writer", history_call(2, "elm", mild_readings([5, 5000]))))
 
-    held = send("reader", history(3, "elm", []))
+    held = send("reader", history_call(3, "elm", []))
     expect held == saved(3, 3) or (held == saved(3, 1) and reply != saved(2, 3))
 
     // A gateway that's told that nothing has changed may rely on that.
@@ -120,26 +144,26 @@ test "whatever fails, a history is saved whole or not at all, and a confirmed on
 test "a full disk is reported, and changes nothing" {
   with_server(() => {
     set_disk_fault(:full)
-    expect field(send("a", history(1, "elm", mild_readings([0]))), "code") == "not_saved"
+    expect field(send("a", history_call(1, "elm", mild_readings([0]))), "code") == "not_saved"
     set_disk_fault(:ok)
-    expect send("a", history(2, "elm", mild_readings([5]))) == saved(2, 1)
+    expect send("a", history_call(2, "elm", mild_readings([5]))) == saved(2, 1)
   })
 }
 
 test "a write whose sync fails is neither confirmed nor ruled out, and can be sent again" {
   with_server(() => {
-    upload = history(1, "elm", mild_readings([0]))
+    line = history_call(1, "elm", mild_readings([0]))
     set_disk_fault(:error)
-    expect field(send("a", upload), "code") == "maybe_saved"
+    expect field(send("a", line), "code") == "maybe_saved"
     set_disk_fault(:ok)
     scenarios.wait(10s)
-    expect send("a", upload) == saved(1, 1)
+    expect send("a", line) == saved(1, 1)
   })
 }
 
 test "a bad request is explained, and the connection stays open" {
   with_server(() => {
-    good = history(7, "elm", mild_readings([0]))
+    good = history_call(7, "elm", mild_readings([0]))
     bad = each(
       good.replace(`"indoor":20`, `"indoor":-127`),
       good.replace(`"indoor":20`, `"indoor":1e999`),
@@ -156,24 +180,28 @@ test "a bad request is explained, and the connection stays open" {
 test "one house's NaN doesn't cost the other houses their uploads or their connection" {
   with_server(() => {
     set_disk_fault(:slow(100ms))
-    upload = history(2, "ash", mild_readings([0]))
-    broken = upload.replace(`"indoor":20`, "\"indoor\":{each("NaN", "Infinity", "-Infinity")}")
-    lines = [history(1, "elm", mild_readings([0])), broken, history(3, "oak", mild_readings([0]))]
+    line = history_call(2, "ash", mild_readings([0]))
+    broken = line.replace(`"indoor":20`, "\"indoor\":{each("NaN", "Infinity", "-Infinity")}")
+    lines = [
+      history_call(1, "elm", mild_readings([0])),
+      broken,
+      history_call(3, "oak", mild_readings([0])),
+    ]
 
     replies = last_replies("gateway", lines, 3)
     expect replies[0].starts_with(`{"reply":"error","id":2,"code":"bad_request"`)
     expect replies[1..] == [saved(1, 1), saved(3, 1)]
-    expect field(send("gateway", fit(4, "ash")), "code") == "unknown_house"
+    expect field(send("gateway", fit_call(4, "ash")), "code") == "unknown_house"
   })
 }
 
 test "a line that has no id or is too long closes the connection, and later lines aren't run" {
   with_server(() => {
     first = each("HELLO", "\{}", "[".repeat((1 << 20) + 1))
-    reply = write_bytes("stranger", "{first}\n{history(1, "elm", mild_readings([0]))}\n", 1s)
+    reply = write_bytes("stranger", "{first}\n{history_call(1, "elm", mild_readings([0]))}\n", 1s)
     expect field(reply.bytes().utf8_lossy(), "code") == "bad_request"
     expect reply.is_closed()
-    expect send("a", history(2, "elm", [])) == saved(2, 0)
+    expect send("a", history_call(2, "elm", [])) == saved(2, 0)
   })
 }
 
@@ -183,25 +211,25 @@ test "one reading from the future refuses its whole request, and doesn't make a 
     times = [day_at(20, 21h + 59m), day_at(20, 22h + 10m)]
     readings = mild_readings(times.map(at => units.minute_of(at)))
     for house in ["elm", "oak"] {
-      expect field(send("a", history(1, house, readings)), "code") == "future_reading"
+      expect field(send("a", history_call(1, house, readings)), "code") == "future_reading"
     }
 
-    expect send("a", history(2, "elm", [])) == saved(2, 5737)
-    expect field(send("a", request(3, "model", "oak").finish()), "code") == "unknown_house"
+    expect send("a", history_call(2, "elm", [])) == saved(2, 5737)
+    expect field(send("a", house_call(3, "model", "oak")), "code") == "unknown_house"
   })
 }
 
 test "a house's name may have 128 bytes, and no more" {
   with_server(() => {
     (letter, most) = each(("a", 128), ("é", 64))
-    expect send("a", history(1, letter.repeat(most), [])) == saved(1, 0)
-    expect field(send("a", history(2, letter.repeat(most + 1), [])), "code") == "bad_request"
+    expect send("a", history_call(1, letter.repeat(most), [])) == saved(1, 0)
+    expect field(send("a", history_call(2, letter.repeat(most + 1), [])), "code") == "bad_request"
   })
 }
 
 test "a shutdown doesn't wait for an idle client" {
   with_server(() => {
-    expect send("a", history(1, "elm", [])) == saved(1, 0)
+    expect send("a", history_call(1, "elm", [])) == saved(1, 0)
     since = checkpoint()
     send_sigterm()
     expect since.exit_codes() == [0]
@@ -213,14 +241,14 @@ test "a shutdown doesn't wait for an idle client" {
 
 test "a fit reports each round, and then its error on the held-back days" {
   with_server(() => {
-    _ = send("a", history(1, "elm", Simulation { airing_minutes: 30 }.readings()))
-    replies = send("a", fit(2, "elm")).lines().map(line => json.parse(line))
+    upload("elm", Simulation { airing_minutes: 30 }.sent())
+    replies = send("a", fit_call(2, "elm")).lines().map(line => json.parse(line))
     expect replies.size == 5 and replies.all(reply => reply.at("id").int() == 2)
     expect replies[..4].map(reply => reply.at("round").int()) == [1, 2, 3, 4]
     expect replies[3].at("minutes_set_aside").int() >= 4 * 30
     expect replies[3].at("training_error").float() < replies[0].at("training_error").float()
     expect replies[4].at("adopted").bool() and 0.05 < replies[4].at("held_back_error").float() < 0.1
-    expect is_report_within(:five_percent_loose_lag, current_model("a", "elm"), brick)
+    expect is_report_within(:five_percent_loose_lag, model_of("elm"), brick)
   })
 }
 
@@ -228,11 +256,11 @@ test "the held-back days judge a model, and have no part in fitting it" {
   with_server(() => {
     readings = Simulation {}.readings()
     shaky = Simulation { noise: 0.3 }.readings().last_items(2 * 144 + 1)
-    _ = send("a", history(1, "steady", readings))
-    _ = send("a", history(2, "shaky", readings + shaky))
-    for house in ["steady", "shaky"] { _ = send("a", fit(3, house)) }
+    upload("steady", as_sent(readings))
+    upload("shaky", as_sent(readings + shaky))
+    for house in ["steady", "shaky"] { _ = fit(house) }
 
-    (first, second) = (current_model("a", "steady"), current_model("a", "shaky"))
+    (first, second) = (model_of("steady"), model_of("shaky"))
     expect second.held_back_error > 3.0 * first.held_back_error
     expect protocol.ModelReport { ..second, held_back_error: first.held_back_error } == first
   })
@@ -240,20 +268,19 @@ test "the held-back days judge a model, and have no part in fitting it" {
 
 test "a fit on bad readings is turned down, and one on a changed house is adopted" {
   with_server(() => {
-    expect was_adopted(learn("a", "elm", Simulation {}))
-    good = current_model("a", "elm")
-    expect not was_adopted(last_line(send("a", fit(2, "elm"))))
+    good = learn("elm", Simulation {}.sent())
+    expect not was_adopted(fit("elm"))
 
     // Another house's readings replace the older days by mistake.
-    turned_down = json.parse(learn("a", "elm", Simulation { truth: cabin, days: 3 }))
-    expect not turned_down.at("adopted").bool()
-    expect turned_down.at("previous_held_back_error").float() == good.held_back_error
-    expect turned_down.at("held_back_error").float() > good.held_back_error
-    expect current_model("a", "elm") == good
+    upload("elm", Simulation { truth: cabin, days: 3 }.sent())
+    turned_down = fit("elm")
+    expect not was_adopted(turned_down)
+    expect number(turned_down, "previous_held_back_error") == good.held_back_error
+    expect number(turned_down, "held_back_error") > good.held_back_error
+    expect model_of("elm") == good
 
-    expect was_adopted(learn("a", "elm", Simulation { truth: cabin, days: 7 }))
-    expect is_report_within(:five_percent_loose_lag, current_model("a", "elm"), cabin)
-      and current_model("a", "elm").version == 2
+    changed = learn("elm", Simulation { truth: cabin, days: 7 }.sent())
+    expect is_report_within(:five_percent_loose_lag, changed, cabin) and changed.version == 2
   })
 }
 
@@ -261,65 +288,65 @@ const turned_up = Model { ..brick, heater_strength: 4.0 }
 
 // Fits a house after a week, and again after three weeks with its boiler turned up and two days as
 // `lately`. Returns the second fit's last reply.
-fn refit_after_boiler_change(lately: Model, is_aired: Bool) -> json.Doc {
+fn refit_after_boiler_change(lately: Model, is_aired: Bool) -> Text {
   var home = Home(0, outdoor: 11.0)
   timetable = Timetable([(6h, 9h)]).aired([Airing(15h, if is_aired { 30m } else { 0m }, 0.6)])
   home.follow(Model { ..brick, heat_loss: 0.055 }, timetable, on_day(8, 0h))
   first_week = home.readings.size
-  _ = send("a", history(1, "elm", home.readings))
-  expect was_adopted(last_line(send("a", fit(2, "elm"))))
+  _ = learn("elm", home.sent())
 
   home.follow(turned_up, timetable, on_day(29, 0h))
   home.follow(lately, timetable, on_day(31, 0h))
-  expect send("a", history(3, "elm", home.readings[first_week..])) == saved(3, 30 * 288 + 1)
-  json.parse(last_line(send("a", fit(4, "elm"))))
+  expect send("a", history_call(3, "elm", home.sent()[first_week..])) == saved(3, 30 * 288 + 1)
+  fit("elm")
 }
 
 test "a model that overrates the heater doesn't win by taking its misses for open windows" {
   with_server(() => {
     fitted = refit_after_boiler_change(brick, is_aired: each(false, true))
-    expect not fitted.at("adopted").bool()
-    expect fitted.at("held_back_error").float() > 0.5
-    expect fitted.at("previous_held_back_error").float() < 0.1
-    expect current_model("a", "elm").version == 1
+    expect not was_adopted(fitted)
+    expect number(fitted, "held_back_error") > 0.5
+    expect number(fitted, "previous_held_back_error") < 0.1
+    expect model_of("elm").version == 1
   })
 }
 
 test "a boiler that stays turned up is learned, though the house is aired every day" {
   with_server(() => {
     fitted = refit_after_boiler_change(turned_up, is_aired: true)
-    expect fitted.at("adopted").bool() and fitted.at("held_back_error").float() < 0.1
+    expect was_adopted(fitted) and number(fitted, "held_back_error") < 0.1
 
-    adopted = current_model("a", "elm")
+    adopted = model_of("elm")
     expect adopted.version == 2 and 3.8 < adopted.heater_strength < 4.2
   })
 }
 
 test "a fit says what it lacks" {
   with_server(() => {
-    expect field(send("a", fit(1, "elm")), "code") == "unknown_house"
-    expect field(learn("a", "elm", Simulation { days: 3 }), "code") == "too_little_history"
-    expect field(learn("a", "elm", Simulation { has_heating: false }), "code")
-      == "too_little_heating"
-    expect field(send("a", request(1, "model", "elm").finish()), "code") == "no_model"
+    expect field(send("a", fit_call(1, "elm")), "code") == "unknown_house"
+    upload("elm", Simulation { days: 3 }.sent())
+    expect field(fit("elm"), "code") == "too_little_history"
+    upload("elm", Simulation { has_heating: false }.sent())
+    expect field(fit("elm"), "code") == "too_little_heating"
+    expect field(send("a", house_call(1, "model", "elm")), "code") == "no_model"
   })
 }
 
 test "when several clients fit one house at once, just one model is adopted" (order: u16) {
   with_server(() => {
-    _ = send("a", history(1, "elm", small_house.readings()))
-    replies = in_order(order, () => tasks.map_index(3, i => send("client-{i}", fit(i, "elm"))))
+    upload("elm", small_house.sent())
+    replies = in_order(order, () => tasks.map_index(3, i => send("client-{i}", fit_call(i, "elm"))))
     expect replies.count(reply => was_adopted(last_line(reply))) == 1
-    expect current_model("a", "elm").version == 1
+    expect model_of("elm").version == 1
   })
 }
 
 test "whatever fails during a fit, a confirmed model is kept" {
   with_server(() => {
-    _ = send("a", history(1, "elm", small_house.readings()))
-    replies = simulate(() => send("a", fit(2, "elm")))
+    upload("elm", small_house.sent())
+    replies = simulate(() => send("a", fit_call(2, "elm")))
 
-    after = send("b", request(3, "model", "elm").finish())
+    after = send("b", house_call(3, "model", "elm"))
     if field(after, "reply") == "model" {
       expect is_report_within(
         :five_percent_loose_lag,
@@ -335,13 +362,11 @@ test "whatever fails during a fit, a confirmed model is kept" {
 test "whatever fails during a second fit, the house has the old model or the confirmed new one" {
   with_server(() => {
     // Barely over four days, so that there's time to try every fault.
-    _ = send("a", history(1, "elm", small_house.readings()[..196]))
-    expect was_adopted(last_line(send("a", fit(2, "elm"))))
-    before = current_model("a", "elm")
-    _ = send("a", history(1, "elm", Simulation { ..small_house, truth: cabin }.readings()[..196]))
-    replies = simulate(() => send("a", fit(2, "elm")))
+    before = learn("elm", small_house.sent()[..196])
+    upload("elm", Simulation { ..small_house, truth: cabin }.sent()[..196])
+    replies = simulate(() => send("a", fit_call(2, "elm")))
 
-    after = current_model("b", "elm")
+    after = model_of("elm", connection: "b")
     if after.version == 2 {
       expect is_report_within(:five_percent_loose_lag, after, cabin)
     } else {
@@ -354,26 +379,19 @@ test "after a power failure, a house has the same model, the same start and the 
   with_server(() => {
     learn_slab(:last_ten_hours)
     question = night_call(indoor: 22.0, target: 21.0, heater: 0.0, wake: this_minute() + 8h)
-    (model, answer) = (current_model("a", "elm"), send("a", question))
-    refit = send("a", fit(2, "elm"))
+    (model, answer) = (model_of("elm"), send("a", question))
+    refit = send("a", fit_call(2, "elm"))
 
     power_loss()
     start([])
-    expect current_model("b", "elm") == model and send("b", question) == answer
+    expect model_of("elm", connection: "b") == model and send("b", question) == answer
 
     // A fit's errors depend on every reading.
-    expect send("b", fit(2, "elm")) == refit
+    expect send("b", fit_call(2, "elm")) == refit
   })
 }
 
 // ## Where a history begins and ends
-
-// Sends and fits the readings from a minute on. Returns the fit's last reply.
-fn fit_since(oldest: Int, home: Home) -> json.Doc {
-  readings = home.readings.filter(reading => reading.minute >= oldest)
-  expect field(send("a", history(1, "elm", readings)), "reply") == "saved"
-  json.parse(last_line(send("a", fit(2, "elm"))))
-}
 
 fn home_on_timer(truth: Model, until: Int, timetable: Timetable = usual_timer) -> Home {
   var home = Home(0, outdoor: 4.0)
@@ -384,46 +402,49 @@ fn home_on_timer(truth: Model, until: Int, timetable: Timetable = usual_timer) -
 test "an exact model's error is near zero, at whatever hour the readings end" {
   set_time_limit(120s)
   with_server(() => {
-    fitted = fit_since(0, home_on_timer(radiators, on_day(8, 1h * each(0..24) + each(0m, 5m))))
-    expect fitted.at("adopted").bool() and fitted.at("held_back_error").float() < 0.03
+    upload("elm", home_on_timer(radiators, on_day(8, 1h * each(0..24) + each(0m, 5m))).sent())
+    fitted = fit("elm")
+    expect was_adopted(fitted) and number(fitted, "held_back_error") < 0.03
   })
 }
 
 test "a window that opens while the radiators are still warm doesn't count against a model" {
   with_server(() => {
     aired = usual_timer.aired([Airing(10h + 30m, 30m, 0.6)])
-    fitted = fit_since(0, home_on_timer(radiators, on_day(8, 10h + 5m), aired))
-    expect fitted.at("held_back_error").float() < 0.03
-    expect is_report_within(:five_percent, current_model("a", "elm"), radiators)
+    upload("elm", home_on_timer(radiators, on_day(8, 10h + 5m), aired).sent())
+    fitted = fit("elm")
+    expect number(fitted, "held_back_error") < 0.03
+    expect is_report_within(:five_percent, model_of("elm"), radiators)
   })
 }
 
 // Fits a house after a week as `first`, and again after three weeks as `second` and a few days as
 // `radiators`, five minutes after its heater stopped. Returns the second fit's last reply.
-fn refit_as_heater_stops(first: Model, second: Model) -> json.Doc {
+fn refit_as_heater_stops(first: Model, second: Model) -> Text {
   var home = home_on_timer(first, on_day(8, 0h))
-  expect fit_since(0, home).at("adopted").bool()
+  _ = learn("elm", home.sent())
 
   home.follow(second, usual_timer, on_day(29, 0h))
   home.follow(radiators, usual_timer, on_day(31, 10h + 5m))
-  fit_since(on_day(8, 5m), home)
+  upload("elm", home.sent(since: on_day(8, 5m)))
+  fit("elm")
 }
 
 test "a worse model doesn't win because the held-back days begin as the heater stops" {
   with_server(() => {
     fitted = refit_as_heater_stops(radiators, Model { ..radiators, heat_loss: 0.09 })
-    expect not fitted.at("adopted").bool() and current_model("a", "elm").version == 1
-    expect fitted.at("held_back_error").float() > 0.2
-    expect fitted.at("previous_held_back_error").float() < 0.03
+    expect not was_adopted(fitted) and model_of("elm").version == 1
+    expect number(fitted, "held_back_error") > 0.2
+    expect number(fitted, "previous_held_back_error") < 0.03
   })
 }
 
 test "a better model doesn't lose because the held-back days begin as the heater stops" {
   with_server(() => {
     fitted = refit_as_heater_stops(Model { ..radiators, heat_loss: 0.095 }, radiators)
-    expect fitted.at("adopted").bool() and current_model("a", "elm").version == 2
-    expect fitted.at("held_back_error").float() < 0.1
-    expect fitted.at("previous_held_back_error").float() > 0.12
+    expect was_adopted(fitted) and model_of("elm").version == 2
+    expect number(fitted, "held_back_error") < 0.1
+    expect number(fitted, "previous_held_back_error") > 0.12
   })
 }
 
@@ -437,9 +458,10 @@ test "a house is learned though its first reading comes just after the heater st
       (radiators, Tolerance.five_percent, on_day(8, 11h + 5m)),
     )
 
-    fitted = fit_since(on_day(4, 10h + 5m), home_on_timer(truth, newest))
-    expect is_report_within(allowed, current_model("a", "elm"), truth)
-    expect fitted.at("held_back_error").float() < 0.03
+    upload("elm", home_on_timer(truth, newest).sent(since: on_day(4, 10h + 5m)))
+    fitted = fit("elm")
+    expect is_report_within(allowed, model_of("elm"), truth)
+    expect number(fitted, "held_back_error") < 0.03
   })
 }
 
@@ -460,8 +482,9 @@ test "a drafty house with a slow heater isn't taken for its twin" {
     (truth, swing) = each((usual, 0.0), (usual, 4.0), (twin_of(usual), 4.0))
     var home = Home(0, outdoor: 4.0, swing: swing)
     home.follow(truth, usual_timer, on_day(7, 0h))
-    _ = fit_since(each(0, on_day(2, 10h + 5m)), home)
-    expect is_report_within(:five_percent, current_model("a", "elm"), truth)
+    upload("elm", home.sent(since: each(0, on_day(2, 10h + 5m))))
+    _ = fit("elm")
+    expect is_report_within(:five_percent, model_of("elm"), truth)
   })
 }
 
@@ -476,11 +499,12 @@ test "any home that follows its model is learned, wherever its readings begin an
     oldest = 1440 + 5 * rng.below(288)
     home.run_at_random(truth, oldest + 4 * 1440 + 5 + each(0, 5 * rng.below(288)), edit rng)
 
-    fitted = fit_since(oldest, home)
-    expect fitted.at("held_back_error").float() < 0.03
+    upload("elm", home.sent(since: oldest))
+    fitted = fit("elm")
+    expect number(fitted, "held_back_error") < 0.03
 
     // In steady weather, a house and its twin give the same readings, and the quicker heater wins.
-    found = current_model("a", "elm")
+    found = model_of("elm")
     has_quicker_twin = swing == 0.0 and truth.heat_loss * truth.lag_minutes > 60.0
     expect is_report_within(:five_percent, found, truth)
       or (has_quicker_twin and is_report_within(:five_percent, found, twin_of(truth)))
@@ -499,9 +523,10 @@ test "a house that's aired at the same time each day is learned as it is" {
 
     var home = Home(0, outdoor: 4.0)
     home.follow(truth, usual_timer.aired([airing]), on_day(9, 0h))
-    expect fit_since(0, home).at("reply").text() == "fitted"
+    upload("elm", home.sent())
+    expect field(fit("elm"), "reply") == "fitted"
 
-    found = current_model("a", "elm")
+    found = model_of("elm")
     expect is_report_within(allowed, found, truth, error_under: 0.03)
   })
 }
@@ -509,21 +534,23 @@ test "a house that's aired at the same time each day is learned as it is" {
 test "a right model isn't lost when daily airing begins" {
   with_server(() => {
     var home = home_on_timer(brick, on_day(9, 0h))
-    expect fit_since(0, home).at("held_back_error").float() < 0.03
-    expect is_report_within(:five_percent, current_model("a", "elm"), brick)
+    upload("elm", home.sent())
+    expect number(fit("elm"), "held_back_error") < 0.03
+    expect is_report_within(:five_percent, model_of("elm"), brick)
 
     home.follow(brick, usual_timer.aired([Airing(12h, 3h, 0.1)]), on_day(29, 0h))
-    expect fit_since(on_day(9, 5m), home).at("reply").text() == "fitted"
+    upload("elm", home.sent(since: on_day(9, 5m)))
+    expect field(fit("elm"), "reply") == "fitted"
 
-    found = current_model("a", "elm")
+    found = model_of("elm")
     expect is_report_within(:five_percent, found, brick, error_under: 0.03)
   })
 }
 
 // Fits all of a home's readings, and returns how many minutes the last round set aside.
 fn minutes_set_aside(home: Home) -> Int {
-  _ = send("a", history(1, "elm", home.readings))
-  json.parse(send("a", fit(2, "elm")).lines()[3]).at("minutes_set_aside").int()
+  upload("elm", home.sent())
+  json.parse(send("a", fit_call(2, "elm")).lines()[3]).at("minutes_set_aside").int()
 }
 
 test "a drafty house isn't taken for an aired one" {
@@ -531,7 +558,7 @@ test "a drafty house isn't taken for an aired one" {
     drafty = Model { heat_loss: 0.15, heater_strength: 5.0, lag_minutes: 25.0 }
     expect minutes_set_aside(home_on_timer(drafty, on_day(9, 0h))) == 0
 
-    found = current_model("a", "elm")
+    found = model_of("elm")
     expect is_report_within(:five_percent, found, drafty, error_under: 0.03)
   })
 }
@@ -557,72 +584,58 @@ test "a house that's held at one temperature, or whose heater never stops, isn't
   with_server(() => {
     underheated = Model { heat_loss: 0.07, heater_strength: 0.8, lag_minutes: 150.0 }
     house = Simulation { ..held_at_20, truth: each(brick, underheated) }
-    _ = send("a", history(1, "elm", house.settled_readings()))
-    expect last_line(send("a", fit(2, "elm"))).contains(`"code":"too_steady"`)
+    upload("elm", as_sent(house.settled_readings()))
+    expect fit("elm").contains(`"code":"too_steady"`)
     expect field(send("a", start_call(3, "elm", 17.0, Clock.now() + 10h)), "code") == "no_model"
   })
 }
 
 test "a right model isn't lost when the house is held at one temperature for two months" {
   with_server(() => {
-    expect was_adopted(learn("a", "elm", Simulation {}))
+    _ = learn("elm", Simulation {}.sent())
 
-    // It takes two requests to carry this many readings.
     later = Simulation { ..held_at_20, first_day: 6, days: 62 }.settled_readings()
-    for part in later.chunks(9_000) { _ = send("a", history(1, "elm", part)) }
-    _ = send("a", fit(2, "elm"))
-    expect is_report_within(:five_percent_loose_lag, current_model("a", "elm"), brick)
+    upload("elm", as_sent(later))
+    _ = fit("elm")
+    expect is_report_within(:five_percent_loose_lag, model_of("elm"), brick)
   })
 }
 
 // ## Held-back days that hardly test the heater
 
-// Sends and fits all of a home's readings. Returns the fit's last reply.
-fn refit(home: Home) -> Text {
-  for part in home.readings.chunks(9_000) {
-    expect field(send("a", history(1, "elm", part)), "reply") == "saved"
-  }
-
-  last_line(send("a", fit(2, "elm")))
-}
-
-// Fits a new house, and returns its model, which has to be right.
-fn learn_rightly(home: Home, truth: Model) -> protocol.ModelReport {
-  expect was_adopted(refit(home))
-  learned = current_model("a", "elm")
-  expect learned.version == 1 and is_report_within(:five_percent, learned, truth, error_under: 0.03)
-  learned
-}
-
 test "a summer's fit doesn't replace a good model" {
   with_server(() => {
     var home = home_on_timer(brick, on_day(9, 0h))
-    before = learn_rightly(home, brick)
+    before = learn("elm", home.sent())
+    expect before.version == 1 and is_report_within(:five_percent, before, brick, error_under: 0.03)
 
     home.change_weather(outdoor: 17.0, sun: 0.5)
     home.follow(brick, unheated, on_day(20, 0h))
     home.follow(brick, Timetable([(6h, 7h)]), on_day(24, 0h))
     home.follow(brick, unheated, on_day(71, 0h))
 
-    expect refit(home).contains(`"code":"too_little_heating"`)
-    expect current_model("a", "elm") == before
+    upload("elm", home.sent())
+    expect fit("elm").contains(`"code":"too_little_heating"`)
+    expect model_of("elm") == before
   })
 }
 
 test "a house's model is only challenged on held-back days with two hours of heating" {
   with_server(() => {
     var home = home_on_timer(brick, on_day(9, 0h))
-    before = learn_rightly(home, brick)
+    before = learn("elm", home.sent())
+    expect before.version == 1 and is_report_within(:five_percent, before, brick, error_under: 0.03)
 
     heating = each(55m, 1h)
     home.follow(brick, Timetable([(6h, 6h + heating)]), on_day(11, 0h))
-    reply = refit(home)
+    upload("elm", home.sent())
+    reply = fit("elm")
     if heating == 1h {
       expect field(reply, "reply") == "fitted"
-        and is_report_within(:five_percent, current_model("a", "elm"), brick, error_under: 0.03)
+        and is_report_within(:five_percent, model_of("elm"), brick, error_under: 0.03)
     } else {
       expect reply.contains(`"code":"too_little_heating"`)
-      expect current_model("a", "elm") == before
+      expect model_of("elm") == before
     }
   })
 }
@@ -631,7 +644,8 @@ test "a first model needs no heating in its held-back days" {
   with_server(() => {
     var home = home_on_timer(brick, on_day(9, 0h))
     home.follow(brick, unheated, on_day(11, 0h))
-    _ = learn_rightly(home, brick)
+    first = learn("elm", home.sent())
+    expect first.version == 1 and is_report_within(:five_percent, first, brick, error_under: 0.03)
   })
 }
 
@@ -640,17 +654,20 @@ test "a heater that has been halved doesn't pass for open windows, and can be le
     var home = Home(0, outdoor: 9.0)
     timer = Timetable([(6h, 8h), (17h, 19h)])
     home.follow(turned_up, timer, on_day(14, 24h))
-    before = learn_rightly(home, turned_up)
+    before = learn("elm", home.sent())
+    expect before.version == 1
+      and is_report_within(:five_percent, before, turned_up, error_under: 0.03)
 
     home.follow(brick, timer, on_day(18, 24h))
-    expect refit(home).contains(`"code":"heating_unexplained"`)
-    expect current_model("a", "elm") == before
+    upload("elm", home.sent())
+    expect fit("elm").contains(`"code":"heating_unexplained"`)
+    expect model_of("elm") == before
 
     // This is README.md's remedy.
     home.follow(brick, timer, on_day(19, 24h))
-    _ = send("a", request(4, "forget", "elm").finish())
-    expect fit_since(on_day(15, 0h), home).at("adopted").bool()
-    expect is_report_within(:five_percent, current_model("a", "elm"), brick, error_under: 0.03)
+    _ = send("a", house_call(4, "forget", "elm"))
+    afresh = learn("elm", home.sent(since: on_day(15, 0h)))
+    expect is_report_within(:five_percent, afresh, brick, error_under: 0.03)
   })
 }
 
@@ -673,7 +690,7 @@ test "a real house that starts when it's told to is warm when people wake" {
   with_server(() => {
     truth = each(brick, cabin, simulation.underfloor)
     minutes_per_reading = each(2, 10)
-    _ = learn("a", "elm", Simulation { truth, minutes_per_reading, airing_minutes: 30 })
+    _ = learn("elm", Simulation { truth, minutes_per_reading, airing_minutes: 30 }.sent())
     now = Clock.now()
     wake = (now + 10h).round_down(1m)
     answer = send("a", start_call(5, "elm", 19.0, wake))
@@ -682,7 +699,7 @@ test "a real house that starts when it's told to is warm when people wake" {
     begin = start_in(answer)
     expect begin > now and begin.round_down(1m) == begin
     reached = simulation.after_night(truth, 19.0, 2.0, off: begin - now, on: wake - begin)
-    expected = json.parse(answer).at("expected").float()
+    expected = number(answer, "expected")
     expect 20.0 <= expected < 20.1
 
     // Fewer readings leave more noise in the fit, and blur the heater's timing.
@@ -692,7 +709,7 @@ test "a real house that starts when it's told to is warm when people wake" {
 
 test "a house that can't be warm in time is told by how much" {
   with_server(() => {
-    _ = learn("a", "elm", Simulation {})
+    _ = learn("elm", Simulation {}.sent())
     now = Clock.now()
     wake = (now + 1h).round_down(1m)
     answer = send("a", start_call(5, "elm", 14.0, wake))
@@ -701,15 +718,14 @@ test "a house that can't be warm in time is told by how much" {
     begin = start_in(answer)
     expect now < begin <= now + 62s
     reached = simulation.after_night(brick, 14.0, 2.0, off: begin - now, on: wake - begin)
-    expect (json.parse(answer).at("shortfall").float() - (20.0 - reached)).abs() < 0.05
-    expect (json.parse(answer).at("expected").float() - reached).abs() < 0.05
+    expect (number(answer, "shortfall") - (20.0 - reached)).abs() < 0.05
+    expect (number(answer, "expected") - reached).abs() < 0.05
   })
 }
 
 test "a start and a shortfall allow for a frost that sets in or lifts during the night" {
   with_server(() => {
-    _ = learn("a", "elm", Simulation { ..small_house, truth: cabin })
-    truth = model_in(current_model("a", "elm"))
+    truth = model_in(learn("elm", Simulation { ..small_house, truth: cabin }.sent()))
 
     now = this_minute()
     setting_in: List<units.Celsius> = [10.0, 10.0, 8.0, 4.0, -2.0, -6.0, -8.0]
@@ -725,20 +741,20 @@ test "a start and a shortfall allow for a frost that sets in or lifts during the
     answer = send("a", call.finish())
     expect field(answer, "outcome") == outcome
     reached = weather.indoor_at(wake, truth, 19.0, now, start_in(answer))
-    expect (json.parse(answer).at("expected").float() - reached).abs() < 0.03
+    expect (number(answer, "expected") - reached).abs() < 0.03
     if outcome == "on_time" {
       expect reached > target - 0.03
       expect weather.indoor_at(wake, truth, 19.0, now, start_in(answer) + 2m) < target
     } else {
-      expect (json.parse(answer).at("shortfall").float() - (target - reached)).abs() < 0.03
+      expect (number(answer, "shortfall") - (target - reached)).abs() < 0.03
     }
   })
 }
 
 test "a house that's warm enough gets no start, and a question that can't be answered says why" {
   with_server(() => {
-    _ = learn("a", "elm", Simulation {})
-    _ = send("a", history(1, "oak", []))
+    _ = learn("elm", Simulation {}.sent())
+    _ = send("a", history_call(1, "oak", []))
     now = Clock.now()
     answer = send("a", start_call(5, "elm", 23.0, now + 1h))
     expect field(answer, "outcome") == "warm_enough"
@@ -765,8 +781,7 @@ fn learn_slab(heating: Heating, age: Duration = 0s) {
   on = time_of_day + (if heating is :last_ten_hours { 14h } else { 0h })
   home.follow(slab, Timetable([(on, on + 10h)]), on_day(8, time_of_day))
 
-  _ = send("a", history(1, "elm", home.readings))
-  expect was_adopted(last_line(send("a", fit(2, "elm"))))
+  _ = learn("elm", home.sent())
 }
 
 // Asks about a night at a steady 4 degrees.
@@ -811,8 +826,8 @@ test "a heater that has just come on doesn't hide a shortfall" {
     answer =
       send("a", night_call(indoor: 19.0, target: 22.0, heater: 1.0, wake: this_minute() + 8h))
     expect field(answer, "outcome") == "too_late"
-    expect (json.parse(answer).at("expected").float() - 21.47).abs() <= 0.05
-    expect (json.parse(answer).at("shortfall").float() - 0.53).abs() <= 0.05
+    expect (number(answer, "expected") - 21.47).abs() <= 0.05
+    expect (number(answer, "shortfall") - 0.53).abs() <= 0.05
   })
 }
 
@@ -838,14 +853,14 @@ test "a home that behaves as its model says gets warm on time, whatever its heat
   share: Percent,
 ) {
   with_server(() => {
-    _ = learn("a", "elm", Simulation { ..small_house, truth: each(brick, cabin, slab) })
-    truth = model_in(current_model("a", "elm"))
+    truth =
+      model_in(learn("elm", Simulation { ..small_house, truth: each(brick, cabin, slab) }.sent()))
 
     now = this_minute()
     minutes = spells.sum(spell => 5 * Int(spell.steps)) + age
     var home = Home(units.minute_of(now) - minutes, outdoor: 4.0)
     for spell in spells { home.run(truth, 5m * Int(spell.steps), spell.is_on) }
-    _ = send("a", history(1, "elm", home.readings))
+    upload("elm", home.sent())
     home.run(truth, 1m * age, is_on)
 
     // The target takes some heating, but is within reach.
@@ -866,7 +881,7 @@ test "a home that behaves as its model says gets warm on time, whatever its heat
 fn with_switch_reports(minutes_per_reading: Int) -> List<SentReading> {
   var home = Home(0, outdoor: 4.0, minutes_per_reading), readings = List<SentReading>()
   home.follow(brick, usual_timer, on_day(9, 0h))
-  for at, regular in as_sent(home.readings) {
+  for at, regular in home.sent() {
     readings.push(regular)
     if home.readings.get(at + 1) is some(next) and next.heater != regular.heater {
       readings.push(SentReading { ..regular, at: regular.at + 20s, heater: next.heater })
@@ -876,50 +891,45 @@ fn with_switch_reports(minutes_per_reading: Int) -> List<SentReading> {
   readings
 }
 
-fn first_model(connection: Str, house: Str) -> protocol.ModelReport {
-  expect was_adopted(last_line(send(connection, fit(2, house))))
-  current_model(connection, house)
-}
-
 test "a reading just after each switch doesn't erase the heating before it" {
   with_server(() => {
     (minutes_per_reading, held) = each((5, 2305), (30, 385))
     readings = with_switch_reports(minutes_per_reading)
     expect readings.size == held + 8 * 4
-    expect send("a", timed_history(1, "elm", readings)) == saved(1, held)
-    expect is_report_within(:five_percent, first_model("a", "elm"), brick, error_under: 0.03)
+    expect send("a", history_call(1, "elm", readings)) == saved(1, held)
+    expect was_adopted(fit("elm"))
+    expect is_report_within(:five_percent, model_of("elm"), brick, error_under: 0.03)
   })
 }
 
 test "readings may be shuffled, split around a restart and sent again" {
   with_server(() => {
     readings = with_switch_reports(30)
-    _ = send("a", timed_history(1, "in order", readings))
-    wanted = first_model("a", "in order")
+    wanted = learn("in order", readings)
 
     var shuffled = copy readings, rng = random.new(1)
     rng.shuffle(edit shuffled)
-    _ = send("a", timed_history(1, "elm", shuffled[..200]))
+    upload("elm", shuffled[..200])
     power_loss()
     start([])
-    expect send("b", timed_history(1, "elm", shuffled[200..])) == saved(1, 385)
+    expect send("b", history_call(1, "elm", shuffled[200..])) == saved(1, 385)
     if each(true, false) {
-      expect send("b", timed_history(1, "elm", readings.reversed())) == saved(1, 385)
+      expect send("b", history_call(1, "elm", readings.reversed())) == saved(1, 385)
     }
 
-    expect first_model("b", "elm") == wanted
+    expect was_adopted(fit("elm", connection: "b")) and model_of("elm", connection: "b") == wanted
   })
 }
 
 test "readings that share a minute can each be corrected" {
   with_server(() => {
     readings = with_switch_reports(30)
-    _ = send("a", timed_history(1, "once", readings))
+    wanted = learn("once", readings)
 
     always_on = readings.map(reading => SentReading { ..reading, heater: 1.0 })
-    _ = send("a", timed_history(1, "elm", always_on))
-    expect send("a", timed_history(1, "elm", readings)) == saved(1, 385)
-    expect first_model("a", "elm") == first_model("a", "once")
+    upload("elm", always_on)
+    expect send("a", history_call(1, "elm", readings)) == saved(1, 385)
+    expect was_adopted(fit("elm")) and model_of("elm") == wanted
   })
 }
 
@@ -931,7 +941,7 @@ test "a start counts the heating before a reading that says that the heater has 
     before = send("a", question)
 
     stopped = SentReading { at: this_minute() + 20s, indoor: 22.0, outdoor: 4.0, heater: 0.0 }
-    expect send("a", timed_history(1, "elm", [stopped])) == saved(1, 7 * 288 + 1)
+    expect send("a", history_call(1, "elm", [stopped])) == saved(1, 7 * 288 + 1)
     expect send("a", question) == before
   })
 }
@@ -948,27 +958,18 @@ const first_midnight = Moment.from_seconds(20_879 * 86_400)
 const early_timer = Timetable([(5h, 7h), (17h, 19h)])
 const evenings_only = Timetable([(17h, 19h)])
 
-fn wait_until(time: Moment) { scenarios.wait(time - Clock.now()) }
-
-// Waits until the newest of these readings, and sends them all.
-fn catch_up(readings: [MinuteReading]) {
-  wait_until(units.start_of(readings[readings.size - 1].minute))
-  expect field(send("a", history(1, "elm", readings)), "reply") == "saved"
-}
-
 // Returns a home whose first 14 days have been sent and fitted.
 fn fitted_home() -> Home {
   var home = Home(units.minute_of(first_midnight), outdoor: 9.0)
   home.follow(turned_up, early_timer, on_day(15, 0h))
-  catch_up(home.readings)
-  expect was_adopted(last_line(send("a", fit(2, "elm"))))
+  _ = learn("elm", home.sent())
   home
 }
 
 // Runs the home until 22:00 on a day, and sends its readings.
 fn reach_evening(edit home: Home, truth: Model, day: Int) {
   home.follow(truth, early_timer, on_day(day, 22h))
-  catch_up(home.readings)
+  upload("elm", home.sent())
 }
 
 // Asks about a night at a steady 9 degrees, with no `calibrate`.
@@ -1035,7 +1036,7 @@ test "a halved heater counts on its third morning, and the saved model stays as 
 
     reach_evening(edit home, halved, day: 17)
     wake = day_at(18, 7h)
-    (model, plain) = (current_model("a", "elm"), send("a", question(home.readings, wake).finish()))
+    (model, plain) = (model_of("elm"), send("a", question(home.readings, wake).finish()))
     answer = ask_calibrated(home.readings, wake)
     expect has_factors(answer, 0.5, [0.5, 0.5, 0.5, 1.0, 1.0])
     expect starts_near(answer, day_at(18, 3h + 16m))
@@ -1044,7 +1045,7 @@ test "a halved heater counts on its third morning, and the saved model stays as 
     expect is_near(newest.predicted, 20.3) and is_near(newest.measured, 17.23)
 
     expect model.version == 1 and (model.heater_strength - 4.0).abs() < 0.01
-    expect answer.contains(json.encode(model)) and current_model("a", "elm") == model
+    expect answer.contains(json.encode(model)) and model_of("elm") == model
     expect send("a", question(home.readings, wake).finish()) == plain
     expect starts_near(plain, day_at(18, 5h))
     expect is_near(home.indoor_at(wake, halved, start_in(plain)), 16.9)
@@ -1091,8 +1092,13 @@ test "a night with a gap is passed over, and a restart changes nothing" {
   with_server(() => {
     var home = fitted_home()
     home.follow(halved, early_timer, on_day(20, 22h))
-    catch_up(
-      home.readings.filter(it => not (day_at(19, 1h) < units.start_of(it.minute) < day_at(19, 3h)))
+    upload(
+      "elm",
+      as_sent(
+        home.readings.filter(
+          it => not (day_at(19, 1h) < units.start_of(it.minute) < day_at(19, 3h))
+        )
+      ),
     )
     answer = ask_calibrated(home.readings, day_at(21, 7h))
     expect has_nights(answer, [20, 18, 17, 16, 15], 7h) and has_factors(answer, 0.5, [0.5; 5])
@@ -1122,7 +1128,7 @@ test "a night that begins under five lags after a gap is passed over" {
     var home = fitted_home()
     home.follow(turned_up, early_timer, on_day(20, 22h))
     (gap_end, days) = each((20h, [19, 18, 17, 16, 15]), (19h + 50m, [20, 19, 18, 17, 16]))
-    catch_up(silenced(home.readings, [19], 18h, gap_end))
+    upload("elm", as_sent(silenced(home.readings, [19], 18h, gap_end)))
     answer = ask_calibrated(home.readings, day_at(21, 7h), target: 21.0)
     expect has_nights(answer, days, 7h) and has_factors(answer, 1.0, [1.0; 5])
   })
@@ -1134,9 +1140,8 @@ test "a floor-heated house whose gateway is silent each evening is still warm on
     var home = Home(units.minute_of(first_midnight), outdoor: 9.0)
     home.follow(floor, Timetable([(4h, 7h), (17h, 21h + 30m)]), on_day(20, 22h))
 
-    catch_up(home.readings[..14 * 288 + 1])
-    expect was_adopted(last_line(send("a", fit(2, "elm"))))
-    catch_up(silenced(home.readings, [15, 16, 17, 18, 19], 20h, 22h))
+    _ = learn("elm", home.sent()[..14 * 288 + 1])
+    upload("elm", as_sent(silenced(home.readings, [15, 16, 17, 18, 19], 20h, 22h)))
 
     wake = day_at(21, 7h)
     answer = ask_calibrated(home.readings, wake, target: 22.0)
@@ -1154,8 +1159,8 @@ test "a start's factor is at least 0.4, and a shortfall is by that strength" {
     answer = ask_calibrated(home.readings, day_at(21, 7h), target: 25.0)
     expect has_factors(answer, 0.4, [0.25; 5])
     expect field(answer, "outcome") == "too_late" and start_in(answer) == day_at(20, 22h + 1m)
-    expect is_near(json.parse(answer).at("expected").float(), 22.53)
-    expect is_near(json.parse(answer).at("shortfall").float(), 2.47)
+    expect is_near(number(answer, "expected"), 22.53)
+    expect is_near(number(answer, "shortfall"), 2.47)
   })
 }
 
@@ -1189,7 +1194,7 @@ test "the nights are the heating in the six hours up to the wake time's time of 
 test "a calibrated start is refused just as a plain one is" {
   with_server(() => {
     home = fitted_home()
-    _ = send("a", history(1, "oak", []))
+    _ = send("a", history_call(1, "oak", []))
     now = Clock.now()
     (house, wake, code) = each(
       ("ash", now + 8h, "unknown_house"),
@@ -1224,7 +1229,7 @@ test "calibrated starts don't wait for an upload or a fit, and change no other a
 
     set_disk_fault(:slow(2s))
     since = checkpoint()
-    work = [history(1, "elm", home.readings.last_items(288)), fit(2, "elm")]
+    work = [history_call(1, "elm", as_sent(home.readings.last_items(288))), fit_call(2, "elm")]
     replies = tasks.map_index(3, client => {
       last_replies("client-{client}", work.list() + [calibrated, plain], 2)
     })
@@ -1276,9 +1281,8 @@ test "a house with heavy walls is no longer warm an hour early" {
       }
     }
 
-    catch_up(readings[..14 * 288 + 1])
-    expect was_adopted(last_line(send("a", fit(2, "elm"))))
-    catch_up(readings)
+    _ = learn("elm", as_sent(readings[..14 * 288 + 1]))
+    upload("elm", as_sent(readings))
 
     wake = day_at(21, 7h)
     (answer, plain) = (ask_calibrated(readings, wake), send("a", question(readings, wake).finish()))
@@ -1303,8 +1307,7 @@ fn ask_in_steps(home: Home, wake: Moment, target: F64, step: Int) -> Text {
 }
 
 fn expects(answer: Str, outcome: Str, degrees: F64) -> Bool {
-  field(answer, "outcome") == outcome
-    and is_near(json.parse(answer).at("expected").float(), degrees)
+  field(answer, "outcome") == outcome and is_near(number(answer, "expected"), degrees)
 }
 
 fn is_on_time(answer: Str, begin: Moment, degrees: F64) -> Bool {
@@ -1419,7 +1422,7 @@ test "a thermostat that has missed its step is given the next one, and told how 
   with_server(() => {
     var home = unchanged_home()
     home.run(turned_up, 7h + 50m, is_on: false)
-    catch_up(home.readings)
+    upload("elm", home.sent())
     wake = day_at(21, 7h)
     expect is_on_time(ask_in_steps(home, wake, 21.3, step: 1), day_at(21, 5h + 54m), 21.3)
 
@@ -1428,7 +1431,7 @@ test "a thermostat that has missed its step is given the next one, and told how 
     for target in [21.3, 30.0] {
       answer = ask_in_steps(home, wake, target, step: 15)
       expect expects(answer, "too_late", reached) and start_in(answer) == day_at(21, 6h)
-      expect is_near(json.parse(answer).at("shortfall").float(), target - reached)
+      expect is_near(number(answer, "shortfall"), target - reached)
     }
   })
 }
@@ -1456,20 +1459,6 @@ fn Evening.new(
     readings,
     forecast: times.map(at => forecast.Point { at, outdoor: weather(at) }),
   }
-}
-
-// Sends readings in requests that aren't too long.
-fn upload(house: Str, readings: [SentReading], connection: Str = "a") {
-  for part in readings.chunks(9_000) {
-    expect field(send(connection, timed_history(1, house, part)), "reply") == "saved"
-  }
-}
-
-// Waits until the evening, and sends and fits all its readings.
-fn Evening.learn(self, house: Str) {
-  wait_until(@forecast[0].at)
-  upload(house, @readings)
-  expect is_report_within(:two_percent_any_lag, first_model("a", house), @truth, error_under: 0.03)
 }
 
 // Asks for 21 degrees in nine hours.
@@ -1523,7 +1512,8 @@ test "a heater that's on for part of every five minutes is learned, though no re
   with_server(() => {
     on = each(70s, 110s, 170s, 230s)
     evening = pulsed_evening(on)
-    evening.learn("elm")
+    found = learn("elm", evening.readings)
+    expect is_report_within(:two_percent_any_lag, found, evening.truth, error_under: 0.03)
     if on == 110s { expect starts_near(evening.ask("elm"), day_at(16, 6h)) }
   })
 }
@@ -1531,7 +1521,8 @@ test "a heater that's on for part of every five minutes is learned, though no re
 test "a house whose thermostat switches at any second is learned" {
   with_server(() => {
     evening = proportional_evening()
-    evening.learn("elm")
+    found = learn("elm", evening.readings)
+    expect is_report_within(:two_percent_any_lag, found, evening.truth, error_under: 0.03)
     expect starts_near(evening.ask("elm"), day_at(16, 4h + 5m))
   })
 }
@@ -1545,11 +1536,11 @@ test "calibrating such a house changes nothing, even if only its oldest readings
     }
 
     if each(true, false) {
-      wait_until(day_at(2, 0h))
       upload("elm", [SentReading { ..evening.readings[0], at: first_midnight + 1s }])
     }
 
-    evening.learn("elm")
+    found = learn("elm", evening.readings)
+    expect is_report_within(:two_percent_any_lag, found, evening.truth, error_under: 0.03)
     answer = evening.ask("elm", calibrate: true)
     expect nights_in(answer).size == 5 and (factor_in(answer) - 1.0).abs() <= 0.03
     expect starts_near(answer, begin)
@@ -1569,7 +1560,8 @@ test "a house is learned and its nights are found, at whatever seconds its heate
     }
 
     evening = pulsed_evening(1m + 1s * rng.below(181), truth, day_at(10, 1s * rng.below(60)))
-    evening.learn("elm")
+    found = learn("elm", evening.readings)
+    expect is_report_within(:two_percent_any_lag, found, evening.truth, error_under: 0.03)
     answer = evening.ask("elm", calibrate: true)
     expect nights_in(answer).size == 5
     expect nights_in(answer).all(night => (night.factor - 1.0).abs() <= 0.03)
@@ -1582,7 +1574,7 @@ test "a house is learned and its nights are found, at whatever seconds its heate
 fn usual_evening() -> Evening {
   var home = Home(units.minute_of(first_midnight), outdoor: 9.0)
   home.follow(turned_up, early_timer, on_day(20, 22h))
-  Evening(turned_up, as_sent(home.readings), _ => 9.0)
+  Evening(turned_up, home.sent(), _ => 9.0)
 }
 
 fn Evening.stuck(self, degrees: units.Celsius, from: Moment, until: Moment) -> Evening {
@@ -1595,17 +1587,13 @@ fn Evening.stuck(self, degrees: units.Celsius, from: Moment, until: Moment) -> E
   Evening { ..self, readings }
 }
 
-// Sends and fits the first 14 days, and waits until the evening.
-fn Evening.learn_fortnight(self, house: Str) {
-  Evening { ..self, readings: @readings.filter(it => it.at <= day_at(15, 0h)) }.learn(house)
-}
-
 test "a sensor that's stuck over 60 degrees doesn't spoil a model, whatever it's stuck at" {
   with_server(() => {
     (sound, until) = (usual_evening(), day_at(6, each(6h, 24h)))
     answers = [85.0, 60.01, 100.0].map(degrees => {
       (evening, house) = (sound.stuck(degrees, day_at(6, 0h), until), "{degrees}")
-      evening.learn(house)
+      found = learn(house, evening.readings)
+      expect is_report_within(:two_percent_any_lag, found, evening.truth, error_under: 0.03)
       [false, true].map(calibrate => evening.ask(house, calibrate))
     })
 
@@ -1617,15 +1605,11 @@ test "a sensor that's stuck over 60 degrees doesn't spoil a model, whatever it's
 test "three days of a stuck sensor don't cost a house its model, and their nights don't count" {
   with_server(() => {
     evening = usual_evening().stuck(85.0, day_at(17, 0h), day_at(20, 0h))
-    evening.learn_fortnight("elm")
+    first_days = learn("elm", evening.readings[..14 * 288 + 1])
+    expect is_report_within(:two_percent_any_lag, first_days, turned_up, error_under: 0.03)
     upload("elm", evening.readings)
-    _ = send("a", fit(2, "elm"))
-    expect is_report_within(
-      :two_percent_any_lag,
-      current_model("a", "elm"),
-      turned_up,
-      error_under: 0.03,
-    )
+    _ = fit("elm")
+    expect is_report_within(:two_percent_any_lag, model_of("elm"), turned_up, error_under: 0.03)
     expect starts_near(evening.ask("elm"), day_at(21, 5h + 59m))
 
     answer = evening.ask("elm", calibrate: true)
@@ -1637,7 +1621,8 @@ test "three days of a stuck sensor don't cost a house its model, and their night
 test "a question's own indoor is taken as it is, even over 60 degrees" {
   with_server(() => {
     evening = Evening { ..usual_evening(), indoor: 85.0 }
-    evening.learn_fortnight("elm")
+    first_days = learn("elm", evening.readings[..14 * 288 + 1])
+    expect is_report_within(:two_percent_any_lag, first_days, turned_up, error_under: 0.03)
     upload("elm", evening.readings)
     for calibrate in [false, true] {
       answer = evening.ask("elm", calibrate)
@@ -1650,8 +1635,10 @@ test "faulty readings keep the heat from being a guess, as missing ones don't" {
   with_server(() => {
     evening = usual_evening().stuck(85.0, day_at(20, 18h), day_at(21, 0h))
     are_sent = each(true, false)
-    evening.learn_fortnight("elm")
+    first_days = learn("elm", evening.readings[..14 * 288 + 1])
+    expect is_report_within(:two_percent_any_lag, first_days, turned_up, error_under: 0.03)
     upload("elm", evening.readings.filter(reading => are_sent or reading.at < day_at(20, 18h)))
+    wait_until(day_at(20, 22h))
     answer = evening.ask("elm")
     expect starts_near(answer, day_at(21, 5h + 59m)) and is_guessed(answer) == not are_sent
   })
@@ -1661,8 +1648,8 @@ test "readings in Fahrenheit are saved, but give no model" {
   with_server(() => {
     evening = usual_evening().stuck(68.0, day_at(1, 0h), day_at(21, 0h))
     wait_until(day_at(20, 22h))
-    expect send("a", timed_history(1, "elm", evening.readings)) == saved(1, 5737)
-    expect field(send("a", fit(2, "elm")), "code") == "too_little_history"
+    expect send("a", history_call(1, "elm", evening.readings)) == saved(1, 5737)
+    expect field(send("a", fit_call(2, "elm")), "code") == "too_little_history"
     expect field(evening.ask("elm"), "code") == "no_model"
   })
 }
@@ -1670,11 +1657,12 @@ test "readings in Fahrenheit are saved, but give no model" {
 test "a faulty reading in a sound one's minute rules out just the night that it's in" {
   with_server(() => {
     evening = usual_evening()
-    evening.learn_fortnight("elm")
+    first_days = learn("elm", evening.readings[..14 * 288 + 1])
+    expect is_report_within(:two_percent_any_lag, first_days, turned_up, error_under: 0.03)
     upload("elm", evening.readings)
     (time, days) = each((3h, [20, 18, 17, 16, 15]), (12h, [20, 19, 18, 17, 16]))
     fault = SentReading { at: day_at(19, time + 20s), indoor: 85.0, outdoor: 9.0, heater: 0.0 }
-    expect send("a", timed_history(1, "elm", [fault])) == saved(1, 5737)
+    expect send("a", history_call(1, "elm", [fault])) == saved(1, 5737)
 
     answer = evening.ask("elm", calibrate: true)
     expect has_nights(answer, days, 7h) and (factor_in(answer) - 1.0).abs() <= 0.01
@@ -1712,7 +1700,8 @@ test "wherever its sensor fails, a house is learned, and just the nights with a 
     var rng = random.new(seed), sound = usual_evening()
     sound.readings.retain(reading => reading.at >= day_at(13, 12h))
     evening = sound.with_faults(edit rng)
-    evening.learn("elm")
+    found = learn("elm", evening.readings)
+    expect is_report_within(:two_percent_any_lag, found, evening.truth, error_under: 0.03)
 
     faults = evening.readings.filter(it => it.indoor > 60.0).map(it => it.at.round_down(1m))
     days = [20, 19, 18, 17, 16, 15, 14].filter(day => {
@@ -1746,7 +1735,6 @@ test "what a faulty reading gives for indoor changes no answer" (seed: u16) {
     var readings = as_sent(house.readings())
     for edit reading in readings { reading.indoor = (reading.indoor / step).round() * step }
     evening = Evening(house.truth, readings, _ => 4.0).with_faults(edit rng)
-    wait_until(evening.forecast[0].at)
     replies = ["steady", "wild"].map(name => {
       upload(name, evening.readings.map(reading => if name == "wild" and reading.indoor > 60.0 {
         SentReading { ..reading, indoor: 100.0 - 39.99 * rng.float() }
@@ -1754,7 +1742,11 @@ test "what a faulty reading gives for indoor changes no answer" (seed: u16) {
         reading
       }))
 
-      [send("a", fit(2, name)), send("a", fit(2, name)), evening.ask(name, calibrate: true)]
+      [
+        send("a", fit_call(2, name)),
+        send("a", fit_call(2, name)),
+        evening.ask(name, calibrate: true),
+      ]
     })
 
     expect replies[0] == replies[1]
@@ -1797,20 +1789,14 @@ test "a switch in the same second as the timer's reading is counted, in whatever
       (timer, switches),
     )
 
-    wait_until(day_at(14, 22h))
     upload("elm", first)
     if each(false, true) {
       power_loss()
       start([])
     }
 
-    upload("elm", second, connection: "b")
-    expect is_report_within(
-      :two_percent_any_lag,
-      first_model("b", "elm"),
-      turned_up,
-      error_under: 0.03,
-    )
+    found = learn("elm", second, connection: "b")
+    expect is_report_within(:two_percent_any_lag, found, turned_up, error_under: 0.03)
     expect starts_near(evening.ask("elm", connection: "b"), day_at(15, 6h + 18m))
   })
 }
@@ -1818,9 +1804,9 @@ test "a switch in the same second as the timer's reading is counted, in whatever
 test "the earliest of a second's readings can be corrected" {
   with_server(() => {
     evening = doubled_evening()
-    wait_until(day_at(14, 22h))
     upload("elm", evening.readings.map(it => SentReading { ..it, indoor: 15.0, heater: 1.0 }))
-    evening.learn("elm")
+    found = learn("elm", evening.readings)
+    expect is_report_within(:two_percent_any_lag, found, evening.truth, error_under: 0.03)
   })
 }
 
@@ -1839,11 +1825,10 @@ test "a floor-heated home is told of the guess just after a gap, until the gap i
     var home = Home(units.minute_of(first_midnight), outdoor: 9.0)
     home.follow(floor, Timetable([(3h, 7h), (15h, 19h)]), on_day(20, 22h))
 
-    catch_up(home.readings[..14 * 288 + 1])
-    expect was_adopted(last_line(send("a", fit(2, "elm"))))
+    _ = learn("elm", home.sent()[..14 * 288 + 1])
     var readings = silenced(home.readings, [20], 15h, 22h)
     readings[readings.size - 1].heater = 4.0 / 7.0
-    catch_up(readings)
+    upload("elm", as_sent(readings))
 
     wake = day_at(21, 7h)
     answer = send("a", question(readings, wake, 21.0).finish())
@@ -1857,7 +1842,7 @@ test "a floor-heated home is told of the guess just after a gap, until the gap i
       }
     }
 
-    catch_up(home.readings)
+    upload("elm", home.sent())
     filled = send("a", question(readings, wake, 21.0).finish())
     expect starts_near(filled, day_at(21, 4h + 20m)) and not is_guessed(filled)
   })
@@ -1873,7 +1858,7 @@ test "the heat is a guess for five lags after a gap, and once the newest reading
       (20h + 25m, 24h, true),
       (20h + 30m, 24h, false),
     )
-    catch_up(silenced(home.readings, [20], from, to))
+    upload("elm", as_sent(silenced(home.readings, [20], from, to)))
     wait_until(day_at(20, 22h))
 
     answer = send("a", question(home.readings, day_at(21, 7h), 21.0).finish())
@@ -1889,8 +1874,9 @@ test "a home is warm on time unless it's told of a guess, and is only told after
   set_time_limit(120s)
   with_server(() => {
     var rng = random.new(seed)
-    _ = learn("a", "elm", Simulation { ..small_house, truth: [brick, cabin, slab][rng.below(3)] })
-    truth = model_in(current_model("a", "elm"))
+    truth = model_in(
+      learn("elm", Simulation { ..small_house, truth: [brick, cabin, slab][rng.below(3)] }.sent())
+    )
 
     now = units.minute_of(this_minute())
     var home = Home(now - 6 * 1440, outdoor: 4.0)
@@ -1900,7 +1886,11 @@ test "a home is warm on time unless it's told of a guess, and is only told after
     ahead = mild_readings(if rng.below(2) == 0 { [now + 5] } else { [] })
     _ = send(
       "a",
-      history(1, "elm", home.readings.filter(it => not (last_before < it.minute < end)) + ahead),
+      history_call(
+        1,
+        "elm",
+        as_sent(home.readings.filter(it => not (last_before < it.minute < end))) + ahead,
+      ),
     )
 
     wake = this_minute() + 8h
@@ -1947,7 +1937,7 @@ fn id_of(reply: Str) -> Int { json.parse(reply).at("id").int() }
 
 test "a start is answered from the old model while a history and a fit are still going" {
   with_server(() => {
-    _ = learn("a", "elm", small_house)
+    _ = learn("elm", small_house.sent())
     set_disk_fault(:slow(2s))
     changed = Simulation { truth: cabin }.readings()
     wake = Clock.now() + 8h
@@ -1955,7 +1945,11 @@ test "a start is answered from the old model while a history and a fit are still
     since = checkpoint()
     urgent = last_replies(
       "a",
-      [history(1, "elm", changed), fit(2, "elm"), start_call(3, "elm", 19.0, wake)],
+      [
+        history_call(1, "elm", as_sent(changed)),
+        fit_call(2, "elm"),
+        start_call(3, "elm", 19.0, wake),
+      ],
       1,
     )
     expect urgent.map(reply => id_of(reply)) == [3] and urgent[0].contains(`"version":1`)
@@ -1979,7 +1973,7 @@ test "a start counts the readings that were saved since the fit, and doesn't wai
 
     set_disk_fault(:slow(2s))
     since = checkpoint()
-    urgent = last_replies("a", [history(1, "elm", mild_readings([now - 60, now])), call], 1)
+    urgent = last_replies("a", [history_call(1, "elm", mild_readings([now - 60, now])), call], 1)
     expect urgent.map(reply => id_of(reply)) == [5] and checkpoint().at - since.at < 500
     expect is_about(wake - start_in(urgent[0]), 217m)
 
@@ -1997,11 +1991,11 @@ test "a start counts the readings that were saved since the fit, and doesn't wai
 test "a very large upload is held up and saved whole, and only a start that's behind it waits" {
   set_time_limit(120s)
   with_server(() => {
-    _ = learn("a", "elm", small_house)
+    _ = learn("elm", small_house.sent())
     (count, saved_before_start) = each((50, 0), (56, 6))
-    upload = history(0, "NAME", mild_readings(List.filled_by(10_000, minute => minute)))
+    line = history_call(0, "NAME", mild_readings(List.filled_by(10_000, minute => minute)))
     uploads = List.filled_by(count, id => {
-      upload.replace(`"id":0`, "\"id\":{id}").replace("NAME", "house-{id}")
+      line.replace(`"id":0`, "\"id\":{id}").replace("NAME", "house-{id}")
     })
 
     question = start_call(-1, "elm", 19.0, Clock.now() + 8h)
@@ -2024,7 +2018,7 @@ test "a very large upload is held up and saved whole, and only a start that's be
     power_loss()
     start([])
     for id in 0..count {
-      expect send("b", history(id, "house-{id}", [])) == saved(id, 10_000)
+      expect send("b", history_call(id, "house-{id}", [])) == saved(id, 10_000)
     }
   })
 }
@@ -2036,39 +2030,39 @@ test "many houses share a connection, and each fit sees the history that was sen
     truths = [brick, cabin, simulation.underfloor, brick]
     var lines = List<Text>()
     for i, truth in truths {
-      lines.push(history(2 * i, "house-{i}", Simulation { truth, days: 5 }.readings()))
-      lines.push(fit(2 * i + 1, "house-{i}"))
+      lines.push(history_call(2 * i, "house-{i}", Simulation { truth, days: 5 }.sent()))
+      lines.push(fit_call(2 * i + 1, "house-{i}"))
     }
 
     replies = in_order(order, () => last_replies("a", lines, lines.size))
     expect replies.map(reply => id_of(reply)).sorted() == List.filled_by(lines.size, id => id)
     for i, truth in truths {
-      expect is_report_within(:five_percent_loose_lag, current_model("a", "house-{i}"), truth)
+      expect is_report_within(:five_percent_loose_lag, model_of("house-{i}"), truth)
     }
   })
 }
 
 test "a gateway that's silent all night stays connected" {
   with_server(() => {
-    expect send("a", history(1, "elm", [])) == saved(1, 0)
+    expect send("a", history_call(1, "elm", [])) == saved(1, 0)
     scenarios.wait(10h)
-    expect send("a", history(2, "elm", [])) == saved(2, 0)
+    expect send("a", history_call(2, "elm", [])) == saved(2, 0)
   })
 }
 
 test "a client that leaves during its fits does no harm, and a shutdown doesn't wait for them" {
   with_server(() => {
-    _ = learn("a", "elm", small_house)
+    _ = learn("elm", small_house.sent())
     set_disk_fault(:slow(300ms))
     work = List.filled_by(40, id => if id % 2 == 0 {
-      fit(id, "elm")
+      fit_call(id, "elm")
     } else {
-      history(id, "oak", mild_readings([id]))
+      history_call(id, "oak", mild_readings([id]))
     })
 
     for client in ["leaver", "stayer"] { _ = last_replies(client, work, 1) }
     scenarios.close("leaver")
-    expect current_model("a", "elm").version == 1
+    expect model_of("elm").version == 1
 
     since = checkpoint()
     send_sigterm()
@@ -2081,24 +2075,24 @@ test "a client that leaves during its fits does no harm, and a shutdown doesn't 
 
 test "a forgotten house starts afresh, and others are left alone" {
   with_server(() => {
-    for house in ["elm", "elm-2"] { _ = learn("a", house, small_house) }
+    for house in ["elm", "elm-2"] { _ = learn(house, small_house.sent()) }
     for _ in 0..2 {
-      expect send("a", request(4, "forget", "elm").finish()) == `{"reply":"forgotten","id":4}`
+      expect send("a", house_call(4, "forget", "elm")) == `{"reply":"forgotten","id":4}`
     }
 
-    expect send("a", history(5, "elm", [])) == saved(5, 0)
-    expect field(send("a", request(6, "model", "elm").finish()), "code") == "no_model"
-    expect send("a", history(7, "elm-2", [])) == saved(7, 5 * 48)
-    expect current_model("a", "elm-2").version == 1
+    expect send("a", history_call(5, "elm", [])) == saved(5, 0)
+    expect field(send("a", house_call(6, "model", "elm")), "code") == "no_model"
+    expect send("a", history_call(7, "elm-2", [])) == saved(7, 5 * 48)
+    expect model_of("elm-2").version == 1
   })
 }
 
 test "a fit that's under way doesn't bring a forgotten house's model back" (order: u16) {
   with_server(() => {
-    _ = send("a", history(1, "elm", small_house.readings()))
-    lines = [fit(2, "elm"), request(3, "forget", "elm").finish(), history(4, "elm", [])]
+    upload("elm", small_house.sent())
+    lines = [fit_call(2, "elm"), house_call(3, "forget", "elm"), history_call(4, "elm", [])]
     _ = in_order(order, () => last_replies("a", lines, 3))
-    expect field(send("a", request(5, "model", "elm").finish()), "code") == "no_model"
+    expect field(send("a", house_call(5, "model", "elm")), "code") == "no_model"
   })
 }
 
@@ -2107,14 +2101,14 @@ test "a fit that's under way doesn't bring a forgotten house's model back" (orde
 test "with tokens, a client that hasn't shown one can do nothing" {
   token = "0123456789abcdef0123"
   scenarios.run(main, settings: ["--listen", "0.0.0.0:8090", "TOKENS=gateway:{token}"], () => {
-    write = history(1, "elm", mild_readings([0]))
+    write = history_call(1, "elm", mild_readings([0]))
     first = each(`{"token":"wrong"}`, `{"token":""}`, write)
     reply = write_bytes("stranger", "{first}\n{write}\n", 10s)
     expect field(reply.bytes().utf8_lossy(), "code") == "bad_token"
     expect reply.is_closed()
 
     expect send("gateway", json.object().put("token", token).finish()) == `{"reply":"signed_in"}`
-    expect send("gateway", history(2, "elm", [])) == saved(2, 0)
+    expect send("gateway", history_call(2, "elm", [])) == saved(2, 0)
   })
 }
 

@@ -70,6 +70,8 @@ pub fn Simulation.readings(self) -> List<MinuteReading> {
   readings
 }
 
+pub fn Simulation.sent(self) -> List<SentReading> { as_sent(@readings()) }
+
 // Leaves out the first two days, in which the house warms up from a cold start.
 pub fn Simulation.settled_readings(self) -> List<MinuteReading> {
   @readings().filter(reading => reading.minute >= (@first_day + 2) * 1440)
@@ -128,6 +130,11 @@ pub fn Home.new(
 ) -> Home {
   readings: List<MinuteReading> = [MinuteReading { minute, indoor: 20.0, outdoor, heater: 0.0 }]
   Home { minute, readings, outdoor, swing, sun, minutes_per_reading }
+}
+
+// Returns its readings from a minute on, as its gateway would send them.
+pub fn Home.sent(self, since: Int = 0) -> List<SentReading> {
+  as_sent(@readings.filter(reading => reading.minute >= since))
 }
 
 pub fn Home.change_weather(edit self, outdoor: Celsius, sun: F64) {
