@@ -254,10 +254,10 @@ test "a fit reports each round, and then its error on the held-back days" {
 
 test "the held-back days judge a model, and have no part in fitting it" {
   with_server(() => {
-    readings = Simulation {}.readings()
-    shaky = Simulation { noise: 0.3 }.readings().last_items(2 * 144 + 1)
-    upload("steady", as_sent(readings))
-    upload("shaky", as_sent(readings + shaky))
+    readings = Simulation {}.sent()
+    shaky = Simulation { noise: 0.3 }.sent().last_items(2 * 144 + 1)
+    upload("steady", readings)
+    upload("shaky", readings + shaky)
     for house in ["steady", "shaky"] { _ = fit(house) }
 
     (first, second) = (model_of("steady"), model_of("shaky"))
@@ -348,11 +348,8 @@ test "whatever fails during a fit, a confirmed model is kept" {
 
     after = send("b", house_call(3, "model", "elm"))
     if field(after, "reply") == "model" {
-      expect is_report_within(
-        :five_percent_loose_lag,
-        json.decode<protocol.ModelReport>(after),
-        brick,
-      )
+      kept = json.decode<protocol.ModelReport>(after)
+      expect is_report_within(:five_percent_loose_lag, kept, brick)
     } else {
       expect field(after, "code") == "no_model" and not replies.contains("fitted")
     }
@@ -378,7 +375,8 @@ test "whatever fails during a second fit, the house has the old model or the con
 test "after a power failure, a house has the same model, the same start and the same readings" {
   with_server(() => {
     learn_slab(:last_ten_hours)
-    question = night_call(indoor: 22.0, target: 21.0, heater: 0.0, wake: this_minute() + 8h)
+    wake = this_minute() + 8h
+    question = StartRequest(indoor: 22.0, target: 21.0, wake, outdoor: 4.0, heater: 0.0).line()
     (model, answer) = (model_of("elm"), send("a", question))
     refit = send("a", fit_call(2, "elm"))
 
@@ -570,9 +568,9 @@ test "a sunny house isn't taken for one that's aired when the sun is down" {
     expect minutes_set_aside(home) == 0
 
     (now, wake) = (this_minute(), this_minute() + 10h)
-    begin = start_in(send("a", night_call(indoor: 20.0, target: 20.0, heater: 0.0, wake)))
+    answer = StartRequest(indoor: 20.0, target: 20.0, wake, outdoor: 4.0, heater: 0.0).ask()
     tonight = Home(units.minute_of(now), outdoor: 4.0)
-    expect (tonight.indoor_at(wake, brick, begin) - 20.0).abs() < 0.5
+    expect (tonight.indoor_at(wake, brick, start_in(answer)) - 20.0).abs() < 0.5
   })
 }
 
@@ -586,7 +584,8 @@ test "a house that's held at one temperature, or whose heater never stops, isn't
     house = Simulation { ..held_at_20, truth: each(brick, underheated) }
     upload("elm", as_sent(house.settled_readings()))
     expect fit("elm").contains(`"code":"too_steady"`)
-    expect field(send("a", start_call(3, "elm", 17.0, Clock.now() + 10h)), "code") == "no_model"
+    question = StartRequest(indoor: 17.0, target: 20.0, wake: Clock.now() + 10h, outdoor: 2.0)
+    expect field(question.ask(), "code") == "no_model"
   })
 }
 
@@ -673,16 +672,49 @@ test "a heater that has been halved doesn't pass for open windows, and can be le
 
 // ## Start times
 
-// Asks about a night at a steady 2 degrees.
-fn start_call(id: Int, house: Str, indoor: F64, wake: Moment) -> Text {
-  points = [Clock.now(), wake].map(at => forecast.Point { at, outdoor: 2.0 })
-  request(id, "start", house)
-    .put("indoor", indoor)
-    .put("target", 20.0)
-    .put("wake", wake)
-    .put("forecast", points)
-    .finish()
+// A `start` call. A field that's none is left out of its line.
+data StartRequest is json.Json {
+  id: Int = 5,
+  call: Text = "start",
+  house: Text = "elm",
+  indoor: F64,
+  target: F64,
+  wake: Moment,
+  forecast: List<forecast.Point>,
+  heater: F64? = none,
+  calibrate: Bool? = none,
+  step_minutes: Int? = none,
 }
+
+// The forecast is for a steady `outdoor` from now on.
+fn StartRequest.new(
+  indoor: F64,
+  target: F64,
+  wake: Moment,
+  outdoor: units.Celsius,
+  heater: F64? = none,
+) -> StartRequest {
+  points = [Clock.now(), wake].map(at => forecast.Point { at, outdoor })
+  StartRequest { indoor, target, wake, forecast: points, heater }
+}
+
+// It has the temperatures of the last of the readings.
+fn StartRequest.after(readings: [SentReading], target: F64, wake: Moment) -> StartRequest {
+  newest = readings[readings.size - 1]
+  StartRequest(newest.indoor, target, wake, newest.outdoor)
+}
+
+fn StartRequest.about(self, house: Str) -> StartRequest { StartRequest { ..self, house } }
+
+fn StartRequest.calibrated(self) -> StartRequest { StartRequest { ..self, calibrate: true } }
+
+fn StartRequest.in_steps(self, step_minutes: Int) -> StartRequest {
+  StartRequest { ..self, step_minutes }
+}
+
+fn StartRequest.line(self) -> Text { json.encode(self) }
+
+fn StartRequest.ask(self, connection: Str = "a") -> Text { send(connection, @line()) }
 
 fn start_in(answer: Str) -> Moment { time.parse(field(answer, "start")) else panic("not a time") }
 
@@ -693,7 +725,7 @@ test "a real house that starts when it's told to is warm when people wake" {
     _ = learn("elm", Simulation { truth, minutes_per_reading, airing_minutes: 30 }.sent())
     now = Clock.now()
     wake = (now + 10h).round_down(1m)
-    answer = send("a", start_call(5, "elm", 19.0, wake))
+    answer = StartRequest(indoor: 19.0, target: 20.0, wake, outdoor: 2.0).ask()
     expect field(answer, "outcome") == "on_time"
 
     begin = start_in(answer)
@@ -712,7 +744,7 @@ test "a house that can't be warm in time is told by how much" {
     _ = learn("elm", Simulation {}.sent())
     now = Clock.now()
     wake = (now + 1h).round_down(1m)
-    answer = send("a", start_call(5, "elm", 14.0, wake))
+    answer = StartRequest(indoor: 14.0, target: 20.0, wake, outdoor: 2.0).ask()
     expect field(answer, "outcome") == "too_late"
 
     begin = start_in(answer)
@@ -732,13 +764,7 @@ test "a start and a shortfall allow for a frost that sets in or lifts during the
     weather = simulation.Weather { from: now, hourly: each(setting_in, setting_in.reversed()) }
     wake = now + 6h
     (target, outcome) = each((20.0, "on_time"), (40.0, "too_late"))
-    call = request(5, "start", "elm")
-      .put("indoor", 19.0)
-      .put("target", target)
-      .put("wake", wake)
-      .put("forecast", weather.forecast())
-
-    answer = send("a", call.finish())
+    answer = StartRequest { indoor: 19.0, target, wake, forecast: weather.forecast() }.ask()
     expect field(answer, "outcome") == outcome
     reached = weather.indoor_at(wake, truth, 19.0, now, start_in(answer))
     expect (number(answer, "expected") - reached).abs() < 0.03
@@ -756,13 +782,14 @@ test "a house that's warm enough gets no start, and a question that can't be ans
     _ = learn("elm", Simulation {}.sent())
     _ = send("a", history_call(1, "oak", []))
     now = Clock.now()
-    answer = send("a", start_call(5, "elm", 23.0, now + 1h))
+    question = StartRequest(indoor: 19.0, target: 20.0, wake: now + 1h, outdoor: 2.0)
+    answer = StartRequest { ..question, indoor: 23.0 }.ask()
     expect field(answer, "outcome") == "warm_enough"
     expect not answer.contains(`"start":`) and not answer.contains("shortfall")
 
-    expect field(send("a", start_call(5, "elm", 19.0, now)), "code") == "wake_passed"
-    expect field(send("a", start_call(5, "oak", 19.0, now + 1h)), "code") == "no_model"
-    expect field(send("a", start_call(5, "ash", 19.0, now + 1h)), "code") == "unknown_house"
+    expect field(StartRequest { ..question, wake: now }.ask(), "code") == "wake_passed"
+    expect field(question.about("oak").ask(), "code") == "no_model"
+    expect field(question.about("ash").ask(), "code") == "unknown_house"
   })
 }
 
@@ -784,22 +811,10 @@ fn learn_slab(heating: Heating, age: Duration = 0s) {
   _ = learn("elm", home.sent())
 }
 
-// Asks about a night at a steady 4 degrees.
-fn night_call(indoor: F64, target: F64, heater: F64, wake: Moment) -> Text {
-  points = [Clock.now(), wake].map(at => forecast.Point { at, outdoor: 4.0 })
-  request(5, "start", "elm")
-    .put("indoor", indoor)
-    .put("heater", heater)
-    .put("target", target)
-    .put("wake", wake)
-    .put("forecast", points)
-    .finish()
-}
-
 // Returns how long before a wake time that's eight hours away the heating has to start.
 fn preheating(indoor: F64, target: F64, heater: F64) -> Duration {
   wake = this_minute() + 8h
-  answer = send("a", night_call(indoor, target, heater, wake))
+  answer = StartRequest(indoor, target, wake, outdoor: 4.0, heater).ask()
   expect field(answer, "outcome") == "on_time"
   wake - start_in(answer)
 }
@@ -823,8 +838,8 @@ test "a heater that has just stopped has left the floor warm" {
 test "a heater that has just come on doesn't hide a shortfall" {
   with_server(() => {
     learn_slab(:first_ten_hours)
-    answer =
-      send("a", night_call(indoor: 19.0, target: 22.0, heater: 1.0, wake: this_minute() + 8h))
+    wake = this_minute() + 8h
+    answer = StartRequest(indoor: 19.0, target: 22.0, wake, outdoor: 4.0, heater: 1.0).ask()
     expect field(answer, "outcome") == "too_late"
     expect (number(answer, "expected") - 21.47).abs() <= 0.05
     expect (number(answer, "shortfall") - 0.53).abs() <= 0.05
@@ -853,8 +868,8 @@ test "a home that behaves as its model says gets warm on time, whatever its heat
   share: Percent,
 ) {
   with_server(() => {
-    truth =
-      model_in(learn("elm", Simulation { ..small_house, truth: each(brick, cabin, slab) }.sent()))
+    house = Simulation { ..small_house, truth: each(brick, cabin, slab) }
+    truth = model_in(learn("elm", house.sent()))
 
     now = this_minute()
     minutes = spells.sum(spell => 5 * Int(spell.steps)) + age
@@ -868,7 +883,8 @@ test "a home that behaves as its model says gets warm on time, whatever its heat
     (coldest, warmest) = (home.indoor_at(wake, truth, wake), home.indoor_at(wake, truth, now))
     target = coldest + (warmest - coldest) * F64(share) / 100.0
 
-    answer = send("a", night_call(home.indoor, target, if is_on { 1.0 } else { 0.0 }, wake))
+    heater = if is_on { 1.0 } else { 0.0 }
+    answer = StartRequest(home.indoor, target, wake, outdoor: 4.0, heater).ask()
     expect field(answer, "outcome") == "on_time"
     expect home.indoor_at(wake, truth, start_in(answer)) > target - 0.03
     expect home.indoor_at(wake, truth, start_in(answer) + 3m) < target
@@ -937,7 +953,8 @@ test "a start counts the heating before a reading that says that the heater has 
   with_server(() => {
     learn_slab(:last_ten_hours)
     scenarios.wait(30s)
-    question = night_call(indoor: 22.0, target: 21.0, heater: 0.0, wake: this_minute() + 8h)
+    wake = this_minute() + 8h
+    question = StartRequest(indoor: 22.0, target: 21.0, wake, outdoor: 4.0, heater: 0.0).line()
     before = send("a", question)
 
     stopped = SentReading { at: this_minute() + 20s, indoor: 22.0, outdoor: 4.0, heater: 0.0 }
@@ -972,19 +989,6 @@ fn reach_evening(edit home: Home, truth: Model, day: Int) {
   upload("elm", home.sent())
 }
 
-// Asks about a night at a steady 9 degrees, with no `calibrate`.
-fn question(readings: [MinuteReading], wake: Moment, target: F64 = 20.0) -> json.Writer {
-  request(5, "start", "elm")
-    .put("indoor", readings[readings.size - 1].indoor)
-    .put("target", target)
-    .put("wake", wake)
-    .put("forecast", [Clock.now(), wake].map(at => forecast.Point { at, outdoor: 9.0 }))
-}
-
-fn ask_calibrated(readings: [MinuteReading], wake: Moment, target: F64 = 20.0) -> Text {
-  send("a", question(readings, wake, target).put("calibrate", true).finish())
-}
-
 data Calibrated is json.Json { calibration: protocol.CalibrationReport }
 
 fn nights_in(answer: Str) -> List<protocol.NightReport> {
@@ -1012,17 +1016,17 @@ test "a house that doesn't change has a factor of 1, and the same start as ever"
   with_server(() => {
     var home = fitted_home()
     reach_evening(edit home, turned_up, day: 20)
-    wake = day_at(21, 7h)
-    answer = ask_calibrated(home.readings, wake)
+    question = StartRequest.after(home.sent(), target: 20.0, wake: day_at(21, 7h))
+    answer = question.calibrated().ask()
     expect has_factors(answer, 1.0, [1.0; 5]) and has_nights(answer, [20, 19, 18, 17, 16], 7h)
     expect nights_in(answer).all(it => is_near(it.predicted, 24.6) and is_near(it.measured, 24.6))
 
-    plain = send("a", question(home.readings, wake).finish())
+    plain = question.ask()
     expect starts_near(answer, day_at(21, 6h + 16m)) and start_in(answer) == start_in(plain)
     expect not plain.contains("calibration")
-    expect send("a", question(home.readings, wake).put("calibrate", false).finish()) == plain
-    expect field(send("a", question(home.readings, wake).put("calibrate", 1).finish()), "code")
-      == "bad_request"
+    expect StartRequest { ..question, calibrate: false }.ask() == plain
+    not_a_bool = question.calibrated().line().replace(`"calibrate":true`, `"calibrate":1`)
+    expect field(send("a", not_a_bool), "code") == "bad_request"
   })
 }
 
@@ -1030,14 +1034,14 @@ test "a halved heater counts on its third morning, and the saved model stays as 
   with_server(() => {
     var home = fitted_home()
     reach_evening(edit home, halved, day: 16)
-    expect has_factors(ask_calibrated(home.readings, day_at(17, 7h)), 1.0, [
-      0.5, 0.5, 1.0, 1.0, 1.0,
-    ])
+    too_soon = StartRequest.after(home.sent(), target: 20.0, wake: day_at(17, 7h))
+    expect has_factors(too_soon.calibrated().ask(), 1.0, [0.5, 0.5, 1.0, 1.0, 1.0])
 
     reach_evening(edit home, halved, day: 17)
     wake = day_at(18, 7h)
-    (model, plain) = (model_of("elm"), send("a", question(home.readings, wake).finish()))
-    answer = ask_calibrated(home.readings, wake)
+    question = StartRequest.after(home.sent(), target: 20.0, wake)
+    (model, plain) = (model_of("elm"), question.ask())
+    answer = question.calibrated().ask()
     expect has_factors(answer, 0.5, [0.5, 0.5, 0.5, 1.0, 1.0])
     expect starts_near(answer, day_at(18, 3h + 16m))
     expect is_near(home.indoor_at(wake, halved, start_in(answer)), 20.0)
@@ -1046,7 +1050,7 @@ test "a halved heater counts on its third morning, and the saved model stays as 
 
     expect model.version == 1 and (model.heater_strength - 4.0).abs() < 0.01
     expect answer.contains(json.encode(model)) and model_of("elm") == model
-    expect send("a", question(home.readings, wake).finish()) == plain
+    expect question.ask() == plain
     expect starts_near(plain, day_at(18, 5h))
     expect is_near(home.indoor_at(wake, halved, start_in(plain)), 16.9)
   })
@@ -1061,7 +1065,7 @@ test "a window on two of five mornings doesn't sway a start" {
     }
 
     reach_evening(edit home, halved, day: 20)
-    answer = ask_calibrated(home.readings, day_at(21, 7h))
+    answer = StartRequest.after(home.sent(), target: 20.0, wake: day_at(21, 7h)).calibrated().ask()
     expect has_factors(answer, 0.5, [0.13, 0.5, 0.106, 0.5, 0.5])
     expect starts_near(answer, day_at(21, 2h + 44m))
   })
@@ -1072,7 +1076,8 @@ test "two nights are listed, but aren't enough to change a start" {
     var home = fitted_home()
     home.follow(halved, evenings_only, on_day(21, 0h))
     reach_evening(edit home, halved, day: 22)
-    expect has_factors(ask_calibrated(home.readings, day_at(23, 7h)), 1.0, [0.5, 0.5])
+    answer = StartRequest.after(home.sent(), target: 20.0, wake: day_at(23, 7h)).calibrated().ask()
+    expect has_factors(answer, 1.0, [0.5, 0.5])
   })
 }
 
@@ -1082,7 +1087,7 @@ test "four nights give the mean of the middle two" {
     home.follow(turned_up, evenings_only, on_day(19, 0h))
     home.follow(turned_up, early_timer, on_day(21, 0h))
     reach_evening(edit home, halved, day: 22)
-    answer = ask_calibrated(home.readings, day_at(23, 7h))
+    answer = StartRequest.after(home.sent(), target: 20.0, wake: day_at(23, 7h)).calibrated().ask()
     expect has_factors(answer, 0.75, [0.5, 0.5, 1.0, 1.0])
     expect starts_near(answer, day_at(23, 4h + 32m))
   })
@@ -1092,35 +1097,22 @@ test "a night with a gap is passed over, and a restart changes nothing" {
   with_server(() => {
     var home = fitted_home()
     home.follow(halved, early_timer, on_day(20, 22h))
-    upload(
-      "elm",
-      as_sent(
-        home.readings.filter(
-          it => not (day_at(19, 1h) < units.start_of(it.minute) < day_at(19, 3h))
-        )
-      ),
-    )
-    answer = ask_calibrated(home.readings, day_at(21, 7h))
+    upload("elm", silenced(home, [19], 1h, 3h))
+    question = StartRequest.after(home.sent(), target: 20.0, wake: day_at(21, 7h)).calibrated()
+    answer = question.ask()
     expect has_nights(answer, [20, 18, 17, 16, 15], 7h) and has_factors(answer, 0.5, [0.5; 5])
     expect starts_near(answer, day_at(21, 3h + 11m))
 
     power_loss()
     start([])
-    expect send("b", question(home.readings, day_at(21, 7h)).put("calibrate", true).finish())
-      == answer
+    expect question.ask(connection: "b") == answer
   })
 }
 
 // Leaves out the readings between two times of each of some days.
-fn silenced(
-  readings: [MinuteReading],
-  days: [Int],
-  from: Duration,
-  to: Duration,
-) -> List<MinuteReading> {
-  readings.filter(reading => {
-    not days.any(day => day_at(day, from) < units.start_of(reading.minute) < day_at(day, to))
-  })
+fn silenced(home: Home, days: [Int], from: Duration, to: Duration) -> List<SentReading> {
+  home.sent()
+    .filter(reading => not days.any(day => day_at(day, from) < reading.at < day_at(day, to)))
 }
 
 test "a night that begins under five lags after a gap is passed over" {
@@ -1128,8 +1120,8 @@ test "a night that begins under five lags after a gap is passed over" {
     var home = fitted_home()
     home.follow(turned_up, early_timer, on_day(20, 22h))
     (gap_end, days) = each((20h, [19, 18, 17, 16, 15]), (19h + 50m, [20, 19, 18, 17, 16]))
-    upload("elm", as_sent(silenced(home.readings, [19], 18h, gap_end)))
-    answer = ask_calibrated(home.readings, day_at(21, 7h), target: 21.0)
+    upload("elm", silenced(home, [19], 18h, gap_end))
+    answer = StartRequest.after(home.sent(), target: 21.0, wake: day_at(21, 7h)).calibrated().ask()
     expect has_nights(answer, days, 7h) and has_factors(answer, 1.0, [1.0; 5])
   })
 }
@@ -1141,13 +1133,14 @@ test "a floor-heated house whose gateway is silent each evening is still warm on
     home.follow(floor, Timetable([(4h, 7h), (17h, 21h + 30m)]), on_day(20, 22h))
 
     _ = learn("elm", home.sent()[..14 * 288 + 1])
-    upload("elm", as_sent(silenced(home.readings, [15, 16, 17, 18, 19], 20h, 22h)))
+    upload("elm", silenced(home, [15, 16, 17, 18, 19], 20h, 22h))
 
     wake = day_at(21, 7h)
-    answer = ask_calibrated(home.readings, wake, target: 22.0)
+    question = StartRequest.after(home.sent(), target: 22.0, wake)
+    answer = question.calibrated().ask()
     expect has_nights(answer, [15, 14], 7h) and has_factors(answer, 1.0, [1.0; 2])
     expect day_at(21, 4h + 9m) <= start_in(answer) <= day_at(21, 4h + 11m)
-    expect start_in(answer) == start_in(send("a", question(home.readings, wake, 22.0).finish()))
+    expect start_in(answer) == start_in(question.ask())
     expect is_near(home.indoor_at(wake, floor, start_in(answer)), 22.0)
   })
 }
@@ -1156,7 +1149,7 @@ test "a start's factor is at least 0.4, and a shortfall is by that strength" {
   with_server(() => {
     var home = fitted_home()
     reach_evening(edit home, Model { ..turned_up, heater_strength: 1.0 }, day: 20)
-    answer = ask_calibrated(home.readings, day_at(21, 7h), target: 25.0)
+    answer = StartRequest.after(home.sent(), target: 25.0, wake: day_at(21, 7h)).calibrated().ask()
     expect has_factors(answer, 0.4, [0.25; 5])
     expect field(answer, "outcome") == "too_late" and start_in(answer) == day_at(20, 22h + 1m)
     expect is_near(number(answer, "expected"), 22.53)
@@ -1168,7 +1161,8 @@ test "a start's factor is at most 2.5" {
   with_server(() => {
     var home = fitted_home()
     reach_evening(edit home, Model { ..turned_up, heater_strength: 12.0 }, day: 20)
-    expect has_factors(ask_calibrated(home.readings, day_at(21, 7h), target: 25.0), 2.5, [3.0; 5])
+    answer = StartRequest.after(home.sent(), target: 25.0, wake: day_at(21, 7h)).calibrated().ask()
+    expect has_factors(answer, 2.5, [3.0; 5])
   })
 }
 
@@ -1176,18 +1170,21 @@ test "the nights are the heating in the six hours up to the wake time's time of 
   with_server(() => {
     var home = fitted_home()
     reach_evening(edit home, halved, day: 20)
+    sent = home.sent()
     for (wake, ended, begin) in [
       (day_at(21, 9h + 30m), 7h, day_at(21, 5h + 21m)),
       (day_at(23, 7h), 7h, day_at(23, 27m)),
       (day_at(21, 19h), 19h, day_at(21, 13h + 52m)),
     ] {
-      answer = ask_calibrated(home.readings, wake)
+      answer = StartRequest.after(sent, target: 20.0, wake).calibrated().ask()
       expect has_nights(answer, [20, 19, 18, 17, 16], ended) and has_factors(answer, 0.5, [0.5; 5])
       expect starts_near(answer, begin)
     }
 
-    expect is_near(nights_in(ask_calibrated(home.readings, day_at(23, 7h)))[0].predicted, 20.33)
-    expect ask_calibrated(home.readings, day_at(21, 15h)).ends_with(`{"factor":1,"nights":[]}}`)
+    far_off = StartRequest.after(sent, target: 20.0, wake: day_at(23, 7h)).calibrated().ask()
+    expect is_near(nights_in(far_off)[0].predicted, 20.33)
+    afternoon = StartRequest.after(sent, target: 20.0, wake: day_at(21, 15h)).calibrated().ask()
+    expect afternoon.ends_with(`{"factor":1,"nights":[]}}`)
   })
 }
 
@@ -1206,13 +1203,8 @@ test "a calibrated start is refused just as a plain one is" {
       ("elm", now + 8h, "short_forecast"),
     )
 
-    call = request(5, "start", house)
-      .put("indoor", home.indoor)
-      .put("target", 20.0)
-      .put("wake", wake)
-      .put("forecast", List<forecast.Point>())
-      .put("calibrate", true)
-    expect field(send("a", call.finish()), "code") == code
+    question = StartRequest { house, indoor: home.indoor, target: 20.0, wake, forecast: [] }
+    expect field(question.calibrated().ask(), "code") == code
   })
 }
 
@@ -1222,14 +1214,14 @@ test "calibrated starts don't wait for an upload or a fit, and change no other a
     reach_evening(edit home, halved, day: 16)
     home.follow(halved, early_timer, on_day(17, 22h))
     wait_until(day_at(17, 22h))
-    plain = question(home.readings, day_at(18, 7h)).finish()
-    calibrated = question(home.readings, day_at(18, 7h)).put("calibrate", true).finish()
+    question = StartRequest.after(home.sent(), target: 20.0, wake: day_at(18, 7h))
+    (plain, calibrated) = (question.line(), question.calibrated().line())
     (plain_before, calibrated_before) = (send("a", plain), send("a", calibrated))
     expect has_factors(calibrated_before, 1.0, [0.5, 0.5, 1.0, 1.0, 1.0])
 
     set_disk_fault(:slow(2s))
     since = checkpoint()
-    work = [history_call(1, "elm", as_sent(home.readings.last_items(288))), fit_call(2, "elm")]
+    work = [history_call(1, "elm", home.sent().last_items(288)), fit_call(2, "elm")]
     replies = tasks.map_index(3, client => {
       last_replies("client-{client}", work.list() + [calibrated, plain], 2)
     })
@@ -1265,27 +1257,27 @@ fn Walled.indoor_at(self, wake: Moment, begin: Moment) -> F64 {
 
 test "a house with heavy walls is no longer warm an hour early" {
   with_server(() => {
-    first = units.minute_of(first_midnight)
     var house = Walled {}, heated_minutes = 0
-    var readings: List<MinuteReading> = [
-      MinuteReading { minute: first, indoor: 20.0, outdoor: 9.0, heater: 0.0 },
+    var readings: List<SentReading> = [
+      SentReading { at: first_midnight, indoor: 20.0, outdoor: 9.0, heater: 0.0 },
     ]
-    for minute in first..units.minute_of(day_at(20, 22h)) {
+    for minute in units.minute_of(first_midnight)..units.minute_of(day_at(20, 22h)) {
       is_on = minute % 1440 / 60 is 5..=21 and house.indoor < 20.0
       house.step(is_on)
       if is_on { heated_minutes += 1 }
       if minute % 5 == 4 {
         (indoor, heater) = ((house.indoor * 100.0).round() / 100.0, F64(heated_minutes) / 5.0)
-        readings.push(MinuteReading { minute: minute + 1, indoor, outdoor: 9.0, heater })
+        readings.push(SentReading { at: units.start_of(minute + 1), indoor, outdoor: 9.0, heater })
         heated_minutes = 0
       }
     }
 
-    _ = learn("elm", as_sent(readings[..14 * 288 + 1]))
-    upload("elm", as_sent(readings))
+    _ = learn("elm", readings[..14 * 288 + 1])
+    upload("elm", readings)
 
     wake = day_at(21, 7h)
-    (answer, plain) = (ask_calibrated(readings, wake), send("a", question(readings, wake).finish()))
+    question = StartRequest.after(readings, target: 20.0, wake)
+    (answer, plain) = (question.calibrated().ask(), question.ask())
     expect (factor_in(answer) - 1.6).abs() < 0.05
     expect (house.indoor_at(wake, start_in(answer)) - 20.0).abs() < 0.4
     expect is_about(start_in(answer) - start_in(plain), 1h)
@@ -1302,10 +1294,6 @@ fn unchanged_home() -> Home {
   home
 }
 
-fn ask_in_steps(home: Home, wake: Moment, target: F64, step: Int) -> Text {
-  send("a", question(home.readings, wake, target).put("step_minutes", step).finish())
-}
-
 fn expects(answer: Str, outcome: Str, degrees: F64) -> Bool {
   field(answer, "outcome") == outcome and is_near(number(answer, "expected"), degrees)
 }
@@ -1316,10 +1304,10 @@ fn is_on_time(answer: Str, begin: Moment, degrees: F64) -> Bool {
 
 test "a start is rounded down to a step, and the temperature that's expected is from there" {
   with_server(() => {
-    (home, wake) = (unchanged_home(), day_at(21, 7h))
-    plain = send("a", question(home.readings, wake, 21.0).finish())
+    question = StartRequest.after(unchanged_home().sent(), target: 21.0, wake: day_at(21, 7h))
+    plain = question.ask()
     expect is_on_time(plain, day_at(21, 5h + 59m), 21.0)
-    expect ask_in_steps(home, wake, 21.0, step: 1) == plain
+    expect question.in_steps(1).ask() == plain
 
     for (step, minutes, degrees) in [
       (5, 55, 21.24),
@@ -1328,31 +1316,28 @@ test "a start is rounded down to a step, and the temperature that's expected is 
       (30, 30, 22.76),
       (60, 0, 24.61),
     ] {
-      expect is_on_time(
-        ask_in_steps(home, wake, 21.0, step),
-        day_at(21, 5h + 1m * minutes),
-        degrees,
-      )
+      expect is_on_time(question.in_steps(step).ask(), day_at(21, 5h + 1m * minutes), degrees)
     }
   })
 }
 
 test "a start that's already on a step stays" {
   with_server(() => {
-    (home, wake) = (unchanged_home(), day_at(21, 7h))
-    plain = send("a", question(home.readings, wake, 20.92).finish())
+    question = StartRequest.after(unchanged_home().sent(), target: 20.92, wake: day_at(21, 7h))
+    plain = question.ask()
     expect is_on_time(plain, day_at(21, 6h), 20.95)
-    for step in [15, 60] { expect ask_in_steps(home, wake, 20.92, step) == plain }
+    for step in [15, 60] { expect question.in_steps(step).ask() == plain }
   })
 }
 
 test "steps are in UTC, wherever the wake time is" {
   with_server(() => {
-    (home, wake) = (unchanged_home(), day_at(21, 7h + 10m))
-    expect start_in(send("a", question(home.readings, wake, 21.0).finish())) == day_at(21, 6h + 7m)
-    expect is_on_time(ask_in_steps(home, wake, 21.0, step: 15), day_at(21, 6h), 21.46)
+    sent = unchanged_home().sent()
+    question = StartRequest.after(sent, target: 21.0, wake: day_at(21, 7h + 10m))
+    expect start_in(question.ask()) == day_at(21, 6h + 7m)
+    expect is_on_time(question.in_steps(15).ask(), day_at(21, 6h), 21.46)
 
-    call = question(home.readings, day_at(21, 7h), 21.0).put("step_minutes", 60).finish()
+    call = StartRequest.after(sent, target: 21.0, wake: day_at(21, 7h)).in_steps(60).line()
     in_india = call.replace("T07:00:00.000Z", "T12:30:00+05:30")
     expect in_india != call and is_on_time(send("a", in_india), day_at(21, 5h), 24.61)
   })
@@ -1360,25 +1345,25 @@ test "steps are in UTC, wherever the wake time is" {
 
 test "a wake time is rounded down to its minute" {
   with_server(() => {
-    call = question(unchanged_home().readings, day_at(21, 7h), 21.0).finish()
-    later = call.replace(`"wake":"2027-03-22T07:00:00.000Z"`, `"wake":"2027-03-22T07:00:59Z"`)
-    answer = send("a", call)
-    expect later != call and send("a", later) == answer
+    question = StartRequest.after(unchanged_home().sent(), target: 21.0, wake: day_at(21, 7h))
+    answer = question.ask()
+    expect StartRequest { ..question, wake: day_at(21, 7h + 59s) }.ask() == answer
     expect starts_near(answer, day_at(21, 5h + 59m))
   })
 }
 
 test "a house that's warm enough gets no start, whatever its step" {
   with_server(() => {
-    answer = ask_in_steps(unchanged_home(), day_at(21, 7h), 16.0, step: 15)
+    question = StartRequest.after(unchanged_home().sent(), target: 16.0, wake: day_at(21, 7h))
+    answer = question.in_steps(15).ask()
     expect expects(answer, "warm_enough", 18.45) and not answer.contains(`"start":`)
   })
 }
 
 test "a step has to be a whole number of minutes that divides an hour" {
   with_server(() => {
-    (home, wake) = (unchanged_home(), day_at(21, 7h))
-    call = question(home.readings, wake, 16.0).put("step_minutes", "STEP").finish()
+    question = StartRequest.after(unchanged_home().sent(), target: 21.0, wake: day_at(21, 7h))
+    call = StartRequest { ..question, target: 16.0 }.in_steps(1).line()
     for step in [
       "0",
       "-15",
@@ -1392,13 +1377,12 @@ test "a step has to be a whole number of minutes that divides an hour" {
       "true",
       "-9223372036854775808",
     ] {
-      expect field(send("a", call.replace(`"STEP"`, step)), "code") == "bad_request"
+      bad = call.replace(`"step_minutes":1`, `"step_minutes":` + step)
+      expect field(send("a", bad), "code") == "bad_request"
     }
 
-    taken = List.filled_by(61, step => step).filter(step => {
-      field(ask_in_steps(home, wake, 21.0, step), "reply") == "start"
-    })
-
+    steps = List.filled_by(61, step => step)
+    taken = steps.filter(step => field(question.in_steps(step).ask(), "reply") == "start")
     expect taken == [1, 2, 3, 4, 5, 6, 10, 12, 15, 20, 30, 60]
   })
 }
@@ -1407,12 +1391,11 @@ test "it's the calibrated start that's rounded, and the calibration is the same"
   with_server(() => {
     var home = fitted_home()
     reach_evening(edit home, halved, day: 17)
-    wake = day_at(18, 7h)
-    unrounded = ask_calibrated(home.readings, wake)
+    question = StartRequest.after(home.sent(), target: 20.0, wake: day_at(18, 7h)).calibrated()
+    unrounded = question.ask()
     expect is_on_time(unrounded, day_at(18, 3h + 16m), 20.0)
 
-    call = question(home.readings, wake).put("calibrate", true).put("step_minutes", 30)
-    answer = send("a", call.finish())
+    answer = question.in_steps(30).ask()
     expect is_on_time(answer, day_at(18, 3h), 20.45) and (factor_in(answer) - 0.5).abs() <= 0.01
     expect json.decode<Calibrated>(answer) == json.decode<Calibrated>(unrounded)
   })
@@ -1424,12 +1407,13 @@ test "a thermostat that has missed its step is given the next one, and told how 
     home.run(turned_up, 7h + 50m, is_on: false)
     upload("elm", home.sent())
     wake = day_at(21, 7h)
-    expect is_on_time(ask_in_steps(home, wake, 21.3, step: 1), day_at(21, 5h + 54m), 21.3)
+    question = StartRequest.after(home.sent(), target: 21.3, wake)
+    expect is_on_time(question.in_steps(1).ask(), day_at(21, 5h + 54m), 21.3)
 
     // No step would have been soon enough for the higher target.
     reached = home.indoor_at(wake, turned_up, day_at(21, 6h))
     for target in [21.3, 30.0] {
-      answer = ask_in_steps(home, wake, target, step: 15)
+      answer = StartRequest { ..question, target }.in_steps(15).ask()
       expect expects(answer, "too_late", reached) and start_in(answer) == day_at(21, 6h)
       expect is_near(number(answer, "shortfall"), target - reached)
     }
@@ -1438,55 +1422,21 @@ test "a thermostat that has missed its step is given the next one, and told how 
 
 // ## A gateway that reports each switch
 
-// A home on the evening before it's asked about, with the weather until the morning.
-data Evening {
-  truth: Model,
-  indoor: units.Celsius,
-  readings: List<SentReading>,
-  forecast: List<forecast.Point>,
-}
-
-fn Evening.new(
-  truth: Model,
-  take readings: List<SentReading>,
-  weather: fn(Moment) -> units.Celsius,
-) -> Evening {
-  newest = readings[readings.size - 1]
-  times = List.filled_by(10, hour => newest.at + 1h * hour)
-  Evening {
-    truth,
-    indoor: newest.indoor,
-    readings,
-    forecast: times.map(at => forecast.Point { at, outdoor: weather(at) }),
-  }
-}
-
-// Asks for 21 degrees in nine hours.
-fn Evening.ask(self, house: Str, calibrate: Bool = false, connection: Str = "a") -> Text {
-  call = request(5, "start", house)
-    .put("indoor", @indoor)
-    .put("target", 21.0)
-    .put("wake", @forecast[9].at)
-    .put("forecast", @forecast)
-    .put("calibrate", calibrate)
-  send(connection, call.finish())
-}
-
 const pulsed_hours = Timetable([(5h, 9h), (16h, 22h)])
 
-// In those hours, its heater is on at the start of every five minutes.
-fn pulsed_evening(
+// Until 22:00 on day 15. In those hours, the heater is on at the start of every five minutes.
+fn pulsed_readings(
   on: Duration,
   truth: Model = turned_up,
   from: Moment = first_midnight,
-) -> Evening {
+) -> List<SentReading> {
   var home = FineHome(from, outdoor: 9.0)
   while home.now < day_at(15, 22h) {
     is_pulsed = pulsed_hours.is_heating(units.minute_of(home.now))
     home.pulse(truth, if is_pulsed { on } else { 0s }, _ => 9.0)
   }
 
-  Evening(truth, home.readings, _ => 9.0)
+  home.readings
 }
 
 fn changing_weather(time: Moment) -> units.Celsius {
@@ -1494,54 +1444,67 @@ fn changing_weather(time: Moment) -> units.Celsius {
   5.0 - 3.0 * (tau * (minute - 240.0) / 1440.0).cos() + 3.0 * (minute / 1500.0).sin()
 }
 
-// Its thermostat heats for more of every five minutes, the colder it is.
-fn proportional_evening() -> Evening {
-  truth = Model { heat_loss: 0.1, heater_strength: 4.0, lag_minutes: 15.0 }
+const proportional = Model { heat_loss: 0.1, heater_strength: 4.0, lag_minutes: 15.0 }
+
+// Until 22:00 on day 15. The thermostat heats for more of every five minutes, the colder it is.
+fn proportional_readings() -> List<SentReading> {
   var home = FineHome(first_midnight, changing_weather(first_midnight))
   while home.now < day_at(15, 22h) {
     set_point = if home.now.seconds() / 3600 % 24 is 6..=21 { 21.0 } else { 16.0 }
     wanted = 1s * (300.0 * (set_point - home.indoor) / 1.5).round().to_int_clamped(0, 300)
     on = if wanted < 1m { 0s } else if wanted > 4m { 5m } else { wanted }
-    home.pulse(truth, on, time => changing_weather(time))
+    home.pulse(proportional, on, time => changing_weather(time))
   }
 
-  Evening(truth, home.readings, time => changing_weather(time))
+  home.readings
+}
+
+fn in_changing_weather(question: StartRequest) -> StartRequest {
+  times = List.filled_by(10, hour => question.wake - 9h + 1h * hour)
+  StartRequest {
+    ..question,
+    forecast: times.map(at => forecast.Point { at, outdoor: changing_weather(at) }),
+  }
 }
 
 test "a heater that's on for part of every five minutes is learned, though no readings share a minute" {
   with_server(() => {
     on = each(70s, 110s, 170s, 230s)
-    evening = pulsed_evening(on)
-    found = learn("elm", evening.readings)
-    expect is_report_within(:two_percent_any_lag, found, evening.truth, error_under: 0.03)
-    if on == 110s { expect starts_near(evening.ask("elm"), day_at(16, 6h)) }
+    readings = pulsed_readings(on)
+    found = learn("elm", readings)
+    expect is_report_within(:two_percent_any_lag, found, turned_up, error_under: 0.03)
+    question = StartRequest.after(readings, target: 21.0, wake: day_at(16, 7h))
+    if on == 110s { expect starts_near(question.ask(), day_at(16, 6h)) }
   })
 }
 
 test "a house whose thermostat switches at any second is learned" {
   with_server(() => {
-    evening = proportional_evening()
-    found = learn("elm", evening.readings)
-    expect is_report_within(:two_percent_any_lag, found, evening.truth, error_under: 0.03)
-    expect starts_near(evening.ask("elm"), day_at(16, 4h + 5m))
+    readings = proportional_readings()
+    found = learn("elm", readings)
+    expect is_report_within(:two_percent_any_lag, found, proportional, error_under: 0.03)
+    question = StartRequest.after(readings, target: 21.0, wake: day_at(16, 7h))
+    expect starts_near(in_changing_weather(question).ask(), day_at(16, 4h + 5m))
   })
 }
 
 test "calibrating such a house changes nothing, even if only its oldest readings share a minute" {
   with_server(() => {
-    (evening, begin) = if each(true, false) {
-      (pulsed_evening(110s), day_at(16, 6h))
+    is_pulsed = each(true, false)
+    (truth, readings, begin) = if is_pulsed {
+      (turned_up, pulsed_readings(110s), day_at(16, 6h))
     } else {
-      (proportional_evening(), day_at(16, 4h + 5m))
+      (proportional, proportional_readings(), day_at(16, 4h + 5m))
     }
 
     if each(true, false) {
-      upload("elm", [SentReading { ..evening.readings[0], at: first_midnight + 1s }])
+      upload("elm", [SentReading { ..readings[0], at: first_midnight + 1s }])
     }
 
-    found = learn("elm", evening.readings)
-    expect is_report_within(:two_percent_any_lag, found, evening.truth, error_under: 0.03)
-    answer = evening.ask("elm", calibrate: true)
+    found = learn("elm", readings)
+    expect is_report_within(:two_percent_any_lag, found, truth, error_under: 0.03)
+    question = StartRequest.after(readings, target: 21.0, wake: day_at(16, 7h)).calibrated()
+    answer = if is_pulsed { question.ask() } else { in_changing_weather(question).ask() }
     expect nights_in(answer).size == 5 and (factor_in(answer) - 1.0).abs() <= 0.03
     expect starts_near(answer, begin)
   })
@@ -1559,10 +1522,10 @@ test "a house is learned and its nights are found, at whatever seconds its heate
       lag_minutes: 10.0 + 30.0 * rng.float(),
     }
 
-    evening = pulsed_evening(1m + 1s * rng.below(181), truth, day_at(10, 1s * rng.below(60)))
-    found = learn("elm", evening.readings)
-    expect is_report_within(:two_percent_any_lag, found, evening.truth, error_under: 0.03)
-    answer = evening.ask("elm", calibrate: true)
+    readings = pulsed_readings(1m + 1s * rng.below(181), truth, day_at(10, 1s * rng.below(60)))
+    found = learn("elm", readings)
+    expect is_report_within(:two_percent_any_lag, found, truth, error_under: 0.03)
+    answer = StartRequest.after(readings, target: 21.0, wake: day_at(16, 7h)).calibrated().ask()
     expect nights_in(answer).size == 5
     expect nights_in(answer).all(night => (night.factor - 1.0).abs() <= 0.03)
   })
@@ -1570,31 +1533,35 @@ test "a house is learned and its nights are found, at whatever seconds its heate
 
 // ## A faulty sensor
 
-// On day 20, of a house that's heated from 5:00 to 7:00 and from 17:00 to 19:00.
-fn usual_evening() -> Evening {
+// Until 22:00 on day 20, from a house whose sensor is sound.
+fn sound_readings() -> List<SentReading> {
   var home = Home(units.minute_of(first_midnight), outdoor: 9.0)
   home.follow(turned_up, early_timer, on_day(20, 22h))
-  Evening(turned_up, home.sent(), _ => 9.0)
+  home.sent()
 }
 
-fn Evening.stuck(self, degrees: units.Celsius, from: Moment, until: Moment) -> Evening {
-  readings = @readings.map(it => if from <= it.at < until {
-    SentReading { ..it, indoor: degrees }
-  } else {
-    it
-  })
+// It has that house's true temperature at the end of its readings.
+fn true_question() -> StartRequest {
+  StartRequest(indoor: 23.82, target: 21.0, wake: day_at(21, 7h), outdoor: 9.0)
+}
 
-  Evening { ..self, readings }
+fn stuck(
+  readings: [SentReading],
+  indoor: units.Celsius,
+  from: Moment,
+  until: Moment,
+) -> List<SentReading> {
+  readings.map(it => if from <= it.at < until { SentReading { ..it, indoor } } else { it })
 }
 
 test "a sensor that's stuck over 60 degrees doesn't spoil a model, whatever it's stuck at" {
   with_server(() => {
-    (sound, until) = (usual_evening(), day_at(6, each(6h, 24h)))
+    (sound, until) = (sound_readings(), day_at(6, each(6h, 24h)))
     answers = [85.0, 60.01, 100.0].map(degrees => {
-      (evening, house) = (sound.stuck(degrees, day_at(6, 0h), until), "{degrees}")
-      found = learn(house, evening.readings)
-      expect is_report_within(:two_percent_any_lag, found, evening.truth, error_under: 0.03)
-      [false, true].map(calibrate => evening.ask(house, calibrate))
+      (readings, house) = (stuck(sound, degrees, day_at(6, 0h), until), "{degrees}")
+      found = learn(house, readings)
+      expect is_report_within(:two_percent_any_lag, found, turned_up, error_under: 0.03)
+      [false, true].map(calibrate => StartRequest { ..true_question(), house, calibrate }.ask())
     })
 
     expect answers[0].all(answer => starts_near(answer, day_at(21, 5h + 59m)))
@@ -1604,15 +1571,15 @@ test "a sensor that's stuck over 60 degrees doesn't spoil a model, whatever it's
 
 test "three days of a stuck sensor don't cost a house its model, and their nights don't count" {
   with_server(() => {
-    evening = usual_evening().stuck(85.0, day_at(17, 0h), day_at(20, 0h))
-    first_days = learn("elm", evening.readings[..14 * 288 + 1])
+    readings = stuck(sound_readings(), 85.0, day_at(17, 0h), day_at(20, 0h))
+    first_days = learn("elm", readings[..14 * 288 + 1])
     expect is_report_within(:two_percent_any_lag, first_days, turned_up, error_under: 0.03)
-    upload("elm", evening.readings)
+    upload("elm", readings)
     _ = fit("elm")
     expect is_report_within(:two_percent_any_lag, model_of("elm"), turned_up, error_under: 0.03)
-    expect starts_near(evening.ask("elm"), day_at(21, 5h + 59m))
+    expect starts_near(true_question().ask(), day_at(21, 5h + 59m))
 
-    answer = evening.ask("elm", calibrate: true)
+    answer = true_question().calibrated().ask()
     expect has_nights(answer, [16, 15, 14], 7h) and has_factors(answer, 1.0, [1.0; 3])
     expect starts_near(answer, day_at(21, 5h + 59m))
   })
@@ -1620,12 +1587,9 @@ test "three days of a stuck sensor don't cost a house its model, and their night
 
 test "a question's own indoor is taken as it is, even over 60 degrees" {
   with_server(() => {
-    evening = Evening { ..usual_evening(), indoor: 85.0 }
-    first_days = learn("elm", evening.readings[..14 * 288 + 1])
-    expect is_report_within(:two_percent_any_lag, first_days, turned_up, error_under: 0.03)
-    upload("elm", evening.readings)
+    _ = unchanged_home()
     for calibrate in [false, true] {
-      answer = evening.ask("elm", calibrate)
+      answer = StartRequest { ..true_question(), indoor: 85.0, calibrate }.ask()
       expect expects(answer, "warm_enough", 57.49) and not is_guessed(answer)
     }
   })
@@ -1633,38 +1597,34 @@ test "a question's own indoor is taken as it is, even over 60 degrees" {
 
 test "faulty readings keep the heat from being a guess, as missing ones don't" {
   with_server(() => {
-    evening = usual_evening().stuck(85.0, day_at(20, 18h), day_at(21, 0h))
+    readings = stuck(sound_readings(), 85.0, day_at(20, 18h), day_at(21, 0h))
     are_sent = each(true, false)
-    first_days = learn("elm", evening.readings[..14 * 288 + 1])
-    expect is_report_within(:two_percent_any_lag, first_days, turned_up, error_under: 0.03)
-    upload("elm", evening.readings.filter(reading => are_sent or reading.at < day_at(20, 18h)))
+    _ = fitted_home()
+    upload("elm", readings.filter(reading => are_sent or reading.at < day_at(20, 18h)))
     wait_until(day_at(20, 22h))
-    answer = evening.ask("elm")
+    answer = true_question().ask()
     expect starts_near(answer, day_at(21, 5h + 59m)) and is_guessed(answer) == not are_sent
   })
 }
 
 test "readings in Fahrenheit are saved, but give no model" {
   with_server(() => {
-    evening = usual_evening().stuck(68.0, day_at(1, 0h), day_at(21, 0h))
+    readings = stuck(sound_readings(), 68.0, day_at(1, 0h), day_at(21, 0h))
     wait_until(day_at(20, 22h))
-    expect send("a", history_call(1, "elm", evening.readings)) == saved(1, 5737)
+    expect send("a", history_call(1, "elm", readings)) == saved(1, 5737)
     expect field(send("a", fit_call(2, "elm")), "code") == "too_little_history"
-    expect field(evening.ask("elm"), "code") == "no_model"
+    expect field(true_question().ask(), "code") == "no_model"
   })
 }
 
 test "a faulty reading in a sound one's minute rules out just the night that it's in" {
   with_server(() => {
-    evening = usual_evening()
-    first_days = learn("elm", evening.readings[..14 * 288 + 1])
-    expect is_report_within(:two_percent_any_lag, first_days, turned_up, error_under: 0.03)
-    upload("elm", evening.readings)
+    _ = unchanged_home()
     (time, days) = each((3h, [20, 18, 17, 16, 15]), (12h, [20, 19, 18, 17, 16]))
     fault = SentReading { at: day_at(19, time + 20s), indoor: 85.0, outdoor: 9.0, heater: 0.0 }
     expect send("a", history_call(1, "elm", [fault])) == saved(1, 5737)
 
-    answer = evening.ask("elm", calibrate: true)
+    answer = true_question().calibrated().ask()
     expect has_nights(answer, days, 7h) and (factor_in(answer) - 1.0).abs() <= 0.01
     expect starts_near(answer, day_at(21, 5h + 59m))
   })
@@ -1672,24 +1632,20 @@ test "a faulty reading in a sound one's minute rules out just the night that it'
 
 // Makes the sensor fail for up to two days at any time, and in a few other readings. Some of those
 // are added within a sound reading's minute, before or after it.
-fn Evening.with_faults(self, edit rng: random.Rng) -> Evening {
-  from = @readings[rng.below(@readings.size)].at - 12h
-  var evening = @stuck(85.0, from, from + 1m * rng.below(2880))
+fn with_faults(sound: [SentReading], edit rng: random.Rng) -> List<SentReading> {
+  from = sound[rng.below(sound.size)].at - 12h
+  var readings = stuck(sound, 85.0, from, from + 1m * rng.below(2880))
   for _ in 0..rng.below(8) {
-    at = rng.below(evening.readings.size - 1)
-    (reading, next) = (evening.readings[at], evening.readings[at + 1])
+    at = rng.below(readings.size - 1)
+    (reading, next) = (readings[at], readings[at + 1])
     if rng.below(2) == 0 and next.at - reading.at > 1m {
-      evening.readings.insert(at + 1, SentReading {
-        ..reading,
-        at: reading.at + 20s,
-        heater: next.heater,
-      })
+      readings.insert(at + 1, SentReading { ..reading, at: reading.at + 20s, heater: next.heater })
     }
 
-    evening.readings[at + rng.below(2)].indoor = 85.0
+    readings[at + rng.below(2)].indoor = 85.0
   }
 
-  evening
+  readings
 }
 
 test "wherever its sensor fails, a house is learned, and just the nights with a fault are lost" (
@@ -1697,18 +1653,18 @@ test "wherever its sensor fails, a house is learned, and just the nights with a 
 ) {
   set_time_limit(120s)
   with_server(() => {
-    var rng = random.new(seed), sound = usual_evening()
-    sound.readings.retain(reading => reading.at >= day_at(13, 12h))
-    evening = sound.with_faults(edit rng)
-    found = learn("elm", evening.readings)
-    expect is_report_within(:two_percent_any_lag, found, evening.truth, error_under: 0.03)
+    var rng = random.new(seed), sound = sound_readings()
+    sound.retain(reading => reading.at >= day_at(13, 12h))
+    readings = with_faults(sound, edit rng)
+    found = learn("elm", readings)
+    expect is_report_within(:two_percent_any_lag, found, turned_up, error_under: 0.03)
 
-    faults = evening.readings.filter(it => it.indoor > 60.0).map(it => it.at.round_down(1m))
+    faults = readings.filter(it => it.indoor > 60.0).map(it => it.at.round_down(1m))
     days = [20, 19, 18, 17, 16, 15, 14].filter(day => {
       not faults.any(fault => day_at(day - 1, 22h) <= fault <= day_at(day, 7h))
     })
 
-    answer = evening.ask("elm", calibrate: true)
+    answer = true_question().calibrated().ask()
     expect has_nights(answer, days.first_items(5), 7h) and (factor_in(answer) - 1.0).abs() < 0.01
     expect starts_near(answer, day_at(21, 5h + 59m))
   })
@@ -1732,21 +1688,20 @@ test "what a faulty reading gives for indoor changes no answer" (seed: u16) {
     }
 
     step = [0.01, 0.5][rng.below(2)]
-    var readings = as_sent(house.readings())
-    for edit reading in readings { reading.indoor = (reading.indoor / step).round() * step }
-    evening = Evening(house.truth, readings, _ => 4.0).with_faults(edit rng)
+    var sound = house.sent()
+    for edit reading in sound { reading.indoor = (reading.indoor / step).round() * step }
+    readings = with_faults(sound, edit rng)
+    newest = sound[sound.size - 1]
+    question = StartRequest(newest.indoor, target: 21.0, wake: newest.at + 9h, outdoor: 4.0)
     replies = ["steady", "wild"].map(name => {
-      upload(name, evening.readings.map(reading => if name == "wild" and reading.indoor > 60.0 {
+      upload(name, readings.map(reading => if name == "wild" and reading.indoor > 60.0 {
         SentReading { ..reading, indoor: 100.0 - 39.99 * rng.float() }
       } else {
         reading
       }))
 
-      [
-        send("a", fit_call(2, name)),
-        send("a", fit_call(2, name)),
-        evening.ask(name, calibrate: true),
-      ]
+      fits = [1, 2].map(id => send("a", fit_call(id, name)))
+      (fits, question.about(name).calibrated().ask())
     })
 
     expect replies[0] == replies[1]
@@ -1755,9 +1710,9 @@ test "what a faulty reading gives for indoor changes no answer" (seed: u16) {
 
 // ## Two readings in a second
 
-// On day 14, of a house that's heated for two minutes in five. Its gateway's timer reports half a
-// second after each switch on does.
-fn doubled_evening() -> Evening {
+// Until 22:00 on day 14, from a house that's heated for two minutes in five. Its gateway's timer
+// reports half a second after each switch on does.
+fn doubled_readings() -> List<SentReading> {
   var home = Home(units.minute_of(first_midnight), outdoor: 9.0, minutes_per_reading: 1)
   var readings = List<SentReading>()
   for minute in home.minute..=units.minute_of(day_at(14, 22h)) {
@@ -1772,13 +1727,12 @@ fn doubled_evening() -> Evening {
     home.run(turned_up, 1m, is_on: is_pulsed and minute % 5 < 2)
   }
 
-  Evening(turned_up, readings, _ => 9.0)
+  readings
 }
 
 test "a switch in the same second as the timer's reading is counted, in whatever order they come" {
   with_server(() => {
-    evening = doubled_evening()
-    all = evening.readings
+    all = doubled_readings()
     (switches, timer) =
       (all.filter(it => it.at.ms() % 1000 != 600), all.filter(it => it.at.ms() % 1000 == 600))
     (first, second) = each<(List<SentReading>, List<SentReading>)>(
@@ -1797,16 +1751,17 @@ test "a switch in the same second as the timer's reading is counted, in whatever
 
     found = learn("elm", second, connection: "b")
     expect is_report_within(:two_percent_any_lag, found, turned_up, error_under: 0.03)
-    expect starts_near(evening.ask("elm", connection: "b"), day_at(15, 6h + 18m))
+    question = StartRequest.after(all, target: 21.0, wake: day_at(15, 7h))
+    expect starts_near(question.ask(connection: "b"), day_at(15, 6h + 18m))
   })
 }
 
 test "the earliest of a second's readings can be corrected" {
   with_server(() => {
-    evening = doubled_evening()
-    upload("elm", evening.readings.map(it => SentReading { ..it, indoor: 15.0, heater: 1.0 }))
-    found = learn("elm", evening.readings)
-    expect is_report_within(:two_percent_any_lag, found, evening.truth, error_under: 0.03)
+    readings = doubled_readings()
+    upload("elm", readings.map(it => SentReading { ..it, indoor: 15.0, heater: 1.0 }))
+    found = learn("elm", readings)
+    expect is_report_within(:two_percent_any_lag, found, turned_up, error_under: 0.03)
   })
 }
 
@@ -1826,24 +1781,22 @@ test "a floor-heated home is told of the guess just after a gap, until the gap i
     home.follow(floor, Timetable([(3h, 7h), (15h, 19h)]), on_day(20, 22h))
 
     _ = learn("elm", home.sent()[..14 * 288 + 1])
-    var readings = silenced(home.readings, [20], 15h, 22h)
+    var readings = silenced(home, [20], 15h, 22h)
     readings[readings.size - 1].heater = 4.0 / 7.0
-    upload("elm", as_sent(readings))
+    upload("elm", readings)
 
-    wake = day_at(21, 7h)
-    answer = send("a", question(readings, wake, 21.0).finish())
+    question = StartRequest.after(readings, target: 21.0, wake: day_at(21, 7h))
+    answer = question.ask()
     expect starts_near(answer, day_at(21, 5h + 24m)) and is_guessed(answer)
     for (target, outcome) in [(20.0, "warm_enough"), (21.0, "on_time"), (40.0, "too_late")] {
       for (calibrate, step) in [(false, 1), (false, 15), (true, 1), (true, 60)] {
-        call =
-          question(readings, wake, target).put("calibrate", calibrate).put("step_minutes", step)
-        reply = send("a", call.finish())
+        reply = StartRequest { ..question, target, calibrate }.in_steps(step).ask()
         expect field(reply, "outcome") == outcome and is_guessed(reply)
       }
     }
 
     upload("elm", home.sent())
-    filled = send("a", question(readings, wake, 21.0).finish())
+    filled = question.ask()
     expect starts_near(filled, day_at(21, 4h + 20m)) and not is_guessed(filled)
   })
 }
@@ -1858,10 +1811,10 @@ test "the heat is a guess for five lags after a gap, and once the newest reading
       (20h + 25m, 24h, true),
       (20h + 30m, 24h, false),
     )
-    upload("elm", as_sent(silenced(home.readings, [20], from, to)))
+    upload("elm", silenced(home, [20], from, to))
     wait_until(day_at(20, 22h))
 
-    answer = send("a", question(home.readings, day_at(21, 7h), 21.0).finish())
+    answer = StartRequest.after(home.sent(), target: 21.0, wake: day_at(21, 7h)).ask()
     expect starts_near(answer, day_at(21, 5h + 59m)) and is_guessed(answer) == wanted
   })
 }
@@ -1874,9 +1827,8 @@ test "a home is warm on time unless it's told of a guess, and is only told after
   set_time_limit(120s)
   with_server(() => {
     var rng = random.new(seed)
-    truth = model_in(
-      learn("elm", Simulation { ..small_house, truth: [brick, cabin, slab][rng.below(3)] }.sent())
-    )
+    house = Simulation { ..small_house, truth: [brick, cabin, slab][rng.below(3)] }
+    truth = model_in(learn("elm", house.sent()))
 
     now = units.minute_of(this_minute())
     var home = Home(now - 6 * 1440, outdoor: 4.0)
@@ -1884,20 +1836,14 @@ test "a home is warm on time unless it's told of a guess, and is only told after
     end = now + 5 - 5 * rng.below([3, 30, 200][rng.below(3)])
     last_before = end - 95 - 5 * rng.below([12, 1152][rng.below(2)])
     ahead = mild_readings(if rng.below(2) == 0 { [now + 5] } else { [] })
-    _ = send(
-      "a",
-      history_call(
-        1,
-        "elm",
-        as_sent(home.readings.filter(it => not (last_before < it.minute < end))) + ahead,
-      ),
-    )
+    heard = home.readings.filter(it => not (last_before < it.minute < end))
+    _ = send("a", history_call(1, "elm", as_sent(heard) + ahead))
 
     wake = this_minute() + 8h
     (coldest, warmest) =
       (home.indoor_at(wake, truth, wake), home.indoor_at(wake, truth, this_minute()))
     target = coldest + (warmest - coldest) * (0.1 + 0.8 * rng.float())
-    answer = send("a", night_call(home.indoor, target, heater: 0.0, wake))
+    answer = StartRequest(home.indoor, target, wake, outdoor: 4.0, heater: 0.0).ask()
 
     // The lag is only reported to a tenth of a minute.
     lags = F64(now - end) / truth.lag_minutes
@@ -1939,29 +1885,21 @@ test "a start is answered from the old model while a history and a fit are still
   with_server(() => {
     _ = learn("elm", small_house.sent())
     set_disk_fault(:slow(2s))
-    changed = Simulation { truth: cabin }.readings()
-    wake = Clock.now() + 8h
+    changed = Simulation { truth: cabin }.sent()
+    question = StartRequest(indoor: 19.0, target: 20.0, wake: Clock.now() + 8h, outdoor: 2.0).line()
 
     since = checkpoint()
-    urgent = last_replies(
-      "a",
-      [
-        history_call(1, "elm", as_sent(changed)),
-        fit_call(2, "elm"),
-        start_call(3, "elm", 19.0, wake),
-      ],
-      1,
-    )
-    expect urgent.map(reply => id_of(reply)) == [3] and urgent[0].contains(`"version":1`)
+    urgent = last_replies("a", [history_call(1, "elm", changed), fit_call(2, "elm"), question], 1)
+    expect urgent.map(reply => id_of(reply)) == [5] and urgent[0].contains(`"version":1`)
     expect checkpoint().at - since.at < 500
 
     // The fit has run by now, but its model isn't used until it's on disk.
     expect last_replies("a", [], 1).map(reply => id_of(reply)) == [1]
     scenarios.wait(500ms)
-    expect last_replies("a", [start_call(4, "elm", 19.0, wake)], 1)[0].contains(`"version":1`)
+    expect last_replies("a", [question], 1)[0].contains(`"version":1`)
 
     expect was_adopted(last_replies("a", [], 1)[0])
-    expect send("a", start_call(5, "elm", 19.0, wake)).contains(`"version":2`)
+    expect send("a", question).contains(`"version":2`)
   })
 }
 
@@ -1969,7 +1907,7 @@ test "a start counts the readings that were saved since the fit, and doesn't wai
   with_server(() => {
     learn_slab(:first_ten_hours, age: 120m)
     (now, wake) = (units.minute_of(this_minute()), this_minute() + 8h)
-    call = night_call(indoor: 19.0, target: 20.0, heater: 1.0, wake)
+    call = StartRequest(indoor: 19.0, target: 20.0, wake, outdoor: 4.0, heater: 1.0).line()
 
     set_disk_fault(:slow(2s))
     since = checkpoint()
@@ -1998,7 +1936,8 @@ test "a very large upload is held up and saved whole, and only a start that's be
       line.replace(`"id":0`, "\"id\":{id}").replace("NAME", "house-{id}")
     })
 
-    question = start_call(-1, "elm", 19.0, Clock.now() + 8h)
+    usual = StartRequest(indoor: 19.0, target: 20.0, wake: Clock.now() + 8h, outdoor: 2.0)
+    question = StartRequest { ..usual, id: -1 }.line()
     set_disk_fault(:slow(500ms))
     (replies, _) = tasks.all(
       () => last_replies("gateway", uploads + [question], count + 1),
