@@ -3,119 +3,36 @@ import json
 import math { tau }
 import random
 import tasks
-import time
-import server/scenarios {
-  checkpoint, power_loss, send_sigterm, set_disk_fault, start, write_bytes, write_bytes_until,
-}
-import ./forecast
+import server/scenarios { checkpoint, power_loss, send_sigterm, set_disk_fault, start, write_bytes }
+import ./forecast { Point }
 import ./model { Model }
-import ./protocol
-import ./readings { MinuteReading, SentReading }
-import ./simulation {
-  Airing, as_sent, brick, cabin, FineHome, Home, on_day, radiators, Simulation, Timetable, unheated,
-  usual_timer,
+import ./protocol { ModelReport }
+import ./readings { SentReading }
+import ./scenes/gateway {
+  fit, fit_call, history_call, house_call, in_order, last_replies, learn, model_of, send,
+  StartRequest, this_minute, upload, wait_until,
 }
-import ./tolerance { is_within, Tolerance }
-import ./units
+import ./scenes/homes {
+  day_at, early_timer, first_midnight, fitted_home, halved, home_on_timer, learn_slab,
+  mild_readings, reach_evening, silenced, slab, small_house, thick_slab, turned_up, unchanged_home,
+}
+import ./scenes/replies {
+  Calibrated, expects, factor_in, field, has_factors, has_nights, id_of, is_about, is_guessed,
+  is_near, is_report_within, last_line, model_in, nights_in, number, saved, start_in, starts_near,
+  was_adopted,
+}
+import ./simulation {
+  after_night, Airing, any_house, as_sent, brick, cabin, FineHome, Home, on_day, radiators,
+  Simulation, Timetable, underfloor, unheated, usual_timer, Weather,
+}
+import ./tolerance { Tolerance }
+import ./units { Celsius }
 
 with scenarios
 
-fn with_server(scenario: fn()) {
+pub fn with_server(scenario: fn()) {
   scenarios.run(main, settings: ["--listen", "127.0.0.1:8090"], scenario)
 }
-
-// Sends lines on the named connection, which stays open, and returns the lines that come back.
-fn send(connection: Str, lines: Str) -> Text {
-  write_bytes(connection, "{lines}\n", 10s).bytes().utf8_lossy().trim_end()
-}
-
-fn request(id: Int, call: Str, house: Str) -> json.Writer {
-  json.object().put("id", id).put("call", call).put("house", house)
-}
-
-// A call that has nothing but its house.
-fn house_call(id: Int, call: Str, house: Str) -> Text { request(id, call, house).finish() }
-
-fn fit_call(id: Int, house: Str) -> Text { house_call(id, "fit", house) }
-
-fn history_call(id: Int, house: Str, readings: [SentReading]) -> Text {
-  request(id, "history", house).put("readings", readings).finish()
-}
-
-fn mild_readings(minutes: [Int]) -> List<SentReading> {
-  minutes.map(minute => SentReading {
-    at: units.start_of(minute),
-    indoor: 20.0,
-    outdoor: 15.0,
-    heater: 0.0,
-  })
-}
-
-fn saved(id: Int, count: Int) -> Text {
-  "\{\"reply\":\"saved\",\"id\":{id},\"readings_held\":{count}}"
-}
-
-fn field(reply: Str, name: Str) -> Text { json.parse(reply).at(name).text() }
-
-fn number(reply: Str, name: Str) -> F64 { json.parse(reply).at(name).float() }
-
-fn last_line(replies: Str) -> Text { replies.lines().last() else "" }
-
-fn was_adopted(fitted: Str) -> Bool { json.parse(fitted).at("adopted").bool() }
-
-fn wait_until(time: Moment) {
-  if time > Clock.now() { scenarios.wait(time - Clock.now()) }
-}
-
-// Waits until the newest of the readings has been taken, and has them all saved.
-fn upload(house: Str, readings: [SentReading], connection: Str = "a") {
-  if readings.map(reading => reading.at).max() is some(newest) { wait_until(newest) }
-  for part in readings.chunks(9_000) {  // Many more would make a line too long.
-    expect field(send(connection, history_call(1, house, part)), "reply") == "saved"
-  }
-}
-
-// Returns the fit's last reply.
-fn fit(house: Str, connection: Str = "a") -> Text {
-  last_line(send(connection, fit_call(2, house)))
-}
-
-fn model_of(house: Str, connection: Str = "a") -> protocol.ModelReport {
-  json.decode<protocol.ModelReport>(send(connection, house_call(3, "model", house)))
-}
-
-// Uploads and fits the readings, and returns the new model, which has to be adopted.
-fn learn(house: Str, readings: [SentReading], connection: Str = "a") -> protocol.ModelReport {
-  upload(house, readings, connection)
-  expect was_adopted(fit(house, connection))
-  model_of(house, connection)
-}
-
-fn model_in(report: protocol.ModelReport) -> Model {
-  Model {
-    heat_loss: report.heat_loss,
-    heater_strength: report.heater_strength,
-    lag_minutes: report.lag_minutes,
-  }
-}
-
-// Whether a reported model is near the truth, and its held-back error is under any limit.
-fn is_report_within(
-  allowed: Tolerance,
-  found: protocol.ModelReport,
-  truth: Model,
-  error_under: F64? = none,
-) -> Bool {
-  is_within(allowed, model_in(found), truth)
-    and (error_under is not some(limit) or found.held_back_error < limit)
-}
-
-// Runs `work` with the server's tasks in the order that has this number. A fit takes so many steps
-// that `simulate` would only try four orders by itself, so the tests of races draw their own.
-fn in_order<T: Owned>(order: u16, work: fn() -> T) -> T { simulate(replay: "order({order})", work) }
-
-// Coarse readings keep the tests that run many times quick.
-const small_house = Simulation { days: 5, minutes_per_reading: 30 }
 
 // ## Histories and bad requests
 
@@ -262,7 +179,7 @@ test "the held-back days judge a model, and have no part in fitting it" {
 
     (first, second) = (model_of("steady"), model_of("shaky"))
     expect second.held_back_error > 3.0 * first.held_back_error
-    expect protocol.ModelReport { ..second, held_back_error: first.held_back_error } == first
+    expect ModelReport { ..second, held_back_error: first.held_back_error } == first
   })
 }
 
@@ -283,8 +200,6 @@ test "a fit on bad readings is turned down, and one on a changed house is adopte
     expect is_report_within(:five_percent_loose_lag, changed, cabin) and changed.version == 2
   })
 }
-
-const turned_up = Model { ..brick, heater_strength: 4.0 }
 
 // Fits a house after a week, and again after three weeks with its boiler turned up and two days as
 // `lately`. Returns the second fit's last reply.
@@ -348,7 +263,7 @@ test "whatever fails during a fit, a confirmed model is kept" {
 
     after = send("b", house_call(3, "model", "elm"))
     if field(after, "reply") == "model" {
-      kept = json.decode<protocol.ModelReport>(after)
+      kept = json.decode<ModelReport>(after)
       expect is_report_within(:five_percent_loose_lag, kept, brick)
     } else {
       expect field(after, "code") == "no_model" and not replies.contains("fitted")
@@ -390,12 +305,6 @@ test "after a power failure, a house has the same model, the same start and the 
 }
 
 // ## Where a history begins and ends
-
-fn home_on_timer(truth: Model, until: Int, timetable: Timetable = usual_timer) -> Home {
-  var home = Home(0, outdoor: 4.0)
-  home.follow(truth, timetable, until)
-  home
-}
 
 test "an exact model's error is near zero, at whatever hour the readings end" {
   set_time_limit(120s)
@@ -446,8 +355,6 @@ test "a better model doesn't lose because the held-back days begin as the heater
   })
 }
 
-const thick_slab = Model { heat_loss: 0.015, heater_strength: 0.7, lag_minutes: 400.0 }
-
 test "a house is learned though its first reading comes just after the heater stops" {
   with_server(() => {
     (truth, allowed, newest) = each(
@@ -493,7 +400,7 @@ test "any home that follows its model is learned, wherever its readings begin an
   with_server(() => {
     swing = each(0.0, 4.0)
     var rng = random.new(seed), home = Home(0, outdoor: 4.0, swing: swing)
-    truth = simulation.any_house(edit rng)
+    truth = any_house(edit rng)
     oldest = 1440 + 5 * rng.below(288)
     home.run_at_random(truth, oldest + 4 * 1440 + 5 + each(0, 5 * rng.below(288)), edit rng)
 
@@ -672,55 +579,9 @@ test "a heater that has been halved doesn't pass for open windows, and can be le
 
 // ## Start times
 
-// A `start` call. A field that's none is left out of its line.
-data StartRequest is json.Json {
-  id: Int = 5,
-  call: Text = "start",
-  house: Text = "elm",
-  indoor: F64,
-  target: F64,
-  wake: Moment,
-  forecast: List<forecast.Point>,
-  heater: F64? = none,
-  calibrate: Bool? = none,
-  step_minutes: Int? = none,
-}
-
-// The forecast is for a steady `outdoor` from now on.
-fn StartRequest.new(
-  indoor: F64,
-  target: F64,
-  wake: Moment,
-  outdoor: units.Celsius,
-  heater: F64? = none,
-) -> StartRequest {
-  points = [Clock.now(), wake].map(at => forecast.Point { at, outdoor })
-  StartRequest { indoor, target, wake, forecast: points, heater }
-}
-
-// It has the temperatures of the last of the readings.
-fn StartRequest.after(readings: [SentReading], target: F64, wake: Moment) -> StartRequest {
-  newest = readings[readings.size - 1]
-  StartRequest(newest.indoor, target, wake, newest.outdoor)
-}
-
-fn StartRequest.about(self, house: Str) -> StartRequest { StartRequest { ..self, house } }
-
-fn StartRequest.calibrated(self) -> StartRequest { StartRequest { ..self, calibrate: true } }
-
-fn StartRequest.in_steps(self, step_minutes: Int) -> StartRequest {
-  StartRequest { ..self, step_minutes }
-}
-
-fn StartRequest.line(self) -> Text { json.encode(self) }
-
-fn StartRequest.ask(self, connection: Str = "a") -> Text { send(connection, @line()) }
-
-fn start_in(answer: Str) -> Moment { time.parse(field(answer, "start")) else panic("not a time") }
-
 test "a real house that starts when it's told to is warm when people wake" {
   with_server(() => {
-    truth = each(brick, cabin, simulation.underfloor)
+    truth = each(brick, cabin, underfloor)
     minutes_per_reading = each(2, 10)
     _ = learn("elm", Simulation { truth, minutes_per_reading, airing_minutes: 30 }.sent())
     now = Clock.now()
@@ -730,7 +591,7 @@ test "a real house that starts when it's told to is warm when people wake" {
 
     begin = start_in(answer)
     expect begin > now and begin.round_down(1m) == begin
-    reached = simulation.after_night(truth, 19.0, 2.0, off: begin - now, on: wake - begin)
+    reached = after_night(truth, 19.0, 2.0, off: begin - now, on: wake - begin)
     expected = number(answer, "expected")
     expect 20.0 <= expected < 20.1
 
@@ -749,7 +610,7 @@ test "a house that can't be warm in time is told by how much" {
 
     begin = start_in(answer)
     expect now < begin <= now + 62s
-    reached = simulation.after_night(brick, 14.0, 2.0, off: begin - now, on: wake - begin)
+    reached = after_night(brick, 14.0, 2.0, off: begin - now, on: wake - begin)
     expect (number(answer, "shortfall") - (20.0 - reached)).abs() < 0.05
     expect (number(answer, "expected") - reached).abs() < 0.05
   })
@@ -760,8 +621,8 @@ test "a start and a shortfall allow for a frost that sets in or lifts during the
     truth = model_in(learn("elm", Simulation { ..small_house, truth: cabin }.sent()))
 
     now = this_minute()
-    setting_in: List<units.Celsius> = [10.0, 10.0, 8.0, 4.0, -2.0, -6.0, -8.0]
-    weather = simulation.Weather { from: now, hourly: each(setting_in, setting_in.reversed()) }
+    setting_in: List<Celsius> = [10.0, 10.0, 8.0, 4.0, -2.0, -6.0, -8.0]
+    weather = Weather { from: now, hourly: each(setting_in, setting_in.reversed()) }
     wake = now + 6h
     (target, outcome) = each((20.0, "on_time"), (40.0, "too_late"))
     answer = StartRequest { indoor: 19.0, target, wake, forecast: weather.forecast() }.ask()
@@ -795,22 +656,6 @@ test "a house that's warm enough gets no start, and a question that can't be ans
 
 // ## Heat that's on its way
 
-const slab = Model { heat_loss: 0.025, heater_strength: 1.0, lag_minutes: 150.0 }
-
-type Heating = first_ten_hours | last_ten_hours
-
-fn this_minute() -> Moment { Clock.now().round_down(1m) }
-
-// Sends and fits a week of underfloor heating, which ended `age` before this minute.
-fn learn_slab(heating: Heating, age: Duration = 0s) {
-  var home = Home(units.minute_of(this_minute() - age - 168h), outdoor: 4.0)
-  time_of_day = 1m * (home.minute % 1440)
-  on = time_of_day + (if heating is :last_ten_hours { 14h } else { 0h })
-  home.follow(slab, Timetable([(on, on + 10h)]), on_day(8, time_of_day))
-
-  _ = learn("elm", home.sent())
-}
-
 // Returns how long before a wake time that's eight hours away the heating has to start.
 fn preheating(indoor: F64, target: F64, heater: F64) -> Duration {
   wake = this_minute() + 8h
@@ -818,8 +663,6 @@ fn preheating(indoor: F64, target: F64, heater: F64) -> Duration {
   expect field(answer, "outcome") == "on_time"
   wake - start_in(answer)
 }
-
-fn is_about(found: Duration, wanted: Duration) -> Bool { wanted - 5m <= found <= wanted + 5m }
 
 test "a heater that has just come on hasn't warmed the floor yet" {
   with_server(() => {
@@ -965,52 +808,7 @@ test "a start counts the heating before a reading that says that the heater has 
 
 // ## Calibrated starts
 
-const halved = Model { ..turned_up, heater_strength: 2.0 }
-
-// Returns a time of a day, for a home whose day 1 begins at the first midnight of a scene.
-fn day_at(day: Int, time: Duration) -> Moment { first_midnight + 24h * (day - 1) + time }
-
-const first_midnight = Moment.from_seconds(20_879 * 86_400)
-
-const early_timer = Timetable([(5h, 7h), (17h, 19h)])
 const evenings_only = Timetable([(17h, 19h)])
-
-// Returns a home whose first 14 days have been sent and fitted.
-fn fitted_home() -> Home {
-  var home = Home(units.minute_of(first_midnight), outdoor: 9.0)
-  home.follow(turned_up, early_timer, on_day(15, 0h))
-  _ = learn("elm", home.sent())
-  home
-}
-
-// Runs the home until 22:00 on a day, and sends its readings.
-fn reach_evening(edit home: Home, truth: Model, day: Int) {
-  home.follow(truth, early_timer, on_day(day, 22h))
-  upload("elm", home.sent())
-}
-
-data Calibrated is json.Json { calibration: protocol.CalibrationReport }
-
-fn nights_in(answer: Str) -> List<protocol.NightReport> {
-  json.decode<Calibrated>(answer).calibration.nights
-}
-
-fn factor_in(answer: Str) -> F64 { json.decode<Calibrated>(answer).calibration.factor }
-
-fn has_factors(answer: Str, of_start: F64, of_nights: [F64]) -> Bool {
-  found = [factor_in(answer)].list() + nights_in(answer).map(night => night.factor)
-  wanted = [of_start].list() + of_nights.list()
-  found.size == wanted.size
-    and List.filled_by(found.size, at => found[at] - wanted[at]).all(miss => miss.abs() <= 0.01)
-}
-
-fn has_nights(answer: Str, days: [Int], ended: Duration) -> Bool {
-  nights_in(answer).map(night => night.ended) == days.map(day => day_at(day, ended))
-}
-
-fn starts_near(answer: Str, time: Moment) -> Bool { time - 2m <= start_in(answer) <= time + 2m }
-
-fn is_near(found: F64, degrees: F64) -> Bool { (found - degrees).abs() <= 0.05 }
 
 test "a house that doesn't change has a factor of 1, and the same start as ever" {
   with_server(() => {
@@ -1107,12 +905,6 @@ test "a night with a gap is passed over, and a restart changes nothing" {
     start([])
     expect question.ask(connection: "b") == answer
   })
-}
-
-// Leaves out the readings between two times of each of some days.
-fn silenced(home: Home, days: [Int], from: Duration, to: Duration) -> List<SentReading> {
-  home.sent()
-    .filter(reading => not days.any(day => day_at(day, from) < reading.at < day_at(day, to)))
 }
 
 test "a night that begins under five lags after a gap is passed over" {
@@ -1287,17 +1079,6 @@ test "a house with heavy walls is no longer warm an hour early" {
 
 // ## A thermostat's steps
 
-// Returns a home that hasn't changed since its fit, at 22:00 on day 20.
-fn unchanged_home() -> Home {
-  var home = fitted_home()
-  reach_evening(edit home, turned_up, day: 20)
-  home
-}
-
-fn expects(answer: Str, outcome: Str, degrees: F64) -> Bool {
-  field(answer, "outcome") == outcome and is_near(number(answer, "expected"), degrees)
-}
-
 fn is_on_time(answer: Str, begin: Moment, degrees: F64) -> Bool {
   expects(answer, "on_time", degrees) and start_in(answer) == begin
 }
@@ -1439,7 +1220,7 @@ fn pulsed_readings(
   home.readings
 }
 
-fn changing_weather(time: Moment) -> units.Celsius {
+fn changing_weather(time: Moment) -> Celsius {
   minute = F64((time - first_midnight).seconds() / 60)
   5.0 - 3.0 * (tau * (minute - 240.0) / 1440.0).cos() + 3.0 * (minute / 1500.0).sin()
 }
@@ -1463,7 +1244,7 @@ fn in_changing_weather(question: StartRequest) -> StartRequest {
   times = List.filled_by(10, hour => question.wake - 9h + 1h * hour)
   StartRequest {
     ..question,
-    forecast: times.map(at => forecast.Point { at, outdoor: changing_weather(at) }),
+    forecast: times.map(at => Point { at, outdoor: changing_weather(at) }),
   }
 }
 
@@ -1547,7 +1328,7 @@ fn true_question() -> StartRequest {
 
 fn stuck(
   readings: [SentReading],
-  indoor: units.Celsius,
+  indoor: Celsius,
   from: Moment,
   until: Moment,
 ) -> List<SentReading> {
@@ -1767,13 +1548,6 @@ test "the earliest of a second's readings can be corrected" {
 
 // ## Heat that's a guess
 
-// Returns whether a start says that its heat is a guess. If it isn't, it mustn't have the field.
-fn is_guessed(answer: Str) -> Bool {
-  expect field(answer, "reply") == "start"
-  expect answer.contains("heat_guessed") == answer.contains(`"heat_guessed":true`)
-  answer.contains("heat_guessed")
-}
-
 test "a floor-heated home is told of the guess just after a gap, until the gap is filled" {
   with_server(() => {
     floor = Model { heat_loss: 0.05, heater_strength: 2.0, lag_minutes: 150.0 }
@@ -1863,24 +1637,6 @@ test "a home is warm on time unless it's told of a guess, and is only told after
 
 // ## Many calls on one connection
 
-// Sends lines, and reads until `count` requests have had their last reply. Returns those replies.
-fn last_replies(connection: Str, lines: [Text], count: Int) -> List<Text> {
-  sent = lines.map(line => "{line}\n").join("")
-  reply = write_bytes_until(
-    connection,
-    sent,
-    1m,
-    so_far => without_progress(so_far.bytes()).size >= count,
-  )
-  without_progress(reply.bytes())
-}
-
-fn without_progress(bytes: [u8]) -> List<Text> {
-  bytes.utf8_lossy().lines().filter(line => not line.contains(`"progress"`)).map(line => copy line)
-}
-
-fn id_of(reply: Str) -> Int { json.parse(reply).at("id").int() }
-
 test "a start is answered from the old model while a history and a fit are still going" {
   with_server(() => {
     _ = learn("elm", small_house.sent())
@@ -1966,7 +1722,7 @@ test "many houses share a connection, and each fit sees the history that was sen
   order: u16,
 ) {
   with_server(() => {
-    truths = [brick, cabin, simulation.underfloor, brick]
+    truths = [brick, cabin, underfloor, brick]
     var lines = List<Text>()
     for i, truth in truths {
       lines.push(history_call(2 * i, "house-{i}", Simulation { truth, days: 5 }.sent()))
