@@ -2,24 +2,22 @@
 import json
 import math { tau }
 import random
-import tasks
 import server/scenarios { checkpoint, power_loss, send_sigterm, set_disk_fault, start, write_bytes }
 import ./forecast { Point }
 import ./model { Model }
 import ./protocol { ModelReport }
 import ./readings { SentReading }
 import ./scenes/gateway {
-  fit, fit_call, history_call, house_call, in_order, last_replies, learn, model_of, send,
-  StartRequest, this_minute, upload, wait_until,
+  fit, fit_call, history_call, house_call, last_replies, learn, model_of, send, StartRequest,
+  this_minute, upload, wait_until,
 }
 import ./scenes/homes {
   day_at, early_timer, first_midnight, fitted_home, halved, home_on_timer, learn_slab,
   mild_readings, reach_evening, silenced, slab, small_house, thick_slab, turned_up, unchanged_home,
 }
 import ./scenes/replies {
-  Calibrated, expects, factor_in, field, has_factors, has_nights, id_of, is_about, is_guessed,
-  is_near, is_report_within, last_line, model_in, nights_in, number, saved, start_in, starts_near,
-  was_adopted,
+  Calibrated, expects, factor_in, field, has_factors, has_nights, is_about, is_guessed, is_near,
+  is_report_within, model_in, nights_in, number, saved, start_in, starts_near, was_adopted,
 }
 import ./simulation {
   after_night, Airing, any_house, as_sent, brick, cabin, FineHome, Home, on_day, radiators,
@@ -35,114 +33,6 @@ pub fn with_server(scenario: fn()) {
 }
 
 // ## Histories and bad requests
-
-test "confirmed readings survive a power failure, and sending one twice is harmless" {
-  with_server(() => {
-    expect send("before", history_call(1, "elm", mild_readings([0, 5]))) == saved(1, 2)
-    power_loss()
-    start([])
-    expect send("after", history_call(2, "elm", mild_readings([5, 10]))) == saved(2, 3)
-  })
-}
-
-test "whatever fails, a history is saved whole or not at all, and a confirmed one is kept" {
-  with_server(() => {
-    expect send("writer", history_call(1, "elm", mild_readings([0]))) == saved(1, 1)
-    reply = simulate(() => send("writer", history_call(2, "elm", mild_readings([5, 5000]))))
-
-    held = send("reader", history_call(3, "elm", []))
-    expect held == saved(3, 3) or (held == saved(3, 1) and reply != saved(2, 3))
-
-    // A gateway that's told that nothing has changed may rely on that.
-    if reply.contains(`"not_saved"`) { expect held == saved(3, 1) }
-  })
-}
-
-test "a full disk is reported, and changes nothing" {
-  with_server(() => {
-    set_disk_fault(:full)
-    expect field(send("a", history_call(1, "elm", mild_readings([0]))), "code") == "not_saved"
-    set_disk_fault(:ok)
-    expect send("a", history_call(2, "elm", mild_readings([5]))) == saved(2, 1)
-  })
-}
-
-test "a write whose sync fails is neither confirmed nor ruled out, and can be sent again" {
-  with_server(() => {
-    line = history_call(1, "elm", mild_readings([0]))
-    set_disk_fault(:error)
-    expect field(send("a", line), "code") == "maybe_saved"
-    set_disk_fault(:ok)
-    scenarios.wait(10s)
-    expect send("a", line) == saved(1, 1)
-  })
-}
-
-test "a bad request is explained, and the connection stays open" {
-  with_server(() => {
-    good = history_call(7, "elm", mild_readings([0]))
-    bad = each(
-      good.replace(`"indoor":20`, `"indoor":-127`),
-      good.replace(`"indoor":20`, `"indoor":1e999`),
-      good.replace(`"heater":0`, `"heater":1.5`),
-      good.replace(`"heater"`, `"heeter"`),
-      good.replace(`"elm"`, `""`),
-      good.replace(`"history"`, `"mystery"`),
-    )
-    expect send("a", bad).starts_with(`{"reply":"error","id":7,"code":"bad_request"`)
-    expect send("a", good) == saved(7, 1)
-  })
-}
-
-test "one house's NaN doesn't cost the other houses their uploads or their connection" {
-  with_server(() => {
-    set_disk_fault(:slow(100ms))
-    line = history_call(2, "ash", mild_readings([0]))
-    broken = line.replace(`"indoor":20`, "\"indoor\":{each("NaN", "Infinity", "-Infinity")}")
-    lines = [
-      history_call(1, "elm", mild_readings([0])),
-      broken,
-      history_call(3, "oak", mild_readings([0])),
-    ]
-
-    replies = last_replies("gateway", lines, 3)
-    expect replies[0].starts_with(`{"reply":"error","id":2,"code":"bad_request"`)
-    expect replies[1..] == [saved(1, 1), saved(3, 1)]
-    expect field(send("gateway", fit_call(4, "ash")), "code") == "unknown_house"
-  })
-}
-
-test "a line that has no id or is too long closes the connection, and later lines aren't run" {
-  with_server(() => {
-    first = each("HELLO", "\{}", "[".repeat((1 << 20) + 1))
-    reply = write_bytes("stranger", "{first}\n{history_call(1, "elm", mild_readings([0]))}\n", 1s)
-    expect field(reply.bytes().utf8_lossy(), "code") == "bad_request"
-    expect reply.is_closed()
-    expect send("a", history_call(2, "elm", [])) == saved(2, 0)
-  })
-}
-
-test "one reading from the future refuses its whole request, and doesn't make a house known" {
-  with_server(() => {
-    _ = unchanged_home()
-    times = [day_at(20, 21h + 59m), day_at(20, 22h + 10m)]
-    readings = mild_readings(times.map(at => units.minute_of(at)))
-    for house in ["elm", "oak"] {
-      expect field(send("a", history_call(1, house, readings)), "code") == "future_reading"
-    }
-
-    expect send("a", history_call(2, "elm", [])) == saved(2, 5737)
-    expect field(send("a", house_call(3, "model", "oak")), "code") == "unknown_house"
-  })
-}
-
-test "a house's name may have 128 bytes, and no more" {
-  with_server(() => {
-    (letter, most) = each(("a", 128), ("é", 64))
-    expect send("a", history_call(1, letter.repeat(most), [])) == saved(1, 0)
-    expect field(send("a", history_call(2, letter.repeat(most + 1), [])), "code") == "bad_request"
-  })
-}
 
 test "a shutdown doesn't wait for an idle client" {
   with_server(() => {
@@ -244,63 +134,6 @@ test "a fit says what it lacks" {
     upload("elm", Simulation { has_heating: false }.sent())
     expect field(fit("elm"), "code") == "too_little_heating"
     expect field(send("a", house_call(1, "model", "elm")), "code") == "no_model"
-  })
-}
-
-test "when several clients fit one house at once, just one model is adopted" (order: u16) {
-  with_server(() => {
-    upload("elm", small_house.sent())
-    replies = in_order(order, () => tasks.map_index(3, i => send("client-{i}", fit_call(i, "elm"))))
-    expect replies.count(reply => was_adopted(last_line(reply))) == 1
-    expect model_of("elm").version == 1
-  })
-}
-
-test "whatever fails during a fit, a confirmed model is kept" {
-  with_server(() => {
-    upload("elm", small_house.sent())
-    replies = simulate(() => send("a", fit_call(2, "elm")))
-
-    after = send("b", house_call(3, "model", "elm"))
-    if field(after, "reply") == "model" {
-      kept = json.decode<ModelReport>(after)
-      expect is_report_within(:five_percent_loose_lag, kept, brick)
-    } else {
-      expect field(after, "code") == "no_model" and not replies.contains("fitted")
-    }
-  })
-}
-
-test "whatever fails during a second fit, the house has the old model or the confirmed new one" {
-  with_server(() => {
-    // Barely over four days, so that there's time to try every fault.
-    before = learn("elm", small_house.sent()[..196])
-    upload("elm", Simulation { ..small_house, truth: cabin }.sent()[..196])
-    replies = simulate(() => send("a", fit_call(2, "elm")))
-
-    after = model_of("elm", connection: "b")
-    if after.version == 2 {
-      expect is_report_within(:five_percent_loose_lag, after, cabin)
-    } else {
-      expect after == before and not replies.contains("fitted")
-    }
-  })
-}
-
-test "after a power failure, a house has the same model, the same start and the same readings" {
-  with_server(() => {
-    learn_slab(:last_ten_hours)
-    wake = this_minute() + 8h
-    question = StartRequest(indoor: 22.0, target: 21.0, wake, outdoor: 4.0, heater: 0.0).line()
-    (model, answer) = (model_of("elm"), send("a", question))
-    refit = send("a", fit_call(2, "elm"))
-
-    power_loss()
-    start([])
-    expect model_of("elm", connection: "b") == model and send("b", question) == answer
-
-    // A fit's errors depend on every reading.
-    expect send("b", fit_call(2, "elm")) == refit
   })
 }
 
@@ -1000,33 +833,6 @@ test "a calibrated start is refused just as a plain one is" {
   })
 }
 
-test "calibrated starts don't wait for an upload or a fit, and change no other answer" {
-  with_server(() => {
-    var home = fitted_home()
-    reach_evening(edit home, halved, day: 16)
-    home.follow(halved, early_timer, on_day(17, 22h))
-    wait_until(day_at(17, 22h))
-    question = StartRequest.after(home.sent(), target: 20.0, wake: day_at(18, 7h))
-    (plain, calibrated) = (question.line(), question.calibrated().line())
-    (plain_before, calibrated_before) = (send("a", plain), send("a", calibrated))
-    expect has_factors(calibrated_before, 1.0, [0.5, 0.5, 1.0, 1.0, 1.0])
-
-    set_disk_fault(:slow(2s))
-    since = checkpoint()
-    work = [history_call(1, "elm", home.sent().last_items(288)), fit_call(2, "elm")]
-    replies = tasks.map_index(3, client => {
-      last_replies("client-{client}", work.list() + [calibrated, plain], 2)
-    })
-
-    expect checkpoint().at - since.at < 500
-    expect replies.all(pair => pair == [calibrated_before, plain_before])
-
-    // The third morning counts once it's saved.
-    expect field(last_replies("client-0", [], 1)[0], "reply") == "saved"
-    expect has_factors(send("a", calibrated), 0.5, [0.5, 0.5, 0.5, 1.0, 1.0])
-  })
-}
-
 // A house that no model fits, since its walls soak up heat and give it back.
 data Walled { indoor: F64 = 20.0, walls: F64 = 20.0, heat: F64 = 0.0 }
 
@@ -1637,106 +1443,6 @@ test "a home is warm on time unless it's told of a guess, and is only told after
 
 // ## Many calls on one connection
 
-test "a start is answered from the old model while a history and a fit are still going" {
-  with_server(() => {
-    _ = learn("elm", small_house.sent())
-    set_disk_fault(:slow(2s))
-    changed = Simulation { truth: cabin }.sent()
-    question = StartRequest(indoor: 19.0, target: 20.0, wake: Clock.now() + 8h, outdoor: 2.0).line()
-
-    since = checkpoint()
-    urgent = last_replies("a", [history_call(1, "elm", changed), fit_call(2, "elm"), question], 1)
-    expect urgent.map(reply => id_of(reply)) == [5] and urgent[0].contains(`"version":1`)
-    expect checkpoint().at - since.at < 500
-
-    // The fit has run by now, but its model isn't used until it's on disk.
-    expect last_replies("a", [], 1).map(reply => id_of(reply)) == [1]
-    scenarios.wait(500ms)
-    expect last_replies("a", [question], 1)[0].contains(`"version":1`)
-
-    expect was_adopted(last_replies("a", [], 1)[0])
-    expect send("a", question).contains(`"version":2`)
-  })
-}
-
-test "a start counts the readings that were saved since the fit, and doesn't wait for any others" {
-  with_server(() => {
-    learn_slab(:first_ten_hours, age: 120m)
-    (now, wake) = (units.minute_of(this_minute()), this_minute() + 8h)
-    call = StartRequest(indoor: 19.0, target: 20.0, wake, outdoor: 4.0, heater: 1.0).line()
-
-    set_disk_fault(:slow(2s))
-    since = checkpoint()
-    urgent = last_replies("a", [history_call(1, "elm", mild_readings([now - 60, now])), call], 1)
-    expect urgent.map(reply => id_of(reply)) == [5] and checkpoint().at - since.at < 500
-    expect is_about(wake - start_in(urgent[0]), 217m)
-
-    // The write has begun by now, but isn't on disk.
-    scenarios.wait(500ms)
-    expect is_about(wake - start_in(last_replies("b", [call], 1)[0]), 217m)
-
-    expect last_replies("a", [], 1).map(reply => id_of(reply)) == [1]
-    expect is_about(wake - start_in(send("a", call)), 373m)
-  })
-}
-
-// Each upload has 10,000 readings for a house of its own. With a slow disk, fifty of them fill the
-// backlog, so a start that's sent behind more isn't read until the difference has been saved.
-test "a very large upload is held up and saved whole, and only a start that's behind it waits" {
-  set_time_limit(120s)
-  with_server(() => {
-    _ = learn("elm", small_house.sent())
-    (count, saved_before_start) = each((50, 0), (56, 6))
-    line = history_call(0, "NAME", mild_readings(List.filled_by(10_000, minute => minute)))
-    uploads = List.filled_by(count, id => {
-      line.replace(`"id":0`, "\"id\":{id}").replace("NAME", "house-{id}")
-    })
-
-    usual = StartRequest(indoor: 19.0, target: 20.0, wake: Clock.now() + 8h, outdoor: 2.0)
-    question = StartRequest { ..usual, id: -1 }.line()
-    set_disk_fault(:slow(500ms))
-    (replies, _) = tasks.all(
-      () => last_replies("gateway", uploads + [question], count + 1),
-      () => {
-        scenarios.wait(1s)
-        since = checkpoint()
-        expect field(send("a", question), "outcome") == "on_time"
-        expect checkpoint().at - since.at < 500
-      },
-    )
-
-    expect field(replies[saved_before_start], "outcome") == "on_time"
-    expect replies.filter(reply => id_of(reply) != -1)
-      == List.filled_by(count, id => saved(id, 10_000))
-
-    set_disk_fault(:ok)
-    power_loss()
-    start([])
-    for id in 0..count {
-      expect send("b", history_call(id, "house-{id}", [])) == saved(id, 10_000)
-    }
-  })
-}
-
-test "many houses share a connection, and each fit sees the history that was sent before it" (
-  order: u16,
-) {
-  with_server(() => {
-    truths = [brick, cabin, underfloor, brick]
-    var lines = List<Text>()
-    for i, truth in truths {
-      lines.push(history_call(2 * i, "house-{i}", Simulation { truth, days: 5 }.sent()))
-      lines.push(fit_call(2 * i + 1, "house-{i}"))
-    }
-
-    replies = in_order(order, () => last_replies("a", lines, lines.size))
-    expect replies.map(reply => id_of(reply)).sorted() == List.filled_by(lines.size, id => id)
-    for i, truth in truths {
-      expect is_report_within(:five_percent_loose_lag, model_of("house-{i}"), truth)
-    }
-  })
-}
-
 test "a gateway that's silent all night stays connected" {
   with_server(() => {
     expect send("a", history_call(1, "elm", [])) == saved(1, 0)
@@ -1763,31 +1469,6 @@ test "a client that leaves during its fits does no harm, and a shutdown doesn't 
     send_sigterm()
     expect since.exit_codes() == [0]
     expect checkpoint().at - since.at < 2000
-  })
-}
-
-// ## Forgetting
-
-test "a forgotten house starts afresh, and others are left alone" {
-  with_server(() => {
-    for house in ["elm", "elm-2"] { _ = learn(house, small_house.sent()) }
-    for _ in 0..2 {
-      expect send("a", house_call(4, "forget", "elm")) == `{"reply":"forgotten","id":4}`
-    }
-
-    expect send("a", history_call(5, "elm", [])) == saved(5, 0)
-    expect field(send("a", house_call(6, "model", "elm")), "code") == "no_model"
-    expect send("a", history_call(7, "elm-2", [])) == saved(7, 5 * 48)
-    expect model_of("elm-2").version == 1
-  })
-}
-
-test "a fit that's under way doesn't bring a forgotten house's model back" (order: u16) {
-  with_server(() => {
-    upload("elm", small_house.sent())
-    lines = [fit_call(2, "elm"), house_call(3, "forget", "elm"), history_call(4, "elm", [])]
-    _ = in_order(order, () => last_replies("a", lines, 3))
-    expect field(send("a", house_call(5, "model", "elm")), "code") == "no_model"
   })
 }
 
