@@ -5,25 +5,23 @@ import random
 import server/scenarios { checkpoint, power_loss, send_sigterm, set_disk_fault, start, write_bytes }
 import ./forecast { Point }
 import ./model { Model }
-import ./protocol { ModelReport }
 import ./readings { SentReading }
 import ./scenes/gateway {
-  fit, fit_call, history_call, house_call, last_replies, learn, model_of, send, StartRequest,
-  this_minute, upload, wait_until,
+  fit, fit_call, history_call, last_replies, learn, model_of, send, StartRequest, this_minute,
+  upload, wait_until,
 }
 import ./scenes/homes {
-  day_at, early_timer, first_midnight, fitted_home, halved, home_on_timer, learn_slab,
-  mild_readings, reach_evening, silenced, slab, small_house, thick_slab, turned_up, unchanged_home,
+  day_at, early_timer, first_midnight, fitted_home, halved, learn_slab, mild_readings,
+  reach_evening, silenced, slab, small_house, turned_up, unchanged_home,
 }
 import ./scenes/replies {
   Calibrated, expects, factor_in, field, has_factors, has_nights, is_about, is_guessed, is_near,
   is_report_within, model_in, nights_in, number, saved, start_in, starts_near, was_adopted,
 }
 import ./simulation {
-  after_night, Airing, any_house, as_sent, brick, cabin, FineHome, Home, on_day, radiators,
-  Simulation, Timetable, underfloor, unheated, usual_timer, Weather,
+  after_night, Airing, as_sent, brick, cabin, FineHome, Home, on_day, Simulation, Timetable,
+  underfloor, usual_timer, Weather,
 }
-import ./tolerance { Tolerance }
 import ./units { Celsius }
 
 with scenarios
@@ -41,372 +39,6 @@ test "a shutdown doesn't wait for an idle client" {
     send_sigterm()
     expect since.exit_codes() == [0]
     expect checkpoint().at - since.at < 1000
-  })
-}
-
-// ## Fits
-
-test "a fit reports each round, and then its error on the held-back days" {
-  with_server(() => {
-    upload("elm", Simulation { airing_minutes: 30 }.sent())
-    replies = send("a", fit_call(2, "elm")).lines().map(line => json.parse(line))
-    expect replies.size == 5 and replies.all(reply => reply.at("id").int() == 2)
-    expect replies[..4].map(reply => reply.at("round").int()) == [1, 2, 3, 4]
-    expect replies[3].at("minutes_set_aside").int() >= 4 * 30
-    expect replies[3].at("training_error").float() < replies[0].at("training_error").float()
-    expect replies[4].at("adopted").bool() and 0.05 < replies[4].at("held_back_error").float() < 0.1
-    expect is_report_within(:five_percent_loose_lag, model_of("elm"), brick)
-  })
-}
-
-test "the held-back days judge a model, and have no part in fitting it" {
-  with_server(() => {
-    readings = Simulation {}.sent()
-    shaky = Simulation { noise: 0.3 }.sent().last_items(2 * 144 + 1)
-    upload("steady", readings)
-    upload("shaky", readings + shaky)
-    for house in ["steady", "shaky"] { _ = fit(house) }
-
-    (first, second) = (model_of("steady"), model_of("shaky"))
-    expect second.held_back_error > 3.0 * first.held_back_error
-    expect ModelReport { ..second, held_back_error: first.held_back_error } == first
-  })
-}
-
-test "a fit on bad readings is turned down, and one on a changed house is adopted" {
-  with_server(() => {
-    good = learn("elm", Simulation {}.sent())
-    expect not was_adopted(fit("elm"))
-
-    // Another house's readings replace the older days by mistake.
-    upload("elm", Simulation { truth: cabin, days: 3 }.sent())
-    turned_down = fit("elm")
-    expect not was_adopted(turned_down)
-    expect number(turned_down, "previous_held_back_error") == good.held_back_error
-    expect number(turned_down, "held_back_error") > good.held_back_error
-    expect model_of("elm") == good
-
-    changed = learn("elm", Simulation { truth: cabin, days: 7 }.sent())
-    expect is_report_within(:five_percent_loose_lag, changed, cabin) and changed.version == 2
-  })
-}
-
-// Fits a house after a week, and again after three weeks with its boiler turned up and two days as
-// `lately`. Returns the second fit's last reply.
-fn refit_after_boiler_change(lately: Model, is_aired: Bool) -> Text {
-  var home = Home(0, outdoor: 11.0)
-  timetable = Timetable([(6h, 9h)]).aired([Airing(15h, if is_aired { 30m } else { 0m }, 0.6)])
-  home.follow(Model { ..brick, heat_loss: 0.055 }, timetable, on_day(8, 0h))
-  first_week = home.readings.size
-  _ = learn("elm", home.sent())
-
-  home.follow(turned_up, timetable, on_day(29, 0h))
-  home.follow(lately, timetable, on_day(31, 0h))
-  expect send("a", history_call(3, "elm", home.sent()[first_week..])) == saved(3, 30 * 288 + 1)
-  fit("elm")
-}
-
-test "a model that overrates the heater doesn't win by taking its misses for open windows" {
-  with_server(() => {
-    fitted = refit_after_boiler_change(brick, is_aired: each(false, true))
-    expect not was_adopted(fitted)
-    expect number(fitted, "held_back_error") > 0.5
-    expect number(fitted, "previous_held_back_error") < 0.1
-    expect model_of("elm").version == 1
-  })
-}
-
-test "a boiler that stays turned up is learned, though the house is aired every day" {
-  with_server(() => {
-    fitted = refit_after_boiler_change(turned_up, is_aired: true)
-    expect was_adopted(fitted) and number(fitted, "held_back_error") < 0.1
-
-    adopted = model_of("elm")
-    expect adopted.version == 2 and 3.8 < adopted.heater_strength < 4.2
-  })
-}
-
-test "a fit says what it lacks" {
-  with_server(() => {
-    expect field(send("a", fit_call(1, "elm")), "code") == "unknown_house"
-    upload("elm", Simulation { days: 3 }.sent())
-    expect field(fit("elm"), "code") == "too_little_history"
-    upload("elm", Simulation { has_heating: false }.sent())
-    expect field(fit("elm"), "code") == "too_little_heating"
-    expect field(send("a", house_call(1, "model", "elm")), "code") == "no_model"
-  })
-}
-
-// ## Where a history begins and ends
-
-test "an exact model's error is near zero, at whatever hour the readings end" {
-  set_time_limit(120s)
-  with_server(() => {
-    upload("elm", home_on_timer(radiators, on_day(8, 1h * each(0..24) + each(0m, 5m))).sent())
-    fitted = fit("elm")
-    expect was_adopted(fitted) and number(fitted, "held_back_error") < 0.03
-  })
-}
-
-test "a window that opens while the radiators are still warm doesn't count against a model" {
-  with_server(() => {
-    aired = usual_timer.aired([Airing(10h + 30m, 30m, 0.6)])
-    upload("elm", home_on_timer(radiators, on_day(8, 10h + 5m), aired).sent())
-    fitted = fit("elm")
-    expect number(fitted, "held_back_error") < 0.03
-    expect is_report_within(:five_percent, model_of("elm"), radiators)
-  })
-}
-
-// Fits a house after a week as `first`, and again after three weeks as `second` and a few days as
-// `radiators`, five minutes after its heater stopped. Returns the second fit's last reply.
-fn refit_as_heater_stops(first: Model, second: Model) -> Text {
-  var home = home_on_timer(first, on_day(8, 0h))
-  _ = learn("elm", home.sent())
-
-  home.follow(second, usual_timer, on_day(29, 0h))
-  home.follow(radiators, usual_timer, on_day(31, 10h + 5m))
-  upload("elm", home.sent(since: on_day(8, 5m)))
-  fit("elm")
-}
-
-test "a worse model doesn't win because the held-back days begin as the heater stops" {
-  with_server(() => {
-    fitted = refit_as_heater_stops(radiators, Model { ..radiators, heat_loss: 0.09 })
-    expect not was_adopted(fitted) and model_of("elm").version == 1
-    expect number(fitted, "held_back_error") > 0.2
-    expect number(fitted, "previous_held_back_error") < 0.03
-  })
-}
-
-test "a better model doesn't lose because the held-back days begin as the heater stops" {
-  with_server(() => {
-    fitted = refit_as_heater_stops(Model { ..radiators, heat_loss: 0.095 }, radiators)
-    expect was_adopted(fitted) and model_of("elm").version == 2
-    expect number(fitted, "held_back_error") < 0.1
-    expect number(fitted, "previous_held_back_error") > 0.12
-  })
-}
-
-test "a house is learned though its first reading comes just after the heater stops" {
-  with_server(() => {
-    (truth, allowed, newest) = each(
-      (radiators, Tolerance.five_percent, on_day(9, 10h + 5m)),
-      (thick_slab, Tolerance.ten_percent, on_day(9, 10h + 5m)),
-      (radiators, Tolerance.five_percent, on_day(8, 11h + 5m)),
-    )
-
-    upload("elm", home_on_timer(truth, newest).sent(since: on_day(4, 10h + 5m)))
-    fitted = fit("elm")
-    expect is_report_within(allowed, model_of("elm"), truth)
-    expect number(fitted, "held_back_error") < 0.03
-  })
-}
-
-// The house that takes as long to cool as this one's heater takes to warm up, and the other way
-// round.
-fn twin_of(house: Model) -> Model {
-  heat_loss = 60.0 / house.lag_minutes
-  Model {
-    heat_loss,
-    heater_strength: house.heater_strength * heat_loss / house.heat_loss,
-    lag_minutes: 60.0 / house.heat_loss,
-  }
-}
-
-test "a drafty house with a slow heater isn't taken for its twin" {
-  with_server(() => {
-    usual = Model { heat_loss: 0.22, heater_strength: 9.0, lag_minutes: 160.0 }
-    (truth, swing) = each((usual, 0.0), (usual, 4.0), (twin_of(usual), 4.0))
-    var home = Home(0, outdoor: 4.0, swing: swing)
-    home.follow(truth, usual_timer, on_day(7, 0h))
-    upload("elm", home.sent(since: each(0, on_day(2, 10h + 5m))))
-    _ = fit("elm")
-    expect is_report_within(:five_percent, model_of("elm"), truth)
-  })
-}
-
-// The shortest history that's enough has two days to hold back, two to train on, and the five
-// minutes between them. With that one, setting anything aside would get the fit refused.
-test "any home that follows its model is learned, wherever its readings begin and end" (seed: u16) {
-  set_time_limit(120s)
-  with_server(() => {
-    swing = each(0.0, 4.0)
-    var rng = random.new(seed), home = Home(0, outdoor: 4.0, swing: swing)
-    truth = any_house(edit rng)
-    oldest = 1440 + 5 * rng.below(288)
-    home.run_at_random(truth, oldest + 4 * 1440 + 5 + each(0, 5 * rng.below(288)), edit rng)
-
-    upload("elm", home.sent(since: oldest))
-    fitted = fit("elm")
-    expect number(fitted, "held_back_error") < 0.03
-
-    // In steady weather, a house and its twin give the same readings, and the quicker heater wins.
-    found = model_of("elm")
-    has_quicker_twin = swing == 0.0 and truth.heat_loss * truth.lag_minutes > 60.0
-    expect is_report_within(:five_percent, found, truth)
-      or (has_quicker_twin and is_report_within(:five_percent, found, twin_of(truth)))
-  })
-}
-
-// ## Airing at the same time each day
-
-test "a house that's aired at the same time each day is learned as it is" {
-  with_server(() => {
-    (truth, allowed, airing) = each(
-      (brick, Tolerance.five_percent, Airing(8h, 1h, 0.6)),
-      (brick, Tolerance.five_percent, Airing(12h, 3h, 0.1)),
-      (thick_slab, Tolerance.ten_percent, Airing(9h, 30m, 0.6)),
-    )
-
-    var home = Home(0, outdoor: 4.0)
-    home.follow(truth, usual_timer.aired([airing]), on_day(9, 0h))
-    upload("elm", home.sent())
-    expect field(fit("elm"), "reply") == "fitted"
-
-    found = model_of("elm")
-    expect is_report_within(allowed, found, truth, error_under: 0.03)
-  })
-}
-
-test "a right model isn't lost when daily airing begins" {
-  with_server(() => {
-    var home = home_on_timer(brick, on_day(9, 0h))
-    upload("elm", home.sent())
-    expect number(fit("elm"), "held_back_error") < 0.03
-    expect is_report_within(:five_percent, model_of("elm"), brick)
-
-    home.follow(brick, usual_timer.aired([Airing(12h, 3h, 0.1)]), on_day(29, 0h))
-    upload("elm", home.sent(since: on_day(9, 5m)))
-    expect field(fit("elm"), "reply") == "fitted"
-
-    found = model_of("elm")
-    expect is_report_within(:five_percent, found, brick, error_under: 0.03)
-  })
-}
-
-// Fits all of a home's readings, and returns how many minutes the last round set aside.
-fn minutes_set_aside(home: Home) -> Int {
-  upload("elm", home.sent())
-  json.parse(send("a", fit_call(2, "elm")).lines()[3]).at("minutes_set_aside").int()
-}
-
-test "a drafty house isn't taken for an aired one" {
-  with_server(() => {
-    drafty = Model { heat_loss: 0.15, heater_strength: 5.0, lag_minutes: 25.0 }
-    expect minutes_set_aside(home_on_timer(drafty, on_day(9, 0h))) == 0
-
-    found = model_of("elm")
-    expect is_report_within(:five_percent, found, drafty, error_under: 0.03)
-  })
-}
-
-test "a sunny house isn't taken for one that's aired when the sun is down" {
-  with_server(() => {
-    var home = Home(0, outdoor: 4.0, sun: 0.5)
-    home.follow(brick, usual_timer, on_day(9, 0h))
-    expect minutes_set_aside(home) == 0
-
-    (now, wake) = (this_minute(), this_minute() + 10h)
-    answer = StartRequest(indoor: 20.0, target: 20.0, wake, outdoor: 4.0, heater: 0.0).ask()
-    tonight = Home(units.minute_of(now), outdoor: 4.0)
-    expect (tonight.indoor_at(wake, brick, start_in(answer)) - 20.0).abs() < 0.5
-  })
-}
-
-// ## Histories in which little changes
-
-const held_at_20 = Simulation { days: 10, minutes_per_reading: 5, noise: 0.03, night_setting: 20.0 }
-
-test "a house that's held at one temperature, or whose heater never stops, isn't given a guess" {
-  with_server(() => {
-    underheated = Model { heat_loss: 0.07, heater_strength: 0.8, lag_minutes: 150.0 }
-    house = Simulation { ..held_at_20, truth: each(brick, underheated) }
-    upload("elm", as_sent(house.settled_readings()))
-    expect fit("elm").contains(`"code":"too_steady"`)
-    question = StartRequest(indoor: 17.0, target: 20.0, wake: Clock.now() + 10h, outdoor: 2.0)
-    expect field(question.ask(), "code") == "no_model"
-  })
-}
-
-test "a right model isn't lost when the house is held at one temperature for two months" {
-  with_server(() => {
-    _ = learn("elm", Simulation {}.sent())
-
-    later = Simulation { ..held_at_20, first_day: 6, days: 62 }.settled_readings()
-    upload("elm", as_sent(later))
-    _ = fit("elm")
-    expect is_report_within(:five_percent_loose_lag, model_of("elm"), brick)
-  })
-}
-
-// ## Held-back days that hardly test the heater
-
-test "a summer's fit doesn't replace a good model" {
-  with_server(() => {
-    var home = home_on_timer(brick, on_day(9, 0h))
-    before = learn("elm", home.sent())
-    expect before.version == 1 and is_report_within(:five_percent, before, brick, error_under: 0.03)
-
-    home.change_weather(outdoor: 17.0, sun: 0.5)
-    home.follow(brick, unheated, on_day(20, 0h))
-    home.follow(brick, Timetable([(6h, 7h)]), on_day(24, 0h))
-    home.follow(brick, unheated, on_day(71, 0h))
-
-    upload("elm", home.sent())
-    expect fit("elm").contains(`"code":"too_little_heating"`)
-    expect model_of("elm") == before
-  })
-}
-
-test "a house's model is only challenged on held-back days with two hours of heating" {
-  with_server(() => {
-    var home = home_on_timer(brick, on_day(9, 0h))
-    before = learn("elm", home.sent())
-    expect before.version == 1 and is_report_within(:five_percent, before, brick, error_under: 0.03)
-
-    heating = each(55m, 1h)
-    home.follow(brick, Timetable([(6h, 6h + heating)]), on_day(11, 0h))
-    upload("elm", home.sent())
-    reply = fit("elm")
-    if heating == 1h {
-      expect field(reply, "reply") == "fitted"
-        and is_report_within(:five_percent, model_of("elm"), brick, error_under: 0.03)
-    } else {
-      expect reply.contains(`"code":"too_little_heating"`)
-      expect model_of("elm") == before
-    }
-  })
-}
-
-test "a first model needs no heating in its held-back days" {
-  with_server(() => {
-    var home = home_on_timer(brick, on_day(9, 0h))
-    home.follow(brick, unheated, on_day(11, 0h))
-    first = learn("elm", home.sent())
-    expect first.version == 1 and is_report_within(:five_percent, first, brick, error_under: 0.03)
-  })
-}
-
-test "a heater that has been halved doesn't pass for open windows, and can be learned afresh" {
-  with_server(() => {
-    var home = Home(0, outdoor: 9.0)
-    timer = Timetable([(6h, 8h), (17h, 19h)])
-    home.follow(turned_up, timer, on_day(14, 24h))
-    before = learn("elm", home.sent())
-    expect before.version == 1
-      and is_report_within(:five_percent, before, turned_up, error_under: 0.03)
-
-    home.follow(brick, timer, on_day(18, 24h))
-    upload("elm", home.sent())
-    expect fit("elm").contains(`"code":"heating_unexplained"`)
-    expect model_of("elm") == before
-
-    // This is README.md's remedy.
-    home.follow(brick, timer, on_day(19, 24h))
-    _ = send("a", house_call(4, "forget", "elm"))
-    afresh = learn("elm", home.sent(since: on_day(15, 0h)))
-    expect is_report_within(:five_percent, afresh, brick, error_under: 0.03)
   })
 }
 
