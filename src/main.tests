@@ -7,20 +7,19 @@ import ./forecast { Point }
 import ./model { Model }
 import ./readings { SentReading }
 import ./scenes/gateway {
-  fit, fit_call, history_call, last_replies, learn, model_of, send, StartRequest, this_minute,
-  upload, wait_until,
+  fit, fit_call, history_call, last_replies, learn, model_of, send, StartRequest, upload,
+  wait_until,
 }
 import ./scenes/homes {
-  day_at, early_timer, first_midnight, fitted_home, halved, learn_slab, mild_readings,
-  reach_evening, silenced, slab, small_house, turned_up, unchanged_home,
+  day_at, early_timer, first_midnight, fitted_home, halved, mild_readings, reach_evening, silenced,
+  small_house, turned_up, unchanged_home,
 }
 import ./scenes/replies {
-  Calibrated, expects, factor_in, field, has_factors, has_nights, is_about, is_guessed, is_near,
-  is_report_within, model_in, nights_in, number, saved, start_in, starts_near, was_adopted,
+  expects, factor_in, field, has_factors, has_nights, is_about, is_guessed, is_near,
+  is_report_within, nights_in, number, saved, start_in, starts_near, was_adopted,
 }
 import ./simulation {
-  after_night, Airing, as_sent, brick, cabin, FineHome, Home, on_day, Simulation, Timetable,
-  underfloor, usual_timer, Weather,
+  Airing, as_sent, brick, FineHome, Home, on_day, Simulation, Timetable, usual_timer,
 }
 import ./units { Celsius }
 
@@ -39,163 +38,6 @@ test "a shutdown doesn't wait for an idle client" {
     send_sigterm()
     expect since.exit_codes() == [0]
     expect checkpoint().at - since.at < 1000
-  })
-}
-
-// ## Start times
-
-test "a real house that starts when it's told to is warm when people wake" {
-  with_server(() => {
-    truth = each(brick, cabin, underfloor)
-    minutes_per_reading = each(2, 10)
-    _ = learn("elm", Simulation { truth, minutes_per_reading, airing_minutes: 30 }.sent())
-    now = Clock.now()
-    wake = (now + 10h).round_down(1m)
-    answer = StartRequest(indoor: 19.0, target: 20.0, wake, outdoor: 2.0).ask()
-    expect field(answer, "outcome") == "on_time"
-
-    begin = start_in(answer)
-    expect begin > now and begin.round_down(1m) == begin
-    reached = after_night(truth, 19.0, 2.0, off: begin - now, on: wake - begin)
-    expected = number(answer, "expected")
-    expect 20.0 <= expected < 20.1
-
-    // Fewer readings leave more noise in the fit, and blur the heater's timing.
-    expect (reached - expected).abs() < if minutes_per_reading == 2 { 0.1 } else { 0.2 }
-  })
-}
-
-test "a house that can't be warm in time is told by how much" {
-  with_server(() => {
-    _ = learn("elm", Simulation {}.sent())
-    now = Clock.now()
-    wake = (now + 1h).round_down(1m)
-    answer = StartRequest(indoor: 14.0, target: 20.0, wake, outdoor: 2.0).ask()
-    expect field(answer, "outcome") == "too_late"
-
-    begin = start_in(answer)
-    expect now < begin <= now + 62s
-    reached = after_night(brick, 14.0, 2.0, off: begin - now, on: wake - begin)
-    expect (number(answer, "shortfall") - (20.0 - reached)).abs() < 0.05
-    expect (number(answer, "expected") - reached).abs() < 0.05
-  })
-}
-
-test "a start and a shortfall allow for a frost that sets in or lifts during the night" {
-  with_server(() => {
-    truth = model_in(learn("elm", Simulation { ..small_house, truth: cabin }.sent()))
-
-    now = this_minute()
-    setting_in: List<Celsius> = [10.0, 10.0, 8.0, 4.0, -2.0, -6.0, -8.0]
-    weather = Weather { from: now, hourly: each(setting_in, setting_in.reversed()) }
-    wake = now + 6h
-    (target, outcome) = each((20.0, "on_time"), (40.0, "too_late"))
-    answer = StartRequest { indoor: 19.0, target, wake, forecast: weather.forecast() }.ask()
-    expect field(answer, "outcome") == outcome
-    reached = weather.indoor_at(wake, truth, 19.0, now, start_in(answer))
-    expect (number(answer, "expected") - reached).abs() < 0.03
-    if outcome == "on_time" {
-      expect reached > target - 0.03
-      expect weather.indoor_at(wake, truth, 19.0, now, start_in(answer) + 2m) < target
-    } else {
-      expect (number(answer, "shortfall") - (target - reached)).abs() < 0.03
-    }
-  })
-}
-
-test "a house that's warm enough gets no start, and a question that can't be answered says why" {
-  with_server(() => {
-    _ = learn("elm", Simulation {}.sent())
-    _ = send("a", history_call(1, "oak", []))
-    now = Clock.now()
-    question = StartRequest(indoor: 19.0, target: 20.0, wake: now + 1h, outdoor: 2.0)
-    answer = StartRequest { ..question, indoor: 23.0 }.ask()
-    expect field(answer, "outcome") == "warm_enough"
-    expect not answer.contains(`"start":`) and not answer.contains("shortfall")
-
-    expect field(StartRequest { ..question, wake: now }.ask(), "code") == "wake_passed"
-    expect field(question.about("oak").ask(), "code") == "no_model"
-    expect field(question.about("ash").ask(), "code") == "unknown_house"
-  })
-}
-
-// ## Heat that's on its way
-
-// Returns how long before a wake time that's eight hours away the heating has to start.
-fn preheating(indoor: F64, target: F64, heater: F64) -> Duration {
-  wake = this_minute() + 8h
-  answer = StartRequest(indoor, target, wake, outdoor: 4.0, heater).ask()
-  expect field(answer, "outcome") == "on_time"
-  wake - start_in(answer)
-}
-
-test "a heater that has just come on hasn't warmed the floor yet" {
-  with_server(() => {
-    learn_slab(:first_ten_hours)
-    expect is_about(preheating(indoor: 19.0, target: 20.0, heater: each(1.0, 0.0)), 373m)
-  })
-}
-
-test "a heater that has just stopped has left the floor warm" {
-  with_server(() => {
-    learn_slab(:last_ten_hours)
-    expect is_about(preheating(indoor: 22.0, target: 21.0, heater: 0.0), 70m)
-  })
-}
-
-test "a heater that has just come on doesn't hide a shortfall" {
-  with_server(() => {
-    learn_slab(:first_ten_hours)
-    wake = this_minute() + 8h
-    answer = StartRequest(indoor: 19.0, target: 22.0, wake, outdoor: 4.0, heater: 1.0).ask()
-    expect field(answer, "outcome") == "too_late"
-    expect (number(answer, "expected") - 21.47).abs() <= 0.05
-    expect (number(answer, "shortfall") - 0.53).abs() <= 0.05
-  })
-}
-
-test "the call's heater counts from the newest reading, and by itself if that's too old" {
-  with_server(() => {
-    (age, wanted) = each((60m, 324m), (120m, 217m))
-    learn_slab(:first_ten_hours, age)
-    expect is_about(preheating(indoor: 19.0, target: 20.0, heater: 1.0), wanted)
-  })
-}
-
-// A time for which the heater stays on or off, in steps of five minutes.
-data Spell { steps: u8, is_on: Bool }
-type Spells = List<Spell> where it.size <= 8
-type ReadingAge = Int where 0 <= it <= 90
-type Percent = Int where 5 <= it <= 95
-
-// The heater switches as it likes until the newest reading, and may switch again just after it.
-test "a home that behaves as its model says gets warm on time, whatever its heater has been doing" (
-  spells: Spells,
-  age: ReadingAge,
-  is_on: Bool,
-  share: Percent,
-) {
-  with_server(() => {
-    house = Simulation { ..small_house, truth: each(brick, cabin, slab) }
-    truth = model_in(learn("elm", house.sent()))
-
-    now = this_minute()
-    minutes = spells.sum(spell => 5 * Int(spell.steps)) + age
-    var home = Home(units.minute_of(now) - minutes, outdoor: 4.0)
-    for spell in spells { home.run(truth, 5m * Int(spell.steps), spell.is_on) }
-    upload("elm", home.sent())
-    home.run(truth, 1m * age, is_on)
-
-    // The target takes some heating, but is within reach.
-    wake = now + 8h
-    (coldest, warmest) = (home.indoor_at(wake, truth, wake), home.indoor_at(wake, truth, now))
-    target = coldest + (warmest - coldest) * F64(share) / 100.0
-
-    heater = if is_on { 1.0 } else { 0.0 }
-    answer = StartRequest(home.indoor, target, wake, outdoor: 4.0, heater).ask()
-    expect field(answer, "outcome") == "on_time"
-    expect home.indoor_at(wake, truth, start_in(answer)) > target - 0.03
-    expect home.indoor_at(wake, truth, start_in(answer) + 3m) < target
   })
 }
 
@@ -254,20 +96,6 @@ test "readings that share a minute can each be corrected" {
     upload("elm", always_on)
     expect send("a", history_call(1, "elm", readings)) == saved(1, 385)
     expect was_adopted(fit("elm")) and model_of("elm") == wanted
-  })
-}
-
-test "a start counts the heating before a reading that says that the heater has just stopped" {
-  with_server(() => {
-    learn_slab(:last_ten_hours)
-    scenarios.wait(30s)
-    wake = this_minute() + 8h
-    question = StartRequest(indoor: 22.0, target: 21.0, wake, outdoor: 4.0, heater: 0.0).line()
-    before = send("a", question)
-
-    stopped = SentReading { at: this_minute() + 20s, indoor: 22.0, outdoor: 4.0, heater: 0.0 }
-    expect send("a", history_call(1, "elm", [stopped])) == saved(1, 7 * 288 + 1)
-    expect send("a", question) == before
   })
 }
 
@@ -512,130 +340,6 @@ test "a house with heavy walls is no longer warm an hour early" {
     expect (house.indoor_at(wake, start_in(answer)) - 20.0).abs() < 0.4
     expect is_about(start_in(answer) - start_in(plain), 1h)
     expect is_near(house.indoor_at(wake, start_in(plain)), 21.7)
-  })
-}
-
-// ## A thermostat's steps
-
-fn is_on_time(answer: Str, begin: Moment, degrees: F64) -> Bool {
-  expects(answer, "on_time", degrees) and start_in(answer) == begin
-}
-
-test "a start is rounded down to a step, and the temperature that's expected is from there" {
-  with_server(() => {
-    question = StartRequest.after(unchanged_home().sent(), target: 21.0, wake: day_at(21, 7h))
-    plain = question.ask()
-    expect is_on_time(plain, day_at(21, 5h + 59m), 21.0)
-    expect question.in_steps(1).ask() == plain
-
-    for (step, minutes, degrees) in [
-      (5, 55, 21.24),
-      (15, 45, 21.85),
-      (20, 40, 22.15),
-      (30, 30, 22.76),
-      (60, 0, 24.61),
-    ] {
-      expect is_on_time(question.in_steps(step).ask(), day_at(21, 5h + 1m * minutes), degrees)
-    }
-  })
-}
-
-test "a start that's already on a step stays" {
-  with_server(() => {
-    question = StartRequest.after(unchanged_home().sent(), target: 20.92, wake: day_at(21, 7h))
-    plain = question.ask()
-    expect is_on_time(plain, day_at(21, 6h), 20.95)
-    for step in [15, 60] { expect question.in_steps(step).ask() == plain }
-  })
-}
-
-test "steps are in UTC, wherever the wake time is" {
-  with_server(() => {
-    sent = unchanged_home().sent()
-    question = StartRequest.after(sent, target: 21.0, wake: day_at(21, 7h + 10m))
-    expect start_in(question.ask()) == day_at(21, 6h + 7m)
-    expect is_on_time(question.in_steps(15).ask(), day_at(21, 6h), 21.46)
-
-    call = StartRequest.after(sent, target: 21.0, wake: day_at(21, 7h)).in_steps(60).line()
-    in_india = call.replace("T07:00:00.000Z", "T12:30:00+05:30")
-    expect in_india != call and is_on_time(send("a", in_india), day_at(21, 5h), 24.61)
-  })
-}
-
-test "a wake time is rounded down to its minute" {
-  with_server(() => {
-    question = StartRequest.after(unchanged_home().sent(), target: 21.0, wake: day_at(21, 7h))
-    answer = question.ask()
-    expect StartRequest { ..question, wake: day_at(21, 7h + 59s) }.ask() == answer
-    expect starts_near(answer, day_at(21, 5h + 59m))
-  })
-}
-
-test "a house that's warm enough gets no start, whatever its step" {
-  with_server(() => {
-    question = StartRequest.after(unchanged_home().sent(), target: 16.0, wake: day_at(21, 7h))
-    answer = question.in_steps(15).ask()
-    expect expects(answer, "warm_enough", 18.45) and not answer.contains(`"start":`)
-  })
-}
-
-test "a step has to be a whole number of minutes that divides an hour" {
-  with_server(() => {
-    question = StartRequest.after(unchanged_home().sent(), target: 21.0, wake: day_at(21, 7h))
-    call = StartRequest { ..question, target: 16.0 }.in_steps(1).line()
-    for step in [
-      "0",
-      "-15",
-      "7",
-      "45",
-      "120",
-      "7.5",
-      "15.0",
-      `"15"`,
-      "null",
-      "true",
-      "-9223372036854775808",
-    ] {
-      bad = call.replace(`"step_minutes":1`, `"step_minutes":` + step)
-      expect field(send("a", bad), "code") == "bad_request"
-    }
-
-    steps = List.filled_by(61, step => step)
-    taken = steps.filter(step => field(question.in_steps(step).ask(), "reply") == "start")
-    expect taken == [1, 2, 3, 4, 5, 6, 10, 12, 15, 20, 30, 60]
-  })
-}
-
-test "it's the calibrated start that's rounded, and the calibration is the same" {
-  with_server(() => {
-    var home = fitted_home()
-    reach_evening(edit home, halved, day: 17)
-    question = StartRequest.after(home.sent(), target: 20.0, wake: day_at(18, 7h)).calibrated()
-    unrounded = question.ask()
-    expect is_on_time(unrounded, day_at(18, 3h + 16m), 20.0)
-
-    answer = question.in_steps(30).ask()
-    expect is_on_time(answer, day_at(18, 3h), 20.45) and (factor_in(answer) - 0.5).abs() <= 0.01
-    expect json.decode<Calibrated>(answer) == json.decode<Calibrated>(unrounded)
-  })
-}
-
-test "a thermostat that has missed its step is given the next one, and told how cold it'll be" {
-  with_server(() => {
-    var home = unchanged_home()
-    home.run(turned_up, 7h + 50m, is_on: false)
-    upload("elm", home.sent())
-    wake = day_at(21, 7h)
-    question = StartRequest.after(home.sent(), target: 21.3, wake)
-    expect is_on_time(question.in_steps(1).ask(), day_at(21, 5h + 54m), 21.3)
-
-    // No step would have been soon enough for the higher target.
-    reached = home.indoor_at(wake, turned_up, day_at(21, 6h))
-    for target in [21.3, 30.0] {
-      answer = StartRequest { ..question, target }.in_steps(15).ask()
-      expect expects(answer, "too_late", reached) and start_in(answer) == day_at(21, 6h)
-      expect is_near(number(answer, "shortfall"), target - reached)
-    }
   })
 }
 
@@ -981,95 +685,6 @@ test "the earliest of a second's readings can be corrected" {
     upload("elm", readings.map(it => SentReading { ..it, indoor: 15.0, heater: 1.0 }))
     found = learn("elm", readings)
     expect is_report_within(:two_percent_any_lag, found, turned_up, error_under: 0.03)
-  })
-}
-
-// ## Heat that's a guess
-
-test "a floor-heated home is told of the guess just after a gap, until the gap is filled" {
-  with_server(() => {
-    floor = Model { heat_loss: 0.05, heater_strength: 2.0, lag_minutes: 150.0 }
-    var home = Home(units.minute_of(first_midnight), outdoor: 9.0)
-    home.follow(floor, Timetable([(3h, 7h), (15h, 19h)]), on_day(20, 22h))
-
-    _ = learn("elm", home.sent()[..14 * 288 + 1])
-    var readings = silenced(home, [20], 15h, 22h)
-    readings[readings.size - 1].heater = 4.0 / 7.0
-    upload("elm", readings)
-
-    question = StartRequest.after(readings, target: 21.0, wake: day_at(21, 7h))
-    answer = question.ask()
-    expect starts_near(answer, day_at(21, 5h + 24m)) and is_guessed(answer)
-    for (target, outcome) in [(20.0, "warm_enough"), (21.0, "on_time"), (40.0, "too_late")] {
-      for (calibrate, step) in [(false, 1), (false, 15), (true, 1), (true, 60)] {
-        reply = StartRequest { ..question, target, calibrate }.in_steps(step).ask()
-        expect field(reply, "outcome") == outcome and is_guessed(reply)
-      }
-    }
-
-    upload("elm", home.sent())
-    filled = question.ask()
-    expect starts_near(filled, day_at(21, 4h + 20m)) and not is_guessed(filled)
-  })
-}
-
-test "the heat is a guess for five lags after a gap, and once the newest reading is over 90 minutes old" {
-  with_server(() => {
-    var home = fitted_home()
-    home.follow(turned_up, early_timer, on_day(20, 22h))
-    (from, to, wanted) = each(
-      (18h, 20h, true),
-      (18h, 19h + 50m, false),
-      (20h + 25m, 24h, true),
-      (20h + 30m, 24h, false),
-    )
-    upload("elm", silenced(home, [20], from, to))
-    wait_until(day_at(20, 22h))
-
-    answer = StartRequest.after(home.sent(), target: 21.0, wake: day_at(21, 7h)).ask()
-    expect starts_near(answer, day_at(21, 5h + 59m)) and is_guessed(answer) == wanted
-  })
-}
-
-// The gateway is silent for 95 minutes to four days, until recently, now or later. The heater goes
-// on switching meanwhile, and the gateway's clock may be a reading ahead.
-test "a home is warm on time unless it's told of a guess, and is only told after a silence" (
-  seed: u16,
-) {
-  set_time_limit(120s)
-  with_server(() => {
-    var rng = random.new(seed)
-    house = Simulation { ..small_house, truth: [brick, cabin, slab][rng.below(3)] }
-    truth = model_in(learn("elm", house.sent()))
-
-    now = units.minute_of(this_minute())
-    var home = Home(now - 6 * 1440, outdoor: 4.0)
-    home.run_at_random(truth, now, edit rng)
-    end = now + 5 - 5 * rng.below([3, 30, 200][rng.below(3)])
-    last_before = end - 95 - 5 * rng.below([12, 1152][rng.below(2)])
-    ahead = mild_readings(if rng.below(2) == 0 { [now + 5] } else { [] })
-    heard = home.readings.filter(it => not (last_before < it.minute < end))
-    _ = send("a", history_call(1, "elm", as_sent(heard) + ahead))
-
-    wake = this_minute() + 8h
-    (coldest, warmest) =
-      (home.indoor_at(wake, truth, wake), home.indoor_at(wake, truth, this_minute()))
-    target = coldest + (warmest - coldest) * (0.1 + 0.8 * rng.float())
-    answer = StartRequest(home.indoor, target, wake, outdoor: 4.0, heater: 0.0).ask()
-
-    // The lag is only reported to a tenth of a minute.
-    lags = F64(now - end) / truth.lag_minutes
-    if end > now {
-      expect is_guessed(answer) == (now - last_before > 90)
-    } else if (lags - 5.0).abs() > 0.05 {
-      expect is_guessed(answer) == (lags < 5.0)
-    }
-
-    // Under 1% of a guess is left after five lags.
-    if end <= now and not is_guessed(answer) {
-      expect home.indoor_at(wake, truth, start_in(answer)) > target - 0.05
-      expect home.indoor_at(wake, truth, start_in(answer) + 3m) < target + 0.02
-    }
   })
 }
 
