@@ -44,8 +44,11 @@
 
 ## Other rules
 **Readings**
-- Only a second's earliest reading is kept, by its time rounded down to a millisecond. It then counts
+- A second's earliest reading is found by its time, rounded down to a millisecond. It then counts
   as dated at the start of its second, and the next kept reading's `heater` covers the rest.
+- A gap ends at the first reading after it. The time before a house's first reading isn't a gap.
+- At a house's first reading, and at the first after a gap, the heat that's reaching the room is taken
+  to be that reading's `heater`, whatever follows in its minute.
 - A reading that was saved without its millisecond is replaced by any for its second. One that was
   saved without its second counts as dated at the start of its minute.
 - A minute's `heater` stays within the values of its own readings and of those in the minute that's
@@ -53,19 +56,16 @@
   a start or a night that ends before then goes without it.
 - A minute has the `indoor` of its latest sound reading, and is only faulty if it has none. But any
   faulty reading in a night's minutes, from its first to its last, rules that night out.
-- Temperatures run from -100 to 100 °C. One bad reading refuses its whole request, and so does one
-  that's dated over five minutes ahead of the server's clock.
-- A house keeps its newest 60 UTC days that have readings, and older ones are dropped.
 
 **Fits**
 - A fit runs only when it's asked for. It's dropped if its connection breaks or the server stops, as
   are writes that haven't begun. A client that closes only its sending side still gets its replies.
-- Readings over 90 minutes apart are a gap, which is neither predicted nor counted as history.
+- A gap is neither predicted nor counted as history.
 - The time on both sides of a faulty reading isn't counted as history either, and nor is its heating.
   So the held-back days reach further back, and `minutes_set_aside` leaves it out. It isn't a gap.
-- At the first reading after a gap, the heat that's reaching the room is taken to be that reading's
-  `heater`, whatever follows in its minute. At the oldest kept reading it's the same, unless another
-  heat fits clearly better.
+- A fit works out the heat that was on its way at the oldest kept reading, and uses that if it fits
+  clearly better than the reading's `heater`. The held-back days begin with the heat that the readings
+  before them leave, which each model follows through its own lag.
 - Apart from gaps, faults and open windows, a fit needs two days to train on, with two hours of full
   heating in them, and one of its two held-back days. So a history that only its windows make too
   short is refused.
@@ -81,8 +81,7 @@
   is taken for a faulty sensor. If that would take over half of the time or three quarters of the
   heating, only the minutes of the drops and rises themselves are set aside.
 - The first round sets nothing aside, so its `training_error` includes the windows.
-- A first model has nothing to beat, so it's adopted whenever the history is enough to fit and
-  score it.
+- A house with no model has only its candidate to say which held-back stretches are windows.
 - The sun and the people in a house aren't modeled. Their warmth shows up in the held-back error.
 - A fit weighs all the kept days alike, so a changed house may keep its old model for a while.
 - A tie keeps the old model. A fit fails with `superseded` if one on newer readings finished first.
@@ -91,39 +90,36 @@
   to 100 °C an hour. The lag is the best one from 1 to 480 minutes.
 
 **Start times**
-- The heater is taken to be off until the start, so a thermostat that holds a night minimum will be
-  warm a little early.
-- The server's clock says what's past. The earliest start is the first whole minute that's over a
-  second away, which leaves time for the answer to arrive. A step before that minute has passed.
-- Like an `id`, `step_minutes` is written without a point, so `15.0` is a `bad_request`.
-- The call's `indoor` is taken to hold until that minute, so a prediction leaves out up to 61 seconds.
+- A step has passed if it's before the first whole minute that's over a second away, which leaves time
+  for the answer to arrive. The call's `indoor` is taken to hold until that minute, so a prediction
+  leaves out up to 61 seconds.
 - A reading's age counts in whole minutes, so one from the current minute is never dated after now.
   So does the time since a gap. Faulty readings count like any others for both.
-- At a house's first reading, and at the first after a gap, the heat that's reaching the room is taken
-  to be that reading's `heater`.
-- The wake time has to be in the next seven days, and is rounded down to its minute.
-- A forecast's first and last points stand for up to three hours beyond themselves. One that doesn't
-  then cover now and the wake time is refused.
-- Temperatures in an answer are rounded to 0.01 °C, and a shortfall is at least that.
+- With no reading from the last 90 minutes, the heater is taken to have been at the call's `heater` all
+  along.
+- The wake time is rounded down to its minute.
+- A forecast's points may come in any order, and it's level beyond the first and the last.
+- Temperatures in an answer are rounded to 0.01 °C, and a shortfall is at least that. Factors are
+  rounded to 0.001.
 
 **Calibrated starts**
-- The nights' times count back from the wake time's minute, so the latest is at least a day before it.
-- A minute is part of a run if each of its readings has a `heater` of at least 0.95, or if the heating
-  that's counted up to it comes to that.
+- Each of the latest seven times that are whole days before the wake time's minute, and aren't after
+  now, may give a night. So the latest is at least a day before the wake time.
+- A night ends with the longest run in the six hours up to its time, and the later run wins a tie. A
+  minute is part of a run if each of its readings has a `heater` of at least 0.95, or if the heating
+  that's counted up to it comes to that. A gap doesn't break a run.
 - A reading that's exactly six hours before such a time is outside its six hours. The first one inside
   them lasts all the minutes since the one before it, even across a gap. A house's first lasts none.
-- A gap doesn't break a run. It rules a night out if it's between its beginning and its end, or if
-  it ends at the beginning or under five lags before it. That's the saved lag, before any rounding.
-- A gap ends at the first reading after it. The time before a house's first reading isn't a gap.
+- A night begins at the last reading that's as long before its end as the wake time is from now, which
+  is held to between one and twelve hours. The saved model is followed from there, with nothing set
+  aside.
+- A night doesn't count if it has no run or no beginning, if it has a gap or a faulty reading, or if
+  the model's heat has added under 1 °C by its end. Nor does it if a gap ends at its beginning or under
+  five lags before it. That's the saved lag, before any rounding.
 - Between two readings, the outdoor temperature is taken to be their mean, as it is in a fit.
 - The reply's `factor` is the start's, even where the limits on a strength hold the plan to less.
 
-**Connections and quotas**
-- Everyone who's let in may use every house. Without `TOKENS`, that's anyone on this machine.
-- An unknown field or a `NaN` is a `bad_request`. A line with no `id` (even a blank one), a line over
-  1 MiB or a bad token closes the connection, and drops its waiting calls. An idle one stays open.
-- There's room for 100,000 houses, with names of 1 to 128 bytes, as far as memory allows. All kept
-  readings are in memory, at about 40 bytes each, even those that share a minute.
-- Once three quarters of the memory is in use, uploads get `not_saved`, and a fit that needs too much
-  gets `busy`. A connection whose own waiting uploads take too much of the rest is reset.
-- A connection may have 100,000 fits waiting, and more get `busy`.
+**Connections**
+- Without `TOKENS`, anyone on this machine is let in.
+- An `id` is written without a point. An idle connection stays open.
+- When memory is short, a connection whose own waiting uploads take too much of the rest is reset.
